@@ -1,0 +1,61 @@
+import ./months { month }
+import ./quantity
+import ./timing { MonthCount }
+
+const july_raise = Raise { id: 1, from: month(2027, 7), rate: 3, is_yearly: true }
+
+fn cost(how_many: Str, price: Dollars, basis: Basis) -> Cost {
+  Cost { quantity: Quantity.read(how_many) else panic("not a quantity"), price, basis }
+}
+
+fn from_march(count: Int) -> Span { Span { from: month(2028, 3), to: month(2028, 3) + count } }
+
+fn amounts(shares: [Share]) -> List<Int> { shares.map(share => share.amount) }
+
+test "half a technician for eighteen months gets three raises, one of them before starting" {
+  shares = spread(cost("0.5", 52_000, :yearly), from_march(18), [july_raise], 32)
+  expect shares.map(share => share.price)
+    == List.filled(4, 5_356_000) + List.filled(12, 5_516_680) + List.filled(2, 5_682_180)
+
+  // 8,926.67 + 27,583.40 + 4,735.15, and 32% of that.
+  expect amounts(shares).sum() == 4_124_522
+  expect shares.sum(share => share.benefits) == 1_319_847
+  expect shares.sum(share => share.unraised) == 3_900_000
+}
+
+test "a raise that isn't yearly comes once, and raises apply in date order" {
+  once = Raise { id: 2, from: month(2028, 4), rate: 10, is_yearly: false }
+  shares = spread(cost("1", 100, :monthly), from_march(15), [once, july_raise], 0)
+  expect amounts(shares) == [10_300] + List.filled(3, 11_330) + List.filled(11, 11_670)
+}
+
+test "a total is spread evenly, and gets no raise" {
+  expect amounts(spread(cost("2", 50, :total), from_march(3), [july_raise], 0))
+    == [3_333, 3_334, 3_333]
+}
+
+test "a repeated cost is paid in full every twelfth month" {
+  shares = spread(cost("1", 2_500, :repeated), from_march(25), [], 0)
+  expect shares.filter(share => share.amount > 0).map(share => (share.month, share.amount))
+    == [2028, 2029, 2030].map(year => (Int(month(year, 3)), 250_000))
+}
+
+test "a third of a salary is exact" {
+  expect amounts(spread(cost("1/3", 60_000, :yearly), from_march(12), [], 0)).sum() == 2_000_000
+}
+
+test "an absurd price is refused rather than overflowing" {
+  runaway = Raise { id: 1, from: month(2000, 1), rate: 200, is_yearly: true }
+  expect spread(cost("1", 52_000, :yearly), from_march(1), [runaway], 0) fails TooLarge {}
+  expect spread(cost("1000000", 1_000_000_000, :total), from_march(1), [], 0) fails TooLarge {}
+  expect spread(cost("1", 1_000_000_000, :monthly), from_march(120), [], 200).size == 120
+}
+
+test "spreading a total loses no cent" (price: Dollars, count: MonthCount) {
+  expect amounts(spread(cost("1", price, :total), from_march(count), [], 0)).sum() == price.units
+}
+
+test "any twelve months in a row pay exactly a year's salary" (price: Dollars) {
+  paid = amounts(spread(cost("1", price, :yearly), from_march(30), [], 0))
+  for first in 0..=18 { expect paid[first..first + 12].sum() == price.units }
+}

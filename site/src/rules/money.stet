@@ -1,0 +1,77 @@
+// Amounts and percentages, and the rounding that keeps every cent. What people enter is a Decimal,
+// and what's worked out from it is a whole number of cents.
+
+pub type TwoPlaces = Decimal(2)
+
+pub type Dollars = TwoPlaces where 0 <= it <= 1_000_000_000, "Enter from $0 to $1,000,000,000."
+pub type Percent = TwoPlaces where 0 <= it <= 200, "Enter a percentage from 0 to 200."
+
+pub const max_cents = 100_000_000_000
+
+// A Percent's units are hundredths of a percent, so this many of them make the whole.
+pub const whole = 10_000
+
+pub fn dollars_of(cents: Int) -> Dollars? { Dollars.of(TwoPlaces.units(cents)) }
+
+// Rounds to the nearest whole number, and a half upward.
+pub fn rounded(top: Int, bottom: Int) -> Int {
+  require top >= 0 and bottom > 0
+
+  (top + bottom / 2) / bottom
+}
+
+pub fn percent_of(cents: Int, rate: Percent) -> Int {
+  require cents >= 0
+
+  rounded(cents * rate.units, whole)
+}
+
+// Divides each of `tops` by `bottom`, and carries what's left of a cent on to the next. Rounding
+// each by itself would make twelve months of a $52,000 salary come to $51,999.96.
+pub fn shares(tops: [Int], bottom: Int) -> List<Int> {
+  proved require bottom > 0 and every top in tops { top >= 0 }
+  claim result.size == tops.size
+  claim result.sum() == (tops.sum() + bottom / 2) / bottom
+  claim every at in 0..tops.size { result[at] >= 0 }
+  claim every at in 0..tops.size { tops[at] - bottom < result[at] * bottom < tops[at] + bottom }
+
+  var parts = List<Int>(), carry = bottom / 2
+  for at, top in tops {
+    invariant 0 <= carry < bottom and parts.sum() * bottom + carry == tops[..at].sum() + bottom / 2
+
+    due = top + carry
+    parts.push(due / bottom)
+    carry = due % bottom
+  }
+
+  parts
+}
+
+// As in 1,234.50, for a table.
+pub fn plain_text(cents: Int) -> Text {
+  sign = if cents < 0 { "−" } else { "" }
+  "{sign}{(cents.abs() / 100).with_commas()}.{(cents.abs() % 100).zero_pad(2)}"
+}
+
+// As in $1,234.50.
+pub fn text(cents: Int) -> Text {
+  if cents < 0 { "−${plain_text(-cents)}" } else { "${plain_text(cents)}" }
+}
+
+// As in $52,000, for a price, whose cents are only shown if it has some.
+pub fn short_text(cents: Int) -> Text { text(cents).trim_suffix(".00") }
+
+// As in +$12.00, for a difference.
+pub fn signed_text(cents: Int) -> Text {
+  if cents > 0 { "+{text(cents)}" } else { text(cents) }
+}
+
+pub fn percent_text(rate: Percent) -> Text { "{rate.text().without_trailing_zeros()}%" }
+
+expect shares([100, 100, 100], 3) == [33, 34, 33]
+expect shares(List.filled(12, 5_200_000), 12).sum() == 5_200_000
+expect percent_of(1_001, 50) == 501
+expect text(123_456_705) == "$1,234,567.05" and text(-5) == "−$0.05"
+expect short_text(5_200_000) == "$52,000" and short_text(1_850) == "$18.50"
+expect signed_text(1) == "+$0.01" and signed_text(0) == "$0.00"
+expect percent_text(52.5) == "52.5%" and percent_text(10) == "10%" and percent_text(0) == "0%"
