@@ -1,0 +1,67 @@
+// All that the officer enters. The tables and the explanations are worked out from this afresh.
+import unicode
+import ./costing { Basis, Raise }
+import ./money { Dollars, Percent }
+import ./months { Month, MonthOfYear }
+import ./quantity { Quantity }
+import ./timing { Project, Timing }
+
+// Whether a category's costs bear overhead. A cap is for the whole project, and each line has its
+// own, except that lines with the same name share one, as do the years of one subaward.
+pub type Treatment = charged | excluded | capped(Dollars)
+
+pub data Category {
+  key id: Int,
+  name: Text,
+  // The words that put a pasted line in this category, with commas between them.
+  keywords: Text = "",
+  benefits: Percent = 0,
+  gets_raises: Bool = false,
+  overhead: Treatment = :charged,
+}
+
+// What a role is paid for a year, for a line that names the role and no price.
+pub data UsualPay { key id: Int, role: Text, pay: Dollars }
+
+// What a stretch of the researcher's words was taken to give.
+pub type Role = plain | quantity | price | timing | unused
+
+pub data Piece { text: Text, role: Role }
+
+pub data Line {
+  key id: Int,
+  // The researcher's own words. It's empty for a line that was entered by hand.
+  quote: List<Piece> = [],
+  name: Text,
+  category_id: Int? = none,
+  quantity: Quantity = quantity.one,
+  price: Dollars? = none,
+  basis: Basis = :total,
+  timing: Timing = timing.whole_project,
+  // What the reader had to guess, for the officer to check.
+  doubts: List<Text> = [],
+  is_confirmed: Bool = false,
+}
+
+pub fn Line.payee(self) -> Text { unicode.name_key(@name) }
+
+pub data Budget {
+  title: Text = "",
+  project: Project,
+  // The start date that a slip is measured from.
+  planned_start: Month,
+  fiscal_year_start: MonthOfYear = 7,
+  overhead_rate: Percent = 0,
+  categories: List<Category> = [],
+  raises: List<Raise> = [],
+  pay_scale: List<UsualPay> = [],
+  lines: List<Line> = [],
+}
+
+pub fn Budget.category_position(self, line: Line) -> Size? {
+  @categories.find_where(category => line.category_id == category.id)
+}
+
+pub fn Budget.starting(self, start: Month) -> Budget {
+  Budget { ..self, project: Project { start, months: @project.months } }
+}

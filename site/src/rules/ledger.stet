@@ -1,0 +1,90 @@
+// Runs the stages over a whole budget. The result has a charge for each line in each month, and
+// every figure on the page is a sum of some of those.
+import ./budget { Budget, Category, Line }
+import ./costing { Cost, Share }
+import ./months { Span }
+import ./overhead { Charge, Entry }
+
+// Why a line has no cost yet.
+pub type Obstacle = no_price | no_category | no_months | too_large
+
+// Every month of a line, even those that fall outside the project.
+pub fn shares_of(line: Line, budget: Budget) -> List<Share> {
+  position = budget.category_position(line) else fail Obstacle.no_category
+  shares_in(line.timing.span(budget.project), line, budget.categories[position], budget.raises)
+}
+
+fn shares_in(span: Span, line: Line, category: Category, raises: [costing.Raise]) -> List<Share> {
+  price = line.price else fail Obstacle.no_price
+  if span.is_empty() { fail Obstacle.no_months }
+  cost = Cost { quantity: line.quantity, price, basis: line.basis }
+  costing.spread(
+    cost,
+    span,
+    if category.gets_raises { raises } else { [] },
+    category.benefits,
+  ) catch _ {
+    fail Obstacle.too_large
+  }
+}
+
+// An entry is for a confirmed line, in that line's category, and in one of that line's months.
+pub spec fn comes_from_its_line(entry: Entry, budget: Budget) -> Bool {
+  entry.line < budget.lines.size
+    and budget.lines[entry.line].is_confirmed
+    and budget.lines[entry.line].category_id == budget.categories[entry.category].id
+    and entry.payee == budget.lines[entry.line].payee()
+    and budget.lines[entry.line].timing.span(budget.project).has(entry.share.month)
+}
+
+pub fn recut(budget: Budget) -> List<Charge> {
+  claim every charge in result { overhead.belongs_to(charge.entry, budget) }
+  claim every charge in result { comes_from_its_line(charge.entry, budget) }
+  claim every charge in result { overhead.is_rightly_charged(charge, budget) }
+  claim overhead.keeps_caps(result, budget)
+  claim overhead.is_exact_each_year(result, budget)
+
+  var entries = List<Entry>()
+  for position in 0..budget.lines.size { entries.append(entries_of(position, budget)) }
+
+  entries.sort_by(entry => entry.share.month)
+  overhead.add_overhead(entries, budget)
+}
+
+// A grant can't pay for a month before it starts or after it ends, so those are left out.
+fn entries_of(position: Size, budget: Budget) -> List<Entry> {
+  proved require position < budget.lines.size
+  claim every entry in result {
+    overhead.belongs_to(entry, budget) and comes_from_its_line(entry, budget)
+  }
+
+  line = budget.lines[position]
+  if not line.is_confirmed { return [] }
+  category = budget.category_position(line) else return []
+  shares = shares_of(line, budget) catch _ { return [] }
+  payee = line.payee()
+  shares
+    .filter(share => budget.project.span().has(share.month))
+    .map(share => Entry { line: position, category, payee, share })
+}
+
+// What keeps some or all of a confirmed line out of the tables.
+pub type Omission = blocked(Obstacle) | outside(before: Int, after: Int)
+
+pub fn omission(line: Line, budget: Budget) -> Omission? {
+  shares = shares_of(line, budget) catch obstacle { return :blocked(obstacle) }
+  project = budget.project.span()
+  before = shares.filter(share => share.month < project.from).sum(share => share.direct())
+  after = shares.filter(share => share.month >= project.to).sum(share => share.direct())
+  if before + after == 0 { return none }
+  :outside(before, after)
+}
+
+// A line with fixed dates costs the same in each of its months, whenever the project starts.
+pub proof fn a_slip_leaves_a_fixed_cost_alone(line: Line, budget: Budget, start: months.Month) {
+  require line.timing.anchoring() == :fixed
+
+  claim if shares_of(line, budget) returns before {
+    if shares_of(line, budget.starting(start)) returns after { after == before }
+  }
+}

@@ -1,0 +1,124 @@
+import ./months { month }
+import ./samples { Sketch, budget_of, equipment, line, staff, subawards }
+
+// The direct cost, the eligible part and the overhead, in cents.
+fn totals(charges: [Charge]) -> (Int, Int, Int) {
+  (
+    charges.sum(charge => charge.entry.share.direct()),
+    charges.sum(charge => charge.eligible),
+    charges.sum(charge => charge.overhead),
+  )
+}
+
+test "overhead is charged on pay and its benefits" {
+  // Ten months at $1,000, twelve at $1,100 and two at $1,210 make $25,620.
+  budget = budget_of([line("Technician", staff, 12_000, :yearly)])
+  expect totals(recut(budget)) == (3_202_500, 3_202_500, 1_601_250)
+}
+
+test "an excluded cost bears no overhead, and gets no raise" {
+  budget = budget_of([line("Lease", equipment, 100, :monthly)])
+  expect totals(recut(budget)) == (240_000, 0, 0)
+}
+
+test "a cap is used up by the earliest months, and once for the whole project" {
+  charges = recut(budget_of([line("State", subawards, 10_000, :monthly)]))
+  expect charges.map(charge => charge.eligible)
+    == [1_000_000, 1_000_000, 500_000] + List.filled(21, 0)
+}
+
+test "lines with the same name share a cap, whichever is listed first" {
+  charges = recut(budget_of([
+    line("State", subawards, 20_000, :total, :project_month(13), :after(1)),
+    line("state ", subawards, 20_000, :total, :project_month(1), :after(1)),
+    line("Tech", subawards, 20_000, :total, :project_month(14), :after(1)),
+  ]))
+  expect charges.map(charge => (charge.entry.line, charge.eligible))
+    == [(1, 2_000_000), (0, 500_000), (2, 2_000_000)]
+}
+
+test "a line isn't charged until it's confirmed" {
+  expect recut(budget_of([Line { ..line("Lease", equipment, 100, :monthly), is_confirmed: false }]))
+    == []
+}
+
+test "months outside the project are left out and reported, and use none of a cap" {
+  early = line("State", subawards, 10_000, :monthly, :date(month(2027, 6)), :after(28))
+  budget = budget_of([early])
+  expect totals(recut(budget)) == (24_000_000, 2_500_000, 1_250_000)
+  expect omission(early, budget) == :outside(3_000_000, 1_000_000)
+}
+
+test "a line that can't be costed says why" {
+  budget = budget_of([])
+  lease = line("Lease", equipment, 100, :monthly)
+  expect omission(lease, budget) is none
+  expect omission(Line { ..lease, price: none }, budget) == :blocked(:no_price)
+  expect omission(Line { ..lease, category_id: 9 }, budget) == :blocked(:no_category)
+  expect omission(line("Late", equipment, 1, :total, :project_month(25)), budget)
+    == :blocked(:no_months)
+  expect omission(line("Huge", staff, 1_000_000_000, :yearly), budget) == :blocked(:too_large)
+}
+
+// A plain model in floating point, which rounds nothing and shares no code with the stages.
+fn model_cost(item: Line, budget: Budget, at: Int) -> F64 {
+  first = match item.timing.start {
+    :date(date) => Int(date)
+    :project_month(number) => budget.project.start + number - 1
+  }
+
+  count = if item.timing.end is :after(given) {
+    Int(given)
+  } else {
+    budget.project.start + budget.project.months - first
+  }
+
+  if not (first <= at < first + count) { return 0.0 }
+
+  price = F64(item.price?.units else 0) * F64(item.quantity.top) / F64(item.quantity.bottom)
+  var cost = match item.basis {
+    :yearly => price / 12.0
+    :monthly => price
+    :total => price / F64(count)
+    :repeated => if (at - first) % 12 == 0 { price } else { 0.0 }
+  }
+
+  if item.category_id != staff { return cost }
+
+  for year in 2028..2060 {
+    if month(year, 7) <= at and item.basis != :total { cost *= 1.1 }
+  }
+
+  cost * 1.25
+}
+
+test "each month of each line matches the model, apart from rounding" (sketch: Sketch) {
+  budget = sketch.budget()
+  charges = recut(budget)
+  for position, item in budget.lines {
+    own = charges.filter(charge => charge.entry.line == position)
+    for at in budget.project.start..budget.project.span().to {
+      charged = totals(own.filter(charge => charge.entry.share.month == at)).0
+
+      // Each raise is rounded by up to half a cent, and the later raises compound that.
+      raise_count = F64(max(at - month(2027, 7), 0) / 12)
+      expect (F64(charged) - model_cost(item, budget, at)).abs() < 2.5 + 2.0 * raise_count
+    }
+  }
+}
+
+test "every cent of a line is either charged or reported as left out" (sketch: Sketch) {
+  budget = sketch.budget()
+  charges = recut(budget)
+  for position, item in budget.lines {
+    charged = totals(charges.filter(charge => charge.entry.line == position)).0
+    left_out = if omission(item, budget) is some(:outside(before, after)) {
+      before + after
+    } else {
+      0
+    }
+
+    shares = shares_of(item, budget) catch _ { [] }
+    expect charged + left_out == shares.sum(share => share.direct())
+  }
+}
