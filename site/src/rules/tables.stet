@@ -1,0 +1,141 @@
+// The two tables, which are the same charges added up over different years.
+import ./budget { Budget }
+import ./ledger
+import ./months { Span }
+import ./overhead { Charge }
+import ./periods { Cut, Period }
+
+// What a row adds up. A line or a category is given by its position, and leaves out benefits.
+pub type Heading = line(Size) | category(Size) | benefits | direct | eligible | overhead | total
+
+pub fn Heading.part_of(self, charge: Charge) -> Int {
+  share = charge.entry.share
+  match self {
+    :line(position) => if charge.entry.line == position { share.amount } else { 0 }
+    :category(position) => if charge.entry.category == position { share.amount } else { 0 }
+    :benefits => share.benefits
+    :direct => share.direct()
+    :eligible => charge.eligible
+    :overhead => charge.overhead
+    :total => share.direct() + charge.overhead
+  }
+}
+
+pub spec fn exact_part(heading: Heading, charge: Charge) -> Int {
+  share = charge.entry.share
+  match heading {
+    :line(position) => if charge.entry.line == position { share.amount } else { 0 }
+    :category(position) => if charge.entry.category == position { share.amount } else { 0 }
+    :benefits => share.benefits
+    :direct => share.amount + share.benefits
+    :eligible => charge.eligible
+    :overhead => charge.overhead
+    :total => share.amount + share.benefits + charge.overhead
+  }
+}
+
+// What should stand in a row, in the column for these months.
+pub spec fn figure(charges: [Charge], heading: Heading, span: Span) -> Int {
+  charges.sum(charge => {
+    if span.from <= charge.entry.share.month < span.to { exact_part(heading, charge) } else { 0 }
+  })
+}
+
+pub data Row { heading: Heading, cells: List<Int>, total: Int }
+
+pub data Table { periods: List<Period>, rows: List<Row> }
+
+pub data Tables { charges: List<Charge>, by_project_year: Table, by_fiscal_year: Table }
+
+pub fn Tables.by(self, cut: Cut) -> read Table {
+  match cut {
+    :project_years => @by_project_year
+    :fiscal_years => @by_fiscal_year
+  }
+}
+
+// The last row is always the total.
+pub fn Table.total_row(self) -> read Row { @rows[@rows.size - 1] }
+
+// Each cell is what was charged in its months, and a row's cells add up to all that was charged.
+pub spec fn is_true_to(table: Table, charges: [Charge]) -> Bool {
+  every row in table.rows {
+    row.total == row.cells.sum()
+      and row.total == charges.sum(charge => exact_part(row.heading, charge))
+      and row.cells.size == table.periods.size
+      and every at in 0..row.cells.size {
+        row.cells[at] == figure(charges, row.heading, table.periods[at].span)
+      }
+  }
+}
+
+pub fn tables_of(budget: Budget) -> Tables {
+  spec project_rows = result.by_project_year.rows
+  spec fiscal_rows = result.by_fiscal_year.rows
+
+  // Both tables add up to the same total, to the cent, and so does each of their other rows.
+  claim project_rows.size == fiscal_rows.size and project_rows.last()?.heading == some(:total)
+  claim every at in 0..project_rows.size {
+    project_rows[at].heading == fiscal_rows[at].heading
+      and project_rows[at].cells.sum() == fiscal_rows[at].cells.sum()
+  }
+
+  claim result.charges == ledger.recut(budget)
+  claim is_true_to(result.by_project_year, result.charges)
+  claim is_true_to(result.by_fiscal_year, result.charges)
+
+  charges = ledger.recut(budget)
+  headings = headings_of(budget)
+  by_project_year = table_of(charges, headings, budget, :project_years)
+  by_fiscal_year = table_of(charges, headings, budget, :fiscal_years)
+  Tables { charges, by_project_year, by_fiscal_year }
+}
+
+// Every category has a row, even an empty one, since a funder's form asks for them all.
+fn headings_of(budget: Budget) -> List<Heading> {
+  claim result.last() == some(:total)
+
+  var headings = List<Heading>()
+  for position, category in budget.categories {
+    headings.push(:category(position))
+    for at, line in budget.lines {
+      if line.is_confirmed and line.category_id == category.id { headings.push(:line(at)) }
+    }
+  }
+
+  headings + [:benefits, :direct, :eligible, :overhead, :total]
+}
+
+fn table_of(charges: [Charge], headings: [Heading], budget: Budget, cut: Cut) -> Table {
+  proved require every charge in charges { overhead.belongs_to(charge.entry, budget) }
+  claim result.rows.size == headings.size and is_true_to(result, charges)
+  claim every at in 0..headings.size { result.rows[at].heading == headings[at] }
+
+  Table {
+    periods: cut.periods(budget),
+    rows: headings.map(heading => row_of(charges, heading, budget, cut)),
+  }
+}
+
+fn row_of(charges: [Charge], heading: Heading, budget: Budget, cut: Cut) -> Row {
+  proved require every charge in charges { overhead.belongs_to(charge.entry, budget) }
+  claim result.heading == heading and result.cells.size == cut.year_count(budget)
+  claim result.total == result.cells.sum()
+  claim result.total == charges.sum(charge => exact_part(heading, charge))
+  claim every year in 0..result.cells.size {
+    result.cells[year] == figure(charges, heading, cut.year_span(budget, year))
+  }
+
+  origin = cut.origin(budget)
+  var cells = List.filled(cut.year_count(budget), 0)
+  for at, charge in charges {
+    invariant cells.sum() == charges[..at].sum(done => exact_part(heading, done))
+    invariant every year in 0..cells.size {
+      cells[year] == figure(charges[..at], heading, cut.year_span(budget, year))
+    }
+
+    cells[(charge.entry.share.month - origin) / 12] += heading.part_of(charge)
+  }
+
+  Row { heading, total: cells.sum(), cells }
+}
