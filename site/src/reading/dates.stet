@@ -1,0 +1,180 @@
+// The ways to name a stretch of time: March, fall 2027, FY29, years 2-3, the last six months.
+import ../rules/budget { Budget }
+import ../rules/months { Month, MonthOfYear }
+import ../rules/timing { MonthCount, Point }
+import ./numbers { Found }
+import ./words { Words }
+
+// Some months in a row. A `named` stretch has no year yet, as with "March" or "the summer".
+pub type Stretch = known(first: Point, last: Point) | named(first: MonthOfYear, size: Int)
+
+pub fn stretch_at(words: Words, at: Int, budget: Budget) -> Found<Stretch>? {
+  if numbered_at(words, at) is some(found) { return found }
+  if ordinal_at(words, at, budget.project.months) is some(found) { return found }
+  if fiscal_year_at(words, at, budget.fiscal_year_start) is some(found) { return found }
+  if named_at(words, at) is some(found) { return found }
+  digits_at(words, at, budget)
+}
+
+// A length of time in months, as in "eighteen months", "2.5 years" or "18-month".
+pub fn length_at(words: Words, at: Int) -> Found<MonthCount>? {
+  count = try numbers.number_at(words, at)
+  unit_at = words.past_hyphen(count.end)
+  unit = try months_in(words.at(unit_at))
+  if count.value.top * unit % count.value.bottom != 0 { return none }
+  Found { value: try MonthCount.of(count.value.top * unit / count.value.bottom), end: unit_at + 1 }
+}
+
+table months_in(unit: Str) -> Int? {
+  "month" or "months" or "mo" or "mos"      => 1
+  "year" or "years" or "yr" or "yrs" or "y" => 12
+  else                                      => none
+}
+
+fn project_months(first: Int, last: Int, end: Int) -> Found<Stretch>? {
+  if last < first { return none }
+  Found {
+    value: :known(
+      :project_month(try MonthCount.of(first)),
+      :project_month(try MonthCount.of(last)),
+    ),
+    end,
+  }
+}
+
+pub fn calendar_months(first: Int, size: Int) -> Stretch? {
+  :known(:date(try Month.of(first)), :date(try Month.of(first + size - 1)))
+}
+
+// "Year 2", "Y1-3", "years 1, 2 and 3" or "months 7 to 18". A list is only taken if it has no gap.
+fn numbered_at(words: Words, at: Int) -> Found<Stretch>? {
+  unit_at = words.past(at, "project|grant|budget")
+  unit = try months_in(words.at(unit_at))
+  first = try numbers.whole_at(words, unit_at + 1)
+  var last = first
+  loop {
+    if words.phrase(last.end, "-|to|through|thru") is some(next) {
+      last = numbers.whole_at(words, next) else break
+    } else {
+      following =
+        numbers.whole_at(words, words.phrase(last.end, ", and|,|and|&") else break) else break
+      if following.value != last.value + 1 or length_at(words, following.end - 1) is not none {
+        break
+      }
+
+      last = following
+    }
+  }
+
+  project_months((first.value - 1) * unit + 1, last.value * unit, last.end)
+}
+
+table ordinal(word: Str) -> Int? {
+  "first" or "1st"  => 1
+  "second" or "2nd" => 2
+  "third" or "3rd"  => 3
+  "fourth" or "4th" => 4
+  "fifth" or "5th"  => 5
+  else              => none
+}
+
+// "Second year", "first six months" or "final year".
+fn ordinal_at(words: Words, at: Int, project_size: Int) -> Found<Stretch>? {
+  next = words.past_hyphen(at + 1)
+  (size, end) = if length_at(words, next) is some(length) {
+    (Int(length.value), length.end)
+  } else {
+    (try months_in(words.at(next)), next + 1)
+  }
+
+  if words.is_one_of(at, "last|final") {
+    return project_months(max(project_size - size + 1, 1), project_size, end)
+  }
+
+  place = try ordinal(words.at(at))
+  project_months((place - 1) * size + 1, place * size, end)
+}
+
+fn fiscal_year_at(words: Words, at: Int, first_month: MonthOfYear) -> Found<Stretch>? {
+  number = try numbers.whole_at(words, words.past(try words.phrase(at, "fy|fiscal year"), "'|’"))
+  year = if number.value < 100 { 2000 + number.value } else { number.value }
+  first = months.next_named(first_month, year * 12 - 11)
+  Found { value: try calendar_months(first, 12), end: number.end }
+}
+
+table season(word: Str) -> (MonthOfYear, Int)? {
+  "spring"           => (1, 5)
+  "summer"           => (6, 3)
+  "fall" or "autumn" => (9, 4)
+  else               => none
+}
+
+fn month_name(word: Str) -> MonthOfYear? {
+  if word.size < 3 { return none }
+  MonthOfYear.of(try months.names.find_where(name => name.lower_ascii().starts_with(word)) + 1)
+}
+
+// "March", "1 Mar. 2028", "March 15th, 2028" or "summer of 2028".
+fn named_at(words: Words, at: Int) -> Found<Stretch>? {
+  name_at = if is_day(words.at(at)) { at + 1 } else { at }
+  name = words.at(name_at)
+  (first, size) = if month_name(name) is some(found) { (found, 1) } else { try season(name) }
+  if name_at > at and size > 1 { return none }
+
+  after_name = words.past(name_at + 1, ".")
+  end = if is_day(words.at(after_name)) and not counts_something(words, after_name) {
+    after_name + 1
+  } else {
+    name_at + 1
+  }
+
+  year = year_at(words, words.past(max(end, after_name), ",|of|-"))
+    else return Found { value: :named(first, size), end }
+  Found { value: try calendar_months(months.month(year.value, first), size), end: year.end }
+}
+
+// The 18 in "March 18 months" isn't a day.
+fn counts_something(words: Words, at: Int) -> Bool {
+  length_at(words, at) is not none or words.is_one_of(at + 1, "%|x|hours|hrs")
+}
+
+fn is_day(word: Str) -> Bool {
+  digits = word.trim_end_chars(ascii_set("stndrh"))
+  digits.size <= 2 and 1 <= (digits.to_int() else 0) <= 31
+}
+
+fn year_at(words: Words, at: Int) -> Found<Int>? {
+  is_short = words.is_one_of(at, "'|’")
+  digits_at = if is_short { at + 1 } else { at }
+  year = (if is_short { 2000 } else { 0 }) + try words.at(digits_at).to_int()
+  if months.first_year <= year <= months.last_year {
+    Found { value: year, end: digits_at + 1 }
+  } else {
+    none
+  }
+}
+
+// "2028-03", "2028-03-01", "3/2028", "3/1/2028", or a year by itself if it's near the project's.
+fn digits_at(words: Words, at: Int, budget: Budget) -> Found<Stretch>? {
+  if year_at(words, at) is some(year) {
+    if words.at(year.end) == "-" and month_number(words.at(year.end + 1)) is some(first) {
+      has_day = words.at(year.end + 2) == "-" and is_day(words.at(year.end + 3))
+      return one_month(year.value, first, year.end + if has_day { 4 } else { 2 })
+    }
+
+    if (year.value - months.year_of(budget.project.start)).abs() > 12 { return none }
+    return Found { value: try calendar_months(year.value * 12, 12), end: year.end }
+  }
+
+  first = try month_number(words.at(at))
+  next = try words.phrase(at + 1, "/")
+  has_day = is_day(words.at(next)) and words.at(next + 1) == "/"
+  year = try year_at(words, if has_day { next + 2 } else { next })
+  one_month(year.value, first, year.end)
+}
+
+fn month_number(word: Str) -> MonthOfYear? { MonthOfYear.of(try word.to_int()) }
+
+fn one_month(year: Int, first: MonthOfYear, end: Int) -> Found<Stretch>? {
+  Found { value: try calendar_months(months.month(year, first), 1), end }
+}
