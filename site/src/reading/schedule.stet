@@ -1,0 +1,224 @@
+// Puts a line's dates and lengths together into its timing.
+import ../rules/budget { Budget }
+import ../rules/months { Month, MonthOfYear }
+import ../rules/timing { Ending, MonthCount, Point, Project, Timing }
+import ./dates { Stretch }
+import ./numbers { Found }
+import ./words { Words, is_numeral }
+
+// `timing` is none if the line says nothing about when.
+pub data Schedule { timing: Timing?, is_repeated: Bool, names_one_month: Bool, doubts: List<Text> }
+
+// The word before a stretch of time, which says what it is to the line.
+table Lead | phrases: Str {
+  from     | "starting|starts|start|beginning|begins|from|as of|effective|between"
+  after    | "after"
+  until    | "until|till|up to|through|thru|to|ending|ends"
+  every    | "every|each"
+  at_end   | "at the end of|end of"
+  during   | "in|during|for|over|across|on|by|at the start of"
+}
+
+const whole_project = "throughout the project|throughout|all years|for the duration"
+const project_names = "project|grant|award"
+
+// What's been found so far.
+data Clues {
+  start: (Lead, Stretch)? = none,
+  end: Stretch? = none,
+  length: MonthCount? = none,
+  runs_to_the_end: Bool = false,
+}
+
+pub fn read_schedule(edit words: Words, budget: Budget) -> Schedule {
+  var clues = Clues {}, at = 0
+  while at < words.size() {
+    if clues.take_next(words, at, budget) is some(found) {
+      words.mark(at, found.end, if found.value { :timing } else { :unused })
+      at = found.end
+    } else {
+      at += 1
+    }
+  }
+
+  clues.schedule(budget.project)
+}
+
+// The value is false for a clue that was already given, since a line has only one timing.
+fn Clues.take_next(edit self, words: Words, at: Int, budget: Budget) -> Found<Bool>? {
+  if project_end_at(words, at) is some(end) {
+    @runs_to_the_end = true
+    return Found { value: true, end }
+  }
+
+  if words.phrase(at, "at the start|up front|upfront") is some(end) and words.at(end) != "of" {
+    return Found { value: @begin(:during, :known(:project_month(1), :project_month(1))), end }
+  }
+
+  if length_at(words, at) is some(length) {
+    is_new = @length is none
+    if is_new { @length = length.value }
+    return Found { value: is_new, end: length.end }
+  }
+
+  (lead, stretch) = try led_stretch_at(words, at, budget)
+  if lead == :until {
+    return Found { value: @finish(stretch.value), end: stretch.end }
+  }
+
+  is_new = @begin(lead, stretch.value)
+  joiners = if words.at(at) == "between" { "and" } else { "-" }
+  if words.phrase(stretch.end, joiners) is some(next)
+      and dates.stretch_at(words, next, budget) is some(last) {
+    return Found { value: is_new and @finish(last.value), end: last.end }
+  }
+
+  Found { value: is_new, end: stretch.end }
+}
+
+fn Clues.begin(edit self, lead: Lead, stretch: Stretch) -> Bool {
+  if @start is not none { return false }
+  @start = (lead, stretch)
+  true
+}
+
+fn Clues.finish(edit self, stretch: Stretch) -> Bool {
+  if @end is not none { return false }
+  @end = stretch
+  true
+}
+
+// "Throughout", "for the whole grant" or "until the end of the project".
+fn project_end_at(words: Words, at: Int) -> Int? {
+  if words.phrase(at, whole_project) is some(end) { return end }
+  next = words.past(try words.phrase(at, "for|over|to|until|through"), "the")
+  if words.phrase(next, "whole|entire|full|end of the|end of|rest of the") is some(name_at) {
+    return words.phrase(name_at, project_names)
+  }
+
+  end = try words.phrase(next, "end|project end")
+  if words.at(end) == "of" { none } else { end }
+}
+
+fn length_at(words: Words, at: Int) -> Found<MonthCount>? {
+  next = words.past(at, "for|over|lasting")
+  if next > at {
+    if words.phrase(next, "a year and a half") is some(end) { return Found { value: 18, end } }
+    if words.phrase(next, "half a year") is some(end) { return Found { value: 6, end } }
+    if words.phrase(next, "a year") is some(end) { return Found { value: 12, end } }
+    if words.phrase(next, "a month") is some(end) { return Found { value: 1, end } }
+  }
+
+  dates.length_at(words, next)
+}
+
+fn led_stretch_at(words: Words, at: Int, budget: Budget) -> (Lead, Found<Stretch>)? {
+  // "For 2030 vials" gives a count, and not a year.
+  if words.at(at) == "for" and words.at(at + 1).size == 4 and is_numeral(words.at(at + 1)) {
+    return none
+  }
+
+  for lead in Lead.all {
+    after_lead = words.phrase(at, lead.phrases) else continue
+    next = words.past(words.past(after_lead, "in|on|at|from"), "the end of|end of|the")
+    if dates.stretch_at(words, words.past(next, "the"), budget) is some(found) {
+      return (lead, found)
+    }
+  }
+
+  // With no word before it, "may", "summer" or "2030" is more likely to be something else.
+  found = try dates.stretch_at(words, at, budget)
+  is_range = words.is_one_of(found.end, "-|to|through|until")
+  is_unclear = found.end == at + 1 and (found.value is not :named(_, 1) or words.at(at) == "may")
+  if is_unclear and not is_range { none } else { (:during, found) }
+}
+
+fn Clues.schedule(self, project: Project) -> Schedule {
+  var doubts = List<Text>()
+  lead = @start?.0
+  start = if @start is some((_, stretch)) {
+    settle(stretch, @earliest_start(project), edit doubts)
+  } else {
+    none
+  }
+
+  first = @first_month(start) else timing.whole_project.start
+  last = if @end is some(stretch) {
+    settle(stretch, first.month(project), edit doubts)?.1
+  } else {
+    none
+  }
+
+  has_clue = @start is not none or @end is not none or @length is not none or @runs_to_the_end
+  found = @timing(first, start?.1, last)
+  if @length is some(length) and found.span(project).size() != length {
+    doubts.push("The dates don't make {length.with_noun("month")}, so I went by the dates.")
+  }
+
+  Schedule {
+    timing: if has_clue { found } else { none },
+    is_repeated: lead == some(:every),
+    names_one_month: @start is some((:during, :named(_, 1))) and found.end == :after(1),
+    doubts,
+  }
+}
+
+// In "March to August 2029", March is the one in 2029.
+fn Clues.earliest_start(self, project: Project) -> Int {
+  if @end is some(:known(_, :date(last))) and @start?.0 != some(:every) {
+    last - 11
+  } else {
+    project.start
+  }
+}
+
+// Gives a stretch's first and last months. One with no year is the next to come from `earliest`.
+fn settle(stretch: Stretch, earliest: Int, edit doubts: List<Text>) -> (Point, Point)? {
+  match stretch {
+    :known(first, last) => (first, last)
+    :named(name, size) => {
+      first = months.next_named(name, earliest)
+      doubts.push("No year is given, so I took {months.long_text(first)}, as a fixed date.")
+      settle(try dates.calendar_months(first, size), earliest, edit doubts)
+    }
+  }
+}
+
+fn Clues.first_month(self, start: (Point, Point)?) -> Point? {
+  if start is some((first, last)) {
+    return match (try @start).0 {
+      :after => moved(last, 1)
+      :at_end => last
+      else => first
+    }
+  }
+
+  // Six months that end in June begin in January.
+  if @end is some(:known(_, last)) and @length is some(length) {
+    moved(last, 1 - length)
+  } else {
+    none
+  }
+}
+
+fn Clues.timing(self, first: Point, end_of_start: Point?, last: Point?) -> Timing {
+  is_open = @runs_to_the_end or @start?.0 is some(:from | :after | :every)
+  end: Ending = if last is some(point) {
+    :through(point)
+  } else if @length is some(length) {
+    :after(length)
+  } else if end_of_start is some(point) and not is_open {
+    if point == first { :after(1) } else { :through(point) }
+  } else {
+    :with_project
+  }
+
+  Timing { start: first, end }
+}
+
+fn moved(point: Point, by: Int) -> Point? {
+  match point {
+    :project_month(number) => :project_month(try MonthCount.of(number + by))
+    :date(month) => :date(try Month.of(month + by))
+  }
+}

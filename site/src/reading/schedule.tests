@@ -1,0 +1,57 @@
+import ../rules/samples
+
+// The sample project runs from September 2027 to August 2029.
+fn schedule(text: Str) -> Schedule {
+  var words = Words(text)
+  read_schedule(edit words, samples.budget_of([]))
+}
+
+fn read(text: Str) -> Text? {
+  found = try schedule(text).timing
+  "{found.span(samples.budget_of([]).project).text()} {found.anchoring().name}"
+}
+
+fn unused(text: Str) -> List<Text> {
+  var words = Words(text)
+  _ = read_schedule(edit words, samples.budget_of([]))
+  words.pieces().filter(piece => piece.role == :unused).map(piece => piece.text)
+}
+
+test "a month with no year is the next one, and is a fixed date that the officer is told about" {
+  text = "for eighteen months starting in March"
+  expect read(text) == "Mar 2028 – Aug 2029 fixed"
+  expect schedule(text).doubts == ["No year is given, so I took March 2028, as a fixed date."]
+}
+
+expect read(each("in year 2", "Y2", "from year 2", "after the first year", "in the final year"))
+  == "Sep 2028 – Aug 2029 relative"
+
+expect read(each("for a year and a half", "18 months", "months 1-18", "through month 18"))
+  == "Sep 2027 – Feb 2029 relative"
+
+expect read(each("throughout", "for the whole grant", "Y1-Y2", "from year 1 to the end of year 2"))
+  == "Sep 2027 – Aug 2029 relative"
+
+expect read("up front") == "Sep 2027 relative"
+expect read("at the end of year 1") == "Aug 2028 relative"
+expect read("six months starting in month 4") == "Dec 2027 – May 2028 relative"
+
+expect read(each("March to August 2029", "Mar 2029 – Aug 2029", "6 months ending August 2029"))
+  == "Mar – Aug 2029 fixed"
+
+expect read(each("from November to February", "between Nov 2027 and Feb 2028"))
+  == "Nov 2027 – Feb 2028 fixed"
+
+expect read("in 2028") == "Jan – Dec 2028 fixed" and read("in May") == "May 2028 fixed"
+expect read("from March 2028 to the end of the project") == "Mar 2028 – Aug 2029 fixed_start"
+expect read("until June 2028") == "Sep 2027 – Jun 2028 fixed_end"
+expect read("every October") == "Oct 2027 – Aug 2029 fixed_start"
+expect schedule("every October").is_repeated and not schedule("in October").is_repeated
+expect read(each("we may need a summer student", "2030 vials", "for 2030 vials", "")) is none
+
+test "what doesn't fit one timing is pointed out" {
+  expect unused("in year 1 and in year 3") == ["in year 3"]
+  expect unused("6 months, or 9 months") == ["9 months"]
+  expect schedule("6 months from March 2028 to June 2028").doubts
+    == ["The dates don't make 6 months, so I went by the dates."]
+}
