@@ -1,0 +1,109 @@
+// How many of a thing a line asks for, and how much of a person's time.
+import ../rules/quantity { Quantity }
+import ./numbers { Found }
+import ./prices
+import ./words { Words }
+
+// Reads "2 summer months" or "1 month a year" as a part of the year. This comes before the dates
+// are read, which would take it for a length of time.
+pub fn read_months_of_effort(edit words: Words) -> Quantity? {
+  for at in 0..words.size() {
+    count = numbers.number_at(words, at) else continue
+    end = effort_unit_at(words, words.past_hyphen(count.end)) else continue
+    if count.value.top > 12 * count.value.bottom { continue }
+    share = quantity.fraction(count.value.top, 12 * count.value.bottom) else continue
+    words.mark(at, end, :quantity)
+    return share
+  }
+
+  none
+}
+
+const each_year = "a year|per year|each year|/ year|/ yr"
+
+fn effort_unit_at(words: Words, at: Int) -> Int? {
+  unit = "months|month|mos|mo"
+  if words.phrase(at, "summer|calendar|person|academic") is some(next) {
+    return words.past(try words.phrase(words.past_hyphen(next), unit), each_year)
+  }
+
+  end = try words.phrase(at, unit)
+  if words.phrase(end, each_year) is some(next) { return next }
+  if words.is_one_of(end, "of summer|summer|of effort|effort") { end } else { none }
+}
+
+// Reads "10 hours a week" as the hours in a year of 52 weeks.
+pub fn read_weekly_hours(edit words: Words) -> Quantity? {
+  for at in 0..words.size() {
+    count = numbers.number_at(words, at) else continue
+    next = words.phrase(count.end, "hours|hour|hrs|hr") else continue
+    end = words.phrase(next, "a week|per week|each week|/ week|/ wk|weekly") else continue
+    hours = quantity.fraction(52 * count.value.top, count.value.bottom) else continue
+    words.mark(at, end, :quantity)
+    return hours
+  }
+
+  none
+}
+
+// Reads "half a", "50%", "0.25 FTE" or "full-time".
+pub fn read_part(edit words: Words) -> Quantity? {
+  for at in 0..words.size() {
+    found = part_at(words, at) else continue
+    end = words.past(found.end, "- time|time|fte|effort")
+    words.mark(at, words.past(end, "of an|of a|an|a"), :quantity)
+    return found.value
+  }
+
+  none
+}
+
+fn part_at(words: Words, at: Int) -> Found<Quantity>? {
+  if words.phrase(at, "full time|fulltime") is some(end) {
+    return Found { value: quantity.one, end }
+  }
+
+  if numbers.fraction_at(words, at) is some(found) { return found }
+  number = try numbers.number_at(words, at)
+  if words.at(number.end) == "fte" { return number }
+  end = try words.phrase(number.end, "%|percent")
+
+  // The percentage in "plus 30% fringe" is a rate, and those come from the rules.
+  if words.is_one_of(end, "fringe|benefits|overhead|indirect|raise|raises|increase|inflation") {
+    return none
+  }
+
+  Found { value: try quantity.fraction(number.value.top, 100 * number.value.bottom), end }
+}
+
+// A number of things, such as the 3 in "3 laptops" or "laptops x3". `noun` is what it counts.
+pub data Count { value: Quantity, from: Int, to: Int, noun: Text }
+
+pub fn find_count(words: Words) -> Count? {
+  for at in 0..words.size() {
+    number = numbers.number_at(words, at) else continue
+    if words.at(at - 1) == "-" and words.is_joined(at) { continue }
+    from = if words.at(at - 1) == "x" { at - 1 } else { at }
+    to = words.past(number.end, "x")
+    return Count { value: number.value, from, to, noun: prices.singular(words.at(to)) }
+  }
+
+  none
+}
+
+fn effort(text: Str) -> Text? {
+  var words = Words(text)
+  found = read_months_of_effort(edit words)
+    else read_weekly_hours(edit words)
+    else try read_part(edit words)
+  "{found}"
+}
+
+expect effort(each("half a nurse", "half-time nurse", "nurse, 50%", "0.5 FTE", "6 months a year"))
+  == "0.5"
+
+expect effort(each("two summer months", "2 person-months", "2 months of summer salary")) == "1/6"
+expect effort("10 hrs/week") == "520" and effort("33.3 percent") == "0.333"
+expect effort(each("for 6 months", "plus 30% fringe", "0%", "18 calendar months")) is none
+expect find_count(Words("a -80 freezer")) is none
+expect find_count(Words("about 200 hours"))?.noun == "hour"
