@@ -1,0 +1,231 @@
+// Reads a researcher's words as budget lines. A reading is only a proposal: it says what it guessed
+// and what it didn't use, and counts for nothing until the officer confirms it.
+import unicode
+import ../rules/budget { Budget, Category, Line }
+import ../rules/costing { Basis }
+import ../rules/money
+import ../rules/quantity { Quantity }
+import ../rules/timing
+import ./effort { Count }
+import ./filing
+import ./prices { Price }
+import ./schedule { Schedule }
+import ./words { Words, is_numeral }
+import ./numbers
+
+// One line for each of the text's, numbered from `first_id`.
+pub fn read_lines(text: Str, budget: Budget, first_id: Int) -> List<Line> {
+  sources = text.lines().map(line => without_bullet(line)).filter(line => not line.is_empty())
+  List.filled_by(sources.size, at => Line { ..read_line(sources[at], budget), id: first_id + at })
+}
+
+fn without_bullet(line: Str) -> Text {
+  spaced = line.replace("\t", "  ")
+  text = unicode.trim(spaced)
+  (first, rest) = text.cut(' ')
+  is_numbered =
+    first.size <= 3 and is_numeral(first.trim_suffix(")")) and first[first.size - 1] is '.' | ')'
+  if is_numbered or first is "-" | "*" | "•" | "–" { unicode.trim(rest else "") } else { text }
+}
+
+// What the parts of the reader found in a line.
+data Findings {
+  price: Price?,
+  basis: Basis?,
+  part: Quantity?,
+  weekly_hours: Quantity?,
+  count: Count?,
+  schedule: Schedule,
+}
+
+// The order matters, since each part hides the words that it has taken from those after it.
+fn findings_in(edit words: Words, budget: Budget) -> Findings {
+  signed_price = prices.read_price(edit words)
+  months_of_effort = effort.read_months_of_effort(edit words)
+  weekly_hours = effort.read_weekly_hours(edit words)
+  when = schedule.read_schedule(edit words, budget)
+  part = months_of_effort else effort.read_part(edit words)
+  mark_other_amounts(edit words)
+  price = signed_price else prices.read_bare_price(edit words)
+  basis = price?.basis else prices.read_basis(edit words)
+  Findings { price, basis, part, weekly_hours, count: effort.find_count(words), schedule: when }
+}
+
+pub fn read_line(text: Str, budget: Budget) -> Line {
+  var words = Words(text)
+  found = findings_in(edit words, budget)
+  var line = Line { id: 0, name: "", price: found.price?.amount, doubts: found.schedule.doubts }
+
+  // Where no category fits, a share such as "10% effort" still shows that the line is someone's
+  // pay.
+  is_pay = file(edit line, text, budget) else (found.part is not none)
+  if is_pay and line.price is none { take_usual_pay(edit line, text, budget) }
+  settle_basis(edit line, found, is_pay)
+  settle_quantity(edit line, edit words, found, is_pay)
+
+  mark_leftovers(edit words)
+  line.name = name_in(words)
+  line.quote = words.pieces()
+  for piece in line.quote {
+    if piece.role == :unused { line.doubts.push("I didn't use “{piece.text}”.") }
+  }
+
+  line
+}
+
+// Picks the category, and returns whether it's one for people's pay, or none if no category fits.
+fn file(edit line: Line, text: Str, budget: Budget) -> Bool? {
+  fitting = filing.fitting_categories(text, budget.categories)
+  category = budget.categories[try fitting.first()]
+  line.category_id = category.id
+  if fitting.get(1) is some(other) {
+    line.doubts.push("This could also go under {budget.categories[other].name}.")
+  }
+
+  category.gets_raises
+}
+
+fn take_usual_pay(edit line: Line, text: Str, budget: Budget) {
+  usual = filing.usual_pay(text, budget.pay_scale) else return
+  line.price = usual.pay
+  line.doubts.push(
+    "No pay is given, so I took the usual {money.short_text(usual.pay.units)} a year for “{usual.role}”."
+  )
+}
+
+fn settle_basis(edit line: Line, found: Findings, is_pay: Bool) {
+  line.timing = found.schedule.timing else timing.whole_project
+  unit = found.price?.unit
+  if found.schedule.is_repeated {
+    line.basis = :repeated
+  } else if found.price is none and line.price is not none {
+    line.basis = :yearly
+  } else if found.basis is some(:yearly | :repeated) and found.schedule.names_one_month {
+    line.basis = :repeated
+    line.timing.end = :with_project
+  } else if found.basis is some(basis) {
+    line.basis = basis
+  } else if found.weekly_hours is not none or found.payments_a_year() is not none {
+    line.basis = :yearly
+  } else if is_pay and unit is none {
+    line.basis = :yearly
+    if line.price is not none {
+      line.doubts.push("I took the amount as a year's full-time pay.")
+    }
+  } else if found.schedule.timing is none and line.price is not none {
+    line.doubts.push("No date is given, so I spread it over the whole project.")
+  }
+
+  is_rate = line.basis == :yearly and line.timing.end == :after(1)
+  if is_rate {
+    line.doubts.push("This is one month's share of a year's price.")
+  }
+}
+
+fn Findings.counts_units(self) -> Bool { @count is some(count) and @price?.unit == count.noun }
+
+// A price by the semester is paid twice a year, unless the line says how many semesters there are.
+fn Findings.payments_a_year(self) -> Int? {
+  if @counts_units() { none } else { prices.times_a_year(try @price?.unit) }
+}
+
+fn settle_quantity(edit line: Line, edit words: Words, found: Findings, is_pay: Bool) {
+  var factors = [found.part, found.weekly_hours].filter_map(factor => factor)
+  if found.count is some(count) and is_for_each(edit line, count, found, is_pay) {
+    factors.push(count.value)
+    words.mark(count.from, if found.counts_units() { count.to + 1 } else { count.to }, :quantity)
+  }
+
+  if found.price?.unit is some(unit) {
+    if found.payments_a_year() is some(times) {
+      factors.push(quantity.fraction(times, 1) else panic("it's a small whole number"))
+      line.doubts.push("I counted {times.with_noun(unit)} to a year.")
+    } else if not found.is_counted(unit) {
+      line.doubts.push("The price is for each {unit}, so check how many there are.")
+    }
+  }
+
+  if found.weekly_hours is not none { line.doubts.push("I counted 52 weeks to a year.") }
+  for factor in factors {
+    line.quantity = line.quantity.times(factor) else {
+      line.doubts.push("The quantity is too large or too fine to use.")
+      return
+    }
+  }
+}
+
+fn Findings.is_counted(self, unit: Str) -> Bool {
+  match unit {
+    "hour" => @counts_units() or @weekly_hours is not none
+    "day" | "night" => @counts_units()
+    else => @count is not none
+  }
+}
+
+// "3 laptops, $4,500" is taken as $4,500 in all, but "2 postdocs, $60,000" as $60,000 each.
+fn is_for_each(edit line: Line, count: Count, found: Findings, is_pay: Bool) -> Bool {
+  price = found.price else return true
+  if count.value == quantity.one or price.scope == :for_each { return true }
+  if price.scope == :unsaid {
+    share = if is_pay { "each of the" } else { "all" }
+    line.doubts.push(
+      "I took {money.short_text(price.amount.units)} as the price for {share} {count.value}."
+    )
+  }
+
+  price.scope == :unsaid and is_pay
+}
+
+// A second amount, or one in another currency, mustn't be mistaken for a count or for dollars.
+fn mark_other_amounts(edit words: Words) {
+  for at in 0..words.size() {
+    if words.is_one_of(at, "$|€|£") {
+      end = if is_numeral(words.at(at + 1)) { words.past(at + 2, "k|m") } else { at + 1 }
+      words.mark(at, end, :unused)
+    } else if is_numeral(words.at(at)) and words.is_one_of(at + 1, "%") {
+      words.mark(at, at + 2, :unused)
+    }
+  }
+}
+
+const time_words =
+  "year|years|yr|month|months|week|weeks|semester|semesters|quarterly|weekly|daily|"
+    + "twice|biannual|biannually|every|before|except|next|euro|euros|eur|gbp|pounds"
+
+// Words that would have changed the reading, had they been understood.
+fn mark_leftovers(edit words: Words) {
+  var is_first_number = not words.pieces().any(piece => piece.role == :quantity)
+  for at in 0..words.size() {
+    is_number = numbers.number_at(words, at) is not none or is_numeral(words.at(at))
+    if is_number and is_first_number and effort.find_count(words)?.from == at {
+      is_first_number = false
+    } else if is_number or words.is_one_of(at, time_words) {
+      words.mark(at, at + 1, :unused)
+    }
+  }
+}
+
+const fillers = "a|an|the|of|for|at|to|in|on|and|plus|about|around|roughly|approx|x|each|"
+  + "we need|i need|need|we want|buy|hire|is|costs|costing"
+
+// The first run of words that's left over, without the small words at its ends.
+fn name_in(words: Words) -> Text {
+  var from = 0
+  while from < words.size() and is_filler(words, from) {
+    from = max(words.past(from, fillers), from + 1)
+  }
+
+  if from == words.size() { return "Unnamed line" }
+
+  var to = from + 1
+  while not words.at(to).is_empty() and not words.is_one_of(to, ",|;|:|(") { to += 1 }
+  while is_filler(words, to - 1) { to -= 1 }
+  name = words.original(from, to)
+  first = name.first_chars(1)
+  unicode.upper(first) + name.trim_prefix(first)
+}
+
+fn is_filler(words: Words, at: Int) -> Bool {
+  words.is_one_of(at, fillers)
+    or not words.at(at).char_list().any(char => char.is_digit() or unicode.is_letter(char))
+}

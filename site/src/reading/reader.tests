@@ -1,0 +1,140 @@
+import ../rules/budget { UsualPay }
+import ../rules/funders { Funder }
+import ../rules/samples
+
+// The project runs from September 2027 to August 2029.
+fn office() -> Budget {
+  Budget {
+    ..samples.budget_of([]),
+    categories: Funder.federal.categories(),
+    pay_scale: [
+      UsualPay { id: 1, role: "technician", pay: 52_000 },
+      UsualPay { id: 2, role: "senior technician", pay: 70_000 },
+    ],
+  }
+}
+
+fn read(text: Str) -> Text {
+  budget = office()
+  line = read_line(text, budget)
+  category = budget.categories.first_where(it => line.category_id == it.id)?.name else "?"
+  price = line.price.map(it => money.short_text(it.units)) else "?"
+  "{line.name} | {category} | {line.quantity} × {price} {line.basis.label} | "
+    + line.timing.span(budget.project).text()
+}
+
+fn doubts(text: Str) -> List<Text> { read_line(text, office()).doubts }
+
+test "half a technician for eighteen months starting in March" {
+  text = "half a technician for eighteen months starting in March"
+  expect read(text)
+    == "Technician | Staff and postdocs | 0.5 × $52,000 a year | Mar 2028 – Aug 2029"
+  expect doubts(text) == [
+    "No year is given, so I took March 2028, as a fixed date.",
+    "No pay is given, so I took the usual $52,000 a year for “technician”.",
+  ]
+  expect read_line(text, office()).quote.map(piece => "{piece.role.name}:{piece.text}")
+    == ["quantity:half a", "plain: technician ", "timing:for eighteen months starting in March"]
+}
+
+const clear_lines: List<(Text, Text)> = [
+  (
+    "Two half-time postdocs at $61k/yr, Y2",
+    "Postdocs | Staff and postdocs | 1 × $61,000 a year | Sep 2028 – Aug 2029",
+  ),
+  (
+    "PI, 2 summer months at $138,000 a year",
+    "PI | Senior personnel | 1/6 × $138,000 a year | Sep 2027 – Aug 2029",
+  ),
+  ("3 laptops at $1,500 each, up front", "Laptops | Supplies | 3 × $1,500 in total | Sep 2027"),
+  ("3 laptops, $4,500 total, month 2", "3 laptops | Supplies | 1 × $4,500 in total | Oct 2027"),
+  ("freezer 14,500 in Nov 2027", "Freezer | Equipment | 1 × $14,500 in total | Nov 2027"),
+  (
+    "Undergrad, 200 hours at $18/hr in summer 2028",
+    "Undergrad | Students | 200 × $18 in total | Jun – Aug 2028",
+  ),
+  (
+    "annual software license $900",
+    "Software license | Supplies | 1 × $900 a year | Sep 2027 – Aug 2029",
+  ),
+  (
+    "Tuition: 4 semesters at $9,000 per semester, throughout",
+    "Tuition | Tuition | 4 × $9,000 in total | Sep 2027 – Aug 2029",
+  ),
+  (
+    "Subaward to Univ. of Maine\t$5,000/mo\tuntil June 2028",
+    "Subaward to Univ. of Maine | Subawards | 1 × $5,000 a month | Sep 2027 – Jun 2028",
+  ),
+]
+
+test "a clear line is read with no doubts" {
+  (text, expected) = clear_lines[each(0..clear_lines.size)]
+  expect read(text) == expected
+  expect doubts(text) == []
+}
+
+test "a count with no 'each' is all of a thing, but each of several people" {
+  expect read("3 trips, $4,500 in year 1").contains("| 1 × $4,500 in total")
+  expect doubts("3 trips, $4,500 in year 1") == ["I took $4,500 as the price for all 3."]
+  expect read("2 nurses, $80,000/yr").contains("| 2 × $80,000 a year")
+  expect doubts("2 nurses, $80,000/yr") == ["I took $80,000 as the price for each of the 2."]
+}
+
+test "a yearly price in a named month is paid in full in that month" {
+  expect read(each("conference $2,500 every October", "conference in October, $2,500 a year"))
+    == "Conference | Travel | 1 × $2,500 once a year | Oct 2027 – Aug 2029"
+}
+
+test "semesters and weeks are counted up to a year" {
+  expect read("grad student tuition, $9,000 per semester")
+    == "Grad student tuition | Tuition | 2 × $9,000 a year | Sep 2027 – Aug 2029"
+  expect doubts("grad student tuition, $9,000 per semester")
+    == ["This could also go under Students.", "I counted 2 semesters to a year."]
+  expect read("undergrad 10 hours a week at $18 an hour").contains("| 520 × $18 a year")
+  expect doubts("undergrad at $18 an hour, year 1")
+    == ["The price is for each hour, so check how many there are."]
+}
+
+test "the usual pay is for the longest role, and only for a line that's pay" {
+  expect read("senior technician").contains("$70,000 a year")
+  expect read("travel for the technician").starts_with("Travel for the technician | Travel | 1 × ?")
+}
+
+test "a share of someone's effort is pay, even if no category fits" {
+  expect read("Dr. Chen 10% effort on $180,000").starts_with("Dr. Chen | ? | 0.1 × $180,000 a year")
+}
+
+test "nothing that could change the cost is passed over in silence" {
+  expect doubts("reagents $5,000/yr plus $2,000 setup") == ["I didn't use “$2,000”."]
+  expect doubts("nurse $80k/yr plus 30% fringe") == ["I didn't use “30%”."]
+  expect doubts("fieldwork $3,000 in years 1 and 3") != []
+  expect doubts("fieldwork $3,000 in year 1, twice") == ["I didn't use “twice”."]
+  expect doubts("reagents -$500 in year 1") == ["I didn't use “-”."]
+  expect doubts("-80 freezer at $14,500 in year 1") == ["I didn't use “80”."]
+  expect doubts("reagents $500") == ["No date is given, so I spread it over the whole project."]
+  expect read("reagents €500 in year 1").contains("× ?")
+}
+
+test "blank lines and bullets are dropped" {
+  lines = read_lines("1. Reagents $5/yr\r\n\n  \n• Travel $6/yr\n- 2 kits at $7\n-\n", office(), 8)
+  expect lines.map(line => (line.id, line.name, "{line.quantity}"))
+    == [(8, "Reagents", "1"), (9, "Travel", "1"), (10, "Kits", "2")]
+}
+
+const vocabulary: List<Text> = [
+  "half", "a", "technician", "for", "18", "months", "starting", "in", "March", "2099", "$",
+  "52,000", "k", "/", "year", "-", "to", "each", "every", "%", "0", "999999999", "1.5", "per",
+  "week", "x", "hours", "fy", "last", "after", "summer", "and", "we", "need", "İ", ",", "2000",
+  "ending", "10",
+]
+
+test "any jumble of budget words is read, and keeps its own words" (picks: List<u8>) {
+  text = picks.map(pick => vocabulary[pick % vocabulary.size]).join(" ")
+  line = read_line(text, office())
+  expect line.quote.map(piece => piece.text).join("") == text
+  expect not line.is_confirmed and not line.name.is_empty()
+}
+
+test "any text at all is read" (text: Text) {
+  expect read_lines(text, office(), 1).size <= text.lines().size
+}
