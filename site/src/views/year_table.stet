@@ -1,0 +1,74 @@
+// One of the two tables.
+import fields
+import extra/data_table
+import ../desk
+import ../rules/money
+import ../rules/periods { Cut, Period }
+import ../rules/tables { Heading }
+import ../writing/labels
+
+// `amounts` has a figure for each year, and then their total.
+data TableLine { position: Size, label: Text, amounts: List<Int> }
+TableLine is fields.Fields
+
+table row_class(heading: Heading) -> Literal {
+  :line(_)                               => "row-line"
+  :category(_) or :benefits or :overhead => "row-cost"
+  :direct                                => "row-subtotal"
+  :eligible                              => "row-aside"
+  :total                                 => "row-total"
+}
+
+pub view YearTable(cut: Cut, shows_lines: Bool) {
+  live source = desk.tables.by(cut)
+  live years = @source.periods + [periods.whole_project(desk.budget)]
+  live lines = List
+    .filled_by(@source.rows.size, position => TableLine {
+      position,
+      label: labels.heading_text(@source.rows[position].heading, desk.budget),
+      amounts: @source.rows[position].cells + [@source.rows[position].total],
+    })
+    .filter(line => shows_lines or @source.rows[line.position].heading is not :line(_))
+  live columns = [data_table.column("label", "Category", sortable: false)] + @years.map(column_for)
+  live table = data_table.table(@lines, line => "{line.position}", @columns, is_paged: false)
+
+  <section class="panel year-table" id="table-{cut.name}">
+    <h2>{cut.label}</h2>
+    <data_table.Table table={@table} label={cut.label} cards={false} class="pin-first">
+      view header(index, column) {
+        if @years.first_where(year => year.name == column.field) is some(year) {
+          <th scope="col" class="year">{year.name} <small>{year.span.text()}</small></th>
+        } else {
+          <data_table.Header table={@table} index={index} column={column}/>
+        }
+      }
+      // Every row is drawn, and not just those in view, so that the table prints and copies whole.
+      view body() {
+        for index, position in @table.positions key position {
+          row = @table.row_at(position) else continue
+          heading = @source.rows.get(row.record.position)?.heading else continue
+          <data_table.TableRow table={@table} index={index} row={row} class={row_class(heading)}>
+            view cell(line, field) {
+              if @years.find_where(year => year.name == field) is some(at) {
+                cents = line.amounts.get(at) else return
+                <Figure cents={cents}/>
+              } else {
+                {line.label}
+              }
+            }
+          </data_table.TableRow>
+        }
+      }
+    </data_table.Table>
+  </section>
+}
+
+fn column_for(year: Period) -> data_table.Column {
+  data_table.column(year.name, year.name, sortable: false, numeric: true, has_data: false)
+}
+
+view Figure(cents: Int) {
+  <span class="figure">
+    if cents == 0 { "–" } else { {money.plain_text(cents)} }
+  </span>
+}

@@ -1,0 +1,16 @@
+// What rows are called, on the page and in what's exported.
+import ../rules/budget { Budget }
+import ../rules/money
+import ../rules/tables { Heading }
+
+pub fn heading_text(heading: Heading, budget: Budget) -> Text {
+  match heading {
+    :line(position) => budget.lines[position].name
+    :category(position) => budget.categories[position].name
+    :benefits => "Benefits"
+    :direct => "Direct costs"
+    :eligible => "Eligible for overhead"
+    :overhead => "Overhead at {money.percent_text(budget.overhead_rate)}"
+    :total => "Total"
+  }
+}
