@@ -50,3 +50,26 @@ main { padding: 1.25rem max(var(--gutter), (100% - var(--page-width)) / 2) 4rem 
 .year-table .row-subtotal td { font-weight: 600; border-top: 1px solid var(--muted-foreground) }
 .year-table .row-total { --row-background: color-mix(in oklab, var(--primary) 10%, var(--sheet)) }
 .year-table .row-total td { font-weight: 700; border-top: 1px solid var(--foreground) }
+
+.year-table .figure {
+  display: inline-block;
+  width: auto;
+  min-width: 2.5rem;
+  margin: -0.15rem -0.4rem;
+  padding: 0.15rem 0.4rem;
+  border-radius: 5px;
+  font: inherit;
+  color: inherit;
+  text-align: end;
+  cursor: pointer;
+}
+
+.year-table .figure:hover { background: color-mix(in oklab, var(--primary) 18%, transparent) }
+.year-table .figure[aria-pressed="true"] { background: var(--primary); color: var(--primary-foreground) }
+
+/* A main column, with a narrow one beside it where there's room. */
+.beside { display: grid; grid-template-columns: minmax(0, 1fr); gap: 1rem; align-items: start }
+
+@media screen and (width >= 62rem) {
+  .beside { grid-template-columns: minmax(0, 1fr) 22rem }
+}

@@ -32,3 +32,19 @@ test "each line can be shown under its category" {
   expect figures(tab, "project_years", "Reagents")
     == ["10,800.00", "10,800.00", "10,800.00", "32,400.00"]
 }
+
+test "picking a figure explains it" {
+  tab = open_tab("/")
+  expect tab.texts(css(".explainer h2")) == ["Total"]
+  tab.click("Staff and postdocs, FY 2030: $10,962.63")
+  expect tab.texts(css(".explainer header > *"))
+    == ["FY 2030 · Jul 2029 – Jun 2030", "Staff and postdocs", "$10,962.63"]
+  expect tab.texts(css(".explainer .part")) == ["Postdoc $10,962.63"]
+  expect tab.texts(css(".explainer .note")) == [
+    "Jul – Aug 2029: $10,962.63, for 2 months at $65,775.80 a year.",
+    "Raises on the quoted $62,000 account for $629.30 of this.",
+  ]
+
+  tab.click("Close the explanation")
+  expect tab.texts(css(".explainer h2")) == ["Total"]
+}

@@ -1,5 +1,6 @@
 // The recut budget.
 import ../rules/periods { Cut }
+import ./explainer { Explainer }
 import ./year_table { YearTable }
 
 var shows_lines = false
@@ -12,6 +13,11 @@ pub view BudgetScreen() {
         "Show each line"
       </label>
     </div>
-    for cut in Cut.all { <YearTable cut={cut} shows_lines={@shows_lines}/> }
+    <div class="beside">
+      <div class="stack">
+        for cut in Cut.all { <YearTable cut={cut} shows_lines={@shows_lines}/> }
+      </div>
+      <Explainer/>
+    </div>
   </div>
 }

@@ -6,6 +6,7 @@ import ../rules/money
 import ../rules/periods { Cut, Period }
 import ../rules/tables { Heading }
 import ../writing/labels
+import ./explainer { Cell }
 
 // `amounts` has a figure for each year, and then their total.
 data TableLine { position: Size, label: Text, amounts: List<Int> }
@@ -51,7 +52,12 @@ pub view YearTable(cut: Cut, shows_lines: Bool) {
             view cell(line, field) {
               if @years.find_where(year => year.name == field) is some(at) {
                 cents = line.amounts.get(at) else return
-                <Figure cents={cents}/>
+                year = if at < @source.periods.size { some(Int(at)) } else { none }
+                <Figure
+                  cents={cents}
+                  cell={Cell { cut, heading, year }}
+                  name="{line.label}, {field}"
+                />
               } else {
                 {line.label}
               }
@@ -67,8 +73,13 @@ fn column_for(year: Period) -> data_table.Column {
   data_table.column(year.name, year.name, sortable: false, numeric: true, has_data: false)
 }
 
-view Figure(cents: Int) {
-  <span class="figure">
+view Figure(cents: Int, cell: Cell, name: Str) {
+  <button
+    class="plain figure"
+    aria-label="{name}: {money.text(cents)}"
+    aria-pressed={explainer.picked == cell}
+    on.click={explainer.pick(cell)}
+  >
     if cents == 0 { "–" } else { {money.plain_text(cents)} }
-  </span>
+  </button>
 }

@@ -1,6 +1,7 @@
 // What rows are called, on the page and in what's exported.
 import ../rules/budget { Budget }
 import ../rules/money
+import ../rules/quantity { Quantity }
 import ../rules/tables { Heading }
 
 pub fn heading_text(heading: Heading, budget: Budget) -> Text {
@@ -13,4 +14,9 @@ pub fn heading_text(heading: Heading, budget: Budget) -> Text {
     :overhead => "Overhead at {money.percent_text(budget.overhead_rate)}"
     :total => "Total"
   }
+}
+
+pub fn price_text(how_many: Quantity, cents: Int) -> Text {
+  price = money.short_text(cents)
+  if how_many == quantity.one { price } else { "{how_many} × {price}" }
 }

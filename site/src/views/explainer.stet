@@ -1,0 +1,69 @@
+// The panel beside the tables, which explains the figure that was last picked.
+import icons { Icon }
+import ../desk
+import ../rules/money
+import ../rules/periods { Cut }
+import ../rules/tables { Heading }
+import ../writing/explanation { Part, explain }
+
+// A cell of one of the tables. `year` is none for the column of totals.
+pub data Cell { cut: Cut, heading: Heading, year: Int? }
+
+var last_picked: Cell? = none
+
+// A change to the budget can take a picked cell's row or column away.
+pub live picked: Cell? = if @last_picked is some(cell) and exists(cell) { cell } else { none }
+
+pub fn pick(cell: Cell) { @last_picked = cell }
+
+fn exists(cell: Cell) -> Bool {
+  table = desk.tables.by(cell.cut)
+  table.rows.any(row => row.heading == cell.heading) and (cell.year else 0) < table.periods.size
+}
+
+pub view Explainer() {
+  live cell = @picked else Cell { cut: :project_years, heading: :total, year: none }
+  live period = if @cell.year is some(year) {
+    desk.tables.by(@cell.cut).periods[year]
+  } else {
+    periods.whole_project(desk.budget)
+  }
+
+  live found = explain(@cell.heading, @period.span, desk.tables.charges, desk.budget)
+  live period_name = if @cell.year is none { "Whole project" } else { @period.name }
+
+  <aside class="panel explainer" class.is-open={@picked is not none} aria-label="Explanation">
+    <header aria-live="polite">
+      <p class="period">"{@period_name} · {@period.span.text()}"</p>
+      <h2>{@found.title}</h2>
+      <p class="amount">{money.text(@found.cents)}</p>
+    </header>
+    if @picked is not none {
+      <button
+        class="ghost icon small close"
+        aria-label="Close the explanation"
+        on.click={@last_picked = none}
+      >
+        <Icon name={icons.x}/>
+      </button>
+    }
+    <p class="summary">{@found.summary}</p>
+    <Parts parts={@found.parts}/>
+    if @picked is none {
+      <p class="hint">
+        <Icon name={icons.mouse_pointer_click}/>"Pick any figure in the tables to see its working."
+      </p>
+    }
+  </aside>
+}
+
+pub view Parts(parts: List<Part>) {
+  <ul class="parts">
+    for at, part in parts key at {
+      <li>
+        <div class="part"><span>{part.label}</span>" "<b>{money.text(part.cents)}</b></div>
+        for index, note in part.notes key index { <p class="note">{note}</p> }
+      </li>
+    }
+  </ul>
+}

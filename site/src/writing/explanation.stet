@@ -1,0 +1,182 @@
+// Says in words where a figure comes from.
+import ../rules/budget { Budget, Category, Line }
+import ../rules/money
+import ../rules/months { Span }
+import ../rules/overhead { Charge }
+import ../rules/tables { Heading }
+import ./labels
+
+pub data Part { label: Text, cents: Int, notes: List<Text> = [] }
+
+// The parts add up to the figure.
+pub data Explanation { title: Text, cents: Int, summary: Text, parts: List<Part> }
+
+pub fn explain(heading: Heading, span: Span, all_charges: [Charge], budget: Budget) -> Explanation {
+  charges = all_charges.filter(charge => span.has(charge.entry.share.month))
+  cents = sum(charges, heading)
+  Explanation {
+    title: labels.heading_text(heading, budget),
+    cents,
+    summary: summary(heading, charges, budget),
+    parts: parts(heading, charges, budget).filter(part => part.cents != 0),
+  }
+}
+
+fn sum(charges: [Charge], heading: Heading) -> Int {
+  charges.sum(charge => heading.part_of(charge))
+}
+
+fn in_category(charges: [Charge], position: Size) -> List<Charge> {
+  charges.filter(charge => charge.entry.category == position)
+}
+
+fn summary(heading: Heading, charges: [Charge], budget: Budget) -> Text {
+  if sum(charges, heading) == 0
+      and heading is :line(_) | :category(_) | :benefits | :direct | :total {
+    return "Nothing is charged here in these months."
+  }
+
+  eligible = sum(charges, :eligible)
+  match heading {
+    :line(at) => {
+      category =
+        budget.category_position(budget.lines[at]) else panic("a charged line has a category")
+      treatment_text(budget.categories[category])
+    }
+    :category(at) => treatment_text(budget.categories[at])
+    :benefits => "Benefits are a percentage of pay after raises, at each category's own rate."
+    :direct => "Direct costs are every category's costs, plus benefits."
+    :eligible => "Overhead is charged on direct costs, less what's excluded or above a cap."
+    :overhead =>
+      percentage_text(budget.overhead_rate, eligible, "that's eligible", sum(charges, :overhead))
+    :total => "The total is the direct costs, plus overhead on the part of them that's eligible."
+  }
+}
+
+fn treatment_text(category: Category) -> Text {
+  match category.overhead {
+    :charged => "This cost bears overhead in full."
+    :excluded => "This cost is excluded from overhead."
+    :capped(cap) => "Only the first {money.short_text(cap.units)} of each, over the whole project, bears overhead."
+  }
+}
+
+// Someone will check this with a calculator, so it owns up to any cent that rounding has moved.
+fn percentage_text(rate: money.Percent, base: Int, base_name: Str, charged: Int) -> Text {
+  sentence = "This is {money.percent_text(rate)} of the {money.text(base)} {base_name}"
+  difference = charged - money.percent_of(base, rate)
+  if difference == 0 { return "{sentence}." }
+  "{sentence}, with {money.signed_text(difference)} from rounding in other periods or lines."
+}
+
+fn parts(heading: Heading, charges: [Charge], budget: Budget) -> List<Part> {
+  match heading {
+    :line(at) => [line_part(at, charges, budget)]
+    :category(at) => {
+      own = in_category(charges, at)
+      Set.of(own.map(charge => charge.entry.line))
+        .keys()
+        .sorted()
+        .map(line => line_part(line, own, budget))
+    }
+    :benefits => each_category(charges, budget, (category, own) => [benefits_part(category, own)])
+    :direct => each_category(charges, budget, (category, own) => [
+      Part { label: category.name, cents: own.sum(charge => charge.entry.share.amount) },
+    ]) + [Part { label: "Benefits", cents: sum(charges, :benefits) }]
+    :eligible => [Part { label: "Direct costs", cents: sum(charges, :direct) }]
+      + each_category(charges, budget, (category, own) => deductions(category, own, budget))
+    :overhead => each_category(charges, budget, (category, own) => [overhead_part(category, own)])
+    :total => [Heading.direct, :overhead].map(row => Part {
+      label: labels.heading_text(row, budget),
+      cents: sum(charges, row),
+      notes: [summary(row, charges, budget)],
+    })
+  }
+}
+
+fn each_category(
+  charges: [Charge],
+  budget: Budget,
+  parts_of: fn(Category, [Charge]) -> List<Part>,
+) -> List<Part> {
+  var found = List<Part>()
+  for at, category in budget.categories {
+    found.append(parts_of(category, in_category(charges, at)))
+  }
+
+  found
+}
+
+fn benefits_part(category: Category, charges: [Charge]) -> Part {
+  pay = charges.sum(charge => charge.entry.share.amount)
+  cents = sum(charges, :benefits)
+  Part {
+    label: category.name,
+    cents,
+    notes: [percentage_text(category.benefits, pay, "in pay", cents)],
+  }
+}
+
+fn overhead_part(category: Category, charges: [Charge]) -> Part {
+  with_benefits = if sum(charges, :benefits) > 0 { ", benefits included" } else { "" }
+  Part {
+    label: category.name,
+    cents: sum(charges, :overhead),
+    notes: ["On {money.text(sum(charges, :eligible))}{with_benefits}."],
+  }
+}
+
+// What a category takes off the direct costs, before overhead is charged.
+fn deductions(category: Category, charges: [Charge], budget: Budget) -> List<Part> {
+  :capped(cap) = category.overhead else {
+    cents = sum(charges, :eligible) - sum(charges, :direct)
+    return [Part { label: category.name, cents, notes: ["Excluded from overhead."] }]
+  }
+
+  var found = List<Part>()
+  for _, own in charges.group_by(charge => charge.entry.payee) {
+    found.push(Part {
+      label: budget.lines[own[0].entry.line].name,
+      cents: sum(own, :eligible) - sum(own, :direct),
+      notes: [
+        "The part above its first {money.short_text(cap.units)}, counting from the project's start.",
+      ],
+    })
+  }
+
+  found
+}
+
+fn line_part(position: Size, all_charges: [Charge], budget: Budget) -> Part {
+  line = budget.lines[position]
+  charges = all_charges.filter(charge => charge.entry.line == position)
+  var notes = List<Text>()
+  paid = charges.filter(charge => line.basis != :repeated or charge.entry.share.amount > 0)
+  for _, run in paid.group_by(charge => charge.entry.share.price) {
+    notes.push(run_text(line, run, budget))
+  }
+
+  raises = charges.sum(charge => charge.entry.share.amount - charge.entry.share.unraised)
+  if raises > 0 {
+    quoted = money.short_text(line.price?.units else panic("a charged line has a price"))
+    notes.push("Raises on the quoted {quoted} account for {money.text(raises)} of this.")
+  }
+
+  Part { label: line.name, cents: sum(charges, :line(position)), notes }
+}
+
+// Some months of a line that are all at one price.
+fn run_text(line: Line, run: [Charge], budget: Budget) -> Text {
+  shares = run.map(charge => charge.entry.share)
+  span = Span { from: shares[0].month, to: shares[shares.size - 1].month + 1 }
+  price = labels.price_text(line.quantity, shares[0].price)
+  line_months = line.timing.span(budget.project).size()
+  working = match line.basis {
+    :yearly | :monthly => "{shares.size.with_noun("month")} at {price} {line.basis.label}"
+    :repeated => "{shares.size.with_noun("yearly payment")} of {price}"
+    :total if shares.size == line_months => "{price} in total"
+    :total => "{shares.size} of the {line_months} months that share {price}"
+  }
+
+  "{span.text()}: {money.text(shares.sum(share => share.amount))}, for {working}."
+}

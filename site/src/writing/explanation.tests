@@ -1,0 +1,82 @@
+import ../rules/ledger
+import ../rules/months { month }
+import ../rules/periods { Cut }
+import ../rules/samples { Sketch, budget_of, equipment, line, staff, subawards }
+import ../rules/tables { tables_of }
+
+fn example() -> Budget {
+  budget_of([
+    line("Technician", staff, 12_000, :yearly),
+    line("Freezer", equipment, 9_000, :total, :date(month(2028, 8)), :after(3)),
+    line("Service", equipment, 500, :repeated),
+    line("State", subawards, 24_000, :yearly),
+  ])
+}
+
+// The summary, and then each part with its notes.
+fn words(heading: Heading, year: Int) -> List<Text> {
+  budget = example()
+  found =
+    explain(heading, Cut.project_years.year_span(budget, year - 1), ledger.recut(budget), budget)
+  [found.summary]
+    + found.parts.flat_map(part => ["{part.label} {money.short_text(part.cents)}"] + part.notes)
+}
+
+test "pay is explained a price at a time" {
+  expect words(:category(0), 1) == [
+    "This cost bears overhead in full.",
+    "Technician $12,200",
+    "Sep 2027 – Jun 2028: $10,000.00, for 10 months at $12,000 a year.",
+    "Jul – Aug 2028: $2,200.00, for 2 months at $13,200 a year.",
+    "Raises on the quoted $12,000 account for $200.00 of this.",
+  ]
+  expect words(:benefits, 1)[1..] == ["Staff $3,050", "This is 25% of the $12,200.00 in pay."]
+}
+
+test "a total that crosses a year's end says how much of it is here" {
+  expect words(:category(1), 2) == [
+    "This cost is excluded from overhead.",
+    "Freezer $6,000",
+    "Sep – Oct 2028: $6,000.00, for 2 of the 3 months that share $9,000.",
+    "Service $500",
+    "Sep 2028: $500.00, for 1 yearly payment of $500.",
+  ]
+}
+
+test "what's eligible shows what was taken off, and why" {
+  expect words(:eligible, 2)[1..] == [
+    "Direct costs $47,275",
+    "Equipment −$6,500",
+    "Excluded from overhead.",
+    "State −$23,000",
+    "The part above its first $25,000, counting from the project's start.",
+  ]
+  expect words(:overhead, 2) == [
+    "This is 50% of the $17,775.00 that's eligible.",
+    "Staff $8,387.50",
+    "On $16,775.00, benefits included.",
+    "Subawards $500",
+    "On $1,000.00.",
+  ]
+}
+
+expect words(:line(0), 3) == ["Nothing is charged here in these months."]
+
+expect percentage_text(50, 100, "in pay", 49)
+  == "This is 50% of the $1.00 in pay, with −$0.01 from rounding in other periods or lines."
+
+test "every figure in both tables is the sum of the parts that explain it" (sketch: Sketch) {
+  set_time_limit(120s)
+  budget = sketch.budget()
+  tables = tables_of(budget)
+  for cut in Cut.all {
+    table = tables.by(cut)
+    for row in table.rows {
+      for at, period in table.periods {
+        found = explain(row.heading, period.span, tables.charges, budget)
+        expect found.cents == row.cells[at]
+        expect found.parts.sum(part => part.cents) == row.cells[at]
+      }
+    }
+  }
+}
