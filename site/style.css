@@ -25,6 +25,9 @@ body { background: var(--paper) }
 }
 
 .masthead h1 { display: flex; gap: 0.5rem; align-items: center; margin: 0; font-size: 1.1rem; color: inherit }
+.masthead .tools { display: flex; gap: 0.25rem; margin-inline-start: auto }
+.masthead .tools > button { color: inherit }
+.masthead .tools > button:is(:hover, [aria-expanded="true"]) { background: #fff2 }
 
 main { padding: 1.25rem max(var(--gutter), (100% - var(--page-width)) / 2) 4rem }
 
@@ -37,6 +40,9 @@ main { padding: 1.25rem max(var(--gutter), (100% - var(--page-width)) / 2) 4rem 
 }
 
 .panel h2 { margin: 0 0 0.5rem; font-size: 1.15rem }
+
+.month-field { display: inline-flex; gap: 0.25rem }
+.month-field select { width: auto }
 
 /* The two tables. Their cells are drawn by extra/data_table, so a view's own sheet wouldn't reach them. */
 .year-table tr { --row-background: var(--sheet) }

@@ -1,5 +1,5 @@
 import test_tabs { css, open_tab }
-import ./visits { figures }
+import ./visits { enter, figures, total }
 
 with test_tabs
 
@@ -47,4 +47,58 @@ test "picking a figure explains it" {
 
   tab.click("Close the explanation")
   expect tab.texts(css(".explainer h2")) == ["Total"]
+}
+
+test "a later start moves relative lines, and leaves a fixed date in place" {
+  tab = open_tab("/")
+  tab.type("Start, month", "November")
+  expect figures(tab, "fiscal_years", "Supplies")
+    == ["7,200.00", "10,800.00", "10,800.00", "3,600.00", "32,400.00"]
+  expect figures(tab, "fiscal_years", "Students") == ["2,400.00", "4,800.00", "–", "–", "7,200.00"]
+  expect figures(tab, "project_years", "Total").last() == total(tab).trim_prefix("$")
+}
+
+test "several moves of the start are undone at once, and can be redone" {
+  tab = open_tab("/")
+  expect total(tab) == "$638,824.11" and tab.is_disabled("Undo")
+  enter(tab, "Project", "Mudflats")
+  tab.click("Start a month later")
+  tab.click("Start a month later")
+  tab.click("Undo")
+  expect total(tab) == "$638,824.11" and tab.value("Project") == "Mudflats"
+  tab.press("control+shift+z")
+  expect tab.value("Start, month") == "11"
+}
+
+test "a length that's out of range is turned down" {
+  tab = open_tab("/")
+  enter(tab, "Months", each("0", "121", "soon", ""))
+  expect total(tab) == "$638,824.11" and tab.is_disabled("Undo")
+}
+
+test "the explanation lets go of a year that's no longer there" {
+  tab = open_tab("/")
+  tab.click("Travel, Year 3: $4,800.00")
+  enter(tab, "Months", "12")
+  expect tab.texts(css(".explainer header > *"))
+    == ["Whole project · Sep 2027 – Aug 2028", "Total", "$256,903.16"]
+}
+
+test "the budget outlasts a reload, and two tabs don't undo each other's work" {
+  tab = open_tab("/")
+  other = open_tab("/")
+  enter(tab, "Project", "Mudflats")
+  enter(other, "Months", "24")
+  expect tab.value("Months") == "24" and tab.is_disabled("Undo")
+  tab.reload()
+  expect tab.value("Project") == "Mudflats" and tab.value("Months") == "24"
+}
+
+test "a saved budget that's damaged is owned up to" {
+  tab = open_tab("/")
+  warning = "The budget that was saved in this browser couldn't be read, so this is the example."
+  expect not tab.is_visible(warning)
+  tab.store(:local, "budget", "\{oops")
+  tab.reload()
+  expect tab.is_visible(warning)
 }

@@ -8,3 +8,16 @@ pub fn figures(tab: BrowserTab, table: Str, label: Str) -> List<Text> {
   at = cells.find_where(cell => cell == label) else panic("there's no row called {label}")
   cells[at + 1..at + width]
 }
+
+// The project bar's total, which has to be the same by project year and by fiscal year.
+pub fn total(tab: BrowserTab) -> Text {
+  both = tab.texts(css(".totals dd"))
+  if both.size != 2 or both[0] != both[1] { panic("the totals differ") }
+  both[0]
+}
+
+// Types in a field and leaves it, which is when the page takes the entry.
+pub fn enter(tab: BrowserTab, target: Str, text: Str) {
+  tab.type(target, text)
+  tab.press("tab")
+}

@@ -1,4 +1,5 @@
 // All that the officer enters. The tables and the explanations are worked out from this afresh.
+import json { Json }
 import unicode
 import ./costing { Basis, Raise }
 import ./money { Dollars, Percent }
@@ -58,10 +59,21 @@ pub data Budget {
   lines: List<Line> = [],
 }
 
+pub Budget is Json
+
 pub fn Budget.category_position(self, line: Line) -> Size? {
   @categories.find_where(category => line.category_id == category.id)
 }
 
 pub fn Budget.starting(self, start: Month) -> Budget {
   Budget { ..self, project: Project { start, months: @project.months } }
+}
+
+// Until a line is confirmed there's nothing to slip, so the new date is simply the plan.
+pub fn Budget.move_start(edit self, start: Month) {
+  claim @project.start == start and @project.months == old @project.months
+  claim identical(self, Budget { ..old self, project: @project, planned_start: @planned_start })
+
+  @project.start = start
+  if not @lines.any(line => line.is_confirmed) { @planned_start = start }
 }
