@@ -8,6 +8,9 @@
   --paper: light-dark(#f6f3ec, #141413);
   --sheet: light-dark(#fffefb, #1e1e1c);
   --ink-band: light-dark(#143d33, #102a24);
+  --fixed: light-dark(#d99a2b, #c9912f);
+  --fixed-text: light-dark(#845400, #e8b964);
+  --problem-text: light-dark(#b3261e, #f29b94);
   --gutter: clamp(0.75rem, 3vw, 2rem);
   --page-width: 84rem;
 }
@@ -39,7 +42,34 @@ main { padding: 1.25rem max(var(--gutter), (100% - var(--page-width)) / 2) 4rem 
   background: var(--sheet);
 }
 
-.panel h2 { margin: 0 0 0.5rem; font-size: 1.15rem }
+.panel h2 { margin: 0 0 0.5rem; font: 600 1.1rem/1.35 var(--font-heading) }
+
+.panel-head { display: flex; flex-wrap: wrap; gap: 0.5rem 1rem; align-items: start; justify-content: space-between; margin-bottom: 0.75rem }
+.panel-head hgroup { flex: 1 1 18rem }
+.panel-head h2 { margin: 0 }
+.panel-head p { margin: 0.15rem 0 0; font-size: 0.85rem; color: var(--muted-foreground) }
+
+[role="tab"] { gap: 0.5rem; font-size: 0.95rem }
+[role="tabpanel"] { margin: 0; padding: 0 }
+
+.step-number {
+  display: inline-grid;
+  place-items: center;
+  width: 1.35rem;
+  height: 1.35rem;
+  border: 1px solid;
+  border-radius: 50%;
+  font-size: 0.75rem;
+}
+
+[aria-selected="true"] .step-number { border-color: var(--primary); background: var(--primary); color: var(--primary-foreground) }
+
+/* The highlighter's colors, for the researcher's words. */
+mark { padding: 0.1em 0.2em; border-radius: 4px; color: var(--foreground); box-decoration-break: clone }
+mark.role-quantity { background: light-dark(#e9dffb, #43356b) }
+mark.role-price { background: light-dark(#d3efdc, #1f4d35) }
+mark.role-timing { background: light-dark(#d7e9fb, #21425f) }
+mark.role-unused { background: none; text-decoration: underline wavy var(--problem-text); text-underline-offset: 0.2em }
 
 .month-field { display: inline-flex; gap: 0.25rem }
 .month-field select { width: auto }

@@ -2,7 +2,7 @@ import icons { Icon }
 import widgets/shortcuts
 import widgets/tooltips
 import ./desk
-import ./views/budget_screen { BudgetScreen }
+import ./views/screens { Screens }
 import ./views/project_bar { ProjectBar }
 
 type Shortcut = undo | redo
@@ -30,7 +30,7 @@ view Page() {
         </p>
       }
       <ProjectBar/>
-      <BudgetScreen/>
+      <Screens/>
     </main>
     <tooltips.Tooltips/>
   </div>

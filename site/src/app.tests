@@ -1,10 +1,10 @@
 import test_tabs { css, open_tab }
-import ./visits { enter, figures, total }
+import ./visits { enter, figures, open_at, total }
 
 with test_tabs
 
 test "the example's tables have the figures that were worked out by hand" {
-  tab = open_tab("/")
+  tab = open_at("Recut budget")
   expect tab.texts(css("#table-fiscal_years th small")) == [
     "Sep 2027 – Jun 2028",
     "Jul 2028 – Jun 2029",
@@ -25,7 +25,7 @@ test "the example's tables have the figures that were worked out by hand" {
 }
 
 test "each line can be shown under its category" {
-  tab = open_tab("/")
+  tab = open_at("Recut budget")
   expect tab.count(css("#table-project_years .row-line")) == 0
   tab.click("Show each line")
   expect tab.count(css("#table-project_years .row-line")) == 7
@@ -34,7 +34,7 @@ test "each line can be shown under its category" {
 }
 
 test "picking a figure explains it" {
-  tab = open_tab("/")
+  tab = open_at("Recut budget")
   expect tab.texts(css(".explainer h2")) == ["Total"]
   tab.click("Staff and postdocs, FY 2030: $10,962.63")
   expect tab.texts(css(".explainer header > *"))
@@ -50,7 +50,7 @@ test "picking a figure explains it" {
 }
 
 test "a later start moves relative lines, and leaves a fixed date in place" {
-  tab = open_tab("/")
+  tab = open_at("Recut budget")
   tab.type("Start, month", "November")
   expect figures(tab, "fiscal_years", "Supplies")
     == ["7,200.00", "10,800.00", "10,800.00", "3,600.00", "32,400.00"]
@@ -59,7 +59,7 @@ test "a later start moves relative lines, and leaves a fixed date in place" {
 }
 
 test "several moves of the start are undone at once, and can be redone" {
-  tab = open_tab("/")
+  tab = open_at("Recut budget")
   expect total(tab) == "$638,824.11" and tab.is_disabled("Undo")
   enter(tab, "Project", "Mudflats")
   tab.click("Start a month later")
@@ -71,13 +71,13 @@ test "several moves of the start are undone at once, and can be redone" {
 }
 
 test "a length that's out of range is turned down" {
-  tab = open_tab("/")
+  tab = open_at("Recut budget")
   enter(tab, "Months", each("0", "121", "soon", ""))
   expect total(tab) == "$638,824.11" and tab.is_disabled("Undo")
 }
 
 test "the explanation lets go of a year that's no longer there" {
-  tab = open_tab("/")
+  tab = open_at("Recut budget")
   tab.click("Travel, Year 3: $4,800.00")
   enter(tab, "Months", "12")
   expect tab.texts(css(".explainer header > *"))
@@ -85,7 +85,7 @@ test "the explanation lets go of a year that's no longer there" {
 }
 
 test "the budget outlasts a reload, and two tabs don't undo each other's work" {
-  tab = open_tab("/")
+  tab = open_at("Recut budget")
   other = open_tab("/")
   enter(tab, "Project", "Mudflats")
   enter(other, "Months", "24")
@@ -95,7 +95,7 @@ test "the budget outlasts a reload, and two tabs don't undo each other's work" {
 }
 
 test "a saved budget that's damaged is owned up to" {
-  tab = open_tab("/")
+  tab = open_at("Recut budget")
   warning = "The budget that was saved in this browser couldn't be read, so this is the example."
   expect not tab.is_visible(warning)
   tab.store(:local, "budget", "\{oops")

@@ -1,5 +1,5 @@
 // Helpers for the page tests.
-import test_tabs { BrowserTab, css }
+import test_tabs { BrowserTab, css, open_tab }
 
 // A row of one of the two tables, with its label first.
 pub fn figures(tab: BrowserTab, table: Str, label: Str) -> List<Text> {
@@ -20,4 +20,17 @@ pub fn total(tab: BrowserTab) -> Text {
 pub fn enter(tab: BrowserTab, target: Str, text: Str) {
   tab.type(target, text)
   tab.press("tab")
+}
+
+pub fn go_to(tab: BrowserTab, screen: Str) { tab.click(css(".step-name", text: screen)) }
+
+pub fn open_at(screen: Str) -> BrowserTab {
+  tab = open_tab("/")
+  go_to(tab, screen)
+  tab
+}
+
+pub fn paste_lines(tab: BrowserTab, text: Str) {
+  tab.type("Budget lines", text)
+  tab.click("Read the lines")
 }

@@ -1,0 +1,36 @@
+// The changes that the officer makes to a budget. Each finds its row by id, and does nothing if
+// another tab has removed it.
+import ./budget { Budget, Line }
+import ./ledger { Obstacle }
+
+pub fn next_id(ids: [Int]) -> Int {
+  claim every id in ids { id < result }
+
+  (ids.max() else 0) + 1
+}
+
+pub fn next_line_id(budget: Budget) -> Int { next_id(budget.lines.map(line => line.id)) }
+
+pub fn obstacle(line: Line, budget: Budget) -> Obstacle? {
+  _ = ledger.shares_of(line, budget) catch found { return found }
+  none
+}
+
+// A reading that needed no guess, and can be confirmed along with the others like it.
+pub fn is_clear(line: Line, budget: Budget) -> Bool {
+  not line.is_confirmed and line.doubts.is_empty() and obstacle(line, budget) is none
+}
+
+pub fn confirm(edit budget: Budget, id: Int) {
+  at = budget.lines.find_where(line => line.id == id) else return
+  if obstacle(budget.lines[at], budget) is not none { return }
+  budget.lines[at].is_confirmed = true
+  budget.lines[at].doubts.clear()
+}
+
+pub fn confirm_clear_lines(edit budget: Budget) {
+  ids = budget.lines.filter(line => is_clear(line, budget)).map(line => line.id)
+  for id in ids { confirm(edit budget, id) }
+}
+
+pub fn remove_line(edit budget: Budget, id: Int) { budget.lines.retain(line => line.id != id) }

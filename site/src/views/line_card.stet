@@ -1,0 +1,79 @@
+// One line: the researcher's words, how they were read, and what's still to check.
+import icons { Icon }
+import ../desk
+import ../rules/budget { Line }
+import ../rules/edits
+import ../rules/ledger
+import ../rules/money
+import ../rules/timing { Anchoring }
+import ../writing/readings
+
+pub view LineCard(line: Line) {
+  live category = desk.budget.categories.first_where(it => line.category_id == it.id)?.name
+  live omission = ledger.omission(line, desk.budget)
+  live is_blocked = @omission is some(:blocked(_))
+  live charged = ledger.shares_of(line, desk.budget)
+      .filter(share => desk.budget.project.span().has(share.month))
+      .sum(share => share.amount) catch _ {
+    0
+  }
+
+  <li class="line" class.is-waiting={not line.is_confirmed}>
+    <div class="reading">
+      <h3>{line.name}" "<span class="badge">{@category else "No category"}</span></h3>
+      if not line.quote.is_empty() { <Quote line={line}/> }
+      <ul class="facts">
+        <li><Icon name={icons.coins}/>{readings.cost_text(line)}</li>
+        <li>
+          <Icon name={icons.calendar}/>{readings.timing_text(line.timing, desk.budget.project)}
+        </li>
+        <li><Anchor anchoring={line.timing.anchoring()}/></li>
+      </ul>
+      for at, doubt in line.doubts key at {
+        <p class="doubt"><Icon name={icons.circle_alert}/>{doubt}</p>
+      }
+      if @omission is some(omission) {
+        <p class="problem"><Icon name={icons.triangle_alert}/>{readings.omission_text(omission)}</p>
+      }
+    </div>
+    <div class="side">
+      if not @is_blocked { <b class="cost">{money.text(@charged)}</b> }
+      <div class="buttons">
+        if not line.is_confirmed and not @is_blocked {
+          <button
+            class="small primary"
+            aria-label="Confirm {line.name}"
+            on.click={desk.change(it => edits.confirm(edit it, line.id))}
+          >
+            <Icon name={icons.check}/>"Confirm"
+          </button>
+        }
+        <button
+          class="small ghost icon"
+          aria-label="Remove {line.name}"
+          data-tip="Remove"
+          on.click={desk.change(it => edits.remove_line(edit it, line.id))}
+        >
+          <Icon name={icons.trash_2}/>
+        </button>
+      </div>
+    </div>
+  </li>
+}
+
+pub view Quote(line: Line) {
+  <q>
+    for at, piece in line.quote key at {
+      if piece.role == :plain {
+        {piece.text}
+      } else {
+        <mark class="role-{piece.role.name}">{piece.text}</mark>
+      }
+    }
+  </q>
+}
+
+pub view Anchor(anchoring: Anchoring) {
+  <Icon name={if anchoring == :relative { icons.move_horizontal } else { icons.pin }}/>
+  {readings.anchoring_text(anchoring)}
+}

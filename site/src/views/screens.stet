@@ -1,0 +1,40 @@
+// The row of tabs, which go in the order that the work does.
+import widgets/tabs
+import ../desk
+import ./budget_screen { BudgetScreen }
+import ./lines_screen { LinesScreen }
+
+pub table Screen | label: Str {
+  lines          | "Lines"
+  budget         | "Recut budget"
+}
+
+var current = Screen.lines
+
+pub fn show(screen: Screen) { @current = screen }
+
+pub view Screens() {
+  live waiting = desk.budget.lines.count(line => not line.is_confirmed)
+
+  <tabs.Tabs
+    id="screens"
+    aria-label="Steps"
+    items={Screen.all}
+    selected={@current}
+    on.select={show(value)}
+  >
+    view label(screen) {
+      <span class="step-number" aria-hidden="true">"{Int(screen) + 1}"</span>
+      <span class="step-name">{screen.label}</span>
+      if screen == :lines and @waiting > 0 {
+        <span class="badge warning">"{@waiting} to confirm"</span>
+      }
+    }
+  </tabs.Tabs>
+  <tabs.Panel id="screens">
+    match @current {
+      :lines => <LinesScreen/>
+      :budget => <BudgetScreen/>
+    }
+  </tabs.Panel>
+}

@@ -1,0 +1,55 @@
+// A line's reading, in plain words.
+import ../rules/budget { Budget, Line }
+import ../rules/ledger { Obstacle, Omission }
+import ../rules/money
+import ../rules/months
+import ../rules/timing { Anchoring, Project, Timing }
+import ./labels
+
+pub fn cost_text(line: Line) -> Text {
+  price = line.price else return "No price"
+  "{labels.price_text(line.quantity, price.units)} {line.basis.label}"
+}
+
+pub fn timing_text(when: Timing, project: Project) -> Text {
+  span = when.span(project)
+  if span.is_empty() {
+    return "{months.short_text(span.from)} to {months.short_text(span.to - 1)}"
+  }
+
+  if span.size() == 1 { span.text() } else { "{span.text()}, {span.size()} months" }
+}
+
+pub table anchoring_text(anchoring: Anchoring) -> Str {
+  :relative    => "Moves with the start"
+  :fixed       => "Fixed date"
+  :fixed_start => "Begins on a fixed date"
+  :fixed_end   => "Ends on a fixed date"
+}
+
+pub table obstacle_text(obstacle: Obstacle) -> Str {
+  :no_price    => "It needs a price."
+  :no_category => "It needs a category."
+  :no_months   => "It would end before it begins."
+  :too_large   => "Its price would pass a billion dollars, so check the quantity and the raises."
+}
+
+pub fn omission_text(omission: Omission) -> Text {
+  match omission {
+    :blocked(obstacle) => obstacle_text(obstacle)
+    :outside(before, after) => outside_text(before, after)
+  }
+}
+
+fn outside_text(before: Int, after: Int) -> Text {
+  early = "{money.text(before)} falls before the project starts"
+  late = "{money.text(after)} falls after the project ends"
+  falls = if after == 0 { early } else if before == 0 { late } else { "{early} and {late}" }
+  "{falls}, and is left out of both tables."
+}
+
+expect omission_text(:outside(0, 150))
+  == "$1.50 falls after the project ends, and is left out of both tables."
+
+expect omission_text(:outside(100, 200))
+  .starts_with("$1.00 falls before the project starts and $2.00")
