@@ -71,6 +71,14 @@ mark.role-price { background: light-dark(#d3efdc, #1f4d35) }
 mark.role-timing { background: light-dark(#d7e9fb, #21425f) }
 mark.role-unused { background: none; text-decoration: underline wavy var(--problem-text); text-underline-offset: 0.2em }
 
+.field-row { display: grid; grid-template-columns: repeat(2, minmax(0, 1fr)); gap: 0.75rem; align-items: end }
+.field { display: grid; gap: 0.375rem; font-weight: 500 }
+.field-row .month-field { display: grid; grid-template-columns: 3fr 2fr }
+
+@media (width < 30rem) {
+  form > .field-row { grid-template-columns: minmax(0, 1fr) }
+}
+
 .month-field { display: inline-flex; gap: 0.25rem }
 .month-field select { width: auto }
 

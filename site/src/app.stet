@@ -3,6 +3,7 @@ import widgets/shortcuts
 import widgets/tooltips
 import ./desk
 import ./views/screens { Screens }
+import ./views/line_editor { LineEditor }
 import ./views/project_bar { ProjectBar }
 
 type Shortcut = undo | redo
@@ -32,6 +33,7 @@ view Page() {
       <ProjectBar/>
       <Screens/>
     </main>
+    <LineEditor/>
     <tooltips.Tooltips/>
   </div>
 }

@@ -16,5 +16,5 @@ pub fn read(text: Str) -> Budget? {
 
 // No two are alike, and there's room for more after them.
 fn are_usable(ids: [Int]) -> Bool {
-  Set.of(ids).size == ids.size and ids.all(id => 0 <= id < 1 << 40)
+  Set.of(ids).size == ids.size and ids.all(id => 0 < id < 1 << 40)
 }

@@ -59,3 +59,67 @@ test "a removed line leaves the total, and Undo brings it back" {
   tab.click("Undo")
   expect total(tab) == "$638,824.11"
 }
+
+test "a fixed date can be tied to the project instead, and then moves with it" {
+  tab = open_tab("/")
+  tab.click("Edit Technician")
+  tab.type("Begins", "In a project month")
+  expect tab.value("First month") == "7"
+  tab.type("Price in $", "48,000")
+  expect tab.texts(css(".outcome")) == ["$36,963.60 before benefits and overhead."]
+  tab.click("Save and confirm")
+
+  tab.click("Start a month later")
+  expect tab.texts(css("#confirmed .line:last-child .facts li"))
+    == ["0.5 × $48,000 a year", "Apr 2028 – Sep 2029, 18 months", "Moves with the start"]
+}
+
+test "each way to end a line keeps its last month" {
+  tab = open_tab("/")
+  tab.click("Edit Technician")
+  tab.type("Ends", "In a project month")
+  expect tab.value("Last month") == "24"
+  tab.type("Ends", "On a fixed date")
+  expect tab.value("Last month, month") == "8" and tab.value("Last month, year") == "2029"
+  tab.type("Last month, year", "2027")
+  expect tab.is_visible("It would end before it begins.") and tab.is_disabled("Save and confirm")
+  tab.type("Ends", "With the project")
+  tab.type("Ends", "After some months")
+  expect tab.value("Number of months") == "30"
+}
+
+test "a line that's entered by hand can't be saved until it's whole" {
+  tab = open_tab("/")
+  tab.click("Add a line by hand")
+  tab.type("Name", "Boat hire")
+  tab.type("Category", "Travel")
+  expect tab.is_disabled("Save and confirm")
+  tab.type("Price in $", "300")
+  tab.type("How many", "lots")
+  expect tab.is_disabled("Save and confirm")
+  tab.type("How many", "2/3")
+  tab.type("The price is for", "A month")
+  tab.type("First month", "25")
+  tab.click("Save and confirm")
+  go_to(tab, "Recut budget")
+  expect figures(tab, "project_years", "Travel")
+    == ["4,800.00", "4,800.00", "7,200.00", "16,800.00"]
+}
+
+test "a month that's out of range isn't saved as the last good one" {
+  tab = open_tab("/")
+  tab.click("Edit Technician")
+  tab.type("Number of months", each("500", "", "1.5"))
+  tab.press("enter")
+  expect tab.is_visible("Edit the reading") and total(tab) == "$638,824.11"
+}
+
+test "a correction that's abandoned changes nothing, and isn't there next time" {
+  tab = open_tab("/")
+  tab.click("Edit Postdoc")
+  tab.type("Price in $", "1")
+  if each(true, false) { tab.click("Cancel") } else { tab.press("escape") }
+  expect total(tab) == "$638,824.11" and tab.is_disabled("Undo")
+  tab.click("Edit Postdoc")
+  expect tab.value("Price in $") == "62000.00"
+}

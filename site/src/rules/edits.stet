@@ -3,10 +3,13 @@
 import ./budget { Budget, Line }
 import ./ledger { Obstacle }
 
+// Ids count from 1, which leaves this for a line that isn't in a budget yet.
+pub const no_id = 0
+
 pub fn next_id(ids: [Int]) -> Int {
   claim every id in ids { id < result }
 
-  (ids.max() else 0) + 1
+  (ids.max() else no_id) + 1
 }
 
 pub fn next_line_id(budget: Budget) -> Int { next_id(budget.lines.map(line => line.id)) }
@@ -34,3 +37,14 @@ pub fn confirm_clear_lines(edit budget: Budget) {
 }
 
 pub fn remove_line(edit budget: Budget, id: Int) { budget.lines.retain(line => line.id != id) }
+
+// Saving a line confirms it, since the officer has just been through all its fields. One that's
+// new, or that another tab has removed meanwhile, goes at the end.
+pub fn save_line(edit budget: Budget, line: Line) {
+  saved = Line { ..line, doubts: [], is_confirmed: obstacle(line, budget) is none }
+  if budget.lines.find_where(other => other.id == line.id) is some(at) {
+    budget.lines[at] = saved
+  } else {
+    budget.lines.push(Line { ..saved, id: next_line_id(budget) })
+  }
+}

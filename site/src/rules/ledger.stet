@@ -68,6 +68,12 @@ fn entries_of(position: Size, budget: Budget) -> List<Entry> {
     .map(share => Entry { line: position, category, payee, share })
 }
 
+// What a line costs inside the project before benefits and overhead, or would if it were confirmed.
+pub fn charged_amount(line: Line, budget: Budget) -> Int {
+  shares = shares_of(line, budget) catch _ { return 0 }
+  shares.filter(share => budget.project.span().has(share.month)).sum(share => share.amount)
+}
+
 // What keeps some or all of a confirmed line out of the tables.
 pub type Omission = blocked(Obstacle) | outside(before: Int, after: Int)
 

@@ -8,15 +8,11 @@ import ../rules/money
 import ../rules/timing { Anchoring }
 import ../writing/readings
 
-pub view LineCard(line: Line) {
+pub view LineCard(line: Line, on.correct) {
   live category = desk.budget.categories.first_where(it => line.category_id == it.id)?.name
   live omission = ledger.omission(line, desk.budget)
   live is_blocked = @omission is some(:blocked(_))
-  live charged = ledger.shares_of(line, desk.budget)
-      .filter(share => desk.budget.project.span().has(share.month))
-      .sum(share => share.amount) catch _ {
-    0
-  }
+  live charged = ledger.charged_amount(line, desk.budget)
 
   <li class="line" class.is-waiting={not line.is_confirmed}>
     <div class="reading">
@@ -48,6 +44,14 @@ pub view LineCard(line: Line) {
             <Icon name={icons.check}/>"Confirm"
           </button>
         }
+        <button
+          class="small"
+          class.ghost={line.is_confirmed}
+          aria-label="Edit {line.name}"
+          on.click={on.correct()}
+        >
+          <Icon name={icons.pencil}/>"Edit"
+        </button>
         <button
           class="small ghost icon"
           aria-label="Remove {line.name}"

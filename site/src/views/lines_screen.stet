@@ -4,6 +4,7 @@ import ../desk
 import ../reading/reader
 import ../rules/edits
 import ./line_card { LineCard }
+import ./line_editor
 
 // This outlasts the screen, so that a look at the rules doesn't lose what was pasted.
 var pasted = ""
@@ -36,7 +37,9 @@ pub view LinesScreen() {
             }
           </header>
           <ul>
-            for line in @waiting { <LineCard line={line}/> }
+            for line in @waiting {
+              <LineCard line={line} on.correct={line_editor.correct(line)}/>
+            }
           </ul>
         </section>
       }
@@ -46,6 +49,9 @@ pub view LinesScreen() {
             <h2>"Confirmed lines"</h2>
             <p>"Amounts include raises, but not benefits or overhead."</p>
           </hgroup>
+          <button on.click={line_editor.add_by_hand()}>
+            <Icon name={icons.plus}/>"Add a line by hand"
+          </button>
         </header>
         if @confirmed.is_empty() {
           <p class="empty">
@@ -53,7 +59,9 @@ pub view LinesScreen() {
           </p>
         }
         <ul>
-          for line in @confirmed { <LineCard line={line}/> }
+          for line in @confirmed {
+            <LineCard line={line} on.correct={line_editor.correct(line)}/>
+          }
         </ul>
       </section>
     </div>

@@ -1,0 +1,129 @@
+// The dialog for correcting a reading, or entering a line by hand.
+import widgets/dialog
+import ../desk
+import ../rules/budget { Line }
+import ../rules/costing { Basis }
+import ../rules/edits
+import ../rules/ledger
+import ../rules/money { Dollars }
+import ../rules/quantity { Quantity }
+import ../writing/readings
+import ./line_card { Anchor, Quote }
+import ./timing_fields { TimingFields }
+
+var editing: Line? = none
+
+pub fn correct(line: Line) { @editing = line }
+
+pub fn add_by_hand() { @editing = Line { id: edits.no_id, name: "" } }
+
+// A click outside doesn't close it, since that would lose what's been typed.
+pub view LineEditor() {
+  if @editing is some(line) {
+    <dialog.AlertDialog
+      class="line-editor"
+      aria-labelledby="editor-title"
+      on.close={@editing = none}
+    >
+      <LineForm key={line.id} original={line}/>
+    </dialog.AlertDialog>
+  }
+}
+
+table basis_choice(basis: Basis) -> Str {
+  :yearly   => "A year, paid monthly"
+  :monthly  => "A month"
+  :total    => "In total, spread evenly"
+  :repeated => "Once a year, in full"
+}
+
+view LineForm(original: Line) {
+  var name = original.name
+  var category_id = original.category_id
+  var how_many: Quantity? = original.quantity
+  var price: Dollars? = original.price
+  var basis = original.basis
+  var when = original.timing
+
+  live line = Line {
+    ..original,
+    name: @name.trim(),
+    category_id: @category_id,
+    quantity: @how_many else quantity.one,
+    price: @price,
+    basis: @basis,
+    timing: @when,
+  }
+
+  live is_complete =
+    not @name.is_blank() and @how_many is not none and edits.obstacle(@line, desk.budget) is none
+
+  fn save() {
+    finished = copy @line
+    desk.change(it => edits.save_line(edit it, finished))
+    @editing = none
+  }
+
+  <form on.submit={save()}>
+    <h2 id="editor-title">
+      if original.id == edits.no_id { "Add a line" } else { "Edit the reading" }
+    </h2>
+    if not original.quote.is_empty() { <Quote line={original}/> }
+    <div class="field-row">
+      <label>"Name" <input required value={edit @name}/></label>
+      <label>
+        "Category"
+        <select required value={edit @category_id}>
+          <option value="">"Choose one"</option>
+          for category in desk.budget.categories {
+            <option value="{category.id}">{category.name}</option>
+          }
+        </select>
+      </label>
+    </div>
+    <div class="field-row">
+      <div class="field-row">
+        <label>
+          "How many" <input required placeholder="2, 0.5 or 1/3" value={edit @how_many}/>
+        </label>
+        <label>"Price in $" <input required inputmode="decimal" value={edit @price}/></label>
+      </div>
+      <label>
+        "The price is for"
+        <select value={edit @basis}>
+          for choice in Basis.all {
+            <option value={choice.name}>{basis_choice(choice)}</option>
+          }
+        </select>
+      </label>
+    </div>
+    <TimingFields when={edit @when} project={desk.budget.project}/>
+    <Preview line={@line} has_quantity={@how_many is not none}/>
+    <footer>
+      <button type="button" on.click={@editing = none}>"Cancel"</button>
+      <button class="primary" disabled={not @is_complete}>"Save and confirm"</button>
+    </footer>
+  </form>
+}
+
+view Preview(line: Line, has_quantity: Bool) {
+  live omission = ledger.omission(line, desk.budget)
+
+  <div class="preview" role="status">
+    <p>
+      {readings.timing_text(line.timing, desk.budget.project)} <span>
+        <Anchor anchoring={line.timing.anchoring()}/>
+      </span>
+    </p>
+    if not has_quantity {
+      <p class="problem">"It needs a quantity, such as 2, 0.5 or 1/3."</p>
+    } else if @omission is some(omission) {
+      <p class="problem">{readings.omission_text(omission)}</p>
+    } else {
+      <p class="outcome">
+        "{money.text(ledger.charged_amount(line, desk.budget))} before benefits and overhead."
+      </p>
+    }
+    if line.name.is_empty() { <p class="problem">"It needs a name."</p> }
+  </div>
+}
