@@ -15,7 +15,7 @@
   --page-width: 84rem;
 }
 
-body { background: var(--paper) }
+html, body { background: var(--paper) }
 
 .masthead {
   display: flex;

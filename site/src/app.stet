@@ -1,5 +1,6 @@
 import icons { Icon }
 import widgets/shortcuts
+import widgets/toasts
 import widgets/tooltips
 import ./desk
 import ./views/screens { Screens }
@@ -34,6 +35,7 @@ view Page() {
       <Screens/>
     </main>
     <LineEditor/>
+    <toasts.ToastList/>
     <tooltips.Tooltips/>
   </div>
 }

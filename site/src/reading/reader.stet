@@ -58,7 +58,7 @@ pub fn read_line(text: Str, budget: Budget) -> Line {
 
   // Where no category fits, a share such as "10% effort" still shows that the line is someone's
   // pay.
-  is_pay = file(edit line, text, budget) else (found.part is not none)
+  is_pay = file(edit line, text, budget.categories) else (found.part is not none)
   if is_pay and line.price is none { take_usual_pay(edit line, text, budget) }
   settle_basis(edit line, found, is_pay)
   settle_quantity(edit line, edit words, found, is_pay)
@@ -73,13 +73,30 @@ pub fn read_line(text: Str, budget: Budget) -> Line {
   line
 }
 
+// Looks again for a category for each line that has none, once the categories have changed.
+pub fn refile(edit budget: Budget) {
+  for edit line in budget.lines {
+    if line.category_id is not none { continue }
+    text = if line.quote.is_empty() {
+      line.name
+    } else {
+      line.quote.map(piece => piece.text).join("")
+    }
+
+    line.doubts.retain(doubt => not doubt.starts_with(second_choice))
+    _ = file(edit line, text, budget.categories)
+  }
+}
+
+const second_choice = "This could also go under"
+
 // Picks the category, and returns whether it's one for people's pay, or none if no category fits.
-fn file(edit line: Line, text: Str, budget: Budget) -> Bool? {
-  fitting = filing.fitting_categories(text, budget.categories)
-  category = budget.categories[try fitting.first()]
+fn file(edit line: Line, text: Str, categories: [Category]) -> Bool? {
+  fitting = filing.fitting_categories(text, categories)
+  category = categories[try fitting.first()]
   line.category_id = category.id
   if fitting.get(1) is some(other) {
-    line.doubts.push("This could also go under {budget.categories[other].name}.")
+    line.doubts.push("{second_choice} {categories[other].name}.")
   }
 
   category.gets_raises

@@ -1,6 +1,6 @@
 // The changes that the officer makes to a budget. Each finds its row by id, and does nothing if
 // another tab has removed it.
-import ./budget { Budget, Line }
+import ./budget { Budget, Category, Line }
 import ./ledger { Obstacle }
 
 // Ids count from 1, which leaves this for a line that isn't in a budget yet.
@@ -47,4 +47,34 @@ pub fn save_line(edit budget: Budget, line: Line) {
   } else {
     budget.lines.push(Line { ..saved, id: next_line_id(budget) })
   }
+}
+
+pub fn change_category(edit budget: Budget, id: Int, change: fn(edit Category)) {
+  if edit budget.categories.first_where(category => category.id == id) is some(found) {
+    change(edit found)
+  }
+}
+
+pub fn add_category(edit budget: Budget) {
+  id = next_id(budget.categories.map(category => category.id))
+  budget.categories.push(Category { id, name: "New category" })
+}
+
+// A line's category decides its benefits and its overhead, so one that loses it has to be confirmed
+// again.
+fn unfile(edit line: Line) {
+  line.category_id = none
+  line.is_confirmed = false
+}
+
+pub fn remove_category(edit budget: Budget, id: Int) {
+  budget.categories.retain(category => category.id != id)
+  for edit line in budget.lines {
+    if line.category_id == id { unfile(edit line) }
+  }
+}
+
+pub fn replace_categories(edit budget: Budget, take categories: List<Category>) {
+  budget.categories = categories
+  for edit line in budget.lines { unfile(edit line) }
 }

@@ -3,9 +3,11 @@ import widgets/tabs
 import ../desk
 import ./budget_screen { BudgetScreen }
 import ./lines_screen { LinesScreen }
+import ./rules_screen { RulesScreen }
 
 pub table Screen | label: Str {
   lines          | "Lines"
+  rules          | "Rules"
   budget         | "Recut budget"
 }
 
@@ -34,6 +36,7 @@ pub view Screens() {
   <tabs.Panel id="screens">
     match @current {
       :lines => <LinesScreen/>
+      :rules => <RulesScreen/>
       :budget => <BudgetScreen/>
     }
   </tabs.Panel>

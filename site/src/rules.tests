@@ -1,0 +1,87 @@
+// Page tests for entering the funder's rules and the university's.
+import test_tabs { css }
+import ./visits { enter, figures, go_to, open_at, paste_lines, total }
+
+with test_tabs
+
+test "a lower cap takes overhead off the part above it" {
+  tab = open_at("Rules")
+  enter(tab, "Cap on Subawards", "25,000")
+
+  // That's 54.5% of $25,000 less than before.
+  expect total(tab) == "$625,199.11"
+  go_to(tab, "Recut budget")
+  expect figures(tab, "project_years", "Eligible for overhead")
+    == ["135,212.40", "155,791.50", "46,989.05", "337,992.95"]
+}
+
+test "excluding a category takes away all its overhead" {
+  tab = open_at("Rules")
+  tab.type("Overhead on Travel", "Excluded")
+  expect total(tab) == "$630,976.11"
+  tab.type("Overhead on Equipment", "Up to a cap")
+  expect tab.value("Cap on Equipment") == "25000.00" and total(tab) == "$644,601.11"
+}
+
+test "benefits and raises are set for each category" {
+  tab = open_at("Rules")
+  enter(tab, "Benefits on Travel", "10")
+  expect total(tab) == "$641,048.91"
+  tab.click("Raises for Staff and postdocs")
+  go_to(tab, "Recut budget")
+  expect figures(tab, "project_years", "Staff and postdocs").last() == "124,000.00"
+}
+
+test "a blank name or an impossible rate is turned down" {
+  tab = open_at("Rules")
+  enter(tab, "Name of Travel", "  ")
+  enter(tab, "Benefits on Travel", "-5")
+  expect tab.value("Name of Travel") == "Travel" and tab.is_disabled("Undo")
+}
+
+test "a new category takes in a line that had none" {
+  tab = open_at("Lines")
+  paste_lines(tab, "mouse housing $200/month")
+  go_to(tab, "Rules")
+  tab.click("Add a category")
+  expect tab.is_focused("Name of New category")
+  enter(tab, "Name of New category", "Animal care")
+  enter(tab, "Words for Animal care", "mouse, mice")
+  go_to(tab, "Lines")
+  tab.click("Confirm Mouse housing")
+  go_to(tab, "Recut budget")
+  expect figures(tab, "project_years", "Animal care").last() == "7,200.00"
+}
+
+test "removing a category sends its lines back to be confirmed" {
+  tab = open_at("Rules")
+  tab.click("Remove Equipment")
+  expect tab.is_visible("1 line must be confirmed again, under a new category.")
+  expect total(tab) == "$590,824.11"
+  go_to(tab, "Lines")
+  expect tab.texts(css("#waiting h3"))[0] == "Spectrometer No category"
+}
+
+test "the same lines are recast in another funder's categories" {
+  tab = open_at("Rules")
+  tab.click("Replace with a usual set")
+  tab.click("Private foundation")
+  expect total(tab) == "$0.00"
+  go_to(tab, "Lines")
+  tab.click("Confirm the 8 with no guesses")
+  go_to(tab, "Recut budget")
+  expect figures(tab, "project_years", "Salaries").last() == "197,935.45"
+  expect figures(tab, "project_years", "Research costs").last() == "52,800.00"
+  expect figures(tab, "project_years", "Pass-through").last() == "80,000.00"
+}
+
+test "the tables follow the categories' order" {
+  tab = open_at("Rules")
+  tab.press_in(css(".categories li:first-child > button"), "space")
+  tab.press("down")
+  tab.press("space")
+  go_to(tab, "Recut budget")
+  expect tab.texts(css("#table-project_years td:first-child"))[..2]
+    == ["Staff and postdocs", "Senior personnel"]
+  expect figures(tab, "project_years", "Senior personnel").last() == "71,446.15"
+}
