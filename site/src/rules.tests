@@ -85,3 +85,48 @@ test "the tables follow the categories' order" {
     == ["Staff and postdocs", "Senior personnel"]
   expect figures(tab, "project_years", "Senior personnel").last() == "71,446.15"
 }
+
+test "the overhead rate applies to what's eligible" {
+  tab = open_at("Rules")
+  enter(tab, "Overhead %", "10")
+  go_to(tab, "Recut budget")
+  expect figures(tab, "project_years", "Overhead at 10%")
+    == ["13,521.24", "17,079.15", "5,698.91", "36,299.30"]
+}
+
+test "the fiscal year recuts one table, and leaves the total alone" {
+  tab = open_at("Rules")
+  tab.type("Fiscal year begins", "January")
+  expect total(tab) == "$638,824.11"
+  go_to(tab, "Recut budget")
+  expect figures(tab, "fiscal_years", "Supplies")
+    == ["3,600.00", "10,800.00", "10,800.00", "7,200.00", "32,400.00"]
+}
+
+test "a raise can be moved, made a one-off, joined by another and removed" {
+  tab = open_at("Rules")
+  tab.type("Raise 1, month", "September")
+  enter(tab, "Raise 1, percent", "10")
+  tab.click("Raise 1, and every year after")
+  go_to(tab, "Recut budget")
+  expect figures(tab, "project_years", "Senior personnel")[..3]
+    == ["23,000.00", "25,300.00", "25,300.00"]
+
+  go_to(tab, "Rules")
+  tab.click("Add a raise")
+  tab.click("Remove raise 1")
+  go_to(tab, "Recut budget")
+  expect figures(tab, "project_years", "Senior personnel")[..3]
+    == ["23,115.00", "23,690.00", "23,690.00"]
+}
+
+test "a role's usual pay fills in a line that gives none" {
+  tab = open_at("Rules")
+  tab.click("Add a role")
+  enter(tab, "Role 3", "boatswain")
+  enter(tab, "Role 3, pay", "90,000")
+  tab.click("Remove role 1")
+  go_to(tab, "Lines")
+  paste_lines(tab, "one boatswain\na technician")
+  expect tab.texts(css("#waiting .facts li:first-child"))[2..] == ["$90,000 a year", "No price"]
+}

@@ -1,7 +1,7 @@
 // Reads a researcher's words as budget lines. A reading is only a proposal: it says what it guessed
 // and what it didn't use, and counts for nothing until the officer confirms it.
 import unicode
-import ../rules/budget { Budget, Category, Line }
+import ../rules/budget { Budget, Category, Line, UsualPay }
 import ../rules/costing { Basis }
 import ../rules/money
 import ../rules/quantity { Quantity }
@@ -58,8 +58,10 @@ pub fn read_line(text: Str, budget: Budget) -> Line {
 
   // Where no category fits, a share such as "10% effort" still shows that the line is someone's
   // pay.
-  is_pay = file(edit line, text, budget.categories) else (found.part is not none)
-  if is_pay and line.price is none { take_usual_pay(edit line, text, budget) }
+  usual = filing.usual_pay(text, budget.pay_scale)
+  looks_like_pay = found.part is not none or usual is not none
+  is_pay = file(edit line, text, budget.categories) else looks_like_pay
+  if is_pay and line.price is none and usual is some(pay) { take_usual_pay(edit line, pay) }
   settle_basis(edit line, found, is_pay)
   settle_quantity(edit line, edit words, found, is_pay)
 
@@ -102,8 +104,7 @@ fn file(edit line: Line, text: Str, categories: [Category]) -> Bool? {
   category.gets_raises
 }
 
-fn take_usual_pay(edit line: Line, text: Str, budget: Budget) {
-  usual = filing.usual_pay(text, budget.pay_scale) else return
+fn take_usual_pay(edit line: Line, usual: UsualPay) {
   line.price = usual.pay
   line.doubts.push(
     "No pay is given, so I took the usual {money.short_text(usual.pay.units)} a year for “{usual.role}”."

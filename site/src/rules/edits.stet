@@ -1,7 +1,9 @@
 // The changes that the officer makes to a budget. Each finds its row by id, and does nothing if
 // another tab has removed it.
-import ./budget { Budget, Category, Line }
+import ./budget { Budget, Category, Line, UsualPay }
+import ./costing { Raise }
 import ./ledger { Obstacle }
+import ./months { Month }
 
 // Ids count from 1, which leaves this for a line that isn't in a budget yet.
 pub const no_id = 0
@@ -77,4 +79,30 @@ pub fn remove_category(edit budget: Budget, id: Int) {
 pub fn replace_categories(edit budget: Budget, take categories: List<Category>) {
   budget.categories = categories
   for edit line in budget.lines { unfile(edit line) }
+}
+
+// A first raise is yearly, from the next fiscal year. Later ones are usually one-offs.
+pub fn add_raise(edit budget: Budget) {
+  next_year = months.next_named(budget.fiscal_year_start, budget.project.start + 1)
+  budget.raises.push(Raise {
+    id: next_id(budget.raises.map(raise => raise.id)),
+    from: Month.of(next_year) else budget.project.start,
+    rate: 3,
+    is_yearly: budget.raises.is_empty(),
+  })
+}
+
+pub fn change_raise(edit budget: Budget, id: Int, change: fn(edit Raise)) {
+  if edit budget.raises.first_where(raise => raise.id == id) is some(found) { change(edit found) }
+}
+
+pub fn add_usual_pay(edit budget: Budget) {
+  id = next_id(budget.pay_scale.map(usual => usual.id))
+  budget.pay_scale.push(UsualPay { id, role: "", pay: 50_000 })
+}
+
+pub fn change_usual_pay(edit budget: Budget, id: Int, change: fn(edit UsualPay)) {
+  if edit budget.pay_scale.first_where(usual => usual.id == id) is some(found) {
+    change(edit found)
+  }
 }

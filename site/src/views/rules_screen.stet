@@ -1,8 +1,144 @@
 // The funder's rules and the university's.
+import icons { Icon }
+import ../desk
+import ../rules/budget { UsualPay }
+import ../rules/costing { Raise }
+import ../rules/edits
 import ./categories { Categories }
+import ./month_field { MonthField, MonthNames }
 
 pub view RulesScreen() {
   <div class="beside">
     <Categories/>
+    <div class="stack">
+      <section class="panel">
+        <h2>"The university"</h2>
+        <div class="field-row">
+          <label>
+            "Overhead %"
+            <input
+              inputmode="decimal"
+              value={desk.budget.overhead_rate}
+              on.change={desk.change(it => it.overhead_rate = value)}
+            />
+          </label>
+          <label>
+            "Fiscal year begins"
+            <MonthNames
+              chosen={desk.budget.fiscal_year_start}
+              on.pick={desk.change(it => it.fiscal_year_start = value)}
+            />
+          </label>
+        </div>
+      </section>
+      <Raises/>
+      <PayScale/>
+    </div>
+  </div>
+}
+
+view Raises() {
+  <section class="panel" tabindex="-1">
+    <header class="panel-head">
+      <hgroup>
+        <h2>"Raise dates"</h2>
+        <p>
+          "Pay is taken as quoted before all of these. They stay on the calendar when the start moves."
+        </p>
+      </hgroup>
+    </header>
+    for at, raise in desk.budget.raises { <RaiseRow raise={raise} name="Raise {at + 1}"/> }
+    <button on.click={desk.change(it => edits.add_raise(edit it))}>
+      <Icon name={icons.plus}/>"Add a raise"
+    </button>
+  </section>
+}
+
+fn change_raise(id: Int, change: pure fn(edit Raise)) {
+  desk.change(it => edits.change_raise(edit it, id, change))
+}
+
+view RaiseRow(raise: Raise, name: Str) {
+  id = raise.id
+
+  <div class="raise">
+    <div class="input">
+      <input
+        aria-label="{name}, percent"
+        inputmode="decimal"
+        value={raise.rate}
+        on.change={change_raise(id, it => it.rate = value)}
+      />
+      <span>"%"</span>
+    </div>
+    <MonthField
+      label={name}
+      month={raise.from}
+      on.change={change_raise(id, it => it.from = value)}
+    />
+    <label>
+      <input
+        type="checkbox"
+        aria-label="{name}, and every year after"
+        checked={raise.is_yearly}
+        on.change={change_raise(id, it => it.is_yearly = checked)}
+      />
+      "and every year after"
+    </label>
+    <button
+      class="ghost icon"
+      aria-label="Remove {name.lower_ascii()}"
+      on.click={desk.change(it => it.raises.retain(other => other.id != id))}
+    >
+      <Icon name={icons.trash_2}/>
+    </button>
+  </div>
+}
+
+view PayScale() {
+  <section class="panel" tabindex="-1">
+    <header class="panel-head">
+      <hgroup>
+        <h2>"Usual yearly pay"</h2>
+        <p>"This fills in the pay when you paste a line that names a role and no amount."</p>
+      </hgroup>
+    </header>
+    for at, usual in desk.budget.pay_scale { <PayRow usual={usual} name="Role {at + 1}"/> }
+    <button on.click={desk.change(it => edits.add_usual_pay(edit it))}>
+      <Icon name={icons.plus}/>"Add a role"
+    </button>
+  </section>
+}
+
+fn change_pay(id: Int, change: pure fn(edit UsualPay)) {
+  desk.change(it => edits.change_usual_pay(edit it, id, change))
+}
+
+view PayRow(usual: UsualPay, name: Str) {
+  id = usual.id
+
+  <div class="pay">
+    <input
+      aria-label={name}
+      placeholder="Role"
+      value={usual.role}
+      on.change={change_pay(id, it => it.role = value.trim())}
+    />
+    <div class="input">
+      <span>"$"</span>
+      <input
+        aria-label="{name}, pay"
+        inputmode="decimal"
+        value={usual.pay}
+        on.change={change_pay(id, it => it.pay = value)}
+      />
+    </div>
+    <button
+      class="ghost icon"
+      aria-label="Remove {name.lower_ascii()}"
+      on.click={desk.change(it => it.pay_scale.retain(other => other.id != id))}
+    >
+      <Icon name={icons.trash_2}/>
+    </button>
   </div>
 }

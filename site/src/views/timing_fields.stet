@@ -94,7 +94,15 @@ view PointField(label: Str, point: Point, on.change: Point) {
 }
 
 view CountField(label: Str, count: MonthCount, on.change: MonthCount) {
+  var typed: MonthCount? = count
+
   <label>
-    {label} <input inputmode="numeric" required value={count} on.input={on.change(value)}/>
+    {label}
+    <input
+      inputmode="numeric"
+      required
+      value={edit @typed}
+      on.input={if @typed is some(number) { on.change(number) }}
+    />
   </label>
 }
