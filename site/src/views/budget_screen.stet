@@ -1,14 +1,20 @@
 // The recut budget.
+import icons { Icon }
+import ../desk
 import ../rules/periods { Cut }
+import ../writing/gaps { gaps_in }
 import ./explainer { Explainer }
+import ./slip_panel { SlipPanel }
 import ./year_table { YearTable }
 
 var shows_lines = false
 
 pub view BudgetScreen() {
   <div class="stack">
+    <div class="beside"><SlipPanel/></div>
+    <Gaps/>
     <div class="row table-tools">
-      <label class="end">
+      <label>
         <input type="checkbox" role="switch" checked={edit @shows_lines}/>
         "Show each line"
       </label>
@@ -20,4 +26,14 @@ pub view BudgetScreen() {
       <Explainer/>
     </div>
   </div>
+}
+
+pub view Gaps() {
+  live gaps = gaps_in(desk.budget)
+
+  if not @gaps.is_empty() {
+    <ul class="gaps" aria-label="Left out">
+      for at, gap in @gaps key at { <li><Icon name={icons.triangle_alert}/>{gap}</li> }
+    </ul>
+  }
 }

@@ -57,11 +57,12 @@ pub view Explainer() {
   </aside>
 }
 
-pub view Parts(parts: List<Part>) {
+pub view Parts(parts: List<Part>, is_signed: Bool = false) {
   <ul class="parts">
     for at, part in parts key at {
+      amount = if is_signed { money.signed_text(part.cents) } else { money.text(part.cents) }
       <li>
-        <div class="part"><span>{part.label}</span>" "<b>{money.text(part.cents)}</b></div>
+        <div class="part"><span>{part.label}</span>" "<b>{amount}</b></div>
         for index, note in part.notes key index { <p class="note">{note}</p> }
       </li>
     }

@@ -1,0 +1,46 @@
+// Page tests for a start date that slips.
+import test_tabs { css }
+import ./visits { figures, go_to, open_at, total }
+
+with test_tabs
+
+const slider = "Months from the planned start"
+const unconfirmed = "Not confirmed, and so not counted: Technician, Publication fees."
+
+test "a slip says what it costs, and why" {
+  tab = open_at("Recut budget")
+  tab.type(slider, "1")
+  expect tab.texts(css(".slip .when")) == ["October 2027 1 month later"]
+
+  // The PI trades a month at $1,916.67 for one at $2,094.39, and the postdoc one at $5,166.67 for
+  // one at $5,481.32. Their benefits are 28% and 32%.
+  expect tab.texts(css(".slip .part")) == ["PI +$227.50", "Postdoc +$415.33", "Overhead +$350.34"]
+  expect tab.texts(css(".slip .change")) == ["+$993.17"] and total(tab) == "$639,817.28"
+}
+
+test "a fixed cost that the start slips past is left out, out loud, and comes back" {
+  tab = open_at("Recut budget")
+  expect tab.texts(css(".gaps li")) == [unconfirmed]
+  tab.type(slider, "3")
+  expect tab.texts(css(".gaps li")) == [
+    "Spectrometer: $48,000.00 falls before the project starts, and is left out of both tables.",
+    unconfirmed,
+  ]
+  expect figures(tab, "project_years", "Equipment").last() == "–"
+
+  go_to(tab, "Lines")
+  expect tab.count(css("#confirmed .problem")) == 1
+  go_to(tab, "Recut budget")
+  tab.click("Back to the plan")
+  expect total(tab) == "$638,824.11" and tab.texts(css(".gaps li")) == [unconfirmed]
+}
+
+test "a new start can become the plan that later slips are measured from" {
+  tab = open_at("Recut budget")
+  tab.type("Start, year", "2030")
+  expect tab.value(slider) == "36"
+  tab.click("Make this the plan")
+  expect tab.value(slider) == "0"
+  tab.click("Start a month earlier")
+  expect tab.texts(css(".slip .when")) == ["August 2030 1 month earlier"]
+}

@@ -1,0 +1,44 @@
+// A slider for the start date, and what moving it has cost.
+import ../desk
+import ../rules/money
+import ../rules/months { Month }
+import ../writing/slip
+import ./explainer { Parts }
+
+pub view SlipPanel() {
+  live planned = desk.budget.planned_start
+  live start = desk.budget.project.start
+  live distance = @start - @planned
+  live found = slip.explain_slip(desk.budget, desk.tables.charges)
+
+  <section class="panel slip">
+    <h2>"If the start slips"</h2>
+    <input
+      type="range"
+      aria-label="Months from the planned start"
+      aria-valuetext={months.long_text(@start)}
+      min={min(-6, @distance)}
+      max={max(18, @distance)}
+      value={@distance}
+      on.input={if Month.of(@planned + value) is some(month) { desk.move_start(month) }}
+    />
+    <p class="when"><b>{months.long_text(@start)}</b>" "<span>{@found.title}</span></p>
+    if @distance == 0 {
+      <p class="muted">
+        "Drag to try another start. Green lines move with it. Pinned lines and raises stay on the calendar, and both tables are redone."
+      </p>
+    } else {
+      <p class="change">
+        if @found.cents == 0 { "No change" } else { {money.signed_text(@found.cents)} }
+      </p>
+      <p class="muted">{@found.summary}</p>
+      <div class="reasons"><Parts parts={@found.parts} is_signed={true}/></div>
+      <div class="row">
+        <button class="small" on.click={desk.move_start(@planned)}>"Back to the plan"</button>
+        <button class="small" on.click={desk.change(it => it.planned_start = it.project.start)}>
+          "Make this the plan"
+        </button>
+      </div>
+    }
+  </section>
+}

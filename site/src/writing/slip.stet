@@ -1,0 +1,70 @@
+// What moving the start date has done to the budget, compared with the planned start.
+import ../rules/budget { Budget, Line }
+import ../rules/ledger
+import ../rules/money
+import ../rules/months
+import ../rules/overhead { Charge }
+import ../rules/tables { Heading }
+import ./explanation { Explanation, Part }
+
+// The figure is the change in the total, and the parts add up to it.
+pub fn explain_slip(budget: Budget, charges: [Charge]) -> Explanation {
+  planned = budget.starting(budget.planned_start)
+  planned_charges = ledger.recut(planned)
+  (was, now) = (direct_by_line(planned_charges, budget), direct_by_line(charges, budget))
+  lines = List.filled_by(budget.lines.size, at => Part {
+    label: budget.lines[at].name,
+    cents: now[at] - was[at],
+    notes: [reason(budget.lines[at], planned, budget)],
+  })
+
+  overhead = Part {
+    label: "Overhead",
+    cents: sum(charges, :overhead) - sum(planned_charges, :overhead),
+  }
+
+  Explanation {
+    title: distance_text(budget.project.start - budget.planned_start),
+    cents: sum(charges, :total) - sum(planned_charges, :total),
+    summary: "From {months.long_text(budget.planned_start)} the total was {money.text(sum(planned_charges, :total))}.",
+    parts: (lines + [overhead]).filter(part => part.cents != 0),
+  }
+}
+
+pub fn distance_text(slip: Int) -> Text {
+  if slip == 0 { return "As planned" }
+  "{slip.abs().with_noun("month")} {if slip > 0 { "later" } else { "earlier" }}"
+}
+
+fn sum(charges: [Charge], heading: Heading) -> Int {
+  charges.sum(charge => heading.part_of(charge))
+}
+
+fn direct_by_line(charges: [Charge], budget: Budget) -> List<Int> {
+  var totals = List.filled(budget.lines.size, 0)
+  for charge in charges { totals[charge.entry.line] += charge.entry.share.direct() }
+  totals
+}
+
+// Why a line's cost would differ between the two starts.
+fn reason(line: Line, planned: Budget, budget: Budget) -> Text {
+  (was, now) = (charged_months(line, planned), charged_months(line, budget))
+  if now == 0 { return "None of it is inside the project now." }
+  if now != was {
+    return "It has {now.with_noun("month")} inside the project, where it had {was}."
+  }
+
+  if line.timing.anchoring() != :relative {
+    return "Its fixed dates fall differently in the project."
+  }
+
+  if budget.project.start > planned.project.start {
+    "It runs later, at higher pay."
+  } else {
+    "It runs earlier, at lower pay."
+  }
+}
+
+fn charged_months(line: Line, budget: Budget) -> Int {
+  line.timing.span(budget.project).overlap(budget.project.span()).size()
+}
