@@ -87,6 +87,7 @@ mark.role-unused { background: none; text-decoration: underline wavy var(--probl
 .year-table :is(td, th) { height: auto; padding-block: 0.3rem; font-variant-numeric: tabular-nums }
 .year-table th.year { text-align: end; color: var(--foreground); white-space: nowrap }
 .year-table th small { display: block; font-size: 0.72rem; font-weight: 400; color: var(--muted-foreground) }
+.year-table td:first-child { min-width: min(11.5rem, 32vw) }
 .year-table td:last-child { font-weight: 600 }
 .year-table .row-line td { font-size: 0.85em; font-weight: 400; color: var(--muted-foreground) }
 .year-table .row-line td:first-child { padding-inline-start: 1.75rem }

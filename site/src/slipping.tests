@@ -1,5 +1,5 @@
 // Page tests for a start date that slips.
-import test_tabs { css }
+import test_tabs { becomes_true, css }
 import ./visits { figures, go_to, open_at, total }
 
 with test_tabs
@@ -43,4 +43,33 @@ test "a new start can become the plan that later slips are measured from" {
   expect tab.value(slider) == "0"
   tab.click("Start a month earlier")
   expect tab.texts(css(".slip .when")) == ["August 2030 1 month earlier"]
+}
+
+test "on the timeline a relative bar slides and a fixed one stays" {
+  tab = open_at("Recut budget")
+  tab.resize(1280, 900)
+  (postdoc, summer) = (css(".line:nth-of-type(2) .relative"), css(".line:nth-of-type(3) .fixed"))
+  (was_postdoc, was_summer) = (tab.bounding_box(postdoc), tab.bounding_box(summer))
+  month = was_postdoc.width / 24.0
+  expect (was_summer.x - was_postdoc.x - 9.0 * month).abs() < 1.0
+  expect (was_summer.width - 3.0 * month).abs() < 1.0
+  expect tab.count(css(".bar.stranded")) == 0
+
+  tab.type(slider, "4")
+  expect becomes_true(
+    2s,
+    () => (tab.bounding_box(postdoc).x - was_postdoc.x - 4.0 * month).abs() < 1.0,
+  )
+  expect tab.bounding_box(summer).x == was_summer.x
+  expect tab.count(css(".bar.stranded")) == 1
+}
+
+test "a line that's been left behind can be moved from the timeline" {
+  tab = open_at("Recut budget")
+  tab.type(slider, "3")
+  tab.click("Spectrometer: Nov 2027. Fixed date.")
+  tab.type("Begins", "In a project month")
+  tab.click("Save and confirm")
+  expect tab.is_visible("Spectrometer: Dec 2027. Moves with the start.")
+  expect figures(tab, "project_years", "Equipment").last() == "48,000.00"
 }

@@ -5,13 +5,14 @@ import ../rules/periods { Cut }
 import ../writing/gaps { gaps_in }
 import ./explainer { Explainer }
 import ./slip_panel { SlipPanel }
+import ./timeline { Timeline }
 import ./year_table { YearTable }
 
 var shows_lines = false
 
 pub view BudgetScreen() {
   <div class="stack">
-    <div class="beside"><SlipPanel/></div>
+    <div class="beside"><Timeline/><SlipPanel/></div>
     <Gaps/>
     <div class="row table-tools">
       <label>

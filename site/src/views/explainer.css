@@ -1,5 +1,5 @@
 .explainer { position: sticky; top: 1rem; max-height: calc(100dvh - 2rem); overflow: auto }
-.explainer p { margin: 0 }
+.period, .amount, .summary, .hint { margin: 0 }
 .explainer h2 { margin: 0.15rem 0 0 }
 .period { font-size: 0.8rem; color: var(--muted-foreground) }
 .amount { font: 600 1.9rem var(--font-heading); color: var(--primary-text) }
@@ -20,7 +20,7 @@
 .parts li { margin: 0; padding-block: 0.5rem; border-top: 1px solid var(--border) }
 .part { display: flex; gap: 1rem; justify-content: space-between; overflow-wrap: anywhere }
 .part b { font-variant-numeric: tabular-nums; white-space: nowrap }
-.note { margin: 0.2rem 0 0; font-size: 0.85rem; color: var(--muted-foreground) }
+.note { margin: 0.3rem 0 0; font-size: 0.85rem; color: var(--muted-foreground) }
 
 /* With no room beside the tables, the panel rises from the bottom when a figure is picked. */
 @media (width < 62rem) {

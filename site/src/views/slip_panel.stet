@@ -32,7 +32,7 @@ pub view SlipPanel() {
         if @found.cents == 0 { "No change" } else { {money.signed_text(@found.cents)} }
       </p>
       <p class="muted">{@found.summary}</p>
-      <div class="reasons"><Parts parts={@found.parts} is_signed={true}/></div>
+      <Parts parts={@found.parts} is_signed={true}/>
       <div class="row">
         <button class="small" on.click={desk.move_start(@planned)}>"Back to the plan"</button>
         <button class="small" on.click={desk.change(it => it.planned_start = it.project.start)}>

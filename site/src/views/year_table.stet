@@ -30,7 +30,8 @@ pub view YearTable(cut: Cut, shows_lines: Bool) {
       amounts: @source.rows[position].cells + [@source.rows[position].total],
     })
     .filter(line => shows_lines or @source.rows[line.position].heading is not :line(_))
-  live columns = [data_table.column("label", "Category", sortable: false)] + @years.map(column_for)
+  live columns = [data_table.column("label", "Category", sortable: false, cell_class: "wrap")]
+    + @years.map(column_for)
   live table = data_table.table(@lines, line => "{line.position}", @columns, is_paged: false)
 
   <section class="panel year-table" id="table-{cut.name}">
