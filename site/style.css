@@ -118,3 +118,12 @@ mark.role-unused { background: none; text-decoration: underline wavy var(--probl
 @media screen and (width >= 62rem) {
   .beside { grid-template-columns: minmax(0, 1fr) 22rem }
 }
+
+@media print {
+  html, body { background: none }
+  main { padding: 0 }
+  .masthead, [role="tablist"], .project-bar button { display: none }
+  .project-bar :is(input, select) { padding: 0; border: 0; background: none; appearance: none }
+  .year-table, .timeline { break-inside: avoid }
+  .year-table .figure[aria-pressed="true"] { background: none; color: inherit }
+}

@@ -1,6 +1,7 @@
 // The recut budget.
 import icons { Icon }
 import ../desk
+import ../downloads
 import ../rules/periods { Cut }
 import ../writing/gaps { gaps_in }
 import ./explainer { Explainer }
@@ -19,6 +20,8 @@ pub view BudgetScreen() {
         <input type="checkbox" role="switch" checked={edit @shows_lines}/>
         "Show each line"
       </label>
+      <button class="end" on.click={Window.print()}><Icon name={icons.printer}/>"Print"</button>
+      <button on.click={downloads.tables()}><Icon name={icons.download}/>"Download as CSV"</button>
     </div>
     <div class="beside">
       <div class="stack">

@@ -5,6 +5,7 @@ import ../rules/money
 import ../rules/periods { Cut }
 import ../rules/tables { Heading }
 import ../writing/explanation { Part, explain }
+import ../writing/labels
 
 // A cell of one of the tables. `year` is none for the column of totals.
 pub data Cell { cut: Cut, heading: Heading, year: Int? }
@@ -30,11 +31,10 @@ pub view Explainer() {
   }
 
   live found = explain(@cell.heading, @period.span, desk.tables.charges, desk.budget)
-  live period_name = if @cell.year is none { "Whole project" } else { @period.name }
 
   <aside class="panel explainer" class.is-open={@picked is not none} aria-label="Explanation">
     <header aria-live="polite">
-      <p class="period">"{@period_name} · {@period.span.text()}"</p>
+      <p class="period">{labels.period_text(@period, desk.budget)}</p>
       <h2>{@found.title}</h2>
       <p class="amount">{money.text(@found.cents)}</p>
     </header>

@@ -2,6 +2,7 @@
 import widgets/tabs
 import ../desk
 import ./budget_screen { BudgetScreen }
+import ./justification_screen { JustificationScreen }
 import ./lines_screen { LinesScreen }
 import ./rules_screen { RulesScreen }
 
@@ -9,6 +10,7 @@ pub table Screen | label: Str {
   lines          | "Lines"
   rules          | "Rules"
   budget         | "Recut budget"
+  justification  | "Justification"
 }
 
 var current = Screen.lines
@@ -38,6 +40,7 @@ pub view Screens() {
       :lines => <LinesScreen/>
       :rules => <RulesScreen/>
       :budget => <BudgetScreen/>
+      :justification => <JustificationScreen/>
     }
   </tabs.Panel>
 }

@@ -1,6 +1,7 @@
 // What rows are called, on the page and in what's exported.
 import ../rules/budget { Budget }
 import ../rules/money
+import ../rules/periods { Period }
 import ../rules/quantity { Quantity }
 import ../rules/tables { Heading }
 
@@ -19,4 +20,13 @@ pub fn heading_text(heading: Heading, budget: Budget) -> Text {
 pub fn price_text(how_many: Quantity, cents: Int) -> Text {
   price = money.short_text(cents)
   if how_many == quantity.one { price } else { "{how_many} × {price}" }
+}
+
+pub fn title(budget: Budget) -> Text {
+  if budget.title.is_blank() { "Untitled budget" } else { budget.title }
+}
+
+pub fn period_text(period: Period, budget: Budget) -> Text {
+  name = if period == periods.whole_project(budget) { "Whole project" } else { period.name }
+  "{name} · {period.span.text()}"
 }

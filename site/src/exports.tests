@@ -1,0 +1,67 @@
+// Page tests for what leaves the page.
+import test_tabs { BrowserTab, css }
+import ./visits { enter, open_at }
+
+with test_tabs
+
+fn downloaded(tab: BrowserTab) -> Text { tab.downloads()[0].text() }
+
+test "the CSV file has both tables, and says what they leave out" {
+  tab = open_at("Recut budget")
+  enter(tab, "Project", "=Mudflats")
+  tab.click("Download as CSV")
+  rows = downloaded(tab).trim_prefix("\u{feff}").lines()
+  expect tab.downloads()[0].name == "=Mudflats.csv" and not rows[0].starts_with("=")
+  expect rows[1].contains("Not confirmed, and so not counted: Technician, Publication fees.")
+  expect rows[3].starts_with("By project year,Year 1 (Sep 2027 – Aug 2028),Year 2")
+  expect rows.filter(row => row.starts_with("Subawards")) == [
+    "Subawards,0.00,40000.00,40000.00,80000.00",
+    "Subawards,0.00,33333.33,40000.00,6666.67,80000.00",
+  ]
+  expect rows.count(row => row.starts_with("Total,") and row.ends_with(",638824.11")) == 2
+}
+
+test "the justification explains each row of the chosen period" {
+  tab = open_at("Justification")
+  expect tab.texts(css(".introduction")) == [
+    "The project runs for 36 months, from September 2027 to August 2030. The university's fiscal "
+      + "year begins in July. Pay rises by 3% in July 2028 and every year after. That applies to "
+      + "these categories: Senior personnel, Staff and postdocs, Students.",
+  ]
+
+  tab.type("Period", "Year 3 · Sep 2029 – Aug 2030")
+  expect tab.texts(css("article h3")) == [
+    "Senior personnel $24,522.70",
+    "Travel $4,800.00",
+    "Supplies $10,800.00",
+    "Subawards $40,000.00",
+    "Benefits $6,866.35",
+    "Direct costs $86,989.05",
+    "Eligible for overhead $56,989.05",
+    "Overhead at 54.5% $31,059.03",
+    "Total $118,048.08",
+  ]
+
+  tab.click("Copy")
+  copied = tab.copied() else ""
+  expect copied.contains(
+    "- Subaward to Coastal State: −$30,000.00. The part above its first $50,000"
+  )
+  expect not copied.contains("YEAR 2")
+}
+
+test "the justification falls back to the whole project when its period goes" {
+  tab = open_at("Justification")
+  tab.type("Period", "Year 3 · Sep 2029 – Aug 2030")
+  enter(tab, "Months", "12")
+  expect tab.texts(css("article h3")).last() == "Total $256,903.16"
+}
+
+test "the downloaded justification covers every column of both tables" {
+  tab = open_at("Justification")
+  tab.click("Download every period")
+  expect downloaded(tab).lines().filter_map(line => line.strip_prefix("Total: $")) == [
+    "638,824.11", "256,903.16", "263,872.87", "118,048.08", "215,362.65", "260,696.71",
+    "143,797.35", "18,967.40",
+  ]
+}

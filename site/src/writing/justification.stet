@@ -1,0 +1,58 @@
+// The explanations of a whole column, written out as a document to send with the tables.
+import ../rules/budget { Budget }
+import ../rules/money
+import ../rules/months
+import ../rules/periods { Cut, Period }
+import ../rules/tables { Tables }
+import ./explanation { Explanation, explain }
+import ./gaps { gaps_in }
+import ./labels
+
+// Every column of both tables.
+pub fn all_periods(budget: Budget) -> List<Period> {
+  [periods.whole_project(budget)]
+    + Cut.project_years.periods(budget)
+    + Cut.fiscal_years.periods(budget)
+}
+
+// A category with nothing in it needs no justifying.
+pub fn sections(period: Period, tables: Tables, budget: Budget) -> List<Explanation> {
+  tables.by_project_year.rows
+    .filter(row => row.heading is not :line(_))
+    .map(row => explain(row.heading, period.span, tables.charges, budget))
+    .filter(section => not section.parts.is_empty())
+}
+
+pub fn introduction(budget: Budget) -> Text {
+  project = budget.project.span()
+  dates = "from {months.long_text(project.from)} to {months.long_text(project.to - 1)}"
+  fiscal = "The university's fiscal year begins in {months.names[budget.fiscal_year_start - 1]}."
+  "The project runs for {project.size().with_noun("month")}, {dates}. {fiscal} {raises_text(budget)}"
+}
+
+fn raises_text(budget: Budget) -> Text {
+  raised = budget.categories.filter(category => category.gets_raises).map(category => category.name)
+  if raised.is_empty() or budget.raises.is_empty() { return "No raises are applied." }
+  raises = budget.raises.sorted_by(raise => raise.from).map(raise => {
+    repeats = if raise.is_yearly { " and every year after" } else { "" }
+    "by {money.percent_text(raise.rate)} in {months.long_text(raise.from)}{repeats}"
+  })
+
+  "Pay rises {raises.join(", and ")}. That applies to these categories: {raised.join(", ")}."
+}
+
+pub fn as_text(covered: [Period], tables: Tables, budget: Budget) -> Text {
+  var lines: List<Text> = ["{labels.title(budget)}: budget justification", "", introduction(budget)]
+  lines.append(gaps_in(budget))
+  for period in covered {
+    lines.append(["", labels.period_text(period, budget).upper_ascii()])
+    for section in sections(period, tables, budget) {
+      lines.append(["", "{section.title}: {money.text(section.cents)}", section.summary])
+      for part in section.parts {
+        lines.push((["- {part.label}: {money.text(part.cents)}."] + part.notes).join(" "))
+      }
+    }
+  }
+
+  lines.join("\n") + "\n"
+}
