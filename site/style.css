@@ -30,7 +30,8 @@ html, body { background: var(--paper) }
 .masthead h1 { display: flex; gap: 0.5rem; align-items: center; margin: 0; font-size: 1.1rem; color: inherit }
 .masthead .tools { display: flex; gap: 0.25rem; margin-inline-start: auto }
 .masthead .tools > button { color: inherit }
-.masthead .tools > button:is(:hover, [aria-expanded="true"]) { background: #fff2 }
+.masthead .tools > button:hover { background: #fff2 }
+.masthead .tools > button:focus-visible { outline-color: currentColor }
 
 main { padding: 1.25rem max(var(--gutter), (100% - var(--page-width)) / 2) 4rem }
 

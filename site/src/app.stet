@@ -1,10 +1,11 @@
-import icons { Icon }
+import widgets/dialog
 import widgets/shortcuts
 import widgets/toasts
 import widgets/tooltips
 import ./desk
 import ./views/screens { Screens }
 import ./views/line_editor { LineEditor }
+import ./views/masthead { Masthead }
 import ./views/project_bar { ProjectBar }
 
 type Shortcut = undo | redo
@@ -35,33 +36,8 @@ view Page() {
       <Screens/>
     </main>
     <LineEditor/>
+    <dialog.ConfirmDialog/>
     <toasts.ToastList/>
     <tooltips.Tooltips/>
   </div>
-}
-
-view Masthead() {
-  <header class="masthead">
-    <h1><Icon name={icons.scissors}/>"Grant Budget Recutter"</h1>
-    <div class="tools">
-      <button
-        class="ghost icon"
-        aria-label="Undo"
-        data-tip="Undo"
-        disabled={not desk.can_undo}
-        on.click={desk.undo()}
-      >
-        <Icon name={icons.undo_2}/>
-      </button>
-      <button
-        class="ghost icon"
-        aria-label="Redo"
-        data-tip="Redo"
-        disabled={not desk.can_redo}
-        on.click={desk.redo()}
-      >
-        <Icon name={icons.redo_2}/>
-      </button>
-    </div>
-  </header>
 }

@@ -102,3 +102,17 @@ test "a saved budget that's damaged is owned up to" {
   tab.reload()
   expect tab.is_visible(warning)
 }
+
+test "no screen is wider than a phone" {
+  tab = open_at(each("Lines", "Rules", "Recut budget", "Justification"))
+  tab.resize(360, 740)
+  expect not tab.overflows_horizontally(css("html"))
+}
+
+test "clicking and typing at random never breaks the page, or parts the totals" {
+  set_time_limit(5m)
+  tab = open_at(each("Lines", "Rules", "Recut budget"))
+  tab.run_random_steps(60)
+  tab.reload()
+  expect total(tab).starts_with("$")
+}

@@ -1,6 +1,6 @@
-// Page tests for what leaves the page.
+// Page tests for what leaves the page, and for whole budgets that come and go.
 import test_tabs { BrowserTab, css }
-import ./visits { enter, open_at }
+import ./visits { enter, go_to, open_at, paste_lines, total }
 
 with test_tabs
 
@@ -64,4 +64,50 @@ test "the downloaded justification covers every column of both tables" {
     "638,824.11", "256,903.16", "263,872.87", "118,048.08", "215,362.65", "260,696.71",
     "143,797.35", "18,967.40",
   ]
+}
+
+fn open_file(tab: BrowserTab, text: Str) {
+  tab.add_file("chosen.json", "application/json", text.bytes)
+  tab.type(css("input[type=file]"), "chosen.json")
+}
+
+test "a saved file opens as the same budget" {
+  tab = open_at("Lines")
+  tab.click("Confirm Technician")
+  tab.click("Save")
+  tab.click("New")
+  tab.click("Replace")
+  expect total(tab) == "$0.00"
+  open_file(tab, downloaded(tab))
+  expect total(tab) == "$720,489.64" and tab.value("Project") == "Salt marsh carbon study"
+}
+
+test "a file that isn't a budget changes nothing" {
+  tab = open_at("Lines")
+  open_file(tab, "name,amount")
+  expect tab.is_visible("That isn't a budget that was saved from this page.")
+  expect total(tab) == "$638,824.11"
+}
+
+test "work isn't replaced unless the officer agrees" {
+  tab = open_at("Lines")
+  tab.click("Confirm Technician")
+  tab.click(each("New", "Example"))
+  tab.click("Cancel")
+  expect total(tab) == "$720,489.64"
+}
+
+test "a new budget keeps the rules, and its first start date isn't a slip" {
+  tab = open_at("Justification")
+  tab.click("New")
+  expect tab.count(css(".line")) == 0 and tab.is_visible("Budget lines")
+  go_to(tab, "Justification")
+  expect tab.is_visible("Nothing is charged in these months.")
+
+  tab.type("Start, year", "2031")
+  go_to(tab, "Lines")
+  paste_lines(tab, "reagents $1,000 a year")
+  tab.click("Confirm Reagents")
+  go_to(tab, "Recut budget")
+  expect total(tab) == "$4,635.00" and tab.value("Months from the planned start") == "0"
 }

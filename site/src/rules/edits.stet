@@ -106,3 +106,8 @@ pub fn change_usual_pay(edit budget: Budget, id: Int, change: fn(edit UsualPay))
     change(edit found)
   }
 }
+
+// An office's rules seldom change from one proposal to the next, so a new budget keeps them.
+pub fn fresh(budget: Budget, start: Month) -> Budget {
+  Budget { ..budget.starting(start), title: "", planned_start: start, lines: [] }
+}
