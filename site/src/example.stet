@@ -2,6 +2,7 @@
 import ./reading/reader
 import ./rules/budget { Budget, UsualPay }
 import ./rules/costing { Raise }
+import ./rules/edits
 import ./rules/funders { Funder }
 import ./rules/months { month }
 import ./rules/timing { Project }
@@ -36,7 +37,7 @@ pub fn budget() -> Budget {
   }
 
   example.lines = reader.read_lines(confirmed, example, 1)
-  for edit line in example.lines { line.is_confirmed = true }
+  for id in 1..=example.lines.size { edits.confirm(edit example, id) }
   example.lines.append(reader.read_lines(waiting, example, example.lines.size + 1))
   example
 }

@@ -123,3 +123,19 @@ test "a correction that's abandoned changes nothing, and isn't there next time" 
   tab.click("Edit Postdoc")
   expect tab.value("Price in $") == "62000.00"
 }
+
+test "a second line with a subaward's name says that it shares the cap, and isn't confirmed in bulk" {
+  tab = open_tab("/")
+  paste_lines(tab, "Subaward to Coastal State, $10,000 in year 1\nlaptop $2,000 up front")
+  expect tab.count(
+    css(
+      ".doubt",
+      text: "Lines with this name share one overhead cap. Rename it if it should have its own.",
+    )
+  ) == 2
+  expect tab.is_visible("Confirm the 2 with no guesses")
+  tab.click("Confirm Subaward to Coastal State")
+
+  // The subaward already passes its cap, so this adds no overhead.
+  expect total(tab) == "$648,824.11"
+}

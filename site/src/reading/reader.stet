@@ -33,6 +33,7 @@ data Findings {
   price: Price?,
   basis: Basis?,
   part: Quantity?,
+  is_in_months: Bool,
   weekly_hours: Quantity?,
   count: Count?,
   schedule: Schedule,
@@ -48,7 +49,15 @@ fn findings_in(edit words: Words, budget: Budget) -> Findings {
   mark_other_amounts(edit words)
   price = signed_price else prices.read_bare_price(edit words)
   basis = price?.basis else prices.read_basis(edit words)
-  Findings { price, basis, part, weekly_hours, count: effort.find_count(words), schedule: when }
+  Findings {
+    price,
+    basis,
+    part,
+    is_in_months: months_of_effort is not none,
+    weekly_hours,
+    count: effort.find_count(words),
+    schedule: when,
+  }
 }
 
 pub fn read_line(text: Str, budget: Budget) -> Line {
@@ -163,6 +172,12 @@ fn settle_quantity(edit line: Line, edit words: Words, found: Findings, is_pay: 
     }
   }
 
+  if found.is_in_months {
+    line.doubts.push(
+      "I took each month as a twelfth of a year's pay, and spread it evenly over the year."
+    )
+  }
+
   if found.weekly_hours is not none { line.doubts.push("I counted 52 weeks to a year.") }
   for factor in factors {
     line.quantity = line.quantity.times(factor) else {
@@ -236,9 +251,10 @@ fn name_in(words: Words) -> Text {
   if from == words.size() { return "Unnamed line" }
 
   var to = from + 1
-  while not words.at(to).is_empty() and not words.is_one_of(to, ",|;|:|(") { to += 1 }
+  while not words.at(to).is_empty() and not words.is_one_of(to, ";") { to += 1 }
   while is_filler(words, to - 1) { to -= 1 }
-  name = words.original(from, to)
+  text = words.original(from, to)
+  name = if text.count("(") > text.count(")") { text + ")" } else { text }
   first = name.first_chars(1)
   unicode.upper(first) + name.trim_prefix(first)
 }

@@ -42,10 +42,6 @@ const clear_lines: List<(Text, Text)> = [
     "Two half-time postdocs at $61k/yr, Y2",
     "Postdocs | Staff and postdocs | 1 × $61,000 a year | Sep 2028 – Aug 2029",
   ),
-  (
-    "PI, 2 summer months at $138,000 a year",
-    "PI | Senior personnel | 1/6 × $138,000 a year | Sep 2027 – Aug 2029",
-  ),
   ("3 laptops at $1,500 each, up front", "Laptops | Supplies | 3 × $1,500 in total | Sep 2027"),
   ("3 laptops, $4,500 total, month 2", "3 laptops | Supplies | 1 × $4,500 in total | Oct 2027"),
   ("freezer 14,500 in Nov 2027", "Freezer | Equipment | 1 × $14,500 in total | Nov 2027"),
@@ -83,6 +79,18 @@ test "a count with no 'each' is all of a thing, but each of several people" {
 test "a yearly price in a named month is paid in full in that month" {
   expect read(each("conference $2,500 every October", "conference in October, $2,500 a year"))
     == "Conference | Travel | 1 × $2,500 once a year | Oct 2027 – Aug 2029"
+}
+
+test "months of effort are twelfths, which may not suit a nine-month salary" {
+  text = "PI, 2 summer months at $138,000 a year"
+  expect read(text) == "PI | Senior personnel | 1/6 × $138,000 a year | Sep 2027 – Aug 2029"
+  expect doubts(text)
+    == ["I took each month as a twelfth of a year's pay, and spread it evenly over the year."]
+}
+
+test "a name keeps what tells one subaward from another" {
+  name = each("Subaward: Yale", "Subaward, Yale", "Subaward (Yale)")
+  expect read_line("{name}, $40k in year 1", office()).name == name
 }
 
 test "semesters and weeks are counted up to a year" {

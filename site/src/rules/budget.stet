@@ -65,6 +65,16 @@ pub fn Budget.category_position(self, line: Line) -> Size? {
   @categories.find_where(category => line.category_id == category.id)
 }
 
+pub fn Budget.shares_a_cap(self, line: Line) -> Bool {
+  position = @category_position(line) else return false
+  @categories[position].overhead is :capped(_)
+    and @lines.any(
+      other => other.id != line.id
+        and other.category_id == line.category_id
+        and other.payee() == line.payee()
+    )
+}
+
 pub fn Budget.starting(self, start: Month) -> Budget {
   Budget { ..self, project: Project { start, months: @project.months } }
 }

@@ -23,7 +23,10 @@ pub fn obstacle(line: Line, budget: Budget) -> Obstacle? {
 
 // A reading that needed no guess, and can be confirmed along with the others like it.
 pub fn is_clear(line: Line, budget: Budget) -> Bool {
-  not line.is_confirmed and line.doubts.is_empty() and obstacle(line, budget) is none
+  not line.is_confirmed
+    and line.doubts.is_empty()
+    and not budget.shares_a_cap(line)
+    and obstacle(line, budget) is none
 }
 
 pub fn confirm(edit budget: Budget, id: Int) {

@@ -28,6 +28,12 @@ pub view LineCard(line: Line, on.correct) {
       for at, doubt in line.doubts key at {
         <p class="doubt"><Icon name={icons.circle_alert}/>{doubt}</p>
       }
+      if desk.budget.shares_a_cap(line) {
+        <p class="doubt">
+          <Icon name={icons.link}/>
+          "Lines with this name share one overhead cap. Rename it if it should have its own."
+        </p>
+      }
       if @omission is some(omission) {
         <p class="problem"><Icon name={icons.triangle_alert}/>{readings.omission_text(omission)}</p>
       }

@@ -43,7 +43,7 @@ view Raises() {
       <hgroup>
         <h2>"Raise dates"</h2>
         <p>
-          "Pay is taken as quoted before all of these. They stay on the calendar when the start moves."
+          "Pay is taken as quoted before all of these, and a sum that's given as a total gets none. They stay on the calendar when the start moves."
         </p>
       </hgroup>
     </header>

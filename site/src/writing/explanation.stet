@@ -162,6 +162,10 @@ fn line_part(position: Size, all_charges: [Charge], budget: Budget) -> Part {
     notes.push("Raises on the quoted {quoted} account for {money.text(raises)} of this.")
   }
 
+  is_spared = line.basis == :total
+    and charges.any(charge => budget.categories[charge.entry.category].gets_raises)
+  if is_spared { notes.push("It's given as a total, so no raise applies.") }
+
   Part { label: line.name, cents: sum(charges, :line(position)), notes }
 }
 

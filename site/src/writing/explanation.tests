@@ -60,6 +60,12 @@ test "what's eligible shows what was taken off, and why" {
   ]
 }
 
+test "pay that's given as a total says why it has no raise" {
+  budget = budget_of([line("Bonus", staff, 500, :total, :project_month(13), :after(1))])
+  expect explain(:line(0), budget.project.span(), ledger.recut(budget), budget).parts[0].notes
+    == ["Sep 2028: $500.00, for $500 in total.", "It's given as a total, so no raise applies."]
+}
+
 expect words(:line(0), 3) == ["Nothing is charged here in these months."]
 
 expect percentage_text(50, 100, "in pay", 49)
