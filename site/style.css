@@ -65,6 +65,15 @@ main { padding: 1.25rem max(var(--gutter), (100% - var(--page-width)) / 2) 4rem 
 
 [aria-selected="true"] .step-number { border-color: var(--primary); background: var(--primary); color: var(--primary-foreground) }
 
+[role="tab"] .badge { gap: 0; white-space: pre }
+
+@media (width < 44rem) {
+  [role="tablist"] { gap: 0; justify-content: space-between }
+  [role="tab"] { gap: 0.25rem; font-size: 0.85rem }
+  .step-number { display: none }
+  .badge-words { position: absolute; clip-path: inset(50%); width: 1px; overflow: hidden }
+}
+
 /* The highlighter's colors, for the researcher's words. */
 mark { padding: 0.1em 0.2em; border-radius: 4px; color: var(--foreground); box-decoration-break: clone }
 mark.role-quantity { background: light-dark(#e9dffb, #43356b) }
@@ -84,11 +93,12 @@ mark.role-unused { background: none; text-decoration: underline wavy var(--probl
 .month-field select { width: auto }
 
 /* The two tables. Their cells are drawn by extra/data_table, so a view's own sheet wouldn't reach them. */
+.year-table table { table-layout: auto; width: 100% !important; min-width: 0 !important }
 .year-table tr { --row-background: var(--sheet) }
-.year-table :is(td, th) { height: auto; padding-block: 0.3rem; font-variant-numeric: tabular-nums }
-.year-table th.year { text-align: end; color: var(--foreground); white-space: nowrap }
-.year-table th small { display: block; font-size: 0.72rem; font-weight: 400; color: var(--muted-foreground) }
-.year-table td:first-child { min-width: min(11.5rem, 32vw) }
+.year-table :is(td, th) { height: auto; padding: 0.3rem 0.45rem; font-variant-numeric: tabular-nums }
+.year-table th.year { vertical-align: top; text-align: end; color: var(--foreground); white-space: nowrap }
+.year-table th small { display: block; max-width: 5.6em; margin-inline-start: auto; white-space: normal; line-height: 1.25; font-size: 0.72rem; font-weight: 400; color: var(--muted-foreground) }
+.year-table td:first-child { min-width: min(10rem, 30vw) }
 .year-table td:last-child { font-weight: 600 }
 .year-table .row-line td { font-size: 0.85em; font-weight: 400; color: var(--muted-foreground) }
 .year-table .row-line td:first-child { padding-inline-start: 1.75rem }
@@ -125,6 +135,8 @@ mark.role-unused { background: none; text-decoration: underline wavy var(--probl
   main { padding: 0 }
   .masthead, [role="tablist"], .project-bar button { display: none }
   .project-bar :is(input, select) { padding: 0; border: 0; background: none; appearance: none }
+  .year-table { padding: 0; border: 0 }
+  .year-table :is(td, th) { font-size: 8pt }
   .year-table, .timeline { break-inside: avoid }
   .year-table .figure[aria-pressed="true"] { background: none; color: inherit }
 }

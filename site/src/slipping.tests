@@ -30,6 +30,7 @@ test "a fixed cost that the start slips past is left out, out loud, and comes ba
 
   go_to(tab, "Lines")
   expect tab.count(css("#confirmed .problem")) == 1
+  expect tab.texts(css("[role=tab] .badge")) == ["2 to confirm", "1 left out"]
   go_to(tab, "Recut budget")
   tab.click("Back to the plan")
   expect total(tab) == "$638,824.11" and tab.texts(css(".gaps li")) == [unconfirmed]

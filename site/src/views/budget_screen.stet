@@ -23,7 +23,8 @@ pub view BudgetScreen() {
       <button class="end" on.click={Window.print()}><Icon name={icons.printer}/>"Print"</button>
       <button on.click={downloads.tables()}><Icon name={icons.download}/>"Download as CSV"</button>
     </div>
-    <div class="beside">
+    <p class="tap-hint muted">"Tap any figure to see its working."</p>
+    <div class="beside tables">
       <div class="stack">
         for cut in Cut.all { <YearTable cut={cut} shows_lines={@shows_lines}/> }
       </div>

@@ -1,6 +1,6 @@
 .justification { max-width: 50rem; margin-inline: auto }
 select { width: auto }
-article { padding: clamp(1rem, 5vw, 3rem) }
+article.panel { padding: clamp(1rem, 5vw, 3rem) }
 article p { margin: 0 0 0.6rem }
 article.panel h2 { font-size: 1.7rem; overflow-wrap: anywhere }
 .introduction { font: 1rem/1.6 var(--font-heading) }
@@ -9,5 +9,5 @@ h3 { display: flex; gap: 1rem; justify-content: space-between; margin: 0 0 0.25r
 
 @media print {
   .tools { display: none }
-  article { padding: 0; border: 0 }
+  article.panel { padding: 0; border: 0 }
 }

@@ -22,7 +22,7 @@
 .raise span { position: absolute; bottom: 0.35rem; left: 0.25rem; font-size: 0.75rem; color: var(--muted-foreground); white-space: nowrap }
 
 .year { display: grid; place-items: center; container-type: inline-size; border: 1px solid var(--sheet); border-radius: 5px; font-size: 0.78rem; font-weight: 600; white-space: nowrap }
-.year.project_years { background: var(--ink-band); color: #f3efe4 }
+.year.project_years { background: light-dark(#143d33, #1f5446); color: #f3efe4 }
 .year.fiscal_years { background: light-dark(#e4dfd2, #3a3934) }
 
 @container (width < 3.2rem) { .year span { display: none } }
