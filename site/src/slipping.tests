@@ -18,6 +18,13 @@ test "a slip says what it costs, and why" {
   expect tab.texts(css(".slip .change")) == ["+$993.17"] and total(tab) == "$639,817.28"
 }
 
+test "a likely delay shows its cost before it's tried" {
+  tab = open_at("Recut budget")
+  expect tab.texts(css(".trials button"))[0] == "1 month later +$993.17"
+  tab.click(css(".trials button:first-child"))
+  expect total(tab) == "$639,817.28" and tab.is_focused(slider)
+}
+
 test "a fixed cost that the start slips past is left out, out loud, and comes back" {
   tab = open_at("Recut budget")
   expect tab.texts(css(".gaps li")) == [unconfirmed]

@@ -20,7 +20,9 @@ pub fn show(screen: Screen) { @current = screen }
 
 pub view Screens() {
   live waiting = desk.budget.lines.count(line => not line.is_confirmed)
-  live cut_short = desk.budget.lines.count(line => line.is_confirmed and ledger.omission(line, desk.budget) is not none)
+  live cut_short = desk.budget.lines.count(
+    line => line.is_confirmed and ledger.omission(line, desk.budget) is not none
+  )
 
   <tabs.Tabs
     id="screens"
@@ -33,7 +35,9 @@ pub view Screens() {
       <span class="step-number" aria-hidden="true">"{Int(screen) + 1}"</span>
       <span class="step-name">{screen.label}</span>
       if screen == :lines and @waiting > 0 {
-        <span class="badge warning">"{@waiting}"<span class="badge-words">" to confirm"</span></span>
+        <span class="badge warning">
+          "{@waiting}"<span class="badge-words">" to confirm"</span>
+        </span>
       }
       if screen == :budget and @cut_short > 0 {
         <span class="badge danger">"{@cut_short}"<span class="badge-words">" left out"</span></span>

@@ -5,6 +5,12 @@ import ../rules/months { Month }
 import ../writing/slip
 import ./explainer { Parts }
 
+// The button that was pressed goes away, so the slider takes the focus.
+fn move_to(start: Month) {
+  desk.move_start(start)
+  Window.focus("slip")
+}
+
 pub view SlipPanel() {
   live planned = desk.budget.planned_start
   live start = desk.budget.project.start
@@ -15,6 +21,7 @@ pub view SlipPanel() {
     <h2>"If the start slips"</h2>
     <input
       type="range"
+      id="slip"
       aria-label="Months from the planned start"
       aria-valuetext={months.long_text(@start)}
       min={min(-6, @distance)}
@@ -27,6 +34,9 @@ pub view SlipPanel() {
       <p class="muted">
         "Drag to try another start. Green lines move with it. Pinned lines and raises stay on the calendar, and both tables are redone."
       </p>
+      <div class="trials">
+        for delay in [1, 3, 6, 12] { <Trial delay={delay}/> }
+      </div>
     } else {
       <p class="change">
         if @found.cents == 0 { "No change" } else { {money.signed_text(@found.cents)} }
@@ -34,11 +44,21 @@ pub view SlipPanel() {
       <p class="muted">{@found.summary}</p>
       <Parts parts={@found.parts} is_signed={true}/>
       <div class="row">
-        <button class="small" on.click={desk.move_start(@planned)}>"Back to the plan"</button>
+        <button class="small" on.click={move_to(@planned)}>"Back to the plan"</button>
         <button class="small" on.click={desk.change(it => it.planned_start = it.project.start)}>
           "Make this the plan"
         </button>
       </div>
     }
   </section>
+}
+
+// A likely delay and its cost, which a press tries out.
+view Trial(delay: Int) {
+  start = Month.of(desk.budget.project.start + delay) else return
+
+  <button class="ghost" on.click={move_to(start)}>
+    <span>{slip.distance_text(delay)}</span>" "
+    <b>{money.signed_text(slip.cost_of_starting(start, desk.budget, desk.tables.charges))}</b>
+  </button>
 }

@@ -2,7 +2,7 @@
 import ../rules/budget { Budget, Line }
 import ../rules/ledger
 import ../rules/money
-import ../rules/months
+import ../rules/months { Month }
 import ../rules/overhead { Charge }
 import ../rules/tables { Heading }
 import ./explanation { Explanation, Part }
@@ -29,6 +29,11 @@ pub fn explain_slip(budget: Budget, charges: [Charge]) -> Explanation {
     summary: "From {months.long_text(budget.planned_start)} the total was {money.text(sum(planned_charges, :total))}.",
     parts: (lines + [overhead]).filter(part => part.cents != 0),
   }
+}
+
+// How much the total would change, if the project started then instead.
+pub fn cost_of_starting(start: Month, budget: Budget, charges: [Charge]) -> Int {
+  sum(ledger.recut(budget.starting(start)), :total) - sum(charges, :total)
 }
 
 pub fn distance_text(slip: Int) -> Text {
