@@ -1,5 +1,5 @@
 import test_tabs { css, open_tab }
-import ./visits { enter, figures, open_at, total }
+import ./visits { enter, figures, go_to, open_at, paste_lines, total }
 
 with test_tabs
 
@@ -115,4 +115,16 @@ test "clicking and typing at random never breaks the page, or parts the totals" 
   tab.run_random_steps(60)
   tab.reload()
   expect total(tab).starts_with("$")
+}
+
+test "the largest price, rates and length are still exact" {
+  tab = open_at("Lines")
+  tab.click("New")
+  enter(tab, "Months", "120")
+  paste_lines(tab, "reagents $999,999,999.99 a month")
+  tab.click("Confirm Reagents")
+  go_to(tab, "Rules")
+  enter(tab, "Benefits on Supplies", "200")
+  enter(tab, "Overhead %", "200")
+  expect total(tab) == "$1,079,999,999,989.20"
 }

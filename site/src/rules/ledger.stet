@@ -4,6 +4,7 @@ import ./budget { Budget, Category, Line }
 import ./costing { Cost, Share }
 import ./months { Span }
 import ./overhead { Charge, Entry }
+import ./timing { Project }
 
 // Why a line has no cost yet.
 pub type Obstacle = no_price | no_category | no_months | too_large
@@ -37,23 +38,73 @@ pub spec fn comes_from_its_line(entry: Entry, budget: Budget) -> Bool {
     and budget.lines[entry.line].timing.span(budget.project).has(entry.share.month)
 }
 
+// What's entered for a confirmed line is all that it costs inside the project, and no more.
+pub spec fn is_charged_in_full(position: Size, entries: [Entry], budget: Budget) -> Bool {
+  line = budget.lines[position]
+  if line.is_confirmed and shares_of(line, budget) returns shares {
+    entered_for(position, entries) == inside(budget.project, shares)
+  }
+}
+
+pub spec fn entered_for(position: Size, entries: [Entry]) -> Int {
+  entries.sum(entry => {
+    if entry.line == position { entry.share.amount + entry.share.benefits } else { 0 }
+  })
+}
+
+pub spec fn inside(project: Project, shares: [Share]) -> Int {
+  shares.sum(share => {
+    if 0 <= share.month - project.start < project.months {
+      share.amount + share.benefits
+    } else {
+      0
+    }
+  })
+}
+
 pub fn recut(budget: Budget) -> List<Charge> {
   claim every charge in result { overhead.belongs_to(charge.entry, budget) }
   claim every charge in result { comes_from_its_line(charge.entry, budget) }
   claim every charge in result { overhead.is_rightly_charged(charge, budget) }
+  claim every position in 0..budget.lines.size {
+    is_charged_in_full(position, result.map(charge => charge.entry), budget)
+  }
+
   claim overhead.keeps_caps(result, budget)
   claim overhead.is_exact_each_year(result, budget)
 
+  overhead.add_overhead(entries_by_date(budget), budget)
+}
+
+fn entries_by_date(budget: Budget) -> List<Entry> {
+  claim every entry in result {
+    overhead.belongs_to(entry, budget) and comes_from_its_line(entry, budget)
+  }
+
+  claim every position in 0..budget.lines.size { is_charged_in_full(position, result, budget) }
+
   var entries = List<Entry>()
-  for position in 0..budget.lines.size { entries.append(entries_of(position, budget)) }
+  for position in 0..budget.lines.size {
+    invariant every entry in entries {
+      entry.line < position
+        and overhead.belongs_to(entry, budget)
+        and comes_from_its_line(entry, budget)
+    }
+
+    invariant every done in 0..position { is_charged_in_full(done, entries, budget) }
+
+    entries.append(entries_of(position, budget))
+  }
 
   entries.sort_by(entry => entry.share.month)
-  overhead.add_overhead(entries, budget)
+  entries
 }
 
 // A grant can't pay for a month before it starts or after it ends, so those are left out.
 fn entries_of(position: Size, budget: Budget) -> List<Entry> {
   proved require position < budget.lines.size
+  claim is_charged_in_full(position, result, budget)
+  claim every entry in result { entry.line == position }
   claim every entry in result {
     overhead.belongs_to(entry, budget) and comes_from_its_line(entry, budget)
   }

@@ -67,8 +67,7 @@ pub spec fn is_exact_each_year(charges: [Charge], budget: Budget) -> Bool {
 // The entries should be in date order, since a cap is used up by those that come first.
 pub fn add_overhead(entries: [Entry], budget: Budget) -> List<Charge> {
   proved require every entry in entries { belongs_to(entry, budget) }
-  claim result.size == entries.size
-  claim every at in 0..entries.size { result[at].entry == entries[at] }
+  claim result.map(charge => charge.entry) == entries
   claim every charge in result { is_rightly_charged(charge, budget) }
   claim keeps_caps(result, budget)
   claim is_exact_each_year(result, budget)
