@@ -146,6 +146,7 @@ fn is_day(word: Str) -> Bool {
 fn year_at(words: Words, at: Int) -> Found<Int>? {
   is_short = words.is_one_of(at, "'|’")
   digits_at = if is_short { at + 1 } else { at }
+  if words.at(digits_at).size > 4 { return none }
   year = (if is_short { 2000 } else { 0 }) + try words.at(digits_at).to_int()
   if months.first_year <= year <= months.last_year {
     Found { value: year, end: digits_at + 1 }

@@ -5,7 +5,7 @@ import ../rules/budget { Budget, Category, Line, UsualPay }
 import ../rules/costing { Basis }
 import ../rules/money
 import ../rules/quantity { Quantity }
-import ../rules/timing
+import ../rules/timing { Project }
 import ./effort { Count }
 import ./filing
 import ./prices { Price }
@@ -65,13 +65,12 @@ pub fn read_line(text: Str, budget: Budget) -> Line {
   found = findings_in(edit words, budget)
   var line = Line { id: 0, name: "", price: found.price?.amount, doubts: found.schedule.doubts }
 
-  // Where no category fits, a share such as "10% effort" still shows that the line is someone's
-  // pay.
+  // Where no category fits, a known role or a share such as "10% effort" still marks a line as pay.
   usual = filing.usual_pay(text, budget.pay_scale)
   looks_like_pay = found.part is not none or usual is not none
   is_pay = file(edit line, text, budget.categories) else looks_like_pay
   if is_pay and line.price is none and usual is some(pay) { take_usual_pay(edit line, pay) }
-  settle_basis(edit line, found, is_pay)
+  settle_basis(edit line, found, is_pay, budget.project)
   settle_quantity(edit line, edit words, found, is_pay)
 
   mark_leftovers(edit words)
@@ -120,7 +119,7 @@ fn take_usual_pay(edit line: Line, usual: UsualPay) {
   )
 }
 
-fn settle_basis(edit line: Line, found: Findings, is_pay: Bool) {
+fn settle_basis(edit line: Line, found: Findings, is_pay: Bool, project: Project) {
   line.timing = found.schedule.timing else timing.whole_project
   unit = found.price?.unit
   if found.schedule.is_repeated {
@@ -141,6 +140,8 @@ fn settle_basis(edit line: Line, found: Findings, is_pay: Bool) {
     }
   } else if found.schedule.timing is none and line.price is not none {
     line.doubts.push("No date is given, so I spread it over the whole project.")
+  } else if unit is none and line.price is not none and line.timing.span(project).size() > 12 {
+    line.doubts.push("I took the amount as the total for all this time, and not for each year.")
   }
 
   is_rate = line.basis == :yearly and line.timing.end == :after(1)
@@ -157,7 +158,10 @@ fn Findings.payments_a_year(self) -> Int? {
 }
 
 fn settle_quantity(edit line: Line, edit words: Words, found: Findings, is_pay: Bool) {
-  var factors = [found.part, found.weekly_hours].filter_map(factor => factor)
+  // A total is already for just the part that's wanted, and hours only count at an hourly price.
+  part = if found.price?.scope == some(:for_all) { none } else { found.part }
+  hours = if found.price is none or found.price?.unit == "hour" { found.weekly_hours } else { none }
+  var factors = [part, hours].filter_map(factor => factor)
   if found.count is some(count) and is_for_each(edit line, count, found, is_pay) {
     factors.push(count.value)
     words.mark(count.from, if found.counts_units() { count.to + 1 } else { count.to }, :quantity)
@@ -172,13 +176,13 @@ fn settle_quantity(edit line: Line, edit words: Words, found: Findings, is_pay: 
     }
   }
 
-  if found.is_in_months {
+  if found.is_in_months and part is not none {
     line.doubts.push(
       "I took each month as a twelfth of a year's pay, and spread it evenly over the year."
     )
   }
 
-  if found.weekly_hours is not none { line.doubts.push("I counted 52 weeks to a year.") }
+  if hours is not none { line.doubts.push("I counted 52 weeks to a year.") }
   for factor in factors {
     line.quantity = line.quantity.times(factor) else {
       line.doubts.push("The quantity is too large or too fine to use.")

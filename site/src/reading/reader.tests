@@ -123,6 +123,20 @@ test "nothing that could change the cost is passed over in silence" {
   expect read("reagents €500 in year 1").contains("× ?")
 }
 
+test "an amount for several years might be for each of them" {
+  expect doubts(each("reagents $5,000 in each of years 1-2", "reagents $5,000 each in Y1-2"))
+    == ["I took the amount as the total for all this time, and not for each year."]
+  expect doubts("reagents $5,000 total in years 1-2") == []
+}
+
+expect doubts("reagents $5/yr, class of '9223372036854775807")
+  == ["I didn't use “9223372036854775807”."]
+
+test "an amount that's already for part of a person isn't scaled again" {
+  expect read("half a technician, $39,000 total, 18 months").contains("| 1 × $39,000 in total")
+  expect read("undergrad 10 hours a week, $9,000 a year").contains("| 1 × $9,000 a year")
+}
+
 test "blank lines and bullets are dropped" {
   lines = read_lines("1. Reagents $5/yr\r\n\n  \n• Travel $6/yr\n- 2 kits at $7\n-\n", office(), 8)
   expect lines.map(line => (line.id, line.name, "{line.quantity}"))
