@@ -27,7 +27,15 @@ html, body { background: var(--paper) }
   color: #f3efe4;
 }
 
-.masthead h1 { display: flex; gap: 0.5rem; align-items: center; margin: 0; font-size: 1.1rem; color: inherit }
+.masthead h1 {
+  display: flex;
+  gap: 0.5rem;
+  align-items: center;
+  margin: 0;
+  font-size: 1.1rem;
+  color: inherit;
+}
+
 .masthead .tools { display: flex; gap: 0.25rem; margin-inline-start: auto }
 .masthead .tools > button { color: inherit }
 .masthead .tools > button:hover { background: #fff2 }
@@ -45,7 +53,15 @@ main { padding: 1.25rem max(var(--gutter), (100% - var(--page-width)) / 2) 4rem 
 
 .panel h2 { margin: 0 0 0.5rem; font: 600 1.1rem/1.35 var(--font-heading) }
 
-.panel-head { display: flex; flex-wrap: wrap; gap: 0.5rem 1rem; align-items: start; justify-content: space-between; margin-bottom: 0.75rem }
+.panel-head {
+  display: flex;
+  flex-wrap: wrap;
+  gap: 0.5rem 1rem;
+  align-items: start;
+  justify-content: space-between;
+  margin-bottom: 0.75rem;
+}
+
 .panel-head hgroup { flex: 1 1 18rem }
 .panel-head h2 { margin: 0 }
 .panel-head p { margin: 0.15rem 0 0; font-size: 0.85rem; color: var(--muted-foreground) }
@@ -63,7 +79,11 @@ main { padding: 1.25rem max(var(--gutter), (100% - var(--page-width)) / 2) 4rem 
   font-size: 0.75rem;
 }
 
-[aria-selected="true"] .step-number { border-color: var(--primary); background: var(--primary); color: var(--primary-foreground) }
+[aria-selected="true"] .step-number {
+  border-color: var(--primary);
+  background: var(--primary);
+  color: var(--primary-foreground);
+}
 
 [role="tab"] .badge { gap: 0; white-space: pre }
 
@@ -75,13 +95,30 @@ main { padding: 1.25rem max(var(--gutter), (100% - var(--page-width)) / 2) 4rem 
 }
 
 /* The highlighter's colors, for the researcher's words. */
-mark { padding: 0.1em 0.2em; border-radius: 4px; color: var(--foreground); box-decoration-break: clone }
+mark {
+  padding: 0.1em 0.2em;
+  border-radius: 4px;
+  color: var(--foreground);
+  box-decoration-break: clone;
+}
+
 mark.role-quantity { background: light-dark(#e9dffb, #43356b) }
 mark.role-price { background: light-dark(#d3efdc, #1f4d35) }
 mark.role-timing { background: light-dark(#d7e9fb, #21425f) }
-mark.role-unused { background: none; text-decoration: underline wavy var(--problem-text); text-underline-offset: 0.2em }
 
-.field-row { display: grid; grid-template-columns: repeat(2, minmax(0, 1fr)); gap: 0.75rem; align-items: end }
+mark.role-unused {
+  background: none;
+  text-decoration: underline wavy var(--problem-text);
+  text-underline-offset: 0.2em;
+}
+
+.field-row {
+  display: grid;
+  grid-template-columns: repeat(2, minmax(0, 1fr));
+  gap: 0.75rem;
+  align-items: end;
+}
+
 .field { display: grid; gap: 0.375rem; font-weight: 500 }
 .field-row .month-field { display: grid; grid-template-columns: 3fr 2fr }
 
@@ -95,9 +132,31 @@ mark.role-unused { background: none; text-decoration: underline wavy var(--probl
 /* The two tables. Their cells are drawn by extra/data_table, so a view's own sheet wouldn't reach them. */
 .year-table table { table-layout: auto; width: 100% !important; min-width: 0 !important }
 .year-table tr { --row-background: var(--sheet) }
-.year-table :is(td, th) { height: auto; padding: 0.3rem 0.45rem; font-variant-numeric: tabular-nums }
-.year-table th.year { vertical-align: top; text-align: end; color: var(--foreground); white-space: nowrap }
-.year-table th small { display: block; max-width: 5.6em; margin-inline-start: auto; white-space: normal; line-height: 1.25; font-size: 0.72rem; font-weight: 400; color: var(--muted-foreground) }
+
+.year-table :is(td, th) {
+  height: auto;
+  padding: 0.3rem 0.45rem;
+  font-variant-numeric: tabular-nums;
+}
+
+.year-table th.year {
+  vertical-align: top;
+  text-align: end;
+  color: var(--foreground);
+  white-space: nowrap;
+}
+
+.year-table th small {
+  display: block;
+  max-width: 5.6em;
+  margin-inline-start: auto;
+  white-space: normal;
+  line-height: 1.25;
+  font-size: 0.72rem;
+  font-weight: 400;
+  color: var(--muted-foreground);
+}
+
 .year-table td:first-child { min-width: min(10rem, 30vw) }
 .year-table td:last-child { font-weight: 600 }
 .year-table .row-line td { font-size: 0.85em; font-weight: 400; color: var(--muted-foreground) }
@@ -121,7 +180,11 @@ mark.role-unused { background: none; text-decoration: underline wavy var(--probl
 }
 
 .year-table .figure:hover { background: color-mix(in oklab, var(--primary) 18%, transparent) }
-.year-table .figure[aria-pressed="true"] { background: var(--primary); color: var(--primary-foreground) }
+
+.year-table .figure[aria-pressed="true"] {
+  background: var(--primary);
+  color: var(--primary-foreground);
+}
 
 /* A main column, with a narrow one beside it where there's room. */
 .beside { display: grid; grid-template-columns: minmax(0, 1fr); gap: 1rem; align-items: start }

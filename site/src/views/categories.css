@@ -1,5 +1,12 @@
 .categories { gap: 0; margin-bottom: 0.75rem; container-type: inline-size }
-.categories :global(li) { align-items: start; padding: 0.25rem 0; border: 0; background: var(--sheet); box-shadow: none }
+
+.categories :global(li) {
+  align-items: start;
+  padding: 0.25rem 0;
+  border: 0;
+  background: var(--sheet);
+  box-shadow: none;
+}
 
 .category {
   display: grid;
@@ -11,7 +18,14 @@
 }
 
 label, .overhead { position: relative; display: grid; gap: 0.25rem; min-width: 0 }
-label > span, .overhead > span { font-size: 0.8rem; font-weight: 500; color: var(--muted-foreground); white-space: nowrap }
+
+label > span, .overhead > span {
+  font-size: 0.8rem;
+  font-weight: 500;
+  color: var(--muted-foreground);
+  white-space: nowrap;
+}
+
 .name input { font-weight: 600 }
 .keywords input { color: var(--muted-foreground); text-overflow: ellipsis }
 .benefits input { text-align: end }
@@ -26,7 +40,12 @@ label > span, .overhead > span { font-size: 0.8rem; font-weight: 500; color: var
 }
 
 @container (width < 44rem) {
-  .category { grid-template-columns: 4.75rem 2.75rem minmax(0, 1fr) auto; padding-block: 0.75rem; border-top: 1px solid var(--border) }
+  .category {
+    grid-template-columns: 4.75rem 2.75rem minmax(0, 1fr) auto;
+    padding-block: 0.75rem;
+    border-top: 1px solid var(--border);
+  }
+
   .name, .keywords { grid-column: 1 / -1 }
   .remove { margin-top: 1.4rem }
 }

@@ -1,4 +1,10 @@
-.lines-screen { display: grid; grid-template-columns: minmax(0, 1fr); gap: 1rem; align-items: start }
+.lines-screen {
+  display: grid;
+  grid-template-columns: minmax(0, 1fr);
+  gap: 1rem;
+  align-items: start;
+}
+
 ul { margin: 0; padding: 0; list-style: none }
 [tabindex]:focus { outline: none }
 
