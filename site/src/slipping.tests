@@ -81,3 +81,20 @@ test "a line that's been left behind can be moved from the timeline" {
   expect tab.is_visible("Spectrometer: Dec 2027. Moves with the start.")
   expect figures(tab, "project_years", "Equipment").last() == "48,000.00"
 }
+
+test "the timeline's years and raises line up with its bars, and a ghost marks the plan" {
+  tab = open_at("Recut budget")
+  tab.resize(1280, 900)
+  expect tab.count(css(".bar.ghost")) == 0
+  planned = tab.bounding_box(css(".line:nth-of-type(2) .relative"))
+  month = planned.width / 24.0
+  for part in [css(".fiscal_years:nth-child(2)"), css(".raise:nth-child(2)")] {
+    expect (tab.bounding_box(part).x - planned.x - 10.0 * month).abs() < 1.0
+  }
+
+  expect (tab.bounding_box(css(".project_years:nth-child(2)")).x - planned.x - 12.0 * month).abs()
+    < 1.0
+  tab.type(slider, "2")
+  expect (tab.bounding_box(css(".line:nth-of-type(2) .ghost")).x - planned.x).abs() < 1.0
+  expect tab.count(css(".line:nth-of-type(3) .ghost")) == 0
+}
