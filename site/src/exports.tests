@@ -1,5 +1,6 @@
 // Page tests for what leaves the page, and for whole budgets that come and go.
 import test_tabs { BrowserTab, css }
+import time
 import ./visits { enter, go_to, open_at, paste_lines, total }
 
 with test_tabs
@@ -110,4 +111,13 @@ test "a new budget keeps the rules, and its first start date isn't a slip" {
   tab.click("Confirm Reagents")
   go_to(tab, "Recut budget")
   expect total(tab) == "$4,635.00" and tab.value("Months from the planned start") == "0"
+}
+
+test "a new budget starts six months from today" {
+  tab = open_at("Lines")
+  tab.type("Start, year", "2040")
+  tab.click("New")
+  tab.click("Replace")
+  start = time.date(Clock.now()).plus_months(6) else panic("that's a date")
+  expect tab.value("Start, year") == "{start.year}" and tab.value("Start, month") == "{start.month}"
 }

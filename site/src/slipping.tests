@@ -98,3 +98,9 @@ test "the timeline's years and raises line up with its bars, and a ghost marks t
   expect (tab.bounding_box(css(".line:nth-of-type(2) .ghost")).x - planned.x).abs() < 1.0
   expect tab.count(css(".line:nth-of-type(3) .ghost")) == 0
 }
+
+test "an unconfirmed line that falls outside the project is only listed as unconfirmed" {
+  tab = open_at("Recut budget")
+  tab.type(slider, "7")
+  expect tab.texts(css(".gaps li"))[1..] == [unconfirmed]
+}
