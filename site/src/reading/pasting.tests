@@ -1,0 +1,26 @@
+// Helpers that read a line into the example budget, which runs for 36 months from September 2027.
+import ../example
+import ../rules/budget { Line }
+import ../rules/edits
+import ../rules/ledger
+import ../rules/money
+import ../writing/readings
+import ./reader
+
+const office = example.budget()
+
+pub fn pasted(text: Str) -> Line { reader.read_line(text, office) }
+
+// The price, the months and the amount that the line's card shows.
+pub fn reading(text: Str) -> Text {
+  line = pasted(text)
+  "{readings.cost_text(line)} | {line.timing.span(office.project).text()} | "
+    + money.text(ledger.charged_amount(line, office))
+}
+
+pub fn unused(text: Str) -> List<Text> {
+  pasted(text).quote.filter(piece => piece.role == :unused).map(piece => piece.text)
+}
+
+// Whether confirming in bulk would take the line.
+pub fn is_clear(text: Str) -> Bool { edits.is_clear(pasted(text), office) }
