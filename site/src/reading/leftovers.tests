@@ -24,3 +24,40 @@ test "small words and punctuation are no guess" {
   (text, amount) = plain_lines[each(0..plain_lines.size)]
   expect is_clear(text) and reading(text).ends_with(amount)
 }
+
+// Each is in phrases, so that a word can be put between them.
+const phrased: List<List<Text>> = [
+  ["Postdoc", "$60,000 a year", "in year 2"],
+  ["half a", "technician", "at $50k/yr", "for 18 months", "starting March 2028"],
+  ["$900 a month", "for reagents", "throughout"],
+  ["Years 1-2:", "2 laptops", "at $1,500 each", "in total"],
+]
+
+fn with_words(line: Int, place: Int, words: Str) -> Text {
+  var phrases = phrased[line % phrased.size]
+  phrases.insert(place % (phrases.size + 1), words)
+  phrases.join(" ")
+}
+
+test "any word at all ends up in the name, or is owned up to" (line: u8, place: u8, word: [u8; 5]) {
+  stranger = "z" + word.map(letter => "{Char('a' + letter % 26)}").join("")
+  text = with_words(line, place, stranger)
+  is_shown = unused(text).any(words => words.contains(stranger)) and not is_clear(text)
+  expect is_shown or pasted(text).name.lower_ascii().contains(stranger)
+}
+
+const qualifiers: List<Text> = [
+  "including benefits", "excluding overhead", "without fringe", "all but", "not", "if funded",
+  "or later", "part-time", "summer", "several", "a couple of", "per site", "early", "Q2",
+]
+
+test "a word that's known to bear on the cost is a guess, even inside the name" {
+  text = with_words(each(0..4), each(0..6), qualifiers[each(0..qualifiers.size)])
+  expect unused(text) != [] and not is_clear(text)
+}
+
+test "a sign that bears on the cost or the dates is a guess" {
+  expect not is_clear(
+    each("Postdoc $60,000 a year+", "Postdoc $60k/yr, year 2-", "Postdoc at $60k/yr, 10-20% effort")
+  )
+}
