@@ -26,6 +26,22 @@ It opens with an example. **New** starts a budget of your own with the same rule
 
 **Save** and **Open** keep a budget as a file, and the tables download as CSV.
 
+## How a line is read
+
+**Any word that went into neither the line's name nor its reading is shown as unused, and that counts
+as a guess.** Confirming in bulk passes over every line that has a guess. The name is the first run of
+words that the reading didn't take. Only punctuation and these words may pass in silence: a, an, the,
+of, for, at, is, costs, costing, about, around, roughly, approx, I, we, need, want, buy and hire.
+
+**What can still be misread,** with no guess:
+
+- Words in the name change nothing. Common ones that bear on a cost, such as "including", "part-time"
+  and "summer", are shown as unused even there, but "Postdoc on reduced pay, $60,000 a year" is
+  costed in full.
+- A word can be read in a sense that wasn't meant. "Six months after year 1" is taken as lasting six
+  months, and not as a wait.
+- A line that was pasted into a saved budget keeps the reading and the guesses that it got then.
+
 ## The rules that it keeps
 
 **Proved,** for every budget whose recut finishes without a panic, such as an overflow:

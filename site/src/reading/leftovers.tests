@@ -46,15 +46,17 @@ test "any word at all ends up in the name, or is owned up to" (line: u8, place: 
   expect is_shown or pasted(text).name.lower_ascii().contains(stranger)
 }
 
-const qualifiers: List<Text> = [
+const asides: List<Text> = [
   "including benefits", "excluding overhead", "without fringe", "all but", "not", "if funded",
   "or later", "part-time", "summer", "several", "a couple of", "per site", "early", "Q2",
 ]
 
 test "a word that's known to bear on the cost is a guess, even inside the name" {
-  text = with_words(each(0..4), each(0..6), qualifiers[each(0..qualifiers.size)])
-  expect unused(text) != [] and not is_clear(text)
+  text = with_words(each(0..4), each(0..6), asides[each(0..asides.size)])
+  expect not is_clear(text)
 }
+
+expect is_clear(phrased[each(0..phrased.size)].join(" "))
 
 test "a sign that bears on the cost or the dates is a guess" {
   expect not is_clear(

@@ -77,7 +77,7 @@ fn take_price(edit words: Words, from: Int, amount: Found<Dollars>) -> Price {
   is_negative =
     words.at(from - 1) == "-" and words.is_joined(from) and not words.is_joined(from - 1)
   if is_negative { words.mark(from - 1, from, :unused) }
-  words.mark(from, end, :price)
+  words.mark(if words.at(from - 1) == "x" { from - 1 } else { from }, end, :price)
   price
 }
 

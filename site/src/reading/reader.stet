@@ -8,7 +8,7 @@ import ../rules/quantity { Quantity }
 import ../rules/timing { Project }
 import ./effort { Count }
 import ./filing
-import ./leftovers { mark_leftovers, mark_other_amounts, name_in }
+import ./leftovers { mark_other_amounts, take_name }
 import ./prices { Price }
 import ./schedule { Schedule }
 import ./words { Words, is_numeral }
@@ -73,8 +73,7 @@ pub fn read_line(text: Str, budget: Budget) -> Line {
   settle_basis(edit line, found, is_pay, budget.project)
   settle_quantity(edit line, edit words, found, is_pay)
 
-  mark_leftovers(edit words)
-  line.name = name_in(words)
+  line.name = take_name(edit words)
   line.quote = words.pieces()
   for piece in line.quote {
     if piece.role == :unused { line.doubts.push("I didn't use “{piece.text}”.") }
@@ -171,7 +170,7 @@ fn settle_quantity(edit line: Line, edit words: Words, found: Findings, is_pay: 
     if found.payments_a_year() is some(times) {
       factors.push(quantity.fraction(times, 1) else panic("it's a small whole number"))
       line.doubts.push("I counted {times.with_noun(unit)} to a year.")
-    } else if not found.is_counted(unit) {
+    } else if not found.is_counted(unit, words) {
       line.doubts.push("The price is for each {unit}, so check how many there are.")
     }
   }
@@ -191,12 +190,12 @@ fn settle_quantity(edit line: Line, edit words: Words, found: Findings, is_pay: 
   }
 }
 
-fn Findings.is_counted(self, unit: Str) -> Bool {
-  match unit {
-    "hour" => @counts_units() or @weekly_hours is not none
-    "day" | "night" => @counts_units()
-    else => @count is not none
-  }
+// "200 soil samples" counts a price by the sample, but "2 undergrads" doesn't count one by the day.
+fn Findings.is_counted(self, unit: Str, words: Words) -> Bool {
+  if @counts_units() or (unit == "hour" and @weekly_hours is not none) { return true }
+  count = @count else return false
+  unit is "person" | "head" | "unit" | "item" | "piece"
+    or prices.singular(words.at(count.to + 1)) == unit
 }
 
 // "3 laptops, $4,500" is taken as $4,500 in all, but "2 postdocs, $60,000" as $60,000 each.

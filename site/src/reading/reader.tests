@@ -103,6 +103,13 @@ test "semesters and weeks are counted up to a year" {
     == ["The price is for each hour, so check how many there are."]
 }
 
+test "a price by the unit is only clear if the line counts those units" {
+  expect doubts("2 undergrads at $50 per session in year 1")
+    == ["The price is for each session, so check how many there are."]
+  expect doubts(each("200 soil samples at $5 per sample, Y1", "2 nurses at $5 per person, Y1"))
+    == []
+}
+
 test "the usual pay is for the longest role, and only for a line that's pay" {
   expect read("senior technician").contains("$70,000 a year")
   expect read("travel for the technician").starts_with("Travel for the technician | Travel | 1 × ?")
@@ -113,8 +120,8 @@ test "a share of someone's effort is pay, even if no category fits" {
 }
 
 test "nothing that could change the cost is passed over in silence" {
-  expect doubts("reagents $5,000/yr plus $2,000 setup") == ["I didn't use “$2,000”."]
-  expect doubts("nurse $80k/yr plus 30% fringe") == ["I didn't use “30%”."]
+  expect doubts("reagents $5,000/yr plus $2,000 setup") == ["I didn't use “plus $2,000 setup”."]
+  expect doubts("nurse $80k/yr plus 30% fringe") == ["I didn't use “plus 30% fringe”."]
   expect doubts("fieldwork $3,000 in years 1 and 3") != []
   expect doubts("fieldwork $3,000 in year 1, twice") == ["I didn't use “twice”."]
   expect doubts("reagents -$500 in year 1") == ["I didn't use “-”."]
@@ -124,13 +131,14 @@ test "nothing that could change the cost is passed over in silence" {
 }
 
 test "an amount for several years might be for each of them" {
-  expect doubts(each("reagents $5,000 in each of years 1-2", "reagents $5,000 each in Y1-2"))
-    == ["I took the amount as the total for all this time, and not for each year."]
+  as_total = "I took the amount as the total for all this time, and not for each year."
+  expect doubts("reagents $5,000 each in Y1-2") == [as_total]
+  expect doubts("reagents $5,000 in each of years 1-2") == [as_total, "I didn't use “in each”."]
   expect doubts("reagents $5,000 total in years 1-2") == []
 }
 
 expect doubts("reagents $5/yr, class of '9223372036854775807")
-  == ["I didn't use “9223372036854775807”."]
+  == ["I didn't use “class”.", "I didn't use “9223372036854775807”."]
 
 test "an amount that's already for part of a person isn't scaled again" {
   expect read("half a technician, $39,000 total, 18 months").contains("| 1 × $39,000 in total")

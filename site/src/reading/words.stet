@@ -18,6 +18,14 @@ pub fn Words.at(self, position: Int) -> Str {
   if word.role == :plain { word.text } else { "" }
 }
 
+// A word, whether or not it's marked.
+pub fn Words.spelling(self, position: Int) -> Str {
+  word = @words.get(position) else return ""
+  word.text
+}
+
+pub fn Words.role(self, position: Int) -> Role? { @words.get(position)?.role }
+
 pub fn Words.mark(edit self, from: Int, to: Int, role: Role) {
   for position in from..to { @words[position].role = role }
 }
