@@ -1,0 +1,34 @@
+import ./pasting { is_clear, pasted, reading, unused }
+
+const with_rates: List<(Text, Text, Text)> = [
+  ("Tuition $14,000 a year, rising 5% annually", "rising 5% annually", "$42,000.00"),
+  ("Postdoc $60,000 a year, 3% annual raise", "3% annual raise", "$186,381.27"),
+  ("Postdoc $60,000 a year, fringe 30%", "fringe 30%", "$186,381.27"),
+  ("Subaward to Yale $100,000 a year, 50% F&A", "50% F&A", "$300,000.00"),
+  ("Microscope $250,000 in month 2, 10% discount", "10% discount", "$250,000.00"),
+]
+
+test "a rate is pointed out as unused, and leaves the price whole" {
+  (text, rate, amount) = with_rates[each(0..with_rates.size)]
+  expect reading(text).ends_with(amount) and "{pasted(text).quantity}" == "1"
+  expect unused(text) == [rate] and not is_clear(text)
+}
+
+test "a percentage that may be a share is taken as one, and listed as a guess" {
+  text = each(
+    "Postdoc 50% $60,000 a year",
+    "50% postdoc, $60,000 a year",
+    "Postdoc $60,000 a year at 50%",
+    "$60,000 a year for a 50% postdoc",
+    "Postdoc $60,000 a year, 50% on this grant",
+    "Postdoc 50% plus fringe, $60,000 a year",
+  )
+  expect reading(text) == "0.5 × $60,000 a year | Sep 2027 – Aug 2030 | $93,190.64"
+  expect pasted(text).doubts.has("I took “50%” as the share of the cost that the grant pays.")
+}
+
+test "a share that the words settle is no guess" {
+  share = each("50% effort", "50% time", "0.5 FTE", "half-time", "50% of", "half of", "50% of a")
+  text = if share.ends_with("of") { "Postdoc, {share} $60k/yr" } else { "{share} postdoc, $60k/yr" }
+  expect reading(text).starts_with("0.5 × $60,000 a year") and is_clear(text)
+}
