@@ -32,3 +32,53 @@ test "a share that the words settle is no guess" {
   text = if share.ends_with("of") { "Postdoc, {share} $60k/yr" } else { "{share} postdoc, $60k/yr" }
   expect reading(text).starts_with("0.5 × $60,000 a year") and is_clear(text)
 }
+
+// A # stands for the rate's figure.
+const rates: List<Text> = [
+  "rising # annually", "increasing by # a year", "up # each year", "# annual raise", "# COLA",
+  "# cost of living increase", "fringe #", "fringe: #", "(fringe rate of #)", "fringe # of salary",
+  "# for benefits", "plus #", "+#", "# F&A", "indirect costs at #", "# discount", "# off", "less #",
+  "# sales tax", "inflation = #",
+]
+
+const priced: List<(Text, Text)> = [
+  ("Postdoc", "at $60,000 a year"),
+  ("half-time technician", "$50k/yr in year 2"),
+  ("PI", "2 summer months at $138,000 a year"),
+  ("3 laptops", "at $1,500 each in month 2"),
+  ("Co-PI", "10% of 150,000 a year"),
+]
+
+type Figure = Int where 0 <= it <= 200
+
+fn percentage(figure: Figure, style: u8) -> Text {
+  match style % 6 {
+    0 => "{figure}%"
+    1 => "{figure}.5 %"
+    2 => "{figure} percent"
+    3 => "three per cent"
+    4 => "{figure}-{figure + 2}%"
+    else => "{figure} to {figure + 2}%"
+  }
+}
+
+test "a rate never changes a reading" (
+  rate: u8,
+  line: u8,
+  figure: Figure,
+  style: u8,
+  is_last: Bool,
+) {
+  (name, price) = priced[line % priced.size]
+  written = percentage(figure, style)
+  aside = rates[rate % rates.size].replace("#", written)
+  text = if is_last { "{name}, {price}, {aside}" } else { "{name}, {aside}, {price}" }
+  expect reading(text) == reading("{name}, {price}")
+  expect unused(text).any(words => words.contains(written))
+}
+
+test "a percentage after the price, with a word that isn't known, never scales it" {
+  (name, price) = priced[each(0..priced.size)]
+  aside = each("10% wastage", "creeping 2%", "maintenance 10% of cost", "fringe 0.3")
+  expect reading("{name}, {price}, {aside}") == reading("{name}, {price}")
+}
