@@ -33,6 +33,10 @@ as a guess.** Confirming in bulk passes over every line that has a guess. The na
 words that the reading didn't take. Only punctuation and these words may pass in silence: a, an, the,
 of, for, at, is, costs, costing, about, around, roughly, approx, I, we, need, want, buy and hire.
 
+- A rate, such as "rising 5%", "fringe 30%" or "10% discount", is unused, since rates come from the
+  rules. "25% FTE", "half a" and "10% of $150k" are shares. A percentage that could be either is a
+  guess: it's taken as a share, unless it follows the price among words that the reader doesn't know.
+
 **What can still be misread,** with no guess:
 
 - Words in the name change nothing. Common ones that bear on a cost, such as "including", "part-time"

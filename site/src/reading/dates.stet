@@ -54,14 +54,12 @@ fn numbered_at(words: Words, at: Int) -> Found<Stretch>? {
   var last = first
   loop {
     if words.phrase(last.end, "-|to|through|thru") is some(next) {
+      if numbers.percentage_end(words, next) is not none { break }
       last = numbers.whole_at(words, next) else break
     } else {
       following =
         numbers.whole_at(words, words.phrase(last.end, ", and|,|and|&") else break) else break
-      if following.value != last.value + 1 or length_at(words, following.end - 1) is not none {
-        break
-      }
-
+      if following.value != last.value + 1 or counts_something(words, following.end - 1) { break }
       last = following
     }
   }
@@ -133,9 +131,11 @@ fn named_at(words: Words, at: Int) -> Found<Stretch>? {
   Found { value: try calendar_months(months.month(year.value, first), size), end: year.end }
 }
 
-// The 18 in "March 18 months" isn't a day.
+// The 18 in "March 18 months" isn't a day, and the 3 in "year 2, 3% raise" isn't a year.
 fn counts_something(words: Words, at: Int) -> Bool {
-  length_at(words, at) is not none or words.is_one_of(at + 1, "%|x|hours|hrs")
+  length_at(words, at) is not none
+    or numbers.percentage_end(words, at) is not none
+    or words.is_one_of(at + 1, "x|hours|hrs")
 }
 
 fn is_day(word: Str) -> Bool {

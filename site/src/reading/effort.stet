@@ -1,19 +1,26 @@
 // How many of a thing a line asks for, and how much of a person's time.
 import ../rules/quantity { Quantity }
-import ./numbers { Found }
+import ./numbers
 import ./prices
+import ./shares
 import ./words { Words }
+
+// Some of a person's time or of a price, and any guess that it took to read it.
+pub data Part { value: Quantity, doubt: Text? }
 
 // Reads "2 summer months" or "1 month a year" as a part of the year. This comes before the dates
 // are read, which would take it for a length of time.
-pub fn read_months_of_effort(edit words: Words) -> Quantity? {
+pub fn read_months_of_effort(edit words: Words) -> Part? {
   for at in 0..words.size() {
     count = numbers.number_at(words, at) else continue
     end = effort_unit_at(words, words.past_hyphen(count.end)) else continue
     if count.value.top > 12 * count.value.bottom { continue }
     share = quantity.fraction(count.value.top, 12 * count.value.bottom) else continue
     words.mark(at, end, :quantity)
-    return share
+    return Part {
+      value: share,
+      doubt: "I took each month as a twelfth of a year's pay, and spread it evenly over the year.",
+    }
   }
 
   none
@@ -46,36 +53,6 @@ pub fn read_weekly_hours(edit words: Words) -> Quantity? {
   none
 }
 
-// Reads "half a", "50%", "0.25 FTE" or "full-time".
-pub fn read_part(edit words: Words) -> Quantity? {
-  for at in 0..words.size() {
-    found = part_at(words, at) else continue
-    end = words.past(found.end, "- time|time|fte|effort")
-    words.mark(at, words.past(end, "of an|of a|an|a"), :quantity)
-    return found.value
-  }
-
-  none
-}
-
-fn part_at(words: Words, at: Int) -> Found<Quantity>? {
-  if words.phrase(at, "full time|fulltime") is some(end) {
-    return Found { value: quantity.one, end }
-  }
-
-  if numbers.fraction_at(words, at) is some(found) { return found }
-  number = try numbers.number_at(words, at)
-  if words.at(number.end) == "fte" { return number }
-  end = try words.phrase(number.end, "%|percent")
-
-  // The percentage in "plus 30% fringe" is a rate, and those come from the rules.
-  if words.is_one_of(end, "fringe|benefits|overhead|indirect|raise|raises|increase|inflation") {
-    return none
-  }
-
-  Found { value: try quantity.fraction(number.value.top, 100 * number.value.bottom), end }
-}
-
 // A number of things, such as the 3 in "3 laptops" or "laptops x3". `noun` is what it counts.
 pub data Count { value: Quantity, from: Int, to: Int, noun: Text }
 
@@ -93,9 +70,10 @@ pub fn find_count(words: Words) -> Count? {
 
 fn effort(text: Str) -> Text? {
   var words = Words(text)
-  found = read_months_of_effort(edit words)
+  shares.mark_rates(edit words)
+  found = read_months_of_effort(edit words)?.value
     else read_weekly_hours(edit words)
-    else try read_part(edit words)
+    else try shares.read_share(edit words)?.value
   "{found}"
 }
 

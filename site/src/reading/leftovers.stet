@@ -11,8 +11,8 @@ pub fn mark_other_amounts(edit words: Words) {
     if words.is_one_of(at, "$|€|£") {
       end = if is_numeral(words.at(at + 1)) { words.past(at + 2, "k|m") } else { at + 1 }
       words.mark(at, end, :unused)
-    } else if is_numeral(words.at(at)) and words.is_one_of(at + 1, "%") {
-      words.mark(at, at + 2, :unused)
+    } else if numbers.percentage_end(words, at) is some(end) {
+      words.mark(at, end, :unused)
     }
   }
 }
@@ -115,6 +115,5 @@ fn as_name(text: Str) -> Text {
 }
 
 fn is_filler(words: Words, at: Int) -> Bool {
-  words.is_one_of(at, fillers)
-    or not words.at(at).char_list().any(char => char.is_digit() or unicode.is_letter(char))
+  words.is_one_of(at, fillers) or not words.is_unread_word(at)
 }

@@ -1,6 +1,6 @@
 // Numbers as people write them: 18, eighteen, 1.5, 1/2, two and a half.
 import ../rules/quantity { Quantity }
-import ./words { Words }
+import ./words { Words, is_numeral }
 
 // Something that was read, and the position of the word after it.
 pub data Found<T> { value: T, end: Int }
@@ -75,6 +75,20 @@ pub fn number_at(words: Words, at: Int) -> Found<Quantity>? {
   }
 
   Found { value: try quantity.fraction(whole.value, 1), end: whole.end }
+}
+
+pub const percent = "%|percent|per cent|pct"
+
+// Where a percentage ends, even one that's no quantity, as "0%" and "3-5%" aren't.
+pub fn percentage_end(words: Words, at: Int) -> Int? {
+  end = try figure_end(words, at)
+  is_range = words.at(end) == "to" or (words.at(end) == "-" and words.is_joined(end))
+  words.phrase(if is_range { try figure_end(words, end + 1) } else { end }, percent)
+}
+
+fn figure_end(words: Words, at: Int) -> Int? {
+  if number_at(words, at) is some(found) { return found.end }
+  if is_numeral(words.at(at)) { at + 1 } else { none }
 }
 
 fn number(text: Str) -> Text? { number_at(Words(text), 0).map(found => "{found.value}") }

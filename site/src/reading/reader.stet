@@ -6,11 +6,12 @@ import ../rules/costing { Basis }
 import ../rules/money
 import ../rules/quantity { Quantity }
 import ../rules/timing { Project }
-import ./effort { Count }
+import ./effort { Count, Part }
 import ./filing
 import ./leftovers { mark_other_amounts, take_name }
 import ./prices { Price }
 import ./schedule { Schedule }
+import ./shares
 import ./words { Words, is_numeral }
 
 // One line for each of the text's, numbered from `first_id`.
@@ -32,8 +33,7 @@ fn without_bullet(line: Str) -> Text {
 data Findings {
   price: Price?,
   basis: Basis?,
-  part: Quantity?,
-  is_in_months: Bool,
+  part: Part?,
   weekly_hours: Quantity?,
   count: Count?,
   schedule: Schedule,
@@ -45,19 +45,12 @@ fn findings_in(edit words: Words, budget: Budget) -> Findings {
   months_of_effort = effort.read_months_of_effort(edit words)
   weekly_hours = effort.read_weekly_hours(edit words)
   when = schedule.read_schedule(edit words, budget)
-  part = months_of_effort else effort.read_part(edit words)
+  shares.mark_rates(edit words)
+  part = months_of_effort else shares.read_share(edit words)
   mark_other_amounts(edit words)
   price = signed_price else prices.read_bare_price(edit words)
   basis = price?.basis else prices.read_basis(edit words)
-  Findings {
-    price,
-    basis,
-    part,
-    is_in_months: months_of_effort is not none,
-    weekly_hours,
-    count: effort.find_count(words),
-    schedule: when,
-  }
+  Findings { price, basis, part, weekly_hours, count: effort.find_count(words), schedule: when }
 }
 
 pub fn read_line(text: Str, budget: Budget) -> Line {
@@ -160,7 +153,7 @@ fn settle_quantity(edit line: Line, edit words: Words, found: Findings, is_pay: 
   // A total is already for just the part that's wanted, and hours only count at an hourly price.
   part = if found.price?.scope == some(:for_all) { none } else { found.part }
   hours = if found.price is none or found.price?.unit == "hour" { found.weekly_hours } else { none }
-  var factors = [part, hours].filter_map(factor => factor)
+  var factors = [part?.value, hours].filter_map(factor => factor)
   if found.count is some(count) and is_for_each(edit line, count, found, is_pay) {
     factors.push(count.value)
     words.mark(count.from, if found.counts_units() { count.to + 1 } else { count.to }, :quantity)
@@ -175,12 +168,7 @@ fn settle_quantity(edit line: Line, edit words: Words, found: Findings, is_pay: 
     }
   }
 
-  if found.is_in_months and part is not none {
-    line.doubts.push(
-      "I took each month as a twelfth of a year's pay, and spread it evenly over the year."
-    )
-  }
-
+  if part?.doubt is some(doubt) { line.doubts.push(doubt) }
   if hours is not none { line.doubts.push("I counted 52 weeks to a year.") }
   for factor in factors {
     line.quantity = line.quantity.times(factor) else {

@@ -38,7 +38,7 @@ const rates: List<Text> = [
   "rising # annually", "increasing by # a year", "up # each year", "# annual raise", "# COLA",
   "# cost of living increase", "fringe #", "fringe: #", "(fringe rate of #)", "fringe # of salary",
   "# for benefits", "plus #", "+#", "# F&A", "indirect costs at #", "# discount", "# off", "less #",
-  "# sales tax", "inflation = #",
+  "# sales tax", "inflation = #", "annual raise of #", "going up by #",
 ]
 
 const priced: List<(Text, Text)> = [

@@ -26,6 +26,11 @@ pub fn Words.spelling(self, position: Int) -> Str {
 
 pub fn Words.role(self, position: Int) -> Role? { @words.get(position)?.role }
 
+// Whether it's unmarked, and isn't punctuation.
+pub fn Words.is_unread_word(self, position: Int) -> Bool {
+  @at(position).char_list().any(char => char.is_digit() or unicode.is_letter(char))
+}
+
 pub fn Words.mark(edit self, from: Int, to: Int, role: Role) {
   for position in from..to { @words[position].role = role }
 }

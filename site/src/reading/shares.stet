@@ -1,0 +1,114 @@
+// Percentages and fractions. Some are the share of a cost that's asked for, as in "half a nurse".
+// Others are rates, as in "fringe 30%", which come from the rules and never scale a price.
+import ../rules/quantity { Quantity }
+import ./effort { Part }
+import ./numbers { Found }
+import ./words { Words, is_numeral }
+
+// Reads "half a", "50%", "0.25 FTE" or "full-time", once the rates have been marked.
+pub fn read_share(edit words: Words) -> Part? {
+  for at in 0..words.size() {
+    found = share_at(words, at) else continue
+    guess = "I took “{words.original(at, found.end)}” as the share of the cost that the grant pays."
+    doubt: Text? = if is_settled(words, found.end) { none } else { guess }
+    words.mark(at, words.past(words.past(found.end, of_a_person), "of an|of a|an|a"), :quantity)
+    return Part { value: found.value, doubt }
+  }
+
+  none
+}
+
+const of_a_person = "- time|time|fte|effort"
+
+// What's found stops short of "time" or "FTE".
+fn share_at(words: Words, at: Int) -> Found<Quantity>? {
+  if words.is_one_of(at, "full time|fulltime") { return Found { value: quantity.one, end: at + 1 } }
+  if numbers.fraction_at(words, at) is some(found) { return found }
+  number = try numbers.number_at(words, at)
+  if words.at(number.end) == "fte" { return number }
+  end = try words.phrase(number.end, numbers.percent)
+  Found { value: try quantity.fraction(number.value.top, 100 * number.value.bottom), end }
+}
+
+// Whether the words after a share say what it's a share of.
+fn is_settled(words: Words, end: Int) -> Bool {
+  is_of_price = words.role(end + 1) == some(:price) or is_numeral(words.at(end + 1))
+  words.spelling(end - 1) == "fulltime"
+    or words.is_one_of(end, of_a_person)
+    or words.is_one_of(end, "of an|of a")
+    or (words.spelling(end - 1) == "half" and words.is_one_of(end, "an|a"))
+    or (words.at(end) == "of" and is_of_price)
+}
+
+// Marks the rates as unused, so that none is taken for a share, a count or a price.
+pub fn mark_rates(edit words: Words) {
+  var at = 0, has_name = false, follows_price = false
+  while at < words.size() {
+    // In "$60,000 for a 50% postdoc", the name is still to come.
+    if words.is_unread_word(at) { has_name = true }
+    if words.role(at) == some(:price) and has_name { follows_price = true }
+    if numbers.percentage_end(words, at) is some(end) {
+      // In "rising 5% a year", it isn't the price that's for a year.
+      if is_rate(words, at, end, follows_price) { words.mark(at, words.past(end, yearly), :unused) }
+      at = end
+    } else {
+      is_yearly_rate = words.is_one_of(at, "annual|yearly") and words.is_one_of(at + 1, rate_words)
+      if is_yearly_rate or is_bare_rate(words, at) { words.mark(at, at + 1, :unused) }
+      at += 1
+    }
+  }
+}
+
+const rate_words = "fringe|fringes|benefits|benefit|fica|overhead|indirect|indirects|idc|f & a|"
+  + "raise|raises|rise|rises|rising|increase|increases|increasing|growth|growing|inflation|cola|"
+  + "escalation|escalator|escalating|merit|bump|bonus|climbing|discount|discounted|off|tax|taxes|vat|"
+  + "surcharge|markup|contingency"
+
+const yearly = "annually|annual|yearly|a year|per year|each year|every year|per annum|/ year|/ yr"
+const rate_leads = "plus|+|less|minus|up|down"
+
+// There's no end to the names for rates. So after the price, a percentage is only a share if it has
+// no words beside it but these.
+const share_words = "share|appointment|effort|time|fte|salary|cost|charged|paid|funded|covered|"
+  + "supported|support|working|grant|project|award|this|the|her|his|their|my|our|only|is|at|of|on|"
+  + "to|by|for|from|about|around|roughly"
+
+fn is_rate(words: Words, from: Int, to: Int, follows_price: Bool) -> Bool {
+  // A range of percentages is no one share either.
+  if share_at(words, from)?.end != to { return true }
+  if is_settled(words, to) { return false }
+
+  var label_end = from
+  while words.is_one_of(label_end - 1, ":|=|(|,") { label_end -= 1 }
+  (first, last) = (clause_start(words, from), clause_end(words, to))
+  is_named = any at in clause_start(words, label_end)..label_end { words.is_one_of(at, rate_words) }
+    or any at in to..last { words.is_one_of(at, rate_words) }
+  lead_at = if words.at(from - 1) == "by" { from - 2 } else { from - 1 }
+  if is_named or words.is_one_of(lead_at, rate_leads) { return true }
+
+  follows_price
+    and any at in first..last { not (from <= at < to or words.is_one_of(at, share_words)) }
+}
+
+// As in "fringe 0.3" or "overhead 54.5".
+fn is_bare_rate(words: Words, at: Int) -> Bool {
+  number = numbers.number_at(words, at)?.value else return false
+  words.is_one_of(at - 1, rate_words) and number.bottom > 1 and number.top < 100 * number.bottom
+}
+
+fn clause_start(words: Words, position: Int) -> Int {
+  var at = position
+  while is_in_clause(words, at - 1) { at -= 1 }
+  at
+}
+
+fn clause_end(words: Words, position: Int) -> Int {
+  var at = position
+  while is_in_clause(words, at) { at += 1 }
+  at
+}
+
+fn is_in_clause(words: Words, at: Int) -> Bool {
+  words.at(at) == "&"
+    or (words.is_unread_word(at) and not words.is_one_of(at, "plus|with|and|including"))
+}
