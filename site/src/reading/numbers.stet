@@ -51,7 +51,8 @@ pub fn fraction_at(words: Words, at: Int) -> Found<Quantity>? {
     return Found { value: try quantity.fraction(top.value, bottom.value), end: bottom.end }
   }
 
-  name_at = if count is some(top) { words.past_hyphen(top.end) } else { words.past(at, "a") }
+  lead_end = count?.end else words.past(at, "a")
+  name_at = if lead_end > at { words.past_hyphen(lead_end) } else { at }
 
   // "Two half-time aides" are two people, and are read as a count and then a fraction.
   name = words.at(name_at)
@@ -63,18 +64,30 @@ pub fn fraction_at(words: Words, at: Int) -> Found<Quantity>? {
   Found { value: try quantity.fraction(top * (count?.value else 1), bottom), end: name_at + 1 }
 }
 
-// A whole number or a decimal, perhaps with "and a half".
+// A whole number or a decimal, perhaps with a fraction, as in "two and a half" or "1 1/2".
 pub fn number_at(words: Words, at: Int) -> Found<Quantity>? {
   whole = whole_at(words, at) else {
     if not words.at(at).has('.') { return none }
     return Found { value: try Quantity.read("0" + words.at(at).replace(",", "")), end: at + 1 }
   }
 
-  if words.phrase(whole.end, "and a half|½|1 / 2") is some(end) {
-    return Found { value: try quantity.fraction(2 * whole.value + 1, 2), end }
+  if added_fraction_at(words, whole.end) is some(part) {
+    top = whole.value * part.value.bottom + part.value.top
+    return Found { value: try quantity.fraction(top, part.value.bottom), end: part.end }
   }
 
   Found { value: try quantity.fraction(whole.value, 1), end: whole.end }
+}
+
+// With no "and", a fraction has to be in figures, and "2 1/2-time aides" are two people.
+fn added_fraction_at(words: Words, at: Int) -> Found<Quantity>? {
+  if words.phrase(words.past_hyphen(at), "and") is some(next) {
+    return fraction_at(words, words.past_hyphen(next))
+  }
+
+  if not words.is_one_of(at, "½|⅓|⅔|¼|¾") and words.at(at + 1) != "/" { return none }
+  found = try fraction_at(words, at)
+  if words.is_one_of(found.end, "- time|time") { none } else { found }
 }
 
 pub const percent = "%|percent|per cent|pct"

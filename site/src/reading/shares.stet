@@ -7,12 +7,23 @@ import ./words { Words, is_numeral }
 
 // Reads "half a", "50%", "0.25 FTE" or "full-time", once the rates have been marked.
 pub fn read_share(edit words: Words) -> Part? {
-  for at in 0..words.size() {
-    found = share_at(words, at) else continue
+  var at = 0
+  while at < words.size() {
+    found = share_at(words, at) else {
+      // This passes over the whole of "one and a half", which is a count.
+      at = numbers.number_at(words, at)?.end else (at + 1)
+      continue
+    }
+
+    is_sure = is_settled(words, found.end)
+    if not is_sure and words.is_one_of(at - 1, "and") {
+      words.mark(at, found.end, :unused)
+      continue
+    }
+
     guess = "I took “{words.original(at, found.end)}” as the share of the cost that the grant pays."
-    doubt: Text? = if is_settled(words, found.end) { none } else { guess }
     words.mark(at, words.past(words.past(found.end, of_a_person), "of an|of a|an|a"), :quantity)
-    return Part { value: found.value, doubt }
+    return Part { value: found.value, doubt: if is_sure { none } else { guess } }
   }
 
   none
@@ -23,11 +34,15 @@ const of_a_person = "- time|time|fte|effort"
 // What's found stops short of "time" or "FTE".
 fn share_at(words: Words, at: Int) -> Found<Quantity>? {
   if words.is_one_of(at, "full time|fulltime") { return Found { value: quantity.one, end: at + 1 } }
-  if numbers.fraction_at(words, at) is some(found) { return found }
-  number = try numbers.number_at(words, at)
+  fraction = numbers.fraction_at(words, at)
+  number = numbers.number_at(words, at) else return fraction
   if words.at(number.end) == "fte" { return number }
-  end = try words.phrase(number.end, numbers.percent)
-  Found { value: try quantity.fraction(number.value.top, 100 * number.value.bottom), end }
+  if words.phrase(number.end, numbers.percent) is some(end) {
+    return Found { value: try quantity.fraction(number.value.top, 100 * number.value.bottom), end }
+  }
+
+  // "1½" is more than one, and isn't one half.
+  if number.value.bottom == 1 { fraction } else { none }
 }
 
 // Whether the words after a share say what it's a share of.
