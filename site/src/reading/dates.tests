@@ -1,5 +1,6 @@
 import ../rules/months { Span }
 import ../rules/samples
+import ./pasting { is_clear, pasted, reading }
 
 // The sample project runs for two years from September 2027, and its fiscal years begin in July.
 fn read(text: Str) -> Text? {
@@ -35,3 +36,14 @@ fn length(text: Str) -> Int? { length_at(Words(text), 0).map(found => Int(found.
 
 expect length(each("eighteen months", "18-month", "18mo", "1.5 years", "one and a half yrs")) == 18
 expect length(each("1.5 months", "11 years", "3 weeks")) is none
+
+test "a quarter or a half of a year says when, and not how much" {
+  (first, second) = (
+    "Microscope, $250,000, in the first quarter of year 1",
+    "Microscope, $250,000, in the second half of year 1",
+  )
+  expect reading(first) == "$250,000 in total | Sep – Nov 2027 | $250,000.00"
+  expect reading(second) == "$250,000 in total | Mar – Aug 2028 | $250,000.00"
+  text = each(first, second)
+  expect is_clear(text) and pasted(text).timing.anchoring() == :relative
+}
