@@ -1,6 +1,7 @@
 import ../rules/months { Span }
 import ../rules/samples
 import ./pasting { is_clear, pasted, reading }
+import ../rules/quantity
 
 // The sample project runs for two years from September 2027, and its fiscal years begin in July.
 fn read(text: Str) -> Text? {
@@ -46,4 +47,56 @@ test "a quarter or a half of a year says when, and not how much" {
   expect reading(second) == "$250,000 in total | Mar – Aug 2028 | $250,000.00"
   text = each(first, second)
   expect is_clear(text) and pasted(text).timing.anchoring() == :relative
+}
+
+// Each has its first month, counted from the project's, and its length.
+const wholes: List<(Text, Int, Int)> = [
+  ("year 1", 0, 12),
+  ("Y3", 24, 12),
+  ("the second year", 12, 12),
+  ("the final year", 24, 12),
+  ("years 2-3", 12, 24),
+  ("the project", 0, 36),
+  ("2028", 4, 12),
+  ("FY29", 10, 12),
+]
+
+// Each begins and ends so many twelfths of the way through.
+const parts: List<(Text, Int, Int)> = [
+  ("first half", 0, 6),
+  ("2nd half", 6, 12),
+  ("latter half", 6, 12),
+  ("first quarter", 0, 3),
+  ("third quarter", 6, 9),
+  ("fourth quarter", 9, 12),
+  ("last quarter", 9, 12),
+  ("first two quarters", 0, 6),
+  ("last three quarters", 3, 12),
+  ("final third", 8, 12),
+]
+
+test "any part of any stretch is those months, at the whole price" {
+  (whole, offset, size) = wholes[each(0..wholes.size)]
+  (part, from, to) = parts[each(0..parts.size)]
+  line = pasted("Microscope at $250,000 {each("in the ", "")}{part} of {whole}")
+  start = months.month(2027, 9)
+  expect line.quantity == quantity.one and line.quote.all(piece => piece.role != :unused)
+  expect line.timing.span(timing.Project { start, months: 36 })
+    == Span { from: start + offset + size * from / 12, to: start + offset + size * to / 12 }
+  expect (line.timing.anchoring() == :fixed) == (whole is "2028" | "FY29")
+}
+
+const unread_times: List<Text> = [
+  "in the first quarter", "in the third quarter", "second half", "in year 1, second half",
+  "in the first half of each year", "in the first half of a year", "in quarter 2 of year 1",
+  "in the fall quarter", "for two quarters", "every quarter", "for half of year 1",
+  "half way through year 1", "two thirds of the way in", "a third of the way through the project",
+  "in the fifth quarter of year 1", "in the first half of month 3", "in week 3", "in semester 2",
+  "half a year from now",
+]
+
+test "a part of a year that isn't understood is a guess, and never scales the price" {
+  when = unread_times[each(0..unread_times.size)]
+  text = each("Microscope at $250,000, {when}", "Microscope, {when}, at $250,000")
+  expect pasted(text).quantity == quantity.one and not is_clear(text)
 }
