@@ -36,6 +36,8 @@ of, for, at, is, costs, costing, about, around, roughly, approx, I, we, need, wa
 - A rate, such as "rising 5%", "fringe 30%" or "10% discount", is unused, since rates come from the
   rules. "25% FTE", "half a" and "10% of $150k" are shares. A percentage that could be either is a
   guess: it's taken as a share, unless it follows the price among words that the reader doesn't know.
+- "The first quarter of year 1" and "the second half of the project" are months. A part of a year that
+  can't be placed, such as "the fall quarter", is unused, and leaves the price whole.
 
 **What can still be misread,** with no guess:
 

@@ -1,4 +1,5 @@
-// The ways to name a stretch of time: March, fall 2027, FY29, years 2-3, the last six months.
+// The ways to name a stretch of time: March, fall 2027, FY29, years 2-3, the last six months,
+// the first half of year 1.
 import ../rules/budget { Budget }
 import ../rules/months { Month, MonthOfYear }
 import ../rules/timing { MonthCount, Point }
@@ -9,6 +10,11 @@ import ./words { Words }
 pub type Stretch = known(first: Point, last: Point) | named(first: MonthOfYear, size: Int)
 
 pub fn stretch_at(words: Words, at: Int, budget: Budget) -> Found<Stretch>? {
+  if part_at(words, at, budget) is some(found) { return found }
+  whole_stretch_at(words, at, budget)
+}
+
+fn whole_stretch_at(words: Words, at: Int, budget: Budget) -> Found<Stretch>? {
   if numbered_at(words, at) is some(found) { return found }
   if ordinal_at(words, at, budget.project.months) is some(found) { return found }
   if fiscal_year_at(words, at, budget.fiscal_year_start) is some(found) { return found }
@@ -91,6 +97,45 @@ fn ordinal_at(words: Words, at: Int, project_size: Int) -> Found<Stretch>? {
 
   place = try ordinal(words.at(at))
   project_months((place - 1) * size + 1, place * size, end)
+}
+
+table parts_to_a_whole(word: Str) -> Int? {
+  "half"                  => 2
+  "third" or "thirds"     => 3
+  "quarter" or "quarters" => 4
+  else                    => none
+}
+
+pub const the_project = "the project|the grant|the award|project|grant|award"
+
+// "First quarter of year 1" or "last two thirds of the project", if that's a whole number of
+// months.
+fn part_at(words: Words, at: Int, budget: Budget) -> Found<Stretch>? {
+  place = ordinal(words.at(at))
+  if place is none and not words.is_one_of(at, "last|final|latter") { return none }
+  next = words.past_hyphen(at + 1)
+  count = numbers.whole_at(words, next) else Found { value: 1, end: next }
+  parts = try parts_to_a_whole(words.at(count.end))
+  whole_at = try words.phrase(count.end + 1, "of")
+  whole = whole_stretch_at(words, words.past(whole_at, "the"), budget)
+    else try project_months(1, budget.project.months, try words.phrase(whole_at, the_project))
+  :known(first, last) = whole.value else return none
+
+  whole_size = last.month(budget.project) - first.month(budget.project) + 1
+  size = whole_size / parts * count.value
+  before = if place is some(number) { (number - 1) * size } else { whole_size - size }
+  if whole_size % parts != 0 or size == 0 or not (0 <= before <= whole_size - size) { return none }
+  Found {
+    value: :known(try moved(first, before), try moved(first, before + size - 1)),
+    end: whole.end,
+  }
+}
+
+pub fn moved(point: Point, by: Int) -> Point? {
+  match point {
+    :project_month(number) => :project_month(try MonthCount.of(number + by))
+    :date(month) => :date(try Month.of(month + by))
+  }
 }
 
 fn fiscal_year_at(words: Words, at: Int, first_month: MonthOfYear) -> Found<Stretch>? {

@@ -100,3 +100,8 @@ test "a part of a year that isn't understood is a guess, and never scales the pr
   text = each("Microscope at $250,000, {when}", "Microscope, {when}, at $250,000")
   expect pasted(text).quantity == quantity.one and not is_clear(text)
 }
+
+expect reading("Tuition, three quarters at $5,000 per quarter, year 1").ends_with("$15,000.00")
+
+expect reading("{each("a quarter", "a quarter of a", "quarter-time")} nurse, $40,000 a year")
+  .starts_with("0.25 × ")

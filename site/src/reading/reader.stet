@@ -46,7 +46,7 @@ fn findings_in(edit words: Words, budget: Budget) -> Findings {
   weekly_hours = effort.read_weekly_hours(edit words)
   when = schedule.read_schedule(edit words, budget)
   shares.mark_rates(edit words)
-  part = months_of_effort else shares.read_share(edit words)
+  part = months_of_effort else shares.read_share(edit words, price_unit: signed_price?.unit)
   mark_other_amounts(edit words)
   price = signed_price else prices.read_bare_price(edit words)
   basis = price?.basis else prices.read_basis(edit words)

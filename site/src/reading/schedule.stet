@@ -1,8 +1,8 @@
 // Puts a line's dates and lengths together into its timing.
 import ../rules/budget { Budget }
-import ../rules/months { Month, MonthOfYear }
+import ../rules/months
 import ../rules/timing { Ending, MonthCount, Point, Project, Timing }
-import ./dates { Stretch }
+import ./dates { Stretch, moved }
 import ./numbers { Found }
 import ./words { Words, is_numeral }
 
@@ -44,7 +44,7 @@ pub fn read_schedule(edit words: Words, budget: Budget) -> Schedule {
   clues.schedule(budget.project)
 }
 
-// The value is false for a clue that was already given, since a line has only one timing.
+// The value is false for a clue that can't be used, as when a line gives two timings.
 fn Clues.take_next(edit self, words: Words, at: Int, budget: Budget) -> Found<Bool>? {
   if project_end_at(words, at) is some(end) {
     @runs_to_the_end = true
@@ -59,6 +59,12 @@ fn Clues.take_next(edit self, words: Words, at: Int, budget: Budget) -> Found<Bo
     is_new = @length is none
     if is_new { @length = length.value }
     return Found { value: is_new, end: length.end }
+  }
+
+  // These can't be put in a month, but the 3 in "week 3" is no count.
+  if words.is_one_of(at, "week|quarter|semester|term")
+      and numbers.whole_at(words, at + 1) is some(number) {
+    return Found { value: false, end: number.end }
   }
 
   (lead, stretch) = try led_stretch_at(words, at, budget)
@@ -214,11 +220,4 @@ fn Clues.timing(self, first: Point, end_of_start: Point?, last: Point?) -> Timin
   }
 
   Timing { start: first, end }
-}
-
-fn moved(point: Point, by: Int) -> Point? {
-  match point {
-    :project_month(number) => :project_month(try MonthCount.of(number + by))
-    :date(month) => :date(try Month.of(month + by))
-  }
 }

@@ -1,12 +1,14 @@
 // Percentages and fractions. Some are the share of a cost that's asked for, as in "half a nurse".
-// Others are rates, as in "fringe 30%", which come from the rules and never scale a price.
+// Others are rates, as in "fringe 30%", or say when, as in "the third quarter", and never scale a
+// price.
 import ../rules/quantity { Quantity }
 import ./effort { Part }
 import ./numbers { Found }
+import ./prices
 import ./words { Words, is_numeral }
 
 // Reads "half a", "50%", "0.25 FTE" or "full-time", once the rates have been marked.
-pub fn read_share(edit words: Words) -> Part? {
+pub fn read_share(edit words: Words, price_unit: Text? = none) -> Part? {
   var at = 0
   while at < words.size() {
     found = share_at(words, at) else {
@@ -15,15 +17,26 @@ pub fn read_share(edit words: Words) -> Part? {
       continue
     }
 
-    is_sure = is_settled(words, found.end)
-    if not is_sure and words.is_one_of(at - 1, "and") {
+    // With a price by the quarter, "three quarters" is a count.
+    if price_unit == prices.singular(words.at(found.end - 1))
+        and not words.is_one_of(found.end, of_a_person) {
+      at = found.end
+      continue
+    }
+
+    if is_other_fraction(words, at, found.end) {
       words.mark(at, found.end, :unused)
       continue
     }
 
-    guess = "I took “{words.original(at, found.end)}” as the share of the cost that the grant pays."
+    doubt: Text? = if is_settled(words, found.end) {
+      none
+    } else {
+      "I took “{words.original(at, found.end)}” as the share of the cost that the grant pays."
+    }
+
     words.mark(at, words.past(words.past(found.end, of_a_person), "of an|of a|an|a"), :quantity)
-    return Part { value: found.value, doubt: if is_sure { none } else { guess } }
+    return Part { value: found.value, doubt }
   }
 
   none
@@ -53,6 +66,29 @@ fn is_settled(words: Words, end: Int) -> Bool {
     or words.is_one_of(end, "of an|of a")
     or (words.spelling(end - 1) == "half" and words.is_one_of(end, "an|a"))
     or (words.at(end) == "of" and is_of_price)
+}
+
+const places = "first|second|third|fourth|fifth|1st|2nd|3rd|4th|last|final|latter|later|early|next"
+const times = "way|day|week|month|quarter|semester|year|the way|the project|the grant"
+
+// Whether a fraction is of a time, as in "the second half", or is added on, as in "and a half".
+fn is_other_fraction(words: Words, from: Int, to: Int) -> Bool {
+  if words.is_one_of(to, of_a_person) or numbers.percentage_end(words, from) is not none {
+    return false
+  }
+
+  is_of = words.at(to) == "of"
+  next = words.past(words.past_hyphen(words.past(to, "of")), "a")
+  if words.is_one_of(from - 1, places)
+      or words.is_one_of(next, times)
+      or (is_of and words.role(to + 1) == some(:timing)) {
+    return true
+  }
+
+  if is_settled(words, to) { return false }
+  is_of_something = is_of or (words.is_one_of(from, "a|one") and words.is_unread_word(to))
+  words.at(from - 1) == "and"
+    or (words.is_one_of(to - 1, "quarter|quarters") and not is_of_something)
 }
 
 // Marks the rates as unused, so that none is taken for a share, a count or a price.
