@@ -139,3 +139,16 @@ test "a second line with a subaward's name says that it shares the cap, and isn'
   // The subaward already passes its cap, so this adds no overhead.
   expect total(tab) == "$648,824.11"
 }
+
+test "a line that waits for some months moves with the start" {
+  tab = open_tab("/")
+  paste_lines(tab, "Postdoc, $60,000 a year, starting six months after the start")
+  tab.click("Confirm the 2 with no guesses")
+  (facts, cost) =
+    (css("#confirmed .line:last-child .facts li"), css("#confirmed .line:last-child .cost"))
+  expect tab.texts(facts)[1..] == ["Mar 2028 – Aug 2030, 30 months", "Moves with the start"]
+  expect tab.texts(cost) == ["$156,381.27"]
+  tab.type("Start, month", "November")
+  expect tab.texts(facts)[1] == "May 2028 – Oct 2030, 30 months"
+  expect tab.texts(cost) == ["$157,308.54"]
+}

@@ -1,4 +1,5 @@
 import ../rules/samples
+import ./pasting { is_clear, pasted, reading }
 
 // The sample project runs from September 2027 to August 2029.
 fn schedule(text: Str) -> Schedule {
@@ -55,3 +56,23 @@ test "what doesn't fit one timing is pointed out" {
   expect schedule("6 months from March 2028 to June 2028").doubts
     == ["The dates don't make 6 months, so I went by the dates."]
 }
+
+test "a wait says when a line begins, and not how long it lasts" {
+  wait = each(
+    "starting six months after the start",
+    "6 months into the project",
+    "starting after 6 months",
+    "starting 6 months in",
+  )
+  text = "Postdoc, $60,000 a year, {wait}"
+  expect reading(text) == "$60,000 a year | Mar 2028 – Aug 2030 | $156,381.27" and is_clear(text)
+}
+
+test "a line can have both a length and a wait" {
+  text = "half a technician for eighteen months starting three months in"
+  expect reading(text) == "0.5 × $52,000 a year | Dec 2027 – May 2029 | $39,715.00"
+  expect pasted(text).timing.anchoring() == :relative
+}
+
+expect reading("Postdoc, $60,000 a year, year 2 onward")
+  == "$60,000 a year | Sep 2028 – Aug 2030 | $126,081.27"
