@@ -76,3 +76,69 @@ test "a line can have both a length and a wait" {
 
 expect reading("Postdoc, $60,000 a year, year 2 onward")
   == "$60,000 a year | Sep 2028 – Aug 2030 | $126,081.27"
+
+// A # stands for the length of the wait.
+const waits: List<Text> = [
+  "starting # after the start", "# after the start of the project", "# after project start",
+  "beginning # after the grant starts", "starts # from the start date", "# after award",
+  "# into the project", "starting # into the grant", "starting # in", "# in", "starting after #",
+  "after #",
+]
+
+fn in_words(count: Int, style: u8) -> Text {
+  match (count, style % 2) {
+    (6, 0) => "half a year"
+    (12, 0) => "a year"
+    (18, 0) => "a year and a half"
+    (24, 0) => "two years"
+    else => count.with_noun("month")
+  }
+}
+
+type Wait = Int where 1 <= it <= 24
+
+test "any wait is counted from whenever the project starts" (
+  project: Project,
+  wait: Wait,
+  length: Wait?,
+  wording: u8,
+  style: u8,
+  is_first: Bool,
+) {
+  waiting = waits[wording % waits.size].replace("#", in_words(wait, style))
+  lasting = length.map(count => "for {count} months") else ""
+  text = "Postdoc, $60,000 a year, "
+    + if is_first { "{waiting} {lasting}" } else { "{lasting}, {waiting}" }
+  from = project.start + wait
+  to = length.map(count => from + count) else (project.start + project.months)
+  expect pasted(text).timing.span(project) == months.Span { from, to } and is_clear(text)
+}
+
+test "any stretch that goes onward runs from its first month to the end" {
+  stretch = each("year 2", "Y3", "month 7", "the second year", "March 2028", "2029", "FY29")
+  text = "Postdoc, $60,000 a year, {each("", "from ")}{stretch} "
+    + each("onward", "onwards", "on", "and beyond", "and after")
+  from = pasted("Postdoc, $60,000 a year, in {stretch}").timing.start
+  expect pasted(text).timing == Timing { start: from, end: :with_project } and is_clear(text)
+}
+
+test "months that aren't a wait are still a length" {
+  length = each(
+    "for 6 months after the start",
+    "for the 6 months after the start",
+    "within 6 months after the start",
+    "until 6 months after the start",
+    "6 months from the start",
+    "ending after 6 months",
+    "leaving after 6 months",
+    "6 months in year 1",
+    "6 months in Kenya",
+  )
+  expect reading("Postdoc, $60,000 a year, {length}").contains("| Sep 2027 – Feb 2028 |")
+}
+
+test "a wait from something other than the start is a guess" {
+  event =
+    each("the technician", "the start of year 2", "the start of fieldwork", "the project ends")
+  expect not is_clear("Postdoc, $60,000 a year, {each("starting ", "")}6 months after {event}")
+}
