@@ -38,6 +38,8 @@ of, for, at, is, costs, costing, about, around, roughly, approx, I, we, need, wa
   guess: it's taken as a share, unless it follows the price among words that the reader doesn't know.
 - "The first quarter of year 1" and "the second half of the project" are months. A part of a year that
   can't be placed, such as "the fall quarter", is unused, and leaves the price whole.
+- "Six months after the start", "6 months into the project" and "starting 6 months in" are a wait. The
+  line begins in project month 7, and moves with the start. "Year 2 onward" runs to the end.
 
 **What can still be misread,** with no guess:
 

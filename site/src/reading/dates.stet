@@ -31,6 +31,15 @@ pub fn length_at(words: Words, at: Int) -> Found<MonthCount>? {
   Found { value: try MonthCount.of(count.value.top * unit / count.value.bottom), end: unit_at + 1 }
 }
 
+// The same, or one that has no number.
+pub fn any_length_at(words: Words, at: Int) -> Found<MonthCount>? {
+  if words.phrase(at, "a year and a half") is some(end) { return Found { value: 18, end } }
+  if words.phrase(at, "half a year") is some(end) { return Found { value: 6, end } }
+  if words.phrase(at, "a year") is some(end) { return Found { value: 12, end } }
+  if words.phrase(at, "a month") is some(end) { return Found { value: 1, end } }
+  length_at(words, at)
+}
+
 table months_in(unit: Str) -> Int? {
   "month" or "months" or "mo" or "mos"      => 1
   "year" or "years" or "yr" or "yrs" or "y" => 12

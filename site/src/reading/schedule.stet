@@ -4,6 +4,7 @@ import ../rules/months
 import ../rules/timing { Ending, MonthCount, Point, Project, Timing }
 import ./dates { Stretch, moved }
 import ./numbers { Found }
+import ./waits
 import ./words { Words, is_numeral }
 
 // `timing` is none if the line says nothing about when.
@@ -20,6 +21,7 @@ table Lead | phrases: Str {
 }
 
 const whole_project = "throughout the project|throughout|all years|for the duration"
+const onward = "onward|onwards|forward|and onward|and onwards|and beyond|and thereafter"
 const project_names = "project|grant|award"
 
 // What's been found so far.
@@ -55,6 +57,11 @@ fn Clues.take_next(edit self, words: Words, at: Int, budget: Budget) -> Found<Bo
     return Found { value: @begin(:during, :known(:project_month(1), :project_month(1))), end }
   }
 
+  if waits.wait_at(words, at) is some(wait) {
+    waited = Stretch.known(:project_month(1), :project_month(wait.value))
+    return Found { value: @begin(:after, waited), end: wait.end }
+  }
+
   if length_at(words, at) is some(length) {
     is_new = @length is none
     if is_new { @length = length.value }
@@ -73,6 +80,11 @@ fn Clues.take_next(edit self, words: Words, at: Int, budget: Budget) -> Found<Bo
   }
 
   is_new = @begin(lead, stretch.value)
+  if onward_at(words, stretch.end) is some(end) {
+    if is_new { @runs_to_the_end = true }
+    return Found { value: is_new, end }
+  }
+
   joiners = if words.at(at) == "between" { "and" } else { "-" }
   if words.phrase(stretch.end, joiners) is some(next)
       and dates.stretch_at(words, next, budget) is some(last) {
@@ -106,16 +118,18 @@ fn project_end_at(words: Words, at: Int) -> Int? {
   if words.at(end) == "of" { none } else { end }
 }
 
-fn length_at(words: Words, at: Int) -> Found<MonthCount>? {
-  next = words.past(at, "for|over|lasting")
-  if next > at {
-    if words.phrase(next, "a year and a half") is some(end) { return Found { value: 18, end } }
-    if words.phrase(next, "half a year") is some(end) { return Found { value: 6, end } }
-    if words.phrase(next, "a year") is some(end) { return Found { value: 12, end } }
-    if words.phrase(next, "a month") is some(end) { return Found { value: 1, end } }
-  }
+// In "year 2 on $90,000" or "year 2 and after the review", the line doesn't run on.
+fn onward_at(words: Words, at: Int) -> Int? {
+  if words.phrase(at, onward) is some(end) { return end }
+  end = try words.phrase(at, "on|and on|and after|and later")
+  if words.ends_phrase(end) { end } else { none }
+}
 
-  dates.length_at(words, next)
+// With no "for", "a year" says what the price is for.
+fn length_at(words: Words, at: Int) -> Found<MonthCount>? {
+  next = words.phrase(at, "for|over|lasting|ending after|ends after")
+    else return dates.length_at(words, at)
+  dates.any_length_at(words, next)
 }
 
 fn led_stretch_at(words: Words, at: Int, budget: Budget) -> (Lead, Found<Stretch>)? {
@@ -134,7 +148,8 @@ fn led_stretch_at(words: Words, at: Int, budget: Budget) -> (Lead, Found<Stretch
 
   // With no word before it, "may", "summer" or "2030" is more likely to be something else.
   found = try dates.stretch_at(words, at, budget)
-  is_range = words.is_one_of(found.end, "-|to|through|until")
+  is_range =
+    words.is_one_of(found.end, "-|to|through|until") or onward_at(words, found.end) is not none
   is_unclear = found.end == at + 1 and (found.value is not :named(_, 1) or words.at(at) == "may")
   if is_unclear and not is_range { none } else { (:during, found) }
 }

@@ -78,7 +78,7 @@ expect reading("Postdoc, $60,000 a year, year 2 onward")
   == "$60,000 a year | Sep 2028 – Aug 2030 | $126,081.27"
 
 // A # stands for the length of the wait.
-const waits: List<Text> = [
+const wordings: List<Text> = [
   "starting # after the start", "# after the start of the project", "# after project start",
   "beginning # after the grant starts", "starts # from the start date", "# after award",
   "# into the project", "starting # into the grant", "starting # in", "# in", "starting after #",
@@ -105,13 +105,16 @@ test "any wait is counted from whenever the project starts" (
   style: u8,
   is_first: Bool,
 ) {
-  waiting = waits[wording % waits.size].replace("#", in_words(wait, style))
+  waiting = wordings[wording % wordings.size].replace("#", in_words(wait, style))
   lasting = length.map(count => "for {count} months") else ""
   text = "Postdoc, $60,000 a year, "
     + if is_first { "{waiting} {lasting}" } else { "{lasting}, {waiting}" }
   from = project.start + wait
   to = length.map(count => from + count) else (project.start + project.months)
-  expect pasted(text).timing.span(project) == months.Span { from, to } and is_clear(text)
+  expect pasted(text).timing.span(project) == months.Span { from, to }
+
+  // A single month at a yearly price is always a guess.
+  expect is_clear(text) == (length != some(1))
 }
 
 test "any stretch that goes onward runs from its first month to the end" {

@@ -81,6 +81,11 @@ pub fn Words.past(self, position: Int, phrases: Str) -> Int {
   @phrase(position, phrases) else position
 }
 
+// Whether the word before this one is the last of its phrase.
+pub fn Words.ends_phrase(self, position: Int) -> Bool {
+  position == @words.size or @is_one_of(position, ",|;|:|.|(|)|-|at|@|for|until|through")
+}
+
 pub fn Words.past_hyphen(self, position: Int) -> Int {
   if @at(position) == "-" { position + 1 } else { position }
 }
