@@ -9,3 +9,48 @@ test "hours for each of several people are multiplied" {
   text = "2 undergrads, 400 hours each at $15/hr in year 1"
   expect reading(text) == "800 × $15 in total | Sep 2027 – Aug 2028 | $12,000.00" and is_clear(text)
 }
+
+type People = Int where 2 <= it <= 9
+type Few = Int where 1 <= it <= 52
+
+// Each of these is P people at H hours a week for W weeks, or T hours each in all.
+const hourly_lines: List<Text> = [
+  "P undergrads, H hrs/week each for W weeks at $15/hr, year 1",
+  "P undergrads at $15 an hour, H hours a week for W weeks each in year 1",
+  "P undergrads, W weeks at H hours per week each, year 1, $15/hour",
+  "P undergrads, T hours each at $15/hr in year 1",
+  "P undergrads at $15/hr, T hours each in year 1",
+  "year 1: P undergrads x T hours x $15/hr",
+  "P undergrads, each T hours at $15/hr in year 1",
+]
+
+test "the hours are the people times each one's hours" (
+  people: People,
+  hours: Few,
+  weeks: Few,
+  wording: u8,
+) {
+  text = hourly_lines[wording % hourly_lines.size]
+    .replace("P", "{people}")
+    .replace("H", "{hours}")
+    .replace("W", "{weeks}")
+    .replace("T", "{hours * weeks}")
+  expect reading(text).starts_with("{people * hours * weeks} × $15 in total | Sep 2027 – Aug 2028")
+  expect is_clear(text)
+}
+
+fn doubts(text: Str) -> List<Text> { pasted(text).doubts }
+
+test "where the hours may or may not be for each person or year, that's the guess" {
+  expect doubts("2 undergrads, 400 hours at $15/hr in year 1")
+    == ["I took “400 hours” as the total for all 2."]
+  expect doubts("2 undergrads, 10 hrs/week for 30 weeks at $15/hr in year 1")
+    == ["I took the hours as for each of the 2."]
+  expect doubts("Undergrad, 10 hrs/week for 30 weeks at $15/hr in years 1-2")
+    == ["I took the amount as the total for all this time, and not for each year."]
+}
+
+expect reading("Undergrad, 10 hrs/week, 30 weeks a year at $15/hr").starts_with("300 × $15 a year")
+expect reading("Undergrad, 10 hrs/week, 30 weeks at $150/week, year 1").ends_with("$4,500.00")
+expect reading("Undergrad, 10 hrs/week at $15/hr, after 6 weeks").starts_with("520 × $15 a year")
+expect reading("technician, 10 hours a week").starts_with("$52,000 a year")
