@@ -40,6 +40,8 @@ of, for, at, is, costs, costing, about, around, roughly, approx, I, we, need, wa
   can't be placed, such as "the fall quarter", is unused, and leaves the price whole.
 - "Six months after the start", "6 months into the project" and "starting 6 months in" are a wait. The
   line begins in project month 7, and moves with the start. "Year 2 onward" runs to the end.
+- "10 hrs/week for 30 weeks" is 300 hours, and with no weeks given it's 52 a year. "2 undergrads, 400
+  hours each" is 800 hours, and with no "each" it's 400, as a guess.
 
 **What can still be misread,** with no guess:
 

@@ -217,6 +217,7 @@ fn digits_at(words: Words, at: Int, budget: Budget) -> Found<Stretch>? {
       return one_month(year.value, first, year.end + if has_day { 4 } else { 2 })
     }
 
+    if words.is_one_of(year.end, "hours|hrs") { return none }
     if (year.value - months.year_of(budget.project.start)).abs() > 12 { return none }
     return Found { value: try calendar_months(year.value * 12, 12), end: year.end }
   }

@@ -39,30 +39,71 @@ fn effort_unit_at(words: Words, at: Int) -> Int? {
   if words.is_one_of(end, "of summer|summer|of effort|effort") { end } else { none }
 }
 
-// Reads "10 hours a week" as the hours in a year of 52 weeks.
-pub fn read_weekly_hours(edit words: Words) -> Quantity? {
+// Reads the 10 in "10 hours a week".
+pub fn read_weekly_hours(edit words: Words) -> Count? {
   for at in 0..words.size() {
     count = numbers.number_at(words, at) else continue
     next = words.phrase(count.end, "hours|hour|hrs|hr") else continue
     end = words.phrase(next, "a week|per week|each week|/ week|/ wk|weekly") else continue
-    hours = quantity.fraction(52 * count.value.top, count.value.bottom) else continue
     words.mark(at, end, :quantity)
-    return hours
+    return Count { value: count.value, from: at, to: end, noun: "hour" }
   }
 
   none
 }
 
+// How many of the hours, nights or samples that a price is for. With `weeks`, it's that many in
+// each of them. `is_for_each` is true of "400 hours each", which are one person's.
+pub data Units { count: Quantity, weeks: Weeks?, is_for_each: Bool }
+
+pub type Weeks = all_year | just(Quantity)
+
+// Reads "400 hours", or else the weeks that some weekly hours are worked for.
+pub fn read_units(edit words: Words, unit: Str, weekly_hours: Count?) -> Units? {
+  if find_count(words, noun: unit) is some(count) {
+    words.mark(count.from, count.to + 1, :quantity)
+    is_for_each = take_each(edit words) or words.spelling(count.from) == "x"
+    return Units { count: count.value, weeks: none, is_for_each }
+  }
+
+  hours = try weekly_hours
+  if unit != "hour" { return none }
+  weeks = read_weeks(edit words)
+  Units { count: hours.value, weeks, is_for_each: take_each(edit words) }
+}
+
+fn read_weeks(edit words: Words) -> Weeks {
+  count = find_count(words, noun: "week") else return :all_year
+  is_a_wait = words.is_one_of(count.from - 1, "after|every|starting|in")
+    or words.is_one_of(count.to + 1, "in|into|after|before|off")
+  words.mark(count.from, count.to + 1, if is_a_wait { :unused } else { :quantity })
+  if is_a_wait { :all_year } else { :just(count.value) }
+}
+
+// Takes an "each" that's beside a quantity.
+fn take_each(edit words: Words) -> Bool {
+  for at in 0..words.size() {
+    end = words.phrase(at, "each|apiece|per person") else continue
+    if words.role(at - 1) != some(:quantity) and words.role(end) != some(:quantity) { continue }
+    words.mark(at, end, :quantity)
+    return true
+  }
+
+  false
+}
+
 // A number of things, such as the 3 in "3 laptops" or "laptops x3". `noun` is what it counts.
 pub data Count { value: Quantity, from: Int, to: Int, noun: Text }
 
-pub fn find_count(words: Words) -> Count? {
+// The first count, or the first of that noun.
+pub fn find_count(words: Words, noun: Str? = none) -> Count? {
   for at in 0..words.size() {
     number = numbers.number_at(words, at) else continue
     if words.at(at - 1) == "-" and words.is_joined(at) { continue }
     from = if words.at(at - 1) == "x" { at - 1 } else { at }
-    to = words.past(number.end, "x")
-    return Count { value: number.value, from, to, noun: prices.singular(words.at(to)) }
+    to = words.past(number.end, if noun is none { "x" } else { "x|-" })
+    count = Count { value: number.value, from, to, noun: prices.singular(words.at(to)) }
+    if noun is none or noun == count.noun { return count }
   }
 
   none
@@ -72,7 +113,7 @@ fn effort(text: Str) -> Text? {
   var words = Words(text)
   shares.mark_rates(edit words)
   found = read_months_of_effort(edit words)?.value
-    else read_weekly_hours(edit words)
+    else read_weekly_hours(edit words)?.value
     else try shares.read_share(edit words)?.value
   "{found}"
 }
@@ -81,7 +122,7 @@ expect effort(each("half a nurse", "half-time nurse", "nurse, 50%", "0.5 FTE", "
   == "0.5"
 
 expect effort(each("two summer months", "2 person-months", "2 months of summer salary")) == "1/6"
-expect effort("10 hrs/week") == "520" and effort("33.3 percent") == "0.333"
+expect effort("10 hrs/week") == "10" and effort("33.3 percent") == "0.333"
 expect effort(each("for 6 months", "plus 30% fringe", "0%", "18 calendar months")) is none
 expect find_count(Words("a -80 freezer")) is none
 expect find_count(Words("about 200 hours"))?.noun == "hour"

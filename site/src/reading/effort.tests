@@ -18,6 +18,7 @@ const hourly_lines: List<Text> = [
   "P undergrads, H hrs/week each for W weeks at $15/hr, year 1",
   "P undergrads at $15 an hour, H hours a week for W weeks each in year 1",
   "P undergrads, W weeks at H hours per week each, year 1, $15/hour",
+  "P undergrads, H hrs/wk each, W-week, $15/hr, year 1",
   "P undergrads, T hours each at $15/hr in year 1",
   "P undergrads at $15/hr, T hours each in year 1",
   "year 1: P undergrads x T hours x $15/hr",
@@ -43,7 +44,7 @@ fn doubts(text: Str) -> List<Text> { pasted(text).doubts }
 
 test "where the hours may or may not be for each person or year, that's the guess" {
   expect doubts("2 undergrads, 400 hours at $15/hr in year 1")
-    == ["I took “400 hours” as the total for all 2."]
+    == ["I took 400 hours as the total for all 2.", "I didn't use “2”."]
   expect doubts("2 undergrads, 10 hrs/week for 30 weeks at $15/hr in year 1")
     == ["I took the hours as for each of the 2."]
   expect doubts("Undergrad, 10 hrs/week for 30 weeks at $15/hr in years 1-2")
@@ -54,3 +55,4 @@ expect reading("Undergrad, 10 hrs/week, 30 weeks a year at $15/hr").starts_with(
 expect reading("Undergrad, 10 hrs/week, 30 weeks at $150/week, year 1").ends_with("$4,500.00")
 expect reading("Undergrad, 10 hrs/week at $15/hr, after 6 weeks").starts_with("520 × $15 a year")
 expect reading("technician, 10 hours a week").starts_with("$52,000 a year")
+expect reading("2 undergrads, each 2028 hours at $15/hr, year 1").starts_with("4056 × $15 in total")

@@ -6,7 +6,7 @@ import ../rules/costing { Basis }
 import ../rules/money
 import ../rules/quantity { Quantity }
 import ../rules/timing { Project }
-import ./effort { Count, Part }
+import ./effort { Count, Part, Units }
 import ./filing
 import ./leftovers { mark_other_amounts, take_name }
 import ./prices { Price }
@@ -34,13 +34,14 @@ data Findings {
   price: Price?,
   basis: Basis?,
   part: Part?,
-  weekly_hours: Quantity?,
+  has_weekly_hours: Bool,
+  units: Units?,
   count: Count?,
   schedule: Schedule,
 }
 
 // The order matters, since each part hides the words that it has taken from those after it.
-fn findings_in(edit words: Words, budget: Budget) -> Findings {
+fn findings_in(edit words: Words, budget: Budget, has_usual_pay: Bool) -> Findings {
   signed_price = prices.read_price(edit words)
   months_of_effort = effort.read_months_of_effort(edit words)
   weekly_hours = effort.read_weekly_hours(edit words)
@@ -50,16 +51,37 @@ fn findings_in(edit words: Words, budget: Budget) -> Findings {
   mark_other_amounts(edit words)
   price = signed_price else prices.read_bare_price(edit words)
   basis = price?.basis else prices.read_basis(edit words)
-  Findings { price, basis, part, weekly_hours, count: effort.find_count(words), schedule: when }
+
+  // Hours only count at an hourly price, or at one that the officer has still to enter.
+  unit: Text? = if price is none and not has_usual_pay and weekly_hours is not none {
+    "hour"
+  } else {
+    price?.unit
+  }
+
+  units = if unit is some(noun) { effort.read_units(edit words, noun, weekly_hours) } else { none }
+  if weekly_hours is some(hours) and units?.weeks is none {
+    words.mark(hours.from, hours.to, :unused)
+  }
+
+  Findings {
+    price,
+    basis,
+    part,
+    has_weekly_hours: weekly_hours is not none,
+    units,
+    count: effort.find_count(words),
+    schedule: when,
+  }
 }
 
 pub fn read_line(text: Str, budget: Budget) -> Line {
   var words = Words(text)
-  found = findings_in(edit words, budget)
+  usual = filing.usual_pay(text, budget.pay_scale)
+  found = findings_in(edit words, budget, usual is not none)
   var line = Line { id: 0, name: "", price: found.price?.amount, doubts: found.schedule.doubts }
 
   // Where no category fits, a known role or a share such as "10% effort" still marks a line as pay.
-  usual = filing.usual_pay(text, budget.pay_scale)
   looks_like_pay = found.part is not none or usual is not none
   is_pay = file(edit line, text, budget.categories) else looks_like_pay
   if is_pay and line.price is none and usual is some(pay) { take_usual_pay(edit line, pay) }
@@ -123,7 +145,7 @@ fn settle_basis(edit line: Line, found: Findings, is_pay: Bool, project: Project
     line.timing.end = :with_project
   } else if found.basis is some(basis) {
     line.basis = basis
-  } else if found.weekly_hours is not none or found.payments_a_year() is not none {
+  } else if found.is_weekly_all_year() or found.payments_a_year() is not none {
     line.basis = :yearly
   } else if is_pay and unit is none {
     line.basis = :yearly
@@ -132,7 +154,9 @@ fn settle_basis(edit line: Line, found: Findings, is_pay: Bool, project: Project
     }
   } else if found.schedule.timing is none and line.price is not none {
     line.doubts.push("No date is given, so I spread it over the whole project.")
-  } else if unit is none and line.price is not none and line.timing.span(project).size() > 12 {
+  } else if (unit is none or found.units?.weeks is not none)
+      and line.price is not none
+      and line.timing.span(project).size() > 12 {
     line.doubts.push("I took the amount as the total for all this time, and not for each year.")
   }
 
@@ -142,21 +166,22 @@ fn settle_basis(edit line: Line, found: Findings, is_pay: Bool, project: Project
   }
 }
 
-fn Findings.counts_units(self) -> Bool { @count is some(count) and @price?.unit == count.noun }
+fn Findings.is_weekly_all_year(self) -> Bool {
+  if @units is some(units) { units.weeks == some(:all_year) } else { @has_weekly_hours }
+}
 
 // A price by the semester is paid twice a year, unless the line says how many semesters there are.
 fn Findings.payments_a_year(self) -> Int? {
-  if @counts_units() { none } else { prices.times_a_year(try @price?.unit) }
+  if @units is not none { none } else { prices.times_a_year(try @price?.unit) }
 }
 
 fn settle_quantity(edit line: Line, edit words: Words, found: Findings, is_pay: Bool) {
-  // A total is already for just the part that's wanted, and hours only count at an hourly price.
+  // A total is already for just the part that's wanted.
   part = if found.price?.scope == some(:for_all) { none } else { found.part }
-  hours = if found.price is none or found.price?.unit == "hour" { found.weekly_hours } else { none }
-  var factors = [part?.value, hours].filter_map(factor => factor)
+  var factors = [part?.value, found.units?.count].filter_map(factor => factor)
   if found.count is some(count) and is_for_each(edit line, count, found, is_pay) {
     factors.push(count.value)
-    words.mark(count.from, if found.counts_units() { count.to + 1 } else { count.to }, :quantity)
+    words.mark(count.from, count.to, :quantity)
   }
 
   if found.price?.unit is some(unit) {
@@ -169,7 +194,15 @@ fn settle_quantity(edit line: Line, edit words: Words, found: Findings, is_pay: 
   }
 
   if part?.doubt is some(doubt) { line.doubts.push(doubt) }
-  if hours is not none { line.doubts.push("I counted 52 weeks to a year.") }
+  match found.units?.weeks {
+    some(:just(weeks)) => factors.push(weeks)
+    some(:all_year) => {
+      factors.push(quantity.fraction(52, 1) else panic("it's a small whole number"))
+      line.doubts.push("I counted 52 weeks to a year.")
+    }
+    none => {}
+  }
+
   for factor in factors {
     line.quantity = line.quantity.times(factor) else {
       line.doubts.push("The quantity is too large or too fine to use.")
@@ -180,7 +213,7 @@ fn settle_quantity(edit line: Line, edit words: Words, found: Findings, is_pay: 
 
 // "200 soil samples" counts a price by the sample, but "2 undergrads" doesn't count one by the day.
 fn Findings.is_counted(self, unit: Str, words: Words) -> Bool {
-  if @counts_units() or (unit == "hour" and @weekly_hours is not none) { return true }
+  if @units is not none { return true }
   count = @count else return false
   unit is "person" | "head" | "unit" | "item" | "piece"
     or prices.singular(words.at(count.to + 1)) == unit
@@ -188,8 +221,22 @@ fn Findings.is_counted(self, unit: Str, words: Words) -> Bool {
 
 // "3 laptops, $4,500" is taken as $4,500 in all, but "2 postdocs, $60,000" as $60,000 each.
 fn is_for_each(edit line: Line, count: Count, found: Findings, is_pay: Bool) -> Bool {
+  if count.value == quantity.one { return true }
+
+  // Hours in a week are usually one person's, but "400 hours" may well be everyone's.
+  if found.units is some(units) and not units.is_for_each {
+    line.doubts.push(
+      if units.weeks is none {
+        "I took {units.count} {found.price?.unit else "unit"}s as the total for all {count.value}."
+      } else {
+        "I took the hours as for each of the {count.value}."
+      }
+    )
+    return units.weeks is not none
+  }
+
   price = found.price else return true
-  if count.value == quantity.one or price.scope == :for_each { return true }
+  if price.scope == :for_each { return true }
   if price.scope == :unsaid {
     share = if is_pay { "each of the" } else { "all" }
     line.doubts.push(

@@ -140,6 +140,9 @@ fn led_stretch_at(words: Words, at: Int, budget: Budget) -> (Lead, Found<Stretch
 
   for lead in Lead.all {
     after_lead = words.phrase(at, lead.phrases) else continue
+
+    // "400 hours each in year 1" isn't repeated.
+    if lead == :every and words.is_one_of(after_lead, "in|on|at|from") { continue }
     next = words.past(words.past(after_lead, "in|on|at|from"), "the end of|end of|the")
     if dates.stretch_at(words, words.past(next, "the"), budget) is some(found) {
       return (lead, found)
