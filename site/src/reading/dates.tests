@@ -105,3 +105,9 @@ expect reading("Tuition, three quarters at $5,000 per quarter, year 1").ends_wit
 
 expect reading("{each("a quarter", "a quarter of a", "quarter-time")} nurse, $40,000 a year")
   .starts_with("0.25 × ")
+
+test "a date may have just two digits for its year" {
+  text = "Postdoc, $60,000 a year, starting 3/1/28"
+  expect reading(text) == "$60,000 a year | Mar 2028 – Aug 2030 | $156,381.27" and is_clear(text)
+  expect pasted(text).timing.anchoring() == :fixed_start
+}
