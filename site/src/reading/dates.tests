@@ -111,3 +111,20 @@ test "a date may have just two digits for its year" {
   expect reading(text) == "$60,000 a year | Mar 2028 – Aug 2030 | $156,381.27" and is_clear(text)
   expect pasted(text).timing.anchoring() == :fixed_start
 }
+
+type Day = Int where 1 <= it <= 31
+type ShortYear = Int where 0 <= it <= 99
+
+test "any date reads the same with a short year" (month: MonthOfYear, day: Day, year: ShortYear) {
+  lead = "Postdoc, $60,000 a year, {each("starting ", "until ", "")}{month}/{day}/"
+  (short, long) = (pasted(lead + year.zero_pad(2)), pasted("{lead}{2000 + year}"))
+  expect (short.timing, short.quantity, short.doubts) == (long.timing, quantity.one, long.doubts)
+}
+
+test "no date in figures is a quantity, whether or not it's read" (first: Day, second: Day) {
+  date =
+    each("{first}/{second}/28", "{first}-{second}-28", "{first}/{second}", "{first}/{second}/8")
+  text = "Postdoc at $60,000 a year, {each("starting", "until")} {date}"
+  expect pasted(text).quantity == quantity.one
+  expect not is_clear(text) or pasted(text).timing != timing.whole_project
+}
