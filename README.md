@@ -42,6 +42,7 @@ of, for, at, is, costs, costing, about, around, roughly, approx, I, we, need, wa
   line begins in project month 7, and moves with the start. "Year 2 onward" runs to the end.
 - "10 hrs/week for 30 weeks" is 300 hours, and with no weeks given it's 52 a year. "2 undergrads, 400
   hours each" is 800 hours, and with no "each" it's 400, as a guess.
+- "3/1/28" is March 2028, as "3/1/2028" is.
 
 **What can still be misread,** with no guess:
 
@@ -49,7 +50,7 @@ of, for, at, is, costs, costing, about, around, roughly, approx, I, we, need, wa
   and "summer", are shown as unused even there, but "Postdoc on reduced pay, $60,000 a year" is
   costed in full.
 - A word can be read in a sense that wasn't meant. "Six months after year 1" is taken as lasting six
-  months, and not as a wait.
+  months, and not as a wait. A date in figures has its month first.
 - A line that was pasted into a saved budget keeps the reading and the guesses that it got then.
 
 ## The rules that it keeps

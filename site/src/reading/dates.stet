@@ -209,7 +209,8 @@ fn year_at(words: Words, at: Int) -> Found<Int>? {
   }
 }
 
-// "2028-03", "2028-03-01", "3/2028", "3/1/2028", or a year by itself if it's near the project's.
+// "2028-03", "2028-03-01", "3/2028", "3/1/2028", "3/1/28", or a year by itself if it's near the
+// project's.
 fn digits_at(words: Words, at: Int, budget: Budget) -> Found<Stretch>? {
   if year_at(words, at) is some(year) {
     if words.at(year.end) == "-" and month_number(words.at(year.end + 1)) is some(first) {
@@ -225,6 +226,10 @@ fn digits_at(words: Words, at: Int, budget: Budget) -> Found<Stretch>? {
   first = try month_number(words.at(at))
   next = try words.phrase(at + 1, "/")
   has_day = is_day(words.at(next)) and words.at(next + 1) == "/"
+  if has_day and words.at(next + 2).size == 2 {
+    return one_month(2000 + try words.at(next + 2).parse_digits(10), first, next + 3)
+  }
+
   year = try year_at(words, if has_day { next + 2 } else { next })
   one_month(year.value, first, year.end)
 }

@@ -68,13 +68,8 @@ fn Clues.take_next(edit self, words: Words, at: Int, budget: Budget) -> Found<Bo
     return Found { value: is_new, end: length.end }
   }
 
-  // These can't be put in a month, but the 3 in "week 3" is no count.
-  if words.is_one_of(at, "week|quarter|semester|term")
-      and numbers.whole_at(words, at + 1) is some(number) {
-    return Found { value: false, end: number.end }
-  }
-
-  (lead, stretch) = try led_stretch_at(words, at, budget)
+  (lead, stretch) = led_stretch_at(words, at, budget)
+    else return Found { value: false, end: try unplaced_at(words, at) }
   if lead == :until {
     return Found { value: @finish(stretch.value), end: stretch.end }
   }
@@ -92,6 +87,26 @@ fn Clues.take_next(edit self, words: Words, at: Int, budget: Budget) -> Found<Bo
   }
 
   Found { value: is_new, end: stretch.end }
+}
+
+const date_leads = "starting|starts|beginning|begins|from|after|until|through|ending|ends|on|by"
+
+// Where a time ends that can't be put in a month, such as "week 3", "15/3/28" or "from 3/28". Its
+// numbers mustn't be taken for a quantity.
+fn unplaced_at(words: Words, at: Int) -> Int? {
+  if words.is_one_of(at, "week|quarter|semester|term") {
+    return numbers.whole_at(words, at + 1)?.end
+  }
+
+  if not is_numeral(words.at(at)) { return none }
+  var end = at + 1
+  while words.is_one_of(end, "/|-") and words.is_joined(end) and is_numeral(words.at(end + 1)) {
+    end += 2
+  }
+
+  is_led = words.is_one_of(at - 1, date_leads)
+    and not words.is_one_of(end, "- time|time|fte|effort|salary|of|%")
+  if end > at + 3 or (end == at + 3 and is_led) { end } else { none }
 }
 
 fn Clues.begin(edit self, lead: Lead, stretch: Stretch) -> Bool {
