@@ -63,3 +63,27 @@ test "a sign that bears on the cost or the dates is a guess" {
     each("Postdoc $60,000 a year+", "Postdoc $60k/yr, year 2-", "Postdoc at $60k/yr, 10-20% effort")
   )
 }
+
+fn postdoc(when: Str) -> Text { "Postdoc, $60,000 a year, {when}" }
+
+test "words that are highlighted as dates have their effect" {
+  expect reading(postdoc("throughout year 2")) == reading(postdoc("in year 2"))
+  expect reading(postdoc("from month 7 to 18")) == reading(postdoc("months 7-18"))
+  expect reading(postdoc("between years 1 and 2")) == reading(postdoc("years 1-2"))
+  expect reading(postdoc("from the end of year 1")) == reading(postdoc("after year 1"))
+}
+
+test "words that are highlighted, but can't have their effect, are a guess" {
+  expect not is_clear(
+    each(
+      "Microscope, 50% of $250,000 total, in month 2",
+      "3 laptops at $4,500 total, in month 2",
+      "a postdoc and a technician at $50,000 a year each",
+      "Microscope $250,000 at the start of year 2",
+      "Reagents $100 a month, each FY29",
+      postdoc("by year 2"),
+      postdoc("2 months in years 1-3"),
+      postdoc("6 months, throughout the project"),
+    )
+  )
+}
