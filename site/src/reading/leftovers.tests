@@ -87,3 +87,36 @@ test "words that are highlighted, but can't have their effect, are a guess" {
     )
   )
 }
+
+const leads: List<Text> = [
+  "", "in", "for", "from", "starting in", "between", "throughout", "for the duration of", "by",
+  "at the start of", "6 months in",
+]
+
+test "whatever leads up to a range, its last month counts or there's a guess" {
+  lead = leads[each(0..leads.size)]
+  (shorter, longer) = each(
+    ("months 7 to 18", "months 7 to 20"),
+    ("years 1-2", "years 1-3"),
+    ("years 1 and 2", "years 1, 2 and 3"),
+    ("March 2028 to June 2029", "March 2028 to July 2029"),
+  )
+  (one, other) = (postdoc("{lead} {shorter}"), postdoc("{lead} {longer}"))
+  expect reading(one) != reading(other) or not (is_clear(one) or is_clear(other))
+}
+
+test "whatever the price is for, a share or a count changes the cost or there's a guess" {
+  (less, more) = each(("half a", "a quarter of a"), ("2", "3"), ("5 hrs/week", "9 hrs/week"))
+  price = each("at ", "for ", "totaling ") + "$900" + each("", " each", " total", " a month", "/hr")
+  (one, other) = ("{less} technician {price}, year 1", "{more} technician {price}, year 1")
+
+  // A count stays in the name when the price is for them all.
+  is_named = pasted(one).name != pasted(other).name
+  expect reading(one) != reading(other) or is_named or not (is_clear(one) or is_clear(other))
+}
+
+test "naming the project adds nothing to a date, and is no guess" {
+  expect is_clear(
+    postdoc(each("year 2 of the project", "for the duration of the grant", "throughout the award"))
+  )
+}
