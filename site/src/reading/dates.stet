@@ -9,6 +9,13 @@ import ./words { Words }
 // Some months in a row. A `named` stretch has no year yet, as with "March" or "the summer".
 pub type Stretch = known(first: Point, last: Point) | named(first: MonthOfYear, size: Int)
 
+pub fn Stretch.is_one_month(self) -> Bool {
+  match self {
+    :known(first, last) => first == last
+    :named(_, size) => size == 1
+  }
+}
+
 pub fn stretch_at(words: Words, at: Int, budget: Budget) -> Found<Stretch>? {
   if part_at(words, at, budget) is some(found) { return found }
   whole_stretch_at(words, at, budget)
@@ -61,9 +68,11 @@ pub fn calendar_months(first: Int, size: Int) -> Stretch? {
   :known(:date(try Month.of(first)), :date(try Month.of(first + size - 1)))
 }
 
+const numbered_leads = "project|grant|budget"
+
 // "Year 2", "Y1-3", "years 1, 2 and 3" or "months 7 to 18". A list is only taken if it has no gap.
 fn numbered_at(words: Words, at: Int) -> Found<Stretch>? {
-  unit_at = words.past(at, "project|grant|budget")
+  unit_at = words.past(at, numbered_leads)
   unit = try months_in(words.at(unit_at))
   first = try numbers.whole_at(words, unit_at + 1)
   var last = first
@@ -80,6 +89,12 @@ fn numbered_at(words: Words, at: Int) -> Found<Stretch>? {
   }
 
   project_months((first.value - 1) * unit + 1, last.value * unit, last.end)
+}
+
+// Whether it's several numbered months or years, and not just one.
+pub fn is_range_at(words: Words, at: Int) -> Bool {
+  found = numbered_at(words, at) else return false
+  numbers.whole_at(words, words.past(at, numbered_leads) + 1)?.end != found.end
 }
 
 table ordinal(word: Str) -> Int? {

@@ -6,7 +6,7 @@ import ./shares
 import ./words { Words }
 
 // Some of a person's time or of a price, and any guess that it took to read it.
-pub data Part { value: Quantity, doubt: Text? }
+pub data Part { value: Quantity, from: Int, to: Int, doubt: Text? }
 
 // Reads "2 summer months" or "1 month a year" as a part of the year. This comes before the dates
 // are read, which would take it for a length of time.
@@ -19,6 +19,8 @@ pub fn read_months_of_effort(edit words: Words) -> Part? {
     words.mark(at, end, :quantity)
     return Part {
       value: share,
+      from: at,
+      to: end,
       doubt: "I took each month as a twelfth of a year's pay, and spread it evenly over the year.",
     }
   }

@@ -4,8 +4,9 @@ import ../rules/money { Dollars, TwoPlaces }
 import ./numbers { Found }
 import ./words { Words, is_numeral }
 
-// Whether a price is for each of several things, or for all of them.
-pub type Scope = for_each | for_all | unsaid
+// Whether a price is for each of several things, or for all of them. "At $900" only implies
+// that it's for each.
+pub type Scope = for_each | implied_each | for_all | unsaid
 
 pub data Price { amount: Dollars, scope: Scope = :unsaid, basis: Basis? = none, unit: Text? = none }
 
@@ -69,7 +70,8 @@ fn amount_at(words: Words, at: Int) -> Found<Dollars>? {
 
 fn take_price(edit words: Words, from: Int, amount: Found<Dollars>) -> Price {
   var price = Price { amount: amount.value }, end = amount.end
-  if words.is_one_of(from - 1, "at|@|x") or words.at(end) == "x" { price.scope = :for_each }
+  if words.is_one_of(from - 1, "at|@") { price.scope = :implied_each }
+  if words.at(from - 1) == "x" or words.at(end) == "x" { price.scope = :for_each }
   if words.is_one_of(from - 1, "totaling|totalling|total") { price.scope = :for_all }
   while price.take_qualifier(words, end) is some(next) { end = next }
 

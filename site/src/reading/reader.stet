@@ -138,6 +138,9 @@ fn settle_basis(edit line: Line, found: Findings, is_pay: Bool, project: Project
   unit = found.price?.unit
   if found.schedule.is_repeated {
     line.basis = :repeated
+    if found.basis is some(:monthly | :total) {
+      line.doubts.push("I took the price as paid once a year.")
+    }
   } else if found.price is none and line.price is not none {
     line.basis = :yearly
   } else if found.basis is some(:yearly | :repeated) and found.schedule.names_one_month {
@@ -167,7 +170,7 @@ fn settle_basis(edit line: Line, found: Findings, is_pay: Bool, project: Project
 }
 
 fn Findings.is_weekly_all_year(self) -> Bool {
-  if @units is some(units) { units.weeks == some(:all_year) } else { @has_weekly_hours }
+  if @units is some(units) { units.weeks is some(:all_year) } else { @has_weekly_hours }
 }
 
 // A price by the semester is paid twice a year, unless the line says how many semesters there are.
@@ -178,6 +181,7 @@ fn Findings.payments_a_year(self) -> Int? {
 fn settle_quantity(edit line: Line, edit words: Words, found: Findings, is_pay: Bool) {
   // A total is already for just the part that's wanted.
   part = if found.price?.scope == some(:for_all) { none } else { found.part }
+  if part is none and found.part is some(dropped) { words.mark(dropped.from, dropped.to, :unused) }
   var factors = [part?.value, found.units?.count].filter_map(factor => factor)
   if found.count is some(count) and is_for_each(edit line, count, found, is_pay) {
     factors.push(count.value)
@@ -191,6 +195,8 @@ fn settle_quantity(edit line: Line, edit words: Words, found: Findings, is_pay: 
     } else if not found.is_counted(unit, words) {
       line.doubts.push("The price is for each {unit}, so check how many there are.")
     }
+  } else if found.price?.scope == some(:for_each) and found.count is none {
+    line.doubts.push("The price is for each, so check how many there are.")
   }
 
   if part?.doubt is some(doubt) { line.doubts.push(doubt) }
@@ -237,12 +243,14 @@ fn is_for_each(edit line: Line, count: Count, found: Findings, is_pay: Bool) -> 
 
   price = found.price else return true
   if price.scope == :for_each { return true }
-  if price.scope == :unsaid {
-    share = if is_pay { "each of the" } else { "all" }
+  if price.scope == :for_all { return false }
+  is_each = price.scope == :implied_each or is_pay
+  if price.scope == :unsaid or found.basis == some(:total) {
+    share = if is_each { "each of the" } else { "all" }
     line.doubts.push(
       "I took {money.short_text(price.amount.units)} as the price for {share} {count.value}."
     )
   }
 
-  price.scope == :unsaid and is_pay
+  is_each
 }

@@ -132,7 +132,8 @@ test "nothing that could change the cost is passed over in silence" {
 
 test "an amount for several years might be for each of them" {
   as_total = "I took the amount as the total for all this time, and not for each year."
-  expect doubts("reagents $5,000 each in Y1-2") == [as_total]
+  expect doubts("reagents $5,000 each in Y1-2")
+    == [as_total, "The price is for each, so check how many there are."]
   expect doubts("reagents $5,000 in each of years 1-2") == [as_total, "I didn't use “in each”."]
   expect doubts("reagents $5,000 total in years 1-2") == []
 }

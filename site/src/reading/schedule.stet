@@ -17,10 +17,11 @@ table Lead | phrases: Str {
   until    | "until|till|up to|through|thru|to|ending|ends"
   every    | "every|each"
   at_end   | "at the end of|end of"
-  during   | "in|during|for|over|across|on|by|at the start of"
+  during   | "in|during|for the duration of|for|over|across|on|throughout"
+  by       | "by|at the start of"
 }
 
-const whole_project = "throughout the project|throughout|all years|for the duration"
+const whole_project = "throughout the project|throughout the grant|throughout the award|throughout|all years|for the duration"
 const onward = "onward|onwards|forward|and onward|and onwards|and beyond|and thereafter"
 const project_names = "project|grant|award"
 
@@ -36,8 +37,9 @@ pub fn read_schedule(edit words: Words, budget: Budget) -> Schedule {
   var clues = Clues {}, at = 0
   while at < words.size() {
     if clues.take_next(words, at, budget) is some(found) {
-      words.mark(at, found.end, if found.value { :timing } else { :unused })
-      at = found.end
+      end = words.past(found.end, "of the project|of the grant|of the award")
+      words.mark(at, end, if found.value { :timing } else { :unused })
+      at = end
     } else {
       at += 1
     }
@@ -48,7 +50,7 @@ pub fn read_schedule(edit words: Words, budget: Budget) -> Schedule {
 
 // The value is false for a clue that can't be used, as when a line gives two timings.
 fn Clues.take_next(edit self, words: Words, at: Int, budget: Budget) -> Found<Bool>? {
-  if project_end_at(words, at) is some(end) {
+  if project_end_at(words, at) is some(end) and led_stretch_at(words, at, budget) is none {
     @runs_to_the_end = true
     return Found { value: true, end }
   }
@@ -155,13 +157,25 @@ fn led_stretch_at(words: Words, at: Int, budget: Budget) -> (Lead, Found<Stretch
 
   for lead in Lead.all {
     after_lead = words.phrase(at, lead.phrases) else continue
-
-    // "400 hours each in year 1" isn't repeated.
-    if lead == :every and words.is_one_of(after_lead, "in|on|at|from") { continue }
-    next = words.past(words.past(after_lead, "in|on|at|from"), "the end of|end of|the")
-    if dates.stretch_at(words, words.past(next, "the"), budget) is some(found) {
-      return (lead, found)
+    next = if lead is :from | :after | :until {
+      words.past(after_lead, "in|on|at|from")
+    } else {
+      after_lead
     }
+
+    end_of = words.phrase(next, "the end of|end of")
+    stretch_from = words.past(end_of else next, "the")
+    found = dates.stretch_at(words, stretch_from, budget) else continue
+    if end_of is not none and not found.value.is_one_month() {
+      if lead == :from { return (:after, found) }
+      if lead == :during { return (:at_end, found) }
+    }
+
+    // "From month 7 to 18" has an end of its own.
+    return (
+      if lead == :from and dates.is_range_at(words, stretch_from) { :during } else { lead },
+      found,
+    )
   }
 
   // With no word before it, "may", "summer" or "2030" is more likely to be something else.
@@ -194,10 +208,24 @@ fn Clues.schedule(self, project: Project) -> Schedule {
     doubts.push("The dates don't make {length.with_noun("month")}, so I went by the dates.")
   }
 
+  span = found.span(project)
+  if @runs_to_the_end and span.to != project.span().to {
+    doubts.push("It may run to the project's end, but I went by its own dates.")
+  }
+
+  // Neither "by year 2" nor "2 months in years 1-3" says which months.
+  if start is some((from, to)) and from != to and last is none {
+    is_whole = span.to == to.month(project) + 1
+    if (lead == some(:by) and @length is none)
+        or (lead == some(:during) and @length is not none and not is_whole) {
+      doubts.push("It doesn't say just which months, so I took {span.text()}.")
+    }
+  }
+
   Schedule {
     timing: if has_clue { found } else { none },
     is_repeated: lead == some(:every),
-    names_one_month: @start is some((:during, :named(_, 1))) and found.end == :after(1),
+    names_one_month: @start is some((:during | :by, :named(_, 1))) and found.end == :after(1),
     doubts,
   }
 }

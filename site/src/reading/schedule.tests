@@ -34,6 +34,7 @@ expect read(each("throughout", "for the whole grant", "Y1-Y2", "from year 1 to t
   == "Sep 2027 – Aug 2029 relative"
 
 expect read("up front") == "Sep 2027 relative"
+expect read("from the end of March 2028") == "Mar 2028 – Aug 2029 fixed_start"
 expect read("at the end of year 1") == "Aug 2028 relative"
 expect read("six months starting in month 4") == "Dec 2027 – May 2028 relative"
 

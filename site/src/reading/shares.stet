@@ -35,8 +35,9 @@ pub fn read_share(edit words: Words, price_unit: Text? = none) -> Part? {
       "I took “{words.original(at, found.end)}” as the share of the cost that the grant pays."
     }
 
-    words.mark(at, words.past(words.past(found.end, of_a_person), "of an|of a|an|a"), :quantity)
-    return Part { value: found.value, doubt }
+    to = words.past(words.past(found.end, of_a_person), "of an|of a|an|a")
+    words.mark(at, to, :quantity)
+    return Part { value: found.value, from: at, to, doubt }
   }
 
   none
