@@ -25,6 +25,16 @@ test "a likely delay shows its cost before it's tried" {
   expect total(tab) == "$639,817.28" and tab.is_focused(slider)
 }
 
+test "a likely delay says what it would leave out, so that it doesn't pass for a saving" {
+  tab = open_at("Recut budget")
+  trials = tab.texts(css(".trials button"))
+  expect trials[0] == "1 month later +$993.17"
+  expect trials[1] == "3 months later −$45,020.50 $48,000.00 would be left out"
+
+  // That's the spectrometer, and the undergrad's $7,200 with 8% benefits.
+  expect trials[3] == "12 months later −$48,036.30 $55,776.00 would be left out"
+}
+
 test "a fixed cost that the start slips past is left out, out loud, and comes back" {
   tab = open_at("Recut budget")
   expect tab.texts(css(".gaps li")) == [unconfirmed]
