@@ -1,6 +1,7 @@
 // Page tests for a start date that slips.
-import test_tabs { becomes_true, css }
-import ./visits { figures, go_to, open_at, total }
+import test_tabs { BrowserTab, becomes_true, css }
+import ./rules/money
+import ./visits { figures, go_to, open_at, paste_lines, total }
 
 with test_tabs
 
@@ -33,6 +34,37 @@ test "a likely delay says what it would leave out, so that it doesn't pass for a
 
   // That's the spectrometer, and the undergrad's $7,200 with 8% benefits.
   expect trials[3] == "12 months later −$48,036.30 $55,776.00 would be left out"
+}
+
+// The sum of the amounts in some text, in cents.
+fn cents_in(text: Str) -> Int {
+  text.words()
+    .list()
+    .filter_map(word => word.strip_prefix("$")?.replace(",", "").replace(".", "").to_int())
+    .sum()
+}
+
+fn warned_of(tab: BrowserTab) -> Int { cents_in(tab.texts(css(".gaps li")).join(" ")) }
+
+test "beside each delay is just what trying it adds to the warnings" {
+  tab = open_at("Lines")
+  pasted = each(
+    "nurse $50,000 a year from July 2027 to June 2028",  // Some is left out already.
+    "freezer $60,000 in October 2030",  // A delay brings it in.
+    "postdoc $60,000 a year for 4 years",  // It overruns the project, and at higher pay if later.
+  )
+  paste_lines(tab, pasted + "\nlaptop $900 in September 2027")
+
+  // The laptop is left unconfirmed, so no warning counts it.
+  tab.click(css("#waiting .line:nth-last-child(2) .primary"))
+  go_to(tab, "Recut budget")
+
+  trial = ".trials button:nth-child({each(1..=4)})"
+  (before, note) = (warned_of(tab), tab.texts(css("{trial} .left-out")))
+  tab.click(css(trial))
+  more = warned_of(tab) - before
+  wording = if before > 0 { "more would be left out" } else { "would be left out" }
+  expect note == if more > 0 { ["{money.text(more)} {wording}"] } else { [] }
 }
 
 test "a fixed cost that the start slips past is left out, out loud, and comes back" {
