@@ -21,7 +21,8 @@ It opens with an example. **New** starts a budget of your own with the same rule
    university's overhead rate, fiscal year, raise dates and usual pay. The rates that come with the
    page are samples, so replace them with your own.
 3. **Recut budget.** This has a timeline and the two tables. Pick any figure to read its working.
-   Drag the start date to see what moves, and what that costs.
+   Drag the start date to see what moves, and what that costs. Beside a likely delay is how much more
+   it would leave out of the tables: the rise in the warnings' amounts, which include benefits.
 4. **Justification.** This is the working written out, to copy, print or download.
 
 **Save** and **Open** keep a budget as a file, and the tables download as CSV.

@@ -7,12 +7,16 @@ input { width: 100% }
 .trials { display: grid; margin: auto -0.5rem 0 }
 
 .trials button {
+  flex-wrap: wrap;
+  row-gap: 0;
   justify-content: space-between;
-  padding-inline: 0.5rem;
+  height: auto;
+  padding: 0.4rem 0.5rem;
   font-weight: 400;
   font-variant-numeric: tabular-nums;
 }
 
+.left-out { flex-basis: 100%; color: var(--problem-text); text-align: end; white-space: normal }
 .row { margin-top: auto }
 
 @media print { .slip { display: none } }

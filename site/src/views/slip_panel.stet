@@ -53,12 +53,15 @@ pub view SlipPanel() {
   </section>
 }
 
-// A likely delay and its cost, which a press tries out.
+// A likely delay and its cost, which a press tries out. A cost that drops out is no saving.
 view Trial(delay: Int) {
   start = Month.of(desk.budget.project.start + delay) else return
 
   <button class="ghost" on.click={move_to(start)}>
     <span>{slip.distance_text(delay)}</span>" "
     <b>{money.signed_text(slip.cost_of_starting(start, desk.budget, desk.tables.charges))}</b>
+    if slip.left_out_text(start, desk.budget) is some(note) {
+      " "<small class="left-out">{note}</small>
+    }
   </button>
 }

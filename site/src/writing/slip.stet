@@ -36,6 +36,26 @@ pub fn cost_of_starting(start: Month, budget: Budget, charges: [Charge]) -> Int 
   sum(ledger.recut(budget.starting(start)), :total) - sum(charges, :total)
 }
 
+// How much more the warnings would say is left out, if the project started then instead.
+pub fn left_out_text(start: Month, budget: Budget) -> Text? {
+  now = left_out(budget)
+  more = left_out(budget.starting(start)) - now
+  if more <= 0 { return none }
+  "{money.text(more)} {if now > 0 { "more " } else { "" }}would be left out"
+}
+
+fn left_out(budget: Budget) -> Int {
+  budget.lines.sum(line => {
+    // Most lines are wholly inside the project, and needn't be costed.
+    overruns = charged_months(line, budget) < line.timing.span(budget.project).size()
+    if line.is_confirmed and overruns and ledger.omission(line, budget) is some(:outside(before, after)) {
+      before + after
+    } else {
+      0
+    }
+  })
+}
+
 pub fn distance_text(slip: Int) -> Text {
   if slip == 0 { return "As planned" }
   "{slip.abs().with_noun("month")} {if slip > 0 { "later" } else { "earlier" }}"
