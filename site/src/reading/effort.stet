@@ -76,10 +76,8 @@ pub fn read_units(edit words: Words, unit: Str, weekly_hours: Count?) -> Units? 
 
 fn read_weeks(edit words: Words) -> Weeks {
   count = find_count(words, noun: "week") else return :all_year
-  is_a_wait = words.is_one_of(count.from - 1, "after|every|starting|in")
-    or words.is_one_of(count.to + 1, "in|into|after|before|off")
-  words.mark(count.from, count.to + 1, if is_a_wait { :unused } else { :quantity })
-  if is_a_wait { :all_year } else { :just(count.value) }
+  words.mark(count.from, count.to + 1, :quantity)
+  :just(count.value)
 }
 
 // Takes an "each" that's beside a quantity.

@@ -22,7 +22,7 @@ table Lead | phrases: Str {
 }
 
 const whole_project = "throughout the project|throughout the grant|throughout the award|throughout|all years|for the duration"
-const onward = "onward|onwards|forward|and onward|and onwards|and beyond|and thereafter"
+const onward = "onward|onwards|and onward|and onwards|and beyond|and thereafter"
 const project_names = "project|grant|award"
 
 // What's been found so far.
@@ -97,9 +97,11 @@ const date_leads = "starting|starts|beginning|begins|from|after|until|through|en
 // numbers mustn't be taken for a quantity.
 fn unplaced_at(words: Words, at: Int) -> Int? {
   if words.is_one_of(at, "week|quarter|semester|term") {
-    return numbers.whole_at(words, at + 1)?.end
+    number = try numbers.whole_at(words, at + 1)
+    return if number.value <= 52 { number.end } else { none }
   }
 
+  if waits.weeks_at(words, at) is some(end) { return end }
   if not is_numeral(words.at(at)) { return none }
   var end = at + 1
   while words.is_one_of(end, "/|-") and words.is_joined(end) and is_numeral(words.at(end + 1)) {
@@ -138,7 +140,7 @@ fn project_end_at(words: Words, at: Int) -> Int? {
 // In "year 2 on $90,000" or "year 2 and after the review", the line doesn't run on.
 fn onward_at(words: Words, at: Int) -> Int? {
   if words.phrase(at, onward) is some(end) { return end }
-  end = try words.phrase(at, "on|and on|and after|and later")
+  end = try words.phrase(at, "on|forward|and on|and after|and later")
   if words.ends_phrase(end) { end } else { none }
 }
 

@@ -146,3 +146,16 @@ test "a wait from something other than the start is a guess" {
     each("the technician", "the start of year 2", "the start of fieldwork", "the project ends")
   expect not is_clear("Postdoc, $60,000 a year, {each("starting ", "")}6 months after {event}")
 }
+
+test "a word that only begins like a wait or an onward isn't one" {
+  expect reading("12 months in-state tuition, $900 a month").contains("| Sep 2027 – Aug 2028 |")
+  expect reading("Year 1 {each("on-site meeting", "forward primer kit")}, $900")
+    .contains("| Sep 2027 – Aug 2028 |")
+}
+
+test "a wait in weeks is a guess, and no count" {
+  text = "Postdoc at $60,000 a year, {each("starting 6 weeks in", "6 weeks after the start")}"
+  expect reading(text).starts_with("$60,000 a year") and not is_clear(text)
+}
+
+expect pasted("Tuition per semester 9,000").price == some(9_000)

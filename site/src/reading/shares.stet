@@ -72,7 +72,8 @@ fn is_settled(words: Words, end: Int) -> Bool {
 const places = "first|second|third|fourth|fifth|1st|2nd|3rd|4th|last|final|latter|later|early|next"
 const times = "way|day|week|month|quarter|semester|year|the way|the project|the grant"
 
-// Whether a fraction is of a time, as in "the second half", or is added on, as in "and a half".
+// Whether a fraction is of a time, as in "the second half", or is added or taken off, as in "and a
+// half" or "a third off".
 fn is_other_fraction(words: Words, from: Int, to: Int) -> Bool {
   if words.is_one_of(to, of_a_person) or numbers.percentage_end(words, from) is not none {
     return false
@@ -89,6 +90,7 @@ fn is_other_fraction(words: Words, from: Int, to: Int) -> Bool {
   if is_settled(words, to) { return false }
   is_of_something = is_of or (words.is_one_of(from, "a|one") and words.is_unread_word(to))
   words.at(from - 1) == "and"
+    or is_called_a_rate(words, from, to)
     or (words.is_one_of(to - 1, "quarter|quarters") and not is_of_something)
 }
 
@@ -100,46 +102,70 @@ pub fn mark_rates(edit words: Words) {
     if words.is_unread_word(at) { has_name = true }
     if words.role(at) == some(:price) and has_name { follows_price = true }
     if numbers.percentage_end(words, at) is some(end) {
-      // In "rising 5% a year", it isn't the price that's for a year.
-      if is_rate(words, at, end, follows_price) { words.mark(at, words.past(end, yearly), :unused) }
+      if is_rate(words, at, end, follows_price) { mark_rate(edit words, at, end) }
       at = end
     } else {
-      is_yearly_rate = words.is_one_of(at, "annual|yearly") and words.is_one_of(at + 1, rate_words)
-      if is_yearly_rate or is_bare_rate(words, at) { words.mark(at, at + 1, :unused) }
+      if is_bare_rate(words, at) { words.mark(at, at + 1, :unused) }
       at += 1
     }
   }
 }
 
-const rate_words = "fringe|fringes|benefits|benefit|fica|overhead|indirect|indirects|idc|f & a|"
-  + "raise|raises|rise|rises|rising|increase|increases|increasing|growth|growing|inflation|cola|"
-  + "escalation|escalator|escalating|merit|bump|bonus|climbing|discount|discounted|off|tax|taxes|vat|"
-  + "surcharge|markup|contingency"
+// In "rising 5% a year" or "annual raise of 3%", it isn't the price that's for a year.
+fn mark_rate(edit words: Words, from: Int, to: Int) {
+  for at in label_start(words, from)..from {
+    if words.is_one_of(at, "annual|yearly") and words.is_one_of(at + 1, rate_words) {
+      words.mark(at, at + 1, :unused)
+    }
+  }
+
+  words.mark(from, words.past(to, yearly), :unused)
+}
+
+const rate_words = "fringe|fringes|benefits|benefit|fica|retirement|overhead|indirect|indirects|"
+  + "idc|f & a|raise|raises|rise|rises|rising|climbing|increase|increases|increasing|growth|"
+  + "growing|inflation|cola|escalation|escalator|escalating|uplift|merit|bump|bonus|discount|"
+  + "discounted|rebate|reduction|off|tax|taxes|vat|surcharge|markup|contingency|extra|more|higher"
 
 const yearly = "annually|annual|yearly|a year|per year|each year|every year|per annum|/ year|/ yr"
 const rate_leads = "plus|+|less|minus|up|down"
 
-// There's no end to the names for rates. So after the price, a percentage is only a share if it has
-// no words beside it but these.
-const share_words = "share|appointment|effort|time|fte|salary|cost|charged|paid|funded|covered|"
-  + "supported|support|working|grant|project|award|this|the|her|his|their|my|our|only|is|at|of|on|"
-  + "to|by|for|from|about|around|roughly"
+// There's no end to the names for rates. So after the price, a percentage is only a share if a word
+// beside it says so, or it has none beside it but small ones.
+const share_words = "share|portion|appointment|position|effort|time|fte|commitment|committed|"
+  + "dedicated|devoted|allocated|charged|paid|funded|covered|supported|requested|working|works|"
+  + "we pay"
+
+const small_words = "salary|base|stipend|pay|cost|this|the|her|his|their|my|our|only|is|at|x|of|on|"
+  + "to|by|for|from|about|around|roughly|grant|project|award"
 
 fn is_rate(words: Words, from: Int, to: Int, follows_price: Bool) -> Bool {
   // A range of percentages is no one share either.
   if share_at(words, from)?.end != to { return true }
   if is_settled(words, to) { return false }
+  if is_called_a_rate(words, from, to) { return true }
 
-  var label_end = from
-  while words.is_one_of(label_end - 1, ":|=|(|,") { label_end -= 1 }
   (first, last) = (clause_start(words, from), clause_end(words, to))
-  is_named = any at in clause_start(words, label_end)..label_end { words.is_one_of(at, rate_words) }
-    or any at in to..last { words.is_one_of(at, rate_words) }
-  lead_at = if words.at(from - 1) == "by" { from - 2 } else { from - 1 }
-  if is_named or words.is_one_of(lead_at, rate_leads) { return true }
-
   follows_price
-    and any at in first..last { not (from <= at < to or words.is_one_of(at, share_words)) }
+    and not has_one_of(words, first, last, share_words)
+    and any at in first..last { not (from <= at < to or words.is_one_of(at, small_words)) }
+}
+
+fn is_called_a_rate(words: Words, from: Int, to: Int) -> Bool {
+  words.is_one_of(if words.at(from - 1) == "by" { from - 2 } else { from - 1 }, rate_leads)
+    or has_one_of(words, label_start(words, from), clause_end(words, to), rate_words)
+}
+
+fn has_one_of(words: Words, from: Int, to: Int, phrases: Str) -> Bool {
+  any at in from..to { words.is_one_of(at, phrases) }
+}
+
+// Where the words before a figure begin, as in "fringe rate of 30%" or "fringe: 30%".
+fn label_start(words: Words, position: Int) -> Int {
+  clause_start(
+    words,
+    if words.is_one_of(position - 1, ":|=|(|,") { position - 1 } else { position },
+  )
 }
 
 // As in "fringe 0.3" or "overhead 54.5".

@@ -82,3 +82,14 @@ test "a percentage after the price, with a word that isn't known, never scales i
   aside = each("10% wastage", "creeping 2%", "maintenance 10% of cost", "fringe 0.3")
   expect reading("{name}, {price}, {aside}") == reading("{name}, {price}")
 }
+
+test "a share after the price keeps its figure among other words" {
+  share = each("x 50%", "base salary at 50%", "50% commitment", "50% of her time in the lab")
+  expect reading("Postdoc $60,000 a year {share}").starts_with("0.5 × $60,000 a year")
+}
+
+expect reading("Microscope $250,000 in month 2, {each("a third off", "plus a tenth")}")
+  .ends_with("$250,000.00")
+
+expect reading("annual bonus for the postdoc, $2,000").starts_with("$2,000 a year")
+expect unused("annual tax on the freezer, $900") == []

@@ -19,6 +19,15 @@ pub fn wait_at(words: Words, at: Int) -> Found<MonthCount>? {
   if length_at > lead_end { length } else { none }
 }
 
+// Where a wait in weeks ends. Costs go by whole months, so it can't be used.
+pub fn weeks_at(words: Words, at: Int) -> Int? {
+  end = try words.phrase(try numbers.number_at(words, at)?.end, "weeks|week|wks|wk")
+  is_wait = words.is_one_of(at - 1, "after|every|starting|in")
+    or words.is_one_of(end, "into|after|before|later|off")
+    or (words.at(end) == "in" and words.ends_phrase(end + 1))
+  if is_wait { end } else { none }
+}
+
 // "Into the project", "after the start" or just "in". With no word such as "starting" before it,
 // "six months from the start" is the first six.
 fn from_the_start_at(words: Words, at: Int, is_led: Bool) -> Int? {

@@ -83,7 +83,9 @@ pub fn Words.past(self, position: Int, phrases: Str) -> Int {
 
 // Whether the word before this one is the last of its phrase.
 pub fn Words.ends_phrase(self, position: Int) -> Bool {
-  position == @words.size or @is_one_of(position, ",|;|:|.|(|)|-|at|@|for|until|through")
+  position == @words.size
+    or @is_one_of(position, ",|;|:|.|(|)|at|@|for|until|through")
+    or (@at(position) == "-" and not @is_joined(position))
 }
 
 pub fn Words.past_hyphen(self, position: Int) -> Int {
