@@ -56,3 +56,12 @@ expect reading("Undergrad, 10 hrs/week, 30 weeks at $150/week, year 1").ends_wit
 expect reading("Undergrad, 10 hrs/week at $15/hr, after 6 weeks").starts_with("520 × $15 a year")
 expect reading("technician, 10 hours a week").starts_with("$52,000 a year")
 expect reading("2 undergrads, each 2028 hours at $15/hr, year 1").starts_with("4056 × $15 in total")
+
+test "a count that comes after a date is still a count" (people: People) {
+  when = each("Year 1", "Y2", "month 3", "years 1-2", "March 2028")
+  what = "{people} undergrads, 400 hours each at $15/hr"
+  expect reading("{when}, {what}") == reading("{what}, {when}")
+}
+
+expect doubts("Undergrads, 400 hours each at $15/hr in year 1")
+  == ["The price is for each, so check how many there are."]
