@@ -75,15 +75,23 @@ fn numbered_at(words: Words, at: Int) -> Found<Stretch>? {
   unit_at = words.past(at, numbered_leads)
   unit = try months_in(words.at(unit_at))
   first = try numbers.whole_at(words, unit_at + 1)
-  var last = first
+  var last = first, is_open_list = words.at(unit_at).ends_with("s")
   loop {
     if words.phrase(last.end, "-|to|through|thru") is some(next) {
       if numbers.percentage_end(words, next) is not none { break }
       last = numbers.whole_at(words, next) else break
+      is_open_list = false
     } else {
       following =
         numbers.whole_at(words, words.phrase(last.end, ", and|,|and|&") else break) else break
       if following.value != last.value + 1 or counts_something(words, following.end - 1) { break }
+
+      // The last number in "year 1, 2 postdocs" or "years 1-2, 3 postdocs" is a count.
+      has_noun =
+        words.is_unread_word(following.end) and not words.is_one_of(following.end, "and|at|for")
+      follows_comma = words.at(following.end - 2) == ","
+      if follows_comma and has_noun and not is_open_list { break }
+      is_open_list = follows_comma
       last = following
     }
   }

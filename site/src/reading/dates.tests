@@ -22,6 +22,7 @@ expect read(each("year 2", "Y2", "yr two", "second year", "2nd-year", "final yea
 expect read(each("years 1-3", "years 1, 2 and 3", "first three years")) == "months 1-36"
 expect read("months 7 to 18") == "months 7-18" and read("last six months") == "months 19-24"
 expect read("years 1 and 3") == "months 1-12 + and 3"
+expect read("years 1, 2, 3 travel") == "months 1-36 + travel"
 expect read("year 1, 2 months") == "months 1-12 + , 2 months"
 expect read(each("March 2028", "Mar. '28", "1 March 2028", "March 15th, 2028")) == "Mar 2028"
 expect read(each("2028-03", "2028-03-15", "3/2028", "3/15/2028")) == "Mar 2028"

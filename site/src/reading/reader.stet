@@ -195,7 +195,15 @@ fn settle_quantity(edit line: Line, edit words: Words, found: Findings, is_pay: 
     } else if not found.is_counted(unit, words) {
       line.doubts.push("The price is for each {unit}, so check how many there are.")
     }
-  } else if found.price?.scope == some(:for_each) and found.count is none {
+  }
+
+  is_for_several = if found.units is some(units) {
+    units.is_for_each
+  } else {
+    found.price?.scope is some(:for_each) and found.price?.unit is none
+  }
+
+  if is_for_several and found.count is none {
     line.doubts.push("The price is for each, so check how many there are.")
   }
 
