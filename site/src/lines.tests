@@ -152,3 +152,39 @@ test "a line that waits for some months moves with the start" {
   expect tab.texts(facts)[1] == "May 2028 – Oct 2030, 30 months"
   expect tab.texts(cost) == ["$157,308.54"]
 }
+
+// Each has the amount on its reading, and whether it has no guess.
+const everyday_lines: List<(Text, Text, Bool)> = [
+  ("Tuition $14,000 a year, rising 5% annually", "$42,000.00", false),
+  ("Postdoc $60,000 a year, 3% annual raise", "$186,381.27", false),
+  ("Postdoc $60,000 a year, fringe 30%", "$186,381.27", false),
+  ("half a technician for eighteen months starting three months in", "$39,715.00", false),
+  ("Postdoc, $60,000 a year, year 2 onward", "$126,081.27", true),
+  ("Microscope, $250,000, in the first quarter of year 1", "$250,000.00", true),
+  ("Microscope, $250,000, in the second half of year 1", "$250,000.00", true),
+  ("one and a half technicians at $50,000 a year", "$232,976.59", true),
+  ("two and a half technicians at $50,000 a year", "$388,294.31", true),
+  ("Postdoc, $80,000 a year including benefits", "$248,508.36", false),
+  ("Postdoc, $60,000 a year, all but the first year", "$60,300.00", false),
+  ("Undergrad 10 hrs/week for 30 weeks at $15/hr, year 1", "$4,500.00", true),
+  ("2 undergrads, 400 hours each at $15/hr in year 1", "$12,000.00", true),
+  ("Postdoc, $60,000 a year, starting 3/1/28", "$156,381.27", true),
+  ("Lab manager 25% FTE $70,000/yr", "$54,361.20", true),
+  ("Co-PI at 10% of $150k a year", "$46,595.32", true),
+  ("a postdoc at $62k/yr, years 1-2", "$126,489.30", true),
+  ("conference trips, 2 at $2,400 each per year", "$14,400.00", true),
+]
+
+test "everyday lines show their amounts, and only those with no guess are confirmed in bulk" {
+  tab = open_tab("/")
+  tab.click("Remove Technician")
+  tab.click("Confirm Publication fees")
+  paste_lines(tab, everyday_lines.map(line => line.0).join("\n"))
+  expect tab.texts(css("#waiting .cost")) == everyday_lines.map(line => line.1)
+  expect tab.texts(css("#waiting .role-unused"))
+    == ["rising 5% annually", "3% annual raise", "fringe 30%", "including benefits", "all but"]
+
+  tab.click("Confirm the 12 with no guesses")
+  expect tab.texts(css("#waiting q"))
+    == everyday_lines.filter(line => not line.2).map(line => line.0)
+}
