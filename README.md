@@ -21,38 +21,40 @@ It opens with an example. **New** starts a budget of your own with the same rule
    university's overhead rate, fiscal year, raise dates and usual pay. The rates that come with the
    page are samples, so replace them with your own.
 3. **Recut budget.** This has a timeline and the two tables. Pick any figure to read its working.
-   Drag the start date to see what moves, and what that costs. Beside a likely delay is how much more
-   it would leave out of the tables: the rise in the warnings' amounts, which include benefits.
+   Drag the start date to see what moves, and what that costs. Beside a likely delay is how much
+   more it would leave out, which is the rise in the warnings' amounts, benefits included.
 4. **Justification.** This is the working written out, to copy, print or download.
 
 **Save** and **Open** keep a budget as a file, and the tables download as CSV.
 
 ## How a line is read
 
-**Any word that went into neither the line's name nor its reading is shown as unused, and that counts
-as a guess.** Confirming in bulk passes over every line that has a guess. The name is the first run of
-words that the reading didn't take. Only punctuation and these words may pass in silence: a, an, the,
-of, for, at, is, costs, costing, about, around, roughly, approx, I, we, need, want, buy and hire.
+**Any word that went into neither the line's name nor its reading is shown as unused, and that
+counts as a guess.** Confirming in bulk passes over every line that has a guess. The name is the
+first run of words that the reading didn't take. Only plain punctuation and these words may pass in
+silence: a, an, the, of, for, at, is, costs, costing, about, around, roughly, approx, I, we, need,
+want, buy and hire.
 
-- A rate, such as "rising 5%", "fringe 30%" or "10% discount", is unused, since rates come from the
-  rules. "25% FTE", "half a" and "10% of $150k" are shares. A percentage that could be either is a
-  guess: it's taken as a share, unless it follows the price among words that the reader doesn't know.
-- "The first quarter of year 1" and "the second half of the project" are months. A part of a year that
-  can't be placed, such as "the fall quarter", is unused, and leaves the price whole.
-- "Six months after the start", "6 months into the project" and "starting 6 months in" are a wait. The
-  line begins in project month 7, and moves with the start. "Year 2 onward" runs to the end.
-- "10 hrs/week for 30 weeks" is 300 hours, and with no weeks given it's 52 a year. "2 undergrads, 400
-  hours each" is 800 hours, and with no "each" it's 400, as a guess.
-- "3/1/28" is March 2028, as "3/1/2028" is.
+- **A rate,** such as "rising 5%", "fringe 30%" or "10% discount", is unused, since rates come from
+  the rules. "25% FTE", "half a" and "10% of $150k" are shares. A percentage that could be either is
+  always a guess. It's taken as a share, unless it follows the price among unknown words.
+- **A part of a year,** such as "the first quarter of year 1", is months. One that can't be placed,
+  such as "the fall quarter", is unused. Neither scales the price.
+- **A wait,** such as "six months after the start" or "starting 6 months in", begins the line in
+  project month 7, so it moves with the start. "Year 2 onward" runs to the end.
+- **Hours.** "10 hrs/week for 30 weeks" is 300 hours, and with no weeks given there are 52 to a year.
+  "2 undergrads, 400 hours each" is 800 hours, and with no "each" it's 400, as a guess.
 
 **What can still be misread,** with no guess:
 
 - Words in the name change nothing. Common ones that bear on a cost, such as "including", "part-time"
-  and "summer", are shown as unused even there, but "Postdoc on reduced pay, $60,000 a year" is
-  costed in full.
-- A word can be read in a sense that wasn't meant. "Six months after year 1" is taken as lasting six
-  months, and not as a wait. A date in figures has its month first.
-- A line that was pasted into a saved budget keeps the reading and the guesses that it got then.
+  and "summer", are shown as unused even there. But "Postdoc on reduced pay, $60,000 a year" is
+  costed in full, so read the name too.
+- A word can be read in a sense that wasn't meant. "Six months after year 1" lasts six months, and
+  isn't a wait. "Sequencer model 3 at $250,000" is three sequencers, and "Year 1 - 2 postdocs" is one
+  for two years. "3/1/28" is March 2028, and never January.
+- A line in a saved budget isn't read again, so it keeps the figures and the guesses that it got when
+  it was pasted.
 
 ## The rules that it keeps
 
@@ -74,13 +76,13 @@ of, for, at, is, costs, costing, about, around, roughly, approx, I, we, need, wa
 
 **Only tested:**
 
-- Reading the pasted words. The reader knows common English phrasings and can misread others, which
-  is why you confirm each line.
+- Reading the pasted words, with all that "How a line is read" says. That's tried on generated lines.
+  The reader knows common English phrasings and can misread others, which is why you confirm each.
 - What a line costs in each month, with its raises and benefits. That's compared with figures worked
   by hand, and with a plain model on generated budgets.
 - That a cap is used up by the earliest months, and which names count as the same.
 - That columns add up from top to bottom, and that an explanation's parts add up to its figure.
-- All that the page draws, saves and exports, and the warnings about what's left out.
+- All that the page draws, saves and exports, and the warnings about what's left out, or would be.
 
 ## Where the brief is silent
 
@@ -92,6 +94,8 @@ The first three are the ones that an office is likeliest to want otherwise.
   Lines in a category that have the same name share one, and say so.
 - **A month with no year,** such as "March", is the next one from the start date, and is fixed. The
   reading says so, and Edit can tie it to the project instead.
+- A line with a fixed end gets shorter as the start slips, and the months that it loses don't count
+  as left out. The warnings give no amount for them, and so neither does a likely delay.
 - Pay is taken as quoted before every listed raise, even one that comes before the project. Raises
   compound, and don't apply to a sum that's given as a total.
 - A project year is twelve months from the start, and the last may be short. A fiscal year is named
