@@ -64,7 +64,8 @@ pub type Weeks = all_year | just(Quantity)
 pub fn read_units(edit words: Words, unit: Str, weekly_hours: Count?) -> Units? {
   if find_count(words, noun: unit) is some(count) {
     words.mark(count.from, count.to + 1, :quantity)
-    is_for_each = take_each(edit words) or words.spelling(count.from) == "x"
+    multiplies_a_count = words.spelling(count.from) == "x" and find_count(words) is not none
+    is_for_each = take_each(edit words) or multiplies_a_count
     return Units { count: count.value, weeks: none, is_for_each }
   }
 

@@ -65,3 +65,5 @@ test "a count that comes after a date is still a count" (people: People) {
 
 expect doubts("Undergrads, 400 hours each at $15/hr in year 1")
   == ["The price is for each, so check how many there are."]
+
+expect is_clear(each("Undergrad, $15/hr x 400 hours, Y1", "Undergrad, 400 hours x $15/hr, Y1"))

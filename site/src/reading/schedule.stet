@@ -21,7 +21,9 @@ table Lead | phrases: Str {
   by       | "by|at the start of"
 }
 
-const whole_project = "throughout the project|throughout the grant|throughout the award|throughout|all years|for the duration"
+const whole_project = "throughout the project|throughout the grant|throughout the award|"
+  + "throughout|all years|for the duration"
+
 const onward = "onward|onwards|and onward|and onwards|and beyond|and thereafter"
 const project_names = "project|grant|award"
 
