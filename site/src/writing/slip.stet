@@ -48,7 +48,9 @@ fn left_out(budget: Budget) -> Int {
   budget.lines.sum(line => {
     // Most lines are wholly inside the project, and needn't be costed.
     overruns = charged_months(line, budget) < line.timing.span(budget.project).size()
-    if line.is_confirmed and overruns and ledger.omission(line, budget) is some(:outside(before, after)) {
+    if line.is_confirmed
+        and overruns
+        and ledger.omission(line, budget) is some(:outside(before, after)) {
       before + after
     } else {
       0
