@@ -1,5 +1,6 @@
 // The first stages, which cost one line: apply the raises, spread it across its months, and add
 // benefits. Nothing here knows when the project starts, only which months the line covers.
+import ./exact_cost { cost_of_first, is_too_large, nearest, prices_over, raised, raised_by }
 import ./money { Dollars, Percent }
 import ./months { Month, Span }
 import ./quantity { Quantity }
@@ -32,20 +33,24 @@ pub fn Share.direct(self) -> Int { @amount + @benefits }
 
 pub fn spread(cost: Cost, span: Span, raises: [Raise], benefits_rate: Percent) -> List<Share> {
   proved require span.from < span.to
-  claim if succeeds { result.size == span.size() }
   claim if succeeds {
-    every at in 0..result.size { result[at].month == span.from + at }
+    exact_cost.is_spread(result, cost, span, raises, benefits_rate)
   }
 
   claim if succeeds {
     every share in result { share.amount >= 0 and share.benefits >= 0 }
   }
 
+  // Nothing else is refused. Prices only rise, so the last month has the highest.
+  claim fails == is_too_large(exact_cost.price_in(span.to - 1, cost, raises), cost)
+
   // A total is a sum that's already settled, so no raise changes it.
   prices = raised_prices(cost, span, if cost.basis == :total { [] } else { raises })
   amounts = monthly_amounts(cost, prices)
   unraised = monthly_amounts(cost, List.filled(prices.size, cost.price.units))
-  benefits = money.shares(amounts.map(amount => amount * benefits_rate.units), money.whole)
+  benefits = monthly_benefits(amounts, benefits_rate)
+  prove prices == prices_over(span, cost, raises)
+  prove List.filled(prices.size, cost.price.units) == prices_over(span, cost, [])
 
   List.filled_by(prices.size, at => Share {
     month: span.from + at,
@@ -62,13 +67,25 @@ pub fn spread(cost: Cost, span: Span, raises: [Raise], benefits_rate: Percent) -
 fn raised_prices(cost: Cost, span: Span, raises: [Raise]) -> List<Int> {
   proved require span.from < span.to
   claim if succeeds {
-    result.size == span.size() and every price in result { price >= 0 }
+    result.size == span.to - span.from
+      and every at, price in result { price == raised_by(span.from + at, cost, raises) }
   }
+
+  claim fails == is_too_large(raised_by(span.to - 1, cost, raises), cost)
 
   earliest: Int = raises.map(raise => raise.from).min() else span.from
   var prices = List<Int>(), price = within_limit(cost.price.units, cost.quantity)
   for month in min(earliest, span.from)..span.to {
-    for raise in raises {
+    invariant price == raised_by(month - 1, cost, raises) and not is_too_large(price, cost)
+    invariant prices.size == max(month - span.from, 0)
+    invariant every at in 0..prices.size { prices[at] == raised_by(span.from + at, cost, raises) }
+
+    proof exact_cost.prices_never_fall(month, span.to - 1, cost, raises)
+    spec before = price
+    for at, raise in raises {
+      invariant price == raised(before, raises[..at], month) and not is_too_large(price, cost)
+
+      proof exact_cost.more_raises_are_no_less(before, raises, at + 1, month)
       if raise.falls_in(month) {
         price = within_limit(price + money.percent_of(price, raise.rate), cost.quantity)
       }
@@ -91,6 +108,9 @@ fn within_limit(price: Int, quantity: Quantity) -> Int {
 fn monthly_amounts(cost: Cost, prices: [Int]) -> List<Int> {
   proved require prices.size > 0 and every price in prices { price >= 0 }
   claim result.size == prices.size and every amount in result { amount >= 0 }
+  claim every count in 0..=prices.size {
+    result[..count].sum() == cost_of_first(count, cost, prices)
+  }
 
   months_per_price = match cost.basis {
     :yearly => 12
@@ -102,5 +122,26 @@ fn monthly_amounts(cost: Cost, prices: [Int]) -> List<Int> {
     if cost.basis == :repeated and at % 12 != 0 { 0 } else { prices[at] * cost.quantity.top }
   })
 
-  money.shares(due, cost.quantity.bottom * months_per_price)
+  prove every count in 0..=prices.size {
+    due[..count].sum() == exact_cost.counted(count, cost, prices) * cost.quantity.top
+  }
+
+  bottom = cost.quantity.bottom * months_per_price
+  prove every count in 0..=prices.size {
+    (due[..count].sum() + bottom / 2) / bottom == cost_of_first(count, cost, prices)
+  } by {
+    exact_cost.adding_half_rounds(due[..count].sum(), bottom)
+  }
+
+  money.shares(due, bottom)
+}
+
+fn monthly_benefits(amounts: [Int], rate: Percent) -> List<Int> {
+  proved require every amount in amounts { amount >= 0 }
+  claim result.size == amounts.size and every benefits in result { benefits >= 0 }
+  claim every count in 0..=amounts.size {
+    result[..count].sum() == nearest(amounts[..count].sum() * rate.units, 10_000)
+  }
+
+  money.shares(amounts.map(amount => amount * rate.units), money.whole)
 }

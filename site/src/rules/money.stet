@@ -32,12 +32,19 @@ pub fn shares(tops: [Int], bottom: Int) -> List<Int> {
   proved require bottom > 0 and every top in tops { top >= 0 }
   claim result.size == tops.size
   claim result.sum() == (tops.sum() + bottom / 2) / bottom
+  claim every count in 0..=tops.size {
+    result[..count].sum() == (tops[..count].sum() + bottom / 2) / bottom
+  }
+
   claim every at in 0..tops.size { result[at] >= 0 }
   claim every at in 0..tops.size { tops[at] - bottom < result[at] * bottom < tops[at] + bottom }
 
   var parts = List<Int>(), carry = bottom / 2
   for at, top in tops {
     invariant 0 <= carry < bottom and parts.sum() * bottom + carry == tops[..at].sum() + bottom / 2
+    invariant every count in 0..=at {
+      parts[..count].sum() == (tops[..count].sum() + bottom / 2) / bottom
+    }
 
     due = top + carry
     parts.push(due / bottom)

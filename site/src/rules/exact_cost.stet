@@ -1,0 +1,202 @@
+// What a line should cost in each of its months, in cents, said the slow and obvious way. It's only
+// for claims, and calls none of the code that it judges.
+import ./costing { Cost, Raise, Share }
+import ./money { Percent }
+import ./months { Span }
+
+// A half goes upward.
+pub spec fn nearest(top: Int, bottom: Int) -> Int { (2 * top + bottom) / (2 * bottom) }
+
+spec fn is_due(raise: Raise, month: Int) -> Bool {
+  if raise.is_yearly {
+    month >= raise.from and month % 12 == raise.from % 12
+  } else {
+    month == raise.from
+  }
+}
+
+// A price after one month's raises. They compound in the order that they're listed, and each is
+// rounded to the cent.
+pub spec fn raised(price: Int, raises: [Raise], month: Int) -> Int {
+  claim if price >= 0 { result >= price }
+  claim if every raise in raises { month < raise.from } { result == price }
+
+  last = raises.last() else return price
+  before = raised(price, raises[..raises.size - 1], month)
+  if is_due(last, month) { before + nearest(before * last.rate.units, 10_000) } else { before }
+}
+
+// A price is quoted before every raise, and none comes before January 2000.
+pub spec fn raised_by(month: Int, cost: Cost, raises: [Raise]) -> Int {
+  decreases month
+  claim result >= cost.price.units
+  claim if every raise in raises { month < raise.from } { result == cost.price.units }
+
+  if month < 2000 * 12 { return cost.price.units }
+  raised(raised_by(month - 1, cost, raises), raises, month)
+}
+
+pub spec fn price_in(month: Int, cost: Cost, raises: [Raise]) -> Int {
+  if cost.basis == :total { cost.price.units } else { raised_by(month, cost, raises) }
+}
+
+pub spec fn prices_over(span: Span, cost: Cost, raises: [Raise]) -> [Int] {
+  range_list(span.from, span.to).map(month => price_in(month, cost, raises))
+}
+
+pub spec fn is_too_large(price: Int, cost: Cost) -> Bool {
+  billion = 1_000_000_000 * 100
+  price > billion or price * cost.quantity.top > billion * cost.quantity.bottom
+}
+
+// A price that's paid once a year only counts in a line's first month, and every twelfth after it.
+pub spec fn counted(count: Int, cost: Cost, prices: [Int]) -> Int {
+  range_list(0, count).sum(at => {
+    if cost.basis != :repeated or at % 12 == 0 { prices.get(at) else 0 } else { 0 }
+  })
+}
+
+// What a line's first `count` months cost, given the price in each of its months. It's this running
+// total that's rounded, so no cent is lost.
+pub spec fn cost_of_first(count: Int, cost: Cost, prices: [Int]) -> Int {
+  months_to_a_price = match cost.basis {
+    :yearly => 12
+    :monthly | :repeated => 1
+    :total => prices.size
+  }
+
+  nearest(
+    counted(count, cost, prices) * cost.quantity.top,
+    cost.quantity.bottom * months_to_a_price,
+  )
+}
+
+pub spec fn amount_at(at: Int, cost: Cost, prices: [Int]) -> Int {
+  cost_of_first(at + 1, cost, prices) - cost_of_first(at, cost, prices)
+}
+
+pub spec fn benefits_at(at: Int, cost: Cost, prices: [Int], rate: Percent) -> Int {
+  nearest(cost_of_first(at + 1, cost, prices) * rate.units, 10_000)
+    - nearest(cost_of_first(at, cost, prices) * rate.units, 10_000)
+}
+
+pub spec fn is_right(share: Share, cost: Cost, span: Span, raises: [Raise], rate: Percent) -> Bool {
+  at = share.month - span.from
+  prices = prices_over(span, cost, raises)
+  share.price == price_in(share.month, cost, raises)
+    and share.amount == amount_at(at, cost, prices)
+    and share.unraised == amount_at(at, cost, prices_over(span, cost, []))
+    and share.benefits == benefits_at(at, cost, prices, rate)
+}
+
+// There's a share for each month of the span, in order, and each is right to the cent.
+pub spec fn is_spread(
+  shares: [Share],
+  cost: Cost,
+  span: Span,
+  raises: [Raise],
+  rate: Percent,
+) -> Bool {
+  shares.size == span.to - span.from and every at, share in shares {
+    share.month == span.from + at and is_right(share, cost, span, raises, rate)
+  }
+}
+
+pub proof fn prices_never_fall(earlier: Int, later: Int, cost: Cost, raises: [Raise]) {
+  require earlier <= later
+  decreases later - earlier
+  claim raised_by(earlier, cost, raises) <= raised_by(later, cost, raises)
+
+  if earlier < later { prices_never_fall(earlier, later - 1, cost, raises) }
+}
+
+pub proof fn more_raises_are_no_less(price: Int, raises: [Raise], count: Int, month: Int) {
+  require price >= 0 and 0 <= count <= raises.size
+  claim raised(price, raises[..count], month) <= raised(price, raises, month)
+
+  if count < raises.size {
+    more_raises_are_no_less(price, raises[..raises.size - 1], count, month)
+  }
+}
+
+pub proof fn adding_half_rounds(top: Int, bottom: Int) {
+  require top >= 0 and bottom > 0
+  claim (top + bottom / 2) / bottom == nearest(top, bottom)
+}
+
+proof fn shares_add_up(shares: [Share], cost: Cost, span: Span, raises: [Raise], rate: Percent) {
+  require span.from < span.to and is_spread(shares, cost, span, raises, rate)
+
+  spec prices = prices_over(span, cost, raises)
+  claim shares.sum(share => share.amount) == cost_of_first(shares.size, cost, prices)
+  claim shares.sum(share => share.benefits)
+    == nearest(cost_of_first(shares.size, cost, prices) * rate.units, 10_000)
+
+  prove every count in 0..=shares.size {
+    shares[..count].sum(share => share.amount) == cost_of_first(count, cost, prices)
+  }
+
+  prove every count in 0..=shares.size {
+    shares[..count].sum(share => share.benefits)
+      == nearest(cost_of_first(count, cost, prices) * rate.units, 10_000)
+  }
+}
+
+proof fn one_price_adds_up(count: Int, cost: Cost, prices: [Int]) {
+  require 0 <= count <= prices.size and every price in prices { price == cost.price.units }
+  claim counted(count, cost, prices)
+    == cost.price.units * if cost.basis == :repeated { (count + 11) / 12 } else { count }
+
+  if count > 0 { one_price_adds_up(count - 1, cost, prices) }
+}
+
+proof fn a_common_factor_cancels(top: Int, bottom: Int, factor: Int) {
+  require top >= 0 and bottom > 0 and factor > 0
+  claim nearest(top * factor, bottom * factor) == nearest(top, bottom)
+}
+
+// The rest says what must never happen to those who are paid, without the arithmetic above.
+
+// Rounding month by month never costs anyone a cent. With no raise, a line comes to what a
+// calculator gives for the whole of it, and a total does so whatever the raises.
+pub proof fn no_cent_is_lost(
+  shares: [Share],
+  cost: Cost,
+  span: Span,
+  raises: [Raise],
+  rate: Percent,
+) {
+  require span.from < span.to and is_spread(shares, cost, span, raises, rate)
+
+  spec paid = shares.sum(share => share.amount)
+  spec worth = cost.price.units * cost.quantity.top
+  spec bottom = cost.quantity.bottom
+  claim shares.sum(share => share.benefits) == nearest(paid * rate.units, 10_000)
+  claim if cost.basis == :total or raises.is_empty() {
+    paid == match cost.basis {
+      :total => nearest(worth, bottom)
+      :yearly => nearest(worth * shares.size, bottom * 12)
+      :monthly => nearest(worth * shares.size, bottom)
+      :repeated => nearest(worth * ((shares.size + 11) / 12), bottom)
+    }
+  }
+
+  shares_add_up(shares, cost, span, raises, rate)
+  a_common_factor_cancels(worth, bottom, shares.size)
+  if cost.basis == :total or raises.is_empty() {
+    one_price_adds_up(shares.size, cost, prices_over(span, cost, raises))
+  }
+}
+
+// Nobody's rate of pay is below what was quoted, or goes down from one month to the next.
+pub proof fn pay_never_falls(
+  shares: [Share],
+  cost: Cost,
+  span: Span,
+  raises: [Raise],
+  rate: Percent,
+) {
+  require is_spread(shares, cost, span, raises, rate)
+  claim every share in shares { share.price >= cost.price.units }
+  claim every at in 1..shares.size { shares[at - 1].price <= shares[at].price }
+}
