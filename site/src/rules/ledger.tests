@@ -1,3 +1,4 @@
+import ./model
 import ./months { month }
 import ./samples { Sketch, budget_of, equipment, line, staff, subawards }
 
@@ -60,49 +61,51 @@ test "a line that can't be costed says why" {
   expect omission(line("Huge", staff, 1_000_000_000, :yearly), budget) == :blocked(:too_large)
 }
 
-// A plain model in floating point, which rounds nothing and shares no code with the stages.
-fn model_cost(item: Line, budget: Budget, at: Int) -> F64 {
-  first = match item.timing.start {
-    :date(date) => Int(date)
-    :project_month(number) => budget.project.start + number - 1
+// A line's cost in floating point, which rounds nothing, and how far rounding can take it from
+// that.
+fn unrounded(item: Line, budget: Budget, at: Int) -> (F64, F64) {
+  (first, last) = model.months_of(item, budget)
+  category = budget.categories.first_where(it => item.category_id == it.id) else return (0.0, 0.0)
+  if not (first <= at <= last) or model.costs_of(item, budget).is_empty() { return (0.0, 0.0) }
+
+  // Each raise is rounded by up to half a cent, and the later raises compound that.
+  var price = F64(item.price?.units else 0), slack = 0.0
+  if category.gets_raises and item.basis != :total {
+    for raise in model.raises_until(at, budget) {
+      factor = 1.0 + F64(raise.rate.units) / 10_000.0
+      (price, slack) = (price * factor, slack * factor + 0.5)
+    }
   }
 
-  count = if item.timing.end is :after(given) {
-    Int(given)
-  } else {
-    budget.project.start + budget.project.months - first
+  part = F64(item.quantity.top) / F64(item.quantity.bottom) * match item.basis {
+    :yearly => 1.0 / 12.0
+    :monthly => 1.0
+    :total => 1.0 / F64(last - first + 1)
+    :repeated => if (at - first) % 12 == 0 { 1.0 } else { 0.0 }
   }
 
-  if not (first <= at < first + count) { return 0.0 }
-
-  price = F64(item.price?.units else 0) * F64(item.quantity.top) / F64(item.quantity.bottom)
-  var cost = match item.basis {
-    :yearly => price / 12.0
-    :monthly => price
-    :total => price / F64(count)
-    :repeated => if (at - first) % 12 == 0 { price } else { 0.0 }
-  }
-
-  if item.category_id != staff { return cost }
-
-  for year in 2028..2060 {
-    if month(year, 7) <= at and item.basis != :total { cost *= 1.1 }
-  }
-
-  cost * 1.25
+  with_benefits = 1.0 + F64(category.benefits.units) / 10_000.0
+  (price * part * with_benefits, (slack * part + 1.0) * with_benefits + 1.0)
 }
 
-test "each month of each line matches the model, apart from rounding" (sketch: Sketch) {
+test "each month of each line matches the model to the cent, and is near its unrounded cost" (
+  sketch: Sketch,
+) {
+  set_time_limit(120s)
   budget = sketch.budget()
   charges = recut(budget)
   for position, item in budget.lines {
-    own = charges.filter(charge => charge.entry.line == position)
-    for at in budget.project.start..budget.project.span().to {
-      charged = totals(own.filter(charge => charge.entry.share.month == at)).0
+    own = charges.filter(charge => charge.entry.line == position).map(charge => charge.entry.share)
+    expect own.map(share => model.Paid {
+      month: share.month,
+      amount: share.amount,
+      benefits: share.benefits,
+    }) == model.costs_of(item, budget)
 
-      // Each raise is rounded by up to half a cent, and the later raises compound that.
-      raise_count = F64(max(at - month(2027, 7), 0) / 12)
-      expect (F64(charged) - model_cost(item, budget, at)).abs() < 2.5 + 2.0 * raise_count
+    for at in budget.project.start..budget.project.span().to {
+      charged = own.filter(share => share.month == at).sum(share => share.direct())
+      (exact, slack) = unrounded(item, budget, at)
+      expect (F64(charged) - exact).abs() <= slack
     }
   }
 }
@@ -111,6 +114,7 @@ test "every cent of a line is either charged or reported as left out" (sketch: S
   budget = sketch.budget()
   charges = recut(budget)
   for position, item in budget.lines {
+    if not item.is_confirmed { continue }
     charged = totals(charges.filter(charge => charge.entry.line == position)).0
     left_out = if omission(item, budget) is some(:outside(before, after)) {
       before + after

@@ -42,46 +42,96 @@ pub fn line(
 pub type Few = Int where 0 <= it <= 2
 pub type Offset = Int where -18 <= it <= 60
 pub type Cents = Int where 0 <= it <= 9_999_999
+pub type Count = Int where 1 <= it <= 12
+pub type RaiseRate = Percent where it <= 15
+
+pub type EndSketch = with_project | after(MonthCount) | through_month(Offset) | through_date(Offset)
+
+// Most lines are confirmed, and have all that they need.
+pub type Flaw = Int where 0 <= it <= 15
 
 pub data LineSketch {
   name: Few,
   category: Few,
-  thirds: Few,
+  top: Count,
+  bottom: Count,
   cents: Cents,
   basis: Basis,
   start: Offset,
   is_fixed: Bool,
-  months: MonthCount?,
+  end: EndSketch,
+  flaw: Flaw,
 }
+
+pub data RaiseSketch { from: Offset, rate: RaiseRate, is_yearly: Bool }
 
 pub data Sketch {
   start: Offset,
   months: MonthCount,
   fiscal_year_start: MonthOfYear,
   overhead_rate: Percent,
+  benefits: [Percent; 3],
+  cap: Cents,
+  // Whether the prices and the cap are ten thousand times as large, which nears their limit.
+  is_huge: Bool,
+  raises: [RaiseSketch?; 4],
   lines: [LineSketch; 5],
 }
 
 pub fn Sketch.budget(self) -> Budget {
-  Budget {
-    ..budget_of(@lines.map(sketch => sketch.line())),
+  scale = if @is_huge { 10_000 } else { 1 }
+  var budget = Budget {
+    ..budget_of(@lines.map(sketch => sketch.line(scale))),
     project: Project { start: month(2027, 9) + @start, months: @months },
     fiscal_year_start: @fiscal_year_start,
     overhead_rate: @overhead_rate,
+    raises: [],
   }
+
+  for at, rate in @benefits { budget.categories[at].benefits = rate }
+  budget.categories[2].overhead = :capped(dollars(@cap * scale))
+  for at, sketch in @raises {
+    raise = sketch else continue
+    budget.raises.push(Raise {
+      id: at + 1,
+      from: month(2027, 9) + raise.from,
+      rate: raise.rate,
+      is_yearly: raise.is_yearly,
+    })
+  }
+
+  budget
 }
 
-fn LineSketch.line(self) -> Line {
-  price = money.dollars_of(@cents) else panic("the price is in range")
-  start: Point = if @is_fixed {
-    :date(month(2027, 9) + @start)
-  } else {
-    :project_month(@start.abs() + 1)
+fn dollars(cents: Int) -> Dollars { money.dollars_of(cents) else panic("the amount is in range") }
+
+fn point(offset: Offset, is_fixed: Bool) -> Point {
+  if is_fixed { :date(month(2027, 9) + offset) } else { :project_month(offset.abs() + 1) }
+}
+
+fn LineSketch.line(self, scale: Int) -> Line {
+  end: Ending = match @end {
+    :with_project => :with_project
+    :after(count) => :after(count)
+    :through_month(offset) => :through(point(offset, false))
+    :through_date(offset) => :through(point(offset, true))
   }
 
-  end: Ending = if @months is some(count) { :after(count) } else { :with_project }
-  Line {
-    ..line("Line {@name}", @category + 1, price, @basis, start, end),
-    quantity: quantity.fraction(@thirds + 1, 3) else panic("the quantity is in range"),
+  var made = line(
+    "Line {@name}",
+    @category + 1,
+    dollars(@cents * scale),
+    @basis,
+    point(@start, @is_fixed),
+    end,
+  )
+  made.quantity = quantity.fraction(@top, @bottom) else panic("the quantity is in range")
+  match @flaw {
+    6 => made.is_confirmed = false
+    7 => made.price = none
+    8 => made.category_id = none
+    else => {}
   }
+
+  made
 }

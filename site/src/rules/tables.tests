@@ -1,3 +1,4 @@
+import ./model
 import ./months { month }
 import ./samples { Sketch, budget_of, equipment, line, staff, subawards }
 import ./money
@@ -72,4 +73,12 @@ test "every column adds up from top to bottom" (sketch: Sketch) {
       expect table.cells(:direct)[at] + table.cells(:overhead)[at] == table.cells(:total)[at]
     }
   }
+}
+
+test "every cell of both tables is the model's, to the cent" (sketch: Sketch) {
+  set_time_limit(120s)
+  budget = sketch.budget()
+  tables = tables_of(budget)
+  expect tables.by_project_year.rows.map(row => row.cells) == model.by_project_year(budget)
+  expect tables.by_fiscal_year.rows.map(row => row.cells) == model.by_fiscal_year(budget)
 }

@@ -1,0 +1,162 @@
+// A slow, plain model of both tables, written from the README. It's exact, and calls none of the
+// code that it checks.
+import ./budget { Budget, Line }
+import ./costing { Raise }
+import ./timing { Point }
+
+pub data Paid { month: Int, amount: Int, benefits: Int }
+
+fn nearest(top: i128, bottom: Int) -> Int {
+  Int(top / bottom + if top % bottom * 2 >= bottom { 1 } else { 0 })
+}
+
+fn month_of(point: Point, budget: Budget) -> Int {
+  match point {
+    :date(date) => date
+    :project_month(number) => budget.project.start + number - 1
+  }
+}
+
+fn last_month(budget: Budget) -> Int { budget.project.start + budget.project.months - 1 }
+
+// A line's first month and its last.
+pub fn months_of(line: Line, budget: Budget) -> (Int, Int) {
+  first = month_of(line.timing.start, budget)
+  match line.timing.end {
+    :after(count) => (first, first + count - 1)
+    :through(point) => (first, month_of(point, budget))
+    :with_project => (first, last_month(budget))
+  }
+}
+
+// Each raise that has come by then, in date order. A yearly one is there once for each year.
+pub fn raises_until(month: Int, budget: Budget) -> List<Raise> {
+  var come = List<(Int, Raise)>()
+  for raise in budget.raises {
+    for date in Int(raise.from)..=month by 12 {
+      if raise.is_yearly or date == raise.from { come.push((date, raise)) }
+    }
+  }
+
+  come.sorted_by(it => it.0).map(it => it.1)
+}
+
+// What's paid for a line in each of its months that's inside the project.
+pub fn costs_of(line: Line, budget: Budget) -> List<Paid> {
+  category = budget.categories.first_where(it => line.category_id == it.id) else return []
+  quoted = line.price else return []
+  if not line.is_confirmed { return [] }
+
+  (first, last) = months_of(line, budget)
+  (top, bottom) = (Int(line.quantity.top), Int(line.quantity.bottom))
+  var costs = List<Paid>(), owed: i128 = 0, paid = 0, benefits_paid = 0
+  for month in first..=last {
+    var price = quoted.units
+    if category.gets_raises and line.basis != :total {
+      for raise in raises_until(month, budget) {
+        price = nearest(i128(price) * (10_000 + raise.rate.units), 10_000)
+      }
+    }
+
+    if price > 100_000_000_000 or i128(price) * top > 100_000_000_000 * bottom { return [] }
+    if line.basis != :repeated or (month - first) % 12 == 0 { owed += i128(price) * top }
+    sharing = if line.basis == :yearly {
+      12
+    } else if line.basis == :total {
+      last - first + 1
+    } else {
+      1
+    }
+
+    amount = nearest(owed, bottom * sharing) - paid
+    paid += amount
+    benefits = nearest(i128(paid) * category.benefits.units, 10_000) - benefits_paid
+    benefits_paid += benefits
+    if budget.project.start <= month <= last_month(budget) {
+      costs.push(Paid { month, amount, benefits })
+    }
+  }
+
+  costs
+}
+
+fn sum_until(month: Int, costs: [Paid], part: fn(Paid) -> Int) -> Int {
+  costs.filter(paid => paid.month <= month).sum(part)
+}
+
+// What's eligible from the project's start to the end of a month. `costs` has each line's.
+fn eligible_until(month: Int, costs: [List<Paid>], budget: Budget) -> Int {
+  budget.categories.sum(category => {
+    var by_name = Map<Text, Int>()
+    for at, line in budget.lines {
+      if line.category_id != category.id { continue }
+      by_name.get_or_insert(line.name.lower_ascii(), 0) += sum_until(
+        month,
+        costs[at],
+        paid => paid.amount + paid.benefits,
+      )
+    }
+
+    by_name.values().sum(spent => match category.overhead {
+      :charged => spent
+      :excluded => 0
+      :capped(cap) => min(spent, cap.units)
+    })
+  })
+}
+
+// Overhead is rounded afresh in each project year.
+fn overhead_until(month: Int, costs: [List<Paid>], budget: Budget) -> Int {
+  var overhead = 0
+  for first in Int(budget.project.start)..=month by 12 {
+    eligible = eligible_until(min(first + 11, month), costs, budget)
+      - eligible_until(first - 1, costs, budget)
+    overhead += nearest(i128(eligible) * budget.overhead_rate.units, 10_000)
+  }
+
+  overhead
+}
+
+// Each row's running total at the end of a month, from the top row down.
+fn column_until(month: Int, costs: [List<Paid>], budget: Budget) -> List<Int> {
+  var column = List<Int>()
+  for category in budget.categories {
+    var own = List<Int>()
+    for at, line in budget.lines {
+      if line.is_confirmed and line.category_id == category.id {
+        own.push(sum_until(month, costs[at], paid => paid.amount))
+      }
+    }
+
+    column.append([own.sum()] + own)
+  }
+
+  benefits = costs.sum(own => sum_until(month, own, paid => paid.benefits))
+  direct = costs.sum(own => sum_until(month, own, paid => paid.amount)) + benefits
+  overhead = overhead_until(month, costs, budget)
+  column + [benefits, direct, eligible_until(month, costs, budget), overhead, direct + overhead]
+}
+
+// The rows of a table whose years each begin in this month of the year, counted from 0.
+fn rows(first_of_year: Int, budget: Budget) -> List<List<Int>> {
+  costs = budget.lines.map(line => costs_of(line, budget))
+  var totals: List<List<Int>> = [column_until(budget.project.start - 1, costs, budget)]
+  for month in Int(budget.project.start)..=last_month(budget) {
+    if month == last_month(budget) or (month + 1) % 12 == first_of_year {
+      totals.push(column_until(month, costs, budget))
+    }
+  }
+
+  List.filled_by(
+    totals[0].size,
+    row => List.filled_by(totals.size - 1, year => totals[year + 1][row] - totals[year][row]),
+  )
+}
+
+pub fn by_project_year(budget: Budget) -> List<List<Int>> {
+  rows(budget.project.start % 12, budget)
+}
+
+pub fn by_fiscal_year(budget: Budget) -> List<List<Int>> {
+  rows(budget.fiscal_year_start - 1, budget)
+}
