@@ -62,6 +62,11 @@ pub data Budget {
 pub Budget is Json
 
 pub fn Budget.category_position(self, line: Line) -> Size? {
+  claim match result {
+    some(found) => found < @categories.size and line.category_id == @categories[found].id
+    none => every category in @categories { line.category_id != category.id }
+  }
+
   @categories.find_where(category => line.category_id == category.id)
 }
 

@@ -2,6 +2,7 @@
 // every figure on the page is a sum of some of those.
 import ./budget { Budget, Category, Line }
 import ./costing { Cost, Share }
+import ./exact_cost
 import ./months { Span }
 import ./overhead { Charge, Entry }
 import ./timing { Project }
@@ -9,8 +10,51 @@ import ./timing { Project }
 // Why a line has no cost yet.
 pub type Obstacle = no_price | no_category | no_months | too_large
 
+// What keeps a line from being costed. Nothing else does.
+pub spec fn obstacle_to(line: Line, budget: Budget) -> Obstacle? {
+  position = budget.category_position(line) else return :no_category
+  price = line.price else return :no_price
+  span = line.timing.span(budget.project)
+  if span.to <= span.from { return :no_months }
+  cost = Cost { quantity: line.quantity, price, basis: line.basis }
+  last_price =
+    exact_cost.price_in(span.to - 1, cost, raises_for(budget.categories[position], budget))
+  if exact_cost.is_too_large(last_price, cost) { :too_large } else { none }
+}
+
+spec fn raises_for(category: Category, budget: Budget) -> [costing.Raise] {
+  if category.gets_raises { budget.raises } else { [] }
+}
+
+// A share is what the line costs in that month, with its own category's raises and benefits.
+pub spec fn is_its_cost(share: Share, line: Line, budget: Budget) -> Bool {
+  position = budget.category_position(line) else return false
+  price = line.price else return false
+  category = budget.categories[position]
+  exact_cost.is_right(
+    share,
+    Cost { quantity: line.quantity, price, basis: line.basis },
+    line.timing.span(budget.project),
+    raises_for(category, budget),
+    category.benefits,
+  )
+}
+
 // Every month of a line, even those that fall outside the project.
 pub fn shares_of(line: Line, budget: Budget) -> List<Share> {
+  spec span = line.timing.span(budget.project)
+  claim fails == (obstacle_to(line, budget) is not none)
+  claim if fails found { obstacle_to(line, budget) == some(found) }
+  claim if succeeds {
+    result.size == span.to - span.from and every at, share in result {
+      share.month == span.from + at and is_its_cost(share, line, budget)
+    }
+  }
+
+  claim if succeeds {
+    every share in result { share.amount >= 0 and share.benefits >= 0 }
+  }
+
   position = budget.category_position(line) else fail Obstacle.no_category
   shares_in(line.timing.span(budget.project), line, budget.categories[position], budget.raises)
 }
@@ -29,13 +73,15 @@ fn shares_in(span: Span, line: Line, category: Category, raises: [costing.Raise]
   }
 }
 
-// An entry is for a confirmed line, in that line's category, and in one of that line's months.
+// An entry is for a confirmed line, in that line's category, and for just what the line costs in
+// one of its months.
 pub spec fn comes_from_its_line(entry: Entry, budget: Budget) -> Bool {
   entry.line < budget.lines.size
     and budget.lines[entry.line].is_confirmed
     and budget.lines[entry.line].category_id == budget.categories[entry.category].id
     and entry.payee == budget.lines[entry.line].payee()
     and budget.lines[entry.line].timing.span(budget.project).has(entry.share.month)
+    and is_its_cost(entry.share, budget.lines[entry.line], budget)
 }
 
 // What's entered for a confirmed line is all that it costs inside the project, and no more.
@@ -43,6 +89,21 @@ pub spec fn is_charged_in_full(position: Size, entries: [Entry], budget: Budget)
   line = budget.lines[position]
   if line.is_confirmed and shares_of(line, budget) returns shares {
     entered_for(position, entries) == inside(budget.project, shares)
+  }
+}
+
+// A confirmed line that can be costed has one entry for each of its months inside the project, and
+// has no others.
+pub spec fn is_charged_monthly(position: Size, entries: [Entry], budget: Budget) -> Bool {
+  line = budget.lines[position]
+  span = line.timing.span(budget.project)
+  every month: Int {
+    is_owed = line.is_confirmed
+      and obstacle_to(line, budget) is none
+      and span.from <= month < span.to
+      and 0 <= month - budget.project.start < budget.project.months
+    entries.count(entry => entry.line == position and entry.share.month == month)
+      == if is_owed { 1 } else { 0 }
   }
 }
 
@@ -70,6 +131,10 @@ pub fn recut(budget: Budget) -> List<Charge> {
     is_charged_in_full(position, result.map(charge => charge.entry), budget)
   }
 
+  claim every position in 0..budget.lines.size {
+    is_charged_monthly(position, result.map(charge => charge.entry), budget)
+  }
+
   claim overhead.keeps_caps(result, budget)
   claim overhead.is_exact_each_year(result, budget)
 
@@ -82,6 +147,7 @@ fn entries_by_date(budget: Budget) -> List<Entry> {
   }
 
   claim every position in 0..budget.lines.size { is_charged_in_full(position, result, budget) }
+  claim every position in 0..budget.lines.size { is_charged_monthly(position, result, budget) }
 
   var entries = List<Entry>()
   for position in 0..budget.lines.size {
@@ -92,6 +158,7 @@ fn entries_by_date(budget: Budget) -> List<Entry> {
     }
 
     invariant every done in 0..position { is_charged_in_full(done, entries, budget) }
+    invariant every done in 0..position { is_charged_monthly(done, entries, budget) }
 
     entries.append(entries_of(position, budget))
   }
@@ -104,6 +171,7 @@ fn entries_by_date(budget: Budget) -> List<Entry> {
 fn entries_of(position: Size, budget: Budget) -> List<Entry> {
   proved require position < budget.lines.size
   claim is_charged_in_full(position, result, budget)
+  claim is_charged_monthly(position, result, budget)
   claim every entry in result { entry.line == position }
   claim every entry in result {
     overhead.belongs_to(entry, budget) and comes_from_its_line(entry, budget)
@@ -114,9 +182,24 @@ fn entries_of(position: Size, budget: Budget) -> List<Entry> {
   category = budget.category_position(line) else return []
   shares = shares_of(line, budget) catch _ { return [] }
   payee = line.payee()
+  prove every month: Int {
+    shares.count(share => share.month == month)
+      == if line.timing.span(budget.project).has(month) { 1 } else { 0 }
+  } by {
+    each_month_once(shares, line.timing.span(budget.project).from, month)
+  }
+
   shares
     .filter(share => budget.project.span().has(share.month))
     .map(share => Entry { line: position, category, payee, share })
+}
+
+proof fn each_month_once(shares: [Share], first: Int, month: Int) {
+  require every at, share in shares { share.month == first + at }
+  claim shares.count(share => share.month == month)
+    == if first <= month < first + shares.size { 1 } else { 0 }
+
+  if shares.size > 0 { each_month_once(shares[..shares.size - 1], first, month) }
 }
 
 // What a line costs inside the project before benefits and overhead, or would if it were confirmed.
@@ -129,10 +212,38 @@ pub fn charged_amount(line: Line, budget: Budget) -> Int {
 pub type Omission = blocked(Obstacle) | outside(before: Int, after: Int)
 
 pub fn omission(line: Line, budget: Budget) -> Omission? {
+  claim if obstacle_to(line, budget) is some(found) { result == some(:blocked(found)) }
+
+  // Every cent that isn't inside the project is reported, on the side that it falls.
+  claim if shares_of(line, budget) returns shares {
+    early = shares.sum(share => if share.month < budget.project.start {
+      share.amount + share.benefits
+    } else {
+      0
+    })
+
+    late =
+      shares.sum(share => share.amount + share.benefits) - early - inside(budget.project, shares)
+    match result {
+      none => early == 0 and late == 0
+      some(:outside(before, after)) => before == early and after == late and early + late > 0
+      some(:blocked(_)) => false
+    }
+  }
+
   shares = shares_of(line, budget) catch obstacle { return :blocked(obstacle) }
   project = budget.project.span()
   before = shares.filter(share => share.month < project.from).sum(share => share.direct())
   after = shares.filter(share => share.month >= project.to).sum(share => share.direct())
+  prove before >= 0 and after >= 0
+  prove before == shares.sum(share => if share.month < budget.project.start {
+    share.amount + share.benefits
+  } else {
+    0
+  })
+
+  prove before + inside(budget.project, shares) + after
+    == shares.sum(share => share.amount + share.benefits)
   if before + after == 0 { return none }
   :outside(before, after)
 }

@@ -28,6 +28,12 @@ pub const whole_project = Timing { start: :project_month(1), end: :with_project 
 
 // The span is empty if the line would end before it begins.
 pub fn Timing.span(self, project: Project) -> Span {
+  // The other claims about a line's months rest on these.
+  claim if @start is :project_month(number) { result.from - project.start + 1 == number }
+  claim if @end is :through(:project_month(number)) { result.to - project.start == number }
+  claim if @end is :after(count) { result.to - result.from == count }
+  claim if @end is :with_project { result.to - project.start == project.months }
+
   from = @start.month(project)
   to = match @end {
     :after(count) => from + count
