@@ -137,11 +137,13 @@ pub fn recut(budget: Budget) -> List<Charge> {
 
   claim overhead.keeps_caps(result, budget)
   claim overhead.is_exact_each_year(result, budget)
+  claim overhead.holds_at_each_months_end(result, budget)
 
   overhead.add_overhead(entries_by_date(budget), budget)
 }
 
 fn entries_by_date(budget: Budget) -> List<Entry> {
+  claim overhead.are_in_date_order(result)
   claim every entry in result {
     overhead.belongs_to(entry, budget) and comes_from_its_line(entry, budget)
   }

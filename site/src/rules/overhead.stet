@@ -64,13 +64,37 @@ pub spec fn is_exact_each_year(charges: [Charge], budget: Budget) -> Bool {
   }
 }
 
-// The entries should be in date order, since a cap is used up by those that come first.
+pub spec fn keeps_both_rules(charges: [Charge], budget: Budget) -> Bool {
+  opaque
+  keeps_caps(charges, budget) and is_exact_each_year(charges, budget)
+}
+
+pub spec fn until(charges: [Charge], last_month: Int) -> [Charge] {
+  charges.filter(charge => charge.entry.share.month <= last_month)
+}
+
+// Both rules hold at the end of every month, and not just of the project. So a cap is used up in
+// date order, and it's settled to the cent what's eligible and charged in any month or fiscal year.
+pub spec fn holds_at_each_months_end(charges: [Charge], budget: Budget) -> Bool {
+  opaque
+  every month: Int { keeps_both_rules(until(charges, month), budget) }
+}
+
+pub spec fn are_in_date_order(entries: [Entry]) -> Bool {
+  opaque
+  every later in 0..entries.size {
+    every earlier in 0..later { entries[earlier].share.month <= entries[later].share.month }
+  }
+}
+
 pub fn add_overhead(entries: [Entry], budget: Budget) -> List<Charge> {
   proved require every entry in entries { belongs_to(entry, budget) }
+  proved require are_in_date_order(entries)
   claim result.map(charge => charge.entry) == entries
   claim every charge in result { is_rightly_charged(charge, budget) }
   claim keeps_caps(result, budget)
   claim is_exact_each_year(result, budget)
+  claim holds_at_each_months_end(result, budget)
 
   var charges = List<Charge>()
   var spent = Map<(Size, Text), Int>()
@@ -78,18 +102,17 @@ pub fn add_overhead(entries: [Entry], budget: Budget) -> List<Charge> {
   for entry in entries {
     invariant every charge in charges { is_rightly_charged(charge, budget) }
     invariant keeps_caps(charges, budget)
+    invariant held_on_the_way(charges, budget)
     invariant every category: Size {
       every payee: Text {
         (spent.get((category, payee)) else 0) == direct_sum(paid_to(charges, category, payee))
       }
     }
 
-    invariant carries.size == 10 and every carry in carries { 0 <= carry < 10_000 }
-    invariant every year in 0..10 {
-      in_year(charges, budget.project, year).sum(charge => charge.overhead) * 10_000 + carries[year]
-        == eligible_sum(in_year(charges, budget.project, year)) * budget.overhead_rate.units + 5_000
-    }
+    invariant are_left_over(carries, charges, budget)
 
+    proof carrying_rounds_each_year(carries, charges, budget)
+    spec before = charges
     account = (entry.category, entry.payee)
     spent_before = spent.get(account) else 0
     direct = entry.share.direct()
@@ -100,8 +123,12 @@ pub fn add_overhead(entries: [Entry], budget: Budget) -> List<Charge> {
     due = eligible * budget.overhead_rate.units + carries[year]
     carries[year] = due % money.whole
     charges.push(Charge { entry, eligible, overhead: due / money.whole })
+    proof one_step_further(before, charges[before.size], budget)
   }
 
+  proof carrying_rounds_each_year(carries, charges, budget)
+  prove identical(charges.map(charge => charge.entry), entries)
+  proof months_end_on_the_way(charges, budget)
   charges
 }
 
@@ -110,5 +137,59 @@ fn eligible_part(direct: Int, spent_before: Int, treatment: Treatment) -> Int {
     :charged => direct
     :excluded => 0
     :capped(cap) => min(direct, max(cap.units - spent_before, 0))
+  }
+}
+
+// The rest is only for the proof of `add_overhead`.
+
+// Each year's carry is the part of a cent that its overhead has yet to charge.
+spec fn are_left_over(carries: [Int], charges: [Charge], budget: Budget) -> Bool {
+  carries.size == 10 and every year in 0..10 {
+    0 <= carries[year] < 10_000
+      and in_year(charges, budget.project, year).sum(charge => charge.overhead) * 10_000
+          + carries[year]
+        == eligible_sum(in_year(charges, budget.project, year)) * budget.overhead_rate.units + 5_000
+  }
+}
+
+proof fn carrying_rounds_each_year(carries: [Int], charges: [Charge], budget: Budget) {
+  require are_left_over(carries, charges, budget) and keeps_caps(charges, budget)
+  require every charge in charges { charge.eligible >= 0 }
+  claim is_exact_each_year(charges, budget) and keeps_both_rules(charges, budget)
+
+  prove every year in 0..10 { eligible_sum(in_year(charges, budget.project, year)) >= 0 }
+}
+
+spec fn held_on_the_way(charges: [Charge], budget: Budget) -> Bool {
+  opaque
+  every count in 0..charges.size { keeps_both_rules(charges[..count], budget) }
+}
+
+proof fn one_step_further(charges: [Charge], next: Charge, budget: Budget) {
+  require held_on_the_way(charges, budget) and keeps_both_rules(charges, budget)
+  claim held_on_the_way(charges + [next], budget)
+}
+
+proof fn months_end_on_the_way(charges: [Charge], budget: Budget) {
+  require held_on_the_way(charges, budget) and keeps_both_rules(charges, budget)
+  require are_in_date_order(charges.map(charge => charge.entry))
+  claim holds_at_each_months_end(charges, budget)
+
+  prove every month: Int { keeps_both_rules(until(charges, month), budget) } by {
+    early_charges_come_first(charges, month)
+  }
+}
+
+proof fn early_charges_come_first(charges: [Charge], month: Int) {
+  require are_in_date_order(charges.map(charge => charge.entry))
+  claim identical(until(charges, month), charges[..until(charges, month).size])
+
+  if charges.last() is some(last) {
+    if last.entry.share.month <= month {
+      prove every at in 0..charges.size { charges[at].entry.share.month <= month }
+      filter_all(charges, charge => charge.entry.share.month <= month)
+    } else {
+      early_charges_come_first(charges[..charges.size - 1], month)
+    }
   }
 }
