@@ -79,6 +79,7 @@ pub spec fn comes_from_its_line(entry: Entry, budget: Budget) -> Bool {
   entry.line < budget.lines.size
     and budget.lines[entry.line].is_confirmed
     and budget.lines[entry.line].category_id == budget.categories[entry.category].id
+    and budget.category_position(budget.lines[entry.line]) == some(entry.category)
     and entry.payee == budget.lines[entry.line].payee()
     and budget.lines[entry.line].timing.span(budget.project).has(entry.share.month)
     and is_its_cost(entry.share, budget.lines[entry.line], budget)

@@ -1,5 +1,6 @@
 // The two tables, which are the same charges added up over different years.
 import ./budget { Budget }
+import ./columns
 import ./ledger
 import ./months { Span }
 import ./overhead { Charge }
@@ -84,22 +85,37 @@ pub fn tables_of(budget: Budget) -> Tables {
   claim is_true_to(result.by_project_year, result.charges)
   claim is_true_to(result.by_fiscal_year, result.charges)
 
+  claim columns.has_every_row(project_rows.map(row => row.heading), budget)
+  claim columns.all_add_up(result.by_project_year, budget)
+  claim columns.all_add_up(result.by_fiscal_year, budget)
+
   charges = ledger.recut(budget)
   headings = headings_of(budget)
   by_project_year = table_of(charges, headings, budget, :project_years)
   by_fiscal_year = table_of(charges, headings, budget, :fiscal_years)
+  prove every charge in charges { columns.is_filed(charge, budget) }
+  prove identical(by_project_year.rows.map(row => row.heading), headings)
+  prove identical(by_fiscal_year.rows.map(row => row.heading), headings)
+  proof columns.every_column_adds_up(by_project_year, charges, budget)
+  proof columns.every_column_adds_up(by_fiscal_year, charges, budget)
   Tables { charges, by_project_year, by_fiscal_year }
 }
 
 // Every category has a row, even an empty one, since a funder's form asks for them all.
 fn headings_of(budget: Budget) -> List<Heading> {
-  claim result.last() == some(:total)
+  claim result.last() == some(:total) and columns.has_every_row(result, budget)
 
   var headings = List<Heading>()
-  for position, category in budget.categories {
+  for position in 0..budget.categories.size {
+    invariant columns.has_rows_so_far(headings, position, budget.lines.size, budget)
+
     headings.push(:category(position))
     for at, line in budget.lines {
-      if line.is_confirmed and line.category_id == category.id { headings.push(:line(at)) }
+      invariant columns.has_rows_so_far(headings, position + 1, at, budget)
+
+      if line.is_confirmed and budget.category_position(line) == some(position) {
+        headings.push(:line(at))
+      }
     }
   }
 
