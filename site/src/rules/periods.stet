@@ -1,6 +1,7 @@
 // The two ways to cut a project into years.
 import ./budget { Budget }
-import ./months { Span }
+import ./months { MonthOfYear, Span }
+import ./timing { Project }
 
 pub table Cut   | label: Str {
   project_years | "By project year"
@@ -33,7 +34,28 @@ pub fn Cut.year_span(self, budget: Budget, index: Int) -> Span {
 
 pub data Period { key name: Text, span: Span }
 
+// The periods cover the project with no gap or overlap. A new one begins whenever that month of the
+// year comes round, and at no other time.
+pub spec fn are_years_from(first: MonthOfYear, periods: [Period], project: Project) -> Bool {
+  periods.first()?.span.from == some(Int(project.start))
+    and periods.last()?.span.to == some(project.start + project.months)
+    and every at, period in periods {
+      period.span.from < period.span.to
+        and (at == 0
+          or (period.span.from == periods[at - 1].span.to and period.span.from % 12 + 1 == first))
+        and every month in period.span.from + 1..period.span.to { month % 12 + 1 != first }
+    }
+}
+
+pub spec fn Cut.first_month(self, budget: Budget) -> MonthOfYear {
+  match self {
+    :project_years => budget.project.start % 12 + 1
+    :fiscal_years => budget.fiscal_year_start
+  }
+}
+
 pub fn Cut.periods(self, budget: Budget) -> List<Period> {
+  claim are_years_from(@first_month(budget), result, budget.project)
   claim result.size == @year_count(budget)
   claim every index in 0..result.size { result[index].span == @year_span(budget, index) }
 

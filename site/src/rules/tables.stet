@@ -85,6 +85,14 @@ pub fn tables_of(budget: Budget) -> Tables {
   claim is_true_to(result.by_project_year, result.charges)
   claim is_true_to(result.by_fiscal_year, result.charges)
 
+  claim periods.are_years_from(
+    budget.project.start % 12 + 1,
+    result.by_project_year.periods,
+    budget.project,
+  )
+  claim periods.are_years_from(
+    budget.fiscal_year_start, result.by_fiscal_year.periods, budget.project,
+  )
   claim columns.has_every_row(project_rows.map(row => row.heading), budget)
   claim columns.all_add_up(result.by_project_year, budget)
   claim columns.all_add_up(result.by_fiscal_year, budget)
@@ -125,6 +133,7 @@ fn headings_of(budget: Budget) -> List<Heading> {
 fn table_of(charges: [Charge], headings: [Heading], budget: Budget, cut: Cut) -> Table {
   proved require every charge in charges { overhead.belongs_to(charge.entry, budget) }
   claim result.rows.size == headings.size and is_true_to(result, charges)
+  claim periods.are_years_from(cut.first_month(budget), result.periods, budget.project)
   claim every at in 0..headings.size { result.rows[at].heading == headings[at] }
 
   Table {
