@@ -16,6 +16,11 @@ import ./words { Words, is_numeral }
 
 // One line for each of the text's, numbered from `first_id`.
 pub fn read_lines(text: Str, budget: Budget, first_id: Int) -> List<Line> {
+  claim every line in result { not line.is_confirmed }
+  claim every line in result {
+    if line.quote.any(piece => piece.role == :unused) { not line.doubts.is_empty() }
+  }
+
   sources = text.lines().map(line => without_bullet(line)).filter(line => not line.is_empty())
   List.filled_by(sources.size, at => Line { ..read_line(sources[at], budget), id: first_id + at })
 }
@@ -76,6 +81,9 @@ fn findings_in(edit words: Words, budget: Budget, has_usual_pay: Bool) -> Findin
 }
 
 pub fn read_line(text: Str, budget: Budget) -> Line {
+  claim not result.is_confirmed
+  claim if result.quote.any(piece => piece.role == :unused) { not result.doubts.is_empty() }
+
   var words = Words(text)
   usual = filing.usual_pay(text, budget.pay_scale)
   found = findings_in(edit words, budget, usual is not none)

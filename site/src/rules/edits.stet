@@ -17,12 +17,32 @@ pub fn next_id(ids: [Int]) -> Int {
 pub fn next_line_id(budget: Budget) -> Int { next_id(budget.lines.map(line => line.id)) }
 
 pub fn obstacle(line: Line, budget: Budget) -> Obstacle? {
+  claim result == ledger.obstacle_to(line, budget)
+
   _ = ledger.shares_of(line, budget) catch found { return found }
   none
 }
 
+// A cap that's shared with another line of the same name is shown as a guess too.
+spec fn has_a_guess(line: Line, budget: Budget) -> Bool {
+  is_capped = budget.category_position(line) is some(position)
+    and budget.categories[position].overhead is :capped(_)
+  line.doubts.size > 0
+    or (is_capped and any other in budget.lines {
+      other.id != line.id
+        and other.category_id == line.category_id
+        and other.payee() == line.payee()
+    })
+}
+
+spec fn needs_no_check(line: Line, budget: Budget) -> Bool {
+  not has_a_guess(line, budget) and ledger.obstacle_to(line, budget) is none
+}
+
 // A reading that needed no guess, and can be confirmed along with the others like it.
 pub fn is_clear(line: Line, budget: Budget) -> Bool {
+  claim result == (not line.is_confirmed and needs_no_check(line, budget))
+
   not line.is_confirmed
     and line.doubts.is_empty()
     and not budget.shares_a_cap(line)
@@ -30,6 +50,14 @@ pub fn is_clear(line: Line, budget: Budget) -> Bool {
 }
 
 pub fn confirm(edit budget: Budget, id: Int) {
+  claim only_lines_differ(old budget, budget)
+  claim every at, was in old budget.lines {
+    identical(budget.lines[at], was)
+      or (was.id == id
+        and ledger.obstacle_to(was, old budget) is none
+        and identical(budget.lines[at], Line { ..was, doubts: [], is_confirmed: true }))
+  }
+
   at = budget.lines.find_where(line => line.id == id) else return
   if obstacle(budget.lines[at], budget) is not none { return }
   budget.lines[at].is_confirmed = true
@@ -37,8 +65,28 @@ pub fn confirm(edit budget: Budget, id: Int) {
 }
 
 pub fn confirm_clear_lines(edit budget: Budget) {
-  ids = budget.lines.filter(line => is_clear(line, budget)).map(line => line.id)
-  for id in ids { confirm(edit budget, id) }
+  claim only_lines_differ(old budget, budget)
+  claim every at, was in old budget.lines {
+    identical(budget.lines[at], Line {
+      ..was,
+      is_confirmed: was.is_confirmed or needs_no_check(was, old budget),
+    })
+  }
+
+  // Nothing that's shown as a guess gets into the tables, or is wiped away, without being looked
+  // at.
+  claim every at, was in old budget.lines {
+    if not was.doubts.is_empty() { identical(budget.lines[at], was) }
+  }
+
+  are_clear = budget.lines.map(line => is_clear(line, budget))
+  for at, is_taken in are_clear {
+    if is_taken { budget.lines[at].is_confirmed = true }
+  }
+}
+
+spec fn only_lines_differ(was: Budget, now: Budget) -> Bool {
+  identical(now, Budget { ..was, lines: now.lines }) and now.lines.size == was.lines.size
 }
 
 pub fn remove_line(edit budget: Budget, id: Int) { budget.lines.retain(line => line.id != id) }
