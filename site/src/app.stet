@@ -8,6 +8,17 @@ import ./views/line_editor { LineEditor }
 import ./views/masthead { Masthead }
 import ./views/project_bar { ProjectBar }
 
+// The start only moves by `desk.move_start`, or with the whole budget.
+claim never uses Storage.set except [
+  desk.change,
+  desk.move_start,
+  desk.replace,
+  desk.undo,
+  desk.redo,
+]
+
+claim never uses desk.replace except [masthead.replace_with]
+
 type Shortcut = undo | redo
 
 const commands: List<shortcuts.Command<Shortcut>> = [

@@ -26,24 +26,53 @@ pub live can_undo = @history.can_undo()
 pub live can_redo = @history.can_redo()
 pub live is_unreadable = @store.is_unreadable
 
+// This is for anything but the start date, so that no control can get round `move_start`'s claims.
 pub fn change(make_change: pure fn(edit Budget)) {
+  change_in_one_step(it => {
+    start = copy it.project.start
+    make_change(edit it)
+    if it.project.start != start { panic("only move_start may move the start") }
+  })
+}
+
+pub fn replace(next: Budget) { change_in_one_step(it => it = copy next) }
+
+fn change_in_one_step(make_change: pure fn(edit Budget)) {
   before = copy @budget
-  @store.change(make_change)
+  save(make_change)
   if @budget != before {
     @history.record(before)
     @is_moving_start = false
   }
 }
 
-pub fn move_start(start: Month) {
-  if start == @budget.project.start { return }
-  if @is_moving_start {
-    @store.change(it => it.move_start(start))
-  } else {
-    change(it => it.move_start(start))
-  }
+// A closure that's passed straight to the store can't have claims.
+fn save(make_change: pure fn(edit Budget)) { @store.change(make_change) }
 
+pub fn move_start(start: Month) {
+  claim never uses Storage.set except [save_start]
+
+  if start == @budget.project.start { return }
+  before = copy @budget
+  save_start(start)
+  if not @is_moving_start and @budget != before { @history.record(before) }
   @is_moving_start = true
+}
+
+fn save_start(start: Month) {
+  save(it => {
+    claim it.project.start == start and it.is_only_moved_from(old it)
+
+    it.move_start(start)
+  })
+}
+
+pub fn make_start_the_plan() {
+  change(it => {
+    claim identical(it, Budget { ..old it, planned_start: old it.project.start })
+
+    it.planned_start = it.project.start
+  })
 }
 
 pub fn undo() {

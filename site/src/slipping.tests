@@ -1,7 +1,8 @@
 // Page tests for a start date that slips.
 import test_tabs { BrowserTab, becomes_true, css }
+import ./example
 import ./rules/money
-import ./visits { figures, go_to, open_at, paste_lines, total }
+import ./visits { figures, go_to, open_at, paste_lines, stored_budget, total }
 
 with test_tabs
 
@@ -17,6 +18,25 @@ test "a slip says what it costs, and why" {
   // one at $5,481.32. Their benefits are 28% and 32%.
   expect tab.texts(css(".slip .part")) == ["PI +$227.50", "Postdoc +$415.33", "Overhead +$350.34"]
   expect tab.texts(css(".slip .change")) == ["+$993.17"] and total(tab) == "$639,817.28"
+}
+
+test "each way to move the start changes nothing else that's saved, and Undo takes it back" {
+  tab = open_at("Recut budget")
+  slip = each(-1, 1, 2, 3, 5, 12)
+  match slip {
+    -1 => tab.click("Start a month earlier")
+    1 => tab.click("Start a month later")
+    2 => tab.type("Start, month", "November")
+    3 => tab.click(css(".trials button:nth-child(2)"))
+    5 => tab.type(slider, "5")
+    else => tab.type("Start, year", "2028")
+  }
+
+  var expected = example.budget()
+  expected.project.start += slip
+  expect stored_budget(tab) == expected
+  tab.click(each("Undo", "Back to the plan"))
+  expect stored_budget(tab) == example.budget()
 }
 
 test "a likely delay shows its cost before it's tried" {

@@ -1,5 +1,7 @@
 // Helpers for the page tests.
 import test_tabs { BrowserTab, css, open_tab }
+import ./files
+import ./rules/budget { Budget }
 
 // A row of one of the two tables, with its label first.
 pub fn figures(tab: BrowserTab, table: Str, label: Str) -> List<Text> {
@@ -33,4 +35,9 @@ pub fn open_at(screen: Str) -> BrowserTab {
 pub fn paste_lines(tab: BrowserTab, text: Str) {
   tab.type("Budget lines", text)
   tab.click("Read the lines")
+}
+
+// The budget that the page has put in the browser's storage.
+pub fn stored_budget(tab: BrowserTab) -> Budget {
+  files.read(tab.stored(:local, "budget") else "") else panic("no budget is stored")
 }

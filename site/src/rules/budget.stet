@@ -80,14 +80,27 @@ pub fn Budget.shares_a_cap(self, line: Line) -> Bool {
     )
 }
 
+// It has the same lines, rules and length, and differs at most in when it starts, or was to.
+pub spec fn Budget.is_only_moved_from(self, was: Budget) -> Bool {
+  identical(self, Budget {
+    ..was,
+    project: Project { ..was.project, start: @project.start },
+    planned_start: @planned_start,
+  })
+}
+
 pub fn Budget.starting(self, start: Month) -> Budget {
+  claim result.project.start == start and result.planned_start == @planned_start
+  claim result.is_only_moved_from(self)
+
   Budget { ..self, project: Project { start, months: @project.months } }
 }
 
 // Until a line is confirmed there's nothing to slip, so the new date is simply the plan.
 pub fn Budget.move_start(edit self, start: Month) {
-  claim @project.start == start and @project.months == old @project.months
-  claim identical(self, Budget { ..old self, project: @project, planned_start: @planned_start })
+  claim @project.start == start and @is_only_moved_from(old self)
+  claim @planned_start
+    == if any line in @lines { line.is_confirmed } { old @planned_start } else { start }
 
   @project.start = start
   if not @lines.any(line => line.is_confirmed) { @planned_start = start }

@@ -252,10 +252,17 @@ pub fn omission(line: Line, budget: Budget) -> Omission? {
 }
 
 // A line with fixed dates costs the same in each of its months, whenever the project starts.
-pub proof fn a_slip_leaves_a_fixed_cost_alone(line: Line, budget: Budget, start: months.Month) {
-  require line.timing.anchoring() == :fixed
+pub proof fn a_slip_leaves_a_fixed_cost_alone(line: Line, budget: Budget, moved: Budget) {
+  require line.timing.anchoring() == :fixed and moved.is_only_moved_from(budget)
+
+  claim obstacle_to(line, moved) == obstacle_to(line, budget)
+  claim if obstacle_to(line, budget) is none {
+    every share: Share {
+      is_its_cost(share, line, moved) == is_its_cost(share, line, budget)
+    }
+  }
 
   claim if shares_of(line, budget) returns before {
-    if shares_of(line, budget.starting(start)) returns after { after == before }
+    if shares_of(line, moved) returns after { after == before }
   }
 }

@@ -24,7 +24,7 @@ fn replace_with(next: Budget) {
     return
   }
 
-  desk.change(it => it = copy next)
+  desk.replace(next)
   screens.show(:lines)
 }
 

@@ -16,15 +16,19 @@ pub view MonthField(label: Str, month: Month, on.change: Month) {
       value={@year}
       on.change={on.change(months.month(value, @of_year))}
     >
-      for choice in months.first_year..=months.last_year {
-        <option value="{choice}">"{choice}"</option>
-      }
+      <YearOptions/>
     </select>
   </span>
 }
 
 pub view MonthNames(chosen: MonthOfYear, on.pick: MonthOfYear, ...select) {
-  <select value={chosen} on.change={on.pick(value)} ...>
-    for at, name in months.names key at { <option value="{at + 1}">{name}</option> }
-  </select>
+  <select value={chosen} on.change={on.pick(value)} ...><MonthOptions/></select>
+}
+
+pub view MonthOptions() {
+  for at, name in months.names key at { <option value="{at + 1}">{name}</option> }
+}
+
+pub view YearOptions() {
+  for year in months.first_year..=months.last_year { <option value="{year}">"{year}"</option> }
 }

@@ -3,7 +3,7 @@ import icons { Icon }
 import ../desk
 import ../rules/money
 import ../rules/months { Month }
-import ./month_field { MonthField }
+import ./month_field { MonthOptions, YearOptions }
 
 pub view ProjectBar() {
   live project = desk.budget.project
@@ -19,18 +19,7 @@ pub view ProjectBar() {
         on.change={desk.change(it => it.title = value.trim())}
       />
     </label>
-    <div class="start" role="group" aria-labelledby="start-label">
-      <span id="start-label">"Starts"</span>
-      <div>
-        <Step label="Start a month earlier" to={Month.of(@project.start - 1)}>
-          <Icon name={icons.chevron_left}/>
-        </Step>
-        <MonthField label="Start" month={@project.start} on.change={desk.move_start(value)}/>
-        <Step label="Start a month later" to={Month.of(@project.start + 1)}>
-          <Icon name={icons.chevron_right}/>
-        </Step>
-      </div>
-    </div>
+    <StartField start={@project.start}/>
     <label class="length">
       "Months"
       <input
@@ -49,13 +38,44 @@ pub view ProjectBar() {
   </section>
 }
 
-view Step(label: Str, to: Month?, children: view()) {
+// This doesn't use MonthField, since the claim can't tell the handlers that are passed to it apart.
+view StartField(start: Month) {
+  claim never uses Storage.set except [desk.move_start]
+
+  (year, of_year) = (months.year_of(start), months.month_of_year(start))
+
+  <div class="start" role="group" aria-labelledby="start-label">
+    <span id="start-label">"Starts"</span>
+    <div>
+      <Step label="Start a month earlier" to={Month.of(start - 1)} icon={icons.chevron_left}/>
+      <span class="month-field">
+        <select
+          aria-label="Start, month"
+          value={of_year}
+          on.change={desk.move_start(months.month(year, value))}
+        >
+          <MonthOptions/>
+        </select>
+        <select
+          aria-label="Start, year"
+          value={year}
+          on.change={desk.move_start(months.month(value, of_year))}
+        >
+          <YearOptions/>
+        </select>
+      </span>
+      <Step label="Start a month later" to={Month.of(start + 1)} icon={icons.chevron_right}/>
+    </div>
+  </div>
+}
+
+view Step(label: Str, to: Month?, icon: icons.Drawing) {
   <button
     class="icon"
     aria-label={label}
     disabled={to is none}
     on.click={if to is some(start) { desk.move_start(start) }}
   >
-    children()
+    <Icon name={icon}/>
   </button>
 }

@@ -12,10 +12,12 @@ fn move_to(start: Month) {
 }
 
 pub view SlipPanel() {
-  live planned = desk.budget.planned_start
-  live start = desk.budget.project.start
-  live distance = @start - @planned
-  live found = slip.explain_slip(desk.budget, desk.tables.charges)
+  claim never uses Storage.set except [desk.move_start, desk.make_start_the_plan]
+
+  planned = desk.budget.planned_start
+  start = desk.budget.project.start
+  distance = start - planned
+  found = slip.explain_slip(desk.budget, desk.tables.charges)
 
   <section class="panel slip">
     <h2>"If the start slips"</h2>
@@ -23,14 +25,14 @@ pub view SlipPanel() {
       type="range"
       id="slip"
       aria-label="Months from the planned start"
-      aria-valuetext={months.long_text(@start)}
-      min={min(-6, @distance)}
-      max={max(18, @distance)}
-      value={@distance}
-      on.input={if Month.of(@planned + value) is some(month) { desk.move_start(month) }}
+      aria-valuetext={months.long_text(start)}
+      min={min(-6, distance)}
+      max={max(18, distance)}
+      value={distance}
+      on.input={if Month.of(planned + value) is some(month) { desk.move_start(month) }}
     />
-    <p class="when"><b>{months.long_text(@start)}</b>" "<span>{@found.title}</span></p>
-    if @distance == 0 {
+    <p class="when"><b>{months.long_text(start)}</b>" "<span>{found.title}</span></p>
+    if distance == 0 {
       <p class="muted">
         "Drag to try another start. Green lines move with it. Pinned lines and raises stay on the calendar, and both tables are redone."
       </p>
@@ -39,15 +41,13 @@ pub view SlipPanel() {
       </div>
     } else {
       <p class="change">
-        if @found.cents == 0 { "No change" } else { {money.signed_text(@found.cents)} }
+        if found.cents == 0 { "No change" } else { {money.signed_text(found.cents)} }
       </p>
-      <p class="muted">{@found.summary}</p>
-      <Parts parts={@found.parts} is_signed={true}/>
+      <p class="muted">{found.summary}</p>
+      <Parts parts={found.parts} is_signed={true}/>
       <div class="row">
-        <button class="small" on.click={move_to(@planned)}>"Back to the plan"</button>
-        <button class="small" on.click={desk.change(it => it.planned_start = it.project.start)}>
-          "Make this the plan"
-        </button>
+        <button class="small" on.click={move_to(planned)}>"Back to the plan"</button>
+        <button class="small" on.click={desk.make_start_the_plan()}>"Make this the plan"</button>
       </div>
     }
   </section>
