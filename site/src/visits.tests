@@ -1,5 +1,5 @@
 // Helpers for the page tests.
-import test_tabs { BrowserTab, css, open_tab }
+import test_tabs { BrowserTab, css, open_blank_tab, open_tab }
 import ./files
 import ./rules/budget { Budget }
 
@@ -29,6 +29,14 @@ pub fn go_to(tab: BrowserTab, screen: Str) { tab.click(css(".step-name", text: s
 pub fn open_at(screen: Str) -> BrowserTab {
   tab = open_tab("/")
   go_to(tab, screen)
+  tab
+}
+
+// Opens the page in a browser that has this text saved as its budget.
+pub fn open_with(saved: Str) -> BrowserTab {
+  tab = open_blank_tab()
+  tab.store(:local, "budget", saved)
+  tab.visit("/")
   tab
 }
 

@@ -1,0 +1,86 @@
+// The page runs as JavaScript, and plain tests run as native code. The two builds once read a line
+// differently, so these give both the same input, and compare what comes out.
+import test_tabs { BrowserTab, css, open_tab }
+import ./example
+import ./files
+import ./reading/drawn_lines { drawn_lines }
+import ./reading/reader
+import ./rules/budget { Budget }
+import ./rules/edits
+import ./rules/model
+import ./rules/money
+import ./rules/samples { Sketch }
+import ./rules/tables { tables_of }
+import ./visits { go_to, open_with, stored_budget }
+import ./writing/gaps { gaps_in }
+import ./writing/justification
+import ./writing/slip
+import ./writing/spreadsheet
+
+with test_tabs
+
+test "the page reads drawn lines, and confirms them in bulk, just as the plain build does" {
+  set_time_limit(5m)
+
+  // With the example's own clear line, the laptop makes enough to offer confirming in bulk.
+  pasted = (drawn_lines(each(0..20), 100) + ["laptop $2,000 up front"]).join("\n")
+  var budget = example.budget()
+  budget.lines.append(reader.read_lines(pasted, budget, edits.next_line_id(budget)))
+
+  tab = open_tab("/")
+  tab.paste("Budget lines", pasted)
+  tab.click("Read the lines")
+  expect_stored(tab, budget)
+
+  tab.click(css("#waiting .panel-head button"))
+  edits.confirm_clear_lines(edit budget)
+  expect_stored(tab, budget)
+  expect_figures(tab, budget)
+}
+
+test "the page shows and exports a drawn budget just as the plain build does" (sketch: Sketch) {
+  set_time_limit(5m)
+  budget = sketch.budget()
+  expect_figures(open_with(files.write(budget)), budget)
+}
+
+// The lines come first, so that a failure shows just the one that differs.
+fn expect_stored(tab: BrowserTab, budget: Budget) {
+  stored = stored_budget(tab)
+  for at, line in budget.lines { expect stored.lines.get(at) == line }
+  expect stored == budget
+}
+
+// Every figure in a table, row by row, in cents.
+fn shown(tab: BrowserTab, table: Str) -> List<Int?> {
+  tab.texts(css("#table-{table} .figure")).map(text => if text == "–" {
+    some(0)
+  } else {
+    text.replace(",", "").replace(".", "").to_int()
+  })
+}
+
+fn with_totals(rows: [List<Int>]) -> List<Int?> {
+  rows.flat_map(row => row + [row.sum()]).map(cents => some(cents))
+}
+
+fn expect_figures(tab: BrowserTab, budget: Budget) {
+  tables = tables_of(budget)
+  go_to(tab, "Recut budget")
+  tab.click("Show each line")
+  expect shown(tab, "project_years") == with_totals(model.by_project_year(budget))
+  expect shown(tab, "fiscal_years") == with_totals(model.by_fiscal_year(budget))
+
+  // A browser shows several spaces as one.
+  expect tab.texts(css(".gaps li")) == gaps_in(budget).map(gap => gap.words().list().join(" "))
+  expect tab.texts(css(".slip .part b"))
+    == slip.explain_slip(budget, tables.charges).parts.map(part => money.signed_text(part.cents))
+
+  tab.click("Download as CSV")
+  go_to(tab, "Justification")
+  tab.click("Download every period")
+  expect tab.downloads().map(file => file.text()) == [
+    "\u{feff}" + spreadsheet.as_csv(tables, budget),
+    justification.as_text(justification.all_periods(budget), tables, budget),
+  ]
+}
