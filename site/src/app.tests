@@ -3,6 +3,9 @@ import ./visits { enter, figures, go_to, open_at, paste_lines, total }
 
 with test_tabs
 
+const unreadable =
+  "The budget that was saved in this browser couldn't be read, so this is the example."
+
 test "the example's tables have the figures that were worked out by hand" {
   tab = open_at("Recut budget")
   expect tab.texts(css("#table-fiscal_years th small")) == [
@@ -96,11 +99,10 @@ test "the budget outlasts a reload, and two tabs don't undo each other's work" {
 
 test "a saved budget that's damaged is owned up to" {
   tab = open_at("Recut budget")
-  warning = "The budget that was saved in this browser couldn't be read, so this is the example."
-  expect not tab.is_visible(warning)
+  expect not tab.is_visible(unreadable)
   tab.store(:local, "budget", "\{oops")
   tab.reload()
-  expect tab.is_visible(warning)
+  expect tab.is_visible(unreadable)
 }
 
 test "no screen is wider than a phone" {
@@ -114,7 +116,7 @@ test "clicking and typing at random never breaks the page, or parts the totals" 
   tab = open_at(each("Lines", "Rules", "Recut budget"))
   tab.run_random_steps(60)
   tab.reload()
-  expect total(tab).starts_with("$")
+  expect total(tab).starts_with("$") and not tab.is_visible(unreadable)
 }
 
 test "the largest price, rates and length are still exact" {

@@ -1,7 +1,7 @@
 // Page tests for what leaves the page, and for whole budgets that come and go.
 import test_tabs { BrowserTab, css }
 import time
-import ./visits { enter, go_to, open_at, paste_lines, total }
+import ./visits { enter, go_to, open_at, open_file, paste_lines, total }
 
 with test_tabs
 
@@ -65,11 +65,6 @@ test "the downloaded justification covers every column of both tables" {
     "638,824.11", "256,903.16", "263,872.87", "118,048.08", "215,362.65", "260,696.71",
     "143,797.35", "18,967.40",
   ]
-}
-
-fn open_file(tab: BrowserTab, text: Str) {
-  tab.add_file("chosen.json", "application/json", text.bytes)
-  tab.type(css("input[type=file]"), "chosen.json")
 }
 
 test "a saved file opens as the same budget" {

@@ -1,7 +1,12 @@
 import ./example
+import ./rules/samples { Sketch }
 
 test "a budget reads back as it was written" {
   expect read(write(example.budget())) == example.budget()
+}
+
+test "a drawn budget reads back as it was written" (sketch: Sketch) {
+  expect read(write(sketch.budget())) == sketch.budget()
 }
 
 test "text that breaks a limit, or repeats an id, isn't a budget" {

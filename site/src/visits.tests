@@ -49,3 +49,8 @@ pub fn paste_lines(tab: BrowserTab, text: Str) {
 pub fn stored_budget(tab: BrowserTab) -> Budget {
   files.read(tab.stored(:local, "budget") else "") else panic("no budget is stored")
 }
+
+pub fn open_file(tab: BrowserTab, text: Str) {
+  tab.add_file("chosen.json", "application/json", text.bytes)
+  tab.type(css("input[type=file]"), "chosen.json")
+}

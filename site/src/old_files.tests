@@ -1,0 +1,81 @@
+// Page tests for a budget that an earlier version saved. The files in kept/ came from the Save and
+// CSV buttons of the first release (bf34d6e). They stand for what offices have, so never rewrite
+// them. When what's saved changes, add a pair from the version before the change.
+import test_tabs { BrowserTab, css }
+import ./visits { figures, go_to, open_at, open_file, open_with, paste_lines, total }
+
+with test_tabs
+
+// It has every basis, ending and overhead treatment, a shared cap, two raises, reordered
+// categories, a slipped start, costs that are left out, and unconfirmed lines.
+const saved: Str = embed "kept/first_release.budget.json"
+const exported: [u8] = embed "kept/first_release.csv"
+
+// It may be opened as a file, or be in the browser still.
+fn open_saved() -> BrowserTab {
+  if each(true, false) { return open_with(saved) }
+  tab = open_at("Lines")
+  open_file(tab, saved)
+  tab
+}
+
+fn rows_of_figures(csv: Str) -> List<Str> {
+  csv.lines().filter(row => row.bytes.last() is some('0'..='9'))
+}
+
+test "a budget from the first release has the figures that it had then" {
+  tab = open_saved()
+  go_to(tab, "Recut budget")
+  expect total(tab) == "$829,970.51" and tab.value("Project") == "Zoë’s “mudflat” survey"
+  expect figures(tab, "project_years", "Total")
+    == ["393,528.76", "315,422.65", "121,019.10", "829,970.51"]
+  expect tab.texts(css(".slip .when")) == ["November 2027 2 months later"]
+  expect tab.texts(css(".gaps li")) == [
+    "Nurse: $22,068.75 falls before the project starts, and is left out of both tables.",
+    "Conference: $2,500.00 falls before the project starts, and is left out of both tables.",
+    "Not confirmed, and so not counted: Publication fees, Tuition, Unicorn, Reagents for the pilot.",
+  ]
+
+  tab.click("Download as CSV")
+  (was, now) = (exported.utf8_lossy(), tab.downloads()[0].text())
+  expect rows_of_figures(was).size == 28 and rows_of_figures(now) == rows_of_figures(was)
+}
+
+test "its lines keep the readings and the guesses that they had" {
+  tab = open_saved()
+
+  // The first release took "rising 5%" for a share of the tuition.
+  expect tab.texts(css("#waiting .facts li:first-child"))
+    == ["$6,000 in total", "0.05 × $14,000 a year", "No price", "$500 in total"]
+  expect tab.texts(css("#waiting .doubt"))
+    == ["No date is given, so I spread it over the whole project."]
+  expect tab.texts(css("#waiting .line:nth-child(2) q"))
+    == ["Tuition $14,000 a year, rising 5% annually"]
+}
+
+test "its fixed dates are still fixed, and the rest still move" {
+  tab = open_saved()
+  tab.type("Start, year", "2028")
+  expect tab.texts(css("#confirmed .facts li:nth-child(2)")) == [
+    "Nov 2028 – Oct 2031, 36 months",
+    "Nov 2028 – Oct 2030, 24 months",
+    "Jun – Aug 2028, 3 months",
+    "Nov 2027",
+    "Nov 2028 – Oct 2031, 36 months",
+    "Nov 2028 – Oct 2031, 36 months",
+    "Nov 2029 – Oct 2031, 24 months",
+    "Mar 2028 – Aug 2029, 18 months",
+    "Jul 2027 – Jun 2028, 12 months",
+    "Oct 2027 – Oct 2031, 49 months",
+    "Nov 2028 – Jun 2029, 8 months",
+    "Nov 2028 – Oct 2029, 12 months",
+    "Nov 2030 – Oct 2031, 12 months",
+  ]
+}
+
+test "its keywords and usual pay still apply to a new line" {
+  tab = open_saved()
+  paste_lines(tab, "a technician in year 1")
+  expect tab.texts(css("#waiting h3")).last() == "Technician Staff and postdocs"
+  expect tab.texts(css("#waiting .facts li:first-child")).last() == "$52,000 a year"
+}
