@@ -11,7 +11,7 @@ import ./rules/model
 import ./rules/money
 import ./rules/samples { Sketch }
 import ./rules/tables { tables_of }
-import ./visits { go_to, open_with, stored_budget }
+import ./visits { go_to, open_with, stored_budget, total }
 import ./writing/gaps { gaps_in }
 import ./writing/justification
 import ./writing/slip
@@ -52,23 +52,27 @@ fn expect_stored(tab: BrowserTab, budget: Budget) {
 }
 
 // Every figure in a table, row by row, in cents.
-fn shown(tab: BrowserTab, table: Str) -> List<Int?> {
-  tab.texts(css("#table-{table} .figure")).map(text => if text == "–" {
-    some(0)
-  } else {
-    text.replace(",", "").replace(".", "").to_int()
+fn shown(tab: BrowserTab, table: Str) -> List<Int> {
+  tab.texts(css("#table-{table} .figure")).map(text => {
+    text.replace("–", "0").replace(",", "").replace(".", "").to_int()
+      else panic("{text} isn't a figure")
   })
 }
 
-fn with_totals(rows: [List<Int>]) -> List<Int?> {
-  rows.flat_map(row => row + [row.sum()]).map(cents => some(cents))
-}
+fn with_totals(rows: [List<Int>]) -> List<Int> { rows.flat_map(row => row + [row.sum()]) }
 
 fn expect_figures(tab: BrowserTab, budget: Budget) {
   tables = tables_of(budget)
+  by_project_year = with_totals(model.by_project_year(budget))
+  expect total(tab) == money.text(by_project_year.last() else panic("there's a total"))
+  expect tab.texts(css("#confirmed .cost"))
+    == budget.lines
+      .filter(line => line.is_confirmed and edits.obstacle(line, budget) is none)
+      .map(line => money.text(model.costs_of(line, budget).sum(paid => paid.amount)))
+
   go_to(tab, "Recut budget")
   tab.click("Show each line")
-  expect shown(tab, "project_years") == with_totals(model.by_project_year(budget))
+  expect shown(tab, "project_years") == by_project_year
   expect shown(tab, "fiscal_years") == with_totals(model.by_fiscal_year(budget))
 
   // A browser shows several spaces as one.
