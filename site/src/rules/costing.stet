@@ -129,8 +129,6 @@ fn monthly_amounts(cost: Cost, prices: [Int]) -> List<Int> {
   bottom = cost.quantity.bottom * months_per_price
   prove every count in 0..=prices.size {
     (due[..count].sum() + bottom / 2) / bottom == cost_of_first(count, cost, prices)
-  } by {
-    exact_cost.adding_half_rounds(due[..count].sum(), bottom)
   }
 
   money.shares(due, bottom)

@@ -102,6 +102,8 @@ pub spec fn is_spread(
   }
 }
 
+// These lemmas are only steps in other proofs.
+
 pub proof fn prices_never_fall(earlier: Int, later: Int, cost: Cost, raises: [Raise]) {
   require earlier <= later
   decreases later - earlier
@@ -117,11 +119,6 @@ pub proof fn more_raises_are_no_less(price: Int, raises: [Raise], count: Int, mo
   if count < raises.size {
     more_raises_are_no_less(price, raises[..raises.size - 1], count, month)
   }
-}
-
-pub proof fn adding_half_rounds(top: Int, bottom: Int) {
-  require top >= 0 and bottom > 0
-  claim (top + bottom / 2) / bottom == nearest(top, bottom)
 }
 
 proof fn shares_add_up(shares: [Share], cost: Cost, span: Span, raises: [Raise], rate: Percent) {

@@ -156,10 +156,9 @@ proof fn carrying_rounds_each_year(carries: [Int], charges: [Charge], budget: Bu
   require are_left_over(carries, charges, budget) and keeps_caps(charges, budget)
   require every charge in charges { charge.eligible >= 0 }
   claim is_exact_each_year(charges, budget) and keeps_both_rules(charges, budget)
-
-  prove every year in 0..10 { eligible_sum(in_year(charges, budget.project, year)) >= 0 }
 }
 
+// Both rules held before each charge was added.
 spec fn held_on_the_way(charges: [Charge], budget: Budget) -> Bool {
   opaque
   every count in 0..charges.size { keeps_both_rules(charges[..count], budget) }
@@ -170,6 +169,7 @@ proof fn one_step_further(charges: [Charge], next: Charge, budget: Budget) {
   claim held_on_the_way(charges + [next], budget)
 }
 
+// In date order, what's charged by a month's end is some of the first charges.
 proof fn months_end_on_the_way(charges: [Charge], budget: Budget) {
   require held_on_the_way(charges, budget) and keeps_both_rules(charges, budget)
   require are_in_date_order(charges.map(charge => charge.entry))
@@ -184,12 +184,7 @@ proof fn early_charges_come_first(charges: [Charge], month: Int) {
   require are_in_date_order(charges.map(charge => charge.entry))
   claim identical(until(charges, month), charges[..until(charges, month).size])
 
-  if charges.last() is some(last) {
-    if last.entry.share.month <= month {
-      prove every at in 0..charges.size { charges[at].entry.share.month <= month }
-      filter_all(charges, charge => charge.entry.share.month <= month)
-    } else {
-      early_charges_come_first(charges[..charges.size - 1], month)
-    }
+  if charges.last() is some(last) and last.entry.share.month > month {
+    early_charges_come_first(charges[..charges.size - 1], month)
   }
 }
