@@ -7,6 +7,7 @@ it has only been tried in Chromium.
 
     stet run --watch    # serves it at http://127.0.0.1:8080
     stet test           # runs the tests, some of them in Chromium
+    stet test --js      # runs the plain tests as JavaScript too, which is worth it after an upgrade
     stet prove          # proves the claims
     stet release        # writes the site to site/dist
 
@@ -61,28 +62,57 @@ want, buy and hire.
 **Proved,** for every budget whose recut finishes without a panic, such as an overflow:
 
 - **Both tables add up to the same total, to the cent,** and so does each of their other rows. Each
-  cell is the sum of what was charged in its months. (`tables_of`)
-- **Overhead never touches an excluded cost, or the part above a cap.** An excluded cost bears none.
-  Under a cap, exactly the lesser of the cap and the cost is eligible, and any other cost is eligible
-  in full. Each project year's overhead is the rate times what's eligible that year, rounded to the
-  nearest cent. (`recut`)
+  cell is the sum of what was charged in its months. One table's columns are the project's years and
+  the other's are the fiscal years, with no gap or overlap. (`tables_of`)
+- **Each column adds up from top to bottom,** and so does the column of totals. Lines make their
+  category, categories and benefits make the direct costs, and those and overhead make the total.
+  Every category has one row, as does every confirmed line in one. (`tables_of`, columns.stet)
+- **Overhead never touches an excluded cost, or the part above a cap.** An excluded cost bears none,
+  and one with no cap is eligible in full. A cap is used up in date order: by the end of any month,
+  just the lesser of the cap and the cost so far has been eligible. A project year's overhead so far
+  is the rate times what's eligible so far, rounded to the nearest cent. (`recut`)
+- **A line costs just what it should in each month.** Raises compound from their dates, and each is
+  rounded to the cent. The line's running total is its quantity times its prices so far, to the
+  nearest cent, and its running benefits are their rate times that. So a total, or a line with no
+  raise, comes to what a calculator gives, and no rate of pay ever falls. (`spread`, exact_cost.stet)
+- **No cost is dropped or counted twice.** A confirmed line is charged that cost once in each of its
+  months inside the project, and the rest of it is counted as left out. It goes uncosted only if it
+  has no category, price or months, or would pass a billion dollars. Nothing is charged for an
+  unconfirmed line, or outside the project. (`recut`, `shares_of`, `omission`)
 - **Moving the start date moves relative items and leaves fixed-date items in place.** A relative
   line moves by just as many months. A line with fixed dates keeps its months, and its cost and
   benefits in each. A line with one fixed end keeps that end, and its other end moves.
   (`a_slip_moves_only_what_is_relative`, `a_slip_leaves_a_fixed_cost_alone`)
-- **No cost is dropped or counted twice.** A confirmed line that can be costed is charged all that it
-  costs inside the project. Nothing is charged for an unconfirmed line, or outside the project.
-  (`recut`)
+- **The controls that move the start change no line and no rule.** Those are the arrows, the month
+  and the year, the slider, the likely delays and "Back to the plan". They can save nothing but the
+  start, and the planned start. (`StartField`, `SlipPanel`, `desk.move_start`)
+- **Confirming in bulk passes over every line that has a guess,** shares a cap or can't be costed. It
+  confirms all the rest, and changes nothing else. A new reading is unconfirmed, and has a guess if
+  any of its words are marked as unused. (`confirm_clear_lines`, `read_lines`)
+
+**Where the proofs stop.** They end at the figures, and say nothing of what's drawn or exported, or
+of the JavaScript that the compiler writes. They trust the browser's storage to apply the change that
+it's given. They take a line's reading and its guesses as they find them, and likewise which names
+count as the same. That each control picks the month that it says, and that the bulk button calls
+`confirm_clear_lines` and does no more, is only tested.
+
+**Checked as it runs.** Any other edit that would move the start is refused (`desk.change`). That
+leaves Undo, Redo, New, Open and Example, which put a whole budget in place. A file or a stored
+budget is refused if it breaks a limit or repeats an id.
 
 **Only tested:**
 
-- Reading the pasted words, with all that "How a line is read" says. That's tried on generated lines.
-  The reader knows common English phrasings and can misread others, which is why you confirm each.
-- What a line costs in each month, with its raises and benefits. That's compared with figures worked
-  by hand, and with a plain model on generated budgets.
-- That a cap is used up by the earliest months, and which names count as the same.
-- That columns add up from top to bottom, and that an explanation's parts add up to its figure.
-- All that the page draws, saves and exports, and the warnings about what's left out, or would be.
+- Reading the pasted words, with the rest of what "How a line is read" says. That's tried on
+  generated lines. The reader knows common English phrasings and can misread others, which is why
+  you confirm each.
+- That the page's build agrees with the plain one, as it once didn't. Both read 2,000 drawn lines,
+  and must give the same readings. The page's tables for those, and for some 200 drawn budgets, must
+  match an exact model to the cent, and its exports must match the plain build's. (builds.tests)
+- That a budget which the first release saved still opens, with the same readings and figures. When
+  what's saved changes, add a file from the version before. (old_files.tests)
+- Which names count as the same, what the years are called, and the order of the rows.
+- That an explanation's parts add up to its figure, and what a slip is said to cost or leave out.
+- All that the page draws, saves and exports, the wording of its warnings, and Undo.
 
 ## Where the brief is silent
 
@@ -108,6 +138,11 @@ The first three are the ones that an office is likeliest to want otherwise.
 
 It's all in site/src. rules/ has the stages and the claims, with no vars or views. reading/ turns
 words into lines, writing/ turns figures into words, views/ draws, and desk.stet holds the budget.
+exact_cost.stet and model.tests each say over again what the stages should give. Don't merge them
+with the stages, or one slip would change both.
+
+In the page's build, Stet 56 takes `none == some(:all_year)` as true, where the variant also has a
+case that holds a value. Compare such an optional with `is`.
 
 It uses Stet's look, data_table, sortable, undo, uploads, icons, dialog, menus, tabs, toasts, tooltips
 and shortcuts. Two parts that might have fitted were left. The categories are a sortable list of
