@@ -93,6 +93,17 @@ test "work isn't replaced unless the officer agrees" {
   expect total(tab) == "$720,489.64"
 }
 
+test "rules that have no lines yet are work too" {
+  tab = open_at("Lines")
+  tab.click("New")
+  go_to(tab, "Rules")
+  enter(tab, "Overhead %", "61")
+  tab.click("Example")
+  expect tab.is_visible("Replace the open budget?")
+  tab.click("Cancel")
+  expect tab.value("Overhead %") == "61.00"
+}
+
 test "a new budget keeps the rules, and its first start date isn't a slip" {
   tab = open_at("Justification")
   tab.click("New")
