@@ -1,7 +1,10 @@
 // Page tests for what leaves the page, and for whole budgets that come and go.
 import test_tabs { BrowserTab, css }
 import time
-import ./visits { enter, go_to, open_at, open_file, paste_lines, total }
+import ./example
+import ./files
+import ./rules/budget { Budget }
+import ./visits { enter, go_to, open_at, open_file, open_with, paste_lines, stored_budget, total }
 
 with test_tabs
 
@@ -102,6 +105,41 @@ test "rules that have no lines yet are work too" {
   expect tab.is_visible("Replace the open budget?")
   tab.click("Cancel")
   expect tab.value("Overhead %") == "61.00"
+}
+
+// Makes one entry, in any part of a budget but its start.
+fn make_an_entry(edit budget: Budget, part: Str) {
+  match part {
+    "title" => budget.title = "Mudflats"
+    "length" => budget.project.months = 60
+    "fiscal year" => budget.fiscal_year_start = 10
+    "overhead" => budget.overhead_rate = 61
+    "category" => budget.categories[0].benefits = 41
+    "raise" => budget.raises.clear()
+    "usual pay" => budget.pay_scale[0].pay = 48_000
+    "line" => budget.lines.push(example.budget().lines[0])
+    else => panic("a budget has no such part")
+  }
+}
+
+test "the page asks just when replacing the budget would lose an entry" {
+  part =
+    each("title", "length", "fiscal year", "overhead", "category", "raise", "usual pay", "line")
+  var budget = Budget { ..example.budget(), title: "", lines: [] }
+  make_an_entry(edit budget, part)
+  tab = open_with(files.write(budget))
+  button = each("New", "Example", "Open")
+  if button == "Open" { open_file(tab, files.write(example.budget())) } else { tab.click(button) }
+
+  // A new budget keeps the rules and the length.
+  if button == "New" and part is not "title" | "line" {
+    kept = stored_budget(tab)
+    expect not tab.is_visible("Replace the open budget?")
+    expect kept
+      == Budget { ..budget.starting(kept.project.start), planned_start: kept.planned_start }
+  } else {
+    expect tab.is_visible("Replace the open budget?") and stored_budget(tab) == budget
+  }
 }
 
 test "a new budget keeps the rules, and its first start date isn't a slip" {
