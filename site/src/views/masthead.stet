@@ -16,16 +16,22 @@ import ./screens
 // The browser keeps one budget, and Undo doesn't outlast a reload, so it asks before replacing
 // work.
 fn replace_with(next: Budget) {
-  has_work = not desk.budget.lines.is_empty() and desk.budget != example.budget()
   detail =
     "This browser keeps one budget at a time. To come back to this one, save it as a file first."
-  if has_work
+  if would_lose_work(desk.budget, next)
       and not await dialog.confirm("Replace the open budget?", detail: detail, accept: "Replace") {
     return
   }
 
   desk.replace(next)
   screens.show(:lines)
+}
+
+// What came with the page isn't work, and rules aren't lost if the next budget has them too.
+fn would_lose_work(open: Budget, next: Budget) -> Bool {
+  if open == example.budget() { return false }
+  start = open.project.start
+  open != edits.fresh(next, start) and open != edits.fresh(example.budget(), start)
 }
 
 action start_afresh() {
