@@ -104,7 +104,7 @@ test "rules that have no lines yet are work too" {
   tab.click("Example")
   expect tab.is_visible("Replace the open budget?")
   tab.click("Cancel")
-  expect tab.value("Overhead %") == "61.00"
+  expect stored_budget(tab).overhead_rate == 61
 }
 
 // Makes one entry, in any part of a budget but its start.
