@@ -124,6 +124,15 @@ test "a correction that's abandoned changes nothing, and isn't there next time" 
   expect tab.value("Price in $") == "62000.00"
 }
 
+test "a line that's being edited doesn't overwrite one that another tab has added" {
+  (tab, other) = (open_tab("/"), open_tab("/"))
+  tab.click("Edit Publication fees")
+  other.click("Remove Publication fees")
+  paste_lines(other, "microscope $250,000 in month 2")
+  tab.click("Save and confirm")
+  expect other.is_visible("Edit Microscope") and other.is_visible("Edit Publication fees")
+}
+
 test "a second line with a subaward's name says that it shares the cap, and isn't confirmed in bulk" {
   tab = open_tab("/")
   paste_lines(tab, "Subaward to Coastal State, $10,000 in year 1\nlaptop $2,000 up front")
