@@ -93,7 +93,22 @@ pub fn remove_line(edit budget: Budget, id: Int) { budget.lines.retain(line => l
 
 // Saving a line confirms it, since the officer has just been through all its fields. One that's
 // new, or that another tab has removed meanwhile, goes at the end.
-pub fn save_line(edit budget: Budget, line: Line) {
+pub fn save_line(edit budget: Budget, original: Line, line: Line) {
+  claim identical(budget, Budget { ..old budget, lines: budget.lines })
+  claim budget.lines.size
+    == old budget.lines.size + if old budget.lines.has(original) { 0 } else { 1 }
+
+  // No line is lost but the one that the officer was shown.
+  claim every at, was in old budget.lines { was == original or identical(budget.lines[at], was) }
+  claim any saved in budget.lines {
+    identical(saved, Line {
+      ..line,
+      id: saved.id,
+      doubts: [],
+      is_confirmed: ledger.obstacle_to(line, old budget) is none,
+    })
+  }
+
   saved = Line { ..line, doubts: [], is_confirmed: obstacle(line, budget) is none }
   if budget.lines.find_where(other => other.id == line.id) is some(at) {
     budget.lines[at] = saved

@@ -59,8 +59,8 @@ view LineForm(original: Line) {
     not @name.is_blank() and @how_many is not none and edits.obstacle(@line, desk.budget) is none
 
   fn save() {
-    finished = copy @line
-    desk.change(it => edits.save_line(edit it, finished))
+    (shown, finished) = (copy original, copy @line)
+    desk.change(it => edits.save_line(edit it, shown, finished))
     @editing = none
   }
 
