@@ -133,6 +133,16 @@ test "a line that's being edited doesn't overwrite one that another tab has adde
   expect other.is_visible("Edit Microscope") and other.is_visible("Edit Publication fees")
 }
 
+test "the editor says so when another tab has changed its line" {
+  warning = "Another tab has changed or removed this line, so saving adds it as a new one."
+  (tab, other) = (open_tab("/"), open_tab("/"))
+  tab.click("Edit Publication fees")
+  other.click("Remove Postdoc")
+  expect not tab.is_visible(warning)
+  other.click("Confirm Publication fees")
+  expect tab.is_visible(warning)
+}
+
 test "a second line with a subaward's name says that it shares the cap, and isn't confirmed in bulk" {
   tab = open_tab("/")
   paste_lines(tab, "Subaward to Coastal State, $10,000 in year 1\nlaptop $2,000 up front")

@@ -92,7 +92,8 @@ spec fn only_lines_differ(was: Budget, now: Budget) -> Bool {
 pub fn remove_line(edit budget: Budget, id: Int) { budget.lines.retain(line => line.id != id) }
 
 // Saving a line confirms it, since the officer has just been through all its fields. One that's
-// new, or that another tab has removed meanwhile, goes at the end.
+// new, or that another tab has changed or removed meanwhile, goes at the end. Its id alone won't do
+// to find it, since that may have passed to another line.
 pub fn save_line(edit budget: Budget, original: Line, line: Line) {
   claim identical(budget, Budget { ..old budget, lines: budget.lines })
   claim budget.lines.size
@@ -110,8 +111,8 @@ pub fn save_line(edit budget: Budget, original: Line, line: Line) {
   }
 
   saved = Line { ..line, doubts: [], is_confirmed: obstacle(line, budget) is none }
-  if budget.lines.find_where(other => other.id == line.id) is some(at) {
-    budget.lines[at] = saved
+  if budget.lines.find_where(other => other == original) is some(at) {
+    budget.lines[at] = Line { ..saved, id: original.id }
   } else {
     budget.lines.push(Line { ..saved, id: next_line_id(budget) })
   }

@@ -99,6 +99,11 @@ view LineForm(original: Line) {
     </div>
     <TimingFields when={edit @when} project={desk.budget.project}/>
     <Preview line={@line} has_quantity={@how_many is not none}/>
+    if original.id != edits.no_id and not desk.budget.lines.has(original) {
+      <p class="alert warning" role="alert">
+        "Another tab has changed or removed this line, so saving adds it as a new one."
+      </p>
+    }
     <footer>
       <button type="button" on.click={@editing = none}>"Cancel"</button>
       <button class="primary" disabled={not @is_complete}>"Save and confirm"</button>
