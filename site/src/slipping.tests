@@ -115,6 +115,28 @@ test "a new start can become the plan that later slips are measured from" {
   expect tab.texts(css(".slip .when")) == ["August 2030 1 month earlier"]
 }
 
+// Drags along the slider in even steps. Its ends are at 0 and 1.
+fn drag_slider(tab: BrowserTab, from: F64, to: F64, steps: Int) {
+  tab.resize(1280, 900)
+  box = tab.bounding_box(css("#slip"))
+  for step in 0..=steps {
+    along = from + (to - from) * F64(step) / F64(steps)
+    tab.point_at(css("#slip"), box.width * along, box.height / 2.0)
+    if step == 0 { tab.pointer_down() }
+  }
+
+  tab.pointer_up()
+}
+
+test "dragging six months along the slider moves a budget with no lines by six months" {
+  tab = open_at("Lines")
+  tab.click("New")
+  go_to(tab, "Recut budget")
+  start = stored_budget(tab).project.start
+  drag_slider(tab, 0.25, 0.5, 20)
+  expect stored_budget(tab).project.start - start == 6
+}
+
 test "on the timeline a relative bar slides and a fixed one stays" {
   tab = open_at("Recut budget")
   tab.resize(1280, 900)
