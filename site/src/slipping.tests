@@ -1,8 +1,9 @@
 // Page tests for a start date that slips.
 import test_tabs { BrowserTab, becomes_true, css }
 import ./example
+import ./files
 import ./rules/money
-import ./visits { figures, go_to, open_at, paste_lines, stored_budget, total }
+import ./visits { figures, go_to, open_at, open_with, paste_lines, stored_budget, total }
 
 with test_tabs
 
@@ -135,6 +136,21 @@ test "dragging six months along the slider moves a budget with no lines by six m
   start = stored_budget(tab).project.start
   drag_slider(tab, 0.25, 0.5, 20)
   expect stored_budget(tab).project.start - start == 6
+}
+
+test "a drag ends in the month that's under the pointer, however many steps it takes" {
+  set_time_limit(3m)
+  var budget = example.budget()
+  slip = each(0, 36, -30)
+  budget.project.start += slip
+  if slip == 0 and each(false, true) { budget.lines.clear() }
+  tab = open_with(files.write(budget))
+  go_to(tab, "Recut budget")
+
+  // The slider reaches from six months early to eighteen late, or else as far as the start.
+  (earliest, latest) = (min(slip, -6), max(slip, 18))
+  drag_slider(tab, each(0.02, 0.98), 0.5, 8)
+  expect stored_budget(tab).project.start == budget.planned_start + (earliest + latest) / 2
 }
 
 test "on the timeline a relative bar slides and a fixed one stays" {
