@@ -151,6 +151,10 @@ test "a drag ends in the month that's under the pointer, however many steps it t
   (earliest, latest) = (min(slip, -6), max(slip, 18))
   drag_slider(tab, each(0.02, 0.98), 0.5, 8)
   expect stored_budget(tab).project.start == budget.planned_start + (earliest + latest) / 2
+
+  // Once it's let go, it counts from the plan again.
+  moved = stored_budget(tab)
+  expect tab.value(slider) == "{moved.project.start - moved.planned_start}"
 }
 
 test "on the timeline a relative bar slides and a fixed one stays" {

@@ -21,16 +21,7 @@ pub view SlipPanel() {
 
   <section class="panel slip">
     <h2>"If the start slips"</h2>
-    <input
-      type="range"
-      id="slip"
-      aria-label="Months from the planned start"
-      aria-valuetext={months.long_text(start)}
-      min={min(-6, distance)}
-      max={max(18, distance)}
-      value={distance}
-      on.input={if Month.of(planned + value) is some(month) { desk.move_start(month) }}
-    />
+    <Slider planned={planned} start={start}/>
     <p class="when"><b>{months.long_text(start)}</b>" "<span>{found.title}</span></p>
     if distance == 0 {
       <p class="muted">
@@ -51,6 +42,36 @@ pub view SlipPanel() {
       </div>
     }
   </section>
+}
+
+// The slider counts months from `origin`.
+data Scale { origin: Month, earliest: Int, latest: Int }
+
+// A move can change the scale, which would put another month under the pointer. So it's held for as
+// long as a drag lasts. Inside the view, a var would widen SlipPanel's claim to the whole page.
+var held: Scale? = none
+
+view Slider(planned: Month, start: Month) {
+  scale = @held else Scale {
+    origin: planned,
+    earliest: min(-6, start - planned),
+    latest: max(18, start - planned),
+  }
+
+  <input
+    type="range"
+    id="slip"
+    aria-label="Months from the planned start"
+    aria-valuetext={months.long_text(start)}
+    min={scale.earliest}
+    max={scale.latest}
+    value={start - scale.origin}
+    on.input={if Month.of(scale.origin + value) is some(month) { desk.move_start(month) }}
+    on.pointerdown={@held = scale}
+    on.pointerup={@held = none}
+    on.pointercancel={@held = none}
+    on.blur={@held = none}
+  />
 }
 
 // A likely delay and its cost, which a press tries out. A cost that drops out is no saving.
