@@ -57,6 +57,17 @@ test "a likely delay says what it would leave out, so that it doesn't pass for a
   expect trials[3] == "12 months later −$48,036.30 $55,776.00 would be left out"
 }
 
+test "a likely delay names a line that its fixed end would cut short" {
+  tab = open_at("Lines")
+  paste_lines(tab, "nurse $120,000 a year until December 2027")
+  tab.click("Confirm Nurse")
+  go_to(tab, "Recut budget")
+  trials = tab.texts(css(".trials button"))
+  expect trials[0] == "1 month later −$19,400.83 Nurse would be cut short"
+  expect trials[2]
+    == "6 months later −$123,617.01 $48,000.00 would be left out Nurse would be cut short"
+}
+
 // The sum of the amounts in some text, in cents.
 fn cents_in(text: Str) -> Int {
   text.words()
