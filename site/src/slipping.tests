@@ -3,6 +3,9 @@ import test_tabs { BrowserTab, becomes_true, css }
 import ./example
 import ./files
 import ./rules/money
+import ./rules/months { month }
+import ./rules/samples
+import ./rules/timing { Ending, Point }
 import ./visits { figures, go_to, open_at, open_with, paste_lines, stored_budget, total }
 
 with test_tabs
@@ -66,6 +69,26 @@ test "a likely delay names a line that its fixed end would cut short" {
   expect trials[0] == "1 month later −$19,400.83 Nurse would be cut short"
   expect trials[2]
     == "6 months later −$123,617.01 $48,000.00 would be left out Nurse would be cut short"
+}
+
+test "however a line is timed, a delay that takes months from it says so" {
+  start: Point = each(Point.project_month(1), Point.date(month(2027, 11)))
+  end = each(
+    Ending.with_project,
+    Ending.after(5),
+    Ending.through(:project_month(8)),
+    Ending.through(:date(month(2028, 1))),
+  )
+  budget = samples.budget_of([samples.line("Lease", samples.equipment, 100, :monthly, start, end)])
+  tab = open_with(files.write(budget))
+  go_to(tab, "Recut budget")
+  trial = ".trials button:nth-child({each(1..=4)})"
+  (before, notes) = (cents_in(total(tab)), tab.texts(css("{trial} small")))
+  tab.click(css(trial))
+
+  // Its price never changes, so it only costs less if it has fewer months.
+  if cents_in(total(tab)) < before { expect notes.size == 1 }
+  if budget.lines[0].timing.anchoring() == :relative { expect notes.is_empty() }
 }
 
 // The sum of the amounts in some text, in cents.
