@@ -125,7 +125,7 @@ The first three are the ones that an office is likeliest to want otherwise.
 - **A month with no year,** such as "March", is the next one from the start date, and is fixed. The
   reading says so, and Edit can tie it to the project instead.
 - A line with a fixed end gets shorter as the start slips, and the months that it loses don't count
-  as left out. The warnings give no amount for them, and so neither does a likely delay.
+  as left out. The warnings give no amount for them, and a likely delay just names the line.
 - Pay is taken as quoted before every listed raise, even one that comes before the project. Raises
   compound, and don't apply to a sum that's given as a total.
 - A project year is twelve months from the start, and the last may be short. A fiscal year is named

@@ -16,7 +16,13 @@ input { width: 100% }
   font-variant-numeric: tabular-nums;
 }
 
-.left-out { flex-basis: 100%; color: var(--problem-text); text-align: end; white-space: normal }
+.left-out, .cut-short {
+  flex-basis: 100%;
+  color: var(--problem-text);
+  text-align: end;
+  white-space: normal;
+}
+
 .row { margin-top: auto }
 
 @media print { .slip { display: none } }

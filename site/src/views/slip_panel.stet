@@ -84,5 +84,8 @@ view Trial(delay: Int) {
     if slip.left_out_text(start, desk.budget) is some(note) {
       " "<small class="left-out">{note}</small>
     }
+    if slip.cut_short_text(start, desk.budget) is some(note) {
+      " "<small class="cut-short">{note}</small>
+    }
   </button>
 }

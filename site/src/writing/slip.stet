@@ -58,6 +58,17 @@ fn left_out(budget: Budget) -> Int {
   })
 }
 
+// A line with a fixed end loses months to a delay. They're no longer its own, so no warning has an
+// amount for them.
+pub fn cut_short_text(start: Month, budget: Budget) -> Text? {
+  delayed = budget.starting(start).project
+  names = budget.lines
+    .filter(line => line.is_confirmed
+      and line.timing.span(delayed).size() < line.timing.span(budget.project).size())
+    .map(line => line.name)
+  if names.is_empty() { none } else { "{names.join(", ")} would be cut short" }
+}
+
 pub fn distance_text(slip: Int) -> Text {
   if slip == 0 { return "As planned" }
   "{slip.abs().with_noun("month")} {if slip > 0 { "later" } else { "earlier" }}"
