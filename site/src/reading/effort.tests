@@ -67,3 +67,20 @@ expect doubts("Undergrads, 400 hours each at $15/hr in year 1")
   == ["The price is for each, so check how many there are."]
 
 expect is_clear(each("Undergrad, $15/hr x 400 hours, Y1", "Undergrad, 400 hours x $15/hr, Y1"))
+
+test "a number that may not say how many is a guess" {
+  expect not is_clear(
+    each(
+      "Tech grade 7 at $50,000 a year",
+      "Sequencer model 3 at $250,000 in month 2",
+      "500 mL reagent at $300 in year 1",
+      "2.1 Postdoc at $60,000 a year",
+      "Postdoc 12 x $5,000/month",
+    )
+  )
+}
+
+test "a year isn't how many" {
+  text = "Postdoc at $60,000 a year for 2028"
+  expect reading(text).starts_with("$60,000 a year") and not is_clear(text)
+}
