@@ -1,3 +1,4 @@
+import ../rules/quantity
 import ./pasting { is_clear, pasted, reading }
 
 test "hours a week for some weeks are that many hours in all" {
@@ -83,4 +84,36 @@ test "a number that may not say how many is a guess" {
 test "a year isn't how many" {
   text = "Postdoc at $60,000 a year for 2028"
   expect reading(text).starts_with("$60,000 a year") and not is_clear(text)
+}
+
+type Figure = Int where 2 <= it <= 2100
+
+// In these a # is a grade, a model, a size, a year, a place in a list or a number of payments.
+const numbered_things: List<Text> = [
+  "Technician grade #", "Postdoc #", "Sequencer model #", "Laptop #\"", "# mL reagent",
+  "# GB laptops", "# well plate kits", "Conference (#)", "Reagents for #", "(#) Postdoc",
+  "#.1 Supplies", "#x microscope lens", "Postdoc, # salary",
+]
+
+test "a number that only describes a thing never multiplies its price in silence" (
+  figure: Figure,
+  thing: u8,
+  price: u8,
+) {
+  prices: List<Text> = ["at $900", "at $900 each", "@ $900 a year", "$900 each per month", "$900"]
+  text = numbered_things[thing % numbered_things.size].replace("#", "{figure}")
+    + " {prices[price % prices.size]} in year 1"
+  expect pasted(text).quantity == quantity.one or not is_clear(text)
+}
+
+// In these a # is how many.
+const counted_things: List<Text> = [
+  "# laptops at $900", "# new field laptops at $900 each", "laptops, # at $900 each",
+  "laptop x# at $900", "laptop, # x $900", "laptop $900 x #", "# x laptops at $900",
+  "# postdocs at $900 a year", "# staff at $900 a year", "trips, # at $900 each per year",
+]
+
+test "a number that plainly counts things is no guess" (figure: Figure, thing: u8) {
+  text = "Year 1: " + counted_things[thing % counted_things.size].replace("#", "{figure}")
+  expect pasted(text).quantity == quantity.fraction(figure, 1) and is_clear(text)
 }
