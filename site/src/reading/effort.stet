@@ -1,7 +1,8 @@
 // How many of a thing a line asks for, and how much of a person's time.
+import ../rules/months
 import ../rules/quantity { Quantity }
 import ./numbers
-import ./prices
+import ./prices { Price }
 import ./shares
 import ./words { Words }
 
@@ -108,6 +109,49 @@ pub fn find_count(words: Words, noun: Str? = none) -> Count? {
   }
 
   none
+}
+
+// Whether the words leave no doubt that it says how many, and isn't a grade, a model or a size.
+pub fn Count.is_plain(self, words: Words, price: Price?) -> Bool {
+  // A line's first number may be its place in a list, as in "2.1 Supplies".
+  if @from == 0 and words.spelling(0).has('.') { return false }
+  if names_several(words, @to) { return true }
+  if words.is_unread_word(@to) and words.at(@to) != "at" { return false }
+
+  // "12 x $500 a month" may well be twelve months.
+  has_x = any at in @from..=@to { words.spelling(at) == "x" }
+  if has_x { return price?.basis is not some(:yearly | :monthly) }
+
+  // As in "trips, 2 at $900 each".
+  not words.is_unread_word(@from - 1)
+    and words.is_one_of(@to, "at|@")
+    and price?.scope is some(:for_each)
+}
+
+const measures = "ml|ul|µl|l|liter|liters|mg|g|kg|mm|cm|m|inch|inches|ft|gb|tb|mhz|ghz|w|kw|bit|"
+  + "core|channel|port|well"
+
+// Whether a plural comes next, as in "new laptops" or "half-time nurses".
+fn names_several(words: Words, from: Int) -> Bool {
+  var at = from
+  while words.role(at) == some(:quantity) { at += 1 }
+  if words.is_one_of(at, measures) { return false }
+  while words.is_unread_word(at) and not words.is_one_of(at, "at|for|in|on|of|to|with|and|plus") {
+    if is_plural(words.at(at)) { return true }
+    at = words.past_hyphen(at + 1)
+  }
+
+  false
+}
+
+// "Glass", "apparatus", "analysis", "optics" and "lens" only look it.
+fn is_plural(word: Str) -> Bool {
+  if word is "people" | "staff" | "faculty" | "mice" { return true }
+  word.ends_with("s") and not ["ss", "us", "is", "ics", "lens"].any(end => word.ends_with(end))
+}
+
+pub fn Count.may_be_a_year(self, words: Words) -> Bool {
+  months.first_year <= (words.spelling(@from).to_int() else 0) <= months.last_year
 }
 
 fn effort(text: Str) -> Text? {

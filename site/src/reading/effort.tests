@@ -77,6 +77,7 @@ test "a number that may not say how many is a guess" {
       "500 mL reagent at $300 in year 1",
       "2.1 Postdoc at $60,000 a year",
       "Postdoc 12 x $5,000/month",
+      "2028 conference trips at $3,000 in year 1",
     )
   )
 }
@@ -115,5 +116,6 @@ const counted_things: List<Text> = [
 
 test "a number that plainly counts things is no guess" (figure: Figure, thing: u8) {
   text = "Year 1: " + counted_things[thing % counted_things.size].replace("#", "{figure}")
-  expect pasted(text).quantity == quantity.fraction(figure, 1) and is_clear(text)
+  expect pasted(text).quantity == quantity.fraction(figure, 1)
+  expect is_clear(text) or 2000 <= figure <= 2099  // That may be a year.
 }

@@ -69,6 +69,13 @@ fn findings_in(edit words: Words, budget: Budget, has_usual_pay: Bool) -> Findin
     words.mark(hours.from, hours.to, :unused)
   }
 
+  // "For 2028" is no count, though "2028 vials" may be.
+  while effort.find_count(words) is some(count)
+      and count.may_be_a_year(words)
+      and not count.is_plain(words, price) {
+    words.mark(count.from, count.to, :unused)
+  }
+
   Findings {
     price,
     basis,
@@ -192,6 +199,11 @@ fn settle_quantity(edit line: Line, edit words: Words, found: Findings, is_pay: 
   if part is none and found.part is some(dropped) { words.mark(dropped.from, dropped.to, :unused) }
   var factors = [part?.value, found.units?.count].filter_map(factor => factor)
   if found.count is some(count) and is_for_each(edit line, count, found, is_pay) {
+    is_sure = count.is_plain(words, found.price) and not count.may_be_a_year(words)
+    if count.value != quantity.one and not is_sure {
+      line.doubts.push("I took “{words.original(count.from, count.to)}” as how many there are.")
+    }
+
     factors.push(count.value)
     words.mark(count.from, count.to, :quantity)
   }
