@@ -119,3 +119,13 @@ test "a number that plainly counts things is no guess" (figure: Figure, thing: u
   expect pasted(text).quantity == quantity.fraction(figure, 1)
   expect is_clear(text) or 2000 <= figure <= 2099  // That may be a year.
 }
+
+test "months of effort in one summer are paid in full" {
+  expect reading("PI, 2 summer months in summer 2029 at $120,000 a year")
+    == "2/3 × $120,000 a year | Jun – Aug 2029 | $21,012.00"
+}
+
+test "a half-timer's hours aren't halved again" {
+  expect reading("Half-time undergrad, 20 hrs/week for 30 weeks at $15/hr, year 1")
+    == "600 × $15 in total | Sep 2027 – Aug 2028 | $9,000.00"
+}
