@@ -1,3 +1,6 @@
+import ../example
+import ../rules/ledger
+import ../rules/months { month }
 import ../rules/quantity
 import ./pasting { is_clear, pasted, reading }
 
@@ -129,3 +132,31 @@ test "a half-timer's hours aren't halved again" {
   expect reading("Half-time undergrad, 20 hrs/week for 30 weeks at $15/hr, year 1")
     == "600 × $15 in total | Sep 2027 – Aug 2028 | $9,000.00"
 }
+
+type Months = Int where 1 <= it <= 12
+
+// No raise comes before July 2028, so every month here is worth $10,000.
+test "months of effort cost that many months' pay, wherever in a year they're put" (
+  worked: Months,
+  within: Months,
+) {
+  kind = each("summer", "calendar", "person")
+  pay = each("$120,000 a year", "$10,000 a month")
+  size = min(within, 10)
+  when = each("in months 1-{size}", "for {size} months", "every October")
+  line = pasted("PI, {worked} {kind} months {when} at {pay}")
+  shares = ledger.shares_of(line, example.budget())
+  expect shares.filter(share => share.month < month(2028, 7)).sum(share => share.amount)
+    == worked * 1_000_000
+}
+
+expect reading("PI, 2 months a year for 6 months at $120,000 a year").ends_with("$10,000.00")
+
+test "hours that are counted are all paid, whatever share of a person works them" (hours: Few) {
+  share = each("half-time", "half a", "25% FTE", "0.2 FTE", "30%", "2 summer months,", "full-time")
+  work = each("{hours * 10} hours", "{hours} hrs/week for 10 weeks")
+  expect reading("{share} undergrad, {work} at $15/hr, year 1")
+    == reading("undergrad, {work} at $15/hr, year 1")
+}
+
+expect reading("Undergrad, 50% of $15/hr, 400 hours, year 1").ends_with("$3,000.00")
