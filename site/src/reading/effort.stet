@@ -1,5 +1,5 @@
 // How many of a thing a line asks for, and how much of a person's time.
-import ../rules/months
+import ../rules/months { Span }
 import ../rules/quantity { Quantity }
 import ./numbers
 import ./prices { Price }
@@ -7,7 +7,10 @@ import ./shares
 import ./words { Words }
 
 // Some of a person's time or of a price, and any guess that it took to read it.
-pub data Part { value: Quantity, from: Int, to: Int, doubt: Text? }
+pub data Part { value: Quantity, kind: PartKind, from: Int, to: Int, doubt: Text? }
+
+// Months of effort are a part of a year, and `is_each_year` is true if the words say "a year".
+pub type PartKind = of_time | of_price | months(count: Quantity, is_each_year: Bool)
 
 // Reads "2 summer months" or "1 month a year" as a part of the year. This comes before the dates
 // are read, which would take it for a length of time.
@@ -17,9 +20,11 @@ pub fn read_months_of_effort(edit words: Words) -> Part? {
     end = effort_unit_at(words, words.past_hyphen(count.end)) else continue
     if count.value.top > 12 * count.value.bottom { continue }
     share = quantity.fraction(count.value.top, 12 * count.value.bottom) else continue
+    is_each_year = any next in at..end { words.is_one_of(next, each_year) }
     words.mark(at, end, :quantity)
     return Part {
       value: share,
+      kind: :months(count.value, is_each_year),
       from: at,
       to: end,
       doubt: "I took each month as a twelfth of a year's pay, and spread it evenly over the year.",
@@ -27,6 +32,18 @@ pub fn read_months_of_effort(edit words: Words) -> Part? {
   }
 
   none
+}
+
+// Puts months of effort into a line that lasts less than a year, and so has no whole year to be a
+// part of.
+pub fn Part.within(self, span: Span) -> Part {
+  :months(count, false) = @kind else return self
+  if span.size() >= 12 { return self }
+  Part {
+    ..self,
+    value: quantity.fraction(count.top, count.bottom * span.size()) else return self,
+    doubt: "I took each month as a twelfth of a year's pay, and spread it evenly over {span.text()}.",
+  }
 }
 
 const each_year = "a year|per year|each year|/ year|/ yr"

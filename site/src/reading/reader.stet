@@ -101,7 +101,7 @@ pub fn read_line(text: Str, budget: Budget) -> Line {
   is_pay = file(edit line, text, budget.categories) else looks_like_pay
   if is_pay and line.price is none and usual is some(pay) { take_usual_pay(edit line, pay) }
   settle_basis(edit line, found, is_pay, budget.project)
-  settle_quantity(edit line, edit words, found, is_pay)
+  settle_quantity(edit line, edit words, found, is_pay, budget.project)
 
   line.name = take_name(edit words)
   line.quote = words.pieces()
@@ -193,9 +193,40 @@ fn Findings.payments_a_year(self) -> Int? {
   if @units is not none { none } else { prices.times_a_year(try @price?.unit) }
 }
 
-fn settle_quantity(edit line: Line, edit words: Words, found: Findings, is_pay: Bool) {
+// What scales the price, once the line's basis and months are known.
+fn Findings.part_for(self, line: Line, project: Project) -> Part? {
+  part = try @part
+
   // A total is already for just the part that's wanted.
-  part = if found.price?.scope == some(:for_all) { none } else { found.part }
+  if @price?.scope == some(:for_all) { return none }
+
+  // So are hours, unless it's the months that say how many weeks they're worked for.
+  has_hours = @units is not none and @price?.unit is none | some("hour")
+  is_in_the_hours = match part.kind {
+    :of_time => part.value != quantity.one
+    :of_price => false
+    :months(_, _) => not @is_weekly_all_year()
+  }
+
+  if has_hours and is_in_the_hours { return none }
+  if line.basis != :repeated { return part.within(line.timing.span(project)) }
+
+  // A month's price that's paid once a year is paid for each of the months.
+  if part.kind is :months(count, _) and @basis is some(:monthly) {
+    Part { ..part, value: count }
+  } else {
+    part
+  }
+}
+
+fn settle_quantity(
+  edit line: Line,
+  edit words: Words,
+  found: Findings,
+  is_pay: Bool,
+  project: Project,
+) {
+  part = found.part_for(line, project)
   if part is none and found.part is some(dropped) { words.mark(dropped.from, dropped.to, :unused) }
   var factors = [part?.value, found.units?.count].filter_map(factor => factor)
   if found.count is some(count) and is_for_each(edit line, count, found, is_pay) {

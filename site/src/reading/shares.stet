@@ -2,7 +2,7 @@
 // Others are rates, as in "fringe 30%", or say when, as in "the third quarter", and never scale a
 // price.
 import ../rules/quantity { Quantity }
-import ./effort { Part }
+import ./effort { Part, PartKind }
 import ./numbers { Found }
 import ./prices
 import ./words { Words, is_numeral }
@@ -35,9 +35,10 @@ pub fn read_share(edit words: Words, price_unit: Text? = none) -> Part? {
       "I took “{words.original(at, found.end)}” as the share of the cost that the grant pays."
     }
 
+    kind: PartKind = if is_of_price(words, found.end) { :of_price } else { :of_time }
     to = words.past(words.past(found.end, of_a_person), "of an|of a|an|a")
     words.mark(at, to, :quantity)
-    return Part { value: found.value, from: at, to, doubt }
+    return Part { value: found.value, kind, from: at, to, doubt }
   }
 
   none
@@ -61,12 +62,15 @@ fn share_at(words: Words, at: Int) -> Found<Quantity>? {
 
 // Whether the words after a share say what it's a share of.
 fn is_settled(words: Words, end: Int) -> Bool {
-  is_of_price = words.role(end + 1) == some(:price) or is_numeral(words.at(end + 1))
   words.spelling(end - 1) == "fulltime"
     or words.is_one_of(end, of_a_person)
     or words.is_one_of(end, "of an|of a")
     or (words.spelling(end - 1) == "half" and words.is_one_of(end, "an|a"))
-    or (words.at(end) == "of" and is_of_price)
+    or is_of_price(words, end)
+}
+
+fn is_of_price(words: Words, end: Int) -> Bool {
+  words.at(end) == "of" and (words.role(end + 1) == some(:price) or is_numeral(words.at(end + 1)))
 }
 
 const places = "first|second|third|fourth|fifth|1st|2nd|3rd|4th|last|final|latter|later|early|next"
