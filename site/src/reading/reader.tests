@@ -81,6 +81,13 @@ test "a yearly price in a named month is paid in full in that month" {
     == "Conference | Travel | 1 × $2,500 once a year | Oct 2027 – Aug 2029"
 }
 
+test "a yearly cost that's cut down to a few months says so" {
+  expect doubts("Annual meeting $3,000, summer 2028")
+    == ["This is 3 months' share of a year's price."]
+  expect doubts("Tuition $9,000 per semester, fall 2028")
+    == ["This is 4 months' share of a year's price.", "I counted 2 semesters to a year."]
+}
+
 test "months of effort are twelfths, which may not suit a nine-month salary" {
   text = "PI, 2 summer months at $138,000 a year"
   expect read(text) == "PI | Senior personnel | 1/6 × $138,000 a year | Sep 2027 – Aug 2029"
