@@ -1,6 +1,7 @@
 import ../rules/budget { UsualPay }
 import ../rules/funders { Funder }
 import ../rules/samples
+import ../rules/timing { MonthCount }
 
 // The project runs from September 2027 to August 2029.
 fn office() -> Budget {
@@ -87,6 +88,16 @@ test "a yearly cost that's cut down to a few months says so" {
   expect doubts("Tuition $9,000 per semester, fall 2028")
     == ["This is 4 months' share of a year's price.", "I counted 2 semesters to a year."]
 }
+
+test "a cost that isn't a salary is never a part of its price in silence" (size: MonthCount) {
+  cost = each("annual meeting $3,000", "license $3,000 a year", "student, $3,000 per semester")
+  when = each("for {size} months", "months 1-{size}", "{size} months ending June 2029")
+  is_owned_up_to =
+    doubts("{cost}, {when}").any(doubt => doubt.ends_with("share of a year's price."))
+  expect is_owned_up_to == (size < 12)
+}
+
+expect doubts("postdoc, $60,000 a year, for 6 months") == []
 
 test "months of effort are twelfths, which may not suit a nine-month salary" {
   text = "PI, 2 summer months at $138,000 a year"
