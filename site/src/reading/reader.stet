@@ -178,9 +178,13 @@ fn settle_basis(edit line: Line, found: Findings, is_pay: Bool, project: Project
     line.doubts.push("I took the amount as the total for all this time, and not for each year.")
   }
 
-  is_rate = line.basis == :yearly and line.timing.end == :after(1)
-  if is_rate {
+  // A salary is earned by the month, but a yearly meeting or a semester's fee may be due in full.
+  size = line.timing.span(project).size()
+  is_salary = is_pay and found.payments_a_year() is none
+  if line.basis == :yearly and size == 1 {
     line.doubts.push("This is one month's share of a year's price.")
+  } else if line.basis == :yearly and 1 < size < 12 and not is_salary {
+    line.doubts.push("This is {size} months' share of a year's price.")
   }
 }
 
