@@ -159,3 +159,9 @@ test "a wait in weeks is a guess, and no count" {
 }
 
 expect pasted("Tuition per semester 9,000").price == some(9_000)
+
+test "a year that runs from the middle of a month isn't thirteen months in silence" {
+  when = each("September 15, 2027 to September 14, 2028", "from 9/1/27 to 9/1/28")
+  expect pasted("Postdoc $60,000 a year, {when}").doubts
+    == ["Costs go by whole months, so I took 13 months, Sep 2027 – Sep 2028."]
+}
