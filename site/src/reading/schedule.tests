@@ -1,3 +1,4 @@
+import time
 import ../rules/samples
 import ./pasting { is_clear, pasted, reading }
 
@@ -164,4 +165,45 @@ test "a year that runs from the middle of a month isn't thirteen months in silen
   when = each("September 15, 2027 to September 14, 2028", "from 9/1/27 to 9/1/28")
   expect pasted("Postdoc $60,000 a year, {when}").doubts
     == ["Costs go by whole months, so I took 13 months, Sep 2027 – Sep 2028."]
+}
+
+type Days = Int where 0 <= it <= 700
+
+fn written(date: time.Date, style: u8) -> Text {
+  name = months.names[date.month - 1]
+  match style % 4 {
+    0 => "{date}"
+    1 => "{date.month}/{date.day}/{date.year}"
+    2 => "{name} {date.day}, {date.year}"
+    else => "{date.day} {name} {date.year}"
+  }
+}
+
+fn later(date: time.Date, days: Int) -> time.Date { date.plus_days(days) else panic("it's near") }
+
+test "pay between two days has a guess, unless they make whole months" (
+  wait: Days,
+  length: Days,
+  style: u8,
+) {
+  var first = later(time.Date.parse("2027-10-01") else panic("that's a date"), wait)
+  var last = later(first, length + 31)
+  if each(true, false) { first = later(first, 1 - Int(first.day)) }
+  if each(true, false) {
+    while later(last, 1).day != 1 { last = later(last, 1) }
+  }
+
+  (is_whole_start, is_whole_end) = (first.day == 1, later(last, 1).day == 1)
+  (from, to) = (written(first, style), written(last, style))
+  (when, is_whole) = each(
+    ("{from} to {to}", is_whole_start and is_whole_end),
+    ("between {from} and {to}", is_whole_start and is_whole_end),
+    ("starting {from}", is_whole_start),
+    ("until {to}", is_whole_end),
+    ("for a year after {to}", is_whole_end),
+  )
+  expect is_clear("Postdoc $5,000 a month, {when}") == is_whole
+
+  // A sum that's settled costs the same in any months.
+  expect is_clear("Postdoc $5,000 in total, for a year starting {from}")
 }
