@@ -16,12 +16,35 @@ pub fn Stretch.is_one_month(self) -> Bool {
   }
 }
 
-pub fn stretch_at(words: Words, at: Int, budget: Budget) -> Found<Stretch>? {
+// A stretch, the position of the word after it, and any day of the month that was given.
+pub data FoundStretch { value: Stretch, end: Int, day: Int? = none }
+
+pub fn FoundStretch.opens_its_month(self) -> Bool { (@day else 1) == 1 }
+
+pub fn FoundStretch.closes_its_month(self) -> Bool {
+  day = @day else return true
+  match @value {
+    :known(:date(month), _) =>
+      day >= days_in(months.month_of_year(month), is_leap: months.year_of(month) % 4 == 0)
+    :named(name, _) => day >= days_in(name, is_leap: false)
+    else => panic("only a month of the calendar has days")
+  }
+}
+
+fn days_in(month: MonthOfYear, is_leap: Bool) -> Int {
+  match month {
+    2 => if is_leap { 29 } else { 28 }
+    4 | 6 | 9 | 11 => 30
+    else => 31
+  }
+}
+
+pub fn stretch_at(words: Words, at: Int, budget: Budget) -> FoundStretch? {
   if part_at(words, at, budget) is some(found) { return found }
   whole_stretch_at(words, at, budget)
 }
 
-fn whole_stretch_at(words: Words, at: Int, budget: Budget) -> Found<Stretch>? {
+fn whole_stretch_at(words: Words, at: Int, budget: Budget) -> FoundStretch? {
   if numbered_at(words, at) is some(found) { return found }
   if ordinal_at(words, at, budget.project.months) is some(found) { return found }
   if fiscal_year_at(words, at, budget.fiscal_year_start) is some(found) { return found }
@@ -53,9 +76,9 @@ table months_in(unit: Str) -> Int? {
   else                                      => none
 }
 
-fn project_months(first: Int, last: Int, end: Int) -> Found<Stretch>? {
+fn project_months(first: Int, last: Int, end: Int) -> FoundStretch? {
   if last < first { return none }
-  Found {
+  FoundStretch {
     value: :known(
       :project_month(try MonthCount.of(first)),
       :project_month(try MonthCount.of(last)),
@@ -71,7 +94,7 @@ pub fn calendar_months(first: Int, size: Int) -> Stretch? {
 const numbered_leads = "project|grant|budget"
 
 // "Year 2", "Y1-3", "years 1, 2 and 3" or "months 7 to 18". A list is only taken if it has no gap.
-fn numbered_at(words: Words, at: Int) -> Found<Stretch>? {
+fn numbered_at(words: Words, at: Int) -> FoundStretch? {
   unit_at = words.past(at, numbered_leads)
   unit = try months_in(words.at(unit_at))
   first = try numbers.whole_at(words, unit_at + 1)
@@ -115,7 +138,7 @@ table ordinal(word: Str) -> Int? {
 }
 
 // "Second year", "first six months" or "final year".
-fn ordinal_at(words: Words, at: Int, project_size: Int) -> Found<Stretch>? {
+fn ordinal_at(words: Words, at: Int, project_size: Int) -> FoundStretch? {
   next = words.past_hyphen(at + 1)
   (size, end) = if length_at(words, next) is some(length) {
     (Int(length.value), length.end)
@@ -142,7 +165,7 @@ pub const the_project = "the project|the grant|the award|project|grant|award"
 
 // "First quarter of year 1" or "last two thirds of the project", if that's a whole number of
 // months.
-fn part_at(words: Words, at: Int, budget: Budget) -> Found<Stretch>? {
+fn part_at(words: Words, at: Int, budget: Budget) -> FoundStretch? {
   place = ordinal(words.at(at))
   if place is none and not words.is_one_of(at, "last|final|latter") { return none }
   next = words.past_hyphen(at + 1)
@@ -157,7 +180,7 @@ fn part_at(words: Words, at: Int, budget: Budget) -> Found<Stretch>? {
   size = whole_size / parts * count.value
   before = if place is some(number) { (number - 1) * size } else { whole_size - size }
   if whole_size % parts != 0 or size == 0 or not (0 <= before <= whole_size - size) { return none }
-  Found {
+  FoundStretch {
     value: :known(try moved(first, before), try moved(first, before + size - 1)),
     end: whole.end,
   }
@@ -170,11 +193,11 @@ pub fn moved(point: Point, by: Int) -> Point? {
   }
 }
 
-fn fiscal_year_at(words: Words, at: Int, first_month: MonthOfYear) -> Found<Stretch>? {
+fn fiscal_year_at(words: Words, at: Int, first_month: MonthOfYear) -> FoundStretch? {
   number = try numbers.whole_at(words, words.past(try words.phrase(at, "fy|fiscal year"), "'|’"))
   year = if number.value < 100 { 2000 + number.value } else { number.value }
   first = months.next_named(first_month, year * 12 - 11)
-  Found { value: try calendar_months(first, 12), end: number.end }
+  FoundStretch { value: try calendar_months(first, 12), end: number.end }
 }
 
 table season(word: Str) -> (MonthOfYear, Int)? {
@@ -190,22 +213,23 @@ fn month_name(word: Str) -> MonthOfYear? {
 }
 
 // "March", "1 Mar. 2028", "March 15th, 2028" or "summer of 2028".
-fn named_at(words: Words, at: Int) -> Found<Stretch>? {
-  name_at = if is_day(words.at(at)) { at + 1 } else { at }
+fn named_at(words: Words, at: Int) -> FoundStretch? {
+  name_at = if day_of(words.at(at)) is none { at } else { at + 1 }
   name = words.at(name_at)
   (first, size) = if month_name(name) is some(found) { (found, 1) } else { try season(name) }
   if name_at > at and size > 1 { return none }
 
   after_name = words.past(name_at + 1, ".")
-  end = if is_day(words.at(after_name)) and not counts_something(words, after_name) {
-    after_name + 1
-  } else {
-    name_at + 1
-  }
-
+  day_after = if counts_something(words, after_name) { none } else { day_of(words.at(after_name)) }
+  end = if day_after is none { name_at + 1 } else { after_name + 1 }
+  day = if name_at > at { day_of(words.at(at)) } else { day_after }
   year = year_at(words, words.past(max(end, after_name), ",|of|-"))
-    else return Found { value: :named(first, size), end }
-  Found { value: try calendar_months(months.month(year.value, first), size), end: year.end }
+    else return FoundStretch { value: :named(first, size), end, day }
+  FoundStretch {
+    value: try calendar_months(months.month(year.value, first), size),
+    end: year.end,
+    day,
+  }
 }
 
 // The 18 in "March 18 months" isn't a day, and the 3 in "year 2, 3% raise" isn't a year.
@@ -215,9 +239,10 @@ fn counts_something(words: Words, at: Int) -> Bool {
     or words.is_one_of(at + 1, "x|hours|hrs")
 }
 
-fn is_day(word: Str) -> Bool {
+fn day_of(word: Str) -> Int? {
   digits = word.trim_end_chars(ascii_set("stndrh"))
-  digits.size <= 2 and 1 <= (digits.to_int() else 0) <= 31
+  day = try digits.to_int()
+  if digits.size <= 2 and 1 <= day <= 31 { day } else { none }
 }
 
 fn year_at(words: Words, at: Int) -> Found<Int>? {
@@ -234,31 +259,31 @@ fn year_at(words: Words, at: Int) -> Found<Int>? {
 
 // "2028-03", "2028-03-01", "3/2028", "3/1/2028", "3/1/28", or a year by itself if it's near the
 // project's.
-fn digits_at(words: Words, at: Int, budget: Budget) -> Found<Stretch>? {
+fn digits_at(words: Words, at: Int, budget: Budget) -> FoundStretch? {
   if year_at(words, at) is some(year) {
     if words.at(year.end) == "-" and month_number(words.at(year.end + 1)) is some(first) {
-      has_day = words.at(year.end + 2) == "-" and is_day(words.at(year.end + 3))
-      return one_month(year.value, first, year.end + if has_day { 4 } else { 2 })
+      day = if words.at(year.end + 2) == "-" { day_of(words.at(year.end + 3)) } else { none }
+      return one_month(year.value, first, day, year.end + if day is none { 2 } else { 4 })
     }
 
     if words.is_one_of(year.end, "hours|hrs") { return none }
     if (year.value - months.year_of(budget.project.start)).abs() > 12 { return none }
-    return Found { value: try calendar_months(year.value * 12, 12), end: year.end }
+    return FoundStretch { value: try calendar_months(year.value * 12, 12), end: year.end }
   }
 
   first = try month_number(words.at(at))
   next = try words.phrase(at + 1, "/")
-  has_day = is_day(words.at(next)) and words.at(next + 1) == "/"
-  if has_day and words.at(next + 2).size == 2 {
-    return one_month(2000 + try words.at(next + 2).parse_digits(10), first, next + 3)
+  day = if words.at(next + 1) == "/" { day_of(words.at(next)) } else { none }
+  if day is not none and words.at(next + 2).size == 2 {
+    return one_month(2000 + try words.at(next + 2).parse_digits(10), first, day, next + 3)
   }
 
-  year = try year_at(words, if has_day { next + 2 } else { next })
-  one_month(year.value, first, year.end)
+  year = try year_at(words, if day is none { next } else { next + 2 })
+  one_month(year.value, first, day, year.end)
 }
 
 fn month_number(word: Str) -> MonthOfYear? { MonthOfYear.of(try word.to_int()) }
 
-fn one_month(year: Int, first: MonthOfYear, end: Int) -> Found<Stretch>? {
-  Found { value: try calendar_months(months.month(year, first), 1), end }
+fn one_month(year: Int, first: MonthOfYear, day: Int?, end: Int) -> FoundStretch? {
+  FoundStretch { value: try calendar_months(months.month(year, first), 1), end, day }
 }

@@ -178,8 +178,15 @@ fn settle_basis(edit line: Line, found: Findings, is_pay: Bool, project: Project
     line.doubts.push("I took the amount as the total for all this time, and not for each year.")
   }
 
+  span = line.timing.span(project)
+  size = span.size()
+  if found.schedule.splits_a_month and line.basis is :yearly | :monthly and size > 0 {
+    line.doubts.push(
+      "Costs go by whole months, so I took {size.with_noun("month")}, {span.text()}."
+    )
+  }
+
   // A salary is earned by the month, but a yearly meeting or a semester's fee may be due in full.
-  size = line.timing.span(project).size()
   is_salary = is_pay and found.payments_a_year() is none
   if line.basis == :yearly and size == 1 {
     line.doubts.push("This is one month's share of a year's price.")

@@ -2,13 +2,20 @@
 import ../rules/budget { Budget }
 import ../rules/months
 import ../rules/timing { Ending, MonthCount, Point, Project, Timing }
-import ./dates { Stretch, moved }
+import ./dates { FoundStretch, Stretch, moved }
 import ./numbers { Found }
 import ./waits
 import ./words { Words, is_numeral }
 
-// `timing` is none if the line says nothing about when.
-pub data Schedule { timing: Timing?, is_repeated: Bool, names_one_month: Bool, doubts: List<Text> }
+pub data Schedule {
+  // It's none if the line says nothing about when.
+  timing: Timing?,
+  is_repeated: Bool,
+  names_one_month: Bool,
+  // Whether it begins or ends on a day that's partway through a month.
+  splits_a_month: Bool,
+  doubts: List<Text>,
+}
 
 // The word before a stretch of time, which says what it is to the line.
 table Lead | phrases: Str {
@@ -33,6 +40,7 @@ data Clues {
   end: Stretch? = none,
   length: MonthCount? = none,
   runs_to_the_end: Bool = false,
+  splits_a_month: Bool = false,
 }
 
 pub fn read_schedule(edit words: Words, budget: Budget) -> Schedule {
@@ -74,11 +82,11 @@ fn Clues.take_next(edit self, words: Words, at: Int, budget: Budget) -> Found<Bo
 
   (lead, stretch) = led_stretch_at(words, at, budget)
     else return Found { value: false, end: try unplaced_at(words, at) }
-  if lead == :until {
-    return Found { value: @finish(stretch.value), end: stretch.end }
-  }
+  if lead == :until { return Found { value: @finish(stretch), end: stretch.end } }
 
   is_new = @begin(lead, stretch.value)
+  is_whole = if lead == :after { stretch.closes_its_month() } else { stretch.opens_its_month() }
+  if is_new and not is_whole { @splits_a_month = true }
   if onward_at(words, stretch.end) is some(end) {
     if is_new { @runs_to_the_end = true }
     return Found { value: is_new, end }
@@ -87,7 +95,7 @@ fn Clues.take_next(edit self, words: Words, at: Int, budget: Budget) -> Found<Bo
   joiners = if words.at(at) == "between" { "and" } else { "-" }
   if words.phrase(stretch.end, joiners) is some(next)
       and dates.stretch_at(words, next, budget) is some(last) {
-    return Found { value: is_new and @finish(last.value), end: last.end }
+    return Found { value: is_new and @finish(last), end: last.end }
   }
 
   Found { value: is_new, end: stretch.end }
@@ -121,9 +129,10 @@ fn Clues.begin(edit self, lead: Lead, stretch: Stretch) -> Bool {
   true
 }
 
-fn Clues.finish(edit self, stretch: Stretch) -> Bool {
+fn Clues.finish(edit self, stretch: FoundStretch) -> Bool {
   if @end is not none { return false }
-  @end = stretch
+  @end = stretch.value
+  if not stretch.closes_its_month() { @splits_a_month = true }
   true
 }
 
@@ -153,7 +162,7 @@ fn length_at(words: Words, at: Int) -> Found<MonthCount>? {
   dates.any_length_at(words, next)
 }
 
-fn led_stretch_at(words: Words, at: Int, budget: Budget) -> (Lead, Found<Stretch>)? {
+fn led_stretch_at(words: Words, at: Int, budget: Budget) -> (Lead, FoundStretch)? {
   // "For 2030 vials" gives a count, and not a year.
   if words.at(at) == "for" and words.at(at + 1).size == 4 and is_numeral(words.at(at + 1)) {
     return none
@@ -230,6 +239,7 @@ fn Clues.schedule(self, project: Project) -> Schedule {
     timing: if has_clue { found } else { none },
     is_repeated: lead == some(:every),
     names_one_month: @start is some((:during | :by, :named(_, 1))) and found.end == :after(1),
+    splits_a_month: @splits_a_month,
     doubts,
   }
 }
