@@ -207,3 +207,15 @@ test "pay between two days has a guess, unless they make whole months" (
   // A sum that's settled costs the same in any months.
   expect is_clear("Postdoc $5,000 in total, for a year starting {from}")
 }
+
+test "words that may not say when a line runs are a guess" {
+  expect not is_clear(
+    each(
+      "Second-year student, $30,000 a year",
+      "9-month faculty salary $90,000 a year",
+      "Conference $2,000 every third month",
+      "Postdoc $60,000 a year, six months after year 1",
+      "Year 1 - 2 postdocs at $60,000 a year",
+    )
+  )
+}
