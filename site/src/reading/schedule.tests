@@ -219,3 +219,20 @@ test "words that may not say when a line runs are a guess" {
     )
   )
 }
+
+const places: List<Text> = ["first", "second", "third", "2nd", "final"]
+
+test "a time is a guess just where its words have another sense" (count: Wait, place: u8) {
+  nth = places[place % places.size]
+  (unsure, sure) = each(
+    ("{nth}-year student", "student in the {nth} year"),
+    ("{nth} year PhD student", "PhD student, {nth} year"),
+    ("for the {nth}-year student", "for the {nth} year, a student"),
+    ("{count + 1}-month faculty salary", "faculty salary for {count + 1} months"),
+    ("student every {nth} year", "student from the {nth} year"),
+    ("student, {count + 1} months after year 1", "student for {count + 1} months after year 1"),
+    ("Year 1 - {count % 8 + 2} students", "Years 1 - {count % 8 + 2} students"),
+    ("Year 1 and 2 students", "Year 1-2 students"),
+  )
+  expect not is_clear("{unsure} at $30,000 a year") and is_clear("{sure} at $30,000 a year")
+}
