@@ -44,10 +44,14 @@ data Clues {
 }
 
 pub fn read_schedule(edit words: Words, budget: Budget) -> Schedule {
-  var clues = Clues {}, at = 0
+  var clues = Clues {}, doubts = List<Text>(), at = 0
   while at < words.size() {
     if clues.take_next(words, at, budget) is some(found) {
       end = words.past(found.end, "of the project|of the grant|of the award")
+      if found.value and has_another_sense(words, at, end) {
+        doubts.push("I took “{words.original(at, end)}” as when the line runs.")
+      }
+
       words.mark(at, end, if found.value { :timing } else { :unused })
       at = end
     } else {
@@ -55,7 +59,24 @@ pub fn read_schedule(edit words: Words, budget: Budget) -> Schedule {
     }
   }
 
-  clues.schedule(budget.project)
+  clues.schedule(budget.project, doubts)
+}
+
+const connectives = "at|for|in|on|of|to|and|from|starting|starts|beginning|begins|after|until|"
+  + "through|ending|ends|each|total|x"
+
+// Whether some words that were read as a time may well mean something else.
+fn has_another_sense(words: Words, from: Int, to: Int) -> Bool {
+  // "Six months after year 1" may be a wait.
+  if dates.length_at(words, from)?.end == to and words.at(to) == "after" { return true }
+  if not words.is_unread_word(to) or words.is_one_of(to, connectives) { return false }
+
+  // A "second-year student" may be wanted in every year, and so may a "9-month salary".
+  if words.is_one_of(to - 1, "year|yr|month") { return true }
+
+  // "Year 1 - 2 postdocs" may be two of them.
+  is_spaced = words.at(to - 2) == "and" or (words.at(to - 2) == "-" and not words.is_joined(to - 1))
+  is_spaced and words.is_one_of(to - 4, "year|yr|y|month")
 }
 
 // The value is false for a clue that can't be used, as when a line gives two timings.
@@ -82,6 +103,12 @@ fn Clues.take_next(edit self, words: Words, at: Int, budget: Budget) -> Found<Bo
 
   (lead, stretch) = led_stretch_at(words, at, budget)
     else return Found { value: false, end: try unplaced_at(words, at) }
+
+  // "Every third month" says how often, which no timing can hold.
+  if lead == :every and stretch.value is :known(:project_month(_), _) {
+    return Found { value: false, end: stretch.end }
+  }
+
   if lead == :until { return Found { value: @finish(stretch), end: stretch.end } }
 
   is_new = @begin(lead, stretch.value)
@@ -199,8 +226,7 @@ fn led_stretch_at(words: Words, at: Int, budget: Budget) -> (Lead, FoundStretch)
   if is_unclear and not is_range { none } else { (:during, found) }
 }
 
-fn Clues.schedule(self, project: Project) -> Schedule {
-  var doubts = List<Text>()
+fn Clues.schedule(self, project: Project, take doubts: List<Text>) -> Schedule {
   lead = @start?.0
   start = if @start is some((_, stretch)) {
     settle(stretch, @earliest_start(project), edit doubts)
