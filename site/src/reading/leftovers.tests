@@ -120,3 +120,7 @@ test "naming the project adds nothing to a date, and is no guess" {
     postdoc(each("year 2 of the project", "for the duration of the grant", "throughout the award"))
   )
 }
+
+test "an amount that isn't plainly in US dollars is a guess" {
+  expect not is_clear("Subaward to McGill {each("CAD $50,000", "C$50,000", "$5,0000")} a year")
+}
