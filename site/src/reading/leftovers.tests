@@ -124,3 +124,18 @@ test "naming the project adds nothing to a date, and is no guess" {
 test "an amount that isn't plainly in US dollars is a guess" {
   expect not is_clear("Subaward to McGill {each("CAD $50,000", "C$50,000", "$5,0000")} a year")
 }
+
+test "another currency is a guess wherever it's written, and the US dollar is none" {
+  (foreign, own) = each(
+    (each("CAD", "AUD", "NZD", "MXN", "CHF", "JPY") + each(" $5,000", " 5,000"), "USD 5,000"),
+    (each("C", "A", "NZ", "HK", "R", "Can") + "$5,000", "US$5,000"),
+    (each("$5,000 ", "5k ") + each("CAD", "Canadian", "yen"), "5,000 dollars"),
+  )
+  line = each("Year 1 reagents #", "Year 1: # reagents")
+  expect not is_clear(line.replace("#", foreign)) and is_clear(line.replace("#", own))
+}
+
+test "commas in an amount are clear just where they mark its thousands" {
+  (head, tail) = (each(1..=3), each(1..=6))
+  expect is_clear("Reagents ${"7".repeat(head)},{"5".repeat(tail)} a year") == (tail == 3)
+}
