@@ -79,8 +79,24 @@ fn take_price(edit words: Words, from: Int, amount: Found<Dollars>) -> Price {
   is_negative =
     words.at(from - 1) == "-" and words.is_joined(from) and not words.is_joined(from - 1)
   if is_negative { words.mark(from - 1, from, :unused) }
+  mark_currency(edit words, from, end)
   words.mark(if words.at(from - 1) == "x" { from - 1 } else { from }, end, :price)
   price
+}
+
+const currencies = "cad|aud|nzd|sgd|hkd|mxn|brl|chf|sek|nok|dkk|jpy|cny|rmb|inr|krw|zar|ils|"
+  + "canadian|australian|yen|yuan|rupees|pesos|francs"
+
+// Beside the name, another currency would pass for a part of it. So would the "NZ" of "NZ$".
+fn mark_currency(edit words: Words, from: Int, end: Int) {
+  is_prefix =
+    words.is_joined(from) and words.is_unread_word(from - 1) and words.at(from - 1).size <= 3
+  if (is_prefix and not words.is_one_of(from - 1, "at|x"))
+      or words.is_one_of(from - 1, currencies) {
+    words.mark(from - 1, from, :unused)
+  }
+
+  if words.is_one_of(end, currencies) { words.mark(end, end + 1, :unused) }
 }
 
 // Takes one of the phrases after an amount, as in "$900 each per year".

@@ -155,7 +155,9 @@ fn is_in_word(chars: [Char], at: Int) -> Bool {
 }
 
 fn has_three_digits(chars: [Char], from: Int) -> Bool {
-  from + 3 <= chars.size and chars[from..from + 3].all(char => char.is_digit())
+  from + 3 <= chars.size
+    and chars[from..from + 3].all(char => char.is_digit())
+    and not (from + 3 < chars.size and chars[from + 3].is_digit())
 }
 
 fn respelled(symbol: Str) -> Text {
