@@ -159,6 +159,14 @@ test "a second line with a subaward's name says that it shares the cap, and isn'
   expect total(tab) == "$648,824.11"
 }
 
+test "several subawards on one line say that they have one cap, and aren't confirmed in bulk" {
+  tab = open_tab("/")
+  paste_lines(tab, "2 subawards at $100,000 each in year 1\nlaptop $2,000 up front")
+  expect tab.texts(css("#waiting .line:nth-child(3) .doubt"))
+    == ["This line has one overhead cap for all 2. Give each a line if it should have its own."]
+  expect tab.is_visible("Confirm the 2 with no guesses")
+}
+
 test "a line that waits for some months moves with the start" {
   tab = open_tab("/")
   paste_lines(tab, "Postdoc, $60,000 a year, starting six months after the start")
