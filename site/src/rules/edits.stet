@@ -23,11 +23,13 @@ pub fn obstacle(line: Line, budget: Budget) -> Obstacle? {
   none
 }
 
-// A cap that's shared with another line of the same name is shown as a guess too.
+// One cap that may be covering several payees is shown as a guess too, whether they're on one line
+// or on several of the same name.
 spec fn has_a_guess(line: Line, budget: Budget) -> Bool {
   is_capped = budget.category_position(line) is some(position)
     and budget.categories[position].overhead is :capped(_)
   line.doubts.size > 0
+    or (is_capped and line.quantity.top > line.quantity.bottom)
     or (is_capped and any other in budget.lines {
       other.id != line.id
         and other.category_id == line.category_id
