@@ -70,9 +70,17 @@ pub fn Budget.category_position(self, line: Line) -> Size? {
   @categories.find_where(category => line.category_id == category.id)
 }
 
+fn Budget.is_capped(self, line: Line) -> Bool {
+  @category_position(line) is some(position) and @categories[position].overhead is :capped(_)
+}
+
+// A line has one cap, whatever its quantity.
+pub fn Budget.caps_several_as_one(self, line: Line) -> Bool {
+  @is_capped(line) and line.quantity.top > line.quantity.bottom
+}
+
 pub fn Budget.shares_a_cap(self, line: Line) -> Bool {
-  position = @category_position(line) else return false
-  @categories[position].overhead is :capped(_)
+  @is_capped(line)
     and @lines.any(
       other => other.id != line.id
         and other.category_id == line.category_id

@@ -48,6 +48,7 @@ pub fn is_clear(line: Line, budget: Budget) -> Bool {
   not line.is_confirmed
     and line.doubts.is_empty()
     and not budget.shares_a_cap(line)
+    and not budget.caps_several_as_one(line)
     and obstacle(line, budget) is none
 }
 

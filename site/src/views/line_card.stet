@@ -34,6 +34,12 @@ pub view LineCard(line: Line, on.correct) {
           "Lines with this name share one overhead cap. Rename it if it should have its own."
         </p>
       }
+      if desk.budget.caps_several_as_one(line) {
+        <p class="doubt">
+          <Icon name={icons.link}/>
+          "This line has one overhead cap for all {line.quantity}. Give each a line if it should have its own."
+        </p>
+      }
       if @omission is some(omission) {
         <p class="problem"><Icon name={icons.triangle_alert}/>{readings.omission_text(omission)}</p>
       }
