@@ -53,6 +53,13 @@ test "its lines keep the readings and the guesses that they had" {
     == ["Tuition $14,000 a year, rising 5% annually"]
 }
 
+test "its misread tuition isn't confirmed in bulk" {
+  tab = open_saved()
+  paste_lines(tab, "laptop $2,000 up front")
+  tab.click(css("#waiting .panel-head button"))
+  expect tab.is_visible("Confirm Tuition") and not tab.is_visible("Confirm Laptop")
+}
+
 test "its fixed dates are still fixed, and the rest still move" {
   tab = open_saved()
   tab.type("Start, year", "2028")
