@@ -47,8 +47,10 @@ test "its lines keep the readings and the guesses that they had" {
   // The first release took "rising 5%" for a share of the tuition.
   expect tab.texts(css("#waiting .facts li:first-child"))
     == ["$6,000 in total", "0.05 × $14,000 a year", "No price", "$500 in total"]
-  expect tab.texts(css("#waiting .doubt"))
-    == ["No date is given, so I spread it over the whole project."]
+  expect tab.texts(css("#waiting .doubt")) == [
+    "If it were pasted now, it would read: $14,000 a year, Nov 2027 – Oct 2030, 36 months.",
+    "No date is given, so I spread it over the whole project.",
+  ]
   expect tab.texts(css("#waiting .line:nth-child(2) q"))
     == ["Tuition $14,000 a year, rising 5% annually"]
 }

@@ -112,16 +112,23 @@ pub fn read_line(text: Str, budget: Budget) -> Line {
   line
 }
 
+// What a waiting line's words would give today, if that's other figures than it has. The reader or
+// the rules may have changed since it was pasted, or the officer may have edited it.
+pub fn other_reading(line: Line, budget: Budget) -> Line? {
+  if line.is_confirmed or line.quote.is_empty() { return none }
+  today = read_line(line.words(), budget)
+  is_same = today.quantity == line.quantity
+    and today.price == line.price
+    and today.basis == line.basis
+    and today.timing == line.timing
+  if is_same { none } else { today }
+}
+
 // Looks again for a category for each line that has none, once the categories have changed.
 pub fn refile(edit budget: Budget) {
   for edit line in budget.lines {
     if line.category_id is not none { continue }
-    text = if line.quote.is_empty() {
-      line.name
-    } else {
-      line.quote.map(piece => piece.text).join("")
-    }
-
+    text = if line.quote.is_empty() { line.name } else { line.words() }
     line.doubts.retain(doubt => not doubt.starts_with(second_choice))
     _ = file(edit line, text, budget.categories)
   }

@@ -44,6 +44,8 @@ pub data Line {
   is_confirmed: Bool = false,
 }
 
+pub fn Line.words(self) -> Text { @quote.map(piece => piece.text).join("") }
+
 pub fn Line.payee(self) -> Text { unicode.name_key(@name) }
 
 pub data Budget {

@@ -1,5 +1,6 @@
 // The changes that the officer makes to a budget. Each finds its row by id, and does nothing if
 // another tab has removed it.
+import ../reading/reader
 import ./budget { Budget, Category, Line, UsualPay }
 import ./costing { Raise }
 import ./ledger { Obstacle }
@@ -24,11 +25,12 @@ pub fn obstacle(line: Line, budget: Budget) -> Obstacle? {
 }
 
 // One cap that may be covering several payees is shown as a guess too, whether they're on one line
-// or on several of the same name.
+// or on several of the same name. So is a reading that its words no longer give.
 spec fn has_a_guess(line: Line, budget: Budget) -> Bool {
   is_capped = budget.category_position(line) is some(position)
     and budget.categories[position].overhead is :capped(_)
   line.doubts.size > 0
+    or reader.other_reading(line, budget) is not none
     or (is_capped and line.quantity.top > line.quantity.bottom)
     or (is_capped and any other in budget.lines {
       other.id != line.id
@@ -50,6 +52,7 @@ pub fn is_clear(line: Line, budget: Budget) -> Bool {
     and not budget.shares_a_cap(line)
     and not budget.caps_several_as_one(line)
     and obstacle(line, budget) is none
+    and reader.other_reading(line, budget) is none
 }
 
 pub fn confirm(edit budget: Budget, id: Int) {

@@ -1,6 +1,7 @@
 // One line: the researcher's words, how they were read, and what's still to check.
 import icons { Icon }
 import ../desk
+import ../reading/reader
 import ../rules/budget { Line }
 import ../rules/edits
 import ../rules/ledger
@@ -11,6 +12,7 @@ import ../writing/readings
 pub view LineCard(line: Line, on.correct) {
   live category = desk.budget.categories.first_where(it => line.category_id == it.id)?.name
   live omission = ledger.omission(line, desk.budget)
+  live other_reading = reader.other_reading(line, desk.budget)
   live is_blocked = @omission is some(:blocked(_))
   live charged = ledger.charged_amount(line, desk.budget)
 
@@ -27,6 +29,13 @@ pub view LineCard(line: Line, on.correct) {
       </ul>
       for at, doubt in line.doubts key at {
         <p class="doubt"><Icon name={icons.circle_alert}/>{doubt}</p>
+      }
+      if @other_reading is some(other) {
+        when = readings.timing_text(other.timing, desk.budget.project)
+        <p class="doubt">
+          <Icon name={icons.circle_alert}/>
+          "If it were pasted now, it would read: {readings.cost_text(other)}, {when}."
+        </p>
       }
       if desk.budget.shares_a_cap(line) {
         <p class="doubt">

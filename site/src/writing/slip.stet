@@ -63,8 +63,10 @@ fn left_out(budget: Budget) -> Int {
 pub fn cut_short_text(start: Month, budget: Budget) -> Text? {
   delayed = budget.starting(start).project
   names = budget.lines
-    .filter(line => line.is_confirmed
-      and line.timing.span(delayed).size() < line.timing.span(budget.project).size())
+    .filter(
+      line => line.is_confirmed
+        and line.timing.span(delayed).size() < line.timing.span(budget.project).size()
+    )
     .map(line => line.name)
   if names.is_empty() { none } else { "{names.join(", ")} would be cut short" }
 }
