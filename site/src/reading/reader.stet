@@ -16,6 +16,7 @@ import ./words { Words, is_numeral }
 
 // One line for each of the text's, numbered from `first_id`.
 pub fn read_lines(text: Str, budget: Budget, first_id: Int) -> List<Line> {
+  claim result.size == text.lines().count(line => not without_bullet(line).is_empty())
   claim every line in result { not line.is_confirmed }
   claim every line in result {
     if line.quote.any(piece => piece.role == :unused) { not line.doubts.is_empty() }

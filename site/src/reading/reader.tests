@@ -2,6 +2,7 @@ import ../rules/budget { UsualPay }
 import ../rules/funders { Funder }
 import ../rules/samples
 import ../rules/timing { MonthCount }
+import ./drawn_lines { drawn_lines }
 
 // The project runs from September 2027 to August 2029.
 fn office() -> Budget {
@@ -183,6 +184,16 @@ test "any jumble of budget words is read, and keeps its own words" (picks: List<
   line = read_line(text, office())
   expect line.quote.map(piece => piece.text).join("") == text
   expect not line.is_confirmed and not line.name.is_empty()
+}
+
+test "each pasted line becomes one line, with its own words, in its place" (seed: u8) {
+  texts = drawn_lines(seed, 20)
+  lines = read_lines(texts.join("\n\n"), office(), 1)
+  expect lines.size == texts.size
+  for at, line in lines {
+    bullet = texts[at].replace("\t", "  ").strip_suffix(line.words())
+    expect bullet is some("" | "- " | "• " | "1. ")
+  }
 }
 
 test "any text at all is read" (text: Text) {
