@@ -3,7 +3,8 @@ import random
 
 const things = "postdoc|technician|undergrads|PI|grad student tuition|laptops|reagents|Microscope|"
   + "conference trips|subaward (Yale)|Zoë’s café|nurse including benefits|-80 freezer|"
-  + "soil samples|co-PI, for travel|the"
+  + "soil samples|co-PI, for travel|the|second-year student|# mL reagent|sequencer model #|"
+  + "9-month faculty|annual meeting"
 
 const counts = "#|# x|x#|two|twenty-four|half a|two half-time|one and a half|1 1/2|2½|#%|#% FTE|"
   + "0.25 FTE|a third of a|full-time|three quarters|#% of|1/#|# summer months|# months a year|"
@@ -14,7 +15,7 @@ const hours = "# hrs/week|# hours a week each|# hours per week for # weeks|#00 h
   + "# hrs/wk, #-week"
 
 const prices = "$#,000|at $#k|$#.50|#00 dollars|USD #00|$1.#M|at #,500|#00|totaling $#,000|x $#|"
-  + "-$#|€#00|$999,999,999.99|$1.005|#k"
+  + "-$#|€#00|$999,999,999.99|$1.005|#k|CAD $#00|NZ$#00|$#,5000"
 
 const bases = " a year|/yr| a month| monthly| total| each| each per year| an hour|/hr|/hr|"
   + " per week| per semester| per sample| per person| once a year| annually| per quarter|/wk"
@@ -26,7 +27,8 @@ const stretches = "year 2|Y1-3|years 1, 2 and 3|years 1 and 3|month #|months 7 t
   + "final year|last six months|first quarter of year 1|last two thirds of the project|March|"
   + "summer|fall 2028|Mar. '28|15 March 2029|2028-03|3/#/28|3/2029|15/3/28|2028|FY29|may|"
   + "March to August 2029|2028 - 2029|year 2 onward|month 3 on|December 2099|week #|spring 2029|"
-  + "FY2030|2029-01-15|3/15/2029|second half of year 2|first third of March|the end of year 2"
+  + "FY2030|2029-01-15|3/15/2029|second half of year 2|first third of March|the end of year 2|"
+  + "February #, 2028|June #|third month|year 1 - 2"
 
 const lengths = "for # months|# months|for a year|for 1.5 years|for half a year|up front|"
   + "throughout|until the end of the project|starting # months in|# months after the start|"

@@ -176,7 +176,8 @@ const vocabulary: List<Text> = [
   "52,000", "k", "/", "year", "-", "to", "each", "every", "%", "0", "999999999", "1.5", "per",
   "week", "x", "hours", "fy", "last", "after", "summer", "and", "we", "need", "İ", ",", "2000",
   "ending", "10", "first", "quarter", "of", "the", "project", "start", "into", "onward", "fringe",
-  "weeks", "hr", "½", "3/1/28", "120", "1", "total",
+  "weeks", "hr", "½", "3/1/28", "120", "1", "total", "cad", "2028", "laptops", "second", "31",
+  "between",
 ]
 
 test "any jumble of budget words is read, and keeps its own words" (picks: List<u8>) {
