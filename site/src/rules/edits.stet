@@ -116,6 +116,13 @@ pub fn save_line(edit budget: Budget, original: Line, line: Line) {
     })
   }
 
+  // A budget that repeats an id can't be read back.
+  claim every at, was in old budget.lines {
+    budget.lines[at].id == was.id and every added in old budget.lines.size..budget.lines.size {
+      budget.lines[added].id > was.id
+    }
+  }
+
   saved = Line { ..line, doubts: [], is_confirmed: obstacle(line, budget) is none }
   if budget.lines.find_where(other => other == original) is some(at) {
     budget.lines[at] = Line { ..saved, id: original.id }
