@@ -23,10 +23,12 @@ It opens with an example. **New** starts a budget of your own with the same rule
    page are samples, so replace them with your own.
 3. **Recut budget.** This has a timeline and the two tables. Pick any figure to read its working.
    Drag the start date to see what moves, and what that costs. Beside a likely delay is how much
-   more it would leave out, which is the rise in the warnings' amounts, benefits included.
+   more it would leave out, which is the rise in the warnings' amounts, benefits included, and any
+   line that it would cut short.
 4. **Justification.** This is the working written out, to copy, print or download.
 
-**Save** and **Open** keep a budget as a file, and the tables download as CSV.
+**Save** and **Open** keep a budget as a file, and the tables download as CSV. New, Open and Example
+ask first if they'd lose a line, a title or a rule of your own.
 
 ## How a line is read
 
@@ -44,22 +46,35 @@ want, buy and hire.
 - **A wait,** such as "six months after the start" or "starting 6 months in", begins the line in
   project month 7, so it moves with the start. "Year 2 onward" runs to the end.
 - **Hours.** "10 hrs/week for 30 weeks" is 300 hours, and with no weeks given there are 52 to a year.
-  "2 undergrads, 400 hours each" is 800 hours, and with no "each" it's 400, as a guess.
+  "2 undergrads, 400 hours each" is 800 hours, and with no "each" it's 400, as a guess. "Half-time"
+  beside the hours is unused, and doesn't halve them.
+- **Months of effort,** such as "2 summer months", cost that many months' pay in each year, or in all
+  if the line lasts under a year.
+- **A count** is clear before a plural, beside an x, or as in "trips, 2 at $900 each". Any other,
+  such as "grade 7" or "12 x $500 a month", is a guess. A year that's left over is unused.
+- **These are guesses too:** a time that may describe the person, as in "second-year student"; a
+  price by the month or the year that begins or ends partway through a month, which counts in full;
+  a yearly cost that isn't a salary and lasts under a year; and another currency, which isn't
+  converted.
+- **A line keeps the figures that it got when it was pasted.** Until it's confirmed, it says so if
+  its words would now give others, and that counts as a guess.
 
 **What can still be misread,** with no guess:
 
 - Words in the name change nothing. Common ones that bear on a cost, such as "including", "part-time"
   and "summer", are shown as unused even there. But "Postdoc on reduced pay, $60,000 a year" is
   costed in full, so read the name too.
-- A word can be read in a sense that wasn't meant. "Six months after year 1" lasts six months, and
-  isn't a wait. "Sequencer model 3 at $250,000" is three sequencers, and "Year 1 - 2 postdocs" is one
-  for two years. "3/1/28" is March 2028, and never January.
-- A line in a saved budget isn't read again, so it keeps the figures and the guesses that it got when
-  it was pasted.
+- A word can be read in a sense that wasn't meant. "10x Genomics kits at $3,000" is ten kits, and
+  "Monthly fieldwork, $6,000 in year 1" is $6,000 a month. "0.5 FTE, $26,000 a year" is half of
+  $26,000. "3/1/28" is March 2028, and never January. A line of subtotals is one more cost.
+- The category goes by its words alone, so "Server hosting" is equipment, and bears no overhead.
+  Replacing the categories files every line by its words again, even one that you had moved.
+- A line that an earlier version read doesn't gain the guesses that were added since, and one that's
+  confirmed is never read again.
 
 ## The rules that it keeps
 
-**Proved,** for every budget whose recut finishes without a panic, such as an overflow:
+**Proved,** for every budget whose reading and recut finish without a panic, such as an overflow:
 
 - **Both tables add up to the same total, to the cent,** and so does each of their other rows. Each
   cell is the sum of what was charged in its months. One table's columns are the project's years and
@@ -86,15 +101,19 @@ want, buy and hire.
 - **The controls that move the start change no line and no rule.** Those are the arrows, the month
   and the year, the slider, the likely delays and "Back to the plan". They can save nothing but the
   start, and the planned start. (`StartField`, `SlipPanel`, `desk.move_start`)
-- **Confirming in bulk passes over every line that has a guess,** shares a cap or can't be costed. It
-  confirms all the rest, and changes nothing else. A new reading is unconfirmed, and has a guess if
-  any of its words are marked as unused. (`confirm_clear_lines`, `read_lines`)
+- **Confirming in bulk passes over every line that has a guess,** has one cap for several, or can't
+  be costed. It confirms all the rest, and changes nothing else. Pasting gives as many readings as
+  lines, blank ones aside. Each is unconfirmed, and has a guess if any of its words are marked as
+  unused. (`confirm_clear_lines`, `read_lines`)
+- **Saving an edit replaces no line but the one that the editor showed.** If another tab has changed
+  or removed that, the edit is added as a new line. (`save_line`)
 
 **Where the proofs stop.** They end at the figures, and say nothing of what's drawn or exported, or
 of the JavaScript that the compiler writes. They trust the browser's storage to apply the change that
 it's given. They take a line's reading and its guesses as they find them, and likewise which names
-count as the same. That each control picks the month that it says, and that the bulk button calls
-`confirm_clear_lines` and does no more, is only tested.
+count as the same, which lines are blank, and whether a line would now be read otherwise. That each
+control picks the month that it says, that the editor passes on the line that it showed, and that the
+bulk button calls `confirm_clear_lines` and does no more, is only tested.
 
 **Checked as it runs.** Any other edit that would move the start is refused (`desk.change`). That
 leaves Undo, Redo, New, Open and Example, which put a whole budget in place. A file or a stored
@@ -116,21 +135,26 @@ budget is refused if it breaks a limit or repeats an id.
 
 ## Where the brief is silent
 
-The first three are the ones that an office is likeliest to want otherwise.
+The first four are the ones that an office is likeliest to want otherwise.
 
 - **A fixed-date cost that ends up outside the project** stays where it is, and is left out of both
   tables. The page and its exports say which line and how much.
 - **A cap** is for the whole project and for each line, as with "the first $50,000 of each subaward".
-  Lines in a category that have the same name share one, and say so.
+  Lines in a category that have the same name share one, and say so, as does a line for several.
+  "Yale subaward" and "Subaward to Yale" are two names, so they get a cap each, with no warning.
+- **Pay is taken as quoted before every listed raise,** even one that's already been given. New
+  keeps the raises, so move the first one's date on as the years pass. Raises compound, and don't
+  apply to a sum that's given as a total.
 - **A month with no year,** such as "March", is the next one from the start date, and is fixed. The
   reading says so, and Edit can tie it to the project instead.
 - A line with a fixed end gets shorter as the start slips, and the months that it loses don't count
   as left out. The warnings give no amount for them, and a likely delay just names the line.
-- Pay is taken as quoted before every listed raise, even one that comes before the project. Raises
-  compound, and don't apply to a sum that's given as a total.
 - A project year is twelve months from the start, and the last may be short. A fiscal year is named
   for the year that it ends in.
-- "The final year" becomes project months when it's read, so it doesn't follow a change of length.
+- "The final year" is the last twelve months, and "year 3" is twelve months even where the project's
+  third year is short. The part past the end is left out, with a warning.
+- "The final year" and "FY29" become months when they're read, so a confirmed line doesn't follow a
+  change of length or of fiscal year.
 - Costs go by whole months, in US dollars. A project lasts up to ten years, dates are from 2000 to
   2099, and a line's price times its quantity is at most a billion dollars.
 
