@@ -1,6 +1,6 @@
-// Page tests for a budget that an earlier version saved. The files in kept/ came from the Save and
-// CSV buttons of the first release (bf34d6e). They stand for what offices have, so never rewrite
-// them. When what's saved changes, add a pair from the version before the change.
+// Page tests for budgets that earlier versions saved. The files in kept/ came from the Save and CSV
+// buttons of the first release (bf34d6e) and the second (8d9d96a). They stand for what offices
+// have, so never rewrite them. When what's saved changes, add a pair from the version before.
 import test_tabs { BrowserTab, css }
 import ./visits { figures, go_to, open_at, open_file, open_with, paste_lines, total }
 
@@ -11,11 +11,16 @@ with test_tabs
 const saved: Str = embed "kept/first_release.budget.json"
 const exported: [u8] = embed "kept/first_release.csv"
 
+// It lasts 30 months, and has a yearly raise from July 2026, two names for one subaward, and lines
+// for "year 3", "the final year" and "FY29".
+const second_saved: Str = embed "kept/second_release.budget.json"
+const second_exported: [u8] = embed "kept/second_release.csv"
+
 // It may be opened as a file, or be in the browser still.
-fn open_saved() -> BrowserTab {
-  if each(true, false) { return open_with(saved) }
+fn open_saved(text: Str = saved) -> BrowserTab {
+  if each(true, false) { return open_with(text) }
   tab = open_at("Lines")
-  open_file(tab, saved)
+  open_file(tab, text)
   tab
 }
 
@@ -87,4 +92,13 @@ test "its keywords and usual pay still apply to a new line" {
   paste_lines(tab, "a technician in year 1")
   expect tab.texts(css("#waiting h3")).last() == "Technician Staff and postdocs"
   expect tab.texts(css("#waiting .facts li:first-child")).last() == "$52,000 a year"
+}
+
+test "a budget from the second release has the figures that it had then" {
+  tab = open_saved(second_saved)
+  go_to(tab, "Recut budget")
+  expect total(tab) == "$410,415.05"
+  expect figures(tab, "project_years", "Staff and postdocs").last() == "63,972.27"
+  tab.click("Download as CSV")
+  expect tab.downloads()[0].text() == second_exported.utf8_lossy()
 }
