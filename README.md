@@ -139,12 +139,18 @@ The first four are the ones that an office is likeliest to want otherwise.
 
 - **A fixed-date cost that ends up outside the project** stays where it is, and is left out of both
   tables. The page and its exports say which line and how much.
-- **A cap** is for the whole project and for each line, as with "the first $50,000 of each subaward".
-  Lines in a category that have the same name share one, and say so, as does a line for several.
-  "Yale subaward" and "Subaward to Yale" are two names, so they get a cap each, with no warning.
-- **Pay is taken as quoted before every listed raise,** even one that's already been given. New
-  keeps the raises, so move the first one's date on as the years pass. Raises compound, and don't
-  apply to a sum that's given as a total.
+- **A cap** is for the whole project and for each payee, as with "the first $50,000 of each
+  subaward". A line's payee is its name, until you choose another of a capped category's payees in
+  Edit. Lines in a category that have the same payee share one cap, and say so, as does a line for
+  several. The working names the payee. Renaming a line never splits a cap that you chose to share,
+  since the payee keeps the name that it had. Names aren't matched cleverly, so "Yale subaward" and
+  "Subaward to Yale" start as two payees. While a capped category has several, each waiting line in
+  it lists the others, and that counts as a guess.
+- **Pay is quoted as of a month,** which is in Rules. Only raises after that month apply, to pasted
+  and usual pay alike, and a yearly raise that began earlier still falls on its later anniversaries.
+  New sets it to the present month, and moving the start never changes it. A saved budget that has
+  no such month gets every raise, until you set one. Raises compound, and don't apply to a sum
+  that's given as a total.
 - **A month with no year,** such as "March", is the next one from the start date, and is fixed. The
   reading says so, and Edit can tie it to the project instead.
 - A line with a fixed end gets shorter as the start slips, and the months that it loses don't count
