@@ -1,6 +1,6 @@
 // Page tests for entering the funder's rules and the university's.
-import test_tabs { css }
-import ./visits { enter, figures, go_to, open_at, paste_lines, total }
+import test_tabs { BrowserTab, css }
+import ./visits { enter, figures, go_to, open_at, open_empty, paste_lines, total }
 
 with test_tabs
 
@@ -73,6 +73,50 @@ test "the same lines are recast in another funder's categories" {
   expect figures(tab, "project_years", "Salaries").last() == "197,935.45"
   expect figures(tab, "project_years", "Research costs").last() == "52,800.00"
   expect figures(tab, "project_years", "Pass-through").last() == "80,000.00"
+}
+
+fn move_line(tab: BrowserTab, name: Str, category: Str) {
+  tab.click("Edit {name}")
+  tab.type("Category", category)
+  tab.click("Save and confirm")
+}
+
+fn take_foundation_categories(tab: BrowserTab) {
+  go_to(tab, "Rules")
+  tab.click("Replace with a usual set")
+  tab.click("Private foundation")
+  go_to(tab, "Lines")
+}
+
+test "a line that was moved by hand goes to the new category of the same name" {
+  tab = open_empty()
+  paste_lines(tab, "Sensor array $30,000 in year 1\nreagents $1,000 in year 1")
+  move_line(tab, "Sensor array", "Equipment")
+  tab.click("Confirm Reagents")
+  expect total(tab) == "$31,545.00"
+
+  take_foundation_categories(tab)
+  expect tab.texts(css("#waiting h3")) == ["Sensor array Equipment", "Reagents Research costs"]
+  tab.click("Confirm the 2 with no guesses")
+  expect total(tab) == "$31,545.00"
+}
+
+test "a line that loses the category it was moved to has a guess that names it" {
+  tab = open_empty()
+  paste_lines(tab, "Server hosting $2,400 a year\nlaptop $900 up front\nkits $100 up front")
+  move_line(tab, "Server hosting", "Other costs")
+  if each(true, false) {
+    take_foundation_categories(tab)
+  } else {
+    go_to(tab, "Rules")
+    tab.click("Remove Other costs")
+    go_to(tab, "Lines")
+  }
+
+  tab.click("Confirm the 2 with no guesses")
+  expect tab.texts(css("#waiting h3")) == ["Server hosting Equipment"]
+  expect tab.texts(css("#waiting .doubt"))
+    == ["It was under Other costs, which its words didn't give, so check its category."]
 }
 
 test "the tables follow the categories' order" {

@@ -1,5 +1,6 @@
 // Helpers for the page tests.
 import test_tabs { BrowserTab, css, open_blank_tab, open_tab }
+import ./example
 import ./files
 import ./rules/budget { Budget }
 
@@ -38,6 +39,11 @@ pub fn open_with(saved: Str) -> BrowserTab {
   tab.store(:local, "budget", saved)
   tab.visit("/")
   tab
+}
+
+// Opens a budget that has the example's rules and dates, and no lines.
+pub fn open_empty() -> BrowserTab {
+  open_with(files.write(Budget { ..example.budget(), title: "", lines: [] }))
 }
 
 pub fn paste_lines(tab: BrowserTab, text: Str) {
