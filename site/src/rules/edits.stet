@@ -1,5 +1,6 @@
 // The changes that the officer makes to a budget. Each finds its row by id, and does nothing if
 // another tab has removed it.
+import unicode
 import ../reading/reader
 import ./budget { Budget, Category, Line, UsualPay }
 import ./costing { Raise }
@@ -156,7 +157,25 @@ pub fn remove_category(edit budget: Budget, id: Int) {
   }
 }
 
+spec fn are_namesakes(one: Category, other: Category) -> Bool {
+  unicode.name_key(one.name) == unicode.name_key(other.name)
+}
+
 pub fn replace_categories(edit budget: Budget, take categories: List<Category>) {
+  claim budget.lines.size == old budget.lines.size
+
+  // A line stays under its category's name, if the new ones have it.
+  claim every at, was in old budget.lines {
+    if (old budget).category_position(was) is some(position) {
+      lost = old budget.categories[position]
+      if any category in budget.categories { are_namesakes(category, lost) } {
+        any category in budget.categories {
+          are_namesakes(category, lost) and budget.lines[at].category_id == category.id
+        }
+      }
+    }
+  }
+
   budget.categories = categories
   for edit line in budget.lines { unfile(edit line) }
 }
