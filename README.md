@@ -56,6 +56,9 @@ want, buy and hire.
   price by the month or the year that begins or ends partway through a month, which counts in full;
   a yearly cost that isn't a salary and lasts under a year; and another currency, which isn't
   converted.
+- **When the categories are replaced,** every line waits to be confirmed again, under the new
+  category that has its old one's name. If there's none, or its category was removed, it's filed by
+  its words. If those wouldn't have given its old category, that's a guess, which names the old one.
 - **A line keeps the figures that it got when it was pasted.** Until it's confirmed, it says so if
   its words would now give others, and that counts as a guess.
 
@@ -68,7 +71,6 @@ want, buy and hire.
   "Monthly fieldwork, $6,000 in year 1" is $6,000 a month. "0.5 FTE, $26,000 a year" is half of
   $26,000. "3/1/28" is March 2028, and never January. A line of subtotals is one more cost.
 - The category goes by its words alone, so "Server hosting" is equipment, and bears no overhead.
-  Replacing the categories files every line by its words again, even one that you had moved.
 - A line that an earlier version read doesn't gain the guesses that were added since, and one that's
   confirmed is never read again.
 
@@ -105,6 +107,8 @@ want, buy and hire.
   be costed. It confirms all the rest, and changes nothing else. Pasting gives as many readings as
   lines, blank ones aside. Each is unconfirmed, and has a guess if any of its words are marked as
   unused. (`confirm_clear_lines`, `read_lines`)
+- **Replacing the categories keeps a line under its category's name,** if the new ones have it.
+  (`replace_categories`) What becomes of the other lines, and their guesses, is only tested.
 - **Saving an edit replaces no line but the one that the editor showed.** If another tab has changed
   or removed that, the edit is added as a new line. (`save_line`)
 

@@ -129,10 +129,29 @@ pub fn other_reading(line: Line, budget: Budget) -> Line? {
 pub fn refile(edit budget: Budget) {
   for edit line in budget.lines {
     if line.category_id is not none { continue }
-    text = if line.quote.is_empty() { line.name } else { line.words() }
     line.doubts.retain(doubt => not doubt.starts_with(second_choice))
-    _ = file(edit line, text, budget.categories)
+    _ = file(edit line, words_to_file_by(line), budget.categories)
   }
+}
+
+fn words_to_file_by(line: Line) -> Text {
+  if line.quote.is_empty() { line.name } else { line.words() }
+}
+
+// The position of the category that a line's words give it.
+pub fn category_by_words(line: Line, categories: [Category]) -> Size? {
+  filing.fitting_categories(words_to_file_by(line), categories).first()
+}
+
+// A line's guesses, with any about a second category made again among new ones.
+pub fn doubts_among(line: Line, categories: [Category]) -> List<Text> {
+  other = filing.fitting_categories(words_to_file_by(line), categories)
+    .first_where(position => line.category_id != categories[position].id)
+  line.doubts.filter_map(doubt => if doubt.starts_with(second_choice) {
+    other.map(position => "{second_choice} {categories[position].name}.")
+  } else {
+    some(doubt)
+  })
 }
 
 const second_choice = "This could also go under"

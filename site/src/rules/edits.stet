@@ -144,25 +144,43 @@ pub fn add_category(edit budget: Budget) {
 }
 
 // A line's category decides its benefits and its overhead, so one that loses it has to be confirmed
-// again.
-fn unfile(edit line: Line) {
+// again. If its words didn't give that category, the officer chose it, and is told that it's gone.
+fn unfile(edit line: Line, categories: [Category]) {
+  if categories.find_where(category => line.category_id == category.id) is some(position)
+      and reader.category_by_words(line, categories) != some(position) {
+    line.doubts.push(
+      "It was under {categories[position].name}, which its words didn't give, so check its category."
+    )
+  }
+
   line.category_id = none
   line.is_confirmed = false
 }
 
 pub fn remove_category(edit budget: Budget, id: Int) {
-  budget.categories.retain(category => category.id != id)
   for edit line in budget.lines {
-    if line.category_id == id { unfile(edit line) }
+    if line.category_id == id { unfile(edit line, budget.categories) }
   }
+
+  budget.categories.retain(category => category.id != id)
 }
 
-spec fn are_namesakes(one: Category, other: Category) -> Bool {
+fn are_namesakes(one: Category, other: Category) -> Bool {
   unicode.name_key(one.name) == unicode.name_key(other.name)
 }
 
 pub fn replace_categories(edit budget: Budget, take categories: List<Category>) {
+  claim identical(budget, Budget { ..old budget, categories: old categories, lines: budget.lines })
   claim budget.lines.size == old budget.lines.size
+  claim every at, was in old budget.lines {
+    now = budget.lines[at]
+    identical(now, Line {
+      ..was,
+      category_id: now.category_id,
+      doubts: now.doubts,
+      is_confirmed: false,
+    })
+  }
 
   // A line stays under its category's name, if the new ones have it.
   claim every at, was in old budget.lines {
@@ -176,8 +194,23 @@ pub fn replace_categories(edit budget: Budget, take categories: List<Category>) 
     }
   }
 
+  budget.lines = budget.lines.map(line => carried_over(line, budget, categories))
   budget.categories = categories
-  for edit line in budget.lines { unfile(edit line) }
+}
+
+// A namesake may have other rates, so the line waits to be confirmed even there.
+fn carried_over(take line: Line, budget: Budget, categories: [Category]) -> Line {
+  if budget.category_position(line) is some(position)
+      and categories.first_where(it => are_namesakes(it, budget.categories[position]))
+        is some(heir) {
+    line.category_id = heir.id
+    line.is_confirmed = false
+    line.doubts = reader.doubts_among(line, categories)
+  } else {
+    unfile(edit line, budget.categories)
+  }
+
+  line
 }
 
 // A first raise is yearly, from the next fiscal year. Later ones are usually one-offs.
