@@ -1,6 +1,6 @@
 // Page tests for pasting, confirming and correcting lines.
 import test_tabs { css, open_tab }
-import ./visits { figures, go_to, paste_lines, total }
+import ./visits { figures, go_to, open_empty, paste_lines, total }
 
 with test_tabs
 
@@ -42,6 +42,23 @@ test "confirming in bulk passes over any line that has a guess or a gap" {
   go_to(tab, "Recut budget")
   expect figures(tab, "project_years", "Other costs") == ["–", "–", "6,000.00", "6,000.00"]
   expect figures(tab, "project_years", "Supplies")[0] == "12,800.00"
+}
+
+test "a line that adds up others isn't confirmed in bulk" {
+  tab = open_empty()
+  paste_lines(tab, """
+    conference $4,000 in year 1
+    fieldwork $8,000 in year 1
+    Total travel $12,000 in year 1
+    Travel subtotal $12,000 in year 1
+    Supplies $9,000 total in year 1
+    """)
+  tab.click("Confirm the 3 with no guesses")
+  expect tab.texts(css("#waiting .doubt"))
+    == List.filled(2, "It's called a total, so it may repeat other lines.")
+  go_to(tab, "Recut budget")
+  expect figures(tab, "project_years", "Travel").last() == "12,000.00"
+  expect figures(tab, "project_years", "Supplies").last() == "9,000.00"
 }
 
 test "pasted text waits while another screen is looked at" {
