@@ -165,6 +165,26 @@ test "an amount that's already for part of a person isn't scaled again" {
   expect read("undergrad 10 hours a week, $9,000 a year").contains("| 1 × $9,000 a year")
 }
 
+// Each is in phrases, with the position of its price.
+const priced_phrases: List<(List<Text>, Int)> = [
+  (["travel", "$12,000", "in year 1"], 1),
+  (["Year 2:", "lab", "supplies", "9,500"], 3),
+  (["$4k", "for reagents", "in month 3"], 0),
+  (["2 postdocs", "in years 1-2", "at USD 60,000 a year each"], 2),
+  (["conference", "(year 1)", "300 dollars", "plus $50"], 2),
+]
+
+test "a line may repeat others just when it's called a total before its price" {
+  (phrases, price_at) = priced_phrases[each(0..priced_phrases.size)]
+  word = each("Total", "TOTAL:", "subtotal", "Sub-total", "grand total", "(totals)", "Subtotals")
+  place = each(0..=phrases.size)
+  text = (phrases[..place] + [word] + phrases[place..]).join(" ")
+  expect doubts(text).any(doubt => doubt.ends_with("may repeat other lines."))
+    == (place <= price_at)
+}
+
+expect doubts(each("reagents totaling $900 in year 1", "Totally new laptop $900 in year 1")) == []
+
 test "blank lines and bullets are dropped" {
   lines = read_lines("1. Reagents $5/yr\r\n\n  \n• Travel $6/yr\n- 2 kits at $7\n-\n", office(), 8)
   expect lines.map(line => (line.id, line.name, "{line.quantity}"))
