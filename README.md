@@ -54,8 +54,8 @@ want, buy and hire.
   such as "grade 7" or "12 x $500 a month", is a guess. A year that's left over is unused.
 - **These are guesses too:** a time that may describe the person, as in "second-year student"; a
   price by the month or the year that begins or ends partway through a month, which counts in full;
-  a yearly cost that isn't a salary and lasts under a year; and another currency, which isn't
-  converted.
+  a yearly cost that isn't a salary and lasts under a year; another currency, which isn't converted;
+  and "total" or "subtotal" before the price, since that line may repeat others.
 - **When the categories are replaced,** every line waits to be confirmed again, under the new
   category that has its old one's name. If there's none, or its category was removed, it's filed by
   its words. If those wouldn't have given its old category, that's a guess, which names the old one.
@@ -69,7 +69,7 @@ want, buy and hire.
   costed in full, so read the name too.
 - A word can be read in a sense that wasn't meant. "10x Genomics kits at $3,000" is ten kits, and
   "Monthly fieldwork, $6,000 in year 1" is $6,000 a month. "0.5 FTE, $26,000 a year" is half of
-  $26,000. "3/1/28" is March 2028, and never January. A line of subtotals is one more cost.
+  $26,000. "3/1/28" is March 2028, and never January.
 - The category goes by its words alone, so "Server hosting" is equipment, and bears no overhead.
 - A line that an earlier version read doesn't gain the guesses that were added since, and one that's
   confirmed is never read again.

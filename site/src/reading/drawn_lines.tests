@@ -4,7 +4,7 @@ import random
 const things = "postdoc|technician|undergrads|PI|grad student tuition|laptops|reagents|Microscope|"
   + "conference trips|subaward (Yale)|Zoë’s café|nurse including benefits|-80 freezer|"
   + "soil samples|co-PI, for travel|the|second-year student|# mL reagent|sequencer model #|"
-  + "9-month faculty|annual meeting"
+  + "9-month faculty|annual meeting|Total travel|supplies subtotal"
 
 const counts = "#|# x|x#|two|twenty-four|half a|two half-time|one and a half|1 1/2|2½|#%|#% FTE|"
   + "0.25 FTE|a third of a|full-time|three quarters|#% of|1/#|# summer months|# months a year|"

@@ -8,7 +8,14 @@ import ./words { Words, is_numeral }
 // that it's for each.
 pub type Scope = for_each | implied_each | for_all | unsaid
 
-pub data Price { amount: Dollars, scope: Scope = :unsaid, basis: Basis? = none, unit: Text? = none }
+pub data Price {
+  amount: Dollars,
+  scope: Scope = :unsaid,
+  basis: Basis? = none,
+  unit: Text? = none,
+  // Whether "total" or "subtotal" comes anywhere before it.
+  follows_total: Bool = false,
+}
 
 const per = "per|/|a|an|each|every"
 
@@ -45,6 +52,13 @@ pub fn read_basis(edit words: Words) -> Basis? {
 
 fn money_at(words: Words, at: Int) -> Found<Dollars>? {
   if words.phrase(at, "us $|$|usd") is some(next) { return amount_at(words, next) }
+
+  // The price in "year 2 grand total $9,000" isn't two grand.
+  if words.is_one_of(at + 1, "grand total")
+      and any later in at..words.size() { words.is_one_of(later, "$|usd") } {
+    return none
+  }
+
   found = try amount_at(words, at)
   if words.phrase(found.end, "dollars|usd") is some(end) { return Found { ..found, end } }
   if found.end > at + 1 and words.at(at + 1) != "m" { found } else { none }
@@ -73,6 +87,7 @@ fn take_price(edit words: Words, from: Int, amount: Found<Dollars>) -> Price {
   if words.is_one_of(from - 1, "at|@") { price.scope = :implied_each }
   if words.at(from - 1) == "x" or words.at(end) == "x" { price.scope = :for_each }
   if words.is_one_of(from - 1, "totaling|totalling|total") { price.scope = :for_all }
+  price.follows_total = any at in 0..from { singular(words.spelling(at)) is "total" | "subtotal" }
   while price.take_qualifier(words, end) is some(next) { end = next }
 
   // A budget has no credits, and dropping a minus sign would turn one into a cost.
@@ -180,5 +195,7 @@ expect price(each("$900/yr", "$900 a year", "$900 annually", "$900 each year"))
 
 expect price("$900 each per month") == Price { amount: 900, scope: :for_each, basis: :monthly }
 expect price("$18 an hour") == Price { amount: 18, scope: :for_each, unit: "hour" }
+expect price("year 2 grand total $900") == Price { amount: 900, scope: :for_all, follows_total: true }
+expect price("2 grand total")?.amount == some(2_000)
 expect price("$900 each October") == Price { amount: 900 }
 expect price(each("$1.005", "$2,000,000,000", "$99999999999999999999", "$", "a 5m cable")) is none

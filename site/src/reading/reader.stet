@@ -103,6 +103,9 @@ pub fn read_line(text: Str, budget: Budget) -> Line {
   if is_pay and line.price is none and usual is some(pay) { take_usual_pay(edit line, pay) }
   settle_basis(edit line, found, is_pay, budget.project)
   settle_quantity(edit line, edit words, found, is_pay, budget.project)
+  if found.price is some(price) and price.follows_total {
+    line.doubts.push("It's called a total, so it may repeat other lines.")
+  }
 
   line.name = take_name(edit words)
   line.quote = words.pieces()
