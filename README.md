@@ -41,15 +41,22 @@ want, buy and hire.
 - **A rate,** such as "rising 5%", "fringe 30%" or "10% discount", is unused, since rates come from
   the rules. "25% FTE", "half a" and "10% of $150k" are shares. A percentage that could be either is
   always a guess. It's taken as a share, unless it follows the price among unknown words.
-- **A part of a year,** such as "the first quarter of year 1", is months. One that can't be placed,
-  such as "the fall quarter", is unused. Neither scales the price.
+- **"Year 3"** is the table's Year 3, even if it's short. "The final year" is the table's last, and
+  "the last two years" are its last two. A year that the project doesn't reach is twelve months, and
+  is left out with a warning. These follow a change of length, as do "the last six months" and "the
+  second half of the project", and "FY29" follows a change of fiscal year. The line stays confirmed,
+  and nothing but its months changes. "For 3 years" and "months 25-36" are just that many months.
+- **A part of a year,** such as "the first quarter of year 1", is months. In a short year it's that
+  part of what there is, with every month that it touches. One that can't be placed, such as "the
+  fall quarter", is unused. Neither scales the price.
 - **A wait,** such as "six months after the start" or "starting 6 months in", begins the line in
   project month 7, so it moves with the start. "Year 2 onward" runs to the end.
 - **Hours.** "10 hrs/week for 30 weeks" is 300 hours, and with no weeks given there are 52 to a year.
   "2 undergrads, 400 hours each" is 800 hours, and with no "each" it's 400, as a guess. "Half-time"
   beside the hours is unused, and doesn't halve them.
 - **Months of effort,** such as "2 summer months", cost that many months' pay in each year, or in all
-  if the line lasts under a year.
+  if the line lasts under a year. They're kept as a share of a person, so check them if a change of
+  length makes their year longer or shorter.
 - **A count** is clear before a plural, beside an x, or as in "trips, 2 at $900 each". Any other,
   such as "grade 7" or "12 x $500 a month", is a guess. A year that's left over is unused.
 - **These are guesses too:** a time that may describe the person, as in "second-year student"; a
@@ -100,6 +107,11 @@ want, buy and hire.
   line moves by just as many months. A line with fixed dates keeps its months, and its cost and
   benefits in each. A line with one fixed end keeps that end, and its other end moves.
   (`a_slip_moves_only_what_is_relative`, `a_slip_leaves_a_fixed_cost_alone`)
+- **A sum for a project year is charged in full, whenever the project reaches that year.** A line
+  that's timed by a year has the months of that column, and a total for it, or for a part of it, is
+  all inside the project. That's so at every length, unless it goes uncosted as above. A price by
+  the year or the month is for just the months that there are. That pasted words give such a timing
+  is only tested. (`a_project_year_is_its_column`, `a_sum_for_a_year_is_charged_in_full`)
 - **The controls that move the start change no line and no rule.** Those are the arrows, the month
   and the year, the slider, the likely delays and "Back to the plan". They can save nothing but the
   start, and the planned start. (`StartField`, `SlipPanel`, `desk.move_start`)
@@ -131,7 +143,7 @@ budget is refused if it breaks a limit or repeats an id.
 - That the page's build agrees with the plain one, as it once didn't. Both read 2,000 drawn lines,
   and must give the same readings. The page's tables for those, and for some 200 drawn budgets, must
   match an exact model to the cent, and its exports must match the plain build's. (builds.tests)
-- That a budget which the first release saved still opens, with the same readings and figures. When
+- That budgets which earlier releases saved still open, with the same readings and figures. When
   what's saved changes, add a file from the version before. (old_files.tests)
 - Which names count as the same, what the years are called, and the order of the rows.
 - That an explanation's parts add up to its figure, and what a slip is said to cost or leave out.
@@ -161,10 +173,8 @@ The first four are the ones that an office is likeliest to want otherwise.
   as left out. The warnings give no amount for them, and a likely delay just names the line.
 - A project year is twelve months from the start, and the last may be short. A fiscal year is named
   for the year that it ends in.
-- "The final year" is the last twelve months, and "year 3" is twelve months even where the project's
-  third year is short. The part past the end is left out, with a warning.
-- "The final year" and "FY29" become months when they're read, so a confirmed line doesn't follow a
-  change of length or of fiscal year.
+- Setting either end of a line by hand, in Edit, keeps both as they're shown. Any other edit leaves
+  it to follow its words. A line that an earlier version read keeps its months.
 - Costs go by whole months, in US dollars. A project lasts up to ten years, dates are from 2000 to
   2099, and a line's price times its quantity is at most a billion dollars.
 

@@ -1,6 +1,6 @@
 // Page tests for lines whose months follow the project's length, or its fiscal year.
-import test_tabs { BrowserTab, css }
-import ./visits { enter, figures, go_to, open_at, open_empty, paste_lines }
+import test_tabs { BrowserTab, css, open_tab }
+import ./visits { enter, figures, go_to, open_at, open_empty, paste_lines, stored_budget }
 
 with test_tabs
 
@@ -93,4 +93,47 @@ test "FY29 follows the fiscal year, and not the start" {
   tab.type("Start, month", "December")
   expect tab.texts(css("#confirmed .facts li"))[1..]
     == ["Oct 2028 – Sep 2029, 12 months", "Fixed date"]
+}
+
+test "a change of length changes nothing of a line but its months" {
+  tab = open_empty()
+  paste_lines(
+    tab,
+    "PI, 2 summer months in year 3 at $120,000 a year\nkits $900 from March to year 3",
+  )
+  tab.click("Confirm PI")
+  tab.click("Confirm Kits")
+  paste_lines(tab, "laptop $900 in the last six months\nreagents $900 in the final year")
+
+  // "March" would be another one, if it were read again from this start.
+  tab.type("Start, year", "2028")
+  before = stored_budget(tab).lines
+  enter(tab, "Months", "30")
+  expect stored_budget(tab).lines == before
+  tab.click("Confirm the 2 with no guesses")
+  expect months_shown(tab) == [
+    "Sep 2030 – Feb 2031, 6 months",
+    "Mar 2028 – Feb 2031, 36 months",
+    "Sep 2030 – Feb 2031, 6 months",
+    "Sep 2030 – Feb 2031, 6 months",
+  ]
+}
+
+test "the editor shows the months that a line has after another tab changes the length" {
+  (tab, other) = (open_tab("/"), open_tab("/"))
+  tab.click("Edit Publication fees")
+  enter(other, "Months", "48")
+  expect tab.value("First month") == "37" and tab.value("Last month") == "48"
+}
+
+test "a fiscal year that's set by hand stays" {
+  tab = open_empty()
+  paste_lines(tab, "Travel $4,000 in FY29")
+  tab.click("Edit Travel")
+  tab.type("First month, month", "August")
+  tab.click("Save and confirm")
+  go_to(tab, "Rules")
+  tab.type("Fiscal year begins", "October")
+  go_to(tab, "Lines")
+  expect months_shown(tab) == ["Aug 2028 – Jun 2029, 11 months"]
 }

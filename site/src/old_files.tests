@@ -102,3 +102,10 @@ test "a budget from the second release has the figures that it had then" {
   tab.click("Download as CSV")
   expect tab.downloads()[0].text() == second_exported.utf8_lossy()
 }
+
+test "its waiting lines only have a note where their words would now give other months" {
+  tab = open_saved(second_saved)
+  expect tab.texts(css("#waiting .doubt"))
+    == ["If it were pasted now, it would read: $8,000 in total, Sep 2029 – Feb 2030, 6 months."]
+  expect tab.is_visible("Confirm the 3 with no guesses")
+}

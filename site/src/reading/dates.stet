@@ -2,7 +2,8 @@
 // the first half of year 1.
 import ../rules/budget { Budget }
 import ../rules/months { Month, MonthOfYear }
-import ../rules/timing { MonthCount, Point }
+import ../rules/terms { FiscalYear, Portion, Term, YearCount }
+import ../rules/timing { Calendar, MonthCount, Point, Shift }
 import ./numbers { Found }
 import ./words { Words }
 
@@ -46,7 +47,7 @@ pub fn stretch_at(words: Words, at: Int, budget: Budget) -> FoundStretch? {
 
 fn whole_stretch_at(words: Words, at: Int, budget: Budget) -> FoundStretch? {
   if numbered_at(words, at) is some(found) { return found }
-  if ordinal_at(words, at, budget.project.months) is some(found) { return found }
+  if ordinal_at(words, at) is some(found) { return found }
   if fiscal_year_at(words, at, budget.fiscal_year_start) is some(found) { return found }
   if named_at(words, at) is some(found) { return found }
   digits_at(words, at, budget)
@@ -87,6 +88,19 @@ fn project_months(first: Int, last: Int, end: Int) -> FoundStretch? {
   }
 }
 
+fn months_of(portion: Portion, end: Int) -> FoundStretch {
+  last = Point.last_of(portion, 0)
+  first: Point = if portion.term is :last_months(1) { last } else { :first_of(portion, 0) }
+  FoundStretch { value: :known(first, last), end }
+}
+
+fn all_of(term: Term, end: Int) -> FoundStretch { months_of(Portion { term }, end) }
+
+fn project_years(first: Int, last: Int, end: Int) -> FoundStretch? {
+  if last < first { return none }
+  all_of(:years(try YearCount.of(first), try YearCount.of(last)), end)
+}
+
 pub fn calendar_months(first: Int, size: Int) -> Stretch? {
   :known(:date(try Month.of(first)), :date(try Month.of(first + size - 1)))
 }
@@ -119,7 +133,8 @@ fn numbered_at(words: Words, at: Int) -> FoundStretch? {
     }
   }
 
-  project_months((first.value - 1) * unit + 1, last.value * unit, last.end)
+  if unit == 12 { return project_years(first.value, last.value, last.end) }
+  project_months(first.value, last.value, last.end)
 }
 
 // Whether it's several numbered months or years, and not just one.
@@ -138,7 +153,7 @@ table ordinal(word: Str) -> Int? {
 }
 
 // "Second year", "first six months" or "final year".
-fn ordinal_at(words: Words, at: Int, project_size: Int) -> FoundStretch? {
+fn ordinal_at(words: Words, at: Int) -> FoundStretch? {
   next = words.past_hyphen(at + 1)
   (size, end) = if length_at(words, next) is some(length) {
     (Int(length.value), length.end)
@@ -146,11 +161,18 @@ fn ordinal_at(words: Words, at: Int, project_size: Int) -> FoundStretch? {
     (try months_in(words.at(next)), next + 1)
   }
 
+  // "The last twelve months" needn't be the last year.
+  is_in_years = months_in(words.at(end - 1)) == 12 and size % 12 == 0
+  years = size / 12
   if words.is_one_of(at, "last|final") {
-    return project_months(max(project_size - size + 1, 1), project_size, end)
+    return all_of(if is_in_years { :last_years(years) } else { :last_months(size) }, end)
   }
 
   place = try ordinal(words.at(at))
+  if is_in_years {
+    return project_years((place - 1) * years + 1, place * years, end)
+  }
+
   project_months((place - 1) * size + 1, place * size, end)
 }
 
@@ -164,7 +186,7 @@ table parts_to_a_whole(word: Str) -> Int? {
 pub const the_project = "the project|the grant|the award|project|grant|award"
 
 // "First quarter of year 1" or "last two thirds of the project", if that's a whole number of
-// months.
+// months, or would be in a year that isn't short.
 fn part_at(words: Words, at: Int, budget: Budget) -> FoundStretch? {
   place = ordinal(words.at(at))
   if place is none and not words.is_one_of(at, "last|final|latter") { return none }
@@ -173,31 +195,46 @@ fn part_at(words: Words, at: Int, budget: Budget) -> FoundStretch? {
   parts = try parts_to_a_whole(words.at(count.end))
   whole_at = try words.phrase(count.end + 1, "of")
   whole = whole_stretch_at(words, words.past(whole_at, "the"), budget)
-    else try project_months(1, budget.project.months, try words.phrase(whole_at, the_project))
+    else all_of(:project, try words.phrase(whole_at, the_project))
   :known(first, last) = whole.value else return none
 
-  whole_size = last.month(budget.project) - first.month(budget.project) + 1
+  calendar = budget.calendar()
+  term: Term? = if first is :first_of(portion, _) { portion.term } else { none }
+  whole_size = term?.full_size() else (last.month(calendar) - first.month(calendar) + 1)
   size = whole_size / parts * count.value
   before = if place is some(number) { (number - 1) * size } else { whole_size - size }
   if whole_size % parts != 0 or size == 0 or not (0 <= before <= whole_size - size) { return none }
+  if term is some(parted) {
+    (from, to) = (12 * before / whole_size, 12 * (before + size) / whole_size)
+    return months_of(Portion { term: parted, from, to }, whole.end)
+  }
+
   FoundStretch {
-    value: :known(try moved(first, before), try moved(first, before + size - 1)),
+    value: :known(
+      try moved(first, before, calendar),
+      try moved(first, before + size - 1, calendar),
+    ),
     end: whole.end,
   }
 }
 
-pub fn moved(point: Point, by: Int) -> Point? {
-  match point {
+// This is none if it's then a month that couldn't be entered.
+pub fn moved(point: Point, by: Int, calendar: Calendar) -> Point? {
+  found: Point = match point {
     :project_month(number) => :project_month(try MonthCount.of(number + by))
     :date(month) => :date(try Month.of(month + by))
+    :first_of(portion, shift) => :first_of(portion, try Shift.of(shift + by))
+    :last_of(portion, shift) => :last_of(portion, try Shift.of(shift + by))
   }
+
+  if found.pinned(calendar).month(calendar) == found.month(calendar) { found } else { none }
 }
 
 fn fiscal_year_at(words: Words, at: Int, first_month: MonthOfYear) -> FoundStretch? {
   number = try numbers.whole_at(words, words.past(try words.phrase(at, "fy|fiscal year"), "'|’"))
   year = if number.value < 100 { 2000 + number.value } else { number.value }
-  first = months.next_named(first_month, year * 12 - 11)
-  FoundStretch { value: try calendar_months(first, 12), end: number.end }
+  if calendar_months(months.next_named(first_month, year * 12 - 11), 12) is none { return none }
+  all_of(:fiscal_year(try FiscalYear.of(year)), number.end)
 }
 
 table season(word: Str) -> (MonthOfYear, Int)? {

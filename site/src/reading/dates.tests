@@ -10,9 +10,11 @@ fn read(text: Str) -> Text? {
   rest = if found.end < words.size() { " + {words.original(found.end, words.size())}" } else { "" }
   match found.value {
     :named(first, size) => "{size} from any {months.names[first - 1]}{rest}"
-    :known(:project_month(first), :project_month(last)) => "months {first}-{last}{rest}"
-    :known(first, last) =>
-      Span { from: first.month(budget.project), to: last.month(budget.project) + 1 }.text() + rest
+    :known(first, last) => {
+      span = Span { from: first.month(budget.calendar()), to: last.month(budget.calendar()) + 1 }
+      if first.is_fixed() and last.is_fixed() { return span.text() + rest }
+      "months {span.from - budget.project.start + 1}-{span.to - budget.project.start}{rest}"
+    }
   }
 }
 
@@ -82,8 +84,11 @@ test "any part of any stretch is those months, at the whole price" {
   line = pasted("Microscope at $250,000 {each("in the ", "")}{part} of {whole}")
   start = months.month(2027, 9)
   expect line.quantity == quantity.one and line.quote.all(piece => piece.role != :unused)
-  expect line.timing.span(timing.Project { start, months: 36 })
-    == Span { from: start + offset + size * from / 12, to: start + offset + size * to / 12 }
+  expect line.timing.span(Calendar {
+    project: timing.Project { start, months: 36 },
+    fiscal_year_start: 7,
+  }) == Span { from: start + offset + size * from / 12, to: start + offset + size * to / 12 }
+
   expect (line.timing.anchoring() == :fixed) == (whole is "2028" | "FY29")
 }
 

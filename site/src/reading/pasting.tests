@@ -14,7 +14,7 @@ pub fn pasted(text: Str) -> Line { reader.read_line(text, office) }
 // The price, the months and the amount that the line's card shows.
 pub fn reading(text: Str) -> Text {
   line = pasted(text)
-  "{readings.cost_text(line)} | {line.timing.span(office.project).text()} | "
+  "{readings.cost_text(line)} | {line.timing.span(office.calendar()).text()} | "
     + money.text(ledger.charged_amount(line, office))
 }
 

@@ -195,7 +195,10 @@ expect price(each("$900/yr", "$900 a year", "$900 annually", "$900 each year"))
 
 expect price("$900 each per month") == Price { amount: 900, scope: :for_each, basis: :monthly }
 expect price("$18 an hour") == Price { amount: 18, scope: :for_each, unit: "hour" }
-expect price("year 2 grand total $900") == Price { amount: 900, scope: :for_all, follows_total: true }
+
+expect price("year 2 grand total $900")
+  == Price { amount: 900, scope: :for_all, follows_total: true }
+
 expect price("2 grand total")?.amount == some(2_000)
 expect price("$900 each October") == Price { amount: 900 }
 expect price(each("$1.005", "$2,000,000,000", "$99999999999999999999", "$", "a 5m cable")) is none

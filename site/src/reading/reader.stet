@@ -5,7 +5,7 @@ import ../rules/budget { Budget, Category, Line, UsualPay }
 import ../rules/costing { Basis }
 import ../rules/money
 import ../rules/quantity { Quantity }
-import ../rules/timing { Project }
+import ../rules/timing { Calendar }
 import ./effort { Count, Part, Units }
 import ./filing
 import ./leftovers { mark_other_amounts, take_name }
@@ -101,8 +101,8 @@ pub fn read_line(text: Str, budget: Budget) -> Line {
   looks_like_pay = found.part is not none or usual is not none
   is_pay = file(edit line, text, budget.categories) else looks_like_pay
   if is_pay and line.price is none and usual is some(pay) { take_usual_pay(edit line, pay) }
-  settle_basis(edit line, found, is_pay, budget.project)
-  settle_quantity(edit line, edit words, found, is_pay, budget.project)
+  settle_basis(edit line, found, is_pay, budget.calendar())
+  settle_quantity(edit line, edit words, found, is_pay, budget.calendar())
   if found.price is some(price) and price.follows_total {
     line.doubts.push("It's called a total, so it may repeat other lines.")
   }
@@ -124,7 +124,7 @@ pub fn other_reading(line: Line, budget: Budget) -> Line? {
   is_same = today.quantity == line.quantity
     and today.price == line.price
     and today.basis == line.basis
-    and today.timing == line.timing
+    and today.timing.pinned(budget.calendar()) == line.timing.pinned(budget.calendar())
   if is_same { none } else { today }
 }
 
@@ -178,7 +178,7 @@ fn take_usual_pay(edit line: Line, usual: UsualPay) {
   )
 }
 
-fn settle_basis(edit line: Line, found: Findings, is_pay: Bool, project: Project) {
+fn settle_basis(edit line: Line, found: Findings, is_pay: Bool, calendar: Calendar) {
   line.timing = found.schedule.timing else timing.whole_project
   unit = found.price?.unit
   if found.schedule.is_repeated {
@@ -204,11 +204,11 @@ fn settle_basis(edit line: Line, found: Findings, is_pay: Bool, project: Project
     line.doubts.push("No date is given, so I spread it over the whole project.")
   } else if (unit is none or found.units?.weeks is not none)
       and line.price is not none
-      and line.timing.span(project).size() > 12 {
+      and line.timing.span(calendar).size() > 12 {
     line.doubts.push("I took the amount as the total for all this time, and not for each year.")
   }
 
-  span = line.timing.span(project)
+  span = line.timing.span(calendar)
   size = span.size()
   if found.schedule.splits_a_month and line.basis is :yearly | :monthly and size > 0 {
     line.doubts.push(
@@ -235,7 +235,7 @@ fn Findings.payments_a_year(self) -> Int? {
 }
 
 // What scales the price, once the line's basis and months are known.
-fn Findings.part_for(self, line: Line, project: Project) -> Part? {
+fn Findings.part_for(self, line: Line, calendar: Calendar) -> Part? {
   part = try @part
 
   // A total is already for just the part that's wanted.
@@ -250,7 +250,7 @@ fn Findings.part_for(self, line: Line, project: Project) -> Part? {
   }
 
   if has_hours and is_in_the_hours { return none }
-  if line.basis != :repeated { return part.within(line.timing.span(project)) }
+  if line.basis != :repeated { return part.within(line.timing.span(calendar)) }
 
   // A month's price that's paid once a year is paid for each of the months.
   if part.kind is :months(count, _) and @basis is some(:monthly) {
@@ -265,9 +265,9 @@ fn settle_quantity(
   edit words: Words,
   found: Findings,
   is_pay: Bool,
-  project: Project,
+  calendar: Calendar,
 ) {
-  part = found.part_for(line, project)
+  part = found.part_for(line, calendar)
   if part is none and found.part is some(dropped) { words.mark(dropped.from, dropped.to, :unused) }
   var factors = [part?.value, found.units?.count].filter_map(factor => factor)
   if found.count is some(count) and is_for_each(edit line, count, found, is_pay) {

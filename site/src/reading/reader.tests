@@ -22,7 +22,7 @@ fn read(text: Str) -> Text {
   category = budget.categories.first_where(it => line.category_id == it.id)?.name else "?"
   price = line.price.map(it => money.short_text(it.units)) else "?"
   "{line.name} | {category} | {line.quantity} × {price} {line.basis.label} | "
-    + line.timing.span(budget.project).text()
+    + line.timing.span(budget.calendar()).text()
 }
 
 fn doubts(text: Str) -> List<Text> { read_line(text, office()).doubts }

@@ -1,7 +1,8 @@
 // Puts a line's dates and lengths together into its timing.
 import ../rules/budget { Budget }
 import ../rules/months
-import ../rules/timing { Ending, MonthCount, Point, Project, Timing }
+import ../rules/terms { Portion }
+import ../rules/timing { Calendar, Ending, MonthCount, Point, Timing }
 import ./dates { FoundStretch, Stretch, moved }
 import ./numbers { Found }
 import ./waits
@@ -59,7 +60,7 @@ pub fn read_schedule(edit words: Words, budget: Budget) -> Schedule {
     }
   }
 
-  clues.schedule(budget.project, doubts)
+  clues.schedule(budget.calendar(), doubts)
 }
 
 const connectives = "at|for|in|on|of|to|and|from|starting|starts|beginning|begins|after|until|"
@@ -105,7 +106,7 @@ fn Clues.take_next(edit self, words: Words, at: Int, budget: Budget) -> Found<Bo
     else return Found { value: false, end: try unplaced_at(words, at) }
 
   // "Every third month" says how often, which no timing can hold.
-  if lead == :every and stretch.value is :known(:project_month(_), _) {
+  if lead == :every and stretch.value is :known(first, _) and not first.is_fixed() {
     return Found { value: false, end: stretch.end }
   }
 
@@ -226,35 +227,35 @@ fn led_stretch_at(words: Words, at: Int, budget: Budget) -> (Lead, FoundStretch)
   if is_unclear and not is_range { none } else { (:during, found) }
 }
 
-fn Clues.schedule(self, project: Project, take doubts: List<Text>) -> Schedule {
+fn Clues.schedule(self, calendar: Calendar, take doubts: List<Text>) -> Schedule {
   lead = @start?.0
   start = if @start is some((_, stretch)) {
-    settle(stretch, @earliest_start(project), edit doubts)
+    settle(stretch, @earliest_start(calendar), edit doubts)
   } else {
     none
   }
 
-  first = @first_month(start) else timing.whole_project.start
+  first = @first_month(start, calendar) else timing.whole_project.start
   last = if @end is some(stretch) {
-    settle(stretch, first.month(project), edit doubts)?.1
+    settle(stretch, first.month(calendar), edit doubts)?.1
   } else {
     none
   }
 
   has_clue = @start is not none or @end is not none or @length is not none or @runs_to_the_end
   found = @timing(first, start?.1, last)
-  if @length is some(length) and found.span(project).size() != length {
+  if @length is some(length) and found.span(calendar).size() != length {
     doubts.push("The dates don't make {length.with_noun("month")}, so I went by the dates.")
   }
 
-  span = found.span(project)
-  if @runs_to_the_end and span.to != project.span().to {
+  span = found.span(calendar)
+  if @runs_to_the_end and span.to != calendar.project.span().to {
     doubts.push("It may run to the project's end, but I went by its own dates.")
   }
 
   // Neither "by year 2" nor "2 months in years 1-3" says which months.
   if start is some((from, to)) and from != to and last is none {
-    is_whole = span.to == to.month(project) + 1
+    is_whole = span.to == to.month(calendar) + 1
     if (lead == some(:by) and @length is none)
         or (lead == some(:during) and @length is not none and not is_whole) {
       doubts.push("It doesn't say just which months, so I took {span.text()}.")
@@ -271,11 +272,11 @@ fn Clues.schedule(self, project: Project, take doubts: List<Text>) -> Schedule {
 }
 
 // In "March to August 2029", March is the one in 2029.
-fn Clues.earliest_start(self, project: Project) -> Int {
-  if @end is some(:known(_, :date(last))) and @start?.0 != some(:every) {
-    last - 11
+fn Clues.earliest_start(self, calendar: Calendar) -> Int {
+  if @end is some(:known(_, last)) and last.is_fixed() and @start?.0 != some(:every) {
+    last.month(calendar) - 11
   } else {
-    project.start
+    calendar.project.start
   }
 }
 
@@ -291,10 +292,10 @@ fn settle(stretch: Stretch, earliest: Int, edit doubts: List<Text>) -> (Point, P
   }
 }
 
-fn Clues.first_month(self, start: (Point, Point)?) -> Point? {
+fn Clues.first_month(self, start: (Point, Point)?, calendar: Calendar) -> Point? {
   if start is some((first, last)) {
     return match (try @start).0 {
-      :after => moved(last, 1)
+      :after => moved(last, 1, calendar)
       :at_end => last
       else => first
     }
@@ -302,7 +303,7 @@ fn Clues.first_month(self, start: (Point, Point)?) -> Point? {
 
   // Six months that end in June begin in January.
   if @end is some(:known(_, last)) and @length is some(length) {
-    moved(last, 1 - length)
+    moved(last, 1 - length, calendar)
   } else {
     none
   }
@@ -312,7 +313,7 @@ fn Clues.timing(self, first: Point, end_of_start: Point?, last: Point?) -> Timin
   is_open = @runs_to_the_end or @start?.0 is some(:from | :after | :every)
   end: Ending = if last is some(point) {
     :through(point)
-  } else if @length is some(length) {
+  } else if @length is some(length) and not @is_size_of_its_years(length) {
     :after(length)
   } else if end_of_start is some(point) and not is_open {
     if point == first { :after(1) } else { :through(point) }
@@ -321,4 +322,12 @@ fn Clues.timing(self, first: Point, end_of_start: Point?, last: Point?) -> Timin
   }
 
   Timing { start: first, end }
+}
+
+// "Twelve months in year 3" is that year, even if it's short.
+fn Clues.is_size_of_its_years(self, length: MonthCount) -> Bool {
+  some((:during | :by, :known(:first_of(portion, _), _))) = @start else return false
+  not @runs_to_the_end
+    and portion == Portion { term: portion.term }
+    and portion.term.full_size() == some(Int(length))
 }

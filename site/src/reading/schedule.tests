@@ -1,5 +1,6 @@
 import time
 import ../rules/samples
+import ../rules/timing { Project }
 import ./pasting { is_clear, pasted, reading }
 
 // The sample project runs from September 2027 to August 2029.
@@ -10,7 +11,7 @@ fn schedule(text: Str) -> Schedule {
 
 fn read(text: Str) -> Text? {
   found = try schedule(text).timing
-  "{found.span(samples.budget_of([]).project).text()} {found.anchoring().name}"
+  "{found.span(samples.budget_of([]).calendar()).text()} {found.anchoring().name}"
 }
 
 fn unused(text: Str) -> List<Text> {
@@ -113,7 +114,8 @@ test "any wait is counted from whenever the project starts" (
     + if is_first { "{waiting} {lasting}" } else { "{lasting}, {waiting}" }
   from = project.start + wait
   to = length.map(count => from + count) else (project.start + project.months)
-  expect pasted(text).timing.span(project) == months.Span { from, to }
+  expect pasted(text).timing.span(Calendar { project, fiscal_year_start: 7 })
+    == months.Span { from, to }
 
   // A single month at a yearly price is always a guess.
   expect is_clear(text) == (length != some(1))

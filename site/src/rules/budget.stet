@@ -5,7 +5,7 @@ import ./costing { Basis, Raise }
 import ./money { Dollars, Percent }
 import ./months { Month, MonthOfYear }
 import ./quantity { Quantity }
-import ./timing { Project, Timing }
+import ./timing { Calendar, Project, Timing }
 
 // Whether a category's costs bear overhead. A cap is for the whole project, and each line has its
 // own, except that lines with the same name share one, as do the years of one subaward.
@@ -62,6 +62,10 @@ pub data Budget {
 }
 
 pub Budget is Json
+
+pub fn Budget.calendar(self) -> Calendar {
+  Calendar { project: @project, fiscal_year_start: @fiscal_year_start }
+}
 
 pub fn Budget.category_position(self, line: Line) -> Size? {
   claim match result {

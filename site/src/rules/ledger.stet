@@ -5,7 +5,8 @@ import ./costing { Cost, Share }
 import ./exact_cost
 import ./months { Span }
 import ./overhead { Charge, Entry }
-import ./timing { Project }
+import ./terms { Portion }
+import ./timing { Project, Timing }
 
 // Why a line has no cost yet.
 pub type Obstacle = no_price | no_category | no_months | too_large
@@ -14,7 +15,7 @@ pub type Obstacle = no_price | no_category | no_months | too_large
 pub spec fn obstacle_to(line: Line, budget: Budget) -> Obstacle? {
   position = budget.category_position(line) else return :no_category
   price = line.price else return :no_price
-  span = line.timing.span(budget.project)
+  span = line.timing.span(budget.calendar())
   if span.to <= span.from { return :no_months }
   cost = Cost { quantity: line.quantity, price, basis: line.basis }
   last_price =
@@ -34,7 +35,7 @@ pub spec fn is_its_cost(share: Share, line: Line, budget: Budget) -> Bool {
   exact_cost.is_right(
     share,
     Cost { quantity: line.quantity, price, basis: line.basis },
-    line.timing.span(budget.project),
+    line.timing.span(budget.calendar()),
     raises_for(category, budget),
     category.benefits,
   )
@@ -42,7 +43,7 @@ pub spec fn is_its_cost(share: Share, line: Line, budget: Budget) -> Bool {
 
 // Every month of a line, even those that fall outside the project.
 pub fn shares_of(line: Line, budget: Budget) -> List<Share> {
-  spec span = line.timing.span(budget.project)
+  spec span = line.timing.span(budget.calendar())
   claim fails == (obstacle_to(line, budget) is not none)
   claim if fails found { obstacle_to(line, budget) == some(found) }
   claim if succeeds {
@@ -56,7 +57,7 @@ pub fn shares_of(line: Line, budget: Budget) -> List<Share> {
   }
 
   position = budget.category_position(line) else fail Obstacle.no_category
-  shares_in(line.timing.span(budget.project), line, budget.categories[position], budget.raises)
+  shares_in(line.timing.span(budget.calendar()), line, budget.categories[position], budget.raises)
 }
 
 fn shares_in(span: Span, line: Line, category: Category, raises: [costing.Raise]) -> List<Share> {
@@ -81,7 +82,7 @@ pub spec fn comes_from_its_line(entry: Entry, budget: Budget) -> Bool {
     and budget.lines[entry.line].category_id == budget.categories[entry.category].id
     and budget.category_position(budget.lines[entry.line]) == some(entry.category)
     and entry.payee == budget.lines[entry.line].payee()
-    and budget.lines[entry.line].timing.span(budget.project).has(entry.share.month)
+    and budget.lines[entry.line].timing.span(budget.calendar()).has(entry.share.month)
     and is_its_cost(entry.share, budget.lines[entry.line], budget)
 }
 
@@ -97,7 +98,7 @@ pub spec fn is_charged_in_full(position: Size, entries: [Entry], budget: Budget)
 // has no others.
 pub spec fn is_charged_monthly(position: Size, entries: [Entry], budget: Budget) -> Bool {
   line = budget.lines[position]
-  span = line.timing.span(budget.project)
+  span = line.timing.span(budget.calendar())
   every month: Int {
     is_owed = line.is_confirmed
       and obstacle_to(line, budget) is none
@@ -187,9 +188,9 @@ fn entries_of(position: Size, budget: Budget) -> List<Entry> {
   payee = line.payee()
   prove every month: Int {
     shares.count(share => share.month == month)
-      == if line.timing.span(budget.project).has(month) { 1 } else { 0 }
+      == if line.timing.span(budget.calendar()).has(month) { 1 } else { 0 }
   } by {
-    each_month_once(shares, line.timing.span(budget.project).from, month)
+    each_month_once(shares, line.timing.span(budget.calendar()).from, month)
   }
 
   shares
@@ -264,5 +265,43 @@ pub proof fn a_slip_leaves_a_fixed_cost_alone(line: Line, budget: Budget, moved:
 
   claim if shares_of(line, budget) returns before {
     if shares_of(line, moved) returns after { after == before }
+  }
+}
+
+// A sum for some project years, or for a part of them, is charged in full whenever the project
+// reaches the last of them. So is one for the project's last years or months.
+pub proof fn a_sum_for_a_year_is_charged_in_full(line: Line, portion: Portion, budget: Budget) {
+  require line.timing
+    == Timing { start: :first_of(portion, 0), end: :through(:last_of(portion, 0)) }
+  require line.basis == :total and portion.from < portion.to
+  require match portion.term {
+    :years(first, last) => first <= last and budget.project.months > 12 * (last - 1)
+    :last_years(_) | :last_months(_) | :project => true
+    :fiscal_year(_) => false
+  }
+
+  claim obstacle_to(line, budget) != some(:no_months)
+  claim if shares_of(line, budget) returns shares {
+    every share in shares {
+      0 <= share.month - budget.project.start < budget.project.months
+    }
+  }
+
+  claim if shares_of(line, budget) returns shares {
+    line.price is some(price)
+      and shares.sum(share => share.amount)
+        == exact_cost.nearest(price.units * line.quantity.top, line.quantity.bottom)
+  }
+
+  if shares_of(line, budget) returns shares {
+    if line.price is some(price) and budget.category_position(line) is some(position) {
+      exact_cost.no_cent_is_lost(
+        shares,
+        Cost { quantity: line.quantity, price, basis: line.basis },
+        line.timing.span(budget.calendar()),
+        raises_for(budget.categories[position], budget),
+        budget.categories[position].benefits,
+      )
+    }
   }
 }

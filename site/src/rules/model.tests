@@ -2,6 +2,7 @@
 // code that it checks.
 import ./budget { Budget, Line }
 import ./costing { Raise }
+import ./terms { Portion, Term }
 import ./timing { Point }
 
 pub data Paid { month: Int, amount: Int, benefits: Int }
@@ -10,10 +11,47 @@ fn nearest(top: i128, bottom: Int) -> Int {
   Int(top / bottom + if top % bottom * 2 >= bottom { 1 } else { 0 })
 }
 
+// The months of one project year. The last is cut short, and those after it aren't.
+fn year_months(year: Int, budget: Budget) -> List<Int> {
+  twelve = List.filled_by(12, at => budget.project.start + 12 * (year - 1) + at)
+  inside = twelve.filter(month => month <= last_month(budget))
+  if inside.is_empty() { twelve } else { inside }
+}
+
+fn term_months(term: Term, budget: Budget) -> List<Int> {
+  project = List.filled_by(budget.project.months, at => budget.project.start + at)
+  match term {
+    :years(first, last) => {
+      (from, to) = (year_months(first, budget)[0], year_months(last, budget).max() else 0)
+      List.filled_by(to - from + 1, at => from + at)
+    }
+    :last_years(count) => project.filter(month => {
+      (last_month(budget) - project[0]) / 12 - (month - project[0]) / 12 < count
+    })
+    :last_months(count) => project.filter(month => last_month(budget) - month < count)
+    :project => project
+    :fiscal_year(year) => {
+      last = year * 12 + (budget.fiscal_year_start + 10) % 12
+      List.filled_by(12, at => last - 11 + at)
+    }
+  }
+}
+
+// The months of a term that a portion has any part of.
+fn portion_months(portion: Portion, budget: Budget) -> List<Int> {
+  all = term_months(portion.term, budget)
+  all.filter(month => {
+    at = month - all[0]
+    12 * (at + 1) > all.size * portion.from and 12 * at < all.size * portion.to
+  })
+}
+
 fn month_of(point: Point, budget: Budget) -> Int {
   match point {
     :date(date) => date
     :project_month(number) => budget.project.start + number - 1
+    :first_of(portion, shift) => portion_months(portion, budget)[0] + shift
+    :last_of(portion, shift) => portion_months(portion, budget).reversed()[0] + shift
   }
 }
 

@@ -1,6 +1,7 @@
 // The two ways to cut a project into years.
 import ./budget { Budget }
 import ./months { MonthOfYear, Span }
+import ./terms { FiscalYear, Term, YearCount }
 import ./timing { Project }
 
 pub table Cut   | label: Str {
@@ -75,4 +76,25 @@ fn Cut.year_name(self, budget: Budget, index: Int) -> Text {
 
 pub fn whole_project(budget: Budget) -> Period {
   Period { name: "Total", span: budget.project.span() }
+}
+
+// "Year 3" is the table's Year 3, and "the final year" is its last. A year that it hasn't got is
+// twelve months, all after the project's end.
+pub proof fn a_project_year_is_its_column(number: YearCount, budget: Budget) {
+  spec count = Cut.project_years.year_count(budget)
+  spec year = Term.years(number, number).span(budget.calendar())
+  claim if number <= count {
+    year == Cut.project_years.year_span(budget, number - 1)
+  } else {
+    year.to - year.from == 12 and year.from >= budget.project.start + budget.project.months
+  }
+
+  claim Term.last_years(1).span(budget.calendar()) == Cut.project_years.year_span(budget, count - 1)
+}
+
+// "FY29" is the twelve months from the fiscal year's first that end in 2029.
+pub proof fn a_fiscal_year_is_named_for_its_end(year: FiscalYear, budget: Budget) {
+  spec span = Term.fiscal_year(year).span(budget.calendar())
+  claim span.from % 12 + 1 == budget.fiscal_year_start and span.to == span.from + 12
+  claim (span.to - 1) / 12 == year
 }

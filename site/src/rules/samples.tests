@@ -4,6 +4,7 @@ import ./costing { Basis, Raise }
 import ./money { Dollars, Percent }
 import ./months { MonthOfYear, month }
 import ./quantity
+import ./terms { Portion, Term }
 import ./timing { Ending, MonthCount, Point, Project, Timing }
 
 pub const staff = 1
@@ -47,6 +48,9 @@ pub type RaiseRate = Percent where it <= 15
 
 pub type EndSketch = with_project | after(MonthCount) | through_month(Offset) | through_date(Offset)
 
+// A line that has one runs for a part of it, in place of its start and its end.
+pub type TermSketch = years(Few, Few) | last_years(Few) | last_months(Count) | project | fiscal(Few)
+
 // Most lines are confirmed, and have all that they need.
 pub type Flaw = Int where 0 <= it <= 15
 
@@ -60,6 +64,7 @@ pub data LineSketch {
   start: Offset,
   is_fixed: Bool,
   end: EndSketch,
+  term: TermSketch?,
   flaw: Flaw,
 }
 
@@ -109,6 +114,16 @@ fn point(offset: Offset, is_fixed: Bool) -> Point {
   if is_fixed { :date(month(2027, 9) + offset) } else { :project_month(offset.abs() + 1) }
 }
 
+fn TermSketch.term(self) -> Term {
+  match self {
+    :years(before, more) => :years(before + 1, before + 1 + more)
+    :last_years(more) => :last_years(more + 1)
+    :last_months(count) => :last_months(count)
+    :project => :project
+    :fiscal(later) => :fiscal_year(2028 + later)
+  }
+}
+
 fn LineSketch.line(self, scale: Int) -> Line {
   end: Ending = match @end {
     :with_project => :with_project
@@ -125,6 +140,11 @@ fn LineSketch.line(self, scale: Int) -> Line {
     point(@start, @is_fixed),
     end,
   )
+  if @term is some(term) {
+    portion = Portion { term: term.term(), from: @top % 3 * 3, to: 12 - @bottom % 2 * 4 }
+    made.timing = Timing { start: :first_of(portion, 0), end: :through(:last_of(portion, 0)) }
+  }
+
   made.quantity = quantity.fraction(@top, @bottom) else panic("the quantity is in range")
   match @flaw {
     6 => made.is_confirmed = false

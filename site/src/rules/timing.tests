@@ -1,7 +1,11 @@
 import ./months { month }
 
-const on_time = Project { start: month(2027, 9), months: 36 }
-const late = Project { start: month(2028, 1), months: 36 }
+fn starting(start: Month) -> Calendar {
+  Calendar { project: Project { start, months: 36 }, fiscal_year_start: 7 }
+}
+
+const on_time = starting(month(2027, 9))
+const late = starting(month(2028, 1))
 
 fn spans(start: Point, end: Ending) -> (Text, Text) {
   timing = Timing { start, end }

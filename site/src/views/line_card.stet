@@ -23,7 +23,7 @@ pub view LineCard(line: Line, on.correct) {
       <ul class="facts">
         <li><Icon name={icons.coins}/>{readings.cost_text(line)}</li>
         <li>
-          <Icon name={icons.calendar}/>{readings.timing_text(line.timing, desk.budget.project)}
+          <Icon name={icons.calendar}/>{readings.timing_text(line.timing, desk.budget.calendar())}
         </li>
         <li><Anchor anchoring={line.timing.anchoring()}/></li>
       </ul>
@@ -31,7 +31,7 @@ pub view LineCard(line: Line, on.correct) {
         <p class="doubt"><Icon name={icons.circle_alert}/>{doubt}</p>
       }
       if @other_reading is some(other) {
-        when = readings.timing_text(other.timing, desk.budget.project)
+        when = readings.timing_text(other.timing, desk.budget.calendar())
         <p class="doubt">
           <Icon name={icons.circle_alert}/>
           "If it were pasted now, it would read: {readings.cost_text(other)}, {when}."

@@ -97,7 +97,8 @@ view LineForm(original: Line) {
         </select>
       </label>
     </div>
-    <TimingFields when={edit @when} project={desk.budget.project}/>
+    // The fields start over if another tab changes the months that they stand for.
+    <TimingFields key={desk.budget.calendar()} when={edit @when} calendar={desk.budget.calendar()}/>
     <Preview line={@line} has_quantity={@how_many is not none}/>
     if original.id != edits.no_id and not desk.budget.lines.has(original) {
       <p class="alert warning" role="alert">
@@ -116,7 +117,7 @@ view Preview(line: Line, has_quantity: Bool) {
 
   <div class="preview" role="status">
     <p>
-      {readings.timing_text(line.timing, desk.budget.project)} <span>
+      {readings.timing_text(line.timing, desk.budget.calendar())} <span>
         <Anchor anchoring={line.timing.anchoring()}/>
       </span>
     </p>

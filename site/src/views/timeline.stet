@@ -67,7 +67,7 @@ view Lane(line: Line, window: Span) {
   live anchoring = line.timing.anchoring()
   live bars = chart.bars(line, desk.budget)
   live planned = chart.bars(line, desk.budget.starting(desk.budget.planned_start))
-  live when = readings.timing_text(line.timing, @project)
+  live when = readings.timing_text(line.timing, desk.budget.calendar())
 
   <button
     class="plain lane line"

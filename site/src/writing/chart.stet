@@ -10,7 +10,7 @@ pub fn window(budget: Budget) -> Span {
   planned = budget.starting(budget.planned_start).project.span()
   var from = min(project.from, planned.from) - 1, to = max(project.to + 1, planned.to + 6)
   for line in budget.lines {
-    span = line.timing.span(budget.project)
+    span = line.timing.span(budget.calendar())
     if not line.is_confirmed or span.is_empty() { continue }
     from = min(from, max(span.from, project.from - 12))
     to = max(to, min(span.to, project.to + 12))
@@ -21,7 +21,7 @@ pub fn window(budget: Budget) -> Span {
 
 // The months in which a line is paid.
 pub fn bars(line: Line, budget: Budget) -> List<Span> {
-  span = line.timing.span(budget.project)
+  span = line.timing.span(budget.calendar())
   if span.is_empty() { return [] }
   if line.basis != :repeated { return [span] }
   List.filled_by(span.size().ceil_div(12), year => Span {

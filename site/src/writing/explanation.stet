@@ -174,7 +174,7 @@ fn run_text(line: Line, run: [Charge], budget: Budget) -> Text {
   shares = run.map(charge => charge.entry.share)
   span = Span { from: shares[0].month, to: shares[shares.size - 1].month + 1 }
   price = labels.price_text(line.quantity, shares[0].price)
-  line_months = line.timing.span(budget.project).size()
+  line_months = line.timing.span(budget.calendar()).size()
   working = match line.basis {
     :yearly | :monthly => "{shares.size.with_noun("month")} at {price} {line.basis.label}"
     :repeated => "{shares.size.with_noun("yearly payment")} of {price}"

@@ -3,7 +3,7 @@ import ../rules/budget { Budget, Line }
 import ../rules/ledger { Obstacle, Omission }
 import ../rules/money
 import ../rules/months
-import ../rules/timing { Anchoring, Project, Timing }
+import ../rules/timing { Anchoring, Calendar, Timing }
 import ./labels
 
 pub fn cost_text(line: Line) -> Text {
@@ -11,8 +11,8 @@ pub fn cost_text(line: Line) -> Text {
   "{labels.price_text(line.quantity, price.units)} {line.basis.label}"
 }
 
-pub fn timing_text(when: Timing, project: Project) -> Text {
-  span = when.span(project)
+pub fn timing_text(when: Timing, calendar: Calendar) -> Text {
+  span = when.span(calendar)
   if span.is_empty() {
     return "{months.short_text(span.from)} to {months.short_text(span.to - 1)}"
   }

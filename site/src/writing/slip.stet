@@ -47,7 +47,7 @@ pub fn left_out_text(start: Month, budget: Budget) -> Text? {
 fn left_out(budget: Budget) -> Int {
   budget.lines.sum(line => {
     // Most lines are wholly inside the project, and needn't be costed.
-    overruns = charged_months(line, budget) < line.timing.span(budget.project).size()
+    overruns = charged_months(line, budget) < line.timing.span(budget.calendar()).size()
     if line.is_confirmed
         and overruns
         and ledger.omission(line, budget) is some(:outside(before, after)) {
@@ -61,11 +61,11 @@ fn left_out(budget: Budget) -> Int {
 // A line with a fixed end loses months to a delay. They're no longer its own, so no warning has an
 // amount for them.
 pub fn cut_short_text(start: Month, budget: Budget) -> Text? {
-  delayed = budget.starting(start).project
+  delayed = budget.starting(start).calendar()
   names = budget.lines
     .filter(
       line => line.is_confirmed
-        and line.timing.span(delayed).size() < line.timing.span(budget.project).size()
+        and line.timing.span(delayed).size() < line.timing.span(budget.calendar()).size()
     )
     .map(line => line.name)
   if names.is_empty() { none } else { "{names.join(", ")} would be cut short" }
@@ -106,5 +106,5 @@ fn reason(line: Line, planned: Budget, budget: Budget) -> Text {
 }
 
 fn charged_months(line: Line, budget: Budget) -> Int {
-  line.timing.span(budget.project).overlap(budget.project.span()).size()
+  line.timing.span(budget.calendar()).overlap(budget.project.span()).size()
 }
