@@ -99,6 +99,9 @@ want, buy and hire.
   rounded to the cent. The line's running total is its quantity times its prices so far, to the
   nearest cent, and its running benefits are their rate times that. So a total, or a line with no
   raise, comes to what a calculator gives, and no rate of pay ever falls. (`spread`, exact_cost.stet)
+- **No raise in or before the month that pay is quoted as of changes what a line costs,** in any
+  month, whatever such raises are listed. Each later one applies. (`earlier_raises_change_no_cost`,
+  `recut`)
 - **No cost is dropped or counted twice.** A confirmed line is charged that cost once in each of its
   months inside the project, and the rest of it is counted as left out. It goes uncosted only if it
   has no category, price or months, or would pass a billion dollars. Nothing is charged for an

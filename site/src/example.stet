@@ -30,6 +30,7 @@ pub fn budget() -> Budget {
     overhead_rate: 54.5,
     categories: Funder.federal.categories(),
     raises: [Raise { id: 1, from: month(2028, 7), rate: 3, is_yearly: true }],
+    pay_quoted_as_of: month(2027, 1),
     pay_scale: [
       UsualPay { id: 1, role: "technician", pay: 52_000 },
       UsualPay { id: 2, role: "postdoc", pay: 62_000 },

@@ -29,8 +29,9 @@ test "the justification explains each row of the chosen period" {
   tab = open_at("Justification")
   expect tab.texts(css(".introduction")) == [
     "The project runs for 36 months, from September 2027 to August 2030. The university's fiscal "
-      + "year begins in July. Pay rises by 3% in July 2028 and every year after. That applies to "
-      + "these categories: Senior personnel, Staff and postdocs, Students.",
+      + "year begins in July. Pay is quoted as of January 2027. Pay rises by 3% in July 2028 and "
+      + "every year after. That applies to these categories: Senior personnel, Staff and "
+      + "postdocs, Students.",
   ]
 
   tab.type("Period", "Year 3 · Sep 2029 – Aug 2030")

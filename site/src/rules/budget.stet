@@ -57,6 +57,8 @@ pub data Budget {
   overhead_rate: Percent = 0,
   categories: List<Category> = [],
   raises: List<Raise> = [],
+  // Only raises after this month apply. A budget from before there was one gets them all.
+  pay_quoted_as_of: Month? = none,
   pay_scale: List<UsualPay> = [],
   lines: List<Line> = [],
 }

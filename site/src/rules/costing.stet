@@ -14,12 +14,24 @@ pub table Basis | label: Str {
   repeated      | "once a year"
 }
 
-pub data Cost { quantity: Quantity, price: Dollars, basis: Basis }
+// The price already has any raise in or before the month that it's quoted as of. With no such
+// month, it's from before them all.
+pub data Cost { quantity: Quantity, price: Dollars, basis: Basis, quoted_as_of: Month? }
 
 pub data Raise { key id: Int, from: Month, rate: Percent, is_yearly: Bool }
 
-pub fn Raise.falls_in(self, month: Int) -> Bool {
-  month == @from or (@is_yearly and month > @from and (month - @from) % 12 == 0)
+// The first month in which it changes pay that's quoted as of then, if it ever does.
+pub fn Raise.first_month(self, quoted_as_of: Month?) -> Int? {
+  quoted = quoted_as_of else return Int(@from)
+  if @from > quoted { return Int(@from) }
+  if @is_yearly { months.next_named(months.month_of_year(@from), quoted + 1) } else { none }
+}
+
+pub fn Raise.applies_in(self, month: Int, quoted_as_of: Month?) -> Bool {
+  claim result == exact_cost.is_due(self, month, quoted_as_of)
+
+  first = @first_month(quoted_as_of) else return false
+  month == first or (@is_yearly and month > first and (month - first) % 12 == 0)
 }
 
 // A price would pass a billion dollars, which only a slip of the keys can cause.
@@ -61,9 +73,8 @@ pub fn spread(cost: Cost, span: Span, raises: [Raise], benefits_rate: Percent) -
   })
 }
 
-// The price in each month of the span. A price is quoted before any of the raises, so one that
-// comes before the line begins counts too. Each compounds, and is rounded to the cent as payroll
-// does.
+// The price in each month of the span. A raise that comes after the price was quoted counts even if
+// it's before the line begins. Each compounds, and is rounded to the cent as payroll does.
 fn raised_prices(cost: Cost, span: Span, raises: [Raise]) -> List<Int> {
   proved require span.from < span.to
   claim if succeeds {
@@ -83,10 +94,11 @@ fn raised_prices(cost: Cost, span: Span, raises: [Raise]) -> List<Int> {
     proof exact_cost.prices_never_fall(month, span.to - 1, cost, raises)
     spec before = price
     for at, raise in raises {
-      invariant price == raised(before, raises[..at], month) and not is_too_large(price, cost)
+      invariant price == raised(before, raises[..at], month, cost.quoted_as_of)
+        and not is_too_large(price, cost)
 
-      proof exact_cost.more_raises_are_no_less(before, raises, at + 1, month)
-      if raise.falls_in(month) {
+      proof exact_cost.more_raises_are_no_less(before, raises, at + 1, month, cost.quoted_as_of)
+      if raise.applies_in(month, cost.quoted_as_of) {
         price = within_limit(price + money.percent_of(price, raise.rate), cost.quantity)
       }
     }

@@ -5,7 +5,12 @@ import ./timing { MonthCount }
 const july_raise = Raise { id: 1, from: month(2027, 7), rate: 3, is_yearly: true }
 
 fn cost(how_many: Str, price: Dollars, basis: Basis) -> Cost {
-  Cost { quantity: Quantity.read(how_many) else panic("not a quantity"), price, basis }
+  Cost {
+    quantity: Quantity.read(how_many) else panic("not a quantity"),
+    price,
+    basis,
+    quoted_as_of: none,
+  }
 }
 
 fn from_march(count: Int) -> Span { Span { from: month(2028, 3), to: month(2028, 3) + count } }

@@ -2,12 +2,13 @@
 // for claims, and calls none of the code that it judges.
 import ./costing { Cost, Raise, Share }
 import ./money { Percent }
-import ./months { Span }
+import ./months { Month, Span }
 
 // A half goes upward.
 pub spec fn nearest(top: Int, bottom: Int) -> Int { (2 * top + bottom) / (2 * bottom) }
 
-spec fn is_due(raise: Raise, month: Int) -> Bool {
+pub spec fn is_due(raise: Raise, month: Int, quoted_as_of: Month?) -> Bool {
+  if quoted_as_of is some(quoted) and month <= quoted { return false }
   if raise.is_yearly {
     month >= raise.from and month % 12 == raise.from % 12
   } else {
@@ -17,23 +18,27 @@ spec fn is_due(raise: Raise, month: Int) -> Bool {
 
 // A price after one month's raises. They compound in the order that they're listed, and each is
 // rounded to the cent.
-pub spec fn raised(price: Int, raises: [Raise], month: Int) -> Int {
+pub spec fn raised(price: Int, raises: [Raise], month: Int, quoted_as_of: Month?) -> Int {
   claim if price >= 0 { result >= price }
   claim if every raise in raises { month < raise.from } { result == price }
 
   last = raises.last() else return price
-  before = raised(price, raises[..raises.size - 1], month)
-  if is_due(last, month) { before + nearest(before * last.rate.units, 10_000) } else { before }
+  before = raised(price, raises[..raises.size - 1], month, quoted_as_of)
+  if is_due(last, month, quoted_as_of) {
+    before + nearest(before * last.rate.units, 10_000)
+  } else {
+    before
+  }
 }
 
-// A price is quoted before every raise, and none comes before January 2000.
+// No raise comes before January 2000.
 pub spec fn raised_by(month: Int, cost: Cost, raises: [Raise]) -> Int {
   decreases month
   claim result >= cost.price.units
   claim if every raise in raises { month < raise.from } { result == cost.price.units }
 
   if month < 2000 * 12 { return cost.price.units }
-  raised(raised_by(month - 1, cost, raises), raises, month)
+  raised(raised_by(month - 1, cost, raises), raises, month, cost.quoted_as_of)
 }
 
 pub spec fn price_in(month: Int, cost: Cost, raises: [Raise]) -> Int {
@@ -112,12 +117,19 @@ pub proof fn prices_never_fall(earlier: Int, later: Int, cost: Cost, raises: [Ra
   if earlier < later { prices_never_fall(earlier, later - 1, cost, raises) }
 }
 
-pub proof fn more_raises_are_no_less(price: Int, raises: [Raise], count: Int, month: Int) {
+pub proof fn more_raises_are_no_less(
+  price: Int,
+  raises: [Raise],
+  count: Int,
+  month: Int,
+  quoted_as_of: Month?,
+) {
   require price >= 0 and 0 <= count <= raises.size
-  claim raised(price, raises[..count], month) <= raised(price, raises, month)
+  claim raised(price, raises[..count], month, quoted_as_of)
+    <= raised(price, raises, month, quoted_as_of)
 
   if count < raises.size {
-    more_raises_are_no_less(price, raises[..raises.size - 1], count, month)
+    more_raises_are_no_less(price, raises[..raises.size - 1], count, month, quoted_as_of)
   }
 }
 
@@ -196,4 +208,47 @@ pub proof fn pay_never_falls(
   require is_spread(shares, cost, span, raises, rate)
   claim every share in shares { share.price >= cost.price.units }
   claim every at in 1..shares.size { shares[at - 1].price <= shares[at].price }
+}
+
+// The rates of the raises that are listed for a month, in their order.
+pub spec fn rates_in(month: Int, raises: [Raise]) -> [Percent] {
+  raises.filter(raise => is_due(raise, month, none)).map(raise => raise.rate)
+}
+
+spec fn compounded(price: Int, rates: [Percent]) -> Int {
+  rate = rates.last() else return price
+  before = compounded(price, rates[..rates.size - 1])
+  before + nearest(before * rate.units, 10_000)
+}
+
+proof fn only_the_rates_count(price: Int, raises: [Raise], month: Int, quoted: Month) {
+  claim raised(price, raises, month, quoted)
+    == if month <= quoted { price } else { compounded(price, rates_in(month, raises)) }
+
+  if raises.size > 0 {
+    only_the_rates_count(price, raises[..raises.size - 1], month, quoted)
+  }
+}
+
+// Two lists of raises that only differ in or before the month of the quote give the same price.
+pub proof fn earlier_raises_change_no_price(
+  month: Int,
+  cost: Cost,
+  quoted: Month,
+  raises: [Raise],
+  others: [Raise],
+) {
+  require cost.quoted_as_of == some(quoted)
+  require every later: Int {
+    if later > quoted { rates_in(later, raises) == rates_in(later, others) }
+  }
+
+  decreases month
+  claim raised_by(month, cost, raises) == raised_by(month, cost, others)
+
+  if month >= 2000 * 12 {
+    earlier_raises_change_no_price(month - 1, cost, quoted, raises, others)
+    only_the_rates_count(raised_by(month - 1, cost, raises), raises, month, quoted)
+    only_the_rates_count(raised_by(month - 1, cost, raises), others, month, quoted)
+  }
 }

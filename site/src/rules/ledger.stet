@@ -3,7 +3,8 @@
 import ./budget { Budget, Category, Line }
 import ./costing { Cost, Share }
 import ./exact_cost
-import ./months { Span }
+import ./money { Dollars }
+import ./months { Month, Span }
 import ./overhead { Charge, Entry }
 import ./terms { Portion }
 import ./timing { Project, Timing }
@@ -17,10 +18,14 @@ pub spec fn obstacle_to(line: Line, budget: Budget) -> Obstacle? {
   price = line.price else return :no_price
   span = line.timing.span(budget.calendar())
   if span.to <= span.from { return :no_months }
-  cost = Cost { quantity: line.quantity, price, basis: line.basis }
+  cost = cost_of(line, price, budget)
   last_price =
     exact_cost.price_in(span.to - 1, cost, raises_for(budget.categories[position], budget))
   if exact_cost.is_too_large(last_price, cost) { :too_large } else { none }
+}
+
+spec fn cost_of(line: Line, price: Dollars, budget: Budget) -> Cost {
+  Cost { quantity: line.quantity, price, basis: line.basis, quoted_as_of: budget.pay_quoted_as_of }
 }
 
 spec fn raises_for(category: Category, budget: Budget) -> [costing.Raise] {
@@ -34,7 +39,7 @@ pub spec fn is_its_cost(share: Share, line: Line, budget: Budget) -> Bool {
   category = budget.categories[position]
   exact_cost.is_right(
     share,
-    Cost { quantity: line.quantity, price, basis: line.basis },
+    cost_of(line, price, budget),
     line.timing.span(budget.calendar()),
     raises_for(category, budget),
     category.benefits,
@@ -57,17 +62,23 @@ pub fn shares_of(line: Line, budget: Budget) -> List<Share> {
   }
 
   position = budget.category_position(line) else fail Obstacle.no_category
-  shares_in(line.timing.span(budget.calendar()), line, budget.categories[position], budget.raises)
+  shares_in(line.timing.span(budget.calendar()), line, budget.categories[position], budget)
 }
 
-fn shares_in(span: Span, line: Line, category: Category, raises: [costing.Raise]) -> List<Share> {
+fn shares_in(span: Span, line: Line, category: Category, budget: Budget) -> List<Share> {
   price = line.price else fail Obstacle.no_price
   if span.is_empty() { fail Obstacle.no_months }
-  cost = Cost { quantity: line.quantity, price, basis: line.basis }
+  cost = Cost {
+    quantity: line.quantity,
+    price,
+    basis: line.basis,
+    quoted_as_of: budget.pay_quoted_as_of,
+  }
+
   costing.spread(
     cost,
     span,
-    if category.gets_raises { raises } else { [] },
+    if category.gets_raises { budget.raises } else { [] },
     category.benefits,
   ) catch _ {
     fail Obstacle.too_large
@@ -297,11 +308,49 @@ pub proof fn a_sum_for_a_year_is_charged_in_full(line: Line, portion: Portion, b
     if line.price is some(price) and budget.category_position(line) is some(position) {
       exact_cost.no_cent_is_lost(
         shares,
-        Cost { quantity: line.quantity, price, basis: line.basis },
+        cost_of(line, price, budget),
         line.timing.span(budget.calendar()),
         raises_for(budget.categories[position], budget),
         budget.categories[position].benefits,
       )
     }
+  }
+}
+
+// No raise in or before the month that pay is quoted as of changes what a line costs. The other
+// budget may have had any raises until then, so long as it has the same ones afterwards.
+pub proof fn earlier_raises_change_no_cost(
+  line: Line,
+  quoted: Month,
+  budget: Budget,
+  other: Budget,
+) {
+  require budget.pay_quoted_as_of == some(quoted)
+  require identical(other, Budget { ..budget, raises: other.raises })
+  require every month: Int {
+    if month > quoted {
+      exact_cost.rates_in(month, budget.raises) == exact_cost.rates_in(month, other.raises)
+    }
+  }
+
+  claim obstacle_to(line, other) == obstacle_to(line, budget)
+  claim if shares_of(line, budget) returns shares {
+    if shares_of(line, other) returns others { others == shares }
+  }
+
+  if line.price is some(price) {
+    spec cost = cost_of(line, price, budget)
+    prove every month: Int {
+      exact_cost.raised_by(month, cost, budget.raises)
+        == exact_cost.raised_by(month, cost, other.raises)
+    } by {
+      exact_cost.earlier_raises_change_no_price(month, cost, quoted, budget.raises, other.raises)
+    }
+
+    spec span = line.timing.span(budget.calendar())
+    prove identical(
+      exact_cost.prices_over(span, cost, budget.raises),
+      exact_cost.prices_over(span, cost, other.raises),
+    )
   }
 }

@@ -1,6 +1,6 @@
 import ./model
 import ./months { month }
-import ./samples { Sketch, budget_of, equipment, line, staff, subawards }
+import ./samples { Offset, Sketch, budget_of, equipment, line, staff, subawards }
 
 // The direct cost, the eligible part and the overhead, in cents.
 fn totals(charges: [Charge]) -> (Int, Int, Int) {
@@ -125,4 +125,40 @@ test "every cent of a line is either charged or reported as left out" (sketch: S
     shares = shares_of(item, budget) catch _ { [] }
     expect charged + left_out == shares.sum(share => share.direct())
   }
+}
+
+test "no raise in or before the month that pay is quoted as of changes any figure" (
+  sketch: Sketch,
+  offset: Offset,
+  earlier: u8,
+) {
+  set_time_limit(120s)
+  quoted = month(2027, 9) + offset
+  budget = Budget { ..sketch.budget(), pay_quoted_as_of: quoted }
+
+  // A one-off is added, and each yearly raise that's under way is made to begin years sooner.
+  var other = copy budget
+  for edit raise in other.raises {
+    if raise.is_yearly and raise.from <= quoted + 12 { raise.from -= 12 * (earlier % 9) }
+  }
+
+  other.raises.push(costing.Raise {
+    id: 9,
+    from: quoted - earlier % 24,
+    rate: 50,
+    is_yearly: false,
+  })
+
+  expect recut(other) == recut(budget)
+  for item in budget.lines { expect omission(item, other) == omission(item, budget) }
+}
+
+test "a yearly raise still comes after the last month that pay can be quoted as of" {
+  budget = Budget {
+    ..budget_of([line("Technician", staff, 1_000, :monthly, :project_month(7), :after(2))]),
+    pay_quoted_as_of: month(2099, 12),
+  }
+
+  expect recut(budget.starting(month(2099, 12))).map(charge => charge.entry.share.amount)
+    == [100_000, 110_000]
 }

@@ -67,11 +67,13 @@ pub fn months_of(line: Line, budget: Budget) -> (Int, Int) {
   }
 }
 
-// Each raise that has come by then, in date order. A yearly one is there once for each year.
+// Each raise that has come by then, and since pay was quoted, in date order. A yearly one is there
+// once for each year.
 pub fn raises_until(month: Int, budget: Budget) -> List<Raise> {
   var come = List<(Int, Raise)>()
   for raise in budget.raises {
     for date in Int(raise.from)..=month by 12 {
+      if budget.pay_quoted_as_of is some(quoted) and date <= quoted { continue }
       if raise.is_yearly or date == raise.from { come.push((date, raise)) }
     }
   }

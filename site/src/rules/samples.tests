@@ -80,6 +80,7 @@ pub data Sketch {
   // Whether the prices and the cap are ten thousand times as large, which nears their limit.
   is_huge: Bool,
   raises: [RaiseSketch?; 4],
+  pay_quoted_as_of: Offset?,
   lines: [LineSketch; 5],
 }
 
@@ -91,6 +92,7 @@ pub fn Sketch.budget(self) -> Budget {
     fiscal_year_start: @fiscal_year_start,
     overhead_rate: @overhead_rate,
     raises: [],
+    pay_quoted_as_of: @pay_quoted_as_of.map(offset => month(2027, 9) + offset),
   }
 
   for at, rate in @benefits { budget.categories[at].benefits = rate }

@@ -44,7 +44,7 @@ pub fn raise_markers(budget: Budget, within: Span) -> List<Marker> {
   var markers = List<Marker>()
   for month in within.from..within.to {
     rates = budget.raises
-      .filter(raise => raise.falls_in(month))
+      .filter(raise => raise.applies_in(month, budget.pay_quoted_as_of))
       .map(raise => "+{money.percent_text(raise.rate)}")
     if not rates.is_empty() { markers.push(Marker { month, text: rates.join(" ") }) }
   }

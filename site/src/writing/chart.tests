@@ -21,3 +21,10 @@ test "a yearly raise is marked each year" {
   expect raise_markers(budget, window(budget))
     == [2028, 2029].map(year => Marker { month: month(year, 7), text: "+10%" })
 }
+
+test "a raise is only marked after the month that pay is quoted as of" {
+  (quoted, years) = each((month(2028, 6), 2), (month(2028, 7), 1), (month(2029, 7), 0))
+  budget = Budget { ..budget_of([]), pay_quoted_as_of: quoted }
+  expect raise_markers(budget, window(budget)).map(marker => marker.month)
+    == List.filled_by(years, at => month(2030 - years + at, 7))
+}

@@ -27,15 +27,19 @@ pub fn introduction(budget: Budget) -> Text {
   project = budget.project.span()
   dates = "from {months.long_text(project.from)} to {months.long_text(project.to - 1)}"
   fiscal = "The university's fiscal year begins in {months.names[budget.fiscal_year_start - 1]}."
-  "The project runs for {project.size().with_noun("month")}, {dates}. {fiscal} {raises_text(budget)}"
+  quoted =
+    budget.pay_quoted_as_of.map(month => "Pay is quoted as of {months.long_text(month)}. ") else ""
+  "The project runs for {project.size().with_noun("month")}, {dates}. {fiscal} {quoted}{raises_text(budget)}"
 }
 
 fn raises_text(budget: Budget) -> Text {
   raised = budget.categories.filter(category => category.gets_raises).map(category => category.name)
-  if raised.is_empty() or budget.raises.is_empty() { return "No raises are applied." }
-  raises = budget.raises.sorted_by(raise => raise.from).map(raise => {
+  coming =
+    budget.raises.filter_map(raise => (try raise.first_month(budget.pay_quoted_as_of), raise))
+  if raised.is_empty() or coming.is_empty() { return "No raises are applied." }
+  raises = coming.sorted_by(((first, _)) => first).map(((first, raise)) => {
     repeats = if raise.is_yearly { " and every year after" } else { "" }
-    "by {money.percent_text(raise.rate)} in {months.long_text(raise.from)}{repeats}"
+    "by {money.percent_text(raise.rate)} in {months.long_text(first)}{repeats}"
   })
 
   "Pay rises {raises.join(", and ")}. That applies to these categories: {raised.join(", ")}."
