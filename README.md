@@ -19,8 +19,8 @@ It opens with an example. **New** starts a budget of your own with the same rule
    March". Each reading highlights the words that it came from and lists its guesses. Confirm it or
    edit it. Only confirmed lines count.
 2. **Rules.** Enter the funder's categories, with their benefits, exclusions and caps, and the
-   university's overhead rate, fiscal year, raise dates and usual pay. The rates that come with the
-   page are samples, so replace them with your own.
+   university's overhead rate, fiscal year, raise dates and usual pay, with the month that pay is
+   quoted as of. The rates that come with the page are samples, so replace them with your own.
 3. **Recut budget.** This has a timeline and the two tables. Pick any figure to read its working.
    Drag the start date to see what moves, and what that costs. Beside a likely delay is how much
    more it would leave out, which is the rise in the warnings' amounts, benefits included, and any
@@ -28,7 +28,8 @@ It opens with an example. **New** starts a budget of your own with the same rule
 4. **Justification.** This is the working written out, to copy, print or download.
 
 **Save** and **Open** keep a budget as a file, and the tables download as CSV. New, Open and Example
-ask first if they'd lose a line, a title or a rule of your own.
+ask first if they'd lose a line, a title or a rule of your own. The month that pay is quoted as of
+counts as one, unless it's the present month or the example's.
 
 ## How a line is read
 

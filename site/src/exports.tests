@@ -4,11 +4,17 @@ import time
 import ./example
 import ./files
 import ./rules/budget { Budget }
+import ./rules/months { Month, month }
 import ./visits { enter, go_to, open_at, open_file, open_with, paste_lines, stored_budget, total }
 
 with test_tabs
 
 fn downloaded(tab: BrowserTab) -> Text { tab.downloads()[0].text() }
+
+fn this_month() -> Month {
+  today = time.date(Clock.now())
+  month(today.year, today.month)
+}
 
 test "the CSV file has both tables, and says what they leave out" {
   tab = open_at("Recut budget")
@@ -117,6 +123,7 @@ fn make_an_entry(edit budget: Budget, part: Str) {
     "overhead" => budget.overhead_rate = 61
     "category" => budget.categories[0].benefits = 41
     "raise" => budget.raises.clear()
+    "quoted month" => budget.pay_quoted_as_of = month(2025, 5)
     "usual pay" => budget.pay_scale[0].pay = 48_000
     "line" => budget.lines.push(example.budget().lines[0])
     else => panic("a budget has no such part")
@@ -124,20 +131,32 @@ fn make_an_entry(edit budget: Budget, part: Str) {
 }
 
 test "the page asks just when replacing the budget would lose an entry" {
-  part =
-    each("title", "length", "fiscal year", "overhead", "category", "raise", "usual pay", "line")
+  part = each(
+    "title",
+    "length",
+    "fiscal year",
+    "overhead",
+    "category",
+    "raise",
+    "quoted month",
+    "usual pay",
+    "line",
+  )
   var budget = Budget { ..example.budget(), title: "", lines: [] }
   make_an_entry(edit budget, part)
   tab = open_with(files.write(budget))
   button = each("New", "Example", "Open")
   if button == "Open" { open_file(tab, files.write(example.budget())) } else { tab.click(button) }
 
-  // A new budget keeps the rules and the length.
-  if button == "New" and part is not "title" | "line" {
+  // A new budget keeps the rules and the length, but its pay is quoted as of today.
+  if button == "New" and part is not "title" | "quoted month" | "line" {
     kept = stored_budget(tab)
     expect not tab.is_visible("Replace the open budget?")
-    expect kept
-      == Budget { ..budget.starting(kept.project.start), planned_start: kept.planned_start }
+    expect kept == Budget {
+      ..budget.starting(kept.project.start),
+      planned_start: kept.planned_start,
+      pay_quoted_as_of: this_month(),
+    }
   } else {
     expect tab.is_visible("Replace the open budget?") and stored_budget(tab) == budget
   }
@@ -165,4 +184,18 @@ test "a new budget starts six months from today" {
   tab.click("Replace")
   start = time.date(Clock.now()).plus_months(6) else panic("that's a date")
   expect tab.value("Start, year") == "{start.year}" and tab.value("Start, month") == "{start.month}"
+}
+
+test "a new budget's pay is quoted as of today, which isn't work to ask about" {
+  tab = open_with(files.write(Budget {
+    ..example.budget(),
+    lines: [],
+    title: "",
+    pay_quoted_as_of: none,
+  }))
+
+  tab.click("New")
+  expect stored_budget(tab).pay_quoted_as_of == this_month()
+  tab.click("Example")
+  expect stored_budget(tab).pay_quoted_as_of == month(2027, 1) and total(tab) == "$638,824.11"
 }

@@ -109,3 +109,14 @@ test "its waiting lines only have a note where their words would now give other 
     == ["If it were pasted now, it would read: $8,000 in total, Sep 2029 – Feb 2030, 6 months."]
   expect tab.is_visible("Confirm the 3 with no guesses")
 }
+
+test "it gets every raise, until a month is set for its pay" {
+  tab = open_saved(second_saved)
+  go_to(tab, "Rules")
+  expect tab.is_visible("No month is set, so every raise applies.")
+  tab.click("Set it to this month")
+  tab.type("Pay is quoted as of, month", "January")
+  tab.type("Pay is quoted as of, year", "2027")
+  go_to(tab, "Recut budget")
+  expect figures(tab, "project_years", "Staff and postdocs").last() == "62,109.00"
+}

@@ -164,6 +164,32 @@ test "a raise can be moved, made a one-off, joined by another and removed" {
     == ["23,115.00", "23,690.00", "23,690.00"]
 }
 
+fn staff_pay(tab: BrowserTab) -> Text {
+  go_to(tab, "Recut budget")
+  pay = figures(tab, "project_years", "Staff and postdocs")[0]
+  go_to(tab, "Rules")
+  pay
+}
+
+test "only the raises after the month that pay is quoted as of apply, to usual pay too" {
+  tab = open_empty()
+  go_to(tab, "Rules")
+  tab.type("Raise 1, year", "2026")
+  enter(tab, "Role 2, pay", "60,000")
+  go_to(tab, "Lines")
+  paste_lines(tab, each("Postdoc $60,000 a year in year 1", "Postdoc in year 1"))
+  tab.click("Confirm Postdoc")
+  expect staff_pay(tab) == "62,109.00"
+  tab.type("Pay is quoted as of, month", "June")
+  expect staff_pay(tab) == "62,109.00"
+  tab.type("Pay is quoted as of, month", "July")
+  expect staff_pay(tab) == "60,300.00"
+
+  tab.type("Pay is quoted as of, month", "January")
+  tab.type("Start, month", "November")
+  expect staff_pay(tab) == "62,418.00" and tab.value("Pay is quoted as of, month") == "1"
+}
+
 test "a role's usual pay fills in a line that gives none" {
   tab = open_at("Rules")
   tab.click("Add a role")

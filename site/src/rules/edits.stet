@@ -240,6 +240,6 @@ pub fn change_usual_pay(edit budget: Budget, id: Int, change: fn(edit UsualPay))
 }
 
 // An office's rules seldom change from one proposal to the next, so a new budget keeps them.
-pub fn fresh(budget: Budget, start: Month) -> Budget {
-  Budget { ..budget.starting(start), title: "", planned_start: start, lines: [] }
+pub fn fresh(budget: Budget, start: Month, pay_quoted_as_of: Month?) -> Budget {
+  Budget { ..budget.starting(start), title: "", planned_start: start, pay_quoted_as_of, lines: [] }
 }

@@ -1,6 +1,5 @@
 // The top bar, for what's done to the budget as a whole.
 import icons { Icon }
-import locale
 import uploads
 import widgets/dialog
 import widgets/toasts
@@ -11,6 +10,7 @@ import ../files
 import ../rules/budget { Budget }
 import ../rules/edits
 import ../rules/months { Month }
+import ../today
 import ./screens
 
 // The browser keeps one budget, and Undo doesn't outlast a reload, so it asks before replacing
@@ -30,20 +30,20 @@ fn replace_with(next: Budget) {
 // What came with the page isn't work, and rules aren't lost if the next budget has them too.
 fn would_lose_work(open: Budget, next: Budget) -> Bool {
   if open == example.budget() { return false }
-  start = open.project.start
-  open != edits.fresh(next, start) and open != edits.fresh(example.budget(), start)
+  (start, quoted) = (open.project.start, open.pay_quoted_as_of)
+  given = [next.pay_quoted_as_of, example.budget().pay_quoted_as_of, today.this_month()]
+  if quoted is not none and not given.has(quoted) { return true }
+  open != edits.fresh(next, start, quoted) and open != edits.fresh(example.budget(), start, quoted)
 }
 
 action start_afresh() {
   skip if running
 
-  await replace_with(edits.fresh(desk.budget, six_months_from_now() else desk.budget.project.start))
+  start = six_months_from_now() else desk.budget.project.start
+  await replace_with(edits.fresh(desk.budget, start, today.this_month()))
 }
 
-fn six_months_from_now() -> Month? {
-  today = try locale.local_date(Clock.now())
-  Month.of(Int(today.year) * 12 + today.month - 1 + 6)
-}
+fn six_months_from_now() -> Month? { Month.of((try today.this_month()) + 6) }
 
 action open_example() {
   skip if running

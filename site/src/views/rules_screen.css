@@ -11,3 +11,12 @@ section:focus { outline: none }
 .raise > button { grid-area: 2 / 2; justify-self: end }
 .pay { grid-template-columns: minmax(0, 1fr) 7.5rem auto }
 .input { min-width: 0 }
+
+.quoted {
+  justify-items: start;
+  margin-bottom: 0.75rem;
+  padding-bottom: 0.75rem;
+  border-bottom: 1px solid var(--border);
+}
+
+.quoted p { margin: 0; font-weight: 400 }

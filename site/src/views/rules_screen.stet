@@ -4,6 +4,8 @@ import ../desk
 import ../rules/budget { UsualPay }
 import ../rules/costing { Raise }
 import ../rules/edits
+import ../rules/months { Month }
+import ../today
 import ./categories { Categories }
 import ./month_field { MonthField, MonthNames }
 
@@ -43,15 +45,32 @@ view Raises() {
       <hgroup>
         <h2>"Raise dates"</h2>
         <p>
-          "Pay is taken as quoted before all of these, and a sum that's given as a total gets none. They stay on the calendar when the start moves."
+          "Only those after the month that pay is quoted as of apply, and a sum that's given as a total gets none. They stay on the calendar when the start moves."
         </p>
       </hgroup>
     </header>
+    <QuotedMonth/>
     for at, raise in desk.budget.raises { <RaiseRow raise={raise} name="Raise {at + 1}"/> }
     <button on.click={desk.change(it => edits.add_raise(edit it))}>
       <Icon name={icons.plus}/>"Add a raise"
     </button>
   </section>
+}
+
+fn quote_pay_as_of(month: Month) { desk.change(it => it.pay_quoted_as_of = month) }
+
+view QuotedMonth() {
+  <div class="field quoted">
+    <span>"Pay is quoted as of"</span>
+    if desk.budget.pay_quoted_as_of is some(month) {
+      <MonthField label="Pay is quoted as of" month={month} on.change={quote_pay_as_of(value)}/>
+    } else {
+      <p class="muted">"No month is set, so every raise applies."</p>
+      <button on.click={quote_pay_as_of(today.this_month() else desk.budget.project.start)}>
+        "Set it to this month"
+      </button>
+    }
+  </div>
 }
 
 fn change_raise(id: Int, change: pure fn(edit Raise)) {
