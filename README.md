@@ -93,9 +93,12 @@ want, buy and hire.
   category, categories and benefits make the direct costs, and those and overhead make the total.
   Every category has one row, as does every confirmed line in one. (`tables_of`, columns.stet)
 - **Overhead never touches an excluded cost, or the part above a cap.** An excluded cost bears none,
-  and one with no cap is eligible in full. A cap is used up in date order: by the end of any month,
-  just the lesser of the cap and the cost so far has been eligible. A project year's overhead so far
-  is the rate times what's eligible so far, rounded to the nearest cent. (`recut`)
+  and one with no cap is eligible in full. A cap covers all that one payee gets in a category,
+  whatever its lines are called. It's used up in date order: by the end of any month, just the
+  lesser of the cap and the cost so far has been eligible. A project year's overhead so far is the
+  rate times what's eligible so far, rounded to the nearest cent. (`recut`, `Line.payee`)
+- **Renaming a line never splits a cap that you chose to share.** An edit that leaves the choice of
+  payee alone changes the payee of none of the lines that share it. (`save_line`)
 - **A line costs just what it should in each month.** Raises compound from their dates, and each is
   rounded to the cent. The line's running total is its quantity times its prices so far, to the
   nearest cent, and its running benefits are their rate times that. So a total, or a line with no

@@ -7,8 +7,8 @@ import ./months { Month, MonthOfYear }
 import ./quantity { Quantity }
 import ./timing { Calendar, Project, Timing }
 
-// Whether a category's costs bear overhead. A cap is for the whole project, and each line has its
-// own, except that lines with the same name share one, as do the years of one subaward.
+// Whether a category's costs bear overhead. A cap is for the whole project, and each payee has
+// its own, which all its lines share, as do the years of one subaward.
 pub type Treatment = charged | excluded | capped(Dollars)
 
 pub data Category {
@@ -34,6 +34,8 @@ pub data Line {
   // The researcher's own words. It's empty for a line that was entered by hand.
   quote: List<Piece> = [],
   name: Text,
+  // Whose cap it counts toward, if that doesn't go by its name.
+  chosen_payee: Text? = none,
   category_id: Int? = none,
   quantity: Quantity = quantity.one,
   price: Dollars? = none,
@@ -46,7 +48,14 @@ pub data Line {
 
 pub fn Line.words(self) -> Text { @quote.map(piece => piece.text).join("") }
 
-pub fn Line.payee(self) -> Text { unicode.name_key(@name) }
+pub fn Line.payee_name(self) -> Text { @chosen_payee else @name }
+
+// What payees are compared by.
+pub fn Line.payee(self) -> Text {
+  claim result == unicode.name_key(if @chosen_payee is some(chosen) { chosen } else { @name })
+
+  unicode.name_key(@payee_name())
+}
 
 pub data Budget {
   title: Text = "",
@@ -78,7 +87,7 @@ pub fn Budget.category_position(self, line: Line) -> Size? {
   @categories.find_where(category => line.category_id == category.id)
 }
 
-fn Budget.is_capped(self, line: Line) -> Bool {
+pub fn Budget.is_capped(self, line: Line) -> Bool {
   @category_position(line) is some(position) and @categories[position].overhead is :capped(_)
 }
 
@@ -94,6 +103,27 @@ pub fn Budget.shares_a_cap(self, line: Line) -> Bool {
         and other.category_id == line.category_id
         and other.payee() == line.payee()
     )
+}
+
+// Whether the officer chose this line's payee, for it or for another in its category.
+pub fn Budget.is_payee_chosen(self, line: Line) -> Bool {
+  @lines.any(
+    other => other.chosen_payee is not none
+      and other.category_id == line.category_id
+      and other.payee() == line.payee()
+  )
+}
+
+// The names of the payees in a line's category, apart from its own. Each is there once.
+pub fn Budget.other_payees(self, line: Line) -> List<Text> {
+  var names = List<Text>(), seen = Set.of([line.payee()])
+  for other in @lines {
+    if other.id != line.id and other.category_id == line.category_id and seen.add(other.payee()) {
+      names.push(other.payee_name())
+    }
+  }
+
+  names
 }
 
 // It has the same lines, rules and length, and differs at most in when it starts, or was to.

@@ -98,6 +98,16 @@ spec fn only_lines_differ(was: Budget, now: Budget) -> Bool {
 
 pub fn remove_line(edit budget: Budget, id: Int) { budget.lines.retain(line => line.id != id) }
 
+// An edited line as it will be saved. If other lines were given its payee, it keeps that payee when
+// it's renamed.
+pub fn with_payee_kept(line: Line, original: Line, budget: Budget) -> Line {
+  is_renamed =
+    line.chosen_payee is none and original.chosen_payee is none and line.payee() != original.payee()
+  is_relied_on = budget.is_payee_chosen(original)
+    or budget.is_payee_chosen(Line { ..original, category_id: line.category_id })
+  if is_renamed and is_relied_on { Line { ..line, chosen_payee: original.name } } else { line }
+}
+
 // Saving a line confirms it, since the officer has just been through all its fields. One that's
 // new, or that another tab has changed or removed meanwhile, goes at the end. Its id alone won't do
 // to find it, since that may have passed to another line.
@@ -112,9 +122,27 @@ pub fn save_line(edit budget: Budget, original: Line, line: Line) {
     identical(saved, Line {
       ..line,
       id: saved.id,
+      chosen_payee: saved.chosen_payee,
       doubts: [],
       is_confirmed: ledger.obstacle_to(line, old budget) is none,
-    })
+    }) and (saved.chosen_payee == line.chosen_payee
+      or (line.chosen_payee is none
+        and saved.chosen_payee == original.name
+        and any other in old budget.lines {
+          other.chosen_payee is not none and other.payee() == original.payee()
+        }))
+  }
+
+  // Whatever the line is now called, no cap that the officer chose to share is split.
+  claim if line.chosen_payee == original.chosen_payee {
+    every at, was in old budget.lines {
+      every other in old budget.lines {
+        is_chosen = was.chosen_payee is not none or other.chosen_payee is not none
+        if is_chosen and other.category_id == was.category_id and other.payee() == was.payee() {
+          budget.lines[at].payee() == was.payee()
+        }
+      }
+    }
   }
 
   // A budget that repeats an id can't be read back.
@@ -124,7 +152,7 @@ pub fn save_line(edit budget: Budget, original: Line, line: Line) {
     }
   }
 
-  saved = Line { ..line, doubts: [], is_confirmed: obstacle(line, budget) is none }
+  saved = Line { ..with_payee_kept(line, original, budget), doubts: [], is_confirmed: obstacle(line, budget) is none }
   if budget.lines.find_where(other => other == original) is some(at) {
     budget.lines[at] = Line { ..saved, id: original.id }
   } else {

@@ -127,17 +127,18 @@ fn sum_until(month: Int, costs: [Paid], part: fn(Paid) -> Int) -> Int {
 // What's eligible from the project's start to the end of a month. `costs` has each line's.
 fn eligible_until(month: Int, costs: [List<Paid>], budget: Budget) -> Int {
   budget.categories.sum(category => {
-    var by_name = Map<Text, Int>()
+    var by_payee = Map<Text, Int>()
     for at, line in budget.lines {
       if line.category_id != category.id { continue }
-      by_name.get_or_insert(line.name.lower_ascii(), 0) += sum_until(
+      payee = line.chosen_payee else line.name
+      by_payee.get_or_insert(payee.lower_ascii(), 0) += sum_until(
         month,
         costs[at],
         paid => paid.amount + paid.benefits,
       )
     }
 
-    by_name.values().sum(spent => match category.overhead {
+    by_payee.values().sum(spent => match category.overhead {
       :charged => spent
       :excluded => 0
       :capped(cap) => min(spent, cap.units)

@@ -56,6 +56,7 @@ pub type Flaw = Int where 0 <= it <= 15
 
 pub data LineSketch {
   name: Few,
+  payee: Few?,
   category: Few,
   top: Count,
   bottom: Count,
@@ -147,6 +148,7 @@ fn LineSketch.line(self, scale: Int) -> Line {
     made.timing = Timing { start: :first_of(portion, 0), end: :through(:last_of(portion, 0)) }
   }
 
+  made.chosen_payee = @payee.map(number => "line {number}")
   made.quantity = quantity.fraction(@top, @bottom) else panic("the quantity is in range")
   match @flaw {
     6 => made.is_confirmed = false

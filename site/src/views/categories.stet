@@ -61,7 +61,7 @@ pub view Categories() {
       <hgroup>
         <h2>"The funder's categories"</h2>
         <p>
-          "A cap is for the whole project. Each line has its own, but lines with the same name share one."
+          "A cap is for the whole project. Each payee has its own, and a line's payee is its name unless you choose another in Edit."
         </p>
       </hgroup>
       <menus.Menu>

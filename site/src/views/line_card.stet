@@ -40,7 +40,11 @@ pub view LineCard(line: Line, on.correct) {
       if desk.budget.shares_a_cap(line) {
         <p class="doubt">
           <Icon name={icons.link}/>
-          "Lines with this name share one overhead cap. Rename it if it should have its own."
+          if desk.budget.is_payee_chosen(line) {
+            "Lines whose payee is “{line.payee_name()}” share one overhead cap."
+          } else {
+            "Lines with this name share one overhead cap. Rename it if it should have its own."
+          }
         </p>
       }
       if desk.budget.caps_several_as_one(line) {

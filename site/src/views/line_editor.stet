@@ -39,6 +39,7 @@ table basis_choice(basis: Basis) -> Str {
 
 view LineForm(original: Line) {
   var name = original.name
+  var chosen_payee = original.chosen_payee
   var category_id = original.category_id
   var how_many: Quantity? = original.quantity
   var price: Dollars? = original.price
@@ -48,6 +49,7 @@ view LineForm(original: Line) {
   live line = Line {
     ..original,
     name: @name.trim(),
+    chosen_payee: @chosen_payee,
     category_id: @category_id,
     quantity: @how_many else quantity.one,
     price: @price,
@@ -81,6 +83,9 @@ view LineForm(original: Line) {
         </select>
       </label>
     </div>
+    if desk.budget.is_capped(@line) {
+      <PayeeField chosen={edit @chosen_payee} line={@line} original={original}/>
+    }
     <div class="field-row">
       <div class="field-row">
         <label>
@@ -110,6 +115,24 @@ view LineForm(original: Line) {
       <button class="primary" disabled={not @is_complete}>"Save and confirm"</button>
     </footer>
   </form>
+}
+
+view PayeeField(edit chosen: Text?, line: Line, original: Line) {
+  live unchosen = edits.with_payee_kept(Line { ..line, chosen_payee: none }, original, desk.budget)
+
+  // A payee that was chosen is still offered when no other line here has it.
+  live choices = Set.of(
+    desk.budget.other_payees(@unchosen) + [original.chosen_payee, @chosen].filter_map(name => name)
+  ).keys()
+
+  <label>
+    "Payee"
+    <select aria-describedby="payee-hint" value={edit @chosen}>
+      <option value="">{@unchosen.payee_name()}</option>
+      for name in @choices { <option value={name}>{name}</option> }
+    </select>
+  </label>
+  <small id="payee-hint" class="muted">"Lines with the same payee share one overhead cap."</small>
 }
 
 view Preview(line: Line, has_quantity: Bool) {

@@ -136,7 +136,7 @@ fn deductions(category: Category, charges: [Charge], budget: Budget) -> List<Par
   var found = List<Part>()
   for _, own in charges.group_by(charge => charge.entry.payee) {
     found.push(Part {
-      label: budget.lines[own[0].entry.line].name,
+      label: budget.lines[own[0].entry.line].payee_name(),
       cents: sum(own, :eligible) - sum(own, :direct),
       notes: [
         "The part above its first {money.short_text(cap.units)}, counting from the project's start.",
@@ -165,6 +165,9 @@ fn line_part(position: Size, all_charges: [Charge], budget: Budget) -> Part {
   is_spared = line.basis == :total
     and charges.any(charge => budget.categories[charge.entry.category].gets_raises)
   if is_spared { notes.push("It's given as a total, so no raise applies.") }
+  if budget.shares_a_cap(line) or (budget.is_capped(line) and line.chosen_payee is not none) {
+    notes.push("It counts toward the cap for “{line.payee_name()}”.")
+  }
 
   Part { label: line.name, cents: sum(charges, :line(position)), notes }
 }
