@@ -122,8 +122,8 @@ want, buy and hire.
 - **The controls that move the start change no line and no rule.** Those are the arrows, the month
   and the year, the slider, the likely delays and "Back to the plan". They can save nothing but the
   start, and the planned start. (`StartField`, `SlipPanel`, `desk.move_start`)
-- **Confirming in bulk passes over every line that has a guess,** has one cap for several, or can't
-  be costed. It confirms all the rest, and changes nothing else. Pasting gives as many readings as
+- **Confirming in bulk passes over every line that has a guess,** has one cap for several, has any
+  other line beside it in a capped category, or can't be costed. It confirms all the rest, and changes nothing else. Pasting gives as many readings as
   lines, blank ones aside. Each is unconfirmed, and has a guess if any of its words are marked as
   unused. (`confirm_clear_lines`, `read_lines`)
 - **Replacing the categories keeps a line under its category's name,** if the new ones have it.

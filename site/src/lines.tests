@@ -178,6 +178,7 @@ test "a second line with a subaward's name says that it shares the cap, and isn'
 
 test "several subawards on one line say that they have one cap, and aren't confirmed in bulk" {
   tab = open_tab("/")
+  tab.click("Remove Subaward to Coastal State")
   paste_lines(tab, "2 subawards at $100,000 each in year 1\nlaptop $2,000 up front")
   expect tab.texts(css("#waiting .line:nth-child(3) .doubt"))
     == ["This line has one overhead cap for all 2. Give each a line if it should have its own."]

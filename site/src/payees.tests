@@ -43,6 +43,32 @@ test "two names have a cap each, until one is given the other's payee" {
   expect total(tab) == "$254,500.00"
 }
 
+fn also_pays(others: Str) -> Text {
+  "This category also pays {others}. If that's the same payee, choose it in Edit to share its "
+    + "overhead cap."
+}
+
+test "each waiting line under a cap lists the other payees, and isn't confirmed in bulk" {
+  tab = open_empty()
+  paste_lines(tab, yale + "\nlaptop $900 up front\nreagents $100 up front")
+  tab.click("Confirm the 2 with no guesses")
+  expect tab.texts(css("#waiting .doubt"))
+    == [also_pays("“Yale subaward”"), also_pays("“Subaward to Yale”")]
+
+  // A confirmed line lists none, but its payee is still listed.
+  tab.click("Confirm Subaward to Yale")
+  paste_lines(tab, "Subaward to Brown $9,000 in year 1")
+  expect tab.texts(css(".doubt")) == [
+    also_pays("“Subaward to Yale”, “Subaward to Brown”"),
+    also_pays("“Subaward to Yale”, “Yale subaward”"),
+  ]
+
+  go_to(tab, "Rules")
+  tab.type("Overhead on Subawards", "Excluded")
+  go_to(tab, "Lines")
+  expect tab.count(css(".doubt")) == 0 and tab.is_visible("Confirm the 2 with no guesses")
+}
+
 test "the working names the payee" {
   tab = open_with_one_payee()
   go_to(tab, "Recut budget")

@@ -1,13 +1,14 @@
 // Helpers that read a line into the example budget, which runs for 36 months from September 2027.
 import ../example
-import ../rules/budget { Line }
+import ../rules/budget { Budget, Line }
 import ../rules/edits
 import ../rules/ledger
 import ../rules/money
 import ../writing/readings
 import ./reader
 
-const office = example.budget()
+// With the example's subaward in it, any other would have a guess, however it was worded.
+const office = Budget { ..example.budget(), lines: [] }
 
 pub fn pasted(text: Str) -> Line { reader.read_line(text, office) }
 

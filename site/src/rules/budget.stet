@@ -116,14 +116,23 @@ pub fn Budget.is_payee_chosen(self, line: Line) -> Bool {
 
 // The names of the payees in a line's category, apart from its own. Each is there once.
 pub fn Budget.other_payees(self, line: Line) -> List<Text> {
-  var names = List<Text>(), seen = Set.of([line.payee()])
+  var names = List<Text>(), seen = Set<Text>()
   for other in @lines {
-    if other.id != line.id and other.category_id == line.category_id and seen.add(other.payee()) {
+    if is_for_another_payee(other, line) and seen.add(other.payee()) {
       names.push(other.payee_name())
     }
   }
 
   names
+}
+
+fn is_for_another_payee(other: Line, line: Line) -> Bool {
+  other.id != line.id and other.category_id == line.category_id and other.payee() != line.payee()
+}
+
+// Names aren't matched cleverly, so any other payee under a cap may be this line's own.
+pub fn Budget.may_repeat_a_payee(self, line: Line) -> Bool {
+  @is_capped(line) and @lines.any(other => is_for_another_payee(other, line))
 }
 
 // It has the same lines, rules and length, and differs at most in when it starts, or was to.

@@ -26,7 +26,8 @@ pub fn obstacle(line: Line, budget: Budget) -> Obstacle? {
 }
 
 // One cap that may be covering several payees is shown as a guess too, whether they're on one line
-// or on several of the same name. So is a reading that its words no longer give.
+// or on several, and so is one payee that may have several caps. That leaves no line that has
+// company in a capped category. A reading that its words no longer give is a guess as well.
 spec fn has_a_guess(line: Line, budget: Budget) -> Bool {
   is_capped = budget.category_position(line) is some(position)
     and budget.categories[position].overhead is :capped(_)
@@ -34,9 +35,7 @@ spec fn has_a_guess(line: Line, budget: Budget) -> Bool {
     or reader.other_reading(line, budget) is not none
     or (is_capped and line.quantity.top > line.quantity.bottom)
     or (is_capped and any other in budget.lines {
-      other.id != line.id
-        and other.category_id == line.category_id
-        and other.payee() == line.payee()
+      other.id != line.id and other.category_id == line.category_id
     })
 }
 
@@ -51,6 +50,7 @@ pub fn is_clear(line: Line, budget: Budget) -> Bool {
   not line.is_confirmed
     and line.doubts.is_empty()
     and not budget.shares_a_cap(line)
+    and not budget.may_repeat_a_payee(line)
     and not budget.caps_several_as_one(line)
     and obstacle(line, budget) is none
     and reader.other_reading(line, budget) is none
@@ -125,12 +125,13 @@ pub fn save_line(edit budget: Budget, original: Line, line: Line) {
       chosen_payee: saved.chosen_payee,
       doubts: [],
       is_confirmed: ledger.obstacle_to(line, old budget) is none,
-    }) and (saved.chosen_payee == line.chosen_payee
-      or (line.chosen_payee is none
-        and saved.chosen_payee == original.name
-        and any other in old budget.lines {
-          other.chosen_payee is not none and other.payee() == original.payee()
-        }))
+    })
+      and (saved.chosen_payee == line.chosen_payee
+        or (line.chosen_payee is none
+          and saved.chosen_payee == original.name
+          and any other in old budget.lines {
+            other.chosen_payee is not none and other.payee() == original.payee()
+          }))
   }
 
   // Whatever the line is now called, no cap that the officer chose to share is split.
@@ -152,7 +153,12 @@ pub fn save_line(edit budget: Budget, original: Line, line: Line) {
     }
   }
 
-  saved = Line { ..with_payee_kept(line, original, budget), doubts: [], is_confirmed: obstacle(line, budget) is none }
+  saved = Line {
+    ..with_payee_kept(line, original, budget),
+    doubts: [],
+    is_confirmed: obstacle(line, budget) is none,
+  }
+
   if budget.lines.find_where(other => other == original) is some(at) {
     budget.lines[at] = Line { ..saved, id: original.id }
   } else {

@@ -47,6 +47,13 @@ pub view LineCard(line: Line, on.correct) {
           }
         </p>
       }
+      if not line.is_confirmed and desk.budget.may_repeat_a_payee(line) {
+        others = desk.budget.other_payees(line).map(name => "“{name}”").join(", ")
+        <p class="doubt">
+          <Icon name={icons.link}/>
+          "This category also pays {others}. If that's the same payee, choose it in Edit to share its overhead cap."
+        </p>
+      }
       if desk.budget.caps_several_as_one(line) {
         <p class="doubt">
           <Icon name={icons.link}/>
