@@ -47,6 +47,8 @@ want, buy and hire.
   is left out with a warning. These follow a change of length, as do "the last six months" and "the
   second half of the project", and "FY29" follows a change of fiscal year. The line stays confirmed,
   and nothing but its months changes. "For 3 years" and "months 25-36" are just that many months.
+  A sum is squeezed into a short year, but a yearly price isn't. That includes "Postdoc $60,000 in
+  year 3", which is taken as a year's pay, as a guess.
 - **A part of a year,** such as "the first quarter of year 1", is months. In a short year it's that
   part of what there is, with every month that it touches. One that can't be placed, such as "the
   fall quarter", is unused. Neither scales the price.
@@ -67,8 +69,8 @@ want, buy and hire.
 - **When the categories are replaced,** every line waits to be confirmed again, under the new
   category that has its old one's name. If there's none, or its category was removed, it's filed by
   its words. If those wouldn't have given its old category, that's a guess, which names the old one.
-- **A line keeps the figures that it got when it was pasted.** Until it's confirmed, it says so if
-  its words would now give others, and that counts as a guess.
+- **A line keeps the figures that it got when it was pasted,** but for months that follow. Until
+  it's confirmed, it says so if its words would now give others, and that counts as a guess.
 
 **What can still be misread,** with no guess:
 
@@ -123,9 +125,10 @@ want, buy and hire.
   and the year, the slider, the likely delays and "Back to the plan". They can save nothing but the
   start, and the planned start. (`StartField`, `SlipPanel`, `desk.move_start`)
 - **Confirming in bulk passes over every line that has a guess,** has one cap for several, has any
-  other line beside it in a capped category, or can't be costed. It confirms all the rest, and changes nothing else. Pasting gives as many readings as
-  lines, blank ones aside. Each is unconfirmed, and has a guess if any of its words are marked as
-  unused. (`confirm_clear_lines`, `read_lines`)
+  other line beside it in a capped category, or can't be costed. It confirms all the rest, and
+  changes nothing else. Pasting gives as many readings as lines, blank ones aside. Each is
+  unconfirmed, and has a guess if any of its words are marked as unused. (`confirm_clear_lines`,
+  `read_lines`)
 - **Replacing the categories keeps a line under its category's name,** if the new ones have it.
   (`replace_categories`) What becomes of the other lines, and their guesses, is only tested.
 - **Saving an edit replaces no line but the one that the editor showed.** If another tab has changed
@@ -135,8 +138,9 @@ want, buy and hire.
 of the JavaScript that the compiler writes. They trust the browser's storage to apply the change that
 it's given. They take a line's reading and its guesses as they find them, and likewise which names
 count as the same, which lines are blank, and whether a line would now be read otherwise. That each
-control picks the month that it says, that the editor passes on the line that it showed, and that the
-bulk button calls `confirm_clear_lines` and does no more, is only tested.
+control picks the month that it says, that the editor passes on the line that it showed, with its
+payee and any months that were set by hand, and that the bulk button calls `confirm_clear_lines` and
+does no more, is only tested.
 
 **Checked as it runs.** Any other edit that would move the start is refused (`desk.change`). That
 leaves Undo, Redo, New, Open and Example, which put a whole budget in place. A file or a stored
@@ -197,5 +201,5 @@ case that holds a value. Compare such an optional with `is`.
 
 It uses Stet's look, data_table, sortable, undo, uploads, icons, dialog, menus, tabs, toasts, tooltips
 and shortcuts. Two parts that might have fitted were left. The categories are a sortable list of
-fields and not a data_table, since their order is the funder's and is set by dragging. The category
-of a line is a plain select and not a combobox, since there are only a few.
+fields and not a data_table, since their order is the funder's and is set by dragging. A line's
+category and its payee are plain selects and not comboboxes, since there are only a few of each.

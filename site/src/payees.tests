@@ -44,8 +44,8 @@ test "two names have a cap each, until one is given the other's payee" {
 }
 
 fn also_pays(others: Str) -> Text {
-  "This category also pays {others}. If that's the same payee, choose it in Edit to share its "
-    + "overhead cap."
+  "This category also pays {others}. If this line goes to the same payee, choose it in Edit to "
+    + "share one overhead cap."
 }
 
 test "each waiting line under a cap lists the other payees, and isn't confirmed in bulk" {

@@ -26,8 +26,8 @@ pub fn obstacle(line: Line, budget: Budget) -> Obstacle? {
 }
 
 // One cap that may be covering several payees is shown as a guess too, whether they're on one line
-// or on several, and so is one payee that may have several caps. That leaves no line that has
-// company in a capped category. A reading that its words no longer give is a guess as well.
+// or on several, and so is one payee that may have several caps. Between them, those cover any
+// two lines in a capped category. A reading that its words no longer give is a guess as well.
 spec fn has_a_guess(line: Line, budget: Budget) -> Bool {
   is_capped = budget.category_position(line) is some(position)
     and budget.categories[position].overhead is :capped(_)

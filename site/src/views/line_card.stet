@@ -51,7 +51,7 @@ pub view LineCard(line: Line, on.correct) {
         others = desk.budget.other_payees(line).map(name => "“{name}”").join(", ")
         <p class="doubt">
           <Icon name={icons.link}/>
-          "This category also pays {others}. If that's the same payee, choose it in Edit to share its overhead cap."
+          "This category also pays {others}. If this line goes to the same payee, choose it in Edit to share one overhead cap."
         </p>
       }
       if desk.budget.caps_several_as_one(line) {
