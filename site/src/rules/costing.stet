@@ -89,6 +89,8 @@ fn raised_prices(cost: Cost, span: Span, raises: [Raise]) -> List<Int> {
   for month in min(earliest, span.from)..span.to {
     invariant price == raised_by(month - 1, cost, raises) and not is_too_large(price, cost)
     invariant prices.size == max(month - span.from, 0)
+
+    // Each price that's been kept is that of its own month.
     invariant every at in 0..prices.size { prices[at] == raised_by(span.from + at, cost, raises) }
 
     proof exact_cost.prices_never_fall(month, span.to - 1, cost, raises)
