@@ -31,6 +31,29 @@ It opens with an example. **New** starts a budget of your own with the same rule
 ask first if they'd lose a line, a title or a rule of your own. The month that pay is quoted as of
 counts as one, unless it's the present month or the example's.
 
+## Salaries and effort
+
+- **A yearly salary is for nine months or twelve,** and a month's pay is a ninth or a twelfth of it,
+  after raises. A monthly price is a month's pay. A share of a nine-month salary is that share of
+  each academic month.
+- **Effort** is so many summer months (June to August), academic months (September to May) or
+  calendar months, for each person. It's for each twelve months of the line, or for the whole line
+  if that's shorter, and falls evenly on the line's months in that season. A longer line's short
+  last year gets what falls on the months that it has, with no warning. Seasons stay on the calendar
+  when the start moves.
+- **A person works at most one person-month in a month.** Effort that doesn't fit isn't charged, and
+  a warning gives its person-months. That counts as a guess while the line waits. Each line is
+  fitted by itself, so two lines for one person aren't added up.
+- **A line of pay** is a yearly or monthly salary in a category that's marked as pay. Sums, hours
+  and days aren't. Each confirmed one has its season and its person-months by project year and by
+  fiscal year, in hundredths that are rounded by the running total.
+- **The salary cap** is on a twelve-month salary. On a line of pay, a month's pay is charged up to a
+  twelfth of it. Raises apply to the true salary, and never to the cap. "Pay above the salary cap"
+  is what the lines would cost uncapped, less what's charged, before benefits. It stands below the
+  total, and is no part of it.
+- **A budget that an earlier version saved** keeps its figures, and its shares stay shares. Its
+  categories that get raises are marked as pay.
+
 ## How a line is read
 
 **Any word that went into neither the line's name nor its reading is shown as unused, and that
