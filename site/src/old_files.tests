@@ -1,6 +1,7 @@
 // Page tests for budgets that earlier versions saved. The files in kept/ came from the Save and CSV
-// buttons of the first release (bf34d6e) and the second (8d9d96a). They stand for what offices
-// have, so never rewrite them. When what's saved changes, add a pair from the version before.
+// buttons of the first release (bf34d6e), the second (8d9d96a) and the third (0c81277). They stand
+// for what offices have, so never rewrite them. When what's saved changes, add a pair from the
+// version before.
 import test_tabs { BrowserTab, css }
 import ./visits { figures, go_to, open_at, open_file, open_with, paste_lines, total }
 
@@ -15,6 +16,12 @@ const exported: [u8] = embed "kept/first_release.csv"
 // for "year 3", "the final year" and "FY29".
 const second_saved: Str = embed "kept/second_release.budget.json"
 const second_exported: [u8] = embed "kept/second_release.csv"
+
+// The example, and the same with more lines: pay by the hour, the day and the month, hours that
+// were entered by hand, a $300,000 salary, and a summer month that's still waiting.
+const third_example: Str = embed "kept/third_example.budget.json"
+const third_saved: Str = embed "kept/third_release.budget.json"
+const third_exported: [u8] = embed "kept/third_release.csv"
 
 // It may be opened as a file, or be in the browser still.
 fn open_saved(text: Str = saved) -> BrowserTab {
@@ -119,4 +126,17 @@ test "it gets every raise, until a month is set for its pay" {
   tab.type("Pay is quoted as of, year", "2027")
   go_to(tab, "Recut budget")
   expect figures(tab, "project_years", "Staff and postdocs").last() == "62,109.00"
+}
+
+test "a budget from the third release has the figures that it had then" {
+  tab = open_saved(third_saved)
+  go_to(tab, "Recut budget")
+  tab.click("Download as CSV")
+  expect tab.downloads()[0].text() == third_exported.utf8_lossy()
+}
+
+test "so has its example, whose PI is still a share" {
+  tab = open_saved(third_example)
+  expect total(tab) == "$638,824.11"
+  expect tab.texts(css("#confirmed .facts li"))[0] == "1/6 × $138,000 a year"
 }
