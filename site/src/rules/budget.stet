@@ -5,6 +5,7 @@ import ./costing { Basis, Raise }
 import ./money { Dollars, Percent }
 import ./months { Month, MonthOfYear }
 import ./quantity { Quantity }
+import ./seasons { Appointment, Effort, Workload }
 import ./timing { Calendar, Project, Timing }
 
 // Whether a category's costs bear overhead. A cap is for the whole project, and each payee has
@@ -40,6 +41,9 @@ pub data Line {
   quantity: Quantity = quantity.one,
   price: Dollars? = none,
   basis: Basis = :total,
+  // These two only count if the price is paid monthly. With effort, the quantity is of people.
+  appointment: Appointment = :twelve_months,
+  effort: Effort? = none,
   timing: Timing = timing.whole_project,
   // What the reader had to guess, for the officer to check.
   doubts: List<Text> = [],
@@ -47,6 +51,10 @@ pub data Line {
 }
 
 pub fn Line.words(self) -> Text { @quote.map(piece => piece.text).join("") }
+
+pub fn Line.workload(self, calendar: Calendar) -> Workload {
+  costing.workload(@basis, @appointment, @effort, @timing.span(calendar))
+}
 
 pub fn Line.payee_name(self) -> Text { @chosen_payee else @name }
 

@@ -4,8 +4,9 @@ import ./exact_cost { cost_of_first, is_too_large, nearest, prices_over, raised,
 import ./money { Dollars, Percent }
 import ./months { Month, Span }
 import ./quantity { Quantity }
+import ./seasons { Appointment, Effort, Workload }
 
-// What a price pays for. A `yearly` price is paid a twelfth at a time, while a `repeated` one is
+// What a price pays for. A `yearly` price is paid a month at a time, while a `repeated` one is
 // paid in full in the line's first month, and again every twelve months.
 pub table Basis | label: Str {
   yearly        | "a year"
@@ -14,9 +15,26 @@ pub table Basis | label: Str {
   repeated      | "once a year"
 }
 
+// Only such a price can be a salary, or have effort.
+pub fn Basis.is_paid_monthly(self) -> Bool { self is :yearly | :monthly }
+
 // The price already has any raise in or before the month that it's quoted as of. With no such
 // month, it's from before them all.
-pub data Cost { quantity: Quantity, price: Dollars, basis: Basis, quoted_as_of: Month? }
+pub data Cost {
+  quantity: Quantity,
+  price: Dollars,
+  basis: Basis,
+  quoted_as_of: Month?,
+  appointment: Appointment = :twelve_months,
+  effort: Effort? = none,
+}
+
+// With no months of effort, it's all of each month that the price is for.
+pub fn workload(basis: Basis, appointment: Appointment, effort: Effort?, span: Span) -> Workload {
+  if not basis.is_paid_monthly() { return seasons.every_month_of(:calendar) }
+  if effort is some(given) { return given.workload(span) }
+  seasons.every_month_of(if appointment == :nine_months { :academic } else { :calendar })
+}
 
 pub data Raise { key id: Int, from: Month, rate: Percent, is_yearly: Bool }
 
@@ -58,8 +76,8 @@ pub fn spread(cost: Cost, span: Span, raises: [Raise], benefits_rate: Percent) -
 
   // A total is a sum that's already settled, so no raise changes it.
   prices = raised_prices(cost, span, if cost.basis == :total { [] } else { raises })
-  amounts = monthly_amounts(cost, prices)
-  unraised = monthly_amounts(cost, List.filled(prices.size, cost.price.units))
+  amounts = monthly_amounts(cost, span, prices)
+  unraised = monthly_amounts(cost, span, List.filled(prices.size, cost.price.units))
   benefits = monthly_benefits(amounts, benefits_rate)
   prove prices == prices_over(span, cost, raises)
   prove List.filled(prices.size, cost.price.units) == prices_over(span, cost, [])
@@ -119,30 +137,34 @@ fn within_limit(price: Int, quantity: Quantity) -> Int {
   price
 }
 
-fn monthly_amounts(cost: Cost, prices: [Int]) -> List<Int> {
-  proved require prices.size > 0 and every price in prices { price >= 0 }
+fn monthly_amounts(cost: Cost, span: Span, prices: [Int]) -> List<Int> {
+  proved require span.from < span.to and prices.size == span.to - span.from
+  proved require every price in prices { price >= 0 }
   claim result.size == prices.size and every amount in result { amount >= 0 }
   claim every count in 0..=prices.size {
-    result[..count].sum() == cost_of_first(count, cost, prices)
+    result[..count].sum() == cost_of_first(count, cost, span, prices)
   }
 
   months_per_price = match cost.basis {
-    :yearly => 12
+    :yearly => cost.appointment.months
     :monthly | :repeated => 1
     :total => prices.size
   }
 
+  work = workload(cost.basis, cost.appointment, cost.effort, span)
+  top = cost.quantity.top * work.top
   due = List.filled_by(prices.size, at => {
-    if cost.basis == :repeated and at % 12 != 0 { 0 } else { prices[at] * cost.quantity.top }
+    is_paid = if cost.basis == :repeated { at % 12 == 0 } else { work.season.has(span.from + at) }
+    if is_paid { i128(prices[at]) * top } else { 0 }
   })
 
   prove every count in 0..=prices.size {
-    due[..count].sum() == exact_cost.counted(count, cost, prices) * cost.quantity.top
+    due[..count].sum() == exact_cost.counted(count, cost, span, prices) * top
   }
 
-  bottom = cost.quantity.bottom * months_per_price
+  bottom = cost.quantity.bottom * work.bottom * months_per_price
   prove every count in 0..=prices.size {
-    (due[..count].sum() + bottom / 2) / bottom == cost_of_first(count, cost, prices)
+    (due[..count].sum() + bottom / 2) / bottom == cost_of_first(count, cost, span, prices)
   }
 
   money.shares(due, bottom)
@@ -155,5 +177,5 @@ fn monthly_benefits(amounts: [Int], rate: Percent) -> List<Int> {
     result[..count].sum() == nearest(amounts[..count].sum() * rate.units, 10_000)
   }
 
-  money.shares(amounts.map(amount => amount * rate.units), money.whole)
+  money.shares(amounts.map(amount => i128(amount) * rate.units), money.whole)
 }

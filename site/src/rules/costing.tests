@@ -1,5 +1,6 @@
 import ./months { month }
 import ./quantity
+import ./seasons { Season }
 import ./timing { MonthCount }
 
 const july_raise = Raise { id: 1, from: month(2027, 7), rate: 3, is_yearly: true }
@@ -63,4 +64,41 @@ test "spreading a total loses no cent" (price: Dollars, count: MonthCount) {
 test "any twelve months in a row pay exactly a year's salary" (price: Dollars) {
   paid = amounts(spread(cost("1", price, :yearly), from_march(30), [], 0))
   for first in 0..=18 { expect paid[first..first + 12].sum() == price.units }
+}
+
+fn effort_at(price: Dollars, count: Str, season: Season) -> Cost {
+  Cost {
+    ..cost("1", price, :yearly),
+    appointment: :nine_months,
+    effort: Effort { season, months: Quantity.read(count) else panic("not a quantity") },
+  }
+}
+
+test "summer months of a nine-month salary are ninths, and are paid each summer" {
+  // The line ends in June, so its short last year has one of the three.
+  expect amounts(spread(effort_at(90_000, "1.5", :summer), from_march(16), [], 0))
+    == [0, 0, 0] + List.filled(3, 500_000) + List.filled(9, 0) + [500_000]
+}
+
+test "a line that's under a year has all its effort in the months that it has, if that fits" {
+  (count, july) = each(("1.5", 750_000), ("2", 1_000_000), ("3", 1_000_000))
+  expect amounts(spread(effort_at(90_000, count, :summer), from_march(5), [], 0))
+    == [0, 0, 0, july, july]
+  expect amounts(spread(effort_at(90_000, count, :summer), from_march(3), [], 0)) == [0, 0, 0]
+}
+
+test "a share of a nine-month salary is that share of each academic month" {
+  share = Cost { ..cost("0.25", 108_000, :yearly), appointment: :nine_months }
+  paid = amounts(spread(share, from_march(12), [], 0))
+  expect paid == List.filled(3, 300_000) + [0, 0, 0] + List.filled(6, 300_000)
+  expect paid == amounts(spread(effort_at(108_000, "2.25", :academic), from_march(12), [], 0))
+}
+
+test "the finest effort at the largest price doesn't overflow" {
+  finest = Cost {
+    ..effort_at(1_000_000_000, "11.9999", :calendar),
+    quantity: cost("0.9999", 1, :total).quantity,
+  }
+
+  expect amounts(spread(finest, from_march(12), [], 0)).sum() == 133_318_889_000
 }

@@ -3,6 +3,7 @@
 import ./costing { Cost, Raise, Share }
 import ./money { Percent }
 import ./months { Month, Span }
+import ./seasons { Effort, Season }
 
 // A half goes upward.
 pub spec fn nearest(top: Int, bottom: Int) -> Int { (2 * top + bottom) / (2 * bottom) }
@@ -54,44 +55,94 @@ pub spec fn is_too_large(price: Int, cost: Cost) -> Bool {
   price > billion or price * cost.quantity.top > billion * cost.quantity.bottom
 }
 
+// Months count from 0 for January, so 5 is June.
+pub spec fn is_in(season: Season, month: Int) -> Bool {
+  match season {
+    :calendar => true
+    :academic => month % 12 < 5 or month % 12 > 7
+    :summer => month % 12 is 5 | 6 | 7
+  }
+}
+
+pub spec fn months_in(season: Season, from: Int, count: Int) -> Int {
+  range_list(0, count).count(at => is_in(season, from + at))
+}
+
+pub spec fn effort_of(cost: Cost) -> Effort? {
+  if cost.basis is :yearly | :monthly { cost.effort } else { none }
+}
+
+pub spec fn season_of(cost: Cost) -> Season {
+  if effort_of(cost) is some(effort) { return effort.season }
+  if cost.basis is :yearly | :monthly and cost.appointment == :nine_months {
+    :academic
+  } else {
+    :calendar
+  }
+}
+
+// Effort falls evenly on the season's months in a year, or in the line if that's shorter. So a
+// month is cut into this many parts, of which a whole number are worked.
+pub spec fn parts_to_a_month(cost: Cost, span: Span) -> Int {
+  effort = effort_of(cost) else return 1
+  if span.to - span.from < 12 {
+    return effort.months.bottom * max(months_in(effort.season, span.from, span.to - span.from), 1)
+  }
+
+  effort.months.bottom * match effort.season {
+    :calendar => 12
+    :academic => 9
+    :summer => 3
+  }
+}
+
+pub spec fn parts_worked(cost: Cost, span: Span) -> Int {
+  effort = effort_of(cost) else return 1
+  min(Int(effort.months.top), parts_to_a_month(cost, span))
+}
+
 // A price that's paid once a year only counts in a line's first month, and every twelfth after it.
-pub spec fn counted(count: Int, cost: Cost, prices: [Int]) -> Int {
-  range_list(0, count).sum(at => {
-    if cost.basis != :repeated or at % 12 == 0 { prices.get(at) else 0 } else { 0 }
-  })
+pub spec fn is_paid(at: Int, cost: Cost, span: Span) -> Bool {
+  if cost.basis == :repeated { at % 12 == 0 } else { is_in(season_of(cost), span.from + at) }
+}
+
+pub spec fn counted(count: Int, cost: Cost, span: Span, prices: [Int]) -> Int {
+  range_list(0, count).sum(at => if is_paid(at, cost, span) { prices.get(at) else 0 } else { 0 })
+}
+
+pub spec fn months_to_a_price(cost: Cost, span: Span) -> Int {
+  match cost.basis {
+    :yearly => if cost.appointment == :nine_months { 9 } else { 12 }
+    :monthly | :repeated => 1
+    :total => span.to - span.from
+  }
 }
 
 // What a line's first `count` months cost, given the price in each of its months. It's this running
 // total that's rounded, so no cent is lost.
-pub spec fn cost_of_first(count: Int, cost: Cost, prices: [Int]) -> Int {
-  months_to_a_price = match cost.basis {
-    :yearly => 12
-    :monthly | :repeated => 1
-    :total => prices.size
-  }
-
+pub spec fn cost_of_first(count: Int, cost: Cost, span: Span, prices: [Int]) -> Int {
   nearest(
-    counted(count, cost, prices) * cost.quantity.top,
-    cost.quantity.bottom * months_to_a_price,
+    counted(count, cost, span, prices) * (cost.quantity.top * parts_worked(cost, span)),
+    cost.quantity.bottom * parts_to_a_month(cost, span) * months_to_a_price(cost, span),
   )
 }
 
-pub spec fn amount_at(at: Int, cost: Cost, prices: [Int]) -> Int {
-  cost_of_first(at + 1, cost, prices) - cost_of_first(at, cost, prices)
+pub spec fn amount_at(at: Int, cost: Cost, span: Span, prices: [Int]) -> Int {
+  cost_of_first(at + 1, cost, span, prices) - cost_of_first(at, cost, span, prices)
 }
 
-pub spec fn benefits_at(at: Int, cost: Cost, prices: [Int], rate: Percent) -> Int {
-  nearest(cost_of_first(at + 1, cost, prices) * rate.units, 10_000)
-    - nearest(cost_of_first(at, cost, prices) * rate.units, 10_000)
+pub spec fn benefits_at(at: Int, cost: Cost, span: Span, prices: [Int], rate: Percent) -> Int {
+  nearest(cost_of_first(at + 1, cost, span, prices) * rate.units, 10_000)
+    - nearest(cost_of_first(at, cost, span, prices) * rate.units, 10_000)
 }
 
 pub spec fn is_right(share: Share, cost: Cost, span: Span, raises: [Raise], rate: Percent) -> Bool {
   at = share.month - span.from
   prices = prices_over(span, cost, raises)
   share.price == price_in(share.month, cost, raises)
-    and share.amount == amount_at(at, cost, prices)
-    and share.unraised == amount_at(at, cost, prices_over(span, cost, []))
-    and share.benefits == benefits_at(at, cost, prices, rate)
+    and share.amount == amount_at(at, cost, span, prices)
+    and share.unraised == amount_at(at, cost, span, prices_over(span, cost, []))
+    and share.benefits == benefits_at(at, cost, span, prices, rate)
 }
 
 // There's a share for each month of the span, in order, and each is right to the cent.
@@ -137,26 +188,31 @@ proof fn shares_add_up(shares: [Share], cost: Cost, span: Span, raises: [Raise],
   require span.from < span.to and is_spread(shares, cost, span, raises, rate)
 
   spec prices = prices_over(span, cost, raises)
-  claim shares.sum(share => share.amount) == cost_of_first(shares.size, cost, prices)
+  claim shares.sum(share => share.amount) == cost_of_first(shares.size, cost, span, prices)
   claim shares.sum(share => share.benefits)
-    == nearest(cost_of_first(shares.size, cost, prices) * rate.units, 10_000)
+    == nearest(cost_of_first(shares.size, cost, span, prices) * rate.units, 10_000)
 
   prove every count in 0..=shares.size {
-    shares[..count].sum(share => share.amount) == cost_of_first(count, cost, prices)
+    shares[..count].sum(share => share.amount) == cost_of_first(count, cost, span, prices)
   }
 
   prove every count in 0..=shares.size {
     shares[..count].sum(share => share.benefits)
-      == nearest(cost_of_first(count, cost, prices) * rate.units, 10_000)
+      == nearest(cost_of_first(count, cost, span, prices) * rate.units, 10_000)
   }
 }
 
-proof fn one_price_adds_up(count: Int, cost: Cost, prices: [Int]) {
+proof fn one_price_adds_up(count: Int, cost: Cost, span: Span, prices: [Int]) {
   require 0 <= count <= prices.size and every price in prices { price == cost.price.units }
-  claim counted(count, cost, prices)
-    == cost.price.units * if cost.basis == :repeated { (count + 11) / 12 } else { count }
+  claim counted(count, cost, span, prices)
+    == cost.price.units
+      * if cost.basis == :repeated {
+        (count + 11) / 12
+      } else {
+        months_in(season_of(cost), span.from, count)
+      }
 
-  if count > 0 { one_price_adds_up(count - 1, cost, prices) }
+  if count > 0 { one_price_adds_up(count - 1, cost, span, prices) }
 }
 
 proof fn a_common_factor_cancels(top: Int, bottom: Int, factor: Int) {
@@ -180,12 +236,14 @@ pub proof fn no_cent_is_lost(
   spec paid = shares.sum(share => share.amount)
   spec worth = cost.price.units * cost.quantity.top
   spec bottom = cost.quantity.bottom
+  spec worked = months_in(season_of(cost), span.from, shares.size) * parts_worked(cost, span)
+  spec parts = parts_to_a_month(cost, span)
   claim shares.sum(share => share.benefits) == nearest(paid * rate.units, 10_000)
   claim if cost.basis == :total or raises.is_empty() {
     paid == match cost.basis {
       :total => nearest(worth, bottom)
-      :yearly => nearest(worth * shares.size, bottom * 12)
-      :monthly => nearest(worth * shares.size, bottom)
+      :yearly => nearest(worth * worked, bottom * parts * months_to_a_price(cost, span))
+      :monthly => nearest(worth * worked, bottom * parts)
       :repeated => nearest(worth * ((shares.size + 11) / 12), bottom)
     }
   }
@@ -193,7 +251,7 @@ pub proof fn no_cent_is_lost(
   shares_add_up(shares, cost, span, raises, rate)
   a_common_factor_cancels(worth, bottom, shares.size)
   if cost.basis == :total or raises.is_empty() {
-    one_price_adds_up(shares.size, cost, prices_over(span, cost, raises))
+    one_price_adds_up(shares.size, cost, span, prices_over(span, cost, raises))
   }
 }
 

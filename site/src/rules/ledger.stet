@@ -25,7 +25,14 @@ pub spec fn obstacle_to(line: Line, budget: Budget) -> Obstacle? {
 }
 
 spec fn cost_of(line: Line, price: Dollars, budget: Budget) -> Cost {
-  Cost { quantity: line.quantity, price, basis: line.basis, quoted_as_of: budget.pay_quoted_as_of }
+  Cost {
+    quantity: line.quantity,
+    price,
+    basis: line.basis,
+    quoted_as_of: budget.pay_quoted_as_of,
+    appointment: line.appointment,
+    effort: line.effort,
+  }
 }
 
 spec fn raises_for(category: Category, budget: Budget) -> [costing.Raise] {
@@ -73,6 +80,8 @@ fn shares_in(span: Span, line: Line, category: Category, budget: Budget) -> List
     price,
     basis: line.basis,
     quoted_as_of: budget.pay_quoted_as_of,
+    appointment: line.appointment,
+    effort: line.effort,
   }
 
   costing.spread(

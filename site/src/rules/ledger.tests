@@ -77,8 +77,9 @@ fn unrounded(item: Line, budget: Budget, at: Int) -> (F64, F64) {
     }
   }
 
-  part = F64(item.quantity.top) / F64(item.quantity.bottom) * match item.basis {
-    :yearly => 1.0 / 12.0
+  (worked, whole) = model.worked_in(at, item, budget)
+  part = F64(item.quantity.top * worked) / F64(item.quantity.bottom * whole) * match item.basis {
+    :yearly => if item.appointment == :nine_months { 1.0 / 9.0 } else { 1.0 / 12.0 }
     :monthly => 1.0
     :total => 1.0 / F64(last - first + 1)
     :repeated => if (at - first) % 12 == 0 { 1.0 } else { 0.0 }

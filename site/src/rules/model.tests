@@ -2,6 +2,7 @@
 // code that it checks.
 import ./budget { Budget, Line }
 import ./costing { Raise }
+import ./seasons { Season }
 import ./terms { Portion, Term }
 import ./timing { Point }
 
@@ -81,6 +82,22 @@ pub fn raises_until(month: Int, budget: Budget) -> List<Raise> {
   come.sorted_by(it => it.0).map(it => it.1)
 }
 
+fn is_in(season: Season, month: Int) -> Bool {
+  season == :calendar or (season == :summer) == [6, 7, 8].has(month % 12 + 1)
+}
+
+// How much of one of a line's months each person works, as a fraction whose bottom never changes.
+pub fn worked_in(month: Int, line: Line, budget: Budget) -> (Int, Int) {
+  if line.basis is :total | :repeated { return (1, 1) }
+  effort = line.effort
+    else return (if line.appointment == :nine_months and is_in(:summer, month) { 0 } else { 1 }, 1)
+
+  (first, last) = months_of(line, budget)
+  year = List.filled_by(min(last - first + 1, 12), at => first + at)
+  bottom = effort.months.bottom * max(year.count(it => is_in(effort.season, it)), 1)
+  (if is_in(effort.season, month) { min(Int(effort.months.top), bottom) } else { 0 }, bottom)
+}
+
 // What's paid for a line in each of its months that's inside the project.
 pub fn costs_of(line: Line, budget: Budget) -> List<Paid> {
   category = budget.categories.first_where(it => line.category_id == it.id) else return []
@@ -99,16 +116,17 @@ pub fn costs_of(line: Line, budget: Budget) -> List<Paid> {
     }
 
     if price > 100_000_000_000 or i128(price) * top > 100_000_000_000 * bottom { return [] }
-    if line.basis != :repeated or (month - first) % 12 == 0 { owed += i128(price) * top }
+    (worked, whole) = worked_in(month, line, budget)
+    if line.basis != :repeated or (month - first) % 12 == 0 { owed += i128(price) * top * worked }
     sharing = if line.basis == :yearly {
-      12
+      if line.appointment == :nine_months { 9 } else { 12 }
     } else if line.basis == :total {
       last - first + 1
     } else {
       1
     }
 
-    amount = nearest(owed, bottom * sharing) - paid
+    amount = nearest(owed, bottom * whole * sharing) - paid
     paid += amount
     benefits = nearest(i128(paid) * category.benefits.units, 10_000) - benefits_paid
     benefits_paid += benefits

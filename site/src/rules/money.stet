@@ -28,7 +28,7 @@ pub fn percent_of(cents: Int, rate: Percent) -> Int {
 
 // Divides each of `tops` by `bottom`, and carries what's left of a cent on to the next. Rounding
 // each by itself would make twelve months of a $52,000 salary come to $51,999.96.
-pub fn shares(tops: [Int], bottom: Int) -> List<Int> {
+pub fn shares(tops: [i128], bottom: Int) -> List<Int> {
   proved require bottom > 0 and every top in tops { top >= 0 }
   claim result.size == tops.size
   claim result.sum() == (tops.sum() + bottom / 2) / bottom
@@ -47,8 +47,8 @@ pub fn shares(tops: [Int], bottom: Int) -> List<Int> {
     }
 
     due = top + carry
-    parts.push(due / bottom)
-    carry = due % bottom
+    parts.push(Int(due / bottom))
+    carry = Int(due % bottom)
   }
 
   parts
@@ -76,7 +76,7 @@ pub fn signed_text(cents: Int) -> Text {
 pub fn percent_text(rate: Percent) -> Text { "{rate.text().without_trailing_zeros()}%" }
 
 expect shares([100, 100, 100], 3) == [33, 34, 33]
-expect shares(List.filled(12, 5_200_000), 12).sum() == 5_200_000
+expect shares(List.filled(12, i128(5_200_000)), 12).sum() == 5_200_000
 expect percent_of(1_001, 50) == 501
 expect text(123_456_705) == "$1,234,567.05" and text(-5) == "−$0.05"
 expect short_text(5_200_000) == "$52,000" and short_text(1_850) == "$18.50"

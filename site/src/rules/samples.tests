@@ -4,6 +4,7 @@ import ./costing { Basis, Raise }
 import ./money { Dollars, Percent }
 import ./months { MonthOfYear, month }
 import ./quantity
+import ./seasons { Appointment, Effort, Season }
 import ./terms { Portion, Term }
 import ./timing { Ending, MonthCount, Point, Project, Timing }
 
@@ -54,6 +55,8 @@ pub type TermSketch = years(Few, Few) | last_years(Few) | last_months(Count) | p
 // Most lines are confirmed, and have all that they need.
 pub type Flaw = Int where 0 <= it <= 15
 
+pub data EffortSketch { season: Season, top: Count, bottom: Few }
+
 pub data LineSketch {
   name: Few,
   payee: Few?,
@@ -62,6 +65,8 @@ pub data LineSketch {
   bottom: Count,
   cents: Cents,
   basis: Basis,
+  appointment: Appointment,
+  effort: EffortSketch?,
   start: Offset,
   is_fixed: Bool,
   end: EndSketch,
@@ -150,6 +155,12 @@ fn LineSketch.line(self, scale: Int) -> Line {
 
   made.chosen_payee = @payee.map(number => "line {number}")
   made.quantity = quantity.fraction(@top, @bottom) else panic("the quantity is in range")
+  made.appointment = @appointment
+  made.effort = @effort.map(effort => Effort {
+    season: effort.season,
+    months: quantity.fraction(effort.top, effort.bottom + 1) else panic("the effort is in range"),
+  })
+
   match @flaw {
     6 => made.is_confirmed = false
     7 => made.price = none

@@ -1,0 +1,50 @@
+// When in the year someone is paid, and for how much of each month.
+import ./months { Span }
+import ./quantity { Quantity }
+
+// A season stays on the calendar, wherever the project starts.
+pub table Season | size: Int {
+  calendar       | 12
+  academic       | 9
+  summer         | 3
+}
+
+pub fn Season.has(self, month: Int) -> Bool {
+  is_summer = 6 <= months.month_of_year(month) <= 8
+  match self {
+    :calendar => true
+    :academic => not is_summer
+    :summer => is_summer
+  }
+}
+
+pub fn Season.months_in(self, span: Span) -> Int {
+  var count = 0
+  for month in span.from..span.to {
+    if @has(month) { count += 1 }
+  }
+
+  count
+}
+
+// What a price by the year or the month is. `months` is how many of them a year's price pays for.
+pub table Appointment | months: Int {
+  twelve_months       | 12
+  nine_months         | 9
+  no_salary           | 12
+}
+
+// One person's months in each twelve of a line, or in the whole line if that's shorter.
+pub data Effort { season: Season, months: Quantity }
+
+// One person works `top` out of `bottom` parts of each of a line's months in the season.
+pub data Workload { season: Season, top: Int, bottom: Int }
+
+pub fn every_month_of(season: Season) -> Workload { Workload { season, top: 1, bottom: 1 } }
+
+// Nobody works more than the whole of a month.
+pub fn Effort.workload(self, span: Span) -> Workload {
+  room = if span.size() < 12 { max(@season.months_in(span), 1) } else { @season.size }
+  bottom = @months.bottom * room
+  Workload { season: @season, top: min(Int(@months.top), bottom), bottom }
+}
