@@ -63,12 +63,12 @@ test "a later start moves relative lines, and leaves a fixed date in place" {
 
 test "several moves of the start are undone at once, and can be redone" {
   tab = open_at("Recut budget")
-  expect total(tab) == "$638,824.11" and tab.is_disabled("Undo")
+  expect total(tab) == "$688,733.20" and tab.is_disabled("Undo")
   enter(tab, "Project", "Mudflats")
   tab.click("Start a month later")
   tab.click("Start a month later")
   tab.click("Undo")
-  expect total(tab) == "$638,824.11" and tab.value("Project") == "Mudflats"
+  expect total(tab) == "$688,733.20" and tab.value("Project") == "Mudflats"
   tab.press("control+shift+z")
   expect tab.value("Start, month") == "11"
 }
@@ -76,7 +76,7 @@ test "several moves of the start are undone at once, and can be redone" {
 test "a length that's out of range is turned down" {
   tab = open_at("Recut budget")
   enter(tab, "Months", each("0", "121", "soon", ""))
-  expect total(tab) == "$638,824.11" and tab.is_disabled("Undo")
+  expect total(tab) == "$688,733.20" and tab.is_disabled("Undo")
 }
 
 test "the explanation lets go of a year that's no longer there" {
@@ -84,7 +84,7 @@ test "the explanation lets go of a year that's no longer there" {
   tab.click("Travel, Year 3: $4,800.00")
   enter(tab, "Months", "12")
   expect tab.texts(css(".explainer header > *"))
-    == ["Whole project · Sep 2027 – Aug 2028", "Total", "$256,903.16"]
+    == ["Whole project · Sep 2027 – Aug 2028", "Total", "$273,050.26"]
 }
 
 test "the budget outlasts a reload, and two tabs don't undo each other's work" {

@@ -28,7 +28,7 @@ test "the CSV file has both tables, and says what they leave out" {
     "Subawards,0.00,40000.00,40000.00,80000.00",
     "Subawards,0.00,33333.33,40000.00,6666.67,80000.00",
   ]
-  expect rows.count(row => row.starts_with("Total,") and row.ends_with(",638824.11")) == 2
+  expect rows.count(row => row.starts_with("Total,") and row.ends_with(",688733.20")) == 2
 }
 
 test "the justification explains each row of the chosen period" {
@@ -42,15 +42,15 @@ test "the justification explains each row of the chosen period" {
 
   tab.type("Period", "Year 3 · Sep 2029 – Aug 2030")
   expect tab.texts(css("article h3")) == [
-    "Senior personnel $24,522.70",
+    "Senior personnel $33,184.95",
     "Travel $4,800.00",
     "Supplies $10,800.00",
     "Subawards $40,000.00",
-    "Benefits $6,866.35",
-    "Direct costs $86,989.05",
-    "Eligible for overhead $56,989.05",
-    "Overhead at 54.5% $31,059.03",
-    "Total $118,048.08",
+    "Benefits $9,291.79",
+    "Direct costs $98,076.74",
+    "Eligible for overhead $68,076.74",
+    "Overhead at 54.5% $37,101.82",
+    "Total $135,178.56",
   ]
 
   tab.click("Copy")
@@ -65,15 +65,15 @@ test "the justification falls back to the whole project when its period goes" {
   tab = open_at("Justification")
   tab.type("Period", "Year 3 · Sep 2029 – Aug 2030")
   enter(tab, "Months", "12")
-  expect tab.texts(css("article h3")).last() == "Total $256,903.16"
+  expect tab.texts(css("article h3")).last() == "Total $273,050.26"
 }
 
 test "the downloaded justification covers every column of both tables" {
   tab = open_at("Justification")
   tab.click("Download every period")
   expect downloaded(tab).lines().filter_map(line => line.strip_prefix("Total: $")) == [
-    "638,824.11", "256,903.16", "263,872.87", "118,048.08", "215,362.65", "260,696.71",
-    "143,797.35", "18,967.40",
+    "688,733.20", "273,050.26", "280,504.38", "135,178.56", "197,674.10", "276,313.16",
+    "159,882.30", "54,863.64",
   ]
 }
 
@@ -85,14 +85,14 @@ test "a saved file opens as the same budget" {
   tab.click("Replace")
   expect total(tab) == "$0.00"
   open_file(tab, downloaded(tab))
-  expect total(tab) == "$720,489.64" and tab.value("Project") == "Salt marsh carbon study"
+  expect total(tab) == "$770,398.73" and tab.value("Project") == "Salt marsh carbon study"
 }
 
 test "a file that isn't a budget changes nothing" {
   tab = open_at("Lines")
   open_file(tab, "name,amount")
   expect tab.is_visible("That isn't a budget that was saved from this page.")
-  expect total(tab) == "$638,824.11"
+  expect total(tab) == "$688,733.20"
 }
 
 test "work isn't replaced unless the officer agrees" {
@@ -100,7 +100,7 @@ test "work isn't replaced unless the officer agrees" {
   tab.click("Confirm Technician")
   tab.click(each("New", "Example"))
   tab.click("Cancel")
-  expect total(tab) == "$720,489.64"
+  expect total(tab) == "$770,398.73"
 }
 
 test "rules that have no lines yet are work too" {
@@ -197,5 +197,5 @@ test "a new budget's pay is quoted as of today, which isn't work to ask about" {
   tab.click("New")
   expect stored_budget(tab).pay_quoted_as_of == this_month()
   tab.click("Example")
-  expect stored_budget(tab).pay_quoted_as_of == month(2027, 1) and total(tab) == "$638,824.11"
+  expect stored_budget(tab).pay_quoted_as_of == month(2027, 1) and total(tab) == "$688,733.20"
 }

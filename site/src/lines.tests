@@ -10,7 +10,7 @@ test "a reading shows its guesses, and counts once it's confirmed" {
     == ["half a", "for eighteen months starting in March"]
   expect tab.texts(css("#waiting .line:first-child .facts li"))
     == ["0.5 × $52,000 a year", "Mar 2028 – Aug 2029, 18 months", "Fixed date"]
-  expect tab.count(css("#waiting .doubt")) == 2 and total(tab) == "$638,824.11"
+  expect tab.count(css("#waiting .doubt")) == 2 and total(tab) == "$688,733.20"
 
   // Four months of $26,000 a year, twelve of $26,780 and two of $27,583.40.
   expect tab.texts(css("#waiting .cost")) == ["$40,043.90", "$6,000.00"]
@@ -19,7 +19,7 @@ test "a reading shows its guesses, and counts once it's confirmed" {
   expect tab.count(css(".doubt")) == 0
 
   // With 32% benefits and 54.5% overhead, that adds $81,665.53.
-  expect total(tab) == "$720,489.64"
+  expect total(tab) == "$770,398.73"
 }
 
 test "confirming in bulk passes over any line that has a guess or a gap" {
@@ -72,9 +72,9 @@ test "pasted text waits while another screen is looked at" {
 test "a removed line leaves the total, and Undo brings it back" {
   tab = open_tab("/")
   tab.click("Remove Spectrometer")
-  expect total(tab) == "$590,824.11"
+  expect total(tab) == "$640,733.20"
   tab.click("Undo")
-  expect total(tab) == "$638,824.11"
+  expect total(tab) == "$688,733.20"
 }
 
 test "a fixed date can be tied to the project instead, and then moves with it" {
@@ -128,7 +128,7 @@ test "a month that's out of range isn't saved as the last good one" {
   tab.click("Edit Technician")
   tab.type("Number of months", each("500", "", "1.5"))
   tab.press("enter")
-  expect tab.is_visible("Edit the reading") and total(tab) == "$638,824.11"
+  expect tab.is_visible("Edit the reading") and total(tab) == "$688,733.20"
 }
 
 test "a correction that's abandoned changes nothing, and isn't there next time" {
@@ -136,7 +136,7 @@ test "a correction that's abandoned changes nothing, and isn't there next time" 
   tab.click("Edit Postdoc")
   tab.type("Price in $", "1")
   if each(true, false) { tab.click("Cancel") } else { tab.press("escape") }
-  expect total(tab) == "$638,824.11" and tab.is_disabled("Undo")
+  expect total(tab) == "$688,733.20" and tab.is_disabled("Undo")
   tab.click("Edit Postdoc")
   expect tab.value("Price in $") == "62000.00"
 }
@@ -173,7 +173,7 @@ test "a second line with a subaward's name says that it shares the cap, and isn'
   tab.click("Confirm Subaward to Coastal State")
 
   // The subaward already passes its cap, so this adds no overhead.
-  expect total(tab) == "$648,824.11"
+  expect total(tab) == "$698,733.20"
 }
 
 test "several subawards on one line say that they have one cap, and aren't confirmed in bulk" {

@@ -9,24 +9,24 @@ test "a lower cap takes overhead off the part above it" {
   enter(tab, "Cap on Subawards", "25,000")
 
   // That's 54.5% of $25,000 less than before.
-  expect total(tab) == "$625,199.11"
+  expect total(tab) == "$675,108.20"
   go_to(tab, "Recut budget")
   expect figures(tab, "project_years", "Eligible for overhead")
-    == ["135,212.40", "155,791.50", "46,989.05", "337,992.95"]
+    == ["145,663.60", "166,556.23", "58,076.74", "370,296.57"]
 }
 
 test "excluding a category takes away all its overhead" {
   tab = open_at("Rules")
   tab.type("Overhead on Travel", "Excluded")
-  expect total(tab) == "$630,976.11"
+  expect total(tab) == "$680,885.20"
   tab.type("Overhead on Equipment", "Up to a cap")
-  expect tab.value("Cap on Equipment") == "25000.00" and total(tab) == "$644,601.11"
+  expect tab.value("Cap on Equipment") == "25000.00" and total(tab) == "$694,510.20"
 }
 
 test "benefits and raises are set for each category" {
   tab = open_at("Rules")
   enter(tab, "Benefits on Travel", "10")
-  expect total(tab) == "$641,048.91"
+  expect total(tab) == "$690,958.00"
   tab.click("Raises for Staff and postdocs")
   go_to(tab, "Recut budget")
   expect figures(tab, "project_years", "Staff and postdocs").last() == "124,000.00"
@@ -57,7 +57,7 @@ test "removing a category sends its lines back to be confirmed" {
   tab = open_at("Rules")
   tab.click("Remove Equipment")
   expect tab.is_visible("1 line must be confirmed again, under a new category.")
-  expect total(tab) == "$590,824.11"
+  expect total(tab) == "$640,733.20"
   go_to(tab, "Lines")
   expect tab.texts(css("#waiting h3"))[0] == "Spectrometer No category"
 }
@@ -70,7 +70,7 @@ test "the same lines are recast in another funder's categories" {
   go_to(tab, "Lines")
   tab.click("Confirm the 8 with no guesses")
   go_to(tab, "Recut budget")
-  expect figures(tab, "project_years", "Salaries").last() == "197,935.45"
+  expect figures(tab, "project_years", "Salaries").last() == "223,172.65"
   expect figures(tab, "project_years", "Research costs").last() == "52,800.00"
   expect figures(tab, "project_years", "Pass-through").last() == "80,000.00"
 }
@@ -127,7 +127,7 @@ test "the tables follow the categories' order" {
   go_to(tab, "Recut budget")
   expect tab.texts(css("#table-project_years td:first-child"))[..2]
     == ["Staff and postdocs", "Senior personnel"]
-  expect figures(tab, "project_years", "Senior personnel").last() == "71,446.15"
+  expect figures(tab, "project_years", "Senior personnel").last() == "96,683.35"
 }
 
 test "the overhead rate applies to what's eligible" {
@@ -135,13 +135,13 @@ test "the overhead rate applies to what's eligible" {
   enter(tab, "Overhead %", "10")
   go_to(tab, "Recut budget")
   expect figures(tab, "project_years", "Overhead at 10%")
-    == ["13,521.24", "17,079.15", "5,698.91", "36,299.30"]
+    == ["14,566.36", "18,155.62", "6,807.67", "39,529.65"]
 }
 
 test "the fiscal year recuts one table, and leaves the total alone" {
   tab = open_at("Rules")
   tab.type("Fiscal year begins", "January")
-  expect total(tab) == "$638,824.11"
+  expect total(tab) == "$688,733.20"
   go_to(tab, "Recut budget")
   expect figures(tab, "fiscal_years", "Supplies")
     == ["3,600.00", "10,800.00", "10,800.00", "7,200.00", "32,400.00"]
@@ -154,14 +154,14 @@ test "a raise can be moved, made a one-off, joined by another and removed" {
   tab.click("Raise 1, and every year after")
   go_to(tab, "Recut budget")
   expect figures(tab, "project_years", "Senior personnel")[..3]
-    == ["23,000.00", "25,300.00", "25,300.00"]
+    == ["30,666.67", "33,733.33", "33,733.33"]
 
   go_to(tab, "Rules")
   tab.click("Add a raise")
   tab.click("Remove raise 1")
   go_to(tab, "Recut budget")
   expect figures(tab, "project_years", "Senior personnel")[..3]
-    == ["23,115.00", "23,690.00", "23,690.00"]
+    == ["31,280.00", "31,586.67", "31,586.66"]
 }
 
 fn staff_pay(tab: BrowserTab) -> Text {

@@ -18,10 +18,10 @@ test "a slip says what it costs, and why" {
   tab.type(slider, "1")
   expect tab.texts(css(".slip .when")) == ["October 2027 1 month later"]
 
-  // The PI trades a month at $1,916.67 for one at $2,094.39, and the postdoc one at $5,166.67 for
-  // one at $5,481.32. Their benefits are 28% and 32%.
-  expect tab.texts(css(".slip .part")) == ["PI +$227.50", "Postdoc +$415.33", "Overhead +$350.34"]
-  expect tab.texts(css(".slip .change")) == ["+$993.17"] and total(tab) == "$639,817.28"
+  // The PI has the same three summers. The postdoc trades a month at $5,166.67 for one at
+  // $5,481.32, with 32% benefits.
+  expect tab.texts(css(".slip .part")) == ["Postdoc +$415.33", "Overhead +$226.35"]
+  expect tab.texts(css(".slip .change")) == ["+$641.68"] and total(tab) == "$689,374.88"
 }
 
 test "each way to move the start changes nothing else that's saved, and Undo takes it back" {
@@ -45,19 +45,19 @@ test "each way to move the start changes nothing else that's saved, and Undo tak
 
 test "a likely delay shows its cost before it's tried" {
   tab = open_at("Recut budget")
-  expect tab.texts(css(".trials button"))[0] == "1 month later +$993.17"
+  expect tab.texts(css(".trials button"))[0] == "1 month later +$641.68"
   tab.click(css(".trials button:first-child"))
-  expect total(tab) == "$639,817.28" and tab.is_focused(slider)
+  expect total(tab) == "$689,374.88" and tab.is_focused(slider)
 }
 
 test "a likely delay says what it would leave out, so that it doesn't pass for a saving" {
   tab = open_at("Recut budget")
   trials = tab.texts(css(".trials button"))
-  expect trials[0] == "1 month later +$993.17"
-  expect trials[1] == "3 months later −$45,020.50 $48,000.00 would be left out"
+  expect trials[0] == "1 month later +$641.68"
+  expect trials[1] == "3 months later −$46,074.92 $48,000.00 would be left out"
 
   // That's the spectrometer, and the undergrad's $7,200 with 8% benefits.
-  expect trials[3] == "12 months later −$48,036.30 $55,776.00 would be left out"
+  expect trials[3] == "12 months later −$46,539.02 $55,776.00 would be left out"
 }
 
 test "a likely delay names a line that its fixed end would cut short" {
@@ -66,9 +66,9 @@ test "a likely delay names a line that its fixed end would cut short" {
   tab.click("Confirm Nurse")
   go_to(tab, "Recut budget")
   trials = tab.texts(css(".trials button"))
-  expect trials[0] == "1 month later −$19,400.83 Nurse would be cut short"
+  expect trials[0] == "1 month later −$19,752.32 Nurse would be cut short"
   expect trials[2]
-    == "6 months later −$123,617.01 $48,000.00 would be left out Nurse would be cut short"
+    == "6 months later −$125,725.84 $48,000.00 would be left out Nurse would be cut short"
 }
 
 test "however a line is timed, a delay that takes months from it says so" {
@@ -137,7 +137,7 @@ test "a fixed cost that the start slips past is left out, out loud, and comes ba
   expect tab.texts(css("[role=tab] .badge")) == ["2 to confirm", "1 left out"]
   go_to(tab, "Recut budget")
   tab.click("Back to the plan")
-  expect total(tab) == "$638,824.11" and tab.texts(css(".gaps li")) == [unconfirmed]
+  expect total(tab) == "$688,733.20" and tab.texts(css(".gaps li")) == [unconfirmed]
 }
 
 test "a new start can become the plan that later slips are measured from" {

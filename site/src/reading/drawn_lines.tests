@@ -8,7 +8,8 @@ const things = "postdoc|technician|undergrads|PI|grad student tuition|laptops|re
 
 const counts = "#|# x|x#|two|twenty-four|half a|two half-time|one and a half|1 1/2|2½|#%|#% FTE|"
   + "0.25 FTE|a third of a|full-time|three quarters|#% of|1/#|# summer months|# months a year|"
-  + "2 months of effort|999999999|0.0001|⅔|two fifths of a|thirty|2 1/2-time|# ×"
+  + "2 months of effort|999999999|0.0001|⅔|two fifths of a|thirty|2 1/2-time|# ×|"
+  + "# academic months|# person-months|a month of summer salary|half a summer month"
 
 const hours = "# hrs/week|# hours a week each|# hours per week for # weeks|#00 hours|# hours each|"
   + "#00 hours x|# weeks a year|# semesters|# samples|# people|x #00 hrs|three quarters|"
@@ -37,7 +38,7 @@ const lengths = "for # months|# months|for a year|for 1.5 years|for half a year|
 
 const asides = "fringe #%|rising #% annually|annual raise of #%|#% discount|up by #%|"
   + "plus $#00 setup|overhead 54.5|10-20% effort|#%|we pay #%|a third off|if funded|twice|total|"
-  + "annual|(approx.)"
+  + "annual|(approx.)|nine-month salary|12-month appointment|(9-month)|academic-year salary"
 
 // One of the phrases, with a small number in place of each #.
 fn pick(phrases: Str, edit rng: random.Rng) -> Text {

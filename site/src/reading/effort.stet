@@ -1,62 +1,127 @@
 // How many of a thing a line asks for, and how much of a person's time.
-import ../rules/months { Span }
+import ../rules/months
 import ../rules/quantity { Quantity }
-import ./numbers
+import ../rules/seasons { Effort, Season }
+import ./numbers { Found }
 import ./prices { Price }
+import ./salaries
 import ./shares
-import ./words { Words }
+import ./words { Words, is_numeral }
 
 // Some of a person's time or of a price, and any guess that it took to read it.
 pub data Part { value: Quantity, kind: PartKind, from: Int, to: Int, doubt: Text? }
 
-// Months of effort are a part of a year, and `is_each_year` is true if the words say "a year".
-pub type PartKind = of_time | of_price | months(count: Quantity, is_each_year: Bool)
+pub type PartKind = of_time | of_price
 
-// Reads "2 summer months" or "1 month a year" as a part of the year. This comes before the dates
-// are read, which would take it for a length of time.
-pub fn read_months_of_effort(edit words: Words) -> Part? {
+// `is_each_year` is true if the words say "a year", and `is_overall` if they go on with "over".
+pub data FoundEffort { value: Effort, from: Int, to: Int, is_each_year: Bool, is_overall: Bool }
+
+// Reads "2 summer months" or "1 month a year". This comes before the dates are read, which would
+// take it for a length of time.
+pub fn read_months_of_effort(edit words: Words) -> FoundEffort? {
+  found = try find_effort(words)
+  words.mark(found.from, found.to, :quantity)
+
+  // A line has one effort, and it's the season that says which months of each year that's in.
+  while find_effort(words) is some(other) { words.mark(other.from, other.to, :unused) }
   for at in 0..words.size() {
-    count = numbers.number_at(words, at) else continue
-    end = effort_unit_at(words, words.past_hyphen(count.end)) else continue
-    if count.value.top > 12 * count.value.bottom { continue }
-    share = quantity.fraction(count.value.top, 12 * count.value.bottom) else continue
-    is_each_year = any next in at..end { words.is_one_of(next, each_year) }
-    words.mark(at, end, :quantity)
-    return Part {
-      value: share,
-      kind: :months(count.value, is_each_year),
+    if words.is_one_of(at, "each|every") and words.is_one_of(at + 1, prices.months_and_seasons) {
+      is_its_season = found.value.season == :summer and words.at(at + 1) == "summer"
+      words.mark(at, at + 2, if is_its_season { :quantity } else { :unused })
+    }
+  }
+
+  found
+}
+
+fn find_effort(words: Words) -> FoundEffort? {
+  for at in 0..words.size() {
+    if words.at(at + 1) == "-" and salaries.months_at(words, at) is not none { continue }
+    count = months_count_at(words, at) else continue
+    unit_at = words.past_hyphen(count.end)
+    unit =
+      seasonal_months_at(words, unit_at) else plain_months_at(words, unit_at, count) else continue
+    end = words.past(unit.end, each_year)
+    return FoundEffort {
+      value: Effort { season: unit.value, months: count.value },
       from: at,
       to: end,
-      doubt: "I took each month as a twelfth of a year's pay, and spread it evenly over the year.",
+      is_each_year: end > unit.end,
+      is_overall: words.is_one_of(end, "over|across"),
     }
   }
 
   none
 }
 
-// Puts months of effort into a line that lasts less than a year, and so has no whole year to be a
-// part of.
-pub fn Part.within(self, span: Span) -> Part {
-  :months(count, false) = @kind else return self
-  if span.size() >= 12 { return self }
-  Part {
-    ..self,
-    value: quantity.fraction(count.top, count.bottom * span.size()) else return self,
-    doubt: "I took each month as a twelfth of a year's pay, and spread it evenly over {span.text()}.",
+// "2", "1.5", "1/2", "half a" or "a", but not "the third month" or "40 hours a month".
+fn months_count_at(words: Words, at: Int) -> Found<Quantity>? {
+  if numbers.fraction_at(words, at) is some(found) {
+    end = words.past(found.end, "of an|of a|an|a")
+    if end > found.end or words.at(at + 1) == "/" { return Found { ..found, end } }
+  }
+
+  if numbers.number_at(words, at) is some(found) { return found }
+  says_how_often = is_numeral(words.at(at - 1))
+    or (words.is_unread_word(at - 1) and numbers.number_at(words, at - 2) is not none)
+  if says_how_often {
+    none
+  } else {
+    Found { value: quantity.one, end: try words.phrase(at, "an|a") }
   }
 }
 
-const each_year = "a year|per year|each year|/ year|/ yr"
+const each_year = "a year|per year|each year|every year|/ year|/ yr"
+const month_words = "person months|person month|months|month|mos|mo"
+const of_pay = "salary|pay|effort|support"
 
-fn effort_unit_at(words: Words, at: Int) -> Int? {
-  unit = "months|month|mos|mo"
-  if words.phrase(at, "summer|calendar|person|academic") is some(next) {
-    return words.past(try words.phrase(words.past_hyphen(next), unit), each_year)
+fn season_at(words: Words, at: Int) -> Found<Season>? {
+  if words.phrase(at, "summer") is some(end) { return Found { value: :summer, end } }
+  if words.phrase(at, "academic year|academic") is some(end) {
+    return Found { value: :academic, end }
   }
 
-  end = try words.phrase(at, unit)
-  if words.phrase(end, each_year) is some(next) { return next }
-  if words.is_one_of(end, "of summer|summer|of effort|effort") { end } else { none }
+  Found { value: :calendar, end: try words.phrase(at, "calendar year|calendar") }
+}
+
+// "Summer months" or "person-months".
+fn seasonal_months_at(words: Words, at: Int) -> Found<Season>? {
+  season = season_at(words, at)
+  if season is none and words.at(at) != "person" { return none }
+  end = try words.phrase(words.past_hyphen(season?.end else at), month_words)
+  Found {
+    value: season?.value else :calendar,
+    end: words.past(end, "of effort|effort|of salary|salary"),
+  }
+}
+
+// Plain months are a length of time, unless the words after them say otherwise.
+fn plain_months_at(words: Words, at: Int, count: Found<Quantity>) -> Found<Season>? {
+  end = try words.phrase(at, month_words)
+  if count.value.top > 12 * count.value.bottom { return none }
+  if words.phrase(end, "each summer|every summer|per summer|a summer|/ summer") is some(next) {
+    return Found { value: :summer, end: next }
+  }
+
+  if season_at(words, words.past(end, "of")) is some(season) {
+    // "Academic-year salary" gives the appointment too.
+    if words.is_one_of(words.past(end, "of"), "academic year salary") {
+      return Found { ..season, end }
+    }
+
+    if words.phrase(season.end, of_pay) is some(next) { return Found { ..season, end: next } }
+
+    // In "2 months of summer 2028", that's when the line runs too.
+    if season.value == :summer {
+      return Found {
+        value: :summer,
+        end: if is_numeral(words.at(season.end)) { end } else { season.end },
+      }
+    }
+  }
+
+  if words.is_one_of(end, each_year) { return Found { value: :calendar, end } }
+  Found { value: :calendar, end: try words.phrase(end, "of effort|effort") }
 }
 
 // Reads the 10 in "10 hours a week".
@@ -100,7 +165,7 @@ fn read_weeks(edit words: Words) -> Weeks {
 }
 
 // Takes an "each" that's beside a quantity.
-fn take_each(edit words: Words) -> Bool {
+pub fn take_each(edit words: Words) -> Bool {
   for at in 0..words.size() {
     end = words.phrase(at, "each|apiece|per person") else continue
     if words.role(at - 1) != some(:quantity) and words.role(end) != some(:quantity) { continue }
@@ -163,7 +228,7 @@ fn names_several(words: Words, from: Int) -> Bool {
 
 // "Glass", "apparatus", "analysis", "optics" and "lens" only look it.
 fn is_plural(word: Str) -> Bool {
-  if word is "people" | "staff" | "faculty" | "mice" { return true }
+  if word is "people" | "staff" | "faculty" | "mice" | "pis" { return true }
   word.ends_with("s") and not ["ss", "us", "is", "ics", "lens"].any(end => word.ends_with(end))
 }
 
@@ -174,17 +239,20 @@ pub fn Count.may_be_a_year(self, words: Words) -> Bool {
 fn effort(text: Str) -> Text? {
   var words = Words(text)
   shares.mark_rates(edit words)
-  found = read_months_of_effort(edit words)?.value
-    else read_weekly_hours(edit words)?.value
-    else try shares.read_share(edit words)?.value
+  if read_months_of_effort(edit words)?.value is some(effort) {
+    return "{effort.months} {effort.season.name}"
+  }
+
+  found = read_weekly_hours(edit words)?.value else try shares.read_share(edit words)?.value
   "{found}"
 }
 
-expect effort(each("half a nurse", "half-time nurse", "nurse, 50%", "0.5 FTE", "6 months a year"))
-  == "0.5"
+expect effort(each("half a nurse", "half-time nurse", "nurse, 50%", "0.5 FTE")) == "0.5"
 
-expect effort(each("two summer months", "2 person-months", "2 months of summer salary")) == "1/6"
+expect effort(each("two summer months", "2 months of summer salary")) == "2 summer"
+expect effort(each("6 person-months", "6 months a year")) == "6 calendar"
+expect effort("18 calendar months") == "18 calendar"
 expect effort("10 hrs/week") == "10" and effort("33.3 percent") == "0.333"
-expect effort(each("for 6 months", "plus 30% fringe", "0%", "18 calendar months")) is none
+expect effort(each("for 6 months", "plus 30% fringe", "0%", "18 months of effort")) is none
 expect find_count(Words("a -80 freezer")) is none
 expect find_count(Words("about 200 hours"))?.noun == "hour"

@@ -124,8 +124,8 @@ test "a number that plainly counts things is no guess" (figure: Figure, thing: u
 }
 
 test "months of effort in one summer are paid in full" {
-  expect reading("PI, 2 summer months in summer 2029 at $120,000 a year")
-    == "2/3 × $120,000 a year | Jun – Aug 2029 | $21,012.00"
+  expect reading("PI, 2 summer months in summer 2029, 12-month salary $120,000")
+    == "2 summer months at $120,000 a year | Jun – Aug 2029 | $21,012.00"
 }
 
 test "a half-timer's hours aren't halved again" {
@@ -136,21 +136,33 @@ test "a half-timer's hours aren't halved again" {
 type Months = Int where 1 <= it <= 12
 
 // No raise comes before July 2028, so every month here is worth $10,000.
-test "months of effort cost that many months' pay, wherever in a year they're put" (
+test "months of effort cost that many months' pay, as far as they fit where they're put" (
   worked: Months,
   within: Months,
 ) {
-  kind = each("summer", "calendar", "person")
-  pay = each("$120,000 a year", "$10,000 a month")
+  kind = each("summer", "academic", "calendar", "person")
+  pay = each("12-month salary $120,000", "9-month salary $90,000", "$10,000 a month")
   size = min(within, 10)
-  when = each("in months 1-{size}", "for {size} months", "every October")
+  when = each("in months 1-{size}", "for {size} months")
+
+  // Of the months from September to June, only the last is in the summer.
+  room = match kind {
+    "summer" => size / 10
+    "academic" => min(size, 9)
+    else => size
+  }
+
   line = pasted("PI, {worked} {kind} months {when} at {pay}")
   shares = ledger.shares_of(line, example.budget())
   expect shares.filter(share => share.month < month(2028, 7)).sum(share => share.amount)
-    == worked * 1_000_000
+    == min(worked, room) * 1_000_000
 }
 
-expect reading("PI, 2 months a year for 6 months at $120,000 a year").ends_with("$10,000.00")
+test "a year's effort all falls in a shorter line, as a guess" {
+  text = "PI, 2 months a year for 6 months at $120,000 a year"
+  expect reading(text).ends_with("$20,000.00")
+  expect doubts(text) == ["I put all of a year's effort in Sep 2027 – Feb 2028."]
+}
 
 test "hours that are counted are all paid, whatever share of a person works them" (hours: Few) {
   share = each("half-time", "half a", "25% FTE", "0.2 FTE", "30%", "2 summer months,", "full-time")

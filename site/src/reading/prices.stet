@@ -135,8 +135,9 @@ fn Price.take_qualifier(edit self, words: Words, at: Int) -> Int? {
   end
 }
 
-const months_and_seasons = "january|february|march|april|may|june|july|august|september|october|"
-  + "november|december|jan|feb|mar|apr|jun|jul|aug|sep|sept|oct|nov|dec|spring|summer|fall|autumn"
+pub const months_and_seasons =
+  "january|february|march|april|may|june|july|august|september|october|"
+    + "november|december|jan|feb|mar|apr|jun|jul|aug|sep|sept|oct|nov|dec|spring|summer|fall|autumn"
 
 // Anything can follow "per", but "a" and "each" have too many other uses.
 fn is_unit(words: Words, per_at: Int, at: Int) -> Bool {

@@ -6,10 +6,11 @@ import ../rules/costing { Basis }
 import ../rules/money
 import ../rules/quantity { Quantity }
 import ../rules/timing { Calendar }
-import ./effort { Count, Part, Units }
+import ./effort { Count, FoundEffort, Part, Units }
 import ./filing
 import ./leftovers { mark_other_amounts, take_name }
 import ./prices { Price }
+import ./salaries { FoundAppointment }
 import ./schedule { Schedule }
 import ./shares
 import ./words { Words, is_numeral }
@@ -39,6 +40,8 @@ fn without_bullet(line: Str) -> Text {
 data Findings {
   price: Price?,
   basis: Basis?,
+  appointment: FoundAppointment?,
+  effort: FoundEffort?,
   part: Part?,
   has_weekly_hours: Bool,
   units: Units?,
@@ -47,13 +50,21 @@ data Findings {
 }
 
 // The order matters, since each part hides the words that it has taken from those after it.
-fn findings_in(edit words: Words, budget: Budget, has_usual_pay: Bool) -> Findings {
-  signed_price = prices.read_price(edit words)
+fn findings_in(edit words: Words, budget: Budget, has_usual_pay: Bool, is_pay: Bool?) -> Findings {
+  var signed_price = prices.read_price(edit words)
   months_of_effort = effort.read_months_of_effort(edit words)
+  is_for_a_person = is_pay else (has_usual_pay or months_of_effort is not none)
+  by_academic_year = if is_for_a_person and edit signed_price is some(price) {
+    salaries.read_academic_year(edit words, edit price)
+  } else {
+    none
+  }
+
+  appointment = by_academic_year else salaries.read_appointment(edit words, is_for_a_person)
   weekly_hours = effort.read_weekly_hours(edit words)
   when = schedule.read_schedule(edit words, budget)
   shares.mark_rates(edit words)
-  part = months_of_effort else shares.read_share(edit words, price_unit: signed_price?.unit)
+  part = shares.read_share(edit words, price_unit: signed_price?.unit)
   mark_other_amounts(edit words)
   price = signed_price else prices.read_bare_price(edit words)
   basis = price?.basis else prices.read_basis(edit words)
@@ -80,6 +91,8 @@ fn findings_in(edit words: Words, budget: Budget, has_usual_pay: Bool) -> Findin
   Findings {
     price,
     basis,
+    appointment,
+    effort: months_of_effort,
     part,
     has_weekly_hours: weekly_hours is not none,
     units,
@@ -94,15 +107,16 @@ pub fn read_line(text: Str, budget: Budget) -> Line {
 
   var words = Words(text)
   usual = filing.usual_pay(text, budget.pay_scale)
-  found = findings_in(edit words, budget, usual is not none)
+  found = findings_in(edit words, budget, usual is not none, is_for_people(text, budget.categories))
   var line = Line { id: 0, name: "", price: found.price?.amount, doubts: found.schedule.doubts }
 
   // Where no category fits, a known role or a share such as "10% effort" still marks a line as pay.
-  looks_like_pay = found.part is not none or usual is not none
+  looks_like_pay = found.part is not none or usual is not none or found.speaks_of_months()
   is_pay = file(edit line, text, budget.categories) else looks_like_pay
   if is_pay and line.price is none and usual is some(pay) { take_usual_pay(edit line, pay) }
   settle_basis(edit line, found, is_pay, budget.calendar())
-  settle_quantity(edit line, edit words, found, is_pay, budget.calendar())
+  settle_quantity(edit line, edit words, found, is_pay)
+  settle_salary(edit line, edit words, found, budget)
   if found.price is some(price) and price.follows_total {
     line.doubts.push("It's called a total, so it may repeat other lines.")
   }
@@ -124,6 +138,8 @@ pub fn other_reading(line: Line, budget: Budget) -> Line? {
   is_same = today.quantity == line.quantity
     and today.price == line.price
     and today.basis == line.basis
+    and (today.appointment == :nine_months) == (line.appointment == :nine_months)
+    and today.effort == line.effort
     and today.timing.pinned(budget.calendar()) == line.timing.pinned(budget.calendar())
   if is_same { none } else { today }
 }
@@ -171,6 +187,11 @@ fn file(edit line: Line, text: Str, categories: [Category]) -> Bool? {
   category.gets_raises
 }
 
+// The same answer, with no line to file.
+fn is_for_people(text: Str, categories: [Category]) -> Bool? {
+  categories[try filing.fitting_categories(text, categories).first()].gets_raises
+}
+
 fn take_usual_pay(edit line: Line, usual: UsualPay) {
   line.price = usual.pay
   line.doubts.push(
@@ -188,12 +209,16 @@ fn settle_basis(edit line: Line, found: Findings, is_pay: Bool, calendar: Calend
     }
   } else if found.price is none and line.price is not none {
     line.basis = :yearly
-  } else if found.basis is some(:yearly | :repeated) and found.schedule.names_one_month {
+  } else if found.basis is some(:yearly | :repeated)
+      and found.schedule.names_one_month
+      and not found.speaks_of_months() {
     line.basis = :repeated
     line.timing.end = :with_project
   } else if found.basis is some(basis) {
     line.basis = basis
   } else if found.is_weekly_all_year() or found.payments_a_year() is not none {
+    line.basis = :yearly
+  } else if found.appointment is not none and unit is none {
     line.basis = :yearly
   } else if is_pay and unit is none {
     line.basis = :yearly
@@ -216,6 +241,8 @@ fn settle_basis(edit line: Line, found: Findings, is_pay: Bool, calendar: Calend
     )
   }
 
+  if found.effort is not none { return }
+
   // A salary is earned by the month, but a yearly meeting or a semester's fee may be due in full.
   is_salary = is_pay and found.payments_a_year() is none
   if line.basis == :yearly and size == 1 {
@@ -224,6 +251,8 @@ fn settle_basis(edit line: Line, found: Findings, is_pay: Bool, calendar: Calend
     line.doubts.push("This is {size} months' share of a year's price.")
   }
 }
+
+fn Findings.speaks_of_months(self) -> Bool { @effort is not none or @appointment is not none }
 
 fn Findings.is_weekly_all_year(self) -> Bool {
   if @units is some(units) { units.weeks is some(:all_year) } else { @has_weekly_hours }
@@ -234,40 +263,87 @@ fn Findings.payments_a_year(self) -> Int? {
   if @units is not none { none } else { prices.times_a_year(try @price?.unit) }
 }
 
-// What scales the price, once the line's basis and months are known.
-fn Findings.part_for(self, line: Line, calendar: Calendar) -> Part? {
+// The share that scales the price.
+fn Findings.scaling_part(self) -> Part? {
   part = try @part
 
   // A total is already for just the part that's wanted.
   if @price?.scope == some(:for_all) { return none }
 
-  // So are hours, unless it's the months that say how many weeks they're worked for.
+  // So are hours, and months of effort, as in "1.2 calendar months (10%)".
   has_hours = @units is not none and @price?.unit is none | some("hour")
-  is_in_the_hours = match part.kind {
-    :of_time => part.value != quantity.one
-    :of_price => false
-    :months(_, _) => not @is_weekly_all_year()
+  is_in_the_time = @effort is not none or (has_hours and part.kind == :of_time)
+  if is_in_the_time and part.value != quantity.one { none } else { part }
+}
+
+// Whether the price would be someone's pay for all their time, if it were paid monthly.
+fn Findings.is_a_salary(self, line: Line, words: Words, categories: [Category]) -> Bool {
+  if @price?.unit is some(unit) {
+    return unit is "person" | "head" | "fte" or is_for_people(unit, categories) == some(true)
   }
 
-  if has_hours and is_in_the_hours { return none }
-  if line.basis != :repeated { return part.within(line.timing.span(calendar)) }
+  // "400 hours a year at $18" counts the hours, but "2 days a week" doesn't.
+  counts_time = @count is some(count)
+    and count.value == line.quantity
+    and count.noun is "hour" | "day" | "week" | "night" | "shift" | "session" | "visit"
+    and words.spelling(count.to + 2) != "week"
+  is_a_sum = @price?.scope == some(:for_all)
+    and line.basis.is_paid_monthly()
+    and (@part is not none or @effort is not none or @count is not none)
+  @units is none and not counts_time and not is_a_sum
+}
 
-  // A month's price that's paid once a year is paid for each of the months.
-  if part.kind is :months(count, _) and @basis is some(:monthly) {
-    Part { ..part, value: count }
-  } else {
-    part
+// Settles the appointment and the months of effort, once the basis and the quantity are known.
+fn settle_salary(edit line: Line, edit words: Words, found: Findings, budget: Budget) {
+  is_salary = found.is_a_salary(line, words, budget.categories)
+  if not is_salary { line.appointment = :no_salary }
+
+  // Months can say how many weeks are worked, but hours that are counted are all paid.
+  is_by_time = is_salary or found.is_weekly_all_year() or found.payments_a_year() is not none
+  if found.effort is some(given) {
+    if is_by_time and line.basis.is_paid_monthly() {
+      take_effort(edit line, given, budget.calendar())
+    } else {
+      words.mark(given.from, given.to, :unused)
+    }
+  }
+
+  // Usual pay is for twelve months, whatever the words say.
+  is_usual_pay = found.price is none and line.price is not none
+  is_quoted = is_salary and line.basis.is_paid_monthly() and not is_usual_pay
+  if found.appointment is some(given) {
+    if is_quoted {
+      line.appointment = given.value
+    } else if not (is_usual_pay and given.value == :twelve_months) {
+      words.mark(given.from, given.to, :unused)
+      return
+    }
+
+    if not given.is_sure and line.effort is none {
+      line.doubts.push(
+        "I took “{words.original(given.from, given.to)}” as what the salary is for, and not as when the line runs."
+      )
+    }
+  } else if is_quoted
+      and line.basis == :yearly
+      and line.effort?.season is some(:summer | :academic) {
+    line.appointment = :nine_months
+    line.doubts.push("I took the salary as for nine months, so a month's pay is a ninth of it.")
   }
 }
 
-fn settle_quantity(
-  edit line: Line,
-  edit words: Words,
-  found: Findings,
-  is_pay: Bool,
-  calendar: Calendar,
-) {
-  part = found.part_for(line, calendar)
+fn take_effort(edit line: Line, given: FoundEffort, calendar: Calendar) {
+  line.effort = given.value
+  span = line.timing.span(calendar)
+  if given.is_each_year and 0 < span.size() < 12 {
+    line.doubts.push("I put all of a year's effort in {span.text()}.")
+  } else if given.is_overall and not given.is_each_year and span.size() > 12 {
+    line.doubts.push("I took the effort as for each year, and not for all this time.")
+  }
+}
+
+fn settle_quantity(edit line: Line, edit words: Words, found: Findings, is_pay: Bool) {
+  part = found.scaling_part()
   if part is none and found.part is some(dropped) { words.mark(dropped.from, dropped.to, :unused) }
   var factors = [part?.value, found.units?.count].filter_map(factor => factor)
   if found.count is some(count) and is_for_each(edit line, count, found, is_pay) {
@@ -276,6 +352,7 @@ fn settle_quantity(
       line.doubts.push("I took “{words.original(count.from, count.to)}” as how many there are.")
     }
 
+    if found.effort is not none { _ = effort.take_each(edit words) }
     factors.push(count.value)
     words.mark(count.from, count.to, :quantity)
   }

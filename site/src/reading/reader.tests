@@ -100,11 +100,13 @@ test "a cost that isn't a salary is never a part of its price in silence" (size:
 
 expect doubts("postdoc, $60,000 a year, for 6 months") == []
 
-test "months of effort are twelfths, which may not suit a nine-month salary" {
+test "summer months are kept as months, of a salary that's guessed to be for nine" {
   text = "PI, 2 summer months at $138,000 a year"
-  expect read(text) == "PI | Senior personnel | 1/6 × $138,000 a year | Sep 2027 – Aug 2029"
+  expect read(text) == "PI | Senior personnel | 1 × $138,000 a year | Sep 2027 – Aug 2029"
+  expect read_line(text, office()).effort.map(effort => "{effort.months} {effort.season.name}")
+    == "2 summer"
   expect doubts(text)
-    == ["I took each month as a twelfth of a year's pay, and spread it evenly over the year."]
+    == ["I took the salary as for nine months, so a month's pay is a ninth of it."]
 }
 
 test "a name keeps what tells one subaward from another" {
@@ -197,7 +199,7 @@ const vocabulary: List<Text> = [
   "week", "x", "hours", "fy", "last", "after", "summer", "and", "we", "need", "İ", ",", "2000",
   "ending", "10", "first", "quarter", "of", "the", "project", "start", "into", "onward", "fringe",
   "weeks", "hr", "½", "3/1/28", "120", "1", "total", "cad", "2028", "laptops", "second", "31",
-  "between",
+  "between", "9", "month", "academic", "salary", "(", "on",
 ]
 
 test "any jumble of budget words is read, and keeps its own words" (picks: List<u8>) {

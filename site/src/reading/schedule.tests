@@ -214,7 +214,7 @@ test "words that may not say when a line runs are a guess" {
   expect not is_clear(
     each(
       "Second-year student, $30,000 a year",
-      "9-month faculty salary $90,000 a year",
+      "9-month faculty position $90,000 a year",
       "Conference $2,000 every third month",
       "Postdoc $60,000 a year, six months after year 1",
       "Year 1 - 2 postdocs at $60,000 a year",
@@ -230,7 +230,7 @@ test "a time is a guess just where its words have another sense" (count: Wait, p
     ("{nth}-year student", "student in the {nth} year"),
     ("{nth} year PhD student", "PhD student, {nth} year"),
     ("for the {nth}-year student", "for the {nth} year, a student"),
-    ("{count + 1}-month faculty salary", "faculty salary for {count + 1} months"),
+    ("{count + 1}-month faculty visit", "faculty visit for {count + 1} months"),
     ("student every {nth} year", "student from the {nth} year"),
     ("student, {count + 1} months after year 1", "student for {count + 1} months after year 1"),
     ("Year 1 - {count % 8 + 2} students", "Years 1 - {count % 8 + 2} students"),

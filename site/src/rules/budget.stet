@@ -52,6 +52,10 @@ pub data Line {
 
 pub fn Line.words(self) -> Text { @quote.map(piece => piece.text).join("") }
 
+pub fn Line.effort_in_force(self) -> Effort? {
+  if @basis.is_paid_monthly() { @effort } else { none }
+}
+
 pub fn Line.workload(self, calendar: Calendar) -> Workload {
   costing.workload(@basis, @appointment, @effort, @timing.span(calendar))
 }

@@ -3,12 +3,19 @@ import ../rules/budget { Budget, Line }
 import ../rules/ledger { Obstacle, Omission }
 import ../rules/money
 import ../rules/months
+import ../rules/quantity
 import ../rules/timing { Anchoring, Calendar, Timing }
 import ./labels
 
 pub fn cost_text(line: Line) -> Text {
   price = line.price else return "No price"
-  "{labels.price_text(line.quantity, price.units)} {line.basis.label}"
+  effort = line.effort_in_force() else return labels.rate_text(line.quantity, price.units, line)
+  months = labels.effort_text(effort)
+  if line.appointment == :no_salary {
+    return "{months} at {labels.rate_text(line.quantity, price.units, line)}"
+  }
+
+  "{labels.times_text(line.quantity)}{months} at {labels.rate_text(quantity.one, price.units, line)}"
 }
 
 pub fn timing_text(when: Timing, calendar: Calendar) -> Text {
