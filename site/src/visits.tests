@@ -51,6 +51,15 @@ pub fn paste_lines(tab: BrowserTab, text: Str) {
   tab.click("Read the lines")
 }
 
+// Opens the recut budget with just this line in it, confirmed.
+pub fn open_confirmed(text: Str) -> BrowserTab {
+  tab = open_empty()
+  paste_lines(tab, text)
+  tab.click(css("#waiting .primary"))
+  go_to(tab, "Recut budget")
+  tab
+}
+
 // The budget that the page has put in the browser's storage.
 pub fn stored_budget(tab: BrowserTab) -> Budget {
   files.read(tab.stored(:local, "budget") else "") else panic("no budget is stored")

@@ -4,6 +4,7 @@ import unicode
 import ../reading/reader
 import ./budget { Budget, Category, Line, UsualPay }
 import ./costing { Raise }
+import ./fitting
 import ./ledger { Obstacle }
 import ./months { Month }
 
@@ -27,11 +28,13 @@ pub fn obstacle(line: Line, budget: Budget) -> Obstacle? {
 
 // One cap that may be covering several payees is shown as a guess too, whether they're on one line
 // or on several, and so is one payee that may have several caps. Between them, those cover any
-// two lines in a capped category. A reading that its words no longer give is a guess as well.
+// two lines in a capped category. A reading that its words no longer give is a guess as well, and
+// so is effort that doesn't fit.
 spec fn has_a_guess(line: Line, budget: Budget) -> Bool {
   is_capped = budget.category_position(line) is some(position)
     and budget.categories[position].overhead is :capped(_)
   line.doubts.size > 0
+    or fitting.misfit(line, budget.calendar()) is not none
     or reader.other_reading(line, budget) is not none
     or (is_capped and line.quantity.top > line.quantity.bottom)
     or (is_capped and any other in budget.lines {
@@ -52,6 +55,7 @@ pub fn is_clear(line: Line, budget: Budget) -> Bool {
     and not budget.shares_a_cap(line)
     and not budget.may_repeat_a_payee(line)
     and not budget.caps_several_as_one(line)
+    and fitting.misfit(line, budget.calendar()) is none
     and obstacle(line, budget) is none
     and reader.other_reading(line, budget) is none
 }

@@ -60,8 +60,8 @@ pub view LineCard(line: Line, on.correct) {
           "This line has one overhead cap for all {line.quantity}. Give each a line if it should have its own."
         </p>
       }
-      if @omission is some(omission) {
-        <p class="problem"><Icon name={icons.triangle_alert}/>{readings.omission_text(omission)}</p>
+      for at, warning in readings.warnings(line, @omission, desk.budget) key at {
+        <p class="problem"><Icon name={icons.triangle_alert}/>{warning}</p>
       }
     </div>
     <div class="side">

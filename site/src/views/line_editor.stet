@@ -136,7 +136,7 @@ view PayeeField(edit chosen: Text?, line: Line, original: Line) {
 }
 
 view Preview(line: Line, has_quantity: Bool) {
-  live omission = ledger.omission(line, desk.budget)
+  live warnings = readings.warnings(line, ledger.omission(line, desk.budget), desk.budget)
 
   <div class="preview" role="status">
     <p>
@@ -146,8 +146,8 @@ view Preview(line: Line, has_quantity: Bool) {
     </p>
     if not has_quantity {
       <p class="problem">"It needs a quantity, such as 2, 0.5 or 1/3."</p>
-    } else if @omission is some(omission) {
-      <p class="problem">{readings.omission_text(omission)}</p>
+    } else if not @warnings.is_empty() {
+      for at, warning in @warnings key at { <p class="problem">{warning}</p> }
     } else {
       <p class="outcome">
         "{money.text(ledger.charged_amount(line, desk.budget))} before benefits and overhead."

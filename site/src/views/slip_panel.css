@@ -16,7 +16,7 @@ input { width: 100% }
   font-variant-numeric: tabular-nums;
 }
 
-.left-out, .cut-short {
+.left-out, .cut-short, .squeezed {
   flex-basis: 100%;
   color: var(--problem-text);
   text-align: end;

@@ -87,5 +87,8 @@ view Trial(delay: Int) {
     if slip.cut_short_text(start, desk.budget) is some(note) {
       " "<small class="cut-short">{note}</small>
     }
+    for at, note in slip.squeezed_texts(start, desk.budget) key at {
+      " "<small class="squeezed">{note}</small>
+    }
   </button>
 }

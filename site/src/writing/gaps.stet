@@ -6,9 +6,11 @@ import ./readings
 pub fn gaps_in(budget: Budget) -> List<Text> {
   var gaps = List<Text>()
   for line in budget.lines {
-    if line.is_confirmed and ledger.omission(line, budget) is some(omission) {
-      verdict = if omission is :blocked(_) { " It's left out of both tables." } else { "" }
-      gaps.push("{line.name}: {readings.omission_text(omission)}{verdict}")
+    if not line.is_confirmed { continue }
+    omission = ledger.omission(line, budget)
+    verdict = if omission is some(:blocked(_)) { " It's left out of both tables." } else { "" }
+    for warning in readings.warnings(line, omission, budget) {
+      gaps.push("{line.name}: {warning}{verdict}")
     }
   }
 

@@ -1,5 +1,6 @@
 // A line's reading, in plain words.
 import ../rules/budget { Budget, Line }
+import ../rules/fitting
 import ../rules/ledger { Obstacle, Omission }
 import ../rules/money
 import ../rules/months
@@ -39,6 +40,20 @@ pub table obstacle_text(obstacle: Obstacle) -> Str {
   :no_category => "It needs a category."
   :no_months   => "It would end before it begins."
   :too_large   => "Its price would pass a billion dollars, so check the quantity and the raises."
+}
+
+// All that keeps any of a line out of the tables, given its omission.
+pub fn warnings(line: Line, omission: Omission?, budget: Budget) -> List<Text> {
+  misfit = if omission is some(:blocked(_)) { none } else { misfit_text(line, budget.calendar()) }
+  [omission.map(omission_text), misfit].filter_map(text => text)
+}
+
+fn misfit_text(line: Line, calendar: Calendar) -> Text? {
+  :unfit(hundredths) = try fitting.misfit(line, calendar)
+    else return "It's a share of a nine-month salary, and has no academic months, so nothing is charged."
+  amount = if hundredths == 0 { "Under 0.01" } else { money.plain_text(hundredths) }
+  season = line.workload(calendar).season.name
+  "{amount} person-months of its effort won't fit in its {season} months, and won't be charged."
 }
 
 pub fn omission_text(omission: Omission) -> Text {

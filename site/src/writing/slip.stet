@@ -1,10 +1,12 @@
 // What moving the start date has done to the budget, compared with the planned start.
 import ../rules/budget { Budget, Line }
+import ../rules/fitting
 import ../rules/ledger
 import ../rules/money
 import ../rules/months { Month }
 import ../rules/overhead { Charge }
 import ../rules/tables { Heading }
+import ../rules/timing { Calendar }
 import ./explanation { Explanation, Part }
 
 // The figure is the change in the total, and the parts add up to it.
@@ -71,6 +73,38 @@ pub fn cut_short_text(start: Month, budget: Budget) -> Text? {
   if names.is_empty() { none } else { "{names.join(", ")} would be cut short" }
 }
 
+// Seasons stay put as a line moves. A delay squeezes a line if less of its effort would fit. It may
+// also move a season out of a line's short last year, which no warning would report.
+pub fn squeezed_texts(start: Month, budget: Budget) -> List<Text> {
+  (now, delayed) = (budget.calendar(), budget.starting(start).calendar())
+  var squeezed = List<Text>(), thinned = List<Text>()
+  for line in budget.lines {
+    if not line.is_confirmed { continue }
+    if misfit_size(line, delayed) > misfit_size(line, now) {
+      squeezed.push(line.name)
+    } else if line.timing.span(delayed).size() == line.timing.span(now).size()
+        and effort_worked(line, delayed) < effort_worked(line, now) {
+      thinned.push(line.name)
+    }
+  }
+
+  [(squeezed, "be squeezed"), (thinned, "have fewer months in season")]
+    .filter(((names, _)) => not names.is_empty())
+    .map(((names, fate)) => "{names.join(", ")} would {fate}")
+}
+
+// Even a misfit that's too small to show is worse than none.
+fn misfit_size(line: Line, calendar: Calendar) -> Int {
+  misfit = fitting.misfit(line, calendar) else return -1
+  if misfit is :unfit(hundredths) { hundredths } else { 0 }
+}
+
+// The months that one person works, in hundredths.
+fn effort_worked(line: Line, calendar: Calendar) -> Int {
+  work = line.workload(calendar)
+  money.rounded(work.season.months_in(line.timing.span(calendar)) * work.top * 100, work.bottom)
+}
+
 pub fn distance_text(slip: Int) -> Text {
   if slip == 0 { return "As planned" }
   "{slip.abs().with_noun("month")} {if slip > 0 { "later" } else { "earlier" }}"
@@ -92,6 +126,12 @@ fn reason(line: Line, planned: Budget, budget: Budget) -> Text {
   if now == 0 { return "None of it is inside the project now." }
   if now != was {
     return "It has {now.with_noun("month")} inside the project, where it had {was}."
+  }
+
+  (had, has) = (effort_worked(line, planned.calendar()), effort_worked(line, budget.calendar()))
+  if has != had {
+    season = line.workload(budget.calendar()).season.name
+    return "It has {money.plain_text(has)} {season} months of effort, where it had {money.plain_text(had)}."
   }
 
   if line.timing.anchoring() != :relative {

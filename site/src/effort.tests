@@ -1,0 +1,103 @@
+// Page tests for effort that's kept as months in a season.
+import test_tabs { BrowserTab, css }
+import ./visits { enter, figures, go_to, open_confirmed, open_empty, paste_lines, total }
+
+with test_tabs
+
+const two_summer_months = "PI, 2 summer months, nine-month salary $117,000"
+
+fn pay(tab: BrowserTab, table: Str = "project_years") -> List<Text> {
+  figures(tab, table, "Senior personnel")
+}
+
+fn warnings(tab: BrowserTab) -> List<Text> { tab.texts(css(".gaps li")) }
+
+fn unfit(months: Str) -> Text {
+  "{months} person-months of its effort won't fit in its summer months, and won't be charged."
+}
+
+test "summer months of a nine-month salary are paid every summer" {
+  tab = open_confirmed(two_summer_months)
+  expect pay(tab) == ["26,520.00", "27,315.60", "28,135.07", "81,970.67"]
+  expect pay(tab, "fiscal_years")[..4] == ["8,666.67", "26,780.00", "27,583.40", "18,940.60"]
+  expect total(tab) == "$162,105.20"
+
+  enter(tab, "Months", "30")
+  expect pay(tab) == ["26,520.00", "27,315.60", "–", "53,835.60"] and warnings(tab) == []
+}
+
+test "months of effort follow a change of length, whichever they were pasted at" {
+  tab = open_empty()
+  enter(tab, "Months", each("36", "30"))
+  paste_lines(tab, "PI, 2 calendar months in year 3 at $120,000 a year")
+  tab.click("Confirm PI")
+  go_to(tab, "Recut budget")
+  for (length, cost) in [("30", "21,218.00"), ("36", "21,324.09")] {
+    enter(tab, "Months", length)
+    expect pay(tab) == ["–", "–", cost, cost]
+  }
+}
+
+test "effort that doesn't fit isn't charged, and the page and its exports say how much" {
+  tab = open_confirmed("PI, 2 summer months in year 3, nine-month salary $117,000")
+  expect pay(tab).last() == "28,135.07" and warnings(tab) == []
+  (length, cost, lost) = each(("34", "13,791.70", "1.00"), ("30", "–", "2.00"))
+  enter(tab, "Months", length)
+  expect pay(tab).last() == cost and warnings(tab) == ["PI: {unfit(lost)}"]
+  expect tab.texts(css("[role=tab] .badge")) == ["1 left out"]
+
+  tab.click("Download as CSV")
+  go_to(tab, "Justification")
+  tab.click("Download every period")
+  expect tab.downloads().count(file => file.text().contains("PI: {unfit(lost)}")) == 2
+}
+
+test "effort that doesn't fit counts as a guess while the line waits" {
+  tab = open_empty()
+  paste_lines(tab, "PI, 4 summer months in year 1, nine-month salary $117,000")
+  paste_lines(tab, "Co-" + two_summer_months + "\nlaptop $900 up front")
+  tab.click("Confirm the 2 with no guesses")
+  expect tab.texts(css("#waiting .cost")) == ["$39,780.00"]
+  expect tab.texts(css("#waiting .problem")) == [unfit("1.00")]
+}
+
+test "a summer with a date stays where it is when the start moves" {
+  tab = open_confirmed("PI, 1 summer month in summer 2028, nine-month salary $117,000")
+  expect pay(tab) == ["13,260.00", "–", "–", "13,260.00"]
+  expect pay(tab, "fiscal_years") == ["4,333.33", "8,926.67", "–", "–", "13,260.00"]
+  tab.click("Start a month earlier")
+  expect pay(tab) == ["8,796.67", "4,463.33", "–", "13,260.00"]
+  expect pay(tab, "fiscal_years") == ["4,333.33", "8,926.67", "–", "–", "13,260.00"]
+}
+
+test "a likely delay names a line that it would squeeze" {
+  tab = open_confirmed("PI, 2 summer months in months 10-12, nine-month salary $117,000")
+
+  // July to September still has two summer months, and June to August comes round again.
+  expect tab.texts(css(".trials button")) == [
+    "1 month later +$514.18",
+    "3 months later −$52,445.95 PI would be squeezed",
+    "6 months later −$52,445.95 PI would be squeezed",
+    "12 months later +$1,573.38",
+  ]
+
+  tab.click(css(".trials button:nth-child(2)"))
+  expect tab.texts(css(".slip .note"))
+    == ["It has 0.00 summer months of effort, where it had 2.00."]
+}
+
+test "a delay that takes the summer from a short last year isn't passed off as a saving" {
+  tab = open_confirmed(two_summer_months)
+  enter(tab, "Months", "30")
+  tab.type("Start, year", "2028")
+  tab.type("Start, month", "March")
+  tab.click("Make this the plan")
+  expect pay(tab).last() == "81,970.67"
+  expect tab.texts(css(".trials small")) == ["PI would have fewer months in season"]
+}
+
+test "a share of a nine-month salary that's all in the summer is owned up to" {
+  expect warnings(open_confirmed("PI, 50% effort in summer 2028, nine-month salary $117,000")) == [
+    "PI: It's a share of a nine-month salary, and has no academic months, so nothing is charged.",
+  ]
+}
