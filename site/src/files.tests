@@ -21,3 +21,22 @@ test "text that breaks a limit, or repeats an id, isn't a budget" {
 }
 
 expect read(each("", `{}`, "[1]")) is none
+
+const saved: Str = embed "kept/third_release.budget.json"
+
+test "a budget from before there were person-months has its pay marked, and its hours left out" {
+  budget = read(saved) else panic("it's a budget")
+  expect budget.categories == example.budget().categories
+  expect budget.lines.filter(line => budget.is_pay(line)).map(line => line.name)
+    == ["PI", "Postdoc", "Technician", "Grad student", "Co-PI", "Professor"]
+  expect budget.lines.all(line => line.effort is none and line.appointment != :nine_months)
+}
+
+test "marks that were set by hand are kept" {
+  var budget = example.budget()
+  budget.categories[0].is_pay = false
+  budget.categories[4].is_pay = true
+  budget.lines[1].appointment = :no_salary
+  budget.lines[2].appointment = :twelve_months
+  expect read(write(budget)) == budget
+}

@@ -140,3 +140,11 @@ test "so has its example, whose PI is still a share" {
   expect total(tab) == "$638,824.11"
   expect tab.texts(css("#confirmed .facts li"))[0] == "1/6 × $138,000 a year"
 }
+
+test "its waiting summer month stays a share, and says what it would be now" {
+  tab = open_saved(third_saved)
+  expect tab.texts(css("#waiting .facts li:first-child")).last() == "1/12 × $120,000 a year"
+  expect tab.texts(css("#waiting .doubt")).last()
+    == "If it were pasted now, it would read: 1 summer month at a nine-month salary of $120,000, "
+      + "Sep 2027 – Aug 2030, 36 months."
+}

@@ -200,3 +200,14 @@ test "a role's usual pay fills in a line that gives none" {
   paste_lines(tab, "one boatswain\na technician")
   expect tab.texts(css("#waiting .facts li:first-child"))[2..] == ["$90,000 a year", "No price"]
 }
+
+test "the categories that get raises start as pay, and the mark is their own" {
+  tab = open_at("Rules")
+  expect tab.is_checked("Students is pay") and not tab.is_checked("Travel is pay")
+  tab.click("Students is pay")
+  tab.click("Raises for Travel")
+  tab.reload()
+  go_to(tab, "Rules")
+  expect not tab.is_checked("Students is pay") and tab.is_checked("Raises for Students")
+  expect not tab.is_checked("Travel is pay")
+}

@@ -184,12 +184,13 @@ fn file(edit line: Line, text: Str, categories: [Category]) -> Bool? {
     line.doubts.push("{second_choice} {categories[other].name}.")
   }
 
-  category.gets_raises
+  category.gets_raises or category.is_pay
 }
 
 // The same answer, with no line to file.
 fn is_for_people(text: Str, categories: [Category]) -> Bool? {
-  categories[try filing.fitting_categories(text, categories).first()].gets_raises
+  category = categories[try filing.fitting_categories(text, categories).first()]
+  category.gets_raises or category.is_pay
 }
 
 fn take_usual_pay(edit line: Line, usual: UsualPay) {

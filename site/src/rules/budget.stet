@@ -19,6 +19,8 @@ pub data Category {
   keywords: Text = "",
   benefits: Percent = 0,
   gets_raises: Bool = false,
+  // Whether its salaries have person-months, and come under the salary cap.
+  is_pay: Bool = false,
   overhead: Treatment = :charged,
 }
 
@@ -97,6 +99,17 @@ pub fn Budget.category_position(self, line: Line) -> Size? {
   }
 
   @categories.find_where(category => line.category_id == category.id)
+}
+
+// A line of pay is a yearly or monthly salary, in a category that's marked as pay.
+pub fn Budget.is_pay(self, line: Line) -> Bool {
+  claim result == (line.basis is :yearly | :monthly
+    and line.appointment != :no_salary
+    and @category_position(line) is some(found)
+    and @categories[found].is_pay)
+
+  position = @category_position(line) else return false
+  @categories[position].is_pay and line.basis.is_paid_monthly() and line.appointment != :no_salary
 }
 
 pub fn Budget.is_capped(self, line: Line) -> Bool {

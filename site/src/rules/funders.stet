@@ -25,6 +25,7 @@ pub fn Funder.categories(self) -> List<Category> {
         keywords: senior,
         benefits: 28,
         gets_raises: true,
+        is_pay: true,
       },
       Category {
         id: 2,
@@ -32,8 +33,9 @@ pub fn Funder.categories(self) -> List<Category> {
         keywords: staff,
         benefits: 32,
         gets_raises: true,
+        is_pay: true,
       },
-      Category { id: 3, name: "Students", keywords: students, benefits: 8, gets_raises: true },
+      Category { id: 3, name: "Students", keywords: students, benefits: 8, gets_raises: true, is_pay: true },
       Category { id: 4, name: "Equipment", keywords: equipment, overhead: :excluded },
       Category { id: 5, name: "Travel", keywords: travel },
       Category { id: 6, name: "Supplies", keywords: supplies },
@@ -48,8 +50,9 @@ pub fn Funder.categories(self) -> List<Category> {
         keywords: "{senior}, {staff}",
         benefits: 30,
         gets_raises: true,
+        is_pay: true,
       },
-      Category { id: 2, name: "Stipends", keywords: "stipend, {students}", gets_raises: true },
+      Category { id: 2, name: "Stipends", keywords: "stipend, {students}", gets_raises: true, is_pay: true },
       Category {
         id: 3,
         name: "Research costs",

@@ -19,7 +19,7 @@ pub fn budget_of(lines: [Line]) -> Budget {
     planned_start: month(2027, 9),
     overhead_rate: 50,
     categories: [
-      Category { id: staff, name: "Staff", benefits: 25, gets_raises: true },
+      Category { id: staff, name: "Staff", benefits: 25, gets_raises: true, is_pay: true },
       Category { id: equipment, name: "Equipment", overhead: :excluded },
       Category { id: subawards, name: "Subawards", overhead: :capped(25_000) },
     ],
@@ -82,6 +82,7 @@ pub data Sketch {
   fiscal_year_start: MonthOfYear,
   overhead_rate: Percent,
   benefits: [Percent; 3],
+  are_pay: [Bool; 3],
   cap: Cents,
   // Whether the prices and the cap are ten thousand times as large, which nears their limit.
   is_huge: Bool,
@@ -102,6 +103,7 @@ pub fn Sketch.budget(self) -> Budget {
   }
 
   for at, rate in @benefits { budget.categories[at].benefits = rate }
+  for at, is_pay in @are_pay { budget.categories[at].is_pay = is_pay }
   budget.categories[2].overhead = :capped(dollars(@cap * scale))
   for at, sketch in @raises {
     raise = sketch else continue

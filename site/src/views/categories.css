@@ -11,7 +11,7 @@
 .category {
   display: grid;
   flex: 1;
-  grid-template-columns: 11rem minmax(0, 1fr) 4.75rem 2.75rem 8.5rem auto;
+  grid-template-columns: 11rem minmax(0, 1fr) 4.75rem 2.75rem 1.75rem 8.5rem auto;
   gap: 0.5rem;
   align-items: start;
   min-width: 0;
@@ -29,8 +29,8 @@ label > span, .overhead > span {
 .name input { font-weight: 600 }
 .keywords input { color: var(--muted-foreground); text-overflow: ellipsis }
 .benefits input { text-align: end }
-.raises { grid-template-columns: 1fr; justify-items: center }
-.raises input { margin: 0.5rem 0 }
+.raises, .is-pay { grid-template-columns: 1fr; justify-items: center }
+.raises input, .is-pay input { margin: 0.5rem 0 }
 
 /* In a wide list, the first row's labels serve as headings for the rest. */
 @container (width >= 44rem) {
@@ -41,7 +41,7 @@ label > span, .overhead > span {
 
 @container (width < 44rem) {
   .category {
-    grid-template-columns: 4.75rem 2.75rem minmax(0, 1fr) auto;
+    grid-template-columns: 4.75rem 2.75rem 1.75rem minmax(0, 1fr) auto;
     padding-block: 0.75rem;
     border-top: 1px solid var(--border);
   }

@@ -61,7 +61,7 @@ pub view Categories() {
       <hgroup>
         <h2>"The funder's categories"</h2>
         <p>
-          "A cap is for the whole project. Each payee has its own, and a line's payee is its name unless you choose another in Edit."
+          "A cap is for the whole project. Each payee has its own, and a line's payee is its name unless you choose another in Edit. Salaries in a category that's marked as pay have person-months, and come under the salary cap."
         </p>
       </hgroup>
       <menus.Menu>
@@ -137,6 +137,15 @@ view CategoryRow(category: Category) {
         aria-label="Raises for {name}"
         checked={category.gets_raises}
         on.change={change_category(id, it => it.gets_raises = checked)}
+      />
+    </label>
+    <label class="is-pay">
+      <span>"Pay"</span>
+      <input
+        type="checkbox"
+        aria-label="{name} is pay"
+        checked={category.is_pay}
+        on.change={change_category(id, it => it.is_pay = checked)}
       />
     </label>
     <div class="overhead">
