@@ -101,3 +101,80 @@ test "a share of a nine-month salary that's all in the summer is owned up to" {
     "PI: It's a share of a nine-month salary, and has no academic months, so nothing is charged.",
   ]
 }
+
+fn working(tab: BrowserTab, figure: Str) -> List<Text> {
+  tab.click(figure)
+  tab.texts(css(".explainer .note"))
+}
+
+test "the working gives the effort and a month's pay" {
+  expect working(open_confirmed(two_summer_months), "Senior personnel, Year 1: $26,520.00") == [
+    "The effort is 2 summer months a year.",
+    "Jun 2028: $8,666.67, for 2/3 summer months at $13,000 a month, a ninth of $117,000.",
+    "Jul – Aug 2028: $17,853.33, for 1 1/3 summer months at $13,390 a month, a ninth of $120,510.",
+    "Raises on the quoted $117,000 account for $520.00 of this.",
+  ]
+}
+
+test "so does that of a share of a nine-month salary" {
+  tab = open_confirmed("Co-PI, 25% effort, 9-month salary $108,000 in year 1")
+  expect working(tab, "Senior personnel, FY 2028: $27,000.00") == [
+    "Sep 2027 – May 2028: $27,000.00, for 2.25 academic months at $12,000 a month, a ninth of $108,000.",
+  ]
+}
+
+test "the timeline has a bar for each run of months that are paid" {
+  tab = open_confirmed(two_summer_months)
+  tab.type("Start, month", "August")
+  tab.click("Make this the plan")
+  bars = List.filled_by(
+    4,
+    at => tab.attribute(css(".bar.relative:nth-child({at + 1})"), "data-tip") else "",
+  )
+  expect bars == ["Aug 2027", "Jun – Aug 2028", "Jun – Aug 2029", "Jun – Jul 2030"]
+  expect tab.count(css(".bar.relative")) == 4
+  expect tab.is_visible(
+    "PI: Aug 2027 – Jul 2030, 36 months, paid in summer months. Moves with the start."
+  )
+}
+
+fn edit_line(text: Str) -> BrowserTab {
+  tab = open_empty()
+  paste_lines(tab, text)
+  tab.click(css("#waiting button", text: "Edit"))
+  tab
+}
+
+test "Edit sets the appointment, the season and the effort, in place of a share" {
+  tab = edit_line("PI, 1/6 time at $117,000 a year in year 1")
+  tab.type("Season", "Summer months")
+  expect tab.value("How many") == "1" and tab.value("Effort") == "2"
+  tab.type("Appointment", "Nine-month salary")
+  expect tab.texts(css(".outcome")) == ["$26,520.00 before benefits and overhead."]
+
+  tab.type("Effort", each("", "0", "some"))
+  expect tab.is_disabled("Save and confirm")
+  tab.type("Effort", "3.5")
+  expect tab.texts(css(".preview .problem")) == [unfit("0.50")]
+  tab.type("Effort", "1")
+  tab.click("Save and confirm")
+  expect tab.texts(css("#confirmed .facts li"))[0]
+    == "1 summer month at a nine-month salary of $117,000"
+  expect tab.texts(css("#confirmed .cost")) == ["$13,260.00"]
+}
+
+test "months go back to a share that costs the same" {
+  tab = edit_line("Co-PI, 2.25 academic months, academic-year salary $108,000 in year 1")
+  tab.type("Season", "None, it's a share")
+  expect tab.value("How many") == "0.25"
+  expect tab.texts(css(".outcome")) == ["$27,000.00 before benefits and overhead."]
+}
+
+test "a sum has no effort, and nor has what isn't for people" {
+  expect not edit_line("reagents $900/month").is_visible("Appointment")
+  tab = edit_line(two_summer_months)
+  tab.type("The price is for", "In total, spread evenly")
+  expect not tab.is_visible("Season")
+  tab.click("Save and confirm")
+  expect tab.texts(css("#confirmed .facts li"))[0] == "$117,000 in total"
+}

@@ -184,13 +184,12 @@ fn file(edit line: Line, text: Str, categories: [Category]) -> Bool? {
     line.doubts.push("{second_choice} {categories[other].name}.")
   }
 
-  category.gets_raises or category.is_pay
+  category.is_for_people()
 }
 
 // The same answer, with no line to file.
 fn is_for_people(text: Str, categories: [Category]) -> Bool? {
-  category = categories[try filing.fitting_categories(text, categories).first()]
-  category.gets_raises or category.is_pay
+  categories[try filing.fitting_categories(text, categories).first()].is_for_people()
 }
 
 fn take_usual_pay(edit line: Line, usual: UsualPay) {

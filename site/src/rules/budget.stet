@@ -24,6 +24,8 @@ pub data Category {
   overhead: Treatment = :charged,
 }
 
+pub fn Category.is_for_people(self) -> Bool { @is_pay or @gets_raises }
+
 // What a role is paid for a year, for a line that names the role and no price.
 pub data UsualPay { key id: Int, role: Text, pay: Dollars }
 

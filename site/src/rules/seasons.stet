@@ -27,6 +27,21 @@ pub fn Season.months_in(self, span: Span) -> Int {
   count
 }
 
+// Each run of the season's months in a span.
+pub fn Season.runs_in(self, span: Span) -> List<Span> {
+  var runs = List<Span>()
+  for month in span.from..span.to {
+    if not @has(month) { continue }
+    if runs.last()?.to == some(month) {
+      runs[runs.size - 1].to += 1
+    } else {
+      runs.push(Span { from: month, to: month + 1 })
+    }
+  }
+
+  runs
+}
+
 // What a price by the year or the month is. `months` is how many of them a year's price pays for.
 pub table Appointment | months: Int {
   twelve_months       | 12

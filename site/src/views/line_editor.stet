@@ -7,7 +7,9 @@ import ../rules/edits
 import ../rules/ledger
 import ../rules/money { Dollars }
 import ../rules/quantity { Quantity }
+import ../rules/seasons { Effort, Season }
 import ../writing/readings
+import ./effort_fields { EffortFields }
 import ./line_card { Anchor, Quote }
 import ./timing_fields { TimingFields }
 
@@ -44,7 +46,17 @@ view LineForm(original: Line) {
   var how_many: Quantity? = original.quantity
   var price: Dollars? = original.price
   var basis = original.basis
+  var appointment = original.appointment
+  var season: Season? = original.effort?.season
+  var effort_months: Quantity? = original.effort?.months
   var when = original.timing
+
+  // Outside the categories for people, the fields are only there if they already bear on the cost.
+  live shows_effort = @basis.is_paid_monthly()
+    and (original.effort is not none
+      or original.appointment == :nine_months
+      or desk.budget.categories.any(it => @category_id == it.id and it.is_for_people()))
+  live lacks_effort = @shows_effort and @season is not none and @effort_months is none
 
   live line = Line {
     ..original,
@@ -54,11 +66,17 @@ view LineForm(original: Line) {
     quantity: @how_many else quantity.one,
     price: @price,
     basis: @basis,
+    appointment: if @shows_effort { @appointment } else { original.appointment },
+    effort: if @shows_effort and @season is some(chosen) and @effort_months is some(months) {
+      Effort { season: chosen, months }
+    } else {
+      none
+    },
     timing: @when,
   }
 
   live is_complete =
-    not @name.is_blank() and @how_many is not none and edits.obstacle(@line, desk.budget) is none
+    not @name.is_blank() and @how_many is not none and not @lacks_effort and edits.obstacle(@line, desk.budget) is none
 
   fn save() {
     (shown, finished) = (copy original, copy @line)
@@ -102,9 +120,17 @@ view LineForm(original: Line) {
         </select>
       </label>
     </div>
+    if @shows_effort {
+      <EffortFields
+        appointment={edit @appointment}
+        season={edit @season}
+        months={edit @effort_months}
+        how_many={edit @how_many}
+      />
+    }
     // The fields start over if another tab changes the months that they stand for.
     <TimingFields key={desk.budget.calendar()} when={edit @when} calendar={desk.budget.calendar()}/>
-    <Preview line={@line} has_quantity={@how_many is not none}/>
+    <Preview line={@line} has_quantity={@how_many is not none} lacks_effort={@lacks_effort}/>
     if original.id != edits.no_id and not desk.budget.lines.has(original) {
       <p class="alert warning" role="alert">
         "Another tab has changed or removed this line, so saving adds it as a new one."
@@ -135,7 +161,7 @@ view PayeeField(edit chosen: Text?, line: Line, original: Line) {
   <small id="payee-hint" class="muted">"Lines with the same payee share one overhead cap."</small>
 }
 
-view Preview(line: Line, has_quantity: Bool) {
+view Preview(line: Line, has_quantity: Bool, lacks_effort: Bool) {
   live warnings = readings.warnings(line, ledger.omission(line, desk.budget), desk.budget)
 
   <div class="preview" role="status">
@@ -146,6 +172,8 @@ view Preview(line: Line, has_quantity: Bool) {
     </p>
     if not has_quantity {
       <p class="problem">"It needs a quantity, such as 2, 0.5 or 1/3."</p>
+    } else if lacks_effort {
+      <p class="problem">"It needs its months of effort, such as 2 or 0.5."</p>
     } else if not @warnings.is_empty() {
       for at, warning in @warnings key at { <p class="problem">{warning}</p> }
     } else {

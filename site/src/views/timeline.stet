@@ -68,10 +68,12 @@ view Lane(line: Line, window: Span) {
   live bars = chart.bars(line, desk.budget)
   live planned = chart.bars(line, desk.budget.starting(desk.budget.planned_start))
   live when = readings.timing_text(line.timing, desk.budget.calendar())
+  live season = line.workload(desk.budget.calendar()).season
+  live paid = if @season == :calendar { "" } else { ", paid in {@season.name} months" }
 
   <button
     class="plain lane line"
-    aria-label="{line.name}: {@when}. {readings.anchoring_text(@anchoring)}."
+    aria-label="{line.name}: {@when}{@paid}. {readings.anchoring_text(@anchoring)}."
     on.click={line_editor.correct(line)}
   >
     <span class="name">
@@ -83,7 +85,7 @@ view Lane(line: Line, window: Span) {
         for at, bar in @planned key at { <Box class="bar ghost" span={bar} window={window}/> }
       }
       for at, bar in @bars key at {
-        <Box class="bar {@anchoring.name}" span={bar} window={window} data-tip={@when}/>
+        <Box class="bar {@anchoring.name}" span={bar} window={window} data-tip={if @season == :calendar { @when } else { bar.text() }}/>
         for side, part in chart.outside(bar, @project.span()) key side {
           <Box
             class="bar stranded"

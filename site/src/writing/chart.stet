@@ -23,7 +23,7 @@ pub fn window(budget: Budget) -> Span {
 pub fn bars(line: Line, budget: Budget) -> List<Span> {
   span = line.timing.span(budget.calendar())
   if span.is_empty() { return [] }
-  if line.basis != :repeated { return [span] }
+  if line.basis != :repeated { return line.workload(budget.calendar()).season.runs_in(span) }
   List.filled_by(span.size().ceil_div(12), year => Span {
     from: span.from + 12 * year,
     to: span.from + 12 * year + 1,

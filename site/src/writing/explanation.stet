@@ -3,6 +3,7 @@ import ../rules/budget { Budget, Category, Line }
 import ../rules/money
 import ../rules/months { Span }
 import ../rules/overhead { Charge }
+import ../rules/seasons { Effort }
 import ../rules/tables { Heading }
 import ./labels
 
@@ -151,7 +152,14 @@ fn line_part(position: Size, all_charges: [Charge], budget: Budget) -> Part {
   line = budget.lines[position]
   charges = all_charges.filter(charge => charge.entry.line == position)
   var notes = List<Text>()
-  paid = charges.filter(charge => line.basis != :repeated or charge.entry.share.amount > 0)
+  if line.effort_in_force() is some(effort) { notes.push(effort_sentence(effort, line, budget)) }
+  season = line.workload(budget.calendar()).season
+  paid = charges.filter(charge => if line.basis == :repeated {
+    charge.entry.share.amount > 0
+  } else {
+    season.has(charge.entry.share.month)
+  })
+
   for _, run in paid.group_by(charge => charge.entry.share.price) {
     notes.push(run_text(line, run, budget))
   }
@@ -179,6 +187,8 @@ fn run_text(line: Line, run: [Charge], budget: Budget) -> Text {
   price = labels.price_text(line.quantity, shares[0].price)
   line_months = line.timing.span(budget.calendar()).size()
   working = match line.basis {
+    :yearly | :monthly if line.effort is not none or line.appointment == :nine_months =>
+      months_of_pay_text(shares.size, shares[0].price, line, budget)
     :yearly | :monthly => "{shares.size.with_noun("month")} at {price} {line.basis.label}"
     :repeated => "{shares.size.with_noun("yearly payment")} of {price}"
     :total if shares.size == line_months => "{price} in total"
@@ -186,4 +196,29 @@ fn run_text(line: Line, run: [Charge], budget: Budget) -> Text {
   }
 
   "{span.text()}: {money.text(shares.sum(share => share.amount))}, for {working}."
+}
+
+fn effort_sentence(effort: Effort, line: Line, budget: Budget) -> Text {
+  is_short = line.timing.span(budget.calendar()).size() < 12
+  people = if line.appointment == :no_salary { "" } else { labels.times_text(line.quantity) }
+  "The effort is {people}{labels.effort_text(effort)} {if is_short { "in all" } else { "a year" }}."
+}
+
+// The effort that falls on some of a line's months, and a month's pay in them.
+fn months_of_pay_text(count: Int, price: Int, line: Line, budget: Budget) -> Text {
+  work = line.workload(budget.calendar())
+  if line.appointment == :no_salary {
+    months = labels.months_text(count * work.top, work.bottom, work.season)
+    return "{months} at {labels.rate_text(line.quantity, price, line)}"
+  }
+
+  (top, bottom) = (line.quantity.top * work.top, line.quantity.bottom * work.bottom)
+  "{labels.months_text(count * top, bottom, work.season)} at {months_pay_text(price, line)}"
+}
+
+fn months_pay_text(price: Int, line: Line) -> Text {
+  if line.basis == :monthly { return "{money.short_text(price)} a month" }
+  pay = money.short_text(money.rounded(price, line.appointment.months))
+  part = if line.appointment == :nine_months { "a ninth" } else { "a twelfth" }
+  "{pay} a month, {part} of {money.short_text(price)}"
 }

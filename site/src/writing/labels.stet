@@ -3,7 +3,7 @@ import ../rules/budget { Budget, Line }
 import ../rules/money
 import ../rules/periods { Period }
 import ../rules/quantity { Quantity }
-import ../rules/seasons { Effort }
+import ../rules/seasons { Effort, Season }
 import ../rules/tables { Heading }
 
 pub fn heading_text(heading: Heading, budget: Budget) -> Text {
@@ -38,7 +38,21 @@ pub fn rate_text(how_many: Quantity, cents: Int, line: Line) -> Text {
 }
 
 pub fn effort_text(effort: Effort) -> Text {
-  "{effort.months} {effort.season.name} {if effort.months == quantity.one { "month" } else { "months" }}"
+  months_text(effort.months.top, effort.months.bottom, effort.season)
+}
+
+// As in "1 1/3 summer months", which a calculator can check where 1.33 wouldn't do.
+pub fn months_text(top: Int, bottom: Int, season: Season) -> Text {
+  "{exact_text(top, bottom)} {season.name} {if top == bottom { "month" } else { "months" }}"
+}
+
+pub fn exact_text(top: Int, bottom: Int) -> Text {
+  whole = top / bottom
+  if top % bottom == 0 { return "{whole}" }
+  rest = quantity.fraction(top % bottom, bottom)
+    else return "about {money.plain_text(money.rounded(100 * top, bottom))}"
+  if "{rest}".strip_prefix("0.") is some(decimals) { return "{whole}.{decimals}" }
+  if whole == 0 { "{rest}" } else { "{whole} {rest}" }
 }
 
 pub fn title(budget: Budget) -> Text {
@@ -49,3 +63,6 @@ pub fn period_text(period: Period, budget: Budget) -> Text {
   name = if period == periods.whole_project(budget) { "Whole project" } else { period.name }
   "{name} · {period.span.text()}"
 }
+
+expect exact_text(4, 3) == "1 1/3" and exact_text(4, 6) == "2/3" and exact_text(9, 4) == "2.25"
+expect exact_text(6, 3) == "2" and exact_text(10_001, 30_000) == "about 0.33"
