@@ -51,20 +51,24 @@ fn expect_stored(tab: BrowserTab, budget: Budget) {
   expect stored == budget
 }
 
-// Every figure in a table, row by row, in cents.
+// Every figure in a table and its person-months, row by row, in hundredths.
 fn shown(tab: BrowserTab, table: Str) -> List<Int> {
-  tab.texts(css("#table-{table} .figure")).map(text => {
+  tab.texts(css("#table-{table} .figure, #months-{table} .figure")).map(text => {
     text.replace("–", "0").replace(",", "").replace(".", "").to_int()
       else panic("{text} isn't a figure")
   })
 }
 
-fn with_totals(rows: [List<Int>]) -> List<Int> { rows.flat_map(row => row + [row.sum()]) }
+// With no line of pay, the last row isn't shown.
+fn with_totals(rows: [List<Int>], pay_count: Int) -> List<Int> {
+  rows[..if pay_count == 0 { rows.size - 1 } else { rows.size }].flat_map(row => row + [row.sum()])
+}
 
 fn expect_figures(tab: BrowserTab, budget: Budget) {
   tables = tables_of(budget)
-  by_project_year = with_totals(model.by_project_year(budget))
-  expect total(tab) == money.text(by_project_year.last() else panic("there's a total"))
+  rows = model.by_project_year(budget)
+  pay_count = budget.lines.count(line => model.is_pay(line, budget))
+  expect total(tab) == money.text(rows[rows.size - pay_count - 2].sum())
   expect tab.texts(css("#confirmed .cost"))
     == budget.lines
       .filter(line => line.is_confirmed and edits.obstacle(line, budget) is none)
@@ -72,13 +76,13 @@ fn expect_figures(tab: BrowserTab, budget: Budget) {
 
   go_to(tab, "Recut budget")
   tab.click("Show each line")
-  expect shown(tab, "project_years") == by_project_year
-  expect shown(tab, "fiscal_years") == with_totals(model.by_fiscal_year(budget))
+  expect shown(tab, "project_years") == with_totals(rows, pay_count)
+  expect shown(tab, "fiscal_years") == with_totals(model.by_fiscal_year(budget), pay_count)
 
   // A browser shows several spaces as one.
   expect tab.texts(css(".gaps li")) == gaps_in(budget).map(gap => gap.words().list().join(" "))
   expect tab.texts(css(".slip .part b"))
-    == slip.explain_slip(budget, tables.charges).parts.map(part => money.signed_text(part.cents))
+    == slip.explain_slip(budget, tables.charges).parts.map(part => money.signed_text(part.amount))
 
   tab.click("Download as CSV")
   go_to(tab, "Justification")

@@ -51,6 +51,7 @@ test "the justification explains each row of the chosen period" {
     "Eligible for overhead $68,076.74",
     "Overhead at 54.5% $37,101.82",
     "Total $135,178.56",
+    "Total person-months 2.00",
   ]
 
   tab.click("Copy")
@@ -65,7 +66,8 @@ test "the justification falls back to the whole project when its period goes" {
   tab = open_at("Justification")
   tab.type("Period", "Year 3 · Sep 2029 – Aug 2030")
   enter(tab, "Months", "12")
-  expect tab.texts(css("article h3")).last() == "Total $273,050.26"
+  expect tab.texts(css("article h3")).reversed()[..2]
+    == ["Total person-months 14.00", "Total $273,050.26"]
 }
 
 test "the downloaded justification covers every column of both tables" {

@@ -3,7 +3,7 @@
 // for what offices have, so never rewrite them. When what's saved changes, add a pair from the
 // version before.
 import test_tabs { BrowserTab, css }
-import ./visits { figures, go_to, open_at, open_file, open_with, paste_lines, total }
+import ./visits { figures, go_to, open_at, open_file, open_with, paste_lines, person_months, total }
 
 with test_tabs
 
@@ -31,6 +31,12 @@ fn open_saved(text: Str = saved) -> BrowserTab {
   tab
 }
 
+// The CSV file up to the person-months, which earlier releases didn't have.
+fn exported_money(tab: BrowserTab) -> Text {
+  tab.click("Download as CSV")
+  tab.downloads()[0].text().cut_text("\"\"\r\nPerson-months by project year").0
+}
+
 fn rows_of_figures(csv: Str) -> List<Str> {
   csv.lines().filter(row => row.bytes.last() is some('0'..='9'))
 }
@@ -48,8 +54,7 @@ test "a budget from the first release has the figures that it had then" {
     "Not confirmed, and so not counted: Publication fees, Tuition, Unicorn, Reagents for the pilot.",
   ]
 
-  tab.click("Download as CSV")
-  (was, now) = (exported.utf8_lossy(), tab.downloads()[0].text())
+  (was, now) = (exported.utf8_lossy(), exported_money(tab))
   expect rows_of_figures(was).size == 28 and rows_of_figures(now) == rows_of_figures(was)
 }
 
@@ -106,8 +111,7 @@ test "a budget from the second release has the figures that it had then" {
   go_to(tab, "Recut budget")
   expect total(tab) == "$410,415.05"
   expect figures(tab, "project_years", "Staff and postdocs").last() == "63,972.27"
-  tab.click("Download as CSV")
-  expect tab.downloads()[0].text() == second_exported.utf8_lossy()
+  expect exported_money(tab) == second_exported.utf8_lossy()
 }
 
 test "its waiting lines only have a note where their words would now give other months" {
@@ -131,14 +135,22 @@ test "it gets every raise, until a month is set for its pay" {
 test "a budget from the third release has the figures that it had then" {
   tab = open_saved(third_saved)
   go_to(tab, "Recut budget")
-  tab.click("Download as CSV")
-  expect tab.downloads()[0].text() == third_exported.utf8_lossy()
+  expect exported_money(tab) == third_exported.utf8_lossy()
+  expect tab.texts(css("#months-project_years td:first-child")) == [
+    "PI (calendar)",
+    "Postdoc (calendar)",
+    "Grad student (calendar)",
+    "Co-PI (calendar)",
+    "Total person-months",
+  ]
 }
 
 test "so has its example, whose PI is still a share" {
   tab = open_saved(third_example)
   expect total(tab) == "$638,824.11"
   expect tab.texts(css("#confirmed .facts li"))[0] == "1/6 × $138,000 a year"
+  go_to(tab, "Recut budget")
+  expect person_months(tab, "project_years", "PI (calendar)") == ["2.00", "2.00", "2.00", "6.00"]
 }
 
 test "its waiting summer month stays a share, and says what it would be now" {

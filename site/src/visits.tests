@@ -6,8 +6,16 @@ import ./rules/budget { Budget }
 
 // A row of one of the two tables, with its label first.
 pub fn figures(tab: BrowserTab, table: Str, label: Str) -> List<Text> {
-  cells = tab.texts(css("#table-{table} tbody td"))
-  width = tab.count(css("#table-{table} thead th"))
+  row_of(tab, "table-{table}", label)
+}
+
+pub fn person_months(tab: BrowserTab, table: Str, label: Str = "Total person-months") -> List<Text> {
+  row_of(tab, "months-{table}", label)
+}
+
+fn row_of(tab: BrowserTab, id: Str, label: Str) -> List<Text> {
+  cells = tab.texts(css("#{id} tbody td"))
+  width = tab.count(css("#{id} thead th"))
   at = cells.find_where(cell => cell == label) else panic("there's no row called {label}")
   cells[at + 1..at + width]
 }

@@ -105,10 +105,11 @@ pub fn Budget.category_position(self, line: Line) -> Size? {
 
 // A line of pay is a yearly or monthly salary, in a category that's marked as pay.
 pub fn Budget.is_pay(self, line: Line) -> Bool {
-  claim result == (line.basis is :yearly | :monthly
-    and line.appointment != :no_salary
-    and @category_position(line) is some(found)
-    and @categories[found].is_pay)
+  claim result
+    == (line.basis is :yearly | :monthly
+      and line.appointment != :no_salary
+      and @category_position(line) is some(found)
+      and @categories[found].is_pay)
 
   position = @category_position(line) else return false
   @categories[position].is_pay and line.basis.is_paid_monthly() and line.appointment != :no_salary

@@ -5,7 +5,7 @@ import ./overhead { Charge }
 import ./tables { Heading, Table, exact_part, figure, is_true_to }
 
 // Every category has one row, and so does each confirmed line that's in one, and each of the sums.
-// There are no others.
+// A confirmed line of pay has another for its person-months. There are no others.
 pub spec fn has_every_row(headings: [Heading], budget: Budget) -> Bool {
   every heading: Heading {
     headings.count(other => other == heading)
@@ -17,6 +17,7 @@ spec fn should_have_a_row(heading: Heading, budget: Budget) -> Bool {
   match heading {
     :category(position) => position < budget.categories.size
     :line(position) => category_of(position, budget) is not none
+    :months_of(position) => is_confirmed_pay(position, budget)
     else => true
   }
 }
@@ -27,8 +28,12 @@ pub spec fn category_of(position: Size, budget: Budget) -> Size? {
   if line.is_confirmed { budget.category_position(line) } else { none }
 }
 
+spec fn is_confirmed_pay(position: Size, budget: Budget) -> Bool {
+  budget.lines.get(position) is some(line) and line.is_confirmed and budget.is_pay(line)
+}
+
 // Some of a table's rows.
-type Group = just(Heading) | categories | lines_under(Size)
+type Group = just(Heading) | categories | lines_under(Size) | lines_of_pay
 
 spec fn is_in(group: Group, heading: Heading, budget: Budget) -> Bool {
   match group {
@@ -36,6 +41,7 @@ spec fn is_in(group: Group, heading: Heading, budget: Budget) -> Bool {
     :categories => heading is :category(_)
     :lines_under(category) =>
       heading is :line(position) and category_of(position, budget) == some(category)
+    :lines_of_pay => heading is :months_of(_)
   }
 }
 
@@ -54,10 +60,14 @@ spec fn adds_up(column: Int, table: Table, budget: Budget) -> Bool {
   direct = down(:just(:direct), column, table, budget)
   overhead = down(:just(:overhead), column, table, budget)
   total = down(:just(:total), column, table, budget)
-  pay + benefits == direct and direct + overhead == total and every category: Size {
-    down(:lines_under(category), column, table, budget)
-      == down(:just(:category(category)), column, table, budget)
-  }
+  person_months = down(:just(:person_months), column, table, budget)
+  pay + benefits == direct
+    and direct + overhead == total
+    and down(:lines_of_pay, column, table, budget) == person_months
+    and every category: Size {
+      down(:lines_under(category), column, table, budget)
+        == down(:just(:category(category)), column, table, budget)
+    }
 }
 
 pub spec fn all_add_up(table: Table, budget: Budget) -> Bool {
@@ -86,10 +96,20 @@ pub spec fn has_rows_so_far(
   }
 }
 
+// These are the rows of person-months for the first few lines.
+pub spec fn has_pay_so_far(headings: [Heading], lines: Int, budget: Budget) -> Bool {
+  every heading: Heading {
+    is_there =
+      heading is :months_of(position) and position < lines and is_confirmed_pay(position, budget)
+    headings.count(other => other == heading) == if is_there { 1 } else { 0 }
+  }
+}
+
 pub spec fn is_filed(charge: Charge, budget: Budget) -> Bool {
   charge.entry.category < budget.categories.size
     and category_of(charge.entry.line, budget) == some(charge.entry.category)
     and budget.project.span().has(charge.entry.share.month)
+    and (charge.entry.share.person_months == 0 or is_confirmed_pay(charge.entry.line, budget))
 }
 
 // A charge can stand in just one of a group's rows.
@@ -98,6 +118,7 @@ spec fn home_of(charge: Charge, group: Group) -> Heading {
     :just(heading) => heading
     :categories => :category(charge.entry.category)
     :lines_under(_) => :line(charge.entry.line)
+    :lines_of_pay => :months_of(charge.entry.line)
   }
 }
 
@@ -106,6 +127,7 @@ spec fn part_in(group: Group, charge: Charge) -> Int {
     :just(heading) => exact_part(heading, charge)
     :categories => charge.entry.share.amount
     :lines_under(category) => exact_part(:category(category), charge)
+    :lines_of_pay => charge.entry.share.person_months
   }
 }
 

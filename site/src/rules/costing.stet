@@ -27,6 +27,8 @@ pub data Cost {
   quoted_as_of: Month?,
   appointment: Appointment = :twelve_months,
   effort: Effort? = none,
+  // Only a line of pay has person-months.
+  is_pay: Bool = false,
 }
 
 // With no months of effort, it's all of each month that the price is for.
@@ -57,7 +59,15 @@ pub data TooLarge {}
 
 // One month of one line, in cents. `price` is the line's price with the raises so far, `amount` is
 // this month's share at that price, and `unraised` is what the share would be with no raises.
-pub data Share { month: Int, price: Int, amount: Int, unraised: Int, benefits: Int }
+// `person_months` is in hundredths.
+pub data Share {
+  month: Int,
+  price: Int,
+  amount: Int,
+  unraised: Int,
+  benefits: Int,
+  person_months: Int,
+}
 
 pub fn Share.direct(self) -> Int { @amount + @benefits }
 
@@ -79,6 +89,7 @@ pub fn spread(cost: Cost, span: Span, raises: [Raise], benefits_rate: Percent) -
   amounts = monthly_amounts(cost, span, prices)
   unraised = monthly_amounts(cost, span, List.filled(prices.size, cost.price.units))
   benefits = monthly_benefits(amounts, benefits_rate)
+  person_months = monthly_effort(cost, span)
   prove prices == prices_over(span, cost, raises)
   prove List.filled(prices.size, cost.price.units) == prices_over(span, cost, [])
 
@@ -88,6 +99,7 @@ pub fn spread(cost: Cost, span: Span, raises: [Raise], benefits_rate: Percent) -
     amount: amounts[at],
     unraised: unraised[at],
     benefits: benefits[at],
+    person_months: person_months[at],
   })
 }
 
@@ -168,6 +180,25 @@ fn monthly_amounts(cost: Cost, span: Span, prices: [Int]) -> List<Int> {
   }
 
   money.shares(due, bottom)
+}
+
+fn monthly_effort(cost: Cost, span: Span) -> List<Int> {
+  proved require span.from < span.to
+  claim result.size == span.to - span.from
+  claim every count in 0..=result.size {
+    result[..count].sum() == exact_cost.effort_of_first(count, cost, span)
+  }
+
+  if not cost.is_pay { return List.filled(span.size(), 0) }
+  work = workload(cost.basis, cost.appointment, cost.effort, span)
+  top = 100 * cost.quantity.top * work.top
+  due = List.filled_by(span.size(), at => if work.season.has(span.from + at) {
+    i128(top)
+  } else {
+    0
+  })
+
+  money.shares(due, cost.quantity.bottom * work.bottom)
 }
 
 fn monthly_benefits(amounts: [Int], rate: Percent) -> List<Int> {

@@ -136,6 +136,16 @@ pub spec fn benefits_at(at: Int, cost: Cost, span: Span, prices: [Int], rate: Pe
     - nearest(cost_of_first(at, cost, span, prices) * rate.units, 10_000)
 }
 
+// The person-months in a line's first `count` months, in hundredths.
+pub spec fn effort_of_first(count: Int, cost: Cost, span: Span) -> Int {
+  if not cost.is_pay { return 0 }
+  nearest(
+    months_in(season_of(cost), span.from, count)
+      * (100 * cost.quantity.top * parts_worked(cost, span)),
+    cost.quantity.bottom * parts_to_a_month(cost, span),
+  )
+}
+
 pub spec fn is_right(share: Share, cost: Cost, span: Span, raises: [Raise], rate: Percent) -> Bool {
   at = share.month - span.from
   prices = prices_over(span, cost, raises)
@@ -143,6 +153,7 @@ pub spec fn is_right(share: Share, cost: Cost, span: Span, raises: [Raise], rate
     and share.amount == amount_at(at, cost, span, prices)
     and share.unraised == amount_at(at, cost, span, prices_over(span, cost, []))
     and share.benefits == benefits_at(at, cost, span, prices, rate)
+    and share.person_months == effort_of_first(at + 1, cost, span) - effort_of_first(at, cost, span)
 }
 
 // There's a share for each month of the span, in order, and each is right to the cent.

@@ -24,6 +24,7 @@ pub fn misfit(line: Line, calendar: Calendar) -> Misfit? {
   people = if line.appointment == :no_salary { quantity.one } else { line.quantity }
   bottom = people.bottom * work.bottom
   :unfit(
-    money.rounded(asked * people.top * 100, bottom) - money.rounded(worked * people.top * 100, bottom)
+    money.rounded(asked * people.top * 100, bottom)
+      - money.rounded(worked * people.top * 100, bottom)
   )
 }

@@ -35,7 +35,14 @@ pub fn Funder.categories(self) -> List<Category> {
         gets_raises: true,
         is_pay: true,
       },
-      Category { id: 3, name: "Students", keywords: students, benefits: 8, gets_raises: true, is_pay: true },
+      Category {
+        id: 3,
+        name: "Students",
+        keywords: students,
+        benefits: 8,
+        gets_raises: true,
+        is_pay: true,
+      },
       Category { id: 4, name: "Equipment", keywords: equipment, overhead: :excluded },
       Category { id: 5, name: "Travel", keywords: travel },
       Category { id: 6, name: "Supplies", keywords: supplies },
@@ -52,7 +59,13 @@ pub fn Funder.categories(self) -> List<Category> {
         gets_raises: true,
         is_pay: true,
       },
-      Category { id: 2, name: "Stipends", keywords: "stipend, {students}", gets_raises: true, is_pay: true },
+      Category {
+        id: 2,
+        name: "Stipends",
+        keywords: "stipend, {students}",
+        gets_raises: true,
+        is_pay: true,
+      },
       Category {
         id: 3,
         name: "Research costs",

@@ -32,6 +32,7 @@ spec fn cost_of(line: Line, price: Dollars, budget: Budget) -> Cost {
     quoted_as_of: budget.pay_quoted_as_of,
     appointment: line.appointment,
     effort: line.effort,
+    is_pay: budget.is_pay(line),
   }
 }
 
@@ -82,6 +83,7 @@ fn shares_in(span: Span, line: Line, category: Category, budget: Budget) -> List
     quoted_as_of: budget.pay_quoted_as_of,
     appointment: line.appointment,
     effort: line.effort,
+    is_pay: budget.is_pay(line),
   }
 
   costing.spread(
@@ -230,6 +232,23 @@ proof fn each_month_once(shares: [Share], first: Int, month: Int) {
 pub fn charged_amount(line: Line, budget: Budget) -> Int {
   shares = shares_of(line, budget) catch _ { return 0 }
   shares.filter(share => budget.project.span().has(share.month)).sum(share => share.amount)
+}
+
+// The person-months that fall before or after the project, in hundredths.
+pub fn effort_outside(line: Line, budget: Budget) -> Int {
+  claim if shares_of(line, budget) returns shares {
+    result
+      == shares.sum(share => if 0 <= share.month - budget.project.start < budget.project.months {
+        0
+      } else {
+        share.person_months
+      })
+  }
+
+  shares = shares_of(line, budget) catch _ { return 0 }
+  shares
+    .filter(share => not budget.project.span().has(share.month))
+    .sum(share => share.person_months)
 }
 
 // What keeps some or all of a confirmed line out of the tables.

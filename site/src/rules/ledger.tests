@@ -101,6 +101,7 @@ test "each month of each line matches the model to the cent, and is near its unr
       month: share.month,
       amount: share.amount,
       benefits: share.benefits,
+      person_months: share.person_months,
     }) == model.costs_of(item, budget)
 
     for at in budget.project.start..budget.project.span().to {

@@ -6,7 +6,7 @@ import ./seasons { Season }
 import ./terms { Portion, Term }
 import ./timing { Point }
 
-pub data Paid { month: Int, amount: Int, benefits: Int }
+pub data Paid { month: Int, amount: Int, benefits: Int, person_months: Int }
 
 fn nearest(top: i128, bottom: Int) -> Int {
   Int(top / bottom + if top % bottom * 2 >= bottom { 1 } else { 0 })
@@ -98,6 +98,13 @@ pub fn worked_in(month: Int, line: Line, budget: Budget) -> (Int, Int) {
   (if is_in(effort.season, month) { min(Int(effort.months.top), bottom) } else { 0 }, bottom)
 }
 
+pub fn is_pay(line: Line, budget: Budget) -> Bool {
+  line.is_confirmed
+    and line.basis is :yearly | :monthly
+    and line.appointment != :no_salary
+    and budget.categories.any(it => line.category_id == it.id and it.is_pay)
+}
+
 // What's paid for a line in each of its months that's inside the project.
 pub fn costs_of(line: Line, budget: Budget) -> List<Paid> {
   category = budget.categories.first_where(it => line.category_id == it.id) else return []
@@ -107,6 +114,7 @@ pub fn costs_of(line: Line, budget: Budget) -> List<Paid> {
   (first, last) = months_of(line, budget)
   (top, bottom) = (Int(line.quantity.top), Int(line.quantity.bottom))
   var costs = List<Paid>(), owed: i128 = 0, paid = 0, benefits_paid = 0
+  var time: i128 = 0, months_counted = 0
   for month in first..=last {
     var price = quoted.units
     if category.gets_raises and line.basis != :total {
@@ -130,8 +138,11 @@ pub fn costs_of(line: Line, budget: Budget) -> List<Paid> {
     paid += amount
     benefits = nearest(i128(paid) * category.benefits.units, 10_000) - benefits_paid
     benefits_paid += benefits
+    if is_pay(line, budget) { time += top * worked }
+    person_months = nearest(100 * time, bottom * whole) - months_counted
+    months_counted += person_months
     if budget.project.start <= month <= last_month(budget) {
-      costs.push(Paid { month, amount, benefits })
+      costs.push(Paid { month, amount, benefits, person_months })
     }
   }
 
@@ -193,7 +204,22 @@ fn column_until(month: Int, costs: [List<Paid>], budget: Budget) -> List<Int> {
   benefits = costs.sum(own => sum_until(month, own, paid => paid.benefits))
   direct = costs.sum(own => sum_until(month, own, paid => paid.amount)) + benefits
   overhead = overhead_until(month, costs, budget)
-  column + [benefits, direct, eligible_until(month, costs, budget), overhead, direct + overhead]
+  column.append([
+    benefits,
+    direct,
+    eligible_until(month, costs, budget),
+    overhead,
+    direct + overhead,
+  ])
+
+  var person_months = List<Int>()
+  for at, line in budget.lines {
+    if is_pay(line, budget) {
+      person_months.push(sum_until(month, costs[at], paid => paid.person_months))
+    }
+  }
+
+  column + person_months + [person_months.sum()]
 }
 
 // The rows of a table whose years each begin in this month of the year, counted from 0.

@@ -7,7 +7,24 @@ import ./overhead { Charge }
 import ./periods { Cut, Period }
 
 // What a row adds up. A line or a category is given by its position, and leaves out benefits.
-pub type Heading = line(Size) | category(Size) | benefits | direct | eligible | overhead | total
+// `months_of` is the person-months of one line of pay, and `person_months` is those of them all.
+pub type Heading =
+  | line(Size)
+  | category(Size)
+  | benefits
+  | direct
+  | eligible
+  | overhead
+  | total
+  | months_of(Size)
+  | person_months
+
+// A figure is in hundredths of one of these.
+pub type Unit = dollars | person_months
+
+pub fn Heading.unit(self) -> Unit {
+  if self is :months_of(_) | :person_months { :person_months } else { :dollars }
+}
 
 pub fn Heading.part_of(self, charge: Charge) -> Int {
   share = charge.entry.share
@@ -19,6 +36,8 @@ pub fn Heading.part_of(self, charge: Charge) -> Int {
     :eligible => charge.eligible
     :overhead => charge.overhead
     :total => share.direct() + charge.overhead
+    :months_of(position) => if charge.entry.line == position { share.person_months } else { 0 }
+    :person_months => share.person_months
   }
 }
 
@@ -32,6 +51,8 @@ pub spec fn exact_part(heading: Heading, charge: Charge) -> Int {
     :eligible => charge.eligible
     :overhead => charge.overhead
     :total => share.amount + share.benefits + charge.overhead
+    :months_of(position) => if charge.entry.line == position { share.person_months } else { 0 }
+    :person_months => share.person_months
   }
 }
 
@@ -55,8 +76,15 @@ pub fn Tables.by(self, cut: Cut) -> read Table {
   }
 }
 
-// The last row is always the total.
-pub fn Table.total_row(self) -> read Row { @rows[@rows.size - 1] }
+pub fn Table.total_row(self) -> read Row {
+  @rows.first_where(row => row.heading is :total) else panic("every table has a total")
+}
+
+// With no line of pay, there are no person-months to show, and so no total of them.
+pub fn Table.rows_in(self, unit: Unit) -> List<Row> {
+  if unit == :person_months and not @rows.any(row => row.heading is :months_of(_)) { return [] }
+  @rows.filter(row => row.heading.unit() == unit)
+}
 
 // Each cell is what was charged in its months, and a row's cells add up to all that was charged.
 pub spec fn is_true_to(table: Table, charges: [Charge]) -> Bool {
@@ -74,8 +102,11 @@ pub fn tables_of(budget: Budget) -> Tables {
   spec project_rows = result.by_project_year.rows
   spec fiscal_rows = result.by_fiscal_year.rows
 
-  // Both tables add up to the same total, to the cent, and so does each of their other rows.
-  claim project_rows.size == fiscal_rows.size and project_rows.last()?.heading == some(:total)
+  // Both tables add up to the same total, to the cent, and so does each of their other rows,
+  // of money and of person-months.
+  claim project_rows.size == fiscal_rows.size
+  claim project_rows.any(row => row.heading == :total)
+  claim project_rows.any(row => row.heading == :person_months)
   claim every at in 0..project_rows.size {
     project_rows[at].heading == fiscal_rows[at].heading
       and project_rows[at].cells.sum() == fiscal_rows[at].cells.sum()
@@ -110,7 +141,7 @@ pub fn tables_of(budget: Budget) -> Tables {
 
 // Every category has a row, even an empty one, since a funder's form asks for them all.
 fn headings_of(budget: Budget) -> List<Heading> {
-  claim result.last() == some(:total) and columns.has_every_row(result, budget)
+  claim result.has(:total) and result.has(:person_months) and columns.has_every_row(result, budget)
 
   var headings = List<Heading>()
   for position in 0..budget.categories.size {
@@ -126,7 +157,23 @@ fn headings_of(budget: Budget) -> List<Heading> {
     }
   }
 
-  headings + [:benefits, :direct, :eligible, :overhead, :total]
+  headings
+    + [:benefits, :direct, :eligible, :overhead, :total]
+    + lines_of_pay(budget)
+    + [:person_months]
+}
+
+fn lines_of_pay(budget: Budget) -> List<Heading> {
+  claim columns.has_pay_so_far(result, budget.lines.size, budget)
+
+  var headings = List<Heading>()
+  for at, line in budget.lines {
+    invariant columns.has_pay_so_far(headings, at, budget)
+
+    if line.is_confirmed and budget.is_pay(line) { headings.push(:months_of(at)) }
+  }
+
+  headings
 }
 
 fn table_of(charges: [Charge], headings: [Heading], budget: Budget, cut: Cut) -> Table {

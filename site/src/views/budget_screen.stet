@@ -3,6 +3,7 @@ import icons { Icon }
 import ../desk
 import ../downloads
 import ../rules/periods { Cut }
+import ../rules/tables { Unit }
 import ../writing/gaps { gaps_in }
 import ./explainer { Explainer }
 import ./slip_panel { SlipPanel }
@@ -26,7 +27,9 @@ pub view BudgetScreen() {
     <p class="tap-hint muted">"Tap any figure to see its working."</p>
     <div class="beside tables">
       <div class="stack">
-        for cut in Cut.all { <YearTable cut={cut} shows_lines={@shows_lines}/> }
+        for unit in Unit.all {
+          for cut in Cut.all { <YearTable cut={cut} unit={unit} shows_lines={@shows_lines}/> }
+        }
       </div>
       <Explainer/>
     </div>

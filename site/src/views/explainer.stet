@@ -3,7 +3,7 @@ import icons { Icon }
 import ../desk
 import ../rules/money
 import ../rules/periods { Cut }
-import ../rules/tables { Heading }
+import ../rules/tables { Heading, Unit }
 import ../writing/explanation { Part, explain }
 import ../writing/labels
 
@@ -19,7 +19,7 @@ pub fn pick(cell: Cell) { @last_picked = cell }
 
 fn exists(cell: Cell) -> Bool {
   table = desk.tables.by(cell.cut)
-  table.rows.any(row => row.heading == cell.heading) and (cell.year else 0) < table.periods.size
+  table.rows_in(cell.heading.unit()).any(row => row.heading == cell.heading) and (cell.year else 0) < table.periods.size
 }
 
 pub view Explainer() {
@@ -36,7 +36,7 @@ pub view Explainer() {
     <header aria-live="polite">
       <p class="period">{labels.period_text(@period, desk.budget)}</p>
       <h2>{@found.title}</h2>
-      <p class="amount">{money.text(@found.cents)}</p>
+      <p class="amount">{labels.amount_text(@found.amount, @found.unit)}</p>
     </header>
     if @picked is not none {
       <button
@@ -48,7 +48,7 @@ pub view Explainer() {
       </button>
     }
     <p class="summary">{@found.summary}</p>
-    <Parts parts={@found.parts}/>
+    <Parts parts={@found.parts} unit={@found.unit}/>
     if @picked is none {
       <p class="hint">
         <Icon name={icons.mouse_pointer_click}/>"Pick any figure in the tables to see its working."
@@ -57,10 +57,10 @@ pub view Explainer() {
   </aside>
 }
 
-pub view Parts(parts: List<Part>, is_signed: Bool = false) {
+pub view Parts(parts: List<Part>, unit: Unit = :dollars, is_signed: Bool = false) {
   <ul class="parts">
     for at, part in parts key at {
-      amount = if is_signed { money.signed_text(part.cents) } else { money.text(part.cents) }
+      amount = if is_signed { money.signed_text(part.amount) } else { labels.amount_text(part.amount, unit) }
       <li>
         <div class="part"><span>{part.label}</span>" "<b>{amount}</b></div>
         for index, note in part.notes key index { <p class="note">{note}</p> }

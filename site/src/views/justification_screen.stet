@@ -3,7 +3,6 @@ import icons { Icon }
 import widgets/toasts
 import ../desk
 import ../downloads
-import ../rules/money
 import ../rules/periods { Period }
 import ../writing/justification
 import ../writing/labels
@@ -50,9 +49,9 @@ pub view JustificationScreen() {
       if @sections.is_empty() { <p class="empty">"Nothing is charged in these months."</p> }
       for at, section in @sections key at {
         <section>
-          <h3><span>{section.title}</span>" "<span>{money.text(section.cents)}</span></h3>
+          <h3><span>{section.title}</span>" "<span>{labels.amount_text(section.amount, section.unit)}</span></h3>
           <p>{section.summary}</p>
-          <Parts parts={section.parts}/>
+          <Parts parts={section.parts} unit={section.unit}/>
         </section>
       }
     </article>

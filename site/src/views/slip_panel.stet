@@ -32,7 +32,7 @@ pub view SlipPanel() {
       </div>
     } else {
       <p class="change">
-        if found.cents == 0 { "No change" } else { {money.signed_text(found.cents)} }
+        if found.amount == 0 { "No change" } else { {money.signed_text(found.amount)} }
       </p>
       <p class="muted">{found.summary}</p>
       <Parts parts={found.parts} is_signed={true}/>

@@ -1,10 +1,10 @@
-// One of the two tables.
+// One of the two tables, or its person-months.
 import fields
 import extra/data_table
 import ../desk
 import ../rules/money
 import ../rules/periods { Cut, Period }
-import ../rules/tables { Heading }
+import ../rules/tables { Heading, Unit }
 import ../writing/labels
 import ./explainer { Cell }
 
@@ -17,26 +17,32 @@ table row_class(heading: Heading) -> Literal {
   :category(_) or :benefits or :overhead => "row-cost"
   :direct                                => "row-subtotal"
   :eligible                              => "row-aside"
-  :total                                 => "row-total"
+  :total or :person_months => "row-total"
+  :months_of(_) => "row-cost"
 }
 
-pub view YearTable(cut: Cut, shows_lines: Bool) {
+pub view YearTable(cut: Cut, unit: Unit, shows_lines: Bool) {
   live source = desk.tables.by(cut)
+  live rows = @source.rows_in(unit)
+  live title = labels.table_title(cut, unit)
   live years = @source.periods + [periods.whole_project(desk.budget)]
   live lines = List
-    .filled_by(@source.rows.size, position => TableLine {
+    .filled_by(@rows.size, position => TableLine {
       position,
-      label: labels.heading_text(@source.rows[position].heading, desk.budget),
-      amounts: @source.rows[position].cells + [@source.rows[position].total],
+      label: labels.heading_text(@rows[position].heading, desk.budget),
+      amounts: @rows[position].cells + [@rows[position].total],
     })
-    .filter(line => shows_lines or @source.rows[line.position].heading is not :line(_))
-  live columns = [data_table.column("label", "Category", sortable: false, cell_class: "wrap")]
+    .filter(line => shows_lines or @rows[line.position].heading is not :line(_))
+  live row_kind: Text = if unit == :dollars { "Category" } else { "Line and season" }
+  live columns = [data_table.column("label", @row_kind, sortable: false, cell_class: "wrap")]
     + @years.map(column_for)
   live table = data_table.table(@lines, line => "{line.position}", @columns, is_paged: false)
 
-  <section class="panel year-table" id="table-{cut.name}">
-    <h2>{cut.label}</h2>
-    <data_table.Table table={@table} label={cut.label} cards={false} class="pin-first">
+  if @rows.is_empty() { return }
+
+  <section class="panel year-table" id="{if unit == :dollars { "table" } else { "months" }}-{cut.name}">
+    <h2>{@title}</h2>
+    <data_table.Table table={@table} label={@title} cards={false} class="pin-first">
       view header(index, column) {
         if @years.first_where(year => year.name == column.field) is some(year) {
           <th scope="col" class="year">{year.name} <small>{year.span.text()}</small></th>
@@ -48,14 +54,14 @@ pub view YearTable(cut: Cut, shows_lines: Bool) {
       view body() {
         for index, position in @table.positions key position {
           row = @table.row_at(position) else continue
-          heading = @source.rows.get(row.record.position)?.heading else continue
+          heading = @rows.get(row.record.position)?.heading else continue
           <data_table.TableRow table={@table} index={index} row={row} class={row_class(heading)}>
             view cell(line, field) {
               if @years.find_where(year => year.name == field) is some(at) {
-                cents = line.amounts.get(at) else return
+                amount = line.amounts.get(at) else return
                 year = if at < @source.periods.size { some(Int(at)) } else { none }
                 <Figure
-                  cents={cents}
+                  amount={amount}
                   cell={Cell { cut, heading, year }}
                   name="{line.label}, {field}"
                 />
@@ -74,13 +80,13 @@ fn column_for(year: Period) -> data_table.Column {
   data_table.column(year.name, year.name, sortable: false, numeric: true, has_data: false)
 }
 
-view Figure(cents: Int, cell: Cell, name: Str) {
+view Figure(amount: Int, cell: Cell, name: Str) {
   <button
     class="plain figure"
-    aria-label="{name}: {money.text(cents)}"
+    aria-label="{name}: {labels.amount_text(amount, cell.heading.unit())}"
     aria-pressed={explainer.picked == cell}
     on.click={explainer.pick(cell)}
   >
-    if cents == 0 { "–" } else { {money.plain_text(cents)} }
+    if amount == 0 { "–" } else { {money.plain_text(amount)} }
   </button>
 }

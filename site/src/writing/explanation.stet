@@ -4,22 +4,29 @@ import ../rules/money
 import ../rules/months { Span }
 import ../rules/overhead { Charge }
 import ../rules/seasons { Effort }
-import ../rules/tables { Heading }
+import ../rules/tables { Heading, Unit }
 import ./labels
 
-pub data Part { label: Text, cents: Int, notes: List<Text> = [] }
+pub data Part { label: Text, amount: Int, notes: List<Text> = [] }
 
-// The parts add up to the figure.
-pub data Explanation { title: Text, cents: Int, summary: Text, parts: List<Part> }
+// The parts add up to the figure. Each amount is in hundredths of the unit.
+pub data Explanation {
+  title: Text,
+  amount: Int,
+  summary: Text,
+  parts: List<Part>,
+  unit: Unit = :dollars,
+}
 
 pub fn explain(heading: Heading, span: Span, all_charges: [Charge], budget: Budget) -> Explanation {
   charges = all_charges.filter(charge => span.has(charge.entry.share.month))
-  cents = sum(charges, heading)
+  amount = sum(charges, heading)
   Explanation {
     title: labels.heading_text(heading, budget),
-    cents,
+    amount,
     summary: summary(heading, charges, budget),
-    parts: parts(heading, charges, budget).filter(part => part.cents != 0),
+    parts: parts(heading, charges, budget).filter(part => part.amount != 0),
+    unit: heading.unit(),
   }
 }
 
@@ -33,7 +40,13 @@ fn in_category(charges: [Charge], position: Size) -> List<Charge> {
 
 fn summary(heading: Heading, charges: [Charge], budget: Budget) -> Text {
   if sum(charges, heading) == 0
-      and heading is :line(_) | :category(_) | :benefits | :direct | :total {
+      and heading is :line(_)
+        | :category(_)
+        | :benefits
+        | :direct
+        | :total
+        | :months_of(_)
+        | :person_months {
     return "Nothing is charged here in these months."
   }
 
@@ -51,6 +64,8 @@ fn summary(heading: Heading, charges: [Charge], budget: Budget) -> Text {
     :overhead =>
       percentage_text(budget.overhead_rate, eligible, "that's eligible", sum(charges, :overhead))
     :total => "The total is the direct costs, plus overhead on the part of them that's eligible."
+    :months_of(_) | :person_months =>
+      "These are person-months. Each line's running total is rounded to a hundredth."
   }
 }
 
@@ -75,24 +90,30 @@ fn parts(heading: Heading, charges: [Charge], budget: Budget) -> List<Part> {
     :line(at) => [line_part(at, charges, budget)]
     :category(at) => {
       own = in_category(charges, at)
-      Set.of(own.map(charge => charge.entry.line))
-        .keys()
-        .sorted()
-        .map(line => line_part(line, own, budget))
+      lines_in(own).map(line => line_part(line, own, budget))
     }
     :benefits => each_category(charges, budget, (category, own) => [benefits_part(category, own)])
     :direct => each_category(charges, budget, (category, own) => [
-      Part { label: category.name, cents: own.sum(charge => charge.entry.share.amount) },
-    ]) + [Part { label: "Benefits", cents: sum(charges, :benefits) }]
-    :eligible => [Part { label: "Direct costs", cents: sum(charges, :direct) }]
+      Part { label: category.name, amount: own.sum(charge => charge.entry.share.amount) },
+    ]) + [Part { label: "Benefits", amount: sum(charges, :benefits) }]
+    :eligible => [Part { label: "Direct costs", amount: sum(charges, :direct) }]
       + each_category(charges, budget, (category, own) => deductions(category, own, budget))
     :overhead => each_category(charges, budget, (category, own) => [overhead_part(category, own)])
     :total => [Heading.direct, :overhead].map(row => Part {
       label: labels.heading_text(row, budget),
-      cents: sum(charges, row),
+      amount: sum(charges, row),
       notes: [summary(row, charges, budget)],
     })
+    :months_of(at) => [months_part(at, charges, budget)]
+    :person_months => {
+      worked = charges.filter(charge => charge.entry.share.person_months > 0)
+      lines_in(worked).map(line => months_part(line, charges, budget))
+    }
   }
+}
+
+fn lines_in(charges: [Charge]) -> List<Size> {
+  Set.of(charges.map(charge => charge.entry.line)).keys().sorted()
 }
 
 fn each_category(
@@ -110,11 +131,11 @@ fn each_category(
 
 fn benefits_part(category: Category, charges: [Charge]) -> Part {
   pay = charges.sum(charge => charge.entry.share.amount)
-  cents = sum(charges, :benefits)
+  amount = sum(charges, :benefits)
   Part {
     label: category.name,
-    cents,
-    notes: [percentage_text(category.benefits, pay, "in pay", cents)],
+    amount,
+    notes: [percentage_text(category.benefits, pay, "in pay", amount)],
   }
 }
 
@@ -122,7 +143,7 @@ fn overhead_part(category: Category, charges: [Charge]) -> Part {
   with_benefits = if sum(charges, :benefits) > 0 { ", benefits included" } else { "" }
   Part {
     label: category.name,
-    cents: sum(charges, :overhead),
+    amount: sum(charges, :overhead),
     notes: ["On {money.text(sum(charges, :eligible))}{with_benefits}."],
   }
 }
@@ -130,15 +151,15 @@ fn overhead_part(category: Category, charges: [Charge]) -> Part {
 // What a category takes off the direct costs, before overhead is charged.
 fn deductions(category: Category, charges: [Charge], budget: Budget) -> List<Part> {
   :capped(cap) = category.overhead else {
-    cents = sum(charges, :eligible) - sum(charges, :direct)
-    return [Part { label: category.name, cents, notes: ["Excluded from overhead."] }]
+    amount = sum(charges, :eligible) - sum(charges, :direct)
+    return [Part { label: category.name, amount, notes: ["Excluded from overhead."] }]
   }
 
   var found = List<Part>()
   for _, own in charges.group_by(charge => charge.entry.payee) {
     found.push(Part {
       label: budget.lines[own[0].entry.line].payee_name(),
-      cents: sum(own, :eligible) - sum(own, :direct),
+      amount: sum(own, :eligible) - sum(own, :direct),
       notes: [
         "The part above its first {money.short_text(cap.units)}, counting from the project's start.",
       ],
@@ -177,7 +198,7 @@ fn line_part(position: Size, all_charges: [Charge], budget: Budget) -> Part {
     notes.push("It counts toward the cap for “{line.payee_name()}”.")
   }
 
-  Part { label: line.name, cents: sum(charges, :line(position)), notes }
+  Part { label: line.name, amount: sum(charges, :line(position)), notes }
 }
 
 // Some months of a line that are all at one price.
@@ -221,4 +242,21 @@ fn months_pay_text(price: Int, line: Line) -> Text {
   pay = money.short_text(money.rounded(price, line.appointment.months))
   part = if line.appointment == :nine_months { "a ninth" } else { "a twelfth" }
   "{pay} a month, {part} of {money.short_text(price)}"
+}
+
+fn months_part(position: Size, charges: [Charge], budget: Budget) -> Part {
+  line = budget.lines[position]
+  work = line.workload(budget.calendar())
+  count = charges.count(
+    charge => charge.entry.line == position and work.season.has(charge.entry.share.month)
+  )
+  each = labels.exact_text(line.quantity.top * work.top, line.quantity.bottom * work.bottom)
+  var notes = List<Text>()
+  if line.effort is some(effort) { notes.push(effort_sentence(effort, line, budget)) }
+  notes.push("It has {count.with_noun("{work.season.name} month")} here, at {each} × full time.")
+  Part {
+    label: labels.heading_text(:months_of(position), budget),
+    amount: sum(charges, :months_of(position)),
+    notes,
+  }
 }

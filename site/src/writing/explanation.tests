@@ -19,7 +19,7 @@ fn words(heading: Heading, year: Int) -> List<Text> {
   found =
     explain(heading, Cut.project_years.year_span(budget, year - 1), ledger.recut(budget), budget)
   [found.summary]
-    + found.parts.flat_map(part => ["{part.label} {money.short_text(part.cents)}"] + part.notes)
+    + found.parts.flat_map(part => ["{part.label} {money.short_text(part.amount)}"] + part.notes)
 }
 
 test "pay is explained a price at a time" {
@@ -80,8 +80,8 @@ test "every figure in both tables is the sum of the parts that explain it" (sket
     for row in table.rows {
       for at, period in table.periods {
         found = explain(row.heading, period.span, tables.charges, budget)
-        expect found.cents == row.cells[at]
-        expect found.parts.sum(part => part.cents) == row.cells[at]
+        expect found.amount == row.cells[at]
+        expect found.parts.sum(part => part.amount) == row.cells[at]
       }
     }
   }

@@ -18,7 +18,7 @@ pub fn all_periods(budget: Budget) -> List<Period> {
 // A category with nothing in it needs no justifying.
 pub fn sections(period: Period, tables: Tables, budget: Budget) -> List<Explanation> {
   tables.by_project_year.rows
-    .filter(row => row.heading is not :line(_))
+    .filter(row => row.heading is not :line(_) | :months_of(_))
     .map(row => explain(row.heading, period.span, tables.charges, budget))
     .filter(section => not section.parts.is_empty())
 }
@@ -51,9 +51,17 @@ pub fn as_text(covered: [Period], tables: Tables, budget: Budget) -> Text {
   for period in covered {
     lines.append(["", labels.period_text(period, budget).upper_ascii()])
     for section in sections(period, tables, budget) {
-      lines.append(["", "{section.title}: {money.text(section.cents)}", section.summary])
+      lines.append([
+        "",
+        "{section.title}: {labels.amount_text(section.amount, section.unit)}",
+        section.summary,
+      ])
       for part in section.parts {
-        lines.push((["- {part.label}: {money.text(part.cents)}."] + part.notes).join(" "))
+        lines.push(
+          (["- {part.label}: {labels.amount_text(part.amount, section.unit)}."] + part.notes).join(
+            " "
+          )
+        )
       }
     }
   }

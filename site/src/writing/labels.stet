@@ -1,10 +1,10 @@
 // What rows are called, on the page and in what's exported.
 import ../rules/budget { Budget, Line }
 import ../rules/money
-import ../rules/periods { Period }
+import ../rules/periods { Cut, Period }
 import ../rules/quantity { Quantity }
 import ../rules/seasons { Effort, Season }
-import ../rules/tables { Heading }
+import ../rules/tables { Heading, Unit }
 
 pub fn heading_text(heading: Heading, budget: Budget) -> Text {
   match heading {
@@ -15,7 +15,20 @@ pub fn heading_text(heading: Heading, budget: Budget) -> Text {
     :eligible => "Eligible for overhead"
     :overhead => "Overhead at {money.percent_text(budget.overhead_rate)}"
     :total => "Total"
+    :months_of(position) => {
+      line = budget.lines[position]
+      "{line.name} ({line.workload(budget.calendar()).season.name})"
+    }
+    :person_months => "Total person-months"
   }
+}
+
+pub fn table_title(cut: Cut, unit: Unit) -> Text {
+  if unit == :dollars { cut.label } else { "Person-months {cut.label.lower_ascii()}" }
+}
+
+pub fn amount_text(hundredths: Int, unit: Unit) -> Text {
+  if unit == :dollars { money.text(hundredths) } else { money.plain_text(hundredths) }
 }
 
 pub fn price_text(how_many: Quantity, cents: Int) -> Text {

@@ -44,8 +44,20 @@ pub table obstacle_text(obstacle: Obstacle) -> Str {
 
 // All that keeps any of a line out of the tables, given its omission.
 pub fn warnings(line: Line, omission: Omission?, budget: Budget) -> List<Text> {
-  misfit = if omission is some(:blocked(_)) { none } else { misfit_text(line, budget.calendar()) }
-  [omission.map(omission_text), misfit].filter_map(text => text)
+  if omission is some(:blocked(obstacle)) { return [Text(obstacle_text(obstacle))] }
+  [
+    omission.map(omission_text),
+    effort_outside_text(line, budget),
+    misfit_text(line, budget.calendar()),
+  ].filter_map(text => text)
+}
+
+// A share's months are just those of the line, so its amount says enough.
+fn effort_outside_text(line: Line, budget: Budget) -> Text? {
+  if line.effort is none { return none }
+  hundredths = ledger.effort_outside(line, budget)
+  if hundredths == 0 { return none }
+  "{money.plain_text(hundredths)} person-months of its effort fall outside the project."
 }
 
 fn misfit_text(line: Line, calendar: Calendar) -> Text? {

@@ -16,20 +16,20 @@ pub fn explain_slip(budget: Budget, charges: [Charge]) -> Explanation {
   (was, now) = (direct_by_line(planned_charges, budget), direct_by_line(charges, budget))
   lines = List.filled_by(budget.lines.size, at => Part {
     label: budget.lines[at].name,
-    cents: now[at] - was[at],
+    amount: now[at] - was[at],
     notes: [reason(budget.lines[at], planned, budget)],
   })
 
   overhead = Part {
     label: "Overhead",
-    cents: sum(charges, :overhead) - sum(planned_charges, :overhead),
+    amount: sum(charges, :overhead) - sum(planned_charges, :overhead),
   }
 
   Explanation {
     title: distance_text(budget.project.start - budget.planned_start),
-    cents: sum(charges, :total) - sum(planned_charges, :total),
+    amount: sum(charges, :total) - sum(planned_charges, :total),
     summary: "From {months.long_text(budget.planned_start)} the total was {money.text(sum(planned_charges, :total))}.",
-    parts: (lines + [overhead]).filter(part => part.cents != 0),
+    parts: (lines + [overhead]).filter(part => part.amount != 0),
   }
 }
 

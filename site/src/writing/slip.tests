@@ -10,8 +10,8 @@ fn words(start: months.Month) -> List<Text> {
   ]).starting(start)
 
   found = explain_slip(budget, ledger.recut(budget))
-  [found.title, money.signed_text(found.cents)] + found.parts.map(
-    part => "{part.label} {money.signed_text(part.cents)} {part.notes.join("")}".trim()
+  [found.title, money.signed_text(found.amount)] + found.parts.map(
+    part => "{part.label} {money.signed_text(part.amount)} {part.notes.join("")}".trim()
   )
 }
 
@@ -35,5 +35,5 @@ expect words(month(2027, 8))[..3]
 test "the parts of a slip add up to the change in the total" (sketch: Sketch) {
   budget = sketch.budget()
   found = explain_slip(budget, ledger.recut(budget))
-  expect found.parts.sum(part => part.cents) == found.cents
+  expect found.parts.sum(part => part.amount) == found.amount
 }
