@@ -68,7 +68,8 @@ fn expect_figures(tab: BrowserTab, budget: Budget) {
   tables = tables_of(budget)
   rows = model.by_project_year(budget)
   pay_count = budget.lines.count(line => model.is_pay(line, budget))
-  expect total(tab) == money.text(rows[rows.size - pay_count - 2].sum())
+  below_total = pay_count + if budget.salary_cap is none { 1 } else { 2 }
+  expect total(tab) == money.text(rows[rows.size - below_total - 1].sum())
   expect tab.texts(css("#confirmed .cost"))
     == budget.lines
       .filter(line => line.is_confirmed and edits.obstacle(line, budget) is none)

@@ -126,6 +126,7 @@ fn make_an_entry(edit budget: Budget, part: Str) {
     "category" => budget.categories[0].benefits = 41
     "raise" => budget.raises.clear()
     "quoted month" => budget.pay_quoted_as_of = month(2025, 5)
+    "salary cap" => budget.salary_cap = 228_000
     "usual pay" => budget.pay_scale[0].pay = 48_000
     "line" => budget.lines.push(example.budget().lines[0])
     else => panic("a budget has no such part")
@@ -141,6 +142,7 @@ test "the page asks just when replacing the budget would lose an entry" {
     "category",
     "raise",
     "quoted month",
+    "salary cap",
     "usual pay",
     "line",
   )

@@ -84,6 +84,8 @@ pub data Budget {
   raises: List<Raise> = [],
   // Only raises after this month apply. A budget from before there was one gets them all.
   pay_quoted_as_of: Month? = none,
+  // The most that's charged for a twelve-month salary, on a line of pay.
+  salary_cap: Dollars? = none,
   pay_scale: List<UsualPay> = [],
   lines: List<Line> = [],
 }

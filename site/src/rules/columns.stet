@@ -5,7 +5,8 @@ import ./overhead { Charge }
 import ./tables { Heading, Table, exact_part, figure, is_true_to }
 
 // Every category has one row, and so does each confirmed line that's in one, and each of the sums.
-// A confirmed line of pay has another for its person-months. There are no others.
+// A confirmed line of pay has another for its person-months, and with a salary cap there's one
+// for the pay above it. There are no others.
 pub spec fn has_every_row(headings: [Heading], budget: Budget) -> Bool {
   every heading: Heading {
     headings.count(other => other == heading)
@@ -17,6 +18,7 @@ spec fn should_have_a_row(heading: Heading, budget: Budget) -> Bool {
   match heading {
     :category(position) => position < budget.categories.size
     :line(position) => category_of(position, budget) is not none
+    :above_cap => budget.salary_cap is not none
     :months_of(position) => is_confirmed_pay(position, budget)
     else => true
   }
@@ -109,6 +111,7 @@ pub spec fn is_filed(charge: Charge, budget: Budget) -> Bool {
   charge.entry.category < budget.categories.size
     and category_of(charge.entry.line, budget) == some(charge.entry.category)
     and budget.project.span().has(charge.entry.share.month)
+    and (charge.entry.share.above_cap == 0 or budget.salary_cap is not none)
     and (charge.entry.share.person_months == 0 or is_confirmed_pay(charge.entry.line, budget))
 }
 

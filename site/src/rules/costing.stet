@@ -27,8 +27,9 @@ pub data Cost {
   quoted_as_of: Month?,
   appointment: Appointment = :twelve_months,
   effort: Effort? = none,
-  // Only a line of pay has person-months.
+  // Only a line of pay has person-months, or comes under the cap.
   is_pay: Bool = false,
+  salary_cap: Dollars? = none,
 }
 
 // With no months of effort, it's all of each month that the price is for.
@@ -59,13 +60,15 @@ pub data TooLarge {}
 
 // One month of one line, in cents. `price` is the line's price with the raises so far, `amount` is
 // this month's share at that price, and `unraised` is what the share would be with no raises.
-// `person_months` is in hundredths.
+// `above_cap` is how much more it would be with no salary cap, and `person_months` is in
+// hundredths.
 pub data Share {
   month: Int,
   price: Int,
   amount: Int,
   unraised: Int,
   benefits: Int,
+  above_cap: Int,
   person_months: Int,
 }
 
@@ -88,6 +91,12 @@ pub fn spread(cost: Cost, span: Span, raises: [Raise], benefits_rate: Percent) -
   prices = raised_prices(cost, span, if cost.basis == :total { [] } else { raises })
   amounts = monthly_amounts(cost, span, prices)
   unraised = monthly_amounts(cost, span, List.filled(prices.size, cost.price.units))
+  uncapped = if cost.is_pay and cost.salary_cap is not none {
+    monthly_amounts(Cost { ..cost, salary_cap: none }, span, prices)
+  } else {
+    copy amounts
+  }
+
   benefits = monthly_benefits(amounts, benefits_rate)
   person_months = monthly_effort(cost, span)
   prove prices == prices_over(span, cost, raises)
@@ -99,6 +108,7 @@ pub fn spread(cost: Cost, span: Span, raises: [Raise], benefits_rate: Percent) -
     amount: amounts[at],
     unraised: unraised[at],
     benefits: benefits[at],
+    above_cap: uncapped[at] - amounts[at],
     person_months: person_months[at],
   })
 }
@@ -165,16 +175,25 @@ fn monthly_amounts(cost: Cost, span: Span, prices: [Int]) -> List<Int> {
 
   work = workload(cost.basis, cost.appointment, cost.effort, span)
   top = cost.quantity.top * work.top
+
+  // Prices are in twelfths of a cent here, since a month's cap is a twelfth of the year's.
+  cap = if cost.is_pay { cost.salary_cap } else { none }
   due = List.filled_by(prices.size, at => {
+    price = if cap is some(yearly) {
+      min(12 * prices[at], yearly.units * months_per_price)
+    } else {
+      12 * prices[at]
+    }
+
     is_paid = if cost.basis == :repeated { at % 12 == 0 } else { work.season.has(span.from + at) }
-    if is_paid { i128(prices[at]) * top } else { 0 }
+    if is_paid { i128(price) * top } else { 0 }
   })
 
   prove every count in 0..=prices.size {
     due[..count].sum() == exact_cost.counted(count, cost, span, prices) * top
   }
 
-  bottom = cost.quantity.bottom * work.bottom * months_per_price
+  bottom = cost.quantity.bottom * work.bottom * months_per_price * 12
   prove every count in 0..=prices.size {
     (due[..count].sum() + bottom / 2) / bottom == cost_of_first(count, cost, span, prices)
   }

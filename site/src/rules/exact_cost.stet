@@ -106,8 +106,19 @@ pub spec fn is_paid(at: Int, cost: Cost, span: Span) -> Bool {
   if cost.basis == :repeated { at % 12 == 0 } else { is_in(season_of(cost), span.from + at) }
 }
 
+// How much of a price is charged, in twelfths of a cent. On a line of pay, each of the months that
+// it's for is charged up to a twelfth of the cap.
+pub spec fn charged(price: Int, cost: Cost, span: Span) -> Int {
+  if cost.is_pay and cost.salary_cap is some(cap) {
+    min(12 * price, cap.units * months_to_a_price(cost, span))
+  } else {
+    12 * price
+  }
+}
+
 pub spec fn counted(count: Int, cost: Cost, span: Span, prices: [Int]) -> Int {
-  range_list(0, count).sum(at => if is_paid(at, cost, span) { prices.get(at) else 0 } else { 0 })
+  range_list(0, count)
+    .sum(at => if is_paid(at, cost, span) { charged(prices.get(at) else 0, cost, span) } else { 0 })
 }
 
 pub spec fn months_to_a_price(cost: Cost, span: Span) -> Int {
@@ -123,7 +134,7 @@ pub spec fn months_to_a_price(cost: Cost, span: Span) -> Int {
 pub spec fn cost_of_first(count: Int, cost: Cost, span: Span, prices: [Int]) -> Int {
   nearest(
     counted(count, cost, span, prices) * (cost.quantity.top * parts_worked(cost, span)),
-    cost.quantity.bottom * parts_to_a_month(cost, span) * months_to_a_price(cost, span),
+    cost.quantity.bottom * parts_to_a_month(cost, span) * months_to_a_price(cost, span) * 12,
   )
 }
 
@@ -152,6 +163,8 @@ pub spec fn is_right(share: Share, cost: Cost, span: Span, raises: [Raise], rate
   share.price == price_in(share.month, cost, raises)
     and share.amount == amount_at(at, cost, span, prices)
     and share.unraised == amount_at(at, cost, span, prices_over(span, cost, []))
+    and share.amount + share.above_cap
+      == amount_at(at, Cost { ..cost, salary_cap: none }, span, prices)
     and share.benefits == benefits_at(at, cost, span, prices, rate)
     and share.person_months == effort_of_first(at + 1, cost, span) - effort_of_first(at, cost, span)
 }
@@ -216,7 +229,7 @@ proof fn shares_add_up(shares: [Share], cost: Cost, span: Span, raises: [Raise],
 proof fn one_price_adds_up(count: Int, cost: Cost, span: Span, prices: [Int]) {
   require 0 <= count <= prices.size and every price in prices { price == cost.price.units }
   claim counted(count, cost, span, prices)
-    == cost.price.units
+    == charged(cost.price.units, cost, span)
       * if cost.basis == :repeated {
         (count + 11) / 12
       } else {

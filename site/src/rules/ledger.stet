@@ -33,6 +33,7 @@ spec fn cost_of(line: Line, price: Dollars, budget: Budget) -> Cost {
     appointment: line.appointment,
     effort: line.effort,
     is_pay: budget.is_pay(line),
+    salary_cap: budget.salary_cap,
   }
 }
 
@@ -84,6 +85,7 @@ fn shares_in(span: Span, line: Line, category: Category, budget: Budget) -> List
     appointment: line.appointment,
     effort: line.effort,
     is_pay: budget.is_pay(line),
+    salary_cap: budget.salary_cap,
   }
 
   costing.spread(

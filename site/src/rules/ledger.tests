@@ -77,6 +77,18 @@ fn unrounded(item: Line, budget: Budget, at: Int) -> (F64, F64) {
     }
   }
 
+  if model.is_pay(item, budget) and budget.salary_cap is some(cap) {
+    months = if item.basis == :monthly {
+      1.0
+    } else if item.appointment == :nine_months {
+      9.0
+    } else {
+      12.0
+    }
+
+    price = min(price, F64(cap.units) / 12.0 * months)
+  }
+
   (worked, whole) = model.worked_in(at, item, budget)
   part = F64(item.quantity.top * worked) / F64(item.quantity.bottom * whole) * match item.basis {
     :yearly => if item.appointment == :nine_months { 1.0 / 9.0 } else { 1.0 / 12.0 }
@@ -101,6 +113,7 @@ test "each month of each line matches the model to the cent, and is near its unr
       month: share.month,
       amount: share.amount,
       benefits: share.benefits,
+      above_cap: share.above_cap,
       person_months: share.person_months,
     }) == model.costs_of(item, budget)
 
@@ -163,4 +176,19 @@ test "a yearly raise still comes after the last month that pay can be quoted as 
 
   expect recut(budget.starting(month(2099, 12))).map(charge => charge.entry.share.amount)
     == [100_000, 110_000]
+}
+
+test "no figure that's charged depends on how far a salary is above the cap" (sketch: Sketch) {
+  set_time_limit(120s)
+  budget = Budget { ..sketch.budget(), salary_cap: 1_200, raises: [] }
+  var richer = copy budget
+  for at, item in budget.lines {
+    if budget.is_pay(item) and item.price is some(price) and 1_200 <= price <= 1_000_000 {
+      richer.lines[at].price = price * 2
+    }
+  }
+
+  (was, now) = (recut(budget), recut(richer))
+  expect now.map(charge => (charge.entry.share.direct(), charge.overhead))
+    == was.map(charge => (charge.entry.share.direct(), charge.overhead))
 }

@@ -6,7 +6,7 @@ import ./seasons { Season }
 import ./terms { Portion, Term }
 import ./timing { Point }
 
-pub data Paid { month: Int, amount: Int, benefits: Int, person_months: Int }
+pub data Paid { month: Int, amount: Int, benefits: Int, above_cap: Int, person_months: Int }
 
 fn nearest(top: i128, bottom: Int) -> Int {
   Int(top / bottom + if top % bottom * 2 >= bottom { 1 } else { 0 })
@@ -114,7 +114,7 @@ pub fn costs_of(line: Line, budget: Budget) -> List<Paid> {
   (first, last) = months_of(line, budget)
   (top, bottom) = (Int(line.quantity.top), Int(line.quantity.bottom))
   var costs = List<Paid>(), owed: i128 = 0, paid = 0, benefits_paid = 0
-  var time: i128 = 0, months_counted = 0
+  var time: i128 = 0, months_counted = 0, uncapped: i128 = 0, paid_uncapped = 0
   for month in first..=last {
     var price = quoted.units
     if category.gets_raises and line.basis != :total {
@@ -125,7 +125,6 @@ pub fn costs_of(line: Line, budget: Budget) -> List<Paid> {
 
     if price > 100_000_000_000 or i128(price) * top > 100_000_000_000 * bottom { return [] }
     (worked, whole) = worked_in(month, line, budget)
-    if line.basis != :repeated or (month - first) % 12 == 0 { owed += i128(price) * top * worked }
     sharing = if line.basis == :yearly {
       if line.appointment == :nine_months { 9 } else { 12 }
     } else if line.basis == :total {
@@ -134,15 +133,28 @@ pub fn costs_of(line: Line, budget: Budget) -> List<Paid> {
       1
     }
 
-    amount = nearest(owed, bottom * whole * sharing) - paid
+    // A month's pay is `price / sharing`, and the cap on it is a twelfth of the year's.
+    var allowed = 12 * price
+    if is_pay(line, budget) and budget.salary_cap is some(cap) {
+      allowed = min(allowed, cap.units * sharing)
+    }
+
+    if line.basis != :repeated or (month - first) % 12 == 0 {
+      owed += i128(allowed) * top * worked
+      uncapped += i128(price) * top * worked
+    }
+
+    amount = nearest(owed, bottom * whole * sharing * 12) - paid
     paid += amount
+    above_cap = nearest(uncapped, bottom * whole * sharing) - paid_uncapped - amount
+    paid_uncapped += amount + above_cap
     benefits = nearest(i128(paid) * category.benefits.units, 10_000) - benefits_paid
     benefits_paid += benefits
     if is_pay(line, budget) { time += top * worked }
     person_months = nearest(100 * time, bottom * whole) - months_counted
     months_counted += person_months
     if budget.project.start <= month <= last_month(budget) {
-      costs.push(Paid { month, amount, benefits, person_months })
+      costs.push(Paid { month, amount, benefits, above_cap, person_months })
     }
   }
 
@@ -211,6 +223,10 @@ fn column_until(month: Int, costs: [List<Paid>], budget: Budget) -> List<Int> {
     overhead,
     direct + overhead,
   ])
+
+  if budget.salary_cap is not none {
+    column.push(costs.sum(own => sum_until(month, own, paid => paid.above_cap)))
+  }
 
   var person_months = List<Int>()
   for at, line in budget.lines {

@@ -88,6 +88,7 @@ pub data Sketch {
   is_huge: Bool,
   raises: [RaiseSketch?; 4],
   pay_quoted_as_of: Offset?,
+  salary_cap: Cents?,
   lines: [LineSketch; 5],
 }
 
@@ -100,6 +101,7 @@ pub fn Sketch.budget(self) -> Budget {
     overhead_rate: @overhead_rate,
     raises: [],
     pay_quoted_as_of: @pay_quoted_as_of.map(offset => month(2027, 9) + offset),
+    salary_cap: @salary_cap.map(cents => dollars(cents * scale)),
   }
 
   for at, rate in @benefits { budget.categories[at].benefits = rate }

@@ -16,6 +16,7 @@ pub type Heading =
   | eligible
   | overhead
   | total
+  | above_cap
   | months_of(Size)
   | person_months
 
@@ -36,6 +37,7 @@ pub fn Heading.part_of(self, charge: Charge) -> Int {
     :eligible => charge.eligible
     :overhead => charge.overhead
     :total => share.direct() + charge.overhead
+    :above_cap => share.above_cap
     :months_of(position) => if charge.entry.line == position { share.person_months } else { 0 }
     :person_months => share.person_months
   }
@@ -51,6 +53,7 @@ pub spec fn exact_part(heading: Heading, charge: Charge) -> Int {
     :eligible => charge.eligible
     :overhead => charge.overhead
     :total => share.amount + share.benefits + charge.overhead
+    :above_cap => share.above_cap
     :months_of(position) => if charge.entry.line == position { share.person_months } else { 0 }
     :person_months => share.person_months
   }
@@ -157,8 +160,10 @@ fn headings_of(budget: Budget) -> List<Heading> {
     }
   }
 
+  above_cap: List<Heading> = if budget.salary_cap is none { [] } else { [:above_cap] }
   headings
     + [:benefits, :direct, :eligible, :overhead, :total]
+    + above_cap
     + lines_of_pay(budget)
     + [:person_months]
 }

@@ -33,10 +33,34 @@ pub view RulesScreen() {
           </label>
         </div>
       </section>
+      <SalaryCap/>
       <Raises/>
       <PayScale/>
     </div>
   </div>
+}
+
+view SalaryCap() {
+  <section class="panel">
+    <header class="panel-head">
+      <hgroup>
+        <h2>"The funder's salary cap"</h2>
+        <p>
+          "This is for a twelve-month salary, so a month's pay is charged up to a twelfth of it. It gets no raises."
+        </p>
+      </hgroup>
+    </header>
+    <div class="input">
+      <span>"$"</span>
+      <input
+        aria-label="Salary cap"
+        inputmode="decimal"
+        placeholder="No cap"
+        value={desk.budget.salary_cap}
+        on.change={desk.change(it => it.salary_cap = value)}
+      />
+    </div>
+  </section>
 }
 
 view Raises() {

@@ -16,7 +16,7 @@ table row_class(heading: Heading) -> Literal {
   :line(_)                               => "row-line"
   :category(_) or :benefits or :overhead => "row-cost"
   :direct                                => "row-subtotal"
-  :eligible                              => "row-aside"
+  :eligible or :above_cap                             => "row-aside"
   :total or :person_months => "row-total"
   :months_of(_) => "row-cost"
 }

@@ -1,5 +1,6 @@
 // Says in words where a figure comes from.
 import ../rules/budget { Budget, Category, Line }
+import ../rules/costing { Share }
 import ../rules/money
 import ../rules/months { Span }
 import ../rules/overhead { Charge }
@@ -64,6 +65,10 @@ fn summary(heading: Heading, charges: [Charge], budget: Budget) -> Text {
     :overhead =>
       percentage_text(budget.overhead_rate, eligible, "that's eligible", sum(charges, :overhead))
     :total => "The total is the direct costs, plus overhead on the part of them that's eligible."
+    :above_cap => {
+      cap = budget.salary_cap else panic("there's only such a row under a cap")
+      "The cap is {labels.salary_cap_text(cap)}. This is what pay would cost without it, less what's charged, before benefits. It's no part of the total."
+    }
     :months_of(_) | :person_months =>
       "These are person-months. Each line's running total is rounded to a hundredth."
   }
@@ -104,6 +109,8 @@ fn parts(heading: Heading, charges: [Charge], budget: Budget) -> List<Part> {
       amount: sum(charges, row),
       notes: [summary(row, charges, budget)],
     })
+    :above_cap => lines_in(charges.filter(charge => charge.entry.share.above_cap != 0))
+      .map(line => above_cap_part(line, charges, budget))
     :months_of(at) => [months_part(at, charges, budget)]
     :person_months => {
       worked = charges.filter(charge => charge.entry.share.person_months > 0)
@@ -174,16 +181,7 @@ fn line_part(position: Size, all_charges: [Charge], budget: Budget) -> Part {
   charges = all_charges.filter(charge => charge.entry.line == position)
   var notes = List<Text>()
   if line.effort_in_force() is some(effort) { notes.push(effort_sentence(effort, line, budget)) }
-  season = line.workload(budget.calendar()).season
-  paid = charges.filter(charge => if line.basis == :repeated {
-    charge.entry.share.amount > 0
-  } else {
-    season.has(charge.entry.share.month)
-  })
-
-  for _, run in paid.group_by(charge => charge.entry.share.price) {
-    notes.push(run_text(line, run, budget))
-  }
+  for run in runs_of(line, charges, budget) { notes.push(run_text(line, run, budget)) }
 
   raises = charges.sum(charge => charge.entry.share.amount - charge.entry.share.unraised)
   if raises > 0 {
@@ -201,13 +199,30 @@ fn line_part(position: Size, all_charges: [Charge], budget: Budget) -> Part {
   Part { label: line.name, amount: sum(charges, :line(position)), notes }
 }
 
+// The months in which a line is paid, grouped by their price.
+fn runs_of(line: Line, charges: [Charge], budget: Budget) -> List<List<Share>> {
+  season = line.workload(budget.calendar()).season
+  charges
+    .map(charge => charge.entry.share)
+    .filter(share => if line.basis == :repeated {
+      share.amount > 0
+    } else {
+      season.has(share.month)
+    })
+    .group_by(share => share.price)
+    .values()
+}
+
+fn span_of(shares: [Share]) -> Span {
+  Span { from: shares[0].month, to: shares[shares.size - 1].month + 1 }
+}
+
 // Some months of a line that are all at one price.
-fn run_text(line: Line, run: [Charge], budget: Budget) -> Text {
-  shares = run.map(charge => charge.entry.share)
-  span = Span { from: shares[0].month, to: shares[shares.size - 1].month + 1 }
+fn run_text(line: Line, shares: [Share], budget: Budget) -> Text {
   price = labels.price_text(line.quantity, shares[0].price)
   line_months = line.timing.span(budget.calendar()).size()
   working = match line.basis {
+    :yearly | :monthly if cap_on(shares[0].price, line, budget) is some(cap) => "{months_worked_text(shares.size, line, budget)} at the cap's {cap} a month, in place of {months_pay_text(shares[0].price, line)}"
     :yearly | :monthly if line.effort is not none or line.appointment == :nine_months =>
       months_of_pay_text(shares.size, shares[0].price, line, budget)
     :yearly | :monthly => "{shares.size.with_noun("month")} at {price} {line.basis.label}"
@@ -216,7 +231,7 @@ fn run_text(line: Line, run: [Charge], budget: Budget) -> Text {
     :total => "{shares.size} of the {line_months} months that share {price}"
   }
 
-  "{span.text()}: {money.text(shares.sum(share => share.amount))}, for {working}."
+  "{span_of(shares).text()}: {money.text(shares.sum(share => share.amount))}, for {working}."
 }
 
 fn effort_sentence(effort: Effort, line: Line, budget: Budget) -> Text {
@@ -227,14 +242,44 @@ fn effort_sentence(effort: Effort, line: Line, budget: Budget) -> Text {
 
 // The effort that falls on some of a line's months, and a month's pay in them.
 fn months_of_pay_text(count: Int, price: Int, line: Line, budget: Budget) -> Text {
-  work = line.workload(budget.calendar())
-  if line.appointment == :no_salary {
-    months = labels.months_text(count * work.top, work.bottom, work.season)
-    return "{months} at {labels.rate_text(line.quantity, price, line)}"
+  if line.appointment != :no_salary {
+    return "{months_worked_text(count, line, budget)} at {months_pay_text(price, line)}"
   }
 
-  (top, bottom) = (line.quantity.top * work.top, line.quantity.bottom * work.bottom)
-  "{labels.months_text(count * top, bottom, work.season)} at {months_pay_text(price, line)}"
+  work = line.workload(budget.calendar())
+  months = labels.months_text(count * work.top, work.bottom, work.season)
+  "{months} at {labels.rate_text(line.quantity, price, line)}"
+}
+
+fn months_worked_text(count: Int, line: Line, budget: Budget) -> Text {
+  work = line.workload(budget.calendar())
+  labels.months_text(
+    count * line.quantity.top * work.top,
+    line.quantity.bottom * work.bottom,
+    work.season,
+  )
+}
+
+// A month's cap, if a line's pay at this price is above it.
+fn cap_on(price: Int, line: Line, budget: Budget) -> Text? {
+  cap = try budget.salary_cap
+  months = if line.basis == :yearly { line.appointment.months } else { 1 }
+  if not budget.is_pay(line) or 12 * price <= cap.units * months { return none }
+  money.short_text(money.rounded(cap.units, 12))
+}
+
+fn above_cap_part(position: Size, all_charges: [Charge], budget: Budget) -> Part {
+  line = budget.lines[position]
+  charges = all_charges.filter(charge => charge.entry.line == position)
+  var notes = List<Text>()
+  for run in runs_of(line, charges, budget) {
+    cap = cap_on(run[0].price, line, budget) else continue
+    above = money.text(run.sum(share => share.above_cap))
+    pay = months_of_pay_text(run.size, run[0].price, line, budget)
+    notes.push("{span_of(run).text()}: {above}, for {pay}, less the cap's {cap} a month.")
+  }
+
+  Part { label: line.name, amount: sum(charges, :above_cap), notes }
 }
 
 fn months_pay_text(price: Int, line: Line) -> Text {

@@ -15,12 +15,15 @@ pub fn all_periods(budget: Budget) -> List<Period> {
     + Cut.fiscal_years.periods(budget)
 }
 
-// A category with nothing in it needs no justifying.
+// A category with nothing in it needs no justifying, but a funder is told that no pay is above its
+// cap.
 pub fn sections(period: Period, tables: Tables, budget: Budget) -> List<Explanation> {
   tables.by_project_year.rows
     .filter(row => row.heading is not :line(_) | :months_of(_))
-    .map(row => explain(row.heading, period.span, tables.charges, budget))
-    .filter(section => not section.parts.is_empty())
+    .filter_map(row => {
+      section = explain(row.heading, period.span, tables.charges, budget)
+      if section.parts.is_empty() and row.heading != :above_cap { none } else { some(section) }
+    })
 }
 
 pub fn introduction(budget: Budget) -> Text {
@@ -29,7 +32,12 @@ pub fn introduction(budget: Budget) -> Text {
   fiscal = "The university's fiscal year begins in {months.names[budget.fiscal_year_start - 1]}."
   quoted =
     budget.pay_quoted_as_of.map(month => "Pay is quoted as of {months.long_text(month)}. ") else ""
-  "The project runs for {project.size().with_noun("month")}, {dates}. {fiscal} {quoted}{raises_text(budget)}"
+  "The project runs for {project.size().with_noun("month")}, {dates}. {fiscal} {quoted}{raises_text(budget)}{cap_text(budget)}"
+}
+
+fn cap_text(budget: Budget) -> Text {
+  cap = budget.salary_cap else return ""
+  " Salaries are charged up to a cap of {labels.salary_cap_text(cap)}, which gets no raise."
 }
 
 fn raises_text(budget: Budget) -> Text {

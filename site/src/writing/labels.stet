@@ -15,6 +15,7 @@ pub fn heading_text(heading: Heading, budget: Budget) -> Text {
     :eligible => "Eligible for overhead"
     :overhead => "Overhead at {money.percent_text(budget.overhead_rate)}"
     :total => "Total"
+    :above_cap => "Pay above the salary cap"
     :months_of(position) => {
       line = budget.lines[position]
       "{line.name} ({line.workload(budget.calendar()).season.name})"
@@ -66,6 +67,10 @@ pub fn exact_text(top: Int, bottom: Int) -> Text {
     else return "about {money.plain_text(money.rounded(100 * top, bottom))}"
   if "{rest}".strip_prefix("0.") is some(decimals) { return "{whole}.{decimals}" }
   if whole == 0 { "{rest}" } else { "{whole} {rest}" }
+}
+
+pub fn salary_cap_text(cap: money.Dollars) -> Text {
+  "{money.short_text(cap.units)} for twelve months, or {money.short_text(money.rounded(cap.units, 12))} a month"
 }
 
 pub fn title(budget: Budget) -> Text {
