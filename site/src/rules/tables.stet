@@ -210,7 +210,9 @@ fn row_of(charges: [Charge], heading: Heading, budget: Budget, cut: Cut) -> Row 
       cells[year] == figure(charges[..at], heading, cut.year_span(budget, year))
     }
 
-    cells[(charge.entry.share.month - origin) / 12] += heading.part_of(charge)
+    // Most rows are for one line, and have no part of most charges.
+    part = heading.part_of(charge)
+    if part != 0 { cells[(charge.entry.share.month - origin) / 12] += part }
   }
 
   Row { heading, total: cells.sum(), cells }

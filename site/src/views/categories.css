@@ -49,3 +49,9 @@ label > span, .overhead > span {
   .name, .keywords { grid-column: 1 / -1 }
   .remove { margin-top: 1.4rem }
 }
+
+/* On a phone there's no room for the overhead beside the rest. */
+@container (width < 24rem) {
+  .overhead { grid-area: 4 / 1 / 5 / -1 }
+  .remove { grid-column: 5 }
+}
