@@ -9,7 +9,11 @@ pub fn figures(tab: BrowserTab, table: Str, label: Str) -> List<Text> {
   row_of(tab, "table-{table}", label)
 }
 
-pub fn person_months(tab: BrowserTab, table: Str, label: Str = "Total person-months") -> List<Text> {
+pub fn person_months(
+  tab: BrowserTab,
+  table: Str,
+  label: Str = "Total person-months",
+) -> List<Text> {
   row_of(tab, "months-{table}", label)
 }
 

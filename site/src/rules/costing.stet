@@ -27,7 +27,7 @@ pub data Cost {
   quoted_as_of: Month?,
   appointment: Appointment = :twelve_months,
   effort: Effort? = none,
-  // Only a line of pay has person-months, or comes under the cap.
+  // Only a line of pay has person-months, or is given a cap.
   is_pay: Bool = false,
   salary_cap: Dollars? = none,
 }
@@ -91,7 +91,7 @@ pub fn spread(cost: Cost, span: Span, raises: [Raise], benefits_rate: Percent) -
   prices = raised_prices(cost, span, if cost.basis == :total { [] } else { raises })
   amounts = monthly_amounts(cost, span, prices)
   unraised = monthly_amounts(cost, span, List.filled(prices.size, cost.price.units))
-  uncapped = if cost.is_pay and cost.salary_cap is not none {
+  uncapped = if cost.salary_cap is not none {
     monthly_amounts(Cost { ..cost, salary_cap: none }, span, prices)
   } else {
     copy amounts
@@ -101,6 +101,13 @@ pub fn spread(cost: Cost, span: Span, raises: [Raise], benefits_rate: Percent) -
   person_months = monthly_effort(cost, span)
   prove prices == prices_over(span, cost, raises)
   prove List.filled(prices.size, cost.price.units) == prices_over(span, cost, [])
+  prove every at in 0..prices.size {
+    uncapped[at] == exact_cost.amount_at(at, Cost { ..cost, salary_cap: none }, span, prices)
+  }
+
+  prove every at in 0..prices.size {
+    benefits[at] == exact_cost.benefits_at(at, cost, span, prices, benefits_rate)
+  }
 
   List.filled_by(prices.size, at => Share {
     month: span.from + at,
@@ -159,6 +166,21 @@ fn within_limit(price: Int, quantity: Quantity) -> Int {
   price
 }
 
+fn Cost.workload(self, span: Span) -> Workload {
+  proved require span.from < span.to
+  claim result.season == exact_cost.season_of(self)
+  claim result.top == exact_cost.parts_worked(self, span) and result.top > 0
+  claim result.bottom == exact_cost.parts_to_a_month(self, span) and result.bottom > 0
+
+  workload(@basis, @appointment, @effort, span)
+}
+
+// How much of a price is charged. It's in twelfths of a cent, since a month's cap is a twelfth of
+// the year's.
+fn Cost.within_cap(self, price: Int, months_per_price: Int) -> Int {
+  if @salary_cap is some(cap) { min(12 * price, cap.units * months_per_price) } else { 12 * price }
+}
+
 fn monthly_amounts(cost: Cost, span: Span, prices: [Int]) -> List<Int> {
   proved require span.from < span.to and prices.size == span.to - span.from
   proved require every price in prices { price >= 0 }
@@ -173,32 +195,22 @@ fn monthly_amounts(cost: Cost, span: Span, prices: [Int]) -> List<Int> {
     :total => prices.size
   }
 
-  work = workload(cost.basis, cost.appointment, cost.effort, span)
-  top = cost.quantity.top * work.top
-
-  // Prices are in twelfths of a cent here, since a month's cap is a twelfth of the year's.
-  cap = if cost.is_pay { cost.salary_cap } else { none }
-  due = List.filled_by(prices.size, at => {
-    price = if cap is some(yearly) {
-      min(12 * prices[at], yearly.units * months_per_price)
-    } else {
-      12 * prices[at]
-    }
-
+  work = cost.workload(span)
+  charged = List.filled_by(prices.size, at => {
     is_paid = if cost.basis == :repeated { at % 12 == 0 } else { work.season.has(span.from + at) }
-    if is_paid { i128(price) * top } else { 0 }
+    if is_paid { cost.within_cap(prices[at], months_per_price) } else { 0 }
   })
 
+  prove months_per_price == exact_cost.months_to_a_price(cost, span)
   prove every count in 0..=prices.size {
-    due[..count].sum() == exact_cost.counted(count, cost, span, prices) * top
+    charged[..count].sum() == exact_cost.counted(count, cost, span, prices)
   }
 
-  bottom = cost.quantity.bottom * work.bottom * months_per_price * 12
-  prove every count in 0..=prices.size {
-    (due[..count].sum() + bottom / 2) / bottom == cost_of_first(count, cost, span, prices)
-  }
-
-  money.shares(due, bottom)
+  scaled(
+    charged,
+    cost.quantity.top * work.top,
+    cost.quantity.bottom * work.bottom * months_per_price * 12,
+  )
 }
 
 fn monthly_effort(cost: Cost, span: Span) -> List<Int> {
@@ -209,15 +221,32 @@ fn monthly_effort(cost: Cost, span: Span) -> List<Int> {
   }
 
   if not cost.is_pay { return List.filled(span.size(), 0) }
-  work = workload(cost.basis, cost.appointment, cost.effort, span)
-  top = 100 * cost.quantity.top * work.top
-  due = List.filled_by(span.size(), at => if work.season.has(span.from + at) {
-    i128(top)
-  } else {
-    0
-  })
+  work = cost.workload(span)
+  worked = List.filled_by(span.size(), at => if work.season.has(span.from + at) { 1 } else { 0 })
+  prove every count in 0..=worked.size {
+    worked[..count].sum() == exact_cost.months_in(work.season, span.from, count)
+  }
 
-  money.shares(due, cost.quantity.bottom * work.bottom)
+  scaled(worked, 100 * cost.quantity.top * work.top, cost.quantity.bottom * work.bottom)
+}
+
+// Multiplies each part by a fraction, and rounds the running total.
+fn scaled(parts: [Int], top: Int, bottom: Int) -> List<Int> {
+  proved require top >= 0 and bottom > 0 and every part in parts { part >= 0 }
+  claim result.size == parts.size and every part in result { part >= 0 }
+  claim every count in 0..=parts.size {
+    result[..count].sum() == nearest(parts[..count].sum() * top, bottom)
+  }
+
+  due = parts.map(part => i128(part) * top)
+  prove every count in 0..=parts.size { due[..count].sum() == parts[..count].sum() * top }
+  prove every count in 0..=parts.size {
+    (due[..count].sum() + bottom / 2) / bottom == nearest(parts[..count].sum() * top, bottom)
+  } by {
+    exact_cost.a_half_rounds_up(due[..count].sum(), bottom)
+  }
+
+  money.shares(due, bottom)
 }
 
 fn monthly_benefits(amounts: [Int], rate: Percent) -> List<Int> {
@@ -227,5 +256,5 @@ fn monthly_benefits(amounts: [Int], rate: Percent) -> List<Int> {
     result[..count].sum() == nearest(amounts[..count].sum() * rate.units, 10_000)
   }
 
-  money.shares(amounts.map(amount => i128(amount) * rate.units), money.whole)
+  scaled(amounts, rate.units, money.whole)
 }

@@ -59,8 +59,8 @@ pub spec fn is_too_large(price: Int, cost: Cost) -> Bool {
 pub spec fn is_in(season: Season, month: Int) -> Bool {
   match season {
     :calendar => true
-    :academic => month % 12 < 5 or month % 12 > 7
-    :summer => month % 12 is 5 | 6 | 7
+    :academic => month.floor_mod(12) < 5 or month.floor_mod(12) > 7
+    :summer => month.floor_mod(12) is 5 | 6 | 7
   }
 }
 
@@ -106,10 +106,10 @@ pub spec fn is_paid(at: Int, cost: Cost, span: Span) -> Bool {
   if cost.basis == :repeated { at % 12 == 0 } else { is_in(season_of(cost), span.from + at) }
 }
 
-// How much of a price is charged, in twelfths of a cent. On a line of pay, each of the months that
+// How much of a price is charged, in twelfths of a cent. Under a cap, each of the months that
 // it's for is charged up to a twelfth of the cap.
 pub spec fn charged(price: Int, cost: Cost, span: Span) -> Int {
-  if cost.is_pay and cost.salary_cap is some(cap) {
+  if cost.salary_cap is some(cap) {
     min(12 * price, cap.units * months_to_a_price(cost, span))
   } else {
     12 * price
@@ -208,22 +208,24 @@ pub proof fn more_raises_are_no_less(
   }
 }
 
-proof fn shares_add_up(shares: [Share], cost: Cost, span: Span, raises: [Raise], rate: Percent) {
+pub proof fn shares_add_up(
+  shares: [Share],
+  count: Int,
+  cost: Cost,
+  span: Span,
+  raises: [Raise],
+  rate: Percent,
+) {
   require span.from < span.to and is_spread(shares, cost, span, raises, rate)
+  require 0 <= count <= shares.size
 
   spec prices = prices_over(span, cost, raises)
-  claim shares.sum(share => share.amount) == cost_of_first(shares.size, cost, span, prices)
-  claim shares.sum(share => share.benefits)
-    == nearest(cost_of_first(shares.size, cost, span, prices) * rate.units, 10_000)
+  claim shares[..count].sum(share => share.amount) == cost_of_first(count, cost, span, prices)
+  claim shares[..count].sum(share => share.benefits)
+    == nearest(cost_of_first(count, cost, span, prices) * rate.units, 10_000)
+  claim shares[..count].sum(share => share.person_months) == effort_of_first(count, cost, span)
 
-  prove every count in 0..=shares.size {
-    shares[..count].sum(share => share.amount) == cost_of_first(count, cost, span, prices)
-  }
-
-  prove every count in 0..=shares.size {
-    shares[..count].sum(share => share.benefits)
-      == nearest(cost_of_first(count, cost, span, prices) * rate.units, 10_000)
-  }
+  if count > 0 { shares_add_up(shares, count - 1, cost, span, raises, rate) }
 }
 
 proof fn one_price_adds_up(count: Int, cost: Cost, span: Span, prices: [Int]) {
@@ -239,7 +241,12 @@ proof fn one_price_adds_up(count: Int, cost: Cost, span: Span, prices: [Int]) {
   if count > 0 { one_price_adds_up(count - 1, cost, span, prices) }
 }
 
-proof fn a_common_factor_cancels(top: Int, bottom: Int, factor: Int) {
+pub proof fn a_half_rounds_up(top: Int, bottom: Int) {
+  require top >= 0 and bottom > 0
+  claim (top + bottom / 2) / bottom == nearest(top, bottom)
+}
+
+pub proof fn a_common_factor_cancels(top: Int, bottom: Int, factor: Int) {
   require top >= 0 and bottom > 0 and factor > 0
   claim nearest(top * factor, bottom * factor) == nearest(top, bottom)
 }
@@ -247,7 +254,8 @@ proof fn a_common_factor_cancels(top: Int, bottom: Int, factor: Int) {
 // The rest says what must never happen to those who are paid, without the arithmetic above.
 
 // Rounding month by month never costs anyone a cent. With no raise, a line comes to what a
-// calculator gives for the whole of it, and a total does so whatever the raises.
+// calculator gives for the whole of it, and a total does so whatever the raises. That's unless
+// its price is above a cap.
 pub proof fn no_cent_is_lost(
   shares: [Share],
   cost: Cost,
@@ -262,8 +270,9 @@ pub proof fn no_cent_is_lost(
   spec bottom = cost.quantity.bottom
   spec worked = months_in(season_of(cost), span.from, shares.size) * parts_worked(cost, span)
   spec parts = parts_to_a_month(cost, span)
+  spec is_within_cap = charged(cost.price.units, cost, span) == 12 * cost.price.units
   claim shares.sum(share => share.benefits) == nearest(paid * rate.units, 10_000)
-  claim if cost.basis == :total or raises.is_empty() {
+  claim if is_within_cap and (cost.basis == :total or raises.is_empty()) {
     paid == match cost.basis {
       :total => nearest(worth, bottom)
       :yearly => nearest(worth * worked, bottom * parts * months_to_a_price(cost, span))
@@ -272,10 +281,14 @@ pub proof fn no_cent_is_lost(
     }
   }
 
-  shares_add_up(shares, cost, span, raises, rate)
+  shares_add_up(shares, shares.size, cost, span, raises, rate)
   a_common_factor_cancels(worth, bottom, shares.size)
-  if cost.basis == :total or raises.is_empty() {
+  if is_within_cap and (cost.basis == :total or raises.is_empty()) {
     one_price_adds_up(shares.size, cost, span, prices_over(span, cost, raises))
+    spec times = if cost.basis == :repeated { (shares.size + 11) / 12 } else { worked }
+    spec divisor = bottom * parts * months_to_a_price(cost, span)
+    prove paid == nearest(worth * times * 12, divisor * 12)
+    a_common_factor_cancels(worth * times, divisor, 12)
   }
 }
 

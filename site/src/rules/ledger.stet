@@ -24,7 +24,7 @@ pub spec fn obstacle_to(line: Line, budget: Budget) -> Obstacle? {
   if exact_cost.is_too_large(last_price, cost) { :too_large } else { none }
 }
 
-spec fn cost_of(line: Line, price: Dollars, budget: Budget) -> Cost {
+pub spec fn cost_of(line: Line, price: Dollars, budget: Budget) -> Cost {
   Cost {
     quantity: line.quantity,
     price,
@@ -33,11 +33,11 @@ spec fn cost_of(line: Line, price: Dollars, budget: Budget) -> Cost {
     appointment: line.appointment,
     effort: line.effort,
     is_pay: budget.is_pay(line),
-    salary_cap: budget.salary_cap,
+    salary_cap: if budget.is_pay(line) { budget.salary_cap } else { none },
   }
 }
 
-spec fn raises_for(category: Category, budget: Budget) -> [costing.Raise] {
+pub spec fn raises_for(category: Category, budget: Budget) -> [costing.Raise] {
   if category.gets_raises { budget.raises } else { [] }
 }
 
@@ -85,7 +85,7 @@ fn shares_in(span: Span, line: Line, category: Category, budget: Budget) -> List
     appointment: line.appointment,
     effort: line.effort,
     is_pay: budget.is_pay(line),
-    salary_cap: budget.salary_cap,
+    salary_cap: if budget.is_pay(line) { budget.salary_cap } else { none },
   }
 
   costing.spread(

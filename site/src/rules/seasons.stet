@@ -1,4 +1,5 @@
 // When in the year someone is paid, and for how much of each month.
+import ./exact_cost
 import ./months { Span }
 import ./quantity { Quantity }
 
@@ -10,6 +11,8 @@ pub table Season | size: Int {
 }
 
 pub fn Season.has(self, month: Int) -> Bool {
+  claim result == exact_cost.is_in(self, month)
+
   is_summer = 6 <= months.month_of_year(month) <= 8
   match self {
     :calendar => true
@@ -19,8 +22,12 @@ pub fn Season.has(self, month: Int) -> Bool {
 }
 
 pub fn Season.months_in(self, span: Span) -> Int {
+  claim result == exact_cost.months_in(self, span.from, span.size())
+
   var count = 0
   for month in span.from..span.to {
+    invariant count == exact_cost.months_in(self, span.from, month - span.from)
+
     if @has(month) { count += 1 }
   }
 

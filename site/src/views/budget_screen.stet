@@ -28,7 +28,9 @@ pub view BudgetScreen() {
     <div class="beside tables">
       <div class="stack">
         for unit in Unit.all {
-          for cut in Cut.all { <YearTable cut={cut} unit={unit} shows_lines={@shows_lines}/> }
+          for cut in Cut.all {
+            <YearTable cut={cut} unit={unit} shows_lines={@shows_lines}/>
+          }
         }
       </div>
       <Explainer/>

@@ -21,7 +21,8 @@ pub view EffortFields(
   edit months: Quantity?,
   edit how_many: Quantity?,
 ) {
-  // A share and its months say the same thing, so one replaces the other, lest both scale the price.
+  // A share and its months say the same thing, so one replaces the other, lest both scale the
+  // price.
   fn choose_season(chosen: Season?) {
     year = @appointment.months
     if @appointment != :no_salary and @how_many is some(count) {
@@ -49,7 +50,9 @@ pub view EffortFields(
         "Season"
         <select value={@season} on.change={choose_season(value)}>
           <option value="">"None, it's a share"</option>
-          for choice in Season.all { <option value={choice.name}>{season_choice(choice)}</option> }
+          for choice in Season.all {
+            <option value={choice.name}>{season_choice(choice)}</option>
+          }
         </select>
       </label>
       if @season is not none {

@@ -19,7 +19,8 @@ pub fn pick(cell: Cell) { @last_picked = cell }
 
 fn exists(cell: Cell) -> Bool {
   table = desk.tables.by(cell.cut)
-  table.rows_in(cell.heading.unit()).any(row => row.heading == cell.heading) and (cell.year else 0) < table.periods.size
+  table.rows_in(cell.heading.unit()).any(row => row.heading == cell.heading)
+    and (cell.year else 0) < table.periods.size
 }
 
 pub view Explainer() {
@@ -60,7 +61,11 @@ pub view Explainer() {
 pub view Parts(parts: List<Part>, unit: Unit = :dollars, is_signed: Bool = false) {
   <ul class="parts">
     for at, part in parts key at {
-      amount = if is_signed { money.signed_text(part.amount) } else { labels.amount_text(part.amount, unit) }
+      amount = if is_signed {
+        money.signed_text(part.amount)
+      } else {
+        labels.amount_text(part.amount, unit)
+      }
       <li>
         <div class="part"><span>{part.label}</span>" "<b>{amount}</b></div>
         for index, note in part.notes key index { <p class="note">{note}</p> }

@@ -49,7 +49,10 @@ pub view JustificationScreen() {
       if @sections.is_empty() { <p class="empty">"Nothing is charged in these months."</p> }
       for at, section in @sections key at {
         <section>
-          <h3><span>{section.title}</span>" "<span>{labels.amount_text(section.amount, section.unit)}</span></h3>
+          <h3>
+            <span>{section.title}</span>" "
+            <span>{labels.amount_text(section.amount, section.unit)}</span>
+          </h3>
           <p>{section.summary}</p>
           <Parts parts={section.parts} unit={section.unit}/>
         </section>

@@ -75,8 +75,10 @@ view LineForm(original: Line) {
     timing: @when,
   }
 
-  live is_complete =
-    not @name.is_blank() and @how_many is not none and not @lacks_effort and edits.obstacle(@line, desk.budget) is none
+  live is_complete = not @name.is_blank()
+    and @how_many is not none
+    and not @lacks_effort
+    and edits.obstacle(@line, desk.budget) is none
 
   fn save() {
     (shown, finished) = (copy original, copy @line)

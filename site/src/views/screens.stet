@@ -22,7 +22,8 @@ pub fn show(screen: Screen) { @current = screen }
 pub view Screens() {
   live waiting = desk.budget.lines.count(line => not line.is_confirmed)
   live cut_short = desk.budget.lines.count(
-    line => line.is_confirmed and (ledger.omission(line, desk.budget) is not none
+    line => line.is_confirmed
+      and (ledger.omission(line, desk.budget) is not none
         or fitting.misfit(line, desk.budget.calendar()) is not none)
   )
 

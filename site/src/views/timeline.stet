@@ -85,7 +85,12 @@ view Lane(line: Line, window: Span) {
         for at, bar in @planned key at { <Box class="bar ghost" span={bar} window={window}/> }
       }
       for at, bar in @bars key at {
-        <Box class="bar {@anchoring.name}" span={bar} window={window} data-tip={if @season == :calendar { @when } else { bar.text() }}/>
+        <Box
+          class="bar {@anchoring.name}"
+          span={bar}
+          window={window}
+          data-tip={if @season == :calendar { @when } else { bar.text() }}
+        />
         for side, part in chart.outside(bar, @project.span()) key side {
           <Box
             class="bar stranded"

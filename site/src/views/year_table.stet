@@ -16,9 +16,9 @@ table row_class(heading: Heading) -> Literal {
   :line(_)                               => "row-line"
   :category(_) or :benefits or :overhead => "row-cost"
   :direct                                => "row-subtotal"
-  :eligible or :above_cap                             => "row-aside"
-  :total or :person_months => "row-total"
-  :months_of(_) => "row-cost"
+  :eligible or :above_cap                => "row-aside"
+  :total or :person_months               => "row-total"
+  :months_of(_)                          => "row-cost"
 }
 
 pub view YearTable(cut: Cut, unit: Unit, shows_lines: Bool) {
@@ -40,7 +40,10 @@ pub view YearTable(cut: Cut, unit: Unit, shows_lines: Bool) {
 
   if @rows.is_empty() { return }
 
-  <section class="panel year-table" id="{if unit == :dollars { "table" } else { "months" }}-{cut.name}">
+  <section
+    class="panel year-table"
+    id="{if unit == :dollars { "table" } else { "months" }}-{cut.name}"
+  >
     <h2>{@title}</h2>
     <data_table.Table table={@table} label={@title} cards={false} class="pin-first">
       view header(index, column) {
