@@ -18,13 +18,14 @@ It opens with an example. **New** starts a budget of your own with the same rule
 1. **Lines.** Paste one cost to a line, such as "half a technician for eighteen months starting in
    March". Each reading highlights the words that it came from and lists its guesses. Confirm it or
    edit it. Only confirmed lines count.
-2. **Rules.** Enter the funder's categories, with their benefits, exclusions and caps, and the
-   university's overhead rate, fiscal year, raise dates and usual pay, with the month that pay is
-   quoted as of. The rates that come with the page are samples, so replace them with your own.
-3. **Recut budget.** This has a timeline and the two tables. Pick any figure to read its working.
-   Drag the start date to see what moves, and what that costs. Beside a likely delay is how much
-   more it would leave out, which is the rise in the warnings' amounts, benefits included, and any
-   line that it would cut short.
+2. **Rules.** Enter the funder's categories, with their benefits, exclusions and caps, which of them
+   are pay, and any salary cap. Enter the university's overhead rate, fiscal year, raise dates and
+   usual pay, with the month that pay is quoted as of. The rates that come with the page are
+   samples, so replace them with your own.
+3. **Recut budget.** This has a timeline, the two tables and their person-months. Pick any figure to
+   read its working. Drag the start date to see what moves, and what that costs. Beside a likely
+   delay is how much more it would leave out, which is the rise in the warnings' amounts, benefits
+   included, and any line that it would cut short or squeeze.
 4. **Justification.** This is the working written out, to copy, print or download.
 
 **Save** and **Open** keep a budget as a file, and the tables download as CSV. New, Open and Example
@@ -35,15 +36,20 @@ counts as one, unless it's the present month or the example's.
 
 - **A yearly salary is for nine months or twelve,** and a month's pay is a ninth or a twelfth of it,
   after raises. A monthly price is a month's pay. A share of a nine-month salary is that share of
-  each academic month.
+  each academic month, and has a warning if its line has none.
 - **Effort** is so many summer months (June to August), academic months (September to May) or
   calendar months, for each person. It's for each twelve months of the line, or for the whole line
   if that's shorter, and falls evenly on the line's months in that season. A longer line's short
-  last year gets what falls on the months that it has, with no warning. Seasons stay on the calendar
-  when the start moves.
+  last year gets what falls on the months that it has, with no warning, so one that ends in June has
+  a third of its summer effort. Seasons stay on the calendar when the start moves.
 - **A person works at most one person-month in a month.** Effort that doesn't fit isn't charged, and
   a warning gives its person-months. That counts as a guess while the line waits. Each line is
   fitted by itself, so two lines for one person aren't added up.
+- **A likely delay squeezes a line** if more of its effort wouldn't fit. It also names a line whose
+  short last year would have fewer months in season.
+- **In Edit,** the appointment, season and effort are there for a yearly or monthly price, in a
+  category that's pay or gets raises, or for a line that already has them. Giving a share a season
+  turns it into months, and taking the season away turns it back.
 - **A line of pay** is a yearly or monthly salary in a category that's marked as pay. Sums, hours
   and days aren't. Each confirmed one has its season and its person-months by project year and by
   fiscal year, in hundredths that are rounded by the running total.
@@ -52,7 +58,9 @@ counts as one, unless it's the present month or the example's.
   is what the lines would cost uncapped, less what's charged, before benefits. It stands below the
   total, and is no part of it.
 - **A budget that an earlier version saved** keeps its figures, and its shares stay shares. Its
-  categories that get raises are marked as pay.
+  categories that get raises are marked as pay. Its yearly and monthly prices are twelve-month
+  salaries, unless their words give hours, days or the like, or they're under $100 a month, as hours
+  that were entered by hand are. Check any day rate that was entered by hand.
 
 ## How a line is read
 
@@ -80,9 +88,15 @@ want, buy and hire.
 - **Hours.** "10 hrs/week for 30 weeks" is 300 hours, and with no weeks given there are 52 to a year.
   "2 undergrads, 400 hours each" is 800 hours, and with no "each" it's 400, as a guess. "Half-time"
   beside the hours is unused, and doesn't halve them.
-- **Months of effort,** such as "2 summer months", cost that many months' pay in each year, or in all
-  if the line lasts under a year. They're kept as a share of a person, so check them if a change of
-  length makes their year longer or shorter.
+- **An appointment.** "Nine-month", "9-month" or "academic-year" describing a salary means nine, and
+  "twelve-month" or "12-month" twelve. Those never say when the line runs. With neither, a yearly
+  salary is for nine if the effort is summer or academic, as a guess, and otherwise for twelve.
+  Usual pay is always for twelve. A "12-month postdoc" still lasts twelve months, and a "12-month
+  appointment" with no months of effort is taken as the salary's. Both are guesses.
+- **Months of effort** are "2 summer months", "a month of summer salary", "2.25 academic months" and
+  the like. "Person-months" and "2 months a year" are calendar months. A line has one effort, so a
+  second, or a share beside it, is unused. So is effort beside a sum or counted hours. A price by
+  the hour, day, week or semester is no salary.
 - **A count** is clear before a plural, beside an x, or as in "trips, 2 at $900 each". Any other,
   such as "grade 7" or "12 x $500 a month", is a guess. A year that's left over is unused.
 - **These are guesses too:** a time that may describe the person, as in "second-year student"; a
@@ -102,7 +116,8 @@ want, buy and hire.
   costed in full, so read the name too.
 - A word can be read in a sense that wasn't meant. "10x Genomics kits at $3,000" is ten kits, and
   "Monthly fieldwork, $6,000 in year 1" is $6,000 a month. "0.5 FTE, $26,000 a year" is half of
-  $26,000. "3/1/28" is March 2028, and never January.
+  $26,000. "2 summer months of nine-month salary, $26,000" is two ninths of $26,000. "3/1/28" is
+  March 2028, and never January.
 - The category goes by its words alone, so "Server hosting" is equipment, and bears no overhead.
 - A line that an earlier version read doesn't gain the guesses that were added since, and one that's
   confirmed is never read again.
@@ -111,23 +126,39 @@ want, buy and hire.
 
 **Proved,** for every budget whose reading and recut finish without a panic, such as an overflow:
 
-- **Both tables add up to the same total, to the cent,** and so does each of their other rows. Each
-  cell is the sum of what was charged in its months. One table's columns are the project's years and
-  the other's are the fiscal years, with no gap or overlap. (`tables_of`)
+- **Both tables add up to the same total, to the cent,** and so does each of their other rows. So
+  they have the same total of person-months, to the hundredth, and of pay above the cap. Each cell
+  is the sum of what was charged in its months. One table's columns are the project's years and the
+  other's are the fiscal years, with no gap or overlap. (`tables_of`)
 - **Each column adds up from top to bottom,** and so does the column of totals. Lines make their
   category, categories and benefits make the direct costs, and those and overhead make the total.
-  Every category has one row, as does every confirmed line in one. (`tables_of`, columns.stet)
+  Every category has one row, as does every confirmed line in one. Each confirmed line of pay has a
+  row of person-months, and those make their total. (`tables_of`, columns.stet)
 - **Overhead never touches an excluded cost, or the part above a cap.** An excluded cost bears none,
   and one with no cap is eligible in full. A cap covers all that one payee gets in a category,
   whatever its lines are called. It's used up in date order: by the end of any month, just the
   lesser of the cap and the cost so far has been eligible. A project year's overhead so far is the
   rate times what's eligible so far, rounded to the nearest cent. (`recut`, `Line.payee`)
+- **No pay, benefits or overhead is charged on salary above the cap.** By the end of any month, a
+  line of pay has cost at most a twelfth of the cap for each person-month worked, to the nearest
+  cent. Benefits and overhead are on just what was charged. The pay above the cap is what the line
+  would cost with none, less that. Whether pasted words are a salary is only tested.
+  (`nothing_is_charged_above_the_cap`, `spread`, `recut`)
+- **Summer and academic effort is only paid in its season,** wherever the start is, and a share of a
+  nine-month salary is never paid in the summer. (`effort_is_only_paid_in_season`)
+- **No month of effort is lost in silence.** For a line of pay with months of effort, those that it
+  asks for are those in its months plus those that are reported as not fitting, to the hundredth.
+  Those outside the project are reported too. A short last year only asks for what falls on its
+  months, and any twelve in a row have a whole season. That the reports reach the page and the
+  exports is only tested. (`no_effort_is_lost`, `effort_outside`, `every_year_has_a_whole_season`)
 - **Renaming a line never splits a cap that you chose to share.** An edit that leaves the choice of
   payee alone changes the payee of none of the lines that share it. (`save_line`)
 - **A line costs just what it should in each month.** Raises compound from their dates, and each is
-  rounded to the cent. The line's running total is its quantity times its prices so far, to the
-  nearest cent, and its running benefits are their rate times that. So a total, or a line with no
-  raise, comes to what a calculator gives, and no rate of pay ever falls. (`spread`, exact_cost.stet)
+  rounded to the cent. The line's running total is its quantity times what's been worked so far,
+  at each month's price up to any salary cap, to the nearest cent. Its running benefits are their
+  rate times that, and its person-months are rounded the same way. So a total, or a line with no
+  raise that's within the cap, comes to what a calculator gives, and no rate of pay ever falls.
+  (`spread`, exact_cost.stet)
 - **No raise in or before the month that pay is quoted as of changes what a line costs,** in any
   month, whatever such raises are listed. Each later one applies. (`earlier_raises_change_no_cost`,
   `recut`)
@@ -148,10 +179,10 @@ want, buy and hire.
   and the year, the slider, the likely delays and "Back to the plan". They can save nothing but the
   start, and the planned start. (`StartField`, `SlipPanel`, `desk.move_start`)
 - **Confirming in bulk passes over every line that has a guess,** has one cap for several, has any
-  other line beside it in a capped category, or can't be costed. It confirms all the rest, and
-  changes nothing else. Pasting gives as many readings as lines, blank ones aside. Each is
-  unconfirmed, and has a guess if any of its words are marked as unused. (`confirm_clear_lines`,
-  `read_lines`)
+  other line beside it in a capped category, has effort that doesn't fit, or can't be costed. It
+  confirms all the rest, and changes nothing else. Pasting gives as many readings as lines, blank
+  ones aside. Each is unconfirmed, and has a guess if any of its words are marked as unused.
+  (`confirm_clear_lines`, `read_lines`)
 - **Replacing the categories keeps a line under its category's name,** if the new ones have it.
   (`replace_categories`) What becomes of the other lines, and their guesses, is only tested.
 - **Saving an edit replaces no line but the one that the editor showed.** If another tab has changed
@@ -178,9 +209,12 @@ budget is refused if it breaks a limit or repeats an id.
   and must give the same readings. The page's tables for those, and for some 200 drawn budgets, must
   match an exact model to the cent, and its exports must match the plain build's. (builds.tests)
 - That budgets which earlier releases saved still open, with the same readings and figures. When
-  what's saved changes, add a file from the version before. (old_files.tests)
+  what's saved changes, add a file from the version before. (old_files.tests) Which of their lines
+  are salaries is tested there too.
 - Which names count as the same, what the years are called, and the order of the rows.
-- That an explanation's parts add up to its figure, and what a slip is said to cost or leave out.
+- That an explanation's parts add up to its figure, and what a slip is said to cost, leave out or
+  squeeze.
+- The warnings for effort on a line that isn't pay, and for a share with no academic months.
 - All that the page draws, saves and exports, the wording of its warnings, and Undo.
 
 ## Where the brief is silent
@@ -189,7 +223,7 @@ The first four are the ones that an office is likeliest to want otherwise.
 
 - **A fixed-date cost that ends up outside the project** stays where it is, and is left out of both
   tables. The page and its exports say which line and how much.
-- **A cap** is for the whole project and for each payee, as with "the first $50,000 of each
+- **An overhead cap** is for the whole project and for each payee, as with "the first $50,000 of each
   subaward". A line's payee is its name, until you choose another of a capped category's payees in
   Edit. Lines in a category that have the same payee share one cap, and say so, as does a line for
   several. The working names the payee. Renaming a line never splits a cap that you chose to share,
@@ -217,7 +251,8 @@ The first four are the ones that an office is likeliest to want otherwise.
 It's all in site/src. rules/ has the stages and the claims, with no vars or views. reading/ turns
 words into lines, writing/ turns figures into words, views/ draws, and desk.stet holds the budget.
 exact_cost.stet and model.tests each say over again what the stages should give. Don't merge them
-with the stages, or one slip would change both.
+with the stages, or one slip would change both. pay_rules.stet has the claims on the salary cap and
+on effort.
 
 In the page's build, Stet 56 takes `none == some(:all_year)` as true, where the variant also has a
 case that holds a value. Compare such an optional with `is`.

@@ -61,7 +61,7 @@ pub view Categories() {
       <hgroup>
         <h2>"The funder's categories"</h2>
         <p>
-          "A cap is for the whole project. Each payee has its own, and a line's payee is its name unless you choose another in Edit. Salaries in a category that's marked as pay have person-months, and come under the salary cap."
+          "An overhead cap is for the whole project. Each payee has its own, and a line's payee is its name unless you choose another in Edit. Salaries in a category that's marked as pay have person-months, and come under the salary cap."
         </p>
       </hgroup>
       <menus.Menu>
