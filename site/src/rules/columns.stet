@@ -98,11 +98,10 @@ pub spec fn has_rows_so_far(
   }
 }
 
-// These are the rows of person-months for the first few lines.
-pub spec fn has_pay_so_far(headings: [Heading], lines: Int, budget: Budget) -> Bool {
+// Each confirmed line of pay has one of these rows, and there are no others.
+pub spec fn are_lines_of_pay(headings: [Heading], budget: Budget) -> Bool {
   every heading: Heading {
-    is_there =
-      heading is :months_of(position) and position < lines and is_confirmed_pay(position, budget)
+    is_there = heading is :months_of(position) and is_confirmed_pay(position, budget)
     headings.count(other => other == heading) == if is_there { 1 } else { 0 }
   }
 }

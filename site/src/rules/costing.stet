@@ -201,7 +201,6 @@ fn monthly_amounts(cost: Cost, span: Span, prices: [Int]) -> List<Int> {
     if is_paid { cost.within_cap(prices[at], months_per_price) } else { 0 }
   })
 
-  prove months_per_price == exact_cost.months_to_a_price(cost, span)
   prove every count in 0..=prices.size {
     charged[..count].sum() == exact_cost.counted(count, cost, span, prices)
   }
@@ -239,11 +238,8 @@ fn scaled(parts: [Int], top: Int, bottom: Int) -> List<Int> {
   }
 
   due = parts.map(part => i128(part) * top)
-  prove every count in 0..=parts.size { due[..count].sum() == parts[..count].sum() * top }
   prove every count in 0..=parts.size {
     (due[..count].sum() + bottom / 2) / bottom == nearest(parts[..count].sum() * top, bottom)
-  } by {
-    exact_cost.a_half_rounds_up(due[..count].sum(), bottom)
   }
 
   money.shares(due, bottom)

@@ -151,11 +151,6 @@ proof fn the_cap_bounds_the_cost(count: Int, cost: Cost, cap: Dollars, span: Spa
   spec sharing = exact_cost.months_to_a_price(cost, span)
   the_cap_bounds_the_prices(count, cost, cap, span, prices)
   prove counted(count, cost, span, prices) * top <= cap.units * months * top * sharing
-  less_rounds_to_no_more(
-    counted(count, cost, span, prices) * top,
-    cap.units * months * top * sharing,
-    bottom * sharing,
-  )
   exact_cost.a_common_factor_cancels(cap.units * months * top, bottom, sharing)
 }
 
@@ -176,9 +171,4 @@ proof fn the_cap_bounds_the_prices(
   if count > 0 {
     the_cap_bounds_the_prices(count - 1, cost, cap, span, prices)
   }
-}
-
-proof fn less_rounds_to_no_more(less: Int, more: Int, bottom: Int) {
-  require 0 <= less <= more and bottom > 0
-  claim nearest(less, bottom) <= nearest(more, bottom)
 }

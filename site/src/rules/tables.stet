@@ -169,12 +169,10 @@ fn headings_of(budget: Budget) -> List<Heading> {
 }
 
 fn lines_of_pay(budget: Budget) -> List<Heading> {
-  claim columns.has_pay_so_far(result, budget.lines.size, budget)
+  claim columns.are_lines_of_pay(result, budget)
 
   var headings = List<Heading>()
   for at, line in budget.lines {
-    invariant columns.has_pay_so_far(headings, at, budget)
-
     if line.is_confirmed and budget.is_pay(line) { headings.push(:months_of(at)) }
   }
 
