@@ -112,8 +112,8 @@ test "the example's person-months are on the page, with their working, and in th
   expect tab.texts(css(".explainer .part")) == ["PI (summer) 0.67", "Postdoc (calendar) 10.00"]
   expect tab.texts(css(".explainer .note")) == [
     "The effort is 2 summer months a year.",
-    "It has 1 summer month here, at 2/3 × full time.",
-    "It has 10 calendar months here, at 1 × full time.",
+    "It's paid in 1 month of this period, at 2/3 × full time.",
+    "It's paid in 10 months of this period, at 1 × full time.",
   ]
 
   tab.click("Download as CSV")
@@ -133,4 +133,12 @@ test "the example's person-months are on the page, with their working, and in th
       .lines()
       .filter_map(line => line.strip_prefix("Total person-months: "))
     == ["30.00", "14.00", "14.00", "2.00", "10.67", "14.00", "4.00", "1.33"]
+}
+
+test "they're printed with the tables" {
+  tab = open_at("Recut budget")
+  tab.set_printing(true)
+  expect not tab.is_visible("Download as CSV")
+  expect tab.is_visible("Person-months by project year")
+  expect tab.is_visible("Person-months by fiscal year")
 }

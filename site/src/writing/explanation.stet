@@ -298,7 +298,7 @@ fn months_part(position: Size, charges: [Charge], budget: Budget) -> Part {
   each = labels.exact_text(line.quantity.top * work.top, line.quantity.bottom * work.bottom)
   var notes = List<Text>()
   if line.effort is some(effort) { notes.push(effort_sentence(effort, line, budget)) }
-  notes.push("It has {count.with_noun("{work.season.name} month")} here, at {each} × full time.")
+  notes.push("It's paid in {count.with_noun("month")} of this period, at {each} × full time.")
   Part {
     label: labels.heading_text(:months_of(position), budget),
     amount: sum(charges, :months_of(position)),
