@@ -21,7 +21,7 @@ It opens with an example. **New** starts a budget of your own with the same rule
 2. **Rules.** Enter the funder's categories, with their benefits, exclusions and caps, which of them
    are pay, and any salary cap. Enter the university's overhead rate, fiscal year, raise dates and
    usual pay, with the month that pay is quoted as of. The rates that come with the page are
-   samples, so replace them with your own.
+   samples, so replace them with your own. Turn on **Whole dollars** if the form takes no cents.
 3. **Recut budget.** This has a timeline, the two tables and their person-months. Pick any figure to
    read its working. Drag the start date to see what moves, and what that costs. Beside a likely
    delay is how much more it would leave out, which is the rise in the warnings' amounts, benefits
@@ -61,6 +61,26 @@ counts as one, unless it's the present month or the example's.
   categories that get raises are marked as pay. Its yearly and monthly prices are twelve-month
   salaries, unless their words give hours, days or the like, or they're under $100 a month, as hours
   that were entered by hand are. Check any day rate that was entered by hand.
+
+## Whole dollars
+
+The switch is off at first, and in budgets that were saved without it. With it on, every cost is a
+whole number of dollars, and is written without cents. Prices, caps and person-months stay as they
+are. Both tables still have the same total, and every column still adds up.
+
+- **A line's running total is rounded,** from its own first month, to the nearest dollar, and half a
+  dollar goes up. So its figure for any months is under a dollar from what it is in cents, though a
+  year's isn't always the nearest. $2,499.50 once a year is 2,500, 2,499 and 2,500.
+- **Benefits and overhead are on the rounded figures,** so that a calculator can check the form.
+  They and the other sums can be more than a dollar from what they are in cents. So can the amounts
+  in a warning or a slip, which include benefits.
+- **Rounding never passes a cap.** If the nearest dollar would take a line of pay above the salary
+  cap by the end of any month, that line's running total is rounded down throughout. So a month at
+  a cap of $221,900 is $18,491, from $18,491.67. An overhead cap of $50,000.50 leaves $50,000
+  eligible.
+- **A line's pay above the salary cap is rounded by itself,** the opposite way to its pay. So it's
+  under a dollar from what it is in cents, and a salary that's within the cap has none. The two
+  together can be a dollar from what the line would show with no cap.
 
 ## How a line is read
 
