@@ -1,7 +1,7 @@
 // Page tests for budgets that earlier versions saved. The files in kept/ came from the Save and CSV
-// buttons of the first release (bf34d6e), the second (8d9d96a) and the third (0c81277). They stand
-// for what offices have, so never rewrite them. When what's saved changes, add a pair from the
-// version before.
+// buttons of the first release (bf34d6e), the second (8d9d96a), the third (0c81277) and the fourth
+// (3abef3d). They stand for what offices have, so never rewrite them. When what's saved changes,
+// add a pair from the version before.
 import test_tabs { BrowserTab, css }
 import ./visits { figures, go_to, open_at, open_file, open_with, paste_lines, person_months, total }
 
@@ -22,6 +22,11 @@ const second_exported: [u8] = embed "kept/second_release.csv"
 const third_example: Str = embed "kept/third_example.budget.json"
 const third_saved: Str = embed "kept/third_release.budget.json"
 const third_exported: [u8] = embed "kept/third_release.csv"
+
+// The example, and the same with a salary cap, a salary that's above it and a price with cents.
+const fourth_example: Str = embed "kept/fourth_example.budget.json"
+const fourth_saved: Str = embed "kept/fourth_release.budget.json"
+const fourth_exported: [u8] = embed "kept/fourth_release.csv"
 
 // It may be opened as a file, or be in the browser still.
 fn open_saved(text: Str = saved) -> BrowserTab {
@@ -159,4 +164,15 @@ test "its waiting summer month stays a share, and says what it would be now" {
   expect tab.texts(css("#waiting .doubt")).last()
     == "If it were pasted now, it would read: 1 summer month at a nine-month salary of $120,000, "
       + "Sep 2027 – Aug 2030, 36 months."
+}
+
+test "a budget from the fourth release has the figures that it had then" {
+  tab = open_saved(fourth_saved)
+  go_to(tab, "Recut budget")
+  tab.click("Download as CSV")
+  expect tab.downloads()[0].text() == fourth_exported.utf8_lossy()
+}
+
+test "so has the fourth release's example" {
+  expect total(open_saved(fourth_example)) == "$688,733.20"
 }
