@@ -2,7 +2,7 @@
 import json { Json }
 import unicode
 import ./costing { Basis, Raise }
-import ./money { Dollars, Percent }
+import ./money { Dollars, Percent, Precision }
 import ./months { Month, MonthOfYear }
 import ./quantity { Quantity }
 import ./seasons { Appointment, Effort, Workload }
@@ -86,6 +86,7 @@ pub data Budget {
   pay_quoted_as_of: Month? = none,
   // The most that's charged for a twelve-month salary, on a line of pay.
   salary_cap: Dollars? = none,
+  precision: Precision = :cents,
   pay_scale: List<UsualPay> = [],
   lines: List<Line> = [],
 }

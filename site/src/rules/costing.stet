@@ -1,7 +1,7 @@
 // The first stages, which cost one line: apply the raises, spread it across its months, and add
 // benefits. Nothing here knows when the project starts, only which months the line covers.
 import ./exact_cost { cost_of_first, is_too_large, nearest, prices_over, raised, raised_by }
-import ./money { Dollars, Percent }
+import ./money { Dollars, Percent, Precision }
 import ./months { Month, Span }
 import ./quantity { Quantity }
 import ./seasons { Appointment, Effort, Workload }
@@ -30,6 +30,7 @@ pub data Cost {
   // Only a line of pay has person-months, or is given a cap.
   is_pay: Bool = false,
   salary_cap: Dollars? = none,
+  precision: Precision = :cents,
 }
 
 // With no months of effort, it's all of each month that the price is for.
@@ -61,7 +62,7 @@ pub data TooLarge {}
 // One month of one line, in cents. `price` is the line's price with the raises so far, `amount` is
 // this month's share at that price, and `unraised` is what the share would be with no raises.
 // `above_cap` is how much more it would be with no salary cap, and `person_months` is in
-// hundredths.
+// hundredths. The costs are in steps of the line's precision, but the price isn't.
 pub data Share {
   month: Int,
   price: Int,
@@ -89,15 +90,22 @@ pub fn spread(cost: Cost, span: Span, raises: [Raise], benefits_rate: Percent) -
 
   // A total is a sum that's already settled, so no raise changes it.
   prices = raised_prices(cost, span, if cost.basis == :total { [] } else { raises })
-  amounts = monthly_amounts(cost, span, prices)
+  in_cents = monthly_amounts(cost, span, prices)
   unraised = monthly_amounts(cost, span, List.filled(prices.size, cost.price.units))
   uncapped = if cost.salary_cap is not none {
     monthly_amounts(Cost { ..cost, salary_cap: none }, span, prices)
   } else {
-    copy amounts
+    copy in_cents
   }
 
-  benefits = monthly_benefits(amounts, benefits_rate)
+  // The two differences are rounded by themselves, so that rounding alone never makes one. What's
+  // above the cap goes the opposite way to the pay, so that their sum stays near the salary.
+  lift = lift_for(in_cents, cost, span)
+  amounts = cost.precision.carried(in_cents, lift)
+  from_raises = cost.precision.carried(differences(in_cents, unraised), lift)
+  above_cap =
+    cost.precision.carried(differences(uncapped, in_cents), cost.precision.step - 1 - lift)
+  benefits = monthly_benefits(amounts, benefits_rate, cost.precision)
   person_months = monthly_effort(cost, span)
   prove prices == prices_over(span, cost, raises)
   prove List.filled(prices.size, cost.price.units) == prices_over(span, cost, [])
@@ -113,9 +121,9 @@ pub fn spread(cost: Cost, span: Span, raises: [Raise], benefits_rate: Percent) -
     month: span.from + at,
     price: prices[at],
     amount: amounts[at],
-    unraised: unraised[at],
+    unraised: amounts[at] - from_raises[at],
     benefits: benefits[at],
-    above_cap: uncapped[at] - amounts[at],
+    above_cap: above_cap[at],
     person_months: person_months[at],
   })
 }
@@ -212,6 +220,29 @@ fn monthly_amounts(cost: Cost, span: Span, prices: [Int]) -> List<Int> {
   )
 }
 
+// A line goes to the nearest step, unless that would charge more than the salary cap allows by the
+// end of some month. Then it's rounded down throughout, since a change of method partway could put
+// a year's figure more than a step out.
+fn lift_for(in_cents: [Int], cost: Cost, span: Span) -> Int {
+  if cost.precision == :cents { return 0 }
+  half = cost.precision.step / 2
+  cap = cost.salary_cap else return half
+
+  // A price of the whole cap is charged at the cap, whether it's for a year or a month.
+  allowed = monthly_amounts(cost, span, List.filled(in_cents.size, cap.units))
+  var room = 0
+  for at, amount in cost.precision.carried(in_cents, half) {
+    room += allowed[at] - amount
+    if room < 0 { return 0 }
+  }
+
+  half
+}
+
+fn differences(amounts: [Int], others: [Int]) -> List<Int> {
+  List.filled_by(amounts.size, at => amounts[at] - others[at])
+}
+
 fn monthly_effort(cost: Cost, span: Span) -> List<Int> {
   proved require span.from < span.to
   claim result.size == span.to - span.from
@@ -245,12 +276,12 @@ fn scaled(parts: [Int], top: Int, bottom: Int) -> List<Int> {
   money.shares(due, bottom)
 }
 
-fn monthly_benefits(amounts: [Int], rate: Percent) -> List<Int> {
+fn monthly_benefits(amounts: [Int], rate: Percent, precision: Precision) -> List<Int> {
   proved require every amount in amounts { amount >= 0 }
   claim result.size == amounts.size and every benefits in result { benefits >= 0 }
   claim every count in 0..=amounts.size {
     result[..count].sum() == nearest(amounts[..count].sum() * rate.units, 10_000)
   }
 
-  scaled(amounts, rate.units, money.whole)
+  scaled(amounts, rate.units, money.whole * precision.step).map(steps => steps * precision.step)
 }

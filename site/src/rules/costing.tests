@@ -102,3 +102,52 @@ test "the finest effort at the largest price doesn't overflow" {
 
   expect amounts(spread(finest, from_march(12), [], 0)).sum() == 133_318_889_000
 }
+
+// A line's figures in whole dollars, twelve months at a time.
+fn dollars_a_year(base: Cost, raises: [Raise], part: fn(Share) -> Int) -> List<Text> {
+  shares = spread(Cost { ..base, precision: :dollars }, from_march(36), raises, 28) catch _ {
+    panic("the price is in range")
+  }
+
+  shares.chunks(12).map(year => money.short_text(year.sum(part)))
+}
+
+test "in whole dollars, a single purchase goes to the nearest, and a half goes up" (
+  price: Dollars,
+) {
+  bought = Cost { ..cost("1", price, :total), precision: :dollars }
+  (dollars, cents) = (price.units / 100, price.units % 100)
+  expect amounts(spread(bought, from_march(1), [], 0))
+    == [100 * if cents < 50 { dollars } else { dollars + 1 }]
+}
+
+test "in whole dollars, halves don't pile up from year to year" {
+  expect dollars_a_year(cost("1", 2_499.50, :repeated), [], share => share.amount)
+    == ["$2,500", "$2,499", "$2,500"]
+}
+
+test "pay is rounded down if the nearest dollar would pass the salary cap" {
+  // A month at the cap is $18,491.67, and a month's pay is $25,000.
+  capped = Cost { ..effort_at(225_000, "1", :summer), is_pay: true, salary_cap: 221_900 }
+  expect dollars_a_year(capped, [], share => share.amount) == ["$18,491", "$18,492", "$18,492"]
+  expect dollars_a_year(capped, [], share => share.above_cap) == ["$6,509", "$6,508", "$6,508"]
+  expect dollars_a_year(capped, [july_raise], share => share.amount - share.unraised)
+    == ["$0", "$0", "$0"]
+}
+
+test "so is pay that's at the cap or just under it, and none of that is said to be above it" {
+  near = Cost {
+    ..effort_at(each(221_900, 221_899), "1", :summer),
+    appointment: :twelve_months,
+    is_pay: true,
+    salary_cap: 221_900,
+  }
+
+  expect dollars_a_year(near, [], share => share.amount)[0] == "$18,491"
+  expect dollars_a_year(near, [], share => share.above_cap) == ["$0", "$0", "$0"]
+}
+
+test "pay that's well under the cap goes to the nearest dollar" {
+  under = Cost { ..effort_at(96_000, "1", :summer), is_pay: true, salary_cap: 221_900 }
+  expect dollars_a_year(under, [], share => share.amount) == ["$10,667", "$10,666", "$10,667"]
+}

@@ -34,6 +34,7 @@ pub spec fn cost_of(line: Line, price: Dollars, budget: Budget) -> Cost {
     effort: line.effort,
     is_pay: budget.is_pay(line),
     salary_cap: if budget.is_pay(line) { budget.salary_cap } else { none },
+    precision: budget.precision,
   }
 }
 
@@ -86,6 +87,7 @@ fn shares_in(span: Span, line: Line, category: Category, budget: Budget) -> List
     effort: line.effort,
     is_pay: budget.is_pay(line),
     salary_cap: if budget.is_pay(line) { budget.salary_cap } else { none },
+    precision: budget.precision,
   }
 
   costing.spread(

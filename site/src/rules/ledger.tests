@@ -38,6 +38,14 @@ test "lines with the same name share a cap, whichever is listed first" {
     == [(1, 2_000_000), (0, 500_000), (2, 2_000_000)]
 }
 
+test "in whole dollars, a cap that has cents is never passed" {
+  var budget =
+    budget_of([line("State", subawards, 30_000.40, :total, :project_month(1), :after(3))])
+  budget.precision = :dollars
+  budget.categories[2].overhead = :capped(25_000.99)
+  expect totals(recut(budget)) == (3_000_000, 2_500_000, 1_250_000)
+}
+
 test "a line isn't charged until it's confirmed" {
   expect recut(budget_of([Line { ..line("Lease", equipment, 100, :monthly), is_confirmed: false }]))
     == []
@@ -98,7 +106,8 @@ fn unrounded(item: Line, budget: Budget, at: Int) -> (F64, F64) {
   }
 
   with_benefits = 1.0 + F64(category.benefits.units) / 10_000.0
-  (price * part * with_benefits, (slack * part + 1.0) * with_benefits + 1.0)
+  step = if budget.precision == :dollars { 100.0 } else { 1.0 }
+  (price * part * with_benefits, (slack * part + step) * with_benefits + step)
 }
 
 test "each month of each line matches the model to the cent, and is near its unrounded cost" (

@@ -12,6 +12,31 @@ fn nearest(top: i128, bottom: Int) -> Int {
   Int(top / bottom + if top % bottom * 2 >= bottom { 1 } else { 0 })
 }
 
+// The cents in the smallest cost that there can be.
+fn step_of(budget: Budget) -> Int {
+  if budget.precision == :dollars { 100 } else { 1 }
+}
+
+fn percentage(cents: Int, hundredths: Int, budget: Budget) -> Int {
+  nearest(i128(cents) * hundredths, 10_000 * step_of(budget)) * step_of(budget)
+}
+
+// A line's running totals at the end of a month. `allowed` is the most that the salary cap allows.
+data SoFar { month: Int, pay: Int, above_cap: Int, allowed: Int?, person_months: Int }
+
+fn in_whole_dollars(totals: [SoFar]) -> List<SoFar> {
+  would_pass_cap = totals.any(it => it.allowed is some(most) and nearest(it.pay, 100) * 100 > most)
+  totals.map(it => {
+    (pay, above_cap) = if would_pass_cap {
+      (it.pay / 100, it.above_cap.ceil_div(100))
+    } else {
+      (nearest(it.pay, 100), it.above_cap / 100 + if it.above_cap % 100 > 50 { 1 } else { 0 })
+    }
+
+    SoFar { ..it, pay: 100 * pay, above_cap: 100 * above_cap }
+  })
+}
+
 // The months of one project year. The last is cut short, and those after it aren't.
 fn year_months(year: Int, budget: Budget) -> List<Int> {
   twelve = List.filled_by(12, at => budget.project.start + 12 * (year - 1) + at)
@@ -113,8 +138,12 @@ pub fn costs_of(line: Line, budget: Budget) -> List<Paid> {
 
   (first, last) = months_of(line, budget)
   (top, bottom) = (Int(line.quantity.top), Int(line.quantity.bottom))
-  var costs = List<Paid>(), owed: i128 = 0, paid = 0, benefits_paid = 0
-  var time: i128 = 0, months_counted = 0, uncapped: i128 = 0, paid_uncapped = 0
+  cap = if is_pay(line, budget) { budget.salary_cap } else { none }
+  var totals: List<SoFar> = [
+    SoFar { month: first - 1, pay: 0, above_cap: 0, allowed: none, person_months: 0 },
+  ]
+
+  var owed: i128 = 0, time: i128 = 0, uncapped: i128 = 0
   for month in first..=last {
     var price = quoted.units
     if category.gets_raises and line.basis != :total {
@@ -135,30 +164,38 @@ pub fn costs_of(line: Line, budget: Budget) -> List<Paid> {
 
     // A month's pay is `price / sharing`, and the cap on it is a twelfth of the year's.
     var allowed = 12 * price
-    if is_pay(line, budget) and budget.salary_cap is some(cap) {
-      allowed = min(allowed, cap.units * sharing)
-    }
+    if cap is some(most) { allowed = min(allowed, most.units * sharing) }
 
     if line.basis != :repeated or (month - first) % 12 == 0 {
       owed += i128(allowed) * top * worked
       uncapped += i128(price) * top * worked
     }
 
-    amount = nearest(owed, bottom * whole * sharing * 12) - paid
-    paid += amount
-    above_cap = nearest(uncapped, bottom * whole * sharing) - paid_uncapped - amount
-    paid_uncapped += amount + above_cap
-    benefits = nearest(i128(paid) * category.benefits.units, 10_000) - benefits_paid
-    benefits_paid += benefits
     if is_pay(line, budget) { time += top * worked }
-    person_months = nearest(100 * time, bottom * whole) - months_counted
-    months_counted += person_months
-    if budget.project.start <= month <= last_month(budget) {
-      costs.push(Paid { month, amount, benefits, above_cap, person_months })
-    }
+    pay = nearest(owed, bottom * whole * sharing * 12)
+    totals.push(SoFar {
+      month,
+      pay,
+      above_cap: nearest(uncapped, bottom * whole * sharing) - pay,
+      allowed: cap.map(most => nearest(time * most.units, bottom * whole * 12)),
+      person_months: nearest(100 * time, bottom * whole),
+    })
   }
 
-  costs
+  if budget.precision == :dollars { totals = in_whole_dollars(totals) }
+  rate = category.benefits.units
+  List
+    .filled_by(totals.size - 1, at => {
+      (was, now) = (totals[at], totals[at + 1])
+      Paid {
+        month: now.month,
+        amount: now.pay - was.pay,
+        benefits: percentage(now.pay, rate, budget) - percentage(was.pay, rate, budget),
+        above_cap: now.above_cap - was.above_cap,
+        person_months: now.person_months - was.person_months,
+      }
+    })
+    .filter(paid => budget.project.start <= paid.month <= last_month(budget))
 }
 
 fn sum_until(month: Int, costs: [Paid], part: fn(Paid) -> Int) -> Int {
@@ -182,7 +219,7 @@ fn eligible_until(month: Int, costs: [List<Paid>], budget: Budget) -> Int {
     by_payee.values().sum(spent => match category.overhead {
       :charged => spent
       :excluded => 0
-      :capped(cap) => min(spent, cap.units)
+      :capped(cap) => min(spent, cap.units - cap.units % step_of(budget))
     })
   })
 }
@@ -193,7 +230,7 @@ fn overhead_until(month: Int, costs: [List<Paid>], budget: Budget) -> Int {
   for first in Int(budget.project.start)..=month by 12 {
     eligible = eligible_until(min(first + 11, month), costs, budget)
       - eligible_until(first - 1, costs, budget)
-    overhead += nearest(i128(eligible) * budget.overhead_rate.units, 10_000)
+    overhead += percentage(eligible, budget.overhead_rate.units, budget)
   }
 
   overhead

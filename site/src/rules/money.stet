@@ -11,6 +11,12 @@ pub const max_cents = 100_000_000_000
 // A Percent's units are hundredths of a percent, so this many of them make the whole.
 pub const whole = 10_000
 
+// What costs are worked out to. They're counted in cents either way, and go up in steps of so many.
+pub table Precision | step: Int {
+  cents             | 1
+  dollars           | 100
+}
+
 pub fn dollars_of(cents: Int) -> Dollars? { Dollars.of(TwoPlaces.units(cents)) }
 
 // Rounds to the nearest whole number, and a half upward.
@@ -54,6 +60,19 @@ pub fn shares(tops: [i128], bottom: Int) -> List<Int> {
   parts
 }
 
+// Rounds the running total of some amounts, by adding `lift` and dropping what's short of a step.
+// So any run of them adds up to less than a step from what it did.
+pub fn Precision.carried(self, amounts: [Int], lift: Int) -> List<Int> {
+  var parts = List<Int>(), carry = lift
+  for amount in amounts {
+    due = amount + carry
+    carry = due.floor_mod(@step)
+    parts.push(due - carry)
+  }
+
+  parts
+}
+
 // As in 1,234.50, for a table.
 pub fn plain_text(cents: Int) -> Text {
   sign = if cents < 0 { "−" } else { "" }
@@ -77,6 +96,8 @@ pub fn percent_text(rate: Percent) -> Text { "{rate.text().without_trailing_zero
 
 expect shares([100, 100, 100], 3) == [33, 34, 33]
 expect shares(List.filled(12, i128(5_200_000)), 12).sum() == 5_200_000
+expect Precision.dollars.carried([250, 250, 0, 249], 50) == [300, 200, 0, 200]
+expect Precision.dollars.carried([199, 1], 0) == [100, 100]
 expect percent_of(1_001, 50) == 501
 expect text(123_456_705) == "$1,234,567.05" and text(-5) == "−$0.05"
 expect short_text(5_200_000) == "$52,000" and short_text(1_850) == "$18.50"

@@ -96,9 +96,10 @@ pub fn add_overhead(entries: [Entry], budget: Budget) -> List<Charge> {
   claim is_exact_each_year(result, budget)
   claim holds_at_each_months_end(result, budget)
 
+  step = budget.precision.step
   var charges = List<Charge>()
   var spent = Map<(Size, Text), Int>()
-  var carries = List.filled(timing.max_months / 12, money.whole / 2)
+  var carries = List.filled(timing.max_months / 12, money.whole * step / 2)
   for entry in entries {
     invariant every charge in charges { is_rightly_charged(charge, budget) }
     invariant keeps_caps(charges, budget)
@@ -117,12 +118,12 @@ pub fn add_overhead(entries: [Entry], budget: Budget) -> List<Charge> {
     spent_before = spent.get(account) else 0
     direct = entry.share.direct()
     spent[account] = spent_before + direct
-    eligible = eligible_part(direct, spent_before, budget.categories[entry.category].overhead)
+    eligible = eligible_part(direct, spent_before, budget.categories[entry.category].overhead, step)
 
     year = (entry.share.month - budget.project.start) / 12
     due = eligible * budget.overhead_rate.units + carries[year]
-    carries[year] = due % money.whole
-    charges.push(Charge { entry, eligible, overhead: due / money.whole })
+    carries[year] = due % (money.whole * step)
+    charges.push(Charge { entry, eligible, overhead: due / (money.whole * step) * step })
     proof one_step_further(before, charges[before.size], budget)
   }
 
@@ -132,11 +133,12 @@ pub fn add_overhead(entries: [Entry], budget: Budget) -> List<Charge> {
   charges
 }
 
-fn eligible_part(direct: Int, spent_before: Int, treatment: Treatment) -> Int {
+// In whole dollars, a cap's odd cents go unused, since the next dollar would be above it.
+fn eligible_part(direct: Int, spent_before: Int, treatment: Treatment, step: Int) -> Int {
   match treatment {
     :charged => direct
     :excluded => 0
-    :capped(cap) => min(direct, max(cap.units - spent_before, 0))
+    :capped(cap) => min(direct, max(cap.units / step * step - spent_before, 0))
   }
 }
 

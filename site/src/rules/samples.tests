@@ -1,7 +1,7 @@
 // Budgets for the other tests to use.
 import ./budget { Budget, Category, Line }
 import ./costing { Basis, Raise }
-import ./money { Dollars, Percent }
+import ./money { Dollars, Percent, Precision }
 import ./months { MonthOfYear, month }
 import ./quantity
 import ./seasons { Appointment, Effort, Season }
@@ -89,6 +89,7 @@ pub data Sketch {
   raises: [RaiseSketch?; 4],
   pay_quoted_as_of: Offset?,
   salary_cap: Cents?,
+  precision: Precision,
   lines: [LineSketch; 5],
 }
 
@@ -102,6 +103,7 @@ pub fn Sketch.budget(self) -> Budget {
     raises: [],
     pay_quoted_as_of: @pay_quoted_as_of.map(offset => month(2027, 9) + offset),
     salary_cap: @salary_cap.map(cents => dollars(cents * scale)),
+    precision: @precision,
   }
 
   for at, rate in @benefits { budget.categories[at].benefits = rate }

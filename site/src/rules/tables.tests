@@ -82,3 +82,25 @@ test "every cell of both tables is the model's, to the cent" (sketch: Sketch) {
   expect tables.by_project_year.rows.map(row => row.cells) == model.by_project_year(budget)
   expect tables.by_fiscal_year.rows.map(row => row.cells) == model.by_fiscal_year(budget)
 }
+
+test "in whole dollars no cost has cents, no line moves by a dollar, and no person-month moves" (
+  sketch: Sketch,
+) {
+  set_time_limit(120s)
+  exact = tables_of(Budget { ..sketch.budget(), precision: :cents })
+  whole = tables_of(Budget { ..sketch.budget(), precision: :dollars })
+  for cut in Cut.all {
+    for at, row in whole.by(cut).rows {
+      was = exact.by(cut).rows[at].cells + [exact.by(cut).rows[at].total]
+      for column, amount in row.cells + [row.total] {
+        expect if row.heading.unit() == :dollars {
+          amount % 100 == 0
+        } else {
+          amount == was[column]
+        }
+
+        if row.heading is :line(_) { expect (amount - was[column]).abs() < 100 }
+      }
+    }
+  }
+}
