@@ -8,7 +8,6 @@ import ./reading/reader
 import ./rules/budget { Budget }
 import ./rules/edits
 import ./rules/model
-import ./rules/money
 import ./rules/samples { Sketch }
 import ./rules/tables { tables_of }
 import ./visits { go_to, open_with, stored_budget, total }
@@ -52,8 +51,10 @@ fn expect_stored(tab: BrowserTab, budget: Budget) {
 }
 
 // Every figure in a table and its person-months, row by row, in hundredths.
-fn shown(tab: BrowserTab, table: Str) -> List<Int> {
-  tab.texts(css("#table-{table} .figure, #months-{table} .figure")).map(text => {
+fn shown(tab: BrowserTab, table: Str, budget: Budget) -> List<Int> {
+  cents = if budget.precision == :dollars { "00" } else { "" }
+  costs = tab.texts(css("#table-{table} .figure")).map(text => text + cents)
+  (costs + tab.texts(css("#months-{table} .figure"))).map(text => {
     text.replace("–", "0").replace(",", "").replace(".", "").to_int()
       else panic("{text} isn't a figure")
   })
@@ -69,21 +70,23 @@ fn expect_figures(tab: BrowserTab, budget: Budget) {
   rows = model.by_project_year(budget)
   pay_count = budget.lines.count(line => model.is_pay(line, budget))
   below_total = pay_count + if budget.salary_cap is none { 1 } else { 2 }
-  expect total(tab) == money.text(rows[rows.size - below_total - 1].sum())
+  expect total(tab) == budget.precision.cost_text(rows[rows.size - below_total - 1].sum())
   expect tab.texts(css("#confirmed .cost"))
     == budget.lines
       .filter(line => line.is_confirmed and edits.obstacle(line, budget) is none)
-      .map(line => money.text(model.costs_of(line, budget).sum(paid => paid.amount)))
+      .map(
+        line => budget.precision.cost_text(model.costs_of(line, budget).sum(paid => paid.amount))
+      )
 
   go_to(tab, "Recut budget")
   tab.click("Show each line")
-  expect shown(tab, "project_years") == with_totals(rows, pay_count)
-  expect shown(tab, "fiscal_years") == with_totals(model.by_fiscal_year(budget), pay_count)
+  expect shown(tab, "project_years", budget) == with_totals(rows, pay_count)
+  expect shown(tab, "fiscal_years", budget) == with_totals(model.by_fiscal_year(budget), pay_count)
 
   // A browser shows several spaces as one.
   expect tab.texts(css(".gaps li")) == gaps_in(budget).map(gap => gap.words().list().join(" "))
-  expect tab.texts(css(".slip .part b"))
-    == slip.explain_slip(budget, tables.charges).parts.map(part => money.signed_text(part.amount))
+  expect tab.texts(css(".slip .part b")) == slip.explain_slip(budget, tables.charges).parts
+    .map(part => budget.precision.signed_text(part.amount))
 
   tab.click("Download as CSV")
   go_to(tab, "Justification")

@@ -4,6 +4,7 @@ import extra/undo
 import ./example
 import ./files
 import ./rules/budget { Budget }
+import ./rules/money { Precision }
 import ./rules/months { Month }
 import ./rules/tables { tables_of }
 
@@ -72,6 +73,15 @@ pub fn make_start_the_plan() {
     claim identical(it, Budget { ..old it, planned_start: old it.project.start })
 
     it.planned_start = it.project.start
+  })
+}
+
+// No price is rounded in the budget itself, so going back to cents brings back every figure.
+pub fn set_precision(precision: Precision) {
+  change(it => {
+    claim identical(it, Budget { ..old it, precision })
+
+    it.precision = precision
   })
 }
 

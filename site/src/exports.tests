@@ -127,6 +127,7 @@ fn make_an_entry(edit budget: Budget, part: Str) {
     "raise" => budget.raises.clear()
     "quoted month" => budget.pay_quoted_as_of = month(2025, 5)
     "salary cap" => budget.salary_cap = 228_000
+    "whole dollars" => budget.precision = :dollars
     "usual pay" => budget.pay_scale[0].pay = 48_000
     "line" => budget.lines.push(example.budget().lines[0])
     else => panic("a budget has no such part")
@@ -143,6 +144,7 @@ test "the page asks just when replacing the budget would lose an entry" {
     "raise",
     "quoted month",
     "salary cap",
+    "whole dollars",
     "usual pay",
     "line",
   )

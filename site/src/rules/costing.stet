@@ -156,7 +156,7 @@ fn raised_prices(cost: Cost, span: Span, raises: [Raise]) -> List<Int> {
 
       proof exact_cost.more_raises_are_no_less(before, raises, at + 1, month, cost.quoted_as_of)
       if raise.applies_in(month, cost.quoted_as_of) {
-        price = within_limit(price + money.percent_of(price, raise.rate), cost.quantity)
+        price = within_limit(price + money.percent_of(price, raise.rate, :cents), cost.quantity)
       }
     }
 

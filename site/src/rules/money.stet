@@ -26,10 +26,10 @@ pub fn rounded(top: Int, bottom: Int) -> Int {
   (top + bottom / 2) / bottom
 }
 
-pub fn percent_of(cents: Int, rate: Percent) -> Int {
+pub fn percent_of(cents: Int, rate: Percent, precision: Precision) -> Int {
   require cents >= 0
 
-  rounded(cents * rate.units, whole)
+  rounded(cents * rate.units, whole * precision.step) * precision.step
 }
 
 // Divides each of `tops` by `bottom`, and carries what's left of a cent on to the next. Rounding
@@ -87,9 +87,17 @@ pub fn text(cents: Int) -> Text {
 // As in $52,000, for a price, whose cents are only shown if it has some.
 pub fn short_text(cents: Int) -> Text { text(cents).trim_suffix(".00") }
 
-// As in +$12.00, for a difference.
-pub fn signed_text(cents: Int) -> Text {
-  if cents > 0 { "+{text(cents)}" } else { text(cents) }
+// Nothing is rounded as it's written, so a cost that had cents by mistake would show them.
+pub fn Precision.trimmed(self, figure: Str) -> Text {
+  if self == :dollars { figure.trim_suffix(".00") } else { figure }
+}
+
+// As in $1,234.00 or $1,234, for a cost.
+pub fn Precision.cost_text(self, cents: Int) -> Text { @trimmed(text(cents)) }
+
+// As in +$12.00 or +$12, for a difference.
+pub fn Precision.signed_text(self, cents: Int) -> Text {
+  if cents > 0 { "+{@cost_text(cents)}" } else { @cost_text(cents) }
 }
 
 pub fn percent_text(rate: Percent) -> Text { "{rate.text().without_trailing_zeros()}%" }
@@ -98,8 +106,10 @@ expect shares([100, 100, 100], 3) == [33, 34, 33]
 expect shares(List.filled(12, i128(5_200_000)), 12).sum() == 5_200_000
 expect Precision.dollars.carried([250, 250, 0, 249], 50) == [300, 200, 0, 200]
 expect Precision.dollars.carried([199, 1], 0) == [100, 100]
-expect percent_of(1_001, 50) == 501
+expect percent_of(1_001, 50, :cents) == 501 and percent_of(10_100, 50, :dollars) == 5_100
 expect text(123_456_705) == "$1,234,567.05" and text(-5) == "−$0.05"
 expect short_text(5_200_000) == "$52,000" and short_text(1_850) == "$18.50"
-expect signed_text(1) == "+$0.01" and signed_text(0) == "$0.00"
+expect Precision.cents.signed_text(1) == "+$0.01" and Precision.cents.signed_text(0) == "$0.00"
+expect Precision.dollars.signed_text(100_000) == "+$1,000"
+expect Precision.dollars.signed_text(0) == "$0" and Precision.dollars.signed_text(-100) == "−$1"
 expect percent_text(52.5) == "52.5%" and percent_text(10) == "10%" and percent_text(0) == "0%"

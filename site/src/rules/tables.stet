@@ -2,6 +2,7 @@
 import ./budget { Budget }
 import ./columns
 import ./ledger
+import ./money { Precision }
 import ./months { Span }
 import ./overhead { Charge }
 import ./periods { Cut, Period }
@@ -22,6 +23,11 @@ pub type Heading =
 
 // A figure is in hundredths of one of these.
 pub type Unit = dollars | person_months
+
+// Person-months keep their hundredths, whatever money is worked out to.
+pub fn Unit.trimmed(self, figure: Str, precision: Precision) -> Text {
+  if self == :dollars { precision.trimmed(figure) } else { figure }
+}
 
 pub fn Heading.unit(self) -> Unit {
   if self is :months_of(_) | :person_months { :person_months } else { :dollars }

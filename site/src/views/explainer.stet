@@ -1,7 +1,6 @@
 // The panel beside the tables, which explains the figure that was last picked.
 import icons { Icon }
 import ../desk
-import ../rules/money
 import ../rules/periods { Cut }
 import ../rules/tables { Heading, Unit }
 import ../writing/explanation { Part, explain }
@@ -37,7 +36,7 @@ pub view Explainer() {
     <header aria-live="polite">
       <p class="period">{labels.period_text(@period, desk.budget)}</p>
       <h2>{@found.title}</h2>
-      <p class="amount">{labels.amount_text(@found.amount, @found.unit)}</p>
+      <p class="amount">{labels.amount_text(@found.amount, @found.unit, desk.budget.precision)}</p>
     </header>
     if @picked is not none {
       <button
@@ -62,9 +61,9 @@ pub view Parts(parts: List<Part>, unit: Unit = :dollars, is_signed: Bool = false
   <ul class="parts">
     for at, part in parts key at {
       amount = if is_signed {
-        money.signed_text(part.amount)
+        desk.budget.precision.signed_text(part.amount)
       } else {
-        labels.amount_text(part.amount, unit)
+        labels.amount_text(part.amount, unit, desk.budget.precision)
       }
       <li>
         <div class="part"><span>{part.label}</span>" "<b>{amount}</b></div>

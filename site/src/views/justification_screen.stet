@@ -51,7 +51,7 @@ pub view JustificationScreen() {
         <section>
           <h3>
             <span>{section.title}</span>" "
-            <span>{labels.amount_text(section.amount, section.unit)}</span>
+            <span>{labels.amount_text(section.amount, section.unit, desk.budget.precision)}</span>
           </h3>
           <p>{section.summary}</p>
           <Parts parts={section.parts} unit={section.unit}/>

@@ -5,7 +5,6 @@ import ../reading/reader
 import ../rules/budget { Line }
 import ../rules/edits
 import ../rules/ledger
-import ../rules/money
 import ../rules/timing { Anchoring }
 import ../writing/readings
 
@@ -65,7 +64,7 @@ pub view LineCard(line: Line, on.correct) {
       }
     </div>
     <div class="side">
-      if not @is_blocked { <b class="cost">{money.text(@charged)}</b> }
+      if not @is_blocked { <b class="cost">{desk.budget.precision.cost_text(@charged)}</b> }
       <div class="buttons">
         if not line.is_confirmed and not @is_blocked {
           <button

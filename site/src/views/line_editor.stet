@@ -180,7 +180,7 @@ view Preview(line: Line, has_quantity: Bool, lacks_effort: Bool) {
       for at, warning in @warnings key at { <p class="problem">{warning}</p> }
     } else {
       <p class="outcome">
-        "{money.text(ledger.charged_amount(line, desk.budget))} before benefits and overhead."
+        "{desk.budget.precision.cost_text(ledger.charged_amount(line, desk.budget))} before benefits and overhead."
       </p>
     }
     if line.name.is_empty() { <p class="problem">"It needs a name."</p> }

@@ -1,12 +1,12 @@
 // The project's dates and its total, which stay in sight on every screen.
 import icons { Icon }
 import ../desk
-import ../rules/money
 import ../rules/months { Month }
 import ./month_field { MonthOptions, YearOptions }
 
 pub view ProjectBar() {
   live project = desk.budget.project
+  live precision = desk.budget.precision
   live project_total = desk.tables.by_project_year.total_row().total
   live fiscal_total = desk.tables.by_fiscal_year.total_row().total
 
@@ -29,11 +29,11 @@ pub view ProjectBar() {
       />
     </label>
     <dl class="totals">
-      <div><dt>"By project year"</dt><dd>{money.text(@project_total)}</dd></div>
+      <div><dt>"By project year"</dt><dd>{@precision.cost_text(@project_total)}</dd></div>
       <div class="equals" aria-hidden="true">
         if @project_total == @fiscal_total { "=" } else { "≠" }
       </div>
-      <div><dt>"By fiscal year"</dt><dd>{money.text(@fiscal_total)}</dd></div>
+      <div><dt>"By fiscal year"</dt><dd>{@precision.cost_text(@fiscal_total)}</dd></div>
     </dl>
   </section>
 }

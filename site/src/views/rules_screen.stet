@@ -33,11 +33,34 @@ pub view RulesScreen() {
           </label>
         </div>
       </section>
+      <WholeDollars/>
       <SalaryCap/>
       <Raises/>
       <PayScale/>
     </div>
   </div>
+}
+
+view WholeDollars() {
+  claim never uses Storage.set except [desk.set_precision]
+
+  <section class="panel">
+    <header class="panel-head">
+      <hgroup>
+        <h2>"The funder's form"</h2>
+        <p>"If it takes no cents, each cost can be rounded to a dollar. Prices keep their cents."</p>
+      </hgroup>
+    </header>
+    <label>
+      <input
+        type="checkbox"
+        role="switch"
+        checked={desk.budget.precision == :dollars}
+        on.change={desk.set_precision(if checked { :dollars } else { :cents })}
+      />
+      "Whole dollars"
+    </label>
+  </section>
 }
 
 view SalaryCap() {

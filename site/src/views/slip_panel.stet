@@ -1,6 +1,5 @@
 // A slider for the start date, and what moving it has cost.
 import ../desk
-import ../rules/money
 import ../rules/months { Month }
 import ../writing/slip
 import ./explainer { Parts }
@@ -32,7 +31,7 @@ pub view SlipPanel() {
       </div>
     } else {
       <p class="change">
-        if found.amount == 0 { "No change" } else { {money.signed_text(found.amount)} }
+        if found.amount == 0 { "No change" } else { {desk.budget.precision.signed_text(found.amount)} }
       </p>
       <p class="muted">{found.summary}</p>
       <Parts parts={found.parts} is_signed={true}/>
@@ -77,10 +76,11 @@ view Slider(planned: Month, start: Month) {
 // A likely delay and its cost, which a press tries out. A cost that drops out is no saving.
 view Trial(delay: Int) {
   start = Month.of(desk.budget.project.start + delay) else return
+  cost = slip.cost_of_starting(start, desk.budget, desk.tables.charges)
 
   <button class="ghost" on.click={move_to(start)}>
     <span>{slip.distance_text(delay)}</span>" "
-    <b>{money.signed_text(slip.cost_of_starting(start, desk.budget, desk.tables.charges))}</b>
+    <b>{desk.budget.precision.signed_text(cost)}</b>
     if slip.left_out_text(start, desk.budget) is some(note) {
       " "<small class="left-out">{note}</small>
     }

@@ -84,12 +84,15 @@ fn column_for(year: Period) -> data_table.Column {
 }
 
 view Figure(amount: Int, cell: Cell, name: Str) {
+  live precision = desk.budget.precision
+  unit = cell.heading.unit()
+
   <button
     class="plain figure"
-    aria-label="{name}: {labels.amount_text(amount, cell.heading.unit())}"
+    aria-label="{name}: {labels.amount_text(amount, unit, @precision)}"
     aria-pressed={explainer.picked == cell}
     on.click={explainer.pick(cell)}
   >
-    if amount == 0 { "–" } else { {money.plain_text(amount)} }
+    if amount == 0 { "–" } else { {unit.trimmed(money.plain_text(amount), @precision)} }
   </button>
 }

@@ -1,7 +1,7 @@
 // Says in words where a figure comes from.
 import ../rules/budget { Budget, Category, Line }
 import ../rules/costing { Share }
-import ../rules/money
+import ../rules/money { Precision }
 import ../rules/months { Span }
 import ../rules/overhead { Charge }
 import ../rules/seasons { Effort }
@@ -62,8 +62,13 @@ fn summary(heading: Heading, charges: [Charge], budget: Budget) -> Text {
     :benefits => "Benefits are a percentage of pay after raises, at each category's own rate."
     :direct => "Direct costs are every category's costs, plus benefits."
     :eligible => "Overhead is charged on direct costs, less what's excluded or above a cap."
-    :overhead =>
-      percentage_text(budget.overhead_rate, eligible, "that's eligible", sum(charges, :overhead))
+    :overhead => percentage_text(
+      budget.overhead_rate,
+      eligible,
+      "that's eligible",
+      sum(charges, :overhead),
+      budget.precision,
+    )
     :total => "The total is the direct costs, plus overhead on the part of them that's eligible."
     :above_cap => {
       cap = budget.salary_cap else panic("there's only such a row under a cap")
@@ -82,12 +87,18 @@ fn treatment_text(category: Category) -> Text {
   }
 }
 
-// Someone will check this with a calculator, so it owns up to any cent that rounding has moved.
-fn percentage_text(rate: money.Percent, base: Int, base_name: Str, charged: Int) -> Text {
-  sentence = "This is {money.percent_text(rate)} of the {money.text(base)} {base_name}"
-  difference = charged - money.percent_of(base, rate)
+// Someone will check this with a calculator, so it owns up to whatever rounding has moved.
+fn percentage_text(
+  rate: money.Percent,
+  base: Int,
+  base_name: Str,
+  charged: Int,
+  precision: Precision,
+) -> Text {
+  sentence = "This is {money.percent_text(rate)} of the {precision.cost_text(base)} {base_name}"
+  difference = charged - money.percent_of(base, rate, precision)
   if difference == 0 { return "{sentence}." }
-  "{sentence}, with {money.signed_text(difference)} from rounding in other periods or lines."
+  "{sentence}, with {precision.signed_text(difference)} from rounding in other periods or lines."
 }
 
 fn parts(heading: Heading, charges: [Charge], budget: Budget) -> List<Part> {
@@ -97,13 +108,15 @@ fn parts(heading: Heading, charges: [Charge], budget: Budget) -> List<Part> {
       own = in_category(charges, at)
       lines_in(own).map(line => line_part(line, own, budget))
     }
-    :benefits => each_category(charges, budget, (category, own) => [benefits_part(category, own)])
+    :benefits =>
+      each_category(charges, budget, (category, own) => [benefits_part(category, own, budget)])
     :direct => each_category(charges, budget, (category, own) => [
       Part { label: category.name, amount: own.sum(charge => charge.entry.share.amount) },
     ]) + [Part { label: "Benefits", amount: sum(charges, :benefits) }]
     :eligible => [Part { label: "Direct costs", amount: sum(charges, :direct) }]
       + each_category(charges, budget, (category, own) => deductions(category, own, budget))
-    :overhead => each_category(charges, budget, (category, own) => [overhead_part(category, own)])
+    :overhead =>
+      each_category(charges, budget, (category, own) => [overhead_part(category, own, budget)])
     :total => [Heading.direct, :overhead].map(row => Part {
       label: labels.heading_text(row, budget),
       amount: sum(charges, row),
@@ -136,22 +149,22 @@ fn each_category(
   found
 }
 
-fn benefits_part(category: Category, charges: [Charge]) -> Part {
+fn benefits_part(category: Category, charges: [Charge], budget: Budget) -> Part {
   pay = charges.sum(charge => charge.entry.share.amount)
   amount = sum(charges, :benefits)
   Part {
     label: category.name,
     amount,
-    notes: [percentage_text(category.benefits, pay, "in pay", amount)],
+    notes: [percentage_text(category.benefits, pay, "in pay", amount, budget.precision)],
   }
 }
 
-fn overhead_part(category: Category, charges: [Charge]) -> Part {
+fn overhead_part(category: Category, charges: [Charge], budget: Budget) -> Part {
   with_benefits = if sum(charges, :benefits) > 0 { ", benefits included" } else { "" }
   Part {
     label: category.name,
     amount: sum(charges, :overhead),
-    notes: ["On {money.text(sum(charges, :eligible))}{with_benefits}."],
+    notes: ["On {budget.precision.cost_text(sum(charges, :eligible))}{with_benefits}."],
   }
 }
 
@@ -186,7 +199,9 @@ fn line_part(position: Size, all_charges: [Charge], budget: Budget) -> Part {
   raises = charges.sum(charge => charge.entry.share.amount - charge.entry.share.unraised)
   if raises > 0 {
     quoted = money.short_text(line.price?.units else panic("a charged line has a price"))
-    notes.push("Raises on the quoted {quoted} account for {money.text(raises)} of this.")
+    notes.push(
+      "Raises on the quoted {quoted} account for {budget.precision.cost_text(raises)} of this."
+    )
   }
 
   is_spared = line.basis == :total
@@ -202,10 +217,11 @@ fn line_part(position: Size, all_charges: [Charge], budget: Budget) -> Part {
 // The months in which a line is paid, grouped by their price.
 fn runs_of(line: Line, charges: [Charge], budget: Budget) -> List<List<Share>> {
   season = line.workload(budget.calendar()).season
+  first = line.timing.span(budget.calendar()).from
   charges
     .map(charge => charge.entry.share)
     .filter(share => if line.basis == :repeated {
-      share.amount > 0
+      (share.month - first) % 12 == 0
     } else {
       season.has(share.month)
     })
@@ -231,7 +247,7 @@ fn run_text(line: Line, shares: [Share], budget: Budget) -> Text {
     :total => "{shares.size} of the {line_months} months that share {price}"
   }
 
-  "{span_of(shares).text()}: {money.text(shares.sum(share => share.amount))}, for {working}."
+  "{span_of(shares).text()}: {budget.precision.cost_text(shares.sum(share => share.amount))}, for {working}."
 }
 
 fn effort_sentence(effort: Effort, line: Line, budget: Budget) -> Text {
@@ -274,7 +290,7 @@ fn above_cap_part(position: Size, all_charges: [Charge], budget: Budget) -> Part
   var notes = List<Text>()
   for run in runs_of(line, charges, budget) {
     cap = cap_on(run[0].price, line, budget) else continue
-    above = money.text(run.sum(share => share.above_cap))
+    above = budget.precision.cost_text(run.sum(share => share.above_cap))
     pay = months_of_pay_text(run.size, run[0].price, line, budget)
     notes.push("{span_of(run).text()}: {above}, for {pay}, less the cap's {cap} a month.")
   }

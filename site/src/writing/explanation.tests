@@ -68,8 +68,19 @@ test "pay that's given as a total says why it has no raise" {
 
 expect words(:line(0), 3) == ["Nothing is charged here in these months."]
 
-expect percentage_text(50, 100, "in pay", 49)
+expect percentage_text(50, 100, "in pay", 49, :cents)
   == "This is 50% of the $1.00 in pay, with −$0.01 from rounding in other periods or lines."
+
+expect percentage_text(50, 10_100, "in pay", 5_100, :dollars) == "This is 50% of the $101 in pay."
+
+expect percentage_text(50, 10_100, "in pay", 5_000, :dollars)
+  == "This is 50% of the $101 in pay, with −$1 from rounding in other periods or lines."
+
+test "a yearly payment is counted, even if it rounds to nothing" {
+  budget = Budget { ..budget_of([line("Stamp", equipment, 0.40, :repeated)]), precision: :dollars }
+  expect explain(:line(0), budget.project.span(), ledger.recut(budget), budget).parts[0].notes
+    == ["Sep 2027 – Sep 2028: $1, for 2 yearly payments of $0.40."]
+}
 
 test "every figure in both tables is the sum of the parts that explain it" (sketch: Sketch) {
   set_time_limit(120s)

@@ -32,7 +32,18 @@ pub fn introduction(budget: Budget) -> Text {
   fiscal = "The university's fiscal year begins in {months.names[budget.fiscal_year_start - 1]}."
   quoted =
     budget.pay_quoted_as_of.map(month => "Pay is quoted as of {months.long_text(month)}. ") else ""
-  "The project runs for {project.size().with_noun("month")}, {dates}. {fiscal} {quoted}{raises_text(budget)}{cap_text(budget)}"
+  "The project runs for {project.size().with_noun("month")}, {dates}. {fiscal} {quoted}{raises_text(budget)}{cap_text(budget)}{rounding_text(budget)}"
+}
+
+fn rounding_text(budget: Budget) -> Text {
+  if budget.precision == :cents { return "" }
+  down = if budget.salary_cap is none {
+    ""
+  } else {
+    ", downward if it would otherwise pass the salary cap"
+  }
+
+  " Costs are in whole dollars, and each line's running total is rounded{down}."
 }
 
 fn cap_text(budget: Budget) -> Text {
@@ -61,15 +72,12 @@ pub fn as_text(covered: [Period], tables: Tables, budget: Budget) -> Text {
     for section in sections(period, tables, budget) {
       lines.append([
         "",
-        "{section.title}: {labels.amount_text(section.amount, section.unit)}",
+        "{section.title}: {labels.amount_text(section.amount, section.unit, budget.precision)}",
         section.summary,
       ])
       for part in section.parts {
-        lines.push(
-          (["- {part.label}: {labels.amount_text(part.amount, section.unit)}."] + part.notes).join(
-            " "
-          )
-        )
+        amount = labels.amount_text(part.amount, section.unit, budget.precision)
+        lines.push((["- {part.label}: {amount}."] + part.notes).join(" "))
       }
     }
   }

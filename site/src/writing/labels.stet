@@ -1,6 +1,6 @@
 // What rows are called, on the page and in what's exported.
 import ../rules/budget { Budget, Line }
-import ../rules/money
+import ../rules/money { Precision }
 import ../rules/periods { Cut, Period }
 import ../rules/quantity { Quantity }
 import ../rules/seasons { Effort, Season }
@@ -28,8 +28,8 @@ pub fn table_title(cut: Cut, unit: Unit) -> Text {
   if unit == :dollars { cut.label } else { "Person-months {cut.label.lower_ascii()}" }
 }
 
-pub fn amount_text(hundredths: Int, unit: Unit) -> Text {
-  if unit == :dollars { money.text(hundredths) } else { money.plain_text(hundredths) }
+pub fn amount_text(hundredths: Int, unit: Unit, precision: Precision) -> Text {
+  if unit == :dollars { precision.cost_text(hundredths) } else { money.plain_text(hundredths) }
 }
 
 pub fn price_text(how_many: Quantity, cents: Int) -> Text {

@@ -2,7 +2,7 @@
 import ../rules/budget { Budget, Line }
 import ../rules/fitting
 import ../rules/ledger { Obstacle, Omission }
-import ../rules/money
+import ../rules/money { Precision }
 import ../rules/months
 import ../rules/quantity
 import ../rules/timing { Anchoring, Calendar, Timing }
@@ -46,7 +46,7 @@ pub table obstacle_text(obstacle: Obstacle) -> Str {
 pub fn warnings(line: Line, omission: Omission?, budget: Budget) -> List<Text> {
   if omission is some(:blocked(obstacle)) { return [Text(obstacle_text(obstacle))] }
   [
-    omission.map(omission_text),
+    omission.map(found => omission_text(found, budget.precision)),
     effort_outside_text(line, budget),
     misfit_text(line, budget.calendar()),
   ].filter_map(text => text)
@@ -68,22 +68,22 @@ fn misfit_text(line: Line, calendar: Calendar) -> Text? {
   "{amount} person-months of its effort won't fit in its {season} months, and won't be charged."
 }
 
-pub fn omission_text(omission: Omission) -> Text {
+pub fn omission_text(omission: Omission, precision: Precision) -> Text {
   match omission {
     :blocked(obstacle) => obstacle_text(obstacle)
-    :outside(before, after) => outside_text(before, after)
+    :outside(before, after) => outside_text(before, after, precision)
   }
 }
 
-fn outside_text(before: Int, after: Int) -> Text {
-  early = "{money.text(before)} falls before the project starts"
-  late = "{money.text(after)} falls after the project ends"
+fn outside_text(before: Int, after: Int, precision: Precision) -> Text {
+  early = "{precision.cost_text(before)} falls before the project starts"
+  late = "{precision.cost_text(after)} falls after the project ends"
   falls = if after == 0 { early } else if before == 0 { late } else { "{early} and {late}" }
   "{falls}, and is left out of both tables."
 }
 
-expect omission_text(:outside(0, 150))
+expect omission_text(:outside(0, 150), :cents)
   == "$1.50 falls after the project ends, and is left out of both tables."
 
-expect omission_text(:outside(100, 200))
+expect omission_text(:outside(100, 200), :cents)
   .starts_with("$1.00 falls before the project starts and $2.00")

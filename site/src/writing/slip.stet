@@ -28,7 +28,7 @@ pub fn explain_slip(budget: Budget, charges: [Charge]) -> Explanation {
   Explanation {
     title: distance_text(budget.project.start - budget.planned_start),
     amount: sum(charges, :total) - sum(planned_charges, :total),
-    summary: "From {months.long_text(budget.planned_start)} the total was {money.text(sum(planned_charges, :total))}.",
+    summary: "From {months.long_text(budget.planned_start)} the total was {budget.precision.cost_text(sum(planned_charges, :total))}.",
     parts: (lines + [overhead]).filter(part => part.amount != 0),
   }
 }
@@ -43,7 +43,7 @@ pub fn left_out_text(start: Month, budget: Budget) -> Text? {
   now = left_out(budget)
   more = left_out(budget.starting(start)) - now
   if more <= 0 { return none }
-  "{money.text(more)} {if now > 0 { "more " } else { "" }}would be left out"
+  "{budget.precision.cost_text(more)} {if now > 0 { "more " } else { "" }}would be left out"
 }
 
 fn left_out(budget: Budget) -> Int {

@@ -10,8 +10,8 @@ fn words(start: months.Month) -> List<Text> {
   ]).starting(start)
 
   found = explain_slip(budget, ledger.recut(budget))
-  [found.title, money.signed_text(found.amount)] + found.parts.map(
-    part => "{part.label} {money.signed_text(part.amount)} {part.notes.join("")}".trim()
+  [found.title, budget.precision.signed_text(found.amount)] + found.parts.map(
+    part => "{part.label} {budget.precision.signed_text(part.amount)} {part.notes.join("")}".trim()
   )
 }
 
