@@ -73,7 +73,8 @@ are. Both tables still have the same total, and every column still adds up.
   year's isn't always the nearest. $2,499.50 once a year is 2,500, 2,499 and 2,500.
 - **Benefits and overhead are on the rounded figures,** so that a calculator can check the form.
   They and the other sums can be more than a dollar from what they are in cents. So can the amounts
-  in a warning or a slip, which include benefits.
+  in a warning or a slip, which include benefits. In the working, each category's overhead is the
+  rate on its own eligible costs, and any dollars left over are shown as "Rounding".
 - **Rounding never passes a cap.** If the nearest dollar would take a line of pay above the salary
   cap by the end of any month, that line's running total is rounded down throughout. So a month at
   a cap of $221,900 is $18,491, from $18,491.67. An overhead cap of $50,000.50 leaves $50,000

@@ -115,8 +115,13 @@ fn parts(heading: Heading, charges: [Charge], budget: Budget) -> List<Part> {
     ]) + [Part { label: "Benefits", amount: sum(charges, :benefits) }]
     :eligible => [Part { label: "Direct costs", amount: sum(charges, :direct) }]
       + each_category(charges, budget, (category, own) => deductions(category, own, budget))
-    :overhead =>
-      each_category(charges, budget, (category, own) => [overhead_part(category, own, budget)])
+    :overhead => {
+      own = each_category(charges, budget, (category, its) => [
+        overhead_part(category, its, budget),
+      ])
+      rest = sum(charges, :overhead) - own.sum(part => part.amount)
+      own + [Part { label: "Rounding", amount: rest }]
+    }
     :total => [Heading.direct, :overhead].map(row => Part {
       label: labels.heading_text(row, budget),
       amount: sum(charges, row),
@@ -159,12 +164,18 @@ fn benefits_part(category: Category, charges: [Charge], budget: Budget) -> Part 
   }
 }
 
+// What's carried from one charge to the next can leave a category several dollars from its rate in
+// whole dollars. So there it's given just its rate, and what's left over is a part of its own.
 fn overhead_part(category: Category, charges: [Charge], budget: Budget) -> Part {
+  eligible = sum(charges, :eligible)
   with_benefits = if sum(charges, :benefits) > 0 { ", benefits included" } else { "" }
   Part {
     label: category.name,
-    amount: sum(charges, :overhead),
-    notes: ["On {budget.precision.cost_text(sum(charges, :eligible))}{with_benefits}."],
+    amount: match budget.precision {
+      :cents => sum(charges, :overhead)
+      :dollars => money.percent_of(eligible, budget.overhead_rate, :dollars)
+    },
+    notes: ["On {budget.precision.cost_text(eligible)}{with_benefits}."],
   }
 }
 

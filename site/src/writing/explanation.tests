@@ -76,6 +76,20 @@ expect percentage_text(50, 10_100, "in pay", 5_100, :dollars) == "This is 50% of
 expect percentage_text(50, 10_100, "in pay", 5_000, :dollars)
   == "This is 50% of the $101 in pay, with −$1 from rounding in other periods or lines."
 
+test "in whole dollars, one category's odd halves of overhead don't pile up in another's" {
+  var budget = budget_of([
+    line("Temp", staff, 1, :monthly, end: :after(9)),
+    line("State", subawards, 2_501, :monthly, end: :after(9)),
+  ])
+
+  budget.precision = :dollars
+  budget.categories[0].benefits = 0
+  found = explain(:overhead, budget.project.span(), ledger.recut(budget), budget)
+  expect found.amount == 1_125_900
+  expect found.parts.map(part => (part.label, part.amount))
+    == [("Staff", 500), ("Subawards", 1_125_500), ("Rounding", -100)]
+}
+
 test "a yearly payment is counted, even if it rounds to nothing" {
   budget = Budget { ..budget_of([line("Stamp", equipment, 0.40, :repeated)]), precision: :dollars }
   expect explain(:line(0), budget.project.span(), ledger.recut(budget), budget).parts[0].notes
@@ -93,6 +107,10 @@ test "every figure in both tables is the sum of the parts that explain it" (sket
         found = explain(row.heading, period.span, tables.charges, budget)
         expect found.amount == row.cells[at]
         expect found.parts.sum(part => part.amount) == row.cells[at]
+
+        // Each of three categories may be half a dollar out, and a fiscal year a dollar and a half.
+        rounding = found.parts.filter(part => part.label == "Rounding").sum(part => part.amount)
+        expect rounding.abs() <= if budget.precision == :dollars { 300 } else { 0 }
       }
     }
   }
