@@ -100,7 +100,7 @@ pub fn spread(cost: Cost, span: Span, raises: [Raise], benefits_rate: Percent) -
 
   // The two differences are rounded by themselves, so that rounding alone never makes one. What's
   // above the cap goes the opposite way to the pay, so that their sum stays near the salary.
-  lift = lift_for(in_cents, cost, span)
+  lift = lift_for(cost, span, prices)
   amounts = cost.precision.carried(in_cents, lift)
   from_raises = cost.precision.carried(differences(in_cents, unraised), lift)
   above_cap =
@@ -109,8 +109,30 @@ pub fn spread(cost: Cost, span: Span, raises: [Raise], benefits_rate: Percent) -
   person_months = monthly_effort(cost, span)
   prove prices == prices_over(span, cost, raises)
   prove List.filled(prices.size, cost.price.units) == prices_over(span, cost, [])
+  prove every count in 0..=prices.size {
+    amounts[..count].sum() == exact_cost.paid_for_first(count, cost, span, prices)
+  }
+
+  prove every at in 0..prices.size { amounts[at] == exact_cost.amount_at(at, cost, span, prices) }
+
+  prove every count in 0..=prices.size {
+    from_raises[..count].sum() == exact_cost.raises_in_first(count, cost, span, prices)
+  }
+
+  prove every count in 0..=prices.size {
+    above_cap[..count].sum() == exact_cost.above_cap_in_first(count, cost, span, prices)
+  }
+
   prove every at in 0..prices.size {
-    uncapped[at] == exact_cost.amount_at(at, Cost { ..cost, salary_cap: none }, span, prices)
+    from_raises[at]
+      == exact_cost.raises_in_first(at + 1, cost, span, prices)
+        - exact_cost.raises_in_first(at, cost, span, prices)
+  }
+
+  prove every at in 0..prices.size {
+    above_cap[at]
+      == exact_cost.above_cap_in_first(at + 1, cost, span, prices)
+        - exact_cost.above_cap_in_first(at, cost, span, prices)
   }
 
   prove every at in 0..prices.size {
@@ -223,16 +245,30 @@ fn monthly_amounts(cost: Cost, span: Span, prices: [Int]) -> List<Int> {
 // A line goes to the nearest step, unless that would charge more than the salary cap allows by the
 // end of some month. Then it's rounded down throughout, since a change of method partway could put
 // a year's figure more than a step out.
-fn lift_for(in_cents: [Int], cost: Cost, span: Span) -> Int {
+fn lift_for(cost: Cost, span: Span, prices: [Int]) -> Int {
+  proved require span.from < span.to and prices.size == span.to - span.from
+  proved require every price in prices { price >= 0 }
+  claim result == if cost.precision == :cents { 0 } else { exact_cost.lift_of(cost, span, prices) }
+
   if cost.precision == :cents { return 0 }
   half = cost.precision.step / 2
   cap = cost.salary_cap else return half
 
   // A price of the whole cap is charged at the cap, whether it's for a year or a month.
-  allowed = monthly_amounts(cost, span, List.filled(in_cents.size, cap.units))
+  allowed = monthly_amounts(cost, span, prices.map(_ => cap.units))
+  amounts = cost.precision.carried(monthly_amounts(cost, span, prices), half)
+  prove every count in 0..=prices.size {
+    exact_cost.passes_cap(count, cost, span, prices)
+      == (amounts[..count].sum() > allowed[..count].sum())
+  }
+
   var room = 0
-  for at, amount in cost.precision.carried(in_cents, half) {
+  for at, amount in amounts {
+    invariant room == allowed[..at].sum() - amounts[..at].sum()
+    invariant every count in 0..=at { not exact_cost.passes_cap(count, cost, span, prices) }
+
     room += allowed[at] - amount
+    prove exact_cost.passes_cap(at + 1, cost, span, prices) == (room < 0)
     if room < 0 { return 0 }
   }
 
@@ -240,6 +276,11 @@ fn lift_for(in_cents: [Int], cost: Cost, span: Span) -> Int {
 }
 
 fn differences(amounts: [Int], others: [Int]) -> List<Int> {
+  proved require others.size == amounts.size
+  claim result.size == amounts.size and every count in 0..=amounts.size {
+    result[..count].sum() == amounts[..count].sum() - others[..count].sum()
+  }
+
   List.filled_by(amounts.size, at => amounts[at] - others[at])
 }
 
@@ -280,7 +321,7 @@ fn monthly_benefits(amounts: [Int], rate: Percent, precision: Precision) -> List
   proved require every amount in amounts { amount >= 0 }
   claim result.size == amounts.size and every benefits in result { benefits >= 0 }
   claim every count in 0..=amounts.size {
-    result[..count].sum() == nearest(amounts[..count].sum() * rate.units, 10_000)
+    result[..count].sum() == exact_cost.percentage(amounts[..count].sum(), rate, precision)
   }
 
   scaled(amounts, rate.units, money.whole * precision.step).map(steps => steps * precision.step)

@@ -1,12 +1,29 @@
 // What a line should cost in each of its months, in cents, said the slow and obvious way. It's only
 // for claims, and calls none of the code that it judges.
 import ./costing { Cost, Raise, Share }
-import ./money { Percent }
+import ./money { Percent, Precision }
 import ./months { Month, Span }
 import ./seasons { Effort, Season }
 
 // A half goes upward.
 pub spec fn nearest(top: Int, bottom: Int) -> Int { (2 * top + bottom) / (2 * bottom) }
+
+// The cents in the smallest cost that there can be.
+pub spec fn step_of(precision: Precision) -> Int {
+  if precision == :dollars { 100 } else { 1 }
+}
+
+// In whole dollars, `lift` is added and the cents are dropped. So 50 gives the nearest dollar.
+pub spec fn rounded_to(precision: Precision, cents: Int, lift: Int) -> Int {
+  if precision == :dollars { (cents + lift).floor_div(100) * 100 } else { cents }
+}
+
+pub spec fn percentage(cents: Int, rate: Percent, precision: Precision) -> Int {
+  match precision {
+    :cents => nearest(cents * rate.units, 10_000)
+    :dollars => nearest(cents * rate.units, 1_000_000) * 100
+  }
+}
 
 pub spec fn is_due(raise: Raise, month: Int, quoted_as_of: Month?) -> Bool {
   if quoted_as_of is some(quoted) and month <= quoted { return false }
@@ -138,13 +155,52 @@ pub spec fn cost_of_first(count: Int, cost: Cost, span: Span, prices: [Int]) -> 
   )
 }
 
+// Whether the nearest dollar is more than a line's first months would cost at the salary cap.
+pub spec fn passes_cap(count: Int, cost: Cost, span: Span, prices: [Int]) -> Bool {
+  opaque
+
+  require span.from < span.to
+
+  cost.salary_cap is some(cap)
+    and rounded_to(:dollars, cost_of_first(count, cost, span, prices), 50)
+      > cost_of_first(count, cost, span, prices.map(_ => cap.units))
+}
+
+// A line goes to the nearest dollar, or is rounded down throughout if that would ever pass the cap.
+pub spec fn lift_of(cost: Cost, span: Span, prices: [Int]) -> Int {
+  opaque
+
+  require span.from < span.to
+
+  claim result == 50 or (result == 0 and cost.salary_cap is not none)
+
+  if any count in 0..=prices.size { passes_cap(count, cost, span, prices) } { 0 } else { 50 }
+}
+
+pub spec fn paid_for_first(count: Int, cost: Cost, span: Span, prices: [Int]) -> Int {
+  rounded_to(cost.precision, cost_of_first(count, cost, span, prices), lift_of(cost, span, prices))
+}
+
+pub spec fn raises_in_first(count: Int, cost: Cost, span: Span, prices: [Int]) -> Int {
+  unraised = cost_of_first(count, cost, span, prices_over(span, cost, []))
+  cents = cost_of_first(count, cost, span, prices) - unraised
+  rounded_to(cost.precision, cents, lift_of(cost, span, prices))
+}
+
+// It's rounded the opposite way to the pay.
+pub spec fn above_cap_in_first(count: Int, cost: Cost, span: Span, prices: [Int]) -> Int {
+  uncapped = cost_of_first(count, Cost { ..cost, salary_cap: none }, span, prices)
+  cents = uncapped - cost_of_first(count, cost, span, prices)
+  rounded_to(cost.precision, cents, 99 - lift_of(cost, span, prices))
+}
+
 pub spec fn amount_at(at: Int, cost: Cost, span: Span, prices: [Int]) -> Int {
-  cost_of_first(at + 1, cost, span, prices) - cost_of_first(at, cost, span, prices)
+  paid_for_first(at + 1, cost, span, prices) - paid_for_first(at, cost, span, prices)
 }
 
 pub spec fn benefits_at(at: Int, cost: Cost, span: Span, prices: [Int], rate: Percent) -> Int {
-  nearest(cost_of_first(at + 1, cost, span, prices) * rate.units, 10_000)
-    - nearest(cost_of_first(at, cost, span, prices) * rate.units, 10_000)
+  percentage(paid_for_first(at + 1, cost, span, prices), rate, cost.precision)
+    - percentage(paid_for_first(at, cost, span, prices), rate, cost.precision)
 }
 
 // The person-months in a line's first `count` months, in hundredths.
@@ -162,9 +218,10 @@ pub spec fn is_right(share: Share, cost: Cost, span: Span, raises: [Raise], rate
   prices = prices_over(span, cost, raises)
   share.price == price_in(share.month, cost, raises)
     and share.amount == amount_at(at, cost, span, prices)
-    and share.unraised == amount_at(at, cost, span, prices_over(span, cost, []))
-    and share.amount + share.above_cap
-      == amount_at(at, Cost { ..cost, salary_cap: none }, span, prices)
+    and share.amount - share.unraised
+      == raises_in_first(at + 1, cost, span, prices) - raises_in_first(at, cost, span, prices)
+    and share.above_cap
+      == above_cap_in_first(at + 1, cost, span, prices) - above_cap_in_first(at, cost, span, prices)
     and share.benefits == benefits_at(at, cost, span, prices, rate)
     and share.person_months == effort_of_first(at + 1, cost, span) - effort_of_first(at, cost, span)
 }
@@ -220,9 +277,9 @@ pub proof fn shares_add_up(
   require 0 <= count <= shares.size
 
   spec prices = prices_over(span, cost, raises)
-  claim shares[..count].sum(share => share.amount) == cost_of_first(count, cost, span, prices)
+  claim shares[..count].sum(share => share.amount) == paid_for_first(count, cost, span, prices)
   claim shares[..count].sum(share => share.benefits)
-    == nearest(cost_of_first(count, cost, span, prices) * rate.units, 10_000)
+    == percentage(paid_for_first(count, cost, span, prices), rate, cost.precision)
   claim shares[..count].sum(share => share.person_months) == effort_of_first(count, cost, span)
 
   if count > 0 { shares_add_up(shares, count - 1, cost, span, raises, rate) }
@@ -255,7 +312,7 @@ pub proof fn a_common_factor_cancels(top: Int, bottom: Int, factor: Int) {
 
 // Rounding month by month never costs anyone a cent. With no raise, a line comes to what a
 // calculator gives for the whole of it, and a total does so whatever the raises. That's unless
-// its price is above a cap.
+// its price is above a cap. In whole dollars, it's that figure which is rounded.
 pub proof fn no_cent_is_lost(
   shares: [Share],
   cost: Cost,
@@ -265,29 +322,33 @@ pub proof fn no_cent_is_lost(
 ) {
   require span.from < span.to and is_spread(shares, cost, span, raises, rate)
 
+  spec prices = prices_over(span, cost, raises)
   spec paid = shares.sum(share => share.amount)
   spec worth = cost.price.units * cost.quantity.top
   spec bottom = cost.quantity.bottom
   spec worked = months_in(season_of(cost), span.from, shares.size) * parts_worked(cost, span)
   spec parts = parts_to_a_month(cost, span)
   spec is_within_cap = charged(cost.price.units, cost, span) == 12 * cost.price.units
-  claim shares.sum(share => share.benefits) == nearest(paid * rate.units, 10_000)
+  claim shares.sum(share => share.benefits) == percentage(paid, rate, cost.precision)
   claim if is_within_cap and (cost.basis == :total or raises.is_empty()) {
-    paid == match cost.basis {
+    in_cents = match cost.basis {
       :total => nearest(worth, bottom)
       :yearly => nearest(worth * worked, bottom * parts * months_to_a_price(cost, span))
       :monthly => nearest(worth * worked, bottom * parts)
       :repeated => nearest(worth * ((shares.size + 11) / 12), bottom)
     }
+
+    paid == rounded_to(cost.precision, in_cents, lift_of(cost, span, prices))
   }
 
   shares_add_up(shares, shares.size, cost, span, raises, rate)
   a_common_factor_cancels(worth, bottom, shares.size)
   if is_within_cap and (cost.basis == :total or raises.is_empty()) {
-    one_price_adds_up(shares.size, cost, span, prices_over(span, cost, raises))
+    one_price_adds_up(shares.size, cost, span, prices)
     spec times = if cost.basis == :repeated { (shares.size + 11) / 12 } else { worked }
     spec divisor = bottom * parts * months_to_a_price(cost, span)
-    prove paid == nearest(worth * times * 12, divisor * 12)
+    prove cost_of_first(shares.size, cost, span, prices)
+      == nearest(worth * times * 12, divisor * 12)
     a_common_factor_cancels(worth * times, divisor, 12)
   }
 }

@@ -309,6 +309,13 @@ pub proof fn a_slip_leaves_a_fixed_cost_alone(line: Line, budget: Budget, moved:
   claim if shares_of(line, budget) returns before {
     if shares_of(line, moved) returns after { after == before }
   }
+
+  prove identical(line.timing.span(moved.calendar()), line.timing.span(budget.calendar()))
+  prove moved.category_position(line) == budget.category_position(line)
+
+  if line.price is some(price) {
+    prove identical(cost_of(line, price, moved), cost_of(line, price, budget))
+  }
 }
 
 // A sum for some project years, or for a part of them, is charged in full whenever the project
@@ -332,8 +339,11 @@ pub proof fn a_sum_for_a_year_is_charged_in_full(line: Line, portion: Portion, b
 
   claim if shares_of(line, budget) returns shares {
     line.price is some(price)
-      and shares.sum(share => share.amount)
-        == exact_cost.nearest(price.units * line.quantity.top, line.quantity.bottom)
+      and shares.sum(share => share.amount) == exact_cost.rounded_to(
+        budget.precision,
+        exact_cost.nearest(price.units * line.quantity.top, line.quantity.bottom),
+        50,
+      )
   }
 
   if shares_of(line, budget) returns shares {

@@ -1,5 +1,6 @@
 // Amounts and percentages, and the rounding that keeps every cent. What people enter is a Decimal,
 // and what's worked out from it is a whole number of cents.
+import ./exact_cost { rounded_to }
 
 pub type TwoPlaces = Decimal(2)
 
@@ -63,8 +64,23 @@ pub fn shares(tops: [i128], bottom: Int) -> List<Int> {
 // Rounds the running total of some amounts, by adding `lift` and dropping what's short of a step.
 // So any run of them adds up to less than a step from what it did.
 pub fn Precision.carried(self, amounts: [Int], lift: Int) -> List<Int> {
+  proved require 0 <= lift < @step
+  claim result.size == amounts.size
+  claim every count in 0..=amounts.size {
+    result[..count].sum() == rounded_to(self, amounts[..count].sum(), lift)
+  }
+
+  claim every at in 0..amounts.size {
+    if amounts[at] >= 0 { result[at] >= 0 }
+  }
+
   var parts = List<Int>(), carry = lift
-  for amount in amounts {
+  for at, amount in amounts {
+    invariant 0 <= carry < @step and parts.sum() + carry == amounts[..at].sum() + lift
+    invariant every count in 0..=at {
+      parts[..count].sum() == rounded_to(self, amounts[..count].sum(), lift)
+    }
+
     due = amount + carry
     carry = due.floor_mod(@step)
     parts.push(due - carry)

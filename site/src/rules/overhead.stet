@@ -1,6 +1,7 @@
 // The last stage, which works out how much of each cost is eligible, and charges overhead on that.
 import ./budget { Budget, Treatment }
 import ./costing { Share }
+import ./exact_cost { percentage, rounded_to, step_of }
 import ./money
 import ./timing { Project }
 
@@ -16,12 +17,13 @@ pub spec fn belongs_to(entry: Entry, budget: Budget) -> Bool {
     and entry.share.benefits >= 0
 }
 
-// Overhead is the rate on the eligible part alone, to within the cent that rounding carries over.
-// So where nothing is eligible, there's none at all.
+// Overhead is the rate on the eligible part alone, to within the cent or the dollar that rounding
+// carries over. So where nothing is eligible, there's none at all.
 pub spec fn is_rightly_charged(charge: Charge, budget: Budget) -> Bool {
   direct = charge.entry.share.amount + charge.entry.share.benefits
   exact = charge.eligible * budget.overhead_rate.units
-  exact - 10_000 < charge.overhead * 10_000 < exact + 10_000
+  slack = 10_000 * step_of(budget.precision)
+  exact - slack < charge.overhead * 10_000 < exact + slack
     and match budget.categories[charge.entry.category].overhead {
       :charged => charge.eligible == direct
       :excluded => charge.eligible == 0 and charge.overhead == 0
@@ -40,12 +42,15 @@ pub spec fn direct_sum(charges: [Charge]) -> Int {
 pub spec fn eligible_sum(charges: [Charge]) -> Int { charges.sum(charge => charge.eligible) }
 
 // Under a cap, all that's paid to one payee is eligible up to the cap, and not a cent above it.
+// In whole dollars, that's up to the cap's last whole dollar.
 pub spec fn keeps_caps(charges: [Charge], budget: Budget) -> Bool {
   every category in 0..budget.categories.size {
     every payee: Text {
       if budget.categories[category].overhead is :capped(cap) {
-        eligible_sum(paid_to(charges, category, payee))
-          == min(cap.units, direct_sum(paid_to(charges, category, payee)))
+        eligible_sum(paid_to(charges, category, payee)) == min(
+          rounded_to(budget.precision, cap.units, 0),
+          direct_sum(paid_to(charges, category, payee)),
+        )
       }
     }
   }
@@ -58,9 +63,11 @@ pub spec fn in_year(charges: [Charge], project: Project, year: Int) -> [Charge] 
 // A funder checks each project year's overhead with a calculator, so that's where it's rounded.
 pub spec fn is_exact_each_year(charges: [Charge], budget: Budget) -> Bool {
   every year in 0..10 {
-    in_year(charges, budget.project, year).sum(charge => charge.overhead)
-      == (eligible_sum(in_year(charges, budget.project, year)) * budget.overhead_rate.units + 5_000)
-        / 10_000
+    in_year(charges, budget.project, year).sum(charge => charge.overhead) == percentage(
+      eligible_sum(in_year(charges, budget.project, year)),
+      budget.overhead_rate,
+      budget.precision,
+    )
   }
 }
 
@@ -92,6 +99,7 @@ pub fn add_overhead(entries: [Entry], budget: Budget) -> List<Charge> {
   proved require are_in_date_order(entries)
   claim result.map(charge => charge.entry) == entries
   claim every charge in result { is_rightly_charged(charge, budget) }
+  claim every charge in result { charge.overhead % step_of(budget.precision) == 0 }
   claim keeps_caps(result, budget)
   claim is_exact_each_year(result, budget)
   claim holds_at_each_months_end(result, budget)
@@ -123,7 +131,12 @@ pub fn add_overhead(entries: [Entry], budget: Budget) -> List<Charge> {
     year = (entry.share.month - budget.project.start) / 12
     due = eligible * budget.overhead_rate.units + carries[year]
     carries[year] = due % (money.whole * step)
-    charges.push(Charge { entry, eligible, overhead: due / (money.whole * step) * step })
+    overhead = due / (money.whole * step) * step
+    prove overhead * 10_000 + carries[year] == due and overhead % step == 0 by {
+      cases budget.precision
+    }
+
+    charges.push(Charge { entry, eligible, overhead })
     proof one_step_further(before, charges[before.size], budget)
   }
 
@@ -144,13 +157,17 @@ fn eligible_part(direct: Int, spent_before: Int, treatment: Treatment, step: Int
 
 // The rest is only for the proof of `add_overhead`.
 
-// Each year's carry is the part of a cent that its overhead has yet to charge.
+// Each year's carry is the part of a step that its overhead has yet to charge.
 spec fn are_left_over(carries: [Int], charges: [Charge], budget: Budget) -> Bool {
   carries.size == 10 and every year in 0..10 {
-    0 <= carries[year] < 10_000
+    0 <= carries[year] < 10_000 * step_of(budget.precision)
+      and in_year(charges, budget.project, year).sum(charge => charge.overhead)
+          % step_of(budget.precision)
+        == 0
       and in_year(charges, budget.project, year).sum(charge => charge.overhead) * 10_000
           + carries[year]
-        == eligible_sum(in_year(charges, budget.project, year)) * budget.overhead_rate.units + 5_000
+        == eligible_sum(in_year(charges, budget.project, year)) * budget.overhead_rate.units
+          + 5_000 * step_of(budget.precision)
   }
 }
 

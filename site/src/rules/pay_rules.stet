@@ -12,8 +12,8 @@ import ./months { Span }
 import ./seasons { Effort, Season }
 
 // By the end of any month, a line of pay has been charged no more than a twelfth of the cap for
-// each person-month that's been worked, to the nearest cent. Its benefits are on just what was
-// charged, and `recut` claims the same of overhead.
+// each person-month that's been worked, to the nearest cent. That's so in whole dollars too. Its
+// benefits are on just what was charged, and `recut` claims the same of overhead.
 pub proof fn nothing_is_charged_above_the_cap(
   line: Line,
   cap: Dollars,
@@ -30,7 +30,7 @@ pub proof fn nothing_is_charged_above_the_cap(
       worked = months_in(work.season, span.from, count) * line.quantity.top * work.top
       paid <= nearest(cap.units * worked, 12 * line.quantity.bottom * work.bottom)
         and shares[..count].sum(share => share.benefits)
-          == nearest(paid * budget.categories[position].benefits.units, 10_000)
+          == exact_cost.percentage(paid, budget.categories[position].benefits, budget.precision)
     }
   }
 
@@ -48,13 +48,8 @@ pub proof fn nothing_is_charged_above_the_cap(
         raises_for(category, budget),
         category.benefits,
       )
-      the_cap_bounds_the_cost(
-        count,
-        cost,
-        cap,
-        span,
-        prices_over(span, cost, raises_for(category, budget)),
-      )
+      spec prices = prices_over(span, cost, raises_for(category, budget))
+      the_cap_bounds_what_is_paid(count, cost, cap, span, prices)
     }
   }
 }
@@ -138,6 +133,28 @@ pub proof fn every_year_has_a_whole_season(season: Season, from: Int) {
 }
 
 // The rest is only for the proofs above.
+
+proof fn the_cap_bounds_what_is_paid(
+  count: Int,
+  cost: Cost,
+  cap: Dollars,
+  span: Span,
+  prices: [Int],
+) {
+  require cost.salary_cap == some(cap) and cost.basis is :yearly | :monthly and span.from < span.to
+  require 0 <= count <= prices.size and every price in prices { price >= 0 }
+
+  spec months = months_in(season_of(cost), span.from, count)
+  spec top = cost.quantity.top * parts_worked(cost, span)
+  spec bottom = 12 * cost.quantity.bottom * parts_to_a_month(cost, span)
+  claim exact_cost.paid_for_first(count, cost, span, prices)
+    <= nearest(cap.units * months * top, bottom)
+
+  the_cap_bounds_the_cost(count, cost, cap, span, prices)
+  the_cap_bounds_the_cost(count, cost, cap, span, prices.map(_ => cap.units))
+  prove exact_cost.lift_of(cost, span, prices) == 0
+    or not exact_cost.passes_cap(count, cost, span, prices)
+}
 
 proof fn the_cap_bounds_the_cost(count: Int, cost: Cost, cap: Dollars, span: Span, prices: [Int]) {
   require cost.salary_cap == some(cap) and cost.basis is :yearly | :monthly

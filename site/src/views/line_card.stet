@@ -64,7 +64,9 @@ pub view LineCard(line: Line, on.correct) {
       }
     </div>
     <div class="side">
-      if not @is_blocked { <b class="cost">{desk.budget.precision.cost_text(@charged)}</b> }
+      if not @is_blocked {
+        <b class="cost">{desk.budget.precision.cost_text(@charged)}</b>
+      }
       <div class="buttons">
         if not line.is_confirmed and not @is_blocked {
           <button

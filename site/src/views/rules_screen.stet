@@ -48,7 +48,9 @@ view WholeDollars() {
     <header class="panel-head">
       <hgroup>
         <h2>"The funder's form"</h2>
-        <p>"If it takes no cents, each cost can be rounded to a dollar. Prices keep their cents."</p>
+        <p>
+          "If it takes no cents, each cost can be rounded to a dollar. Prices keep their cents."
+        </p>
       </hgroup>
     </header>
     <label>

@@ -31,7 +31,11 @@ pub view SlipPanel() {
       </div>
     } else {
       <p class="change">
-        if found.amount == 0 { "No change" } else { {desk.budget.precision.signed_text(found.amount)} }
+        if found.amount == 0 {
+          "No change"
+        } else {
+          {desk.budget.precision.signed_text(found.amount)}
+        }
       </p>
       <p class="muted">{found.summary}</p>
       <Parts parts={found.parts} is_signed={true}/>

@@ -27,7 +27,9 @@ pub fn as_csv(tables: Tables, budget: Budget) -> Text {
       )
       for row in rows {
         if row.heading is :line(_) { continue }
-        amounts = (row.cells + [row.total]).map(hundredths => unit.trimmed(TwoPlaces.units(hundredths).text(), budget.precision))
+        amounts = (row.cells + [row.total]).map(
+          hundredths => unit.trimmed(TwoPlaces.units(hundredths).text(), budget.precision)
+        )
         out.write_row([labels.heading_text(row.heading, budget)] + amounts)
       }
     }
