@@ -163,6 +163,7 @@ pub fn recut(budget: Budget) -> List<Charge> {
     is_charged_monthly(position, result.map(charge => charge.entry), budget)
   }
 
+  claim overhead.stays_whole(result, budget)
   claim overhead.keeps_caps(result, budget)
   claim overhead.is_exact_each_year(result, budget)
   claim overhead.holds_at_each_months_end(result, budget)

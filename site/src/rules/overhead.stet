@@ -31,6 +31,15 @@ pub spec fn is_rightly_charged(charge: Charge, budget: Budget) -> Bool {
     }
 }
 
+// If the costs have no cents, then in whole dollars nor does what's eligible, or the overhead.
+pub spec fn stays_whole(charges: [Charge], budget: Budget) -> Bool {
+  if budget.precision == :dollars and every charge in charges {
+    charge.entry.share.amount % 100 == 0 and charge.entry.share.benefits % 100 == 0
+  } {
+    every charge in charges { charge.eligible % 100 == 0 and charge.overhead % 100 == 0 }
+  }
+}
+
 pub spec fn paid_to(charges: [Charge], category: Int, payee: Text) -> [Charge] {
   charges.filter(charge => charge.entry.category == category and charge.entry.payee == payee)
 }
@@ -99,7 +108,7 @@ pub fn add_overhead(entries: [Entry], budget: Budget) -> List<Charge> {
   proved require are_in_date_order(entries)
   claim result.map(charge => charge.entry) == entries
   claim every charge in result { is_rightly_charged(charge, budget) }
-  claim every charge in result { charge.overhead % step_of(budget.precision) == 0 }
+  claim stays_whole(result, budget)
   claim keeps_caps(result, budget)
   claim is_exact_each_year(result, budget)
   claim holds_at_each_months_end(result, budget)
@@ -110,6 +119,13 @@ pub fn add_overhead(entries: [Entry], budget: Budget) -> List<Charge> {
   var carries = List.filled(timing.max_months / 12, money.whole * step / 2)
   for entry in entries {
     invariant every charge in charges { is_rightly_charged(charge, budget) }
+    invariant stays_whole(charges, budget)
+    invariant if budget.precision == :dollars and every charge in charges {
+      charge.entry.share.amount % 100 == 0 and charge.entry.share.benefits % 100 == 0
+    } {
+      every _, total in spent { total % 100 == 0 }
+    }
+
     invariant keeps_caps(charges, budget)
     invariant held_on_the_way(charges, budget)
     invariant every category: Size {

@@ -83,6 +83,28 @@ test "every cell of both tables is the model's, to the cent" (sketch: Sketch) {
   expect tables.by_fiscal_year.rows.map(row => row.cells) == model.by_fiscal_year(budget)
 }
 
+test "in whole dollars, a line's raises and its pay above the cap move by under a dollar" (
+  sketch: Sketch,
+) {
+  set_time_limit(120s)
+  budget = sketch.budget()
+  for item in budget.lines {
+    exact = ledger.shares_of(item, Budget { ..budget, precision: :cents }) catch _ { continue }
+    whole = ledger.shares_of(item, Budget { ..budget, precision: :dollars })
+
+    // If no two running differences are a dollar apart, then no run of months is a dollar out.
+    var above: List<Int> = [0], raises: List<Int> = [0]
+    for at, share in whole {
+      above.push(above[at] + share.above_cap - exact[at].above_cap)
+      raises.push(
+        raises[at] + share.amount - share.unraised - exact[at].amount + exact[at].unraised
+      )
+    }
+
+    for drift in [above.sorted(), raises.sorted()] { expect drift[whole.size] - drift[0] < 100 }
+  }
+}
+
 test "in whole dollars no cost has cents, no line moves by a dollar, and no person-month moves" (
   sketch: Sketch,
 ) {
