@@ -60,7 +60,6 @@ pub proof fn no_line_moves_by_a_dollar(position: Size, cut: Cut, budget: Budget,
         - figure(recut(in_cents), :line(position), cut.year_span(in_cents, year))
       < 100
   } by {
-    prove identical(cut.year_span(in_cents, year), cut.year_span(budget, year))
     no_months_move_by_a_dollar(position, cut.year_span(budget, year), budget, in_cents)
   }
 }
@@ -223,7 +222,6 @@ proof fn a_figure_is_a_difference(
       }
     } by {
       a_month_is_a_difference(charge.entry, budget)
-      prove charges.map(other => other.entry).has(charge.entry)
       prove charges
           .map(other => other.entry)
           .count(
