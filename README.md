@@ -159,11 +159,14 @@ want, buy and hire.
   and one with no cap is eligible in full. A cap covers all that one payee gets in a category,
   whatever its lines are called. It's used up in date order: by the end of any month, just the
   lesser of the cap and the cost so far has been eligible. A project year's overhead so far is the
-  rate times what's eligible so far, rounded to the nearest cent. (`recut`, `Line.payee`)
+  rate times what's eligible so far, rounded to the nearest cent. In whole dollars it's rounded to
+  the nearest dollar, and a cap's odd cents go unused. (`recut`, `Line.payee`)
 - **No pay, benefits or overhead is charged on salary above the cap.** By the end of any month, a
   line of pay has cost at most a twelfth of the cap for each person-month worked, to the nearest
-  cent. Benefits and overhead are on just what was charged. The pay above the cap is what the line
-  would cost with none, less that. Whether pasted words are a salary is only tested.
+  cent. That bound is the same in whole dollars, though one year taken alone can be under a dollar
+  over it, as it makes up what earlier ones dropped. Benefits and overhead are on just what was
+  charged. The pay above the cap is what the line would cost with none, less what it costs in cents,
+  and is then rounded if need be. Whether pasted words are a salary is only tested.
   (`nothing_is_charged_above_the_cap`, `spread`, `recut`)
 - **Summer and academic effort is only paid in its season,** wherever the start is, and a share of a
   nine-month salary is never paid in the summer. (`effort_is_only_paid_in_season`)
@@ -179,7 +182,16 @@ want, buy and hire.
   at each month's price up to any salary cap, to the nearest cent. Its running benefits are their
   rate times that, and its person-months are rounded the same way. So a total, or a line with no
   raise that's within the cap, comes to what a calculator gives, and no rate of pay ever falls.
-  (`spread`, exact_cost.stet)
+  In whole dollars, that running total is then rounded as "Whole dollars" says, and the benefits are
+  their rate times the rounded one, to the nearest dollar. (`spread`, exact_cost.stet)
+- **In whole dollars, no sum of money in either table has cents,** and a line's figure in them, for
+  a year or for the project, is less than a dollar from what it is in cents. A single purchase goes
+  to the nearest dollar, and a half goes up. How the figures are written, on the page and in the
+  CSV, is only tested. (`no_cost_has_cents`, `no_line_moves_by_a_dollar`,
+  `a_sum_goes_to_the_nearest_dollar`)
+- **The Whole dollars switch changes nothing else in the budget,** and the tables are worked out
+  from the budget alone, so turning it off brings back every figure. That an edit made while it's on
+  keeps a price's cents is only tested. (`WholeDollars`, `desk.set_precision`)
 - **No raise in or before the month that pay is quoted as of changes what a line costs,** in any
   month, whatever such raises are listed. Each later one applies. (`earlier_raises_change_no_cost`,
   `recut`)
@@ -273,7 +285,7 @@ It's all in site/src. rules/ has the stages and the claims, with no vars or view
 words into lines, writing/ turns figures into words, views/ draws, and desk.stet holds the budget.
 exact_cost.stet and model.tests each say over again what the stages should give. Don't merge them
 with the stages, or one slip would change both. pay_rules.stet has the claims on the salary cap and
-on effort.
+on effort, and dollar_rules.stet those on whole dollars.
 
 In the page's build, Stet 56 takes `none == some(:all_year)` as true, where the variant also has a
 case that holds a value. Compare such an optional with `is`.
