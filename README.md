@@ -72,13 +72,15 @@ are. Both tables still have the same total, and every column still adds up.
   dollar goes up. So its figure for any months is under a dollar from what it is in cents, though a
   year's isn't always the nearest. $2,499.50 once a year is 2,500, 2,499 and 2,500.
 - **Benefits and overhead are on the rounded figures,** so that a calculator can check the form.
-  They and the other sums can be more than a dollar from what they are in cents. So can the amounts
-  in a warning or a slip, which include benefits. In the working, each category's overhead is the
-  rate on its own eligible costs, and any dollars left over are shown as "Rounding".
-- **Rounding never passes a cap.** If the nearest dollar would take a line of pay above the salary
-  cap by the end of any month, that line's running total is rounded down throughout. So a month at
-  a cap of $221,900 is $18,491, from $18,491.67. An overhead cap of $50,000.50 leaves $50,000
-  eligible.
+  Each line's benefits are rounded alone, though, so many lines can together be a few dollars from
+  the rate times their pay. Benefits, overhead and the other sums can be more than a dollar from
+  what they are in cents. So can the amounts in a warning or a slip, which include benefits. In the
+  working, each category's overhead is the rate on its own eligible costs, and any dollars left over
+  are shown as "Rounding".
+- **Rounding never takes a running total past a cap.** If the nearest dollar would take a line of
+  pay above the salary cap by the end of any month, that line's running total is rounded down
+  throughout. So a month each year at a cap of $221,900, which is $18,491.67, is $18,491 in the first
+  year and $18,492 in the next. An overhead cap of $50,000.50 leaves $50,000 eligible.
 - **A line's pay above the salary cap is rounded by itself,** the opposite way to its pay. So it's
   under a dollar from what it is in cents, and a salary that's within the cap has none. The two
   together can be a dollar from what the line would show with no cap.
@@ -145,89 +147,98 @@ want, buy and hire.
 
 ## The rules that it keeps
 
-**Proved,** for every budget whose reading and recut finish without a panic, such as an overflow:
+These are **proved** for every budget, unless working it out ends in an error such as an overflow.
+Each starts from the lines as they were confirmed, so a line that was misread or wrongly edited is
+costed exactly, and is still wrong. The names in brackets say where the claims are.
 
-- **Both tables add up to the same total, to the cent,** and so does each of their other rows. So
-  they have the same total of person-months, to the hundredth, and of pay above the cap. Each cell
-  is the sum of what was charged in its months. One table's columns are the project's years and the
-  other's are the fiscal years, with no gap or overlap. (`tables_of`)
-- **Each column adds up from top to bottom,** and so does the column of totals. Lines make their
-  category, categories and benefits make the direct costs, and those and overhead make the total.
-  Every category has one row, as does every confirmed line in one. Each confirmed line of pay has a
-  row of person-months, and those make their total. (`tables_of`, columns.stet)
-- **Overhead never touches an excluded cost, or the part above a cap.** An excluded cost bears none,
-  and one with no cap is eligible in full. A cap covers all that one payee gets in a category,
-  whatever its lines are called. It's used up in date order: by the end of any month, just the
-  lesser of the cap and the cost so far has been eligible. A project year's overhead so far is the
-  rate times what's eligible so far, rounded to the nearest cent. In whole dollars it's rounded to
-  the nearest dollar, and a cap's odd cents go unused. (`recut`, `Line.payee`)
+**The tables**
+
+- **Both tables add up to the same total, to the cent.** So does each of their other rows, including
+  person-months and pay above the cap. Each cell is what was charged in its months, and each table's
+  years cover the project with no gap or overlap. (`tables_of`)
+- **Every column adds up, including the column of totals.** Lines make their category, categories
+  and benefits make the direct costs, and those and overhead make the total. Person-months add up
+  too. Every category has one row, as does every confirmed line in one. (`tables_of`, columns.stet)
+- **No cost is dropped or counted twice.** Each month of a confirmed line is charged once if it's
+  inside the project, and counted as left out if it isn't. An unconfirmed line is never charged. Nor
+  is one that has no category, price or months, or whose price times its quantity would pass a
+  billion dollars. (`recut`, `shares_of`, `omission`)
+- **A line costs just what it should in each month.** That's its quantity, times what's worked, at
+  that month's price. Its benefits are their rate times that. It's the line's running total that's
+  rounded, so a sum, or a line that no raise or cap affects, comes to what a calculator gives.
+  Person-months are rounded the same way. (`spread`, exact_cost.stet)
+- **A sum for a project year is charged in full, whenever the project reaches that year,** even if
+  the year is short. So is a sum for a part of it. A price by the year or the month is charged for
+  just the months that there are. (`a_project_year_is_its_column`,
+  `a_sum_for_a_year_is_charged_in_full`)
+
+**Overhead**
+
+- **Overhead never touches an excluded cost, or the part above a cap.** All the rest bears it. A
+  project year's overhead is the rate times what's eligible in it, rounded once. (`recut`)
+- **A cap covers all that one payee gets in a category,** and is used up in date order. A line's
+  payee is its name until you choose another in Edit, so until then "Yale subaward" and "Subaward to
+  Yale" have a cap each. (`recut`, `Line.payee`)
+- **Renaming a line never splits a cap that you chose to share.** (`save_line`)
+
+**Pay and effort**
+
+- **Only raises after the month that pay is quoted as of change what a line costs.** Each of those
+  applies in a category that gets raises, except to a sum that's given as a total. They compound,
+  each is rounded to the cent, and no rate of pay ever falls. (`earlier_raises_change_no_cost`,
+  `recut`)
 - **No pay, benefits or overhead is charged on salary above the cap.** By the end of any month, a
   line of pay has cost at most a twelfth of the cap for each person-month worked, to the nearest
-  cent. That bound is the same in whole dollars, though one year taken alone can be under a dollar
-  over it, as it makes up what earlier ones dropped. Benefits and overhead are on just what was
-  charged. The pay above the cap is what the line would cost with none, less what it costs in cents,
-  and is then rounded if need be. Whether pasted words are a salary is only tested.
-  (`nothing_is_charged_above_the_cap`, `spread`, `recut`)
-- **Summer and academic effort is only paid in its season,** wherever the start is, and a share of a
-  nine-month salary is never paid in the summer. (`effort_is_only_paid_in_season`)
-- **No month of effort is lost in silence.** For a line of pay with months of effort, those that it
-  asks for are those in its months plus those that are reported as not fitting, to the hundredth.
-  Those outside the project are reported too. A short last year only asks for what falls on its
-  months, and any twelve in a row have a whole season. That the reports reach the page and the
-  exports is only tested. (`no_effort_is_lost`, `effort_outside`, `every_year_has_a_whole_season`)
-- **Renaming a line never splits a cap that you chose to share.** An edit that leaves the choice of
-  payee alone changes the payee of none of the lines that share it. (`save_line`)
-- **A line costs just what it should in each month.** Raises compound from their dates, and each is
-  rounded to the cent. The line's running total is its quantity times what's been worked so far,
-  at each month's price up to any salary cap, to the nearest cent. Its running benefits are their
-  rate times that, and its person-months are rounded the same way. So a total, or a line with no
-  raise that's within the cap, comes to what a calculator gives, and no rate of pay ever falls.
-  In whole dollars, that running total is then rounded as "Whole dollars" says, and the benefits are
-  their rate times the rounded one, to the nearest dollar. (`spread`, exact_cost.stet)
-- **In whole dollars, no sum of money in either table has cents,** and a line's figure in them, for
-  a year or for the project, is less than a dollar from what it is in cents. A single purchase goes
-  to the nearest dollar, and a half goes up. How the figures are written, on the page and in the
-  CSV, is only tested. (`no_cost_has_cents`, `no_line_moves_by_a_dollar`,
-  `a_sum_goes_to_the_nearest_dollar`)
-- **The Whole dollars switch changes nothing else in the budget,** and the tables are worked out
-  from the budget alone, so turning it off brings back every figure. That an edit made while it's on
-  keeps a price's cents is only tested. (`WholeDollars`, `desk.set_precision`)
-- **No raise in or before the month that pay is quoted as of changes what a line costs,** in any
-  month, whatever such raises are listed. Each later one applies. (`earlier_raises_change_no_cost`,
+  cent. The rest is the pay above the cap. This is proved for one line at a time, so two lines for
+  one person can together pass the cap. Only a yearly or monthly salary in a category that's marked
+  as pay is capped, and never a sum, hours or days. (`nothing_is_charged_above_the_cap`, `spread`,
   `recut`)
-- **No cost is dropped or counted twice.** A confirmed line is charged that cost once in each of its
-  months inside the project, and the rest of it is counted as left out. It goes uncosted only if it
-  has no category, price or months, or would pass a billion dollars. Nothing is charged for an
-  unconfirmed line, or outside the project. (`recut`, `shares_of`, `omission`)
+- **Summer and academic effort is only paid in its season,** wherever the start is. A share of a
+  nine-month salary is never paid in the summer. (`effort_is_only_paid_in_season`)
+- **The months of effort that a line of pay asks for are all charged or reported,** as not fitting
+  or as outside the project. But a longer line's short last year only asks for the effort that falls
+  on its months. So a delay can take a whole summer from it, and the tables have no warning of that.
+  (`no_effort_is_lost`, `effort_outside`, `every_year_has_a_whole_season`)
+
+**Moving the start**
+
 - **Moving the start date moves relative items and leaves fixed-date items in place.** A relative
-  line moves by just as many months. A line with fixed dates keeps its months, and its cost and
-  benefits in each. A line with one fixed end keeps that end, and its other end moves.
-  (`a_slip_moves_only_what_is_relative`, `a_slip_leaves_a_fixed_cost_alone`)
-- **A sum for a project year is charged in full, whenever the project reaches that year.** A line
-  that's timed by a year has the months of that column, and a total for it, or for a part of it, is
-  all inside the project. That's so at every length, unless it goes uncosted as above. A price by
-  the year or the month is for just the months that there are. That pasted words give such a timing
-  is only tested. (`a_project_year_is_its_column`, `a_sum_for_a_year_is_charged_in_full`)
+  line moves by just as many months. A line with fixed dates keeps its months, and its cost in each.
+  A line with one fixed end keeps that end, so it gets longer or shorter, and any months that it
+  loses aren't counted as left out. (`a_slip_moves_only_what_is_relative`,
+  `a_slip_leaves_a_fixed_cost_alone`)
 - **The controls that move the start change no line and no rule.** Those are the arrows, the month
-  and the year, the slider, the likely delays and "Back to the plan". They can save nothing but the
-  start, and the planned start. (`StartField`, `SlipPanel`, `desk.move_start`)
-- **Confirming in bulk passes over every line that has a guess,** has one cap for several, has any
-  other line beside it in a capped category, has effort that doesn't fit, or can't be costed. It
-  confirms all the rest, and changes nothing else. Pasting gives as many readings as lines, blank
-  ones aside. Each is unconfirmed, and has a guess if any of its words are marked as unused.
-  (`confirm_clear_lines`, `read_lines`)
+  and the year, the slider, the likely delays and "Back to the plan". (`StartField`, `SlipPanel`,
+  `desk.move_start`)
+
+**In whole dollars**
+
+- **The rules above still hold,** with costs rounded as "Whole dollars" says. The salary cap holds
+  for a line's running total, so a year taken alone can be under a dollar over it.
+- **No sum of money in either table has cents.** (`no_cost_has_cents`)
+- **A line's figure is less than a dollar from what it is in cents,** for a year or for the project.
+  Categories, benefits, overhead and totals can be further off. (`no_line_moves_by_a_dollar`)
+- **A single purchase goes to the nearest dollar,** and half a dollar goes up.
+  (`a_sum_goes_to_the_nearest_dollar`)
+- **The switch changes nothing else in the budget,** so turning it off brings back every figure.
+  (`WholeDollars`, `desk.set_precision`)
+
+**Pasting, confirming and editing**
+
+- **Each pasted line that isn't blank gives one reading,** which waits to be confirmed. It has a
+  guess if any of its words are marked as unused. (`read_lines`)
+- **Confirming in bulk passes over every line that has a guess.** It also passes over one that can't
+  be costed, has effort that doesn't fit, has one overhead cap for several, or has another line
+  beside it in a capped category. It confirms all the rest, and changes nothing else. A line can be
+  misread and have no guess. (`confirm_clear_lines`)
 - **Replacing the categories keeps a line under its category's name,** if the new ones have it.
-  (`replace_categories`) What becomes of the other lines, and their guesses, is only tested.
+  (`replace_categories`)
 - **Saving an edit replaces no line but the one that the editor showed.** If another tab has changed
   or removed that, the edit is added as a new line. (`save_line`)
 
-**Where the proofs stop.** They end at the figures, and say nothing of what's drawn or exported, or
-of the JavaScript that the compiler writes. They trust the browser's storage to apply the change that
-it's given. They take a line's reading and its guesses as they find them, and likewise which names
-count as the same, which lines are blank, and whether a line would now be read otherwise. That each
-control picks the month that it says, that the editor passes on the line that it showed, with its
-payee and any months that were set by hand, and that the bulk button calls `confirm_clear_lines` and
-does no more, is only tested.
+**Where the proofs stop.** They end at the figures. They say nothing of how those and the warnings
+are drawn or exported, and they trust the browser's storage and the JavaScript that the compiler
+writes.
 
 **Checked as it runs.** Any other edit that would move the start is refused (`desk.change`). That
 leaves Undo, Redo, New, Open and Example, which put a whole budget in place. A file or a stored
@@ -235,9 +246,14 @@ budget is refused if it breaks a limit or repeats an id.
 
 **Only tested:**
 
-- Reading the pasted words, with the rest of what "How a line is read" says. That's tried on
-  generated lines. The reader knows common English phrasings and can misread others, which is why
-  you confirm each.
+- What pasted words mean: a line's price and dates, whether it's a salary, which words go unused,
+  which lines are blank, and the rest of "How a line is read". That's tried on generated lines. The
+  reader knows common English phrasings and can misread others, which is why you confirm each.
+- What Edit's fields make of a line, such as a share turned into months of effort, its payee, months
+  that are set by hand, and a price's cents while whole dollars are on.
+- That each control picks the month that it says, that the editor passes on the line that it showed,
+  and that the bulk button does nothing but confirm.
+- Where a line goes when its category is replaced and no new one has that name.
 - That the page's build agrees with the plain one, as it once didn't. Both read 2,000 drawn lines,
   and must give the same readings. The page's tables for those, and for some 200 drawn budgets, must
   match an exact model to the cent, and its exports must match the plain build's. (builds.tests)
