@@ -102,3 +102,98 @@ README.md allows each of these, but each could put a wrong figure on a form.
 - Bad numbers in Rules and Edit, and formulas, quotes and markup in a title and in names, through to
   the CSV and the justification. A ten-year budget prints with every column.
 - 400 lines over ten years. Each step took about a second, and the justification five.
+
+## 2027-01-09, a second review, of f8c4457
+
+Four more bugs were found: three in the reader and one in Edit. The code hasn't changed since the
+review above, so its five are still open. The cases are set up in the same way, and each was seen in
+the built page, in Chromium.
+
+### Bugs, worst first
+
+**1. A salary for "each summer" is charged as a whole year's pay each June, past the salary cap.**
+
+- Input: "PI, 50% effort each summer 2028-2030 at $300,000 a year".
+- Right: half of three months in each summer. That's $118,226.93 and 4.50 person-months, as "PI, 1.5
+  summer months, 12-month salary $300,000" gives. Under a cap of $228,000 it's $85,500.00. README.md
+  says that a month's pay is a ninth or a twelfth of a yearly salary, and is charged up to the cap.
+- Seen: "0.5 × $300,000 once a year", $463,635.00, with $150,000.00 of it in June 2028. It's the
+  same under the cap, with nothing shown above the cap, and it has no person-months. It has no
+  guess, so it's confirmed in bulk. The budget's total is $916,884.58, where $233,805.58 is right.
+- With no years, as in "every summer", the amount is the same, and the only guess is about the year.
+  So it is with "PI, 100% effort in July at $300,000 a year", which is $955,088.10 for three Julys.
+  "In July 2028" gives one month's pay, $25,750.00.
+
+**2. A yearly cost that isn't pay is cut down by the months that it lasts, with no guess.**
+
+- Input: "Fieldwork, one month a year, $6,000 per year".
+- Right: $18,000.00, since the line gives the price of each year, and fieldwork isn't a salary. At
+  the least it should have a guess, as a yearly cost that lasts under a year does.
+- Seen: $1,500.00 under Travel, explained as "3 calendar months at $500 a month, a twelfth of
+  $6,000". It has no guess, so it's confirmed in bulk.
+- Likewise, "Tuition $12,000 per year for 9 months each year" is $27,000.00, where $36,000.00 is
+  right.
+
+**3. A year's hours or days are cut down when the line lasts under a year, with no guess.**
+
+- Input: "Undergrad, 10 hrs/week at $18/hr for 30 weeks a year, Sep 2027 - May 2028".
+- Right: 300 hours, $5,400.00, since the thirty weeks fit in those months. Otherwise it should have
+  a guess. README.md promises one for "a yearly cost that isn't a salary and lasts under a year", and
+  says that a price by the hour or the day is no salary.
+- Seen: $4,050.00, which is 225 hours, though the reading says "300 × $18". It has no guess, so it's
+  confirmed in bulk.
+- Likewise, "Undergrad, 400 hours a year at $18/hr in summer 2028" is $1,836.00, which is 100 hours,
+  and "Nurse, 10 days a year at $400/day in fall 2028" is $1,373.33. With "Consultant" in place of
+  "Undergrad", the guess is there.
+
+**4. In Edit, choosing a season and then a category that isn't pay makes half a person a whole one.**
+
+- Input: "half a technician for eighteen months at $52,000 a year". In Edit, set Season to Calendar
+  months, set Category to Other costs, and save.
+- Right: $39,000.00. That's what the change of category gives alone, and what the two steps give if
+  the line is saved between them. README.md says that the effort's fields stay for a line that has
+  them.
+- Seen: the season and the effort vanish, "How many" is 1, and the line is $78,000.00. The preview
+  has the new amount, but there's no warning.
+
+### For the owner to decide
+
+README.md allows each of these, or is silent, but each could put a wrong figure on a form.
+
+- **Changing a line's payee splits a cap that you chose to share.** Paste "Yale subaward", "Subaward
+  to Yale" and "Yale University subcontract", at $80,000 each in years 1, 2 and 3. Give the second
+  the first's payee, and then give the first the third's. The second is left with a cap of its own,
+  and nothing says so. The total is $294,500.00, where one cap would give $267,250.00.
+- **A waiting line keeps its category when the rules would now give another.** The page's steps put
+  Lines before Rules. Paste "Server hosting $6,000 in year 1", and then add "hosting" to the words of
+  Other costs. It stays in Equipment, has no guess, and is confirmed in bulk with no overhead. Pasted
+  after the change, it's in Other costs with $3,270.00 of overhead.
+- **A delay can drop the whole of a sum that has a fixed end, and give no amount for it.** With
+  "Reagents $12,000 through December 2027", the list says "Reagents would be cut short" both at 3
+  months, when all of it is charged, and at 6, when none is. The second shows as −$18,540.00, with no
+  "would be left out". After the move, the warning has no amount either.
+- **"Every October" is pinned to its first October.** Move the start of "Conference $2,500 every
+  October" to September 2026, and Year 1 has no conference, with no warning. Move it to March 2028,
+  and all three years have one, but the warning, which is exported, says that $2,500.00 is left out.
+- **Hours that are given once get no raises.** "Undergrad, 400 hours at $18/hr in year 3" is
+  $7,200.00, and a delay costs nothing. With "400 hours a year", it's $7,678.00.
+- **Hours that are entered by hand count as people.** 400 at $18 "a year", under Students, is 4,800.00
+  person-months a year, with no warning, unless Appointment is changed too.
+- **These are read in an unlikely sense, with no guess.** "Hire a postdoc by March 2028 at $5,000 a
+  month" is that one month. "Annual meeting, $7,500 over 3 years" is $22,500. "Analyst, 6
+  person-months for the whole project at $90,000 a year" is six in each year. "Tuition $12,000 a
+  year, 2028-2029" is two calendar years.
+
+### What else was tried, and held
+
+- About 7,000 random clicks and entries on all four screens and in Edit, with Undo, Redo, New and
+  categories moved, removed and replaced among them. There was no panic. At each of 285 reloads, the
+  two totals agreed, and the figures were what they had been.
+- About 210 more lines written by hand, mostly on repeats, hours, units and date ranges. Opening each
+  of 203 in Edit and saving it changed nothing.
+- Windows line ends, spreadsheet rows, Word's bullets and odd spaces in a paste. Each was read
+  rightly or had a guess.
+- Ctrl+Z in the paste box and in Edit, a double click on Remove and on Confirm, a drag that ends off
+  the slider, and a rule that was half typed while another tab added a line.
+- A budget of $360 billion, the example's CSV and justification after a slip under a salary cap, and
+  Recut budget at a phone's width in dark mode.
