@@ -1,7 +1,7 @@
 // Page tests for budgets that earlier versions saved. The files in kept/ came from the Save and CSV
-// buttons of the first release (bf34d6e), the second (8d9d96a), the third (0c81277) and the fourth
-// (3abef3d). They stand for what offices have, so never rewrite them. When what's saved changes,
-// add a pair from the version before.
+// buttons of the first release (bf34d6e), the second (8d9d96a), the third (0c81277), the fourth
+// (3abef3d) and the fifth (cfaa7fe). They stand for what offices have, so never rewrite them. When
+// what's saved changes, add a pair from the version before.
 import test_tabs { BrowserTab, css }
 import ./visits { figures, go_to, open_at, open_file, open_with, paste_lines, person_months, total }
 
@@ -27,6 +27,10 @@ const third_exported: [u8] = embed "kept/third_release.csv"
 const fourth_example: Str = embed "kept/fourth_example.budget.json"
 const fourth_saved: Str = embed "kept/fourth_release.budget.json"
 const fourth_exported: [u8] = embed "kept/fourth_release.csv"
+
+// Five confirmed lines, four of which would be read otherwise today.
+const fifth_saved: Str = embed "kept/fifth_release.budget.json"
+const fifth_exported: [u8] = embed "kept/fifth_release.csv"
 
 // It may be opened as a file, or be in the browser still.
 fn open_saved(text: Str = saved) -> BrowserTab {
@@ -175,4 +179,12 @@ test "a budget from the fourth release has the figures that it had then" {
 
 test "so has the fourth release's example" {
   expect total(open_saved(fourth_example)) == "$688,733.20"
+}
+
+test "a budget from the fifth release has the figures that it had then" {
+  tab = open_saved(fifth_saved)
+  expect total(tab) == "$1,263,896.64"
+  go_to(tab, "Recut budget")
+  tab.click("Download as CSV")
+  expect tab.downloads()[0].text() == fifth_exported.utf8_lossy()
 }
