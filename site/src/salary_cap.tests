@@ -32,6 +32,18 @@ fn totals(tab: BrowserTab, labels: [Text]) -> List<Text> {
   found
 }
 
+test "pay for each summer has person-months, and comes under the cap" {
+  (salary, years) = each(
+    ("at $300,000 a year", "51,000.00 52,530.00 54,105.90 157,635.90"),
+    ("12-month salary $300,000", "38,250.00 39,397.50 40,579.43 118,226.93"),
+  )
+  tab = open_confirmed("PI, 50% effort each summer 2028-2030, {salary}")
+  expect figures(tab, "project_years", "Senior personnel").join(" ") == years
+  expect person_months(tab, "project_years", "PI (summer)") == ["1.50", "1.50", "1.50", "4.50"]
+  set_cap(tab, "228,000")
+  expect totals(tab, ["Senior personnel"]) == ["85,500.00"]
+}
+
 test "no pay, benefits or overhead is charged above the cap, even after Save and Open" {
   tab = open_confirmed(well_paid)
   expect total(tab) == "$59,624.64" and not tab.is_visible(above)

@@ -2,7 +2,7 @@ import ../example
 import ../rules/ledger
 import ../rules/months { month }
 import ../rules/quantity
-import ./pasting { is_clear, pasted, reading }
+import ./pasting { doubts, is_clear, pasted, reading }
 
 test "hours a week for some weeks are that many hours in all" {
   text = "Undergrad 10 hrs/week for 30 weeks at $15/hr, year 1"
@@ -43,8 +43,6 @@ test "the hours are the people times each one's hours" (
   expect reading(text).starts_with("{people * hours * weeks} × $15 in total | Sep 2027 – Aug 2028")
   expect is_clear(text)
 }
-
-fn doubts(text: Str) -> List<Text> { pasted(text).doubts }
 
 test "where the hours may or may not be for each person or year, that's the guess" {
   expect doubts("2 undergrads, 400 hours at $15/hr in year 1")

@@ -19,6 +19,8 @@ pub fn reading(text: Str) -> Text {
     + money.text(ledger.charged_amount(line, office))
 }
 
+pub fn doubts(text: Str) -> List<Text> { pasted(text).doubts }
+
 pub fn unused(text: Str) -> List<Text> {
   pasted(text).quote.filter(piece => piece.role == :unused).map(piece => piece.text)
 }

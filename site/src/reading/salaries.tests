@@ -1,8 +1,6 @@
-import ./pasting { is_clear, pasted, reading, unused }
+import ./pasting { doubts, is_clear, pasted, reading, unused }
 
 const ninths = "I took the salary as for nine months, so a month's pay is a ninth of it."
-
-fn doubts(text: Str) -> List<Text> { pasted(text).doubts }
 
 test "each way to call a salary nine-month gives ninths, and never says when the line runs" {
   salary = each(

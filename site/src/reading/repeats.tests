@@ -1,0 +1,35 @@
+// A salary that's wanted each summer, or in some other month of each year.
+import ./pasting { doubts, is_clear, pasted, reading }
+
+test "a salary for each summer is a share of three summer months" {
+  text = "PI, 50% effort {each("each", "every")} summer 2028-2030"
+  expect reading("{text} at $300,000 a year")
+    == "1.5 summer months at a nine-month salary of $300,000 | Jun 2028 – Aug 2030 | $157,635.90"
+  expect doubts("{text} at $300,000 a year")
+    == ["I took the salary as for nine months, so a month's pay is a ninth of it."]
+  expect reading("{text}, 12-month salary $300,000").ends_with("$118,226.93")
+  expect is_clear("{text}, 12-month salary $300,000")
+}
+
+test "so is a monthly one, which runs for the project if no summers are named" {
+  expect reading("Grad student, $2,800 a month each summer")
+    == "3 summer months at $2,800 a month | Sep 2027 – Aug 2030 | $26,482.84"
+}
+
+test "a sum for each summer is paid in full each time" {
+  text = "Undergrad, $5,000 each summer 2028-2030"
+  expect reading(text) == "$5,000 once a year | Jun 2028 – Dec 2030 | $15,454.50" and is_clear(text)
+}
+
+test "a salary in a month with no year is that one month" {
+  text = "PI, 100% effort in July at $300,000 a year"
+  expect reading(text) == "$300,000 a year | Jul 2028 | $25,750.00"
+  expect doubts(text).has("No year is given, so I took July 2028, as a fixed date.")
+}
+
+test "a salary for every July is just the first, and says so" {
+  text = "PI, 100% effort every July 2028-2030 at $120,000 a year"
+  expect reading(text) == "$120,000 a year | Jul 2028 | $10,300.00"
+  expect doubts(text)
+    .has("It repeats every July, but I only took the first. The later ones aren't costed.")
+}
