@@ -22,14 +22,14 @@ const bases = " a year|/yr| a month| monthly| total| each| each per year| an hou
   + " per week| per semester| per sample| per person| once a year| annually| per quarter|/wk"
 
 const leads = "in|in the|for|from|starting in|after|until|through|every|at the end of|by|between|"
-  + "from the end of|throughout|at the start of"
+  + "from the end of|throughout|at the start of|each"
 
 const stretches = "year 2|Y1-3|years 1, 2 and 3|years 1 and 3|month #|months 7 to 18|second year|"
   + "final year|last six months|first quarter of year 1|last two thirds of the project|March|"
   + "summer|fall 2028|Mar. '28|15 March 2029|2028-03|3/#/28|3/2029|15/3/28|2028|FY29|may|"
   + "March to August 2029|2028 - 2029|year 2 onward|month 3 on|December 2099|week #|spring 2029|"
   + "FY2030|2029-01-15|3/15/2029|second half of year 2|first third of March|the end of year 2|"
-  + "February #, 2028|June #|third month|year 1 - 2"
+  + "February #, 2028|June #|third month|year 1 - 2|summer 2028-2030|summer 2028 and 2029"
 
 const lengths = "for # months|# months|for a year|for 1.5 years|for half a year|up front|"
   + "throughout|until the end of the project|starting # months in|# months after the start|"
@@ -41,7 +41,7 @@ const asides = "fringe #%|rising #% annually|annual raise of #%|#% discount|up b
   + "annual|(approx.)|nine-month salary|12-month appointment|(9-month)|academic-year salary"
 
 // One of the phrases, with a small number in place of each #.
-fn pick(phrases: Str, edit rng: random.Rng) -> Text {
+pub fn pick(phrases: Str, edit rng: random.Rng) -> Text {
   choices = phrases.split('|').list()
   var text = ""
   for at, part in choices[rng.below(choices.size)].split('#') {
@@ -52,6 +52,11 @@ fn pick(phrases: Str, edit rng: random.Rng) -> Text {
   text
 }
 
+pub fn drawn_time(edit rng: random.Rng) -> Text {
+  lead = if rng.below(4) > 0 { pick(leads, edit rng) + " " } else { "" }
+  if rng.below(3) > 0 { lead + pick(stretches, edit rng) } else { pick(lengths, edit rng) }
+}
+
 fn drawn_line(edit rng: random.Rng) -> Text {
   var parts: List<Text> = [pick(things, edit rng)]
   if rng.below(2) == 0 { parts[0] = "{pick(counts, edit rng)} {parts[0]}" }
@@ -60,13 +65,7 @@ fn drawn_line(edit rng: random.Rng) -> Text {
     parts.push(pick(prices, edit rng) + if rng.below(4) > 0 { pick(bases, edit rng) } else { "" })
   }
 
-  for _ in 0..rng.below(3) {
-    lead = if rng.below(4) > 0 { pick(leads, edit rng) + " " } else { "" }
-    parts.push(
-      if rng.below(3) > 0 { lead + pick(stretches, edit rng) } else { pick(lengths, edit rng) }
-    )
-  }
-
+  for _ in 0..rng.below(3) { parts.push(drawn_time(edit rng)) }
   if rng.below(4) == 0 { parts.push(pick(asides, edit rng)) }
   if rng.below(4) == 0 { rng.shuffle(edit parts) }
   pick("|||- |• |1. ", edit rng) + parts.join(pick(", |, | | |\t| – ", edit rng))

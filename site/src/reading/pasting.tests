@@ -8,7 +8,7 @@ import ../writing/readings
 import ./reader
 
 // With the example's subaward in it, any other would have a guess, however it was worded.
-const office = Budget { ..example.budget(), lines: [] }
+pub const office = Budget { ..example.budget(), lines: [] }
 
 pub fn pasted(text: Str) -> Line { reader.read_line(text, office) }
 

@@ -1,5 +1,8 @@
 // A salary that's wanted each summer, or in some other month of each year.
-import ./pasting { doubts, is_clear, pasted, reading }
+import random
+import ../rules/ledger
+import ./drawn_lines { drawn_time, pick }
+import ./pasting { doubts, is_clear, office, pasted, reading }
 
 test "a salary for each summer is a share of three summer months" {
   text = "PI, 50% effort {each("each", "every")} summer 2028-2030"
@@ -32,4 +35,39 @@ test "a salary for every July is just the first, and says so" {
   expect reading(text) == "$120,000 a year | Jul 2028 | $10,300.00"
   expect doubts(text)
     .has("It repeats every July, but I only took the first. The later ones aren't costed.")
+}
+
+// Each is one person, who is paid at most $10,000 a month before raises.
+const earners = "PI, 50% effort~at $90,000 a year|Postdoc~$90,000/yr|half a technician~hire|"
+  + "Co-PI, 2 summer months~9-month salary $90,000|Grad student~$10,000 a month|"
+  + "Nurse, full-time~annual salary 90,000|PI, 100% effort~at $90,000|"
+  + "Dr. Chen, 80% effort~$90k a year|Analyst~12-month salary $120,000|"
+  + "PI, # weeks~at $90,000 a year|Professor, # days~$90,000 per year"
+
+fn is_paid_by_the_month(text: Str) -> Bool {
+  // The officer files a line that has no category.
+  var line = pasted(text)
+  if line.category_id is none { line.category_id = office.categories[0].id }
+  shares = ledger.shares_of(line, office) catch _ { return line.basis.is_paid_monthly() }
+
+  // A stray number in the dates may be taken for so many people, but only as a guess.
+  people = if line.doubts.is_empty() {
+    1
+  } else {
+    Int(line.quantity.top).ceil_div(line.quantity.bottom)
+  }
+
+  office.is_pay(line) and shares.all(share => share.unraised <= people * 1_000_000)
+}
+
+test "whenever a salary is wanted, it's a line of pay, and no month has more than a month's" (
+  seed: u16,
+) {
+  var rng = random.new(seed)
+  texts = List.filled_by(20, _ => {
+    when = List.filled_by(rng.below(2) + 1, _ => drawn_time(edit rng)).join(", ")
+    pick(earners, edit rng).replace("~", ", {when}, ")
+  })
+
+  expect texts.filter(text => not is_paid_by_the_month(text)) == []
 }
