@@ -120,6 +120,16 @@ want, buy and hire.
   the like. "Person-months" and "2 months a year" are calendar months. A line has one effort, so a
   second, or a share beside it, is unused. So is effort beside a sum or counted hours. A price by
   the hour, day, week or semester is no salary.
+- **A salary for "each summer"** or "every summer" is that share of three summer months, so "50%
+  effort each summer" is 1.5. It runs for the summers named, or else for the project. If a salary
+  repeats in any other month or season, only the first is costed, as a guess, so give each later one
+  a line. A salary in a month with no year is that one month. Hours, days or weeks beside a yearly
+  salary of $1,200 or more are unused.
+- **A sum that repeats,** such as "$5,000 each summer", is paid in full each time. So is a price
+  "once a year", and a yearly one that's in no category for people and isn't called a salary. An
+  amount that doesn't say what it's for is a sum if "each summer" or the like comes straight after
+  it, or if the line has no share of someone's time and doesn't say "salary". Where it has either,
+  both readings are guesses.
 - **A count** is clear before a plural, beside an x, or as in "trips, 2 at $900 each". Any other,
   such as "grade 7" or "12 x $500 a month", is a guess. A year that's left over is unused.
 - **These are guesses too:** a time that may describe the person, as in "second-year student"; a
@@ -139,8 +149,8 @@ want, buy and hire.
   costed in full, so read the name too.
 - A word can be read in a sense that wasn't meant. "10x Genomics kits at $3,000" is ten kits, and
   "Monthly fieldwork, $6,000 in year 1" is $6,000 a month. "0.5 FTE, $26,000 a year" is half of
-  $26,000. "2 summer months of nine-month salary, $26,000" is two ninths of $26,000. "3/1/28" is
-  March 2028, and never January.
+  $26,000. "Summer 2028-2030", with no "each", is 31 months in a row. "2 summer months of nine-month
+  salary, $26,000" is two ninths of $26,000. "3/1/28" is March 2028, and never January.
 - The category goes by its words alone, so "Server hosting" is equipment, and bears no overhead.
 - A line that an earlier version read doesn't gain the guesses that were added since, and one that's
   confirmed is never read again.

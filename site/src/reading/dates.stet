@@ -17,6 +17,20 @@ pub fn Stretch.is_one_month(self) -> Bool {
   }
 }
 
+pub fn Stretch.size(self, calendar: Calendar) -> Int {
+  match self {
+    :known(first, last) => last.month(calendar) - first.month(calendar) + 1
+    :named(_, size) => size
+  }
+}
+
+pub fn Stretch.is_a_summer(self) -> Bool {
+  match self {
+    :known(:date(first), :date(last)) => months.month_of_year(first) == 6 and last == first + 2
+    else => self is :named(6, 3)
+  }
+}
+
 // A stretch, the position of the word after it, and any day of the month that was given.
 pub data FoundStretch { value: Stretch, end: Int, day: Int? = none }
 
@@ -292,6 +306,55 @@ fn year_at(words: Words, at: Int) -> Found<Int>? {
   } else {
     none
   }
+}
+
+const range_joiners = "-|/|to|through|thru|until|till|up to"
+
+// Months with no year that go on to others, as in "September to December".
+pub fn named_range(words: Words, stretch: FoundStretch) -> FoundStretch? {
+  other = try named_at(words, try words.phrase(stretch.end, range_joiners))
+  (:named(first, _), :named(last, size)) = (stretch.value, other.value) else return none
+  FoundStretch { value: :named(first, (last - first).floor_mod(12) + size), end: other.end }
+}
+
+// The last of some months that come round again, as in "summer 2028-30" or "July 2028, 2029 and
+// 2030". A list is only taken if it has no gap.
+pub fn last_repeat(words: Words, stretch: FoundStretch, budget: Budget) -> FoundStretch? {
+  :known(:date(first), :date(last)) = stretch.value else return none
+  year = months.year_of(first)
+  var found = Found { value: year, end: stretch.end }
+  while words.phrase(found.end, ", and|,|and|&") is some(next)
+      and year_at(words, next) is some(following)
+      and following.value == found.value + 1 {
+    found = following
+  }
+
+  if found.value == year {
+    found = try last_year_at(words, try words.phrase(found.end, range_joiners), year, budget)
+  }
+
+  FoundStretch {
+    value: try calendar_months(first + 12 * (found.value - year), last - first + 1),
+    end: found.end,
+  }
+}
+
+// A year by itself that ends a range. It may have just two digits, as in "2028-30", but not in
+// "2028 - 30 laptops".
+fn last_year_at(words: Words, at: Int, first_year: Int, budget: Budget) -> Found<Int>? {
+  date = named_at(words, at) else digits_at(words, at, budget)
+  if date is some(found) {
+    return if found.value.is_one_month() { none } else { year_at(words, at) }
+  }
+
+  year = year_at(words, at) else {
+    if words.at(at).size != 2 { return none }
+    Found { value: 2000 + try words.at(at).parse_digits(10), end: at + 1 }
+  }
+
+  has_noun = words.is_unread_word(year.end) and not words.is_one_of(year.end, "at|for")
+  is_a_count = counts_something(words, at) or (has_noun and not words.is_joined(at))
+  if year.value > first_year and not is_a_count { year } else { none }
 }
 
 // "2028-03", "2028-03-01", "3/2028", "3/1/2028", "3/1/28", or a year by itself if it's near the

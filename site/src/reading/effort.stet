@@ -34,6 +34,25 @@ pub fn read_months_of_effort(edit words: Words) -> FoundEffort? {
   found
 }
 
+// A share of each summer is that share of three months. It's taken out of `part`, unless it's more
+// than one person's time.
+pub fn of_each_summer(edit part: Part?, at: Int) -> FoundEffort {
+  var share = quantity.one
+  if edit part is some(given) and given.value.top < given.value.bottom {
+    share = replace(edit given.value, quantity.one)
+  }
+
+  worked =
+    quantity.fraction(share.top * Season.summer.size, share.bottom) else panic("it's at most three")
+  FoundEffort {
+    value: Effort { season: :summer, months: worked },
+    from: at,
+    to: at + 2,
+    is_each_year: true,
+    is_overall: false,
+  }
+}
+
 fn find_effort(words: Words) -> FoundEffort? {
   for at in 0..words.size() {
     if words.at(at + 1) == "-" and salaries.months_at(words, at) is not none { continue }
@@ -230,6 +249,10 @@ fn names_several(words: Words, from: Int) -> Bool {
 fn is_plural(word: Str) -> Bool {
   if word is "people" | "staff" | "faculty" | "mice" | "pis" { return true }
   word.ends_with("s") and not ["ss", "us", "is", "ics", "lens"].any(end => word.ends_with(end))
+}
+
+pub fn Count.is_of_time(self) -> Bool {
+  @noun is "hour" | "day" | "week" | "night" | "shift" | "session" | "visit"
 }
 
 pub fn Count.may_be_a_year(self, words: Words) -> Bool {

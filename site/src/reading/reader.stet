@@ -38,6 +38,11 @@ fn without_bullet(line: Str) -> Text {
 
 // What the parts of the reader found in a line.
 data Findings {
+  // Whether it's in a category for people's pay, or has none and looks as if it should be.
+  is_pay: Bool,
+  says_salary: Bool,
+  // What the price is for, if the words were read as a salary's.
+  salary: Basis?,
   price: Price?,
   basis: Basis?,
   appointment: FoundAppointment?,
@@ -49,10 +54,30 @@ data Findings {
   schedule: Schedule,
 }
 
+// "Each summer" means one thing beside a salary, and another beside a sum. It takes all of a line's
+// words to tell which it has, so a salary is read over again.
+fn read_words(text: Str, budget: Budget, has_usual_pay: Bool) -> (Words, Findings) {
+  is_pay = is_for_people(text, budget.categories)
+  var words = Words(text)
+  var found = findings_in(edit words, budget, has_usual_pay, is_pay, none)
+  if found.salary_basis(words, budget.categories, has_usual_pay) is some(basis) {
+    words = Words(text)
+    found = findings_in(edit words, budget, has_usual_pay, is_pay, basis)
+  }
+
+  (words, found)
+}
+
 // The order matters, since each part hides the words that it has taken from those after it.
-fn findings_in(edit words: Words, budget: Budget, has_usual_pay: Bool, is_pay: Bool?) -> Findings {
+fn findings_in(
+  edit words: Words,
+  budget: Budget,
+  has_usual_pay: Bool,
+  is_pay: Bool?,
+  salary: Basis?,
+) -> Findings {
   var signed_price = prices.read_price(edit words)
-  months_of_effort = effort.read_months_of_effort(edit words)
+  var months_of_effort = effort.read_months_of_effort(edit words)
   is_for_a_person = is_pay else (has_usual_pay or months_of_effort is not none)
   by_academic_year = if is_for_a_person and edit signed_price is some(price) {
     salaries.read_academic_year(edit words, edit price)
@@ -62,9 +87,13 @@ fn findings_in(edit words: Words, budget: Budget, has_usual_pay: Bool, is_pay: B
 
   appointment = by_academic_year else salaries.read_appointment(edit words, is_for_a_person)
   weekly_hours = effort.read_weekly_hours(edit words)
-  when = schedule.read_schedule(edit words, budget)
+  when = schedule.read_schedule(edit words, budget, salary)
   shares.mark_rates(edit words)
-  part = shares.read_share(edit words, price_unit: signed_price?.unit)
+  var part = shares.read_share(edit words, price_unit: signed_price?.unit)
+  if when.is_each_summer and months_of_effort is none and when.repeat_at is some(at) {
+    months_of_effort = effort.of_each_summer(edit part, at)
+  }
+
   mark_other_amounts(edit words)
   price = signed_price else prices.read_bare_price(edit words)
   basis = price?.basis else prices.read_basis(edit words)
@@ -88,7 +117,18 @@ fn findings_in(edit words: Words, budget: Budget, has_usual_pay: Bool, is_pay: B
     words.mark(count.from, count.to, :unused)
   }
 
+  // Nor is "6 weeks" so many years' pay.
+  while salary is some(:yearly) and effort.find_count(words) is some(count) and count.is_of_time() {
+    words.mark(count.from, count.to + 1, :unused)
+  }
+
+  // Where no category fits, a known role or a share such as "10% effort" still marks a line as pay.
+  looks_like_pay =
+    part is not none or has_usual_pay or months_of_effort is not none or appointment is not none
   Findings {
+    is_pay: is_pay else looks_like_pay,
+    says_salary: salaries.mention(words) is not none,
+    salary,
     price,
     basis,
     appointment,
@@ -105,17 +145,13 @@ pub fn read_line(text: Str, budget: Budget) -> Line {
   claim not result.is_confirmed
   claim if result.quote.any(piece => piece.role == :unused) { not result.doubts.is_empty() }
 
-  var words = Words(text)
   usual = filing.usual_pay(text, budget.pay_scale)
-  found = findings_in(edit words, budget, usual is not none, is_for_people(text, budget.categories))
+  var (words, found) = read_words(text, budget, usual is not none)
   var line = Line { id: 0, name: "", price: found.price?.amount, doubts: found.schedule.doubts }
-
-  // Where no category fits, a known role or a share such as "10% effort" still marks a line as pay.
-  looks_like_pay = found.part is not none or usual is not none or found.speaks_of_months()
-  is_pay = file(edit line, text, budget.categories) else looks_like_pay
-  if is_pay and line.price is none and usual is some(pay) { take_usual_pay(edit line, pay) }
-  settle_basis(edit line, found, is_pay, budget.calendar())
-  settle_quantity(edit line, edit words, found, is_pay)
+  file(edit line, text, budget.categories)
+  if found.is_pay and line.price is none and usual is some(pay) { take_usual_pay(edit line, pay) }
+  settle_basis(edit line, found, budget.calendar())
+  settle_quantity(edit line, edit words, found)
   settle_salary(edit line, edit words, found, budget)
   if found.price is some(price) and price.follows_total {
     line.doubts.push("It's called a total, so it may repeat other lines.")
@@ -149,7 +185,7 @@ pub fn refile(edit budget: Budget) {
   for edit line in budget.lines {
     if line.category_id is not none { continue }
     line.doubts.retain(doubt => not doubt.starts_with(second_choice))
-    _ = file(edit line, words_to_file_by(line), budget.categories)
+    file(edit line, words_to_file_by(line), budget.categories)
   }
 }
 
@@ -175,19 +211,15 @@ pub fn doubts_among(line: Line, categories: [Category]) -> List<Text> {
 
 const second_choice = "This could also go under"
 
-// Picks the category, and returns whether it's one for people's pay, or none if no category fits.
-fn file(edit line: Line, text: Str, categories: [Category]) -> Bool? {
+fn file(edit line: Line, text: Str, categories: [Category]) {
   fitting = filing.fitting_categories(text, categories)
-  category = categories[try fitting.first()]
-  line.category_id = category.id
+  line.category_id = categories[fitting.first() else return].id
   if fitting.get(1) is some(other) {
     line.doubts.push("{second_choice} {categories[other].name}.")
   }
-
-  category.is_for_people()
 }
 
-// The same answer, with no line to file.
+// Whether its category is one for people's pay, or none if no category fits.
 fn is_for_people(text: Str, categories: [Category]) -> Bool? {
   categories[try filing.fitting_categories(text, categories).first()].is_for_people()
 }
@@ -199,18 +231,19 @@ fn take_usual_pay(edit line: Line, usual: UsualPay) {
   )
 }
 
-fn settle_basis(edit line: Line, found: Findings, is_pay: Bool, calendar: Calendar) {
+fn settle_basis(edit line: Line, found: Findings, calendar: Calendar) {
   line.timing = found.schedule.timing else timing.whole_project
   unit = found.price?.unit
   if found.schedule.is_repeated {
     line.basis = :repeated
-    if found.basis is some(:monthly | :total) {
+    if found.basis is some(:monthly | :total) or found.says_salary or found.has_share_of_time() {
       line.doubts.push("I took the price as paid once a year.")
     }
   } else if found.price is none and line.price is not none {
     line.basis = :yearly
   } else if found.basis is some(:yearly | :repeated)
       and found.schedule.names_one_month
+      and found.salary is none
       and not found.speaks_of_months() {
     line.basis = :repeated
     line.timing.end = :with_project
@@ -220,7 +253,7 @@ fn settle_basis(edit line: Line, found: Findings, is_pay: Bool, calendar: Calend
     line.basis = :yearly
   } else if found.appointment is not none and unit is none {
     line.basis = :yearly
-  } else if is_pay and unit is none {
+  } else if found.is_pay and unit is none {
     line.basis = :yearly
     if line.price is not none {
       line.doubts.push("I took the amount as a year's full-time pay.")
@@ -244,7 +277,7 @@ fn settle_basis(edit line: Line, found: Findings, is_pay: Bool, calendar: Calend
   if found.effort is not none { return }
 
   // A salary is earned by the month, but a yearly meeting or a semester's fee may be due in full.
-  is_salary = is_pay and found.payments_a_year() is none
+  is_salary = found.is_pay and found.payments_a_year() is none
   if line.basis == :yearly and size == 1 {
     line.doubts.push("This is one month's share of a year's price.")
   } else if line.basis == :yearly and 1 < size < 12 and not is_salary {
@@ -253,6 +286,8 @@ fn settle_basis(edit line: Line, found: Findings, is_pay: Bool, calendar: Calend
 }
 
 fn Findings.speaks_of_months(self) -> Bool { @effort is not none or @appointment is not none }
+
+fn Findings.has_share_of_time(self) -> Bool { @part?.kind == some(:of_time) }
 
 fn Findings.is_weekly_all_year(self) -> Bool {
   if @units is some(units) { units.weeks is some(:all_year) } else { @has_weekly_hours }
@@ -272,30 +307,65 @@ fn Findings.scaling_part(self) -> Part? {
 
   // So are hours, and months of effort, as in "1.2 calendar months (10%)".
   has_hours = @units is not none and @price?.unit is none | some("hour")
-  is_in_the_time = @effort is not none or (has_hours and part.kind == :of_time)
+  is_in_the_time =
+    (@effort is not none and not @schedule.is_each_summer) or (has_hours and part.kind == :of_time)
   if is_in_the_time and part.value != quantity.one { none } else { part }
 }
 
 // Whether the price would be someone's pay for all their time, if it were paid monthly.
-fn Findings.is_a_salary(self, line: Line, words: Words, categories: [Category]) -> Bool {
+fn Findings.is_a_salary(self, words: Words, categories: [Category]) -> Bool {
   if @price?.unit is some(unit) {
     return unit is "person" | "head" | "fte" or is_for_people(unit, categories) == some(true)
   }
 
   // "400 hours a year at $18" counts the hours, but "2 days a week" doesn't.
+  scope = @price?.scope else :for_each
   counts_time = @count is some(count)
-    and count.value == line.quantity
-    and count.noun is "hour" | "day" | "week" | "night" | "shift" | "session" | "visit"
+    and count.is_of_time()
     and words.spelling(count.to + 2) != "week"
-  is_a_sum = @price?.scope == some(:for_all)
-    and line.basis.is_paid_monthly()
+    and (scope is :for_each | :implied_each or (scope == :unsaid and @is_pay))
+  is_a_sum = scope == :for_all
+    and @basis is not some(:total | :repeated)
     and (@part is not none or @effort is not none or @count is not none)
   @units is none and not counts_time and not is_a_sum
 }
 
+// Whether a salary is by the year or the month, or none if the line is no salary.
+fn Findings.salary_basis(
+  self,
+  words: Words,
+  categories: [Category],
+  has_usual_pay: Bool,
+) -> Basis? {
+  if not @is_pay and not @says_salary { return none }
+  if @price is none and @is_pay and has_usual_pay { return :yearly }
+  if @price is some(price) and is_a_years_pay(price, @appointment is not none) { return :yearly }
+  if not @is_a_salary(words, categories) { return none }
+  if @basis is some(basis) {
+    return if basis.is_paid_monthly() { basis } else { none }
+  }
+
+  if not @is_pay or @price?.unit is not none { return none }
+
+  // An amount that repeats, and doesn't say what it's for, is a sum unless other words tell.
+  at = @schedule.repeat_at else return :yearly
+  is_for_each_time = words.role(at - 1) == some(:price)
+  is_called_so = salaries.mention(words) is some(word) and words.spelling(word - 1) != "summer"
+  is_told = not is_for_each_time and (is_called_so or @has_share_of_time())
+  if is_told or @appointment is not none { :yearly } else { none }
+}
+
+// It's that even beside a count of days, which "400 hours at $18 a year" isn't.
+fn is_a_years_pay(price: Price, has_appointment: Bool) -> Bool {
+  (price.basis is some(:yearly) or (price.basis is none and has_appointment))
+    and price.unit is none
+    and price.scope != :for_all
+    and price.amount >= salaries.least_yearly_salary
+}
+
 // Settles the appointment and the months of effort, once the basis and the quantity are known.
 fn settle_salary(edit line: Line, edit words: Words, found: Findings, budget: Budget) {
-  is_salary = found.is_a_salary(line, words, budget.categories)
+  is_salary = found.is_a_salary(words, budget.categories)
   if not is_salary { line.appointment = :no_salary }
 
   // Months can say how many weeks are worked, but hours that are counted are all paid.
@@ -342,11 +412,11 @@ fn take_effort(edit line: Line, given: FoundEffort, calendar: Calendar) {
   }
 }
 
-fn settle_quantity(edit line: Line, edit words: Words, found: Findings, is_pay: Bool) {
+fn settle_quantity(edit line: Line, edit words: Words, found: Findings) {
   part = found.scaling_part()
   if part is none and found.part is some(dropped) { words.mark(dropped.from, dropped.to, :unused) }
   var factors = [part?.value, found.units?.count].filter_map(factor => factor)
-  if found.count is some(count) and is_for_each(edit line, count, found, is_pay) {
+  if found.count is some(count) and is_for_each(edit line, count, found) {
     is_sure = count.is_plain(words, found.price) and not count.may_be_a_year(words)
     if count.value != quantity.one and not is_sure {
       line.doubts.push("I took “{words.original(count.from, count.to)}” as how many there are.")
@@ -403,7 +473,7 @@ fn Findings.is_counted(self, unit: Str, words: Words) -> Bool {
 }
 
 // "3 laptops, $4,500" is taken as $4,500 in all, but "2 postdocs, $60,000" as $60,000 each.
-fn is_for_each(edit line: Line, count: Count, found: Findings, is_pay: Bool) -> Bool {
+fn is_for_each(edit line: Line, count: Count, found: Findings) -> Bool {
   if count.value == quantity.one { return true }
 
   // Hours in a week are usually one person's, but "400 hours" may well be everyone's.
@@ -421,7 +491,7 @@ fn is_for_each(edit line: Line, count: Count, found: Findings, is_pay: Bool) -> 
   price = found.price else return true
   if price.scope == :for_each { return true }
   if price.scope == :for_all { return false }
-  is_each = price.scope == :implied_each or is_pay
+  is_each = price.scope == :implied_each or found.is_pay
   if price.scope == :unsaid or found.basis == some(:total) {
     share = if is_each { "each of the" } else { "all" }
     line.doubts.push(

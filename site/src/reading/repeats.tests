@@ -2,7 +2,7 @@
 import random
 import ../rules/ledger
 import ./drawn_lines { drawn_time, pick }
-import ./pasting { doubts, is_clear, office, pasted, reading }
+import ./pasting { doubts, is_clear, office, pasted, reading, unused }
 
 test "a salary for each summer is a share of three summer months" {
   text = "PI, 50% effort {each("each", "every")} summer 2028-2030"
@@ -35,6 +35,63 @@ test "a salary for every July is just the first, and says so" {
   expect reading(text) == "$120,000 a year | Jul 2028 | $10,300.00"
   expect doubts(text)
     .has("It repeats every July, but I only took the first. The later ones aren't costed.")
+}
+
+test "however two summers are named, just those are paid" {
+  when = each(
+    "each summer 2028-29",
+    "each summer 2028 to 2029",
+    "each summer of 2028 and 2029",
+    "each summer (2028-2029)",
+    "each summer through 2029",
+    "each summer for 2 years",
+    "each summer in years 1-2",
+    "years 1-2, every summer",
+    "every June-August until 2029",
+  )
+  text = "PI, 50% effort, {when}, 9-month salary $300,000"
+  expect reading(text).ends_with("$103,530.00") and is_clear(text)
+}
+
+type Percentage = Int where 1 <= it <= 100
+
+test "any share of each summer costs what so many summer months do" (share: Percentage) {
+  who = each("PI", "2 co-PIs", "technician", "Consultant")
+  pay = each("at a salary of $90,000 a year", "12-month salary $90,000", "salary $9,000 a month")
+  expect reading("{who}, {share}% effort each summer, {pay}")
+    == reading("{who}, {3 * share}/100 summer months, {pay}")
+}
+
+expect reading("Students, 2 FTE each summer at $2,800 a month").starts_with("2 × 3 summer months")
+expect reading("half a technician each summer").starts_with("1.5 summer months at $52,000 a year")
+
+test "any other repeat of a salary costs what its first does" {
+  (repeat, first) = each(
+    ("every July", "July 2028"),
+    ("each July in years 2-3", "July 2029"),
+    ("every fall", "fall 2027"),
+    ("each spring 2029 and 2030", "spring 2029"),
+    ("every November to February", "November 2027 to February 2028"),
+  )
+  who =
+    "PI, 50% effort at {each("$90,000 a year", "$9,000 a month", "a 9-month salary of $90,000")}"
+  expect reading("{who}, {repeat}") == reading("{who}, in {first}")
+  expect doubts("{who}, {repeat}").any(doubt => doubt.ends_with("The later ones aren't costed."))
+}
+
+test "an amount that repeats may be a sum or a salary, so beside a share it's a guess" {
+  (salary, sum) = (
+    "PI, 50% effort each summer 2028-2030 at $300,000",
+    "PI, 50% effort, $30,000 each summer 2028-2030",
+  )
+  expect reading(salary).ends_with("$157,635.90") and not is_clear(salary)
+  expect reading(sum).starts_with("0.5 × $30,000 once a year") and not is_clear(sum)
+  expect pasted("PI, each summer, summer salary $20,000").basis == :repeated
+}
+
+test "weeks don't multiply a year's pay, though hours multiply a rate" {
+  expect unused("PI, 6 weeks each summer at $150,000 a year") == ["6 weeks"]
+  expect reading("Undergrad, 400 hours at $18 a year").starts_with("400 × $18 a year")
 }
 
 // Each is one person, who is paid at most $10,000 a month before raises.

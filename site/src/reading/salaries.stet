@@ -1,5 +1,6 @@
 // The words that say how many months a salary is for. They're read before the dates, which would
 // take "nine-month" for a length of time.
+import ../rules/money { Dollars }
 import ../rules/seasons { Appointment }
 import ./numbers { Found }
 import ./prices { Price }
@@ -15,6 +16,18 @@ const twelve = "twelve month|12 month|12 mo"
 const salary = "salary|salaries"
 const pay = "base|pay|stipend|stipends"
 const post = "appointment|appointments|contract|basis"
+
+// Nobody's salary is under $100 a month.
+pub const least_yearly_salary: Dollars = 1_200
+
+// Where the line says "salary", whatever that word was taken for.
+pub fn mention(words: Words) -> Int? {
+  for at in 0..words.size() {
+    if words.spelling(at) is "salary" | "salaries" { return at }
+  }
+
+  none
+}
 
 // It may be said twice, as in "academic-year (9-month) salary", and neither is a length of time.
 pub fn read_appointment(edit words: Words, is_for_a_person: Bool) -> FoundAppointment? {

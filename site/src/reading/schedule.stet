@@ -1,5 +1,6 @@
 // Puts a line's dates and lengths together into its timing.
 import ../rules/budget { Budget }
+import ../rules/costing { Basis }
 import ../rules/months
 import ../rules/terms { Portion }
 import ../rules/timing { Calendar, Ending, MonthCount, Point, Timing }
@@ -11,7 +12,11 @@ import ./words { Words, is_numeral }
 pub data Schedule {
   // It's none if the line says nothing about when.
   timing: Timing?,
+  // Where the words have "every July" or the like, whether or not that was used.
+  repeat_at: Int?,
+  // A sum can repeat in any month, but a salary only in the summer.
   is_repeated: Bool,
+  is_each_summer: Bool,
   names_one_month: Bool,
   // Whether it begins or ends on a day that's partway through a month.
   splits_a_month: Bool,
@@ -37,6 +42,10 @@ const project_names = "project|grant|award"
 
 // What's been found so far.
 data Clues {
+  is_for_a_salary: Bool,
+  repeat_at: Int? = none,
+  // The months in which a salary repeats. The other clues then say in which years.
+  repeat: Stretch? = none,
   start: (Lead, Stretch)? = none,
   end: Stretch? = none,
   length: MonthCount? = none,
@@ -44,8 +53,8 @@ data Clues {
   splits_a_month: Bool = false,
 }
 
-pub fn read_schedule(edit words: Words, budget: Budget) -> Schedule {
-  var clues = Clues {}, doubts = List<Text>(), at = 0
+pub fn read_schedule(edit words: Words, budget: Budget, salary: Basis? = none) -> Schedule {
+  var clues = Clues { is_for_a_salary: salary is not none }, doubts = List<Text>(), at = 0
   while at < words.size() {
     if clues.take_next(words, at, budget) is some(found) {
       end = words.past(found.end, "of the project|of the grant|of the award")
@@ -60,7 +69,23 @@ pub fn read_schedule(edit words: Words, budget: Budget) -> Schedule {
     }
   }
 
-  clues.schedule(budget.calendar(), doubts)
+  var found = clues.schedule(budget.calendar(), doubts)
+  if clues.repeat is some(repeat) and not found.is_each_summer {
+    found.keep_first(repeat, budget.calendar())
+  }
+
+  found
+}
+
+// No line can hold a salary that's paid in just one month of each year, or just in the fall.
+fn Schedule.keep_first(edit self, repeat: Stretch, calendar: Calendar) {
+  earliest = (@timing else timing.whole_project).span(calendar).from
+  (first, last) = settle(repeat, earliest, edit @doubts) else return
+  @timing = Timing { start: first, end: if last == first { :after(1) } else { :through(last) } }
+  name = [first, last].map(point => months.names[months.month_of_year(point.month(calendar)) - 1])
+  @doubts.push(
+    "It repeats every {if last == first { name[0] } else { name.join(" to ") }}, but I only took the first. The later ones aren't costed."
+  )
 }
 
 const connectives = "at|for|in|on|of|to|and|from|starting|starts|beginning|begins|after|until|"
@@ -110,6 +135,45 @@ fn Clues.take_next(edit self, words: Words, at: Int, budget: Budget) -> Found<Bo
     return Found { value: false, end: stretch.end }
   }
 
+  if lead == :every {
+    if @repeat_at is none { @repeat_at = at }
+    if @is_for_a_salary { return @take_repeat(words, at, stretch, budget) }
+  }
+
+  @take_stretch(words, at, lead, stretch, budget)
+}
+
+// A salary is earned by the month, so it's never paid in full each time that some months come
+// round.
+fn Clues.take_repeat(
+  edit self,
+  words: Words,
+  at: Int,
+  stretch: FoundStretch,
+  budget: Budget,
+) -> Found<Bool> {
+  if @repeat is not none { return Found { value: false, end: stretch.end } }
+  if stretch.value is :named(_, _) {
+    named = dates.named_range(words, stretch) else stretch
+    @repeat = named.value
+    return Found { value: true, end: named.end }
+  }
+
+  // Whole years leave no gap between them.
+  if stretch.value.size(budget.calendar()) < 12 { @repeat = stretch.value }
+  last = dates.last_repeat(words, stretch, budget)
+    else return @take_stretch(words, at, :during, stretch, budget)
+  Found { value: @begin(:during, stretch.value) and @finish(last), end: last.end }
+}
+
+fn Clues.take_stretch(
+  edit self,
+  words: Words,
+  at: Int,
+  lead: Lead,
+  stretch: FoundStretch,
+  budget: Budget,
+) -> Found<Bool> {
   if lead == :until { return Found { value: @finish(stretch), end: stretch.end } }
 
   is_new = @begin(lead, stretch.value)
@@ -264,7 +328,9 @@ fn Clues.schedule(self, calendar: Calendar, take doubts: List<Text>) -> Schedule
 
   Schedule {
     timing: if has_clue { found } else { none },
+    repeat_at: @repeat_at,
     is_repeated: lead == some(:every),
+    is_each_summer: @repeat is some(repeat) and repeat.is_a_summer(),
     names_one_month: @start is some((:during | :by, :named(_, 1))) and found.end == :after(1),
     splits_a_month: @splits_a_month,
     doubts,
