@@ -1,4 +1,5 @@
-import ./pasting { doubts, is_clear, pasted, reading, unused }
+import ../rules/ledger
+import ./pasting { doubts, is_clear, office, pasted, reading, unused }
 
 const ninths = "I took the salary as for nine months, so a month's pay is a ninth of it."
 
@@ -78,6 +79,32 @@ test "months that describe something else are still how long it lasts" {
 test "months that may describe the job or its pay are a guess" {
   expect not is_clear("Postdoc, {each("12-month appointment", "12-month")}, $60,000 a year")
   expect not is_clear("PI, 2 summer months, 9-month salary $117,000 (12-month)")
+}
+
+fn as_appointment(words: Str) -> Text {
+  "I took “{words}” as what the salary is for, and not as when the line runs."
+}
+
+test "“9 month” after the name or the yearly price is the appointment, as a guess" {
+  (text, words) = each(
+    ("Co-PI, 25% effort, $108,000/yr (9 month)", "9 month"),
+    ("Co-PI 9-month, $108,000 a year, 25% effort", "9-month"),
+  )
+  expect reading(text)
+    == "0.25 × a nine-month salary of $108,000 | Sep 2027 – Aug 2030 | $83,454.30"
+  expect ledger.shares_of(pasted(text), office).sum(share => share.person_months) == 675
+  expect doubts(text) == [as_appointment(words)] and pasted(text).name == "Co-PI"
+}
+
+test "so is “12 month”" {
+  text = "PI, 10% effort, $150,000/yr (12 month)"
+  expect reading(text).ends_with("$46,595.32") and doubts(text) == [as_appointment("12 month")]
+}
+
+test "a bare “9 months” there is a length, as a guess, and “for 9 months” is no guess" {
+  (bare, led) = ("Postdoc, $60,000/yr, 9 months", "Postdoc for 9 months at $60,000 a year")
+  expect reading(each(bare, led)).ends_with("Sep 2027 – May 2028 | $45,000.00")
+  expect doubts(bare) == ["I took “9 months” as when the line runs."] and is_clear(led)
 }
 
 test "what can't be put beside months of effort is unused, and changes nothing" {
