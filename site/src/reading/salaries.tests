@@ -107,6 +107,42 @@ test "a bare “9 months” there is a length, as a guess, and “for 9 months�
   expect doubts(bare) == ["I took “9 months” as when the line runs."] and is_clear(led)
 }
 
+// A # is the months, and a ~ is what comes before them.
+const placings: List<Text> = [
+  "Co-PI~#, 25% effort, $108,000 a year",
+  "Co-PI~# 25% effort $108,000 a year",
+  "Co-PI~# half-time at $108k/yr",
+  "Co-PI~# at $108,000 a year",
+  "Co-PI, 25% effort, $108,000/yr~#",
+  "Co-PI, 25% effort, $108,000/yr~#, years 1-3",
+  "Co-PI, $108,000 per year~# starting in month 1",
+  "Co-PI, $108,000 a year, 25% effort~#",
+  "Co-PI, 1 summer month, $108,000/yr~#",
+  "Grad student~#, $2,800 a month",
+  "Dr. Chen, 25% effort, $108,000/yr~#",
+]
+
+test "however nine or twelve months stand beside a salary, they never end it in silence" {
+  (number, appointment) =
+    each((each("9", "nine"), Appointment.nine_months), (each("12", "twelve"), :twelve_months))
+  unit = each("-month", " month", " months")
+  placing = placings[each(0..placings.size)]
+  text = if each(true, false) {
+    placing.replace("~#", " ({number}{unit})")
+  } else {
+    placing.replace("~#", "{each(" ", ", ", " - ")}{number}{unit}")
+  }
+
+  line = pasted(text)
+  if unit == " months" {
+    expect line.doubts.any(doubt => doubt.contains("“{number}{unit}”"))
+    expect line.appointment == pasted(placing.replace("~#", "")).appointment
+  } else {
+    expect line.timing.span(office.calendar()) == office.project.span()
+    expect line.appointment == appointment and line.doubts.has(as_appointment(number + unit))
+  }
+}
+
 test "what can't be put beside months of effort is unused, and changes nothing" {
   extra = each("half-time", "10% effort", "2 academic months", "every July")
   text = "PI, 1 summer month, {extra}, nine-month salary $117,000"
