@@ -116,6 +116,11 @@ want, buy and hire.
   salary is for nine if the effort is summer or academic, as a guess, and otherwise for twelve.
   Usual pay is always for twelve. A "12-month postdoc" still lasts twelve months, and a "12-month
   appointment" with no months of effort is taken as the salary's. Both are guesses.
+- **After a salary's name or its yearly price,** "9-month" and "9 month" are the appointment, and
+  likewise for twelve. That's a guess, unless it's hyphenated, stands by itself, and the line says
+  "salary". A bare "9 months", "12 months" or "9 mo" there could be either, so it's a length, as a
+  guess. So is "9 month" after a monthly price, or before a noun. "For 9 months" is a length, and no
+  guess.
 - **Months of effort** are "2 summer months", "a month of summer salary", "2.25 academic months" and
   the like. "Person-months" and "2 months a year" are calendar months. A line has one effort, so a
   second, or a share beside it, is unused. So is effort beside a sum or counted hours. A price by

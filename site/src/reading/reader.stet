@@ -54,8 +54,8 @@ data Findings {
   schedule: Schedule,
 }
 
-// "Each summer" means one thing beside a salary, and another beside a sum. It takes all of a line's
-// words to tell which it has, so a salary is read over again.
+// "Each summer" and "9 month" mean one thing beside a salary, and another beside a sum. It takes
+// all of a line's words to tell which it has, so a salary is read over again.
 fn read_words(text: Str, budget: Budget, has_usual_pay: Bool) -> (Words, Findings) {
   is_pay = is_for_people(text, budget.categories)
   var words = Words(text)
@@ -85,7 +85,7 @@ fn findings_in(
     none
   }
 
-  appointment = by_academic_year else salaries.read_appointment(edit words, is_for_a_person)
+  appointment = by_academic_year else salaries.read_appointment(edit words, is_for_a_person, salary)
   weekly_hours = effort.read_weekly_hours(edit words)
   when = schedule.read_schedule(edit words, budget, salary)
   shares.mark_rates(edit words)
@@ -389,7 +389,7 @@ fn settle_salary(edit line: Line, edit words: Words, found: Findings, budget: Bu
       return
     }
 
-    if not given.is_sure and line.effort is none {
+    if given.certainty == :unsure or (given.certainty != :sure and line.effort is none) {
       line.doubts.push(
         "I took “{words.original(given.from, given.to)}” as what the salary is for, and not as when the line runs."
       )

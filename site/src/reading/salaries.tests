@@ -143,6 +143,18 @@ test "however nine or twelve months stand beside a salary, they never end it in 
   }
 }
 
+test "months that can't be an appointment are a length, and no guess" {
+  text = each(
+    "Postdoc for about 12 months at $60,000 a year",
+    "Postdoc, $5,000 a month, 12 months",
+    "12 months, postdoc at $60,000 a year",
+    "Postdoc, $60,000 a year, 1 year",
+    "Undergrad 12 month, $5,000 total",
+    "Software license $1,200/yr (12 month)",
+  )
+  expect reading(text).contains("| Sep 2027 – Aug 2028 |") and is_clear(text)
+}
+
 test "what can't be put beside months of effort is unused, and changes nothing" {
   extra = each("half-time", "10% effort", "2 academic months", "every July")
   text = "PI, 1 summer month, {extra}, nine-month salary $117,000"
