@@ -1,6 +1,8 @@
 // Page tests for effort that's kept as months in a season.
 import test_tabs { BrowserTab, css }
-import ./visits { enter, figures, go_to, open_confirmed, open_empty, paste_lines, total }
+import ./visits {
+  enter, figures, go_to, open_confirmed, open_empty, paste_lines, person_months, total,
+}
 
 with test_tabs
 
@@ -168,6 +170,45 @@ test "months go back to a share that costs the same" {
   tab.type("Season", "None, it's a share")
   expect tab.value("How many") == "0.25"
   expect tab.texts(css(".outcome")) == ["$27,000.00 before benefits and overhead."]
+}
+
+fn saved_cost(tab: BrowserTab) -> List<Text> {
+  tab.click("Save and confirm")
+  tab.texts(css("#confirmed .cost"))
+}
+
+test "a share of a short line is that share of the line's own months" {
+  (text, season, months, cost) = each(
+    ("half a technician for six months at $52,000 a year", "Calendar months", "3", "$13,000.00"),
+    ("Co-PI, 25% effort, 9-month salary $108,000, fall 2027", "Academic months", "1", "$12,000.00"),
+  )
+  tab = edit_line(text)
+  tab.type("Season", season)
+  expect tab.value("Effort") == months and tab.value("How many") == "1"
+  expect saved_cost(tab) == [cost]
+}
+
+test "a short line keeps its pay when its season is taken away" {
+  tab = edit_line("Grad student, 3 summer months at $2,800/month in summer 2028")
+  tab.type("Season", "None, it's a share")
+  expect tab.value("How many") == "1" and saved_cost(tab) == ["$8,568.00"]
+  go_to(tab, "Recut budget")
+  expect person_months(tab, "project_years").last() == "3.00"
+}
+
+test "taking a season away and putting it back loses nobody's pay" {
+  (months, cost) = each((6, "$60,300.00"), (9, "$90,450.00"))
+  tab = edit_line("2 postdocs, {months} months a year at $60,000 a year in year 1")
+  tab.type("Season", "None, it's a share")
+  tab.type("Season", "Calendar months")
+  expect saved_cost(tab) == [cost]
+}
+
+test "months that were chosen stay when the category is then changed" {
+  tab = edit_line("half a technician for eighteen months at $52,000 a year")
+  tab.type("Season", "Calendar months")
+  tab.type("Category", "Other costs")
+  expect tab.value("Effort") == "6" and saved_cost(tab) == ["$39,000.00"]
 }
 
 test "a sum has no effort, and nor has what isn't for people" {
