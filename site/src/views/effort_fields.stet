@@ -1,6 +1,8 @@
 // The fields for a salary's appointment, and for the effort that's asked for.
+import ../rules/months { Span }
 import ../rules/quantity { Quantity }
-import ../rules/seasons { Appointment, Season }
+import ../rules/seasons { Appointment, Effort, Season }
+import ../rules/shares_and_months
 
 table appointment_choice(appointment: Appointment) -> Str {
   :twelve_months => "Twelve-month salary"
@@ -20,16 +22,16 @@ pub view EffortFields(
   edit season: Season?,
   edit months: Quantity?,
   edit how_many: Quantity?,
+  span: Span,
 ) {
-  // A share and its months say the same thing, so one replaces the other, lest both scale the
-  // price.
   fn choose_season(chosen: Season?) {
-    year = @appointment.months
     if @appointment != :no_salary and @how_many is some(count) {
-      if @season is none and chosen is not none and count.top < count.bottom {
-        (@how_many, @months) = (quantity.one, quantity.fraction(count.top * year, count.bottom))
-      } else if @season is not none and chosen is none and @months is some(each) {
-        @how_many = quantity.fraction(count.top * each.top, count.bottom * each.bottom * year)
+      if @season is none and chosen is some(wanted) {
+        found = shares_and_months.as_months(count, wanted, @appointment, span)
+        if found is some((people, effort)) { (@how_many, @months) = (people, effort.months) }
+      } else if chosen is none and @season is some(given) and @months is some(each) {
+        effort = Effort { season: given, months: each }
+        @how_many = shares_and_months.as_share(count, effort, @appointment, span)
       }
     }
 

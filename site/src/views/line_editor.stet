@@ -128,6 +128,7 @@ view LineForm(original: Line) {
         season={edit @season}
         months={edit @effort_months}
         how_many={edit @how_many}
+        span={@when.span(desk.budget.calendar())}
       />
     }
     // The fields start over if another tab changes the months that they stand for.
