@@ -49,7 +49,15 @@ counts as one, unless it's the present month or the example's.
   short last year would have fewer months in season.
 - **In Edit,** the appointment, season and effort are there for a yearly or monthly price, in a
   category that's pay or gets raises, or for a line that already has them. Giving a share a season
-  turns it into months, and taking the season away turns it back.
+  turns it into months, and taking the season away turns it back. They're the months of a year, or
+  of the line if that's shorter, so half of six months is 3. Set the dates first, since changing
+  them afterwards keeps the months. Whole people get all the months, unless the season has too few,
+  and then you enter them. A share doesn't remember how many people it was: two for 6 months a year
+  come back as one for 12.
+- **Calendar months keep a share's cost,** and so do academic months for a nine-month salary. A share
+  of a nine-month salary becomes academic months even if you choose calendar ones, unless its line
+  has no summer, and Edit says so. Any other change of season moves the pay to other months, which
+  can change its cost.
 - **A line of pay** is a yearly or monthly salary in a category that's marked as pay. Sums, hours
   and days aren't. Each confirmed one has its season and its person-months by project year and by
   fiscal year, in hundredths that are rounded by the running total.
@@ -214,6 +222,9 @@ costed exactly, and is still wrong. The names in brackets say where the claims a
   or as outside the project. But a longer line's short last year only asks for the effort that falls
   on its months. So a delay can take a whole summer from it, and the tables have no warning of that.
   (`no_effort_is_lost`, `effort_outside`, `every_year_has_a_whole_season`)
+- **Turning a share into calendar months, or into academic months for a nine-month salary, changes
+  neither the pay nor the person-months of any month.** That Edit's Season field does just this is
+  only tested, as is taking a season away. (`choosing_a_season_changes_no_cost`)
 
 **Moving the start**
 
@@ -264,7 +275,7 @@ budget is refused if it breaks a limit or repeats an id.
 - What pasted words mean: a line's price and dates, whether it's a salary, which words go unused,
   which lines are blank, and the rest of "How a line is read". That's tried on generated lines. The
   reader knows common English phrasings and can misread others, which is why you confirm each.
-- What Edit's fields make of a line, such as a share turned into months of effort, its payee, months
+- What Edit's fields make of a line, such as months of effort turned into a share, its payee, months
   that are set by hand, and a price's cents while whole dollars are on.
 - That each control picks the month that it says, that the editor passes on the line that it showed,
   and that the bulk button does nothing but confirm.
@@ -316,7 +327,8 @@ It's all in site/src. rules/ has the stages and the claims, with no vars or view
 words into lines, writing/ turns figures into words, views/ draws, and desk.stet holds the budget.
 exact_cost.stet and model.tests each say over again what the stages should give. Don't merge them
 with the stages, or one slip would change both. pay_rules.stet has the claims on the salary cap and
-on effort, and dollar_rules.stet those on whole dollars.
+on effort, and dollar_rules.stet those on whole dollars. shares_and_months.stet has Edit's change of
+season, and its claim.
 
 In the page's build, Stet 56 takes `none == some(:all_year)` as true, where the variant also has a
 case that holds a value. Compare such an optional with `is`.

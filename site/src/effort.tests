@@ -204,6 +204,30 @@ test "taking a season away and putting it back loses nobody's pay" {
   expect saved_cost(tab) == [cost]
 }
 
+test "a share of a nine-month salary only moves into the summer if that's asked for twice" {
+  tab = edit_line("Co-PI, 25% effort, 9-month salary $108,000")
+  tab.type("Season", "Calendar months")
+  expect tab.value("Season") == "academic" and tab.value("Effort") == "2.25"
+  expect tab.texts(css("#effort-hint"))[0].contains("so it became academic months")
+  expect tab.texts(css(".outcome")) == ["$83,454.30 before benefits and overhead."]
+
+  tab.type("Season", "Calendar months")
+  expect tab.value("Season") == "calendar" and saved_cost(tab) == ["$83,871.57"]
+}
+
+test "a whole person has all the calendar months, but summer months have to be entered" {
+  tab = edit_line("2 postdocs at $60,000 a year in year 1")
+  (season, months) = each(("Calendar months", "12"), ("Summer months", ""))
+  tab.type("Season", season)
+  expect tab.value("How many") == "2" and tab.value("Effort") == months
+}
+
+test "a share of a nine-month salary in a summer is that share of its months" {
+  tab = edit_line("PI, 50% effort in summer 2028, nine-month salary $117,000")
+  tab.type("Season", "Summer months")
+  expect tab.value("Effort") == "1.5" and saved_cost(tab) == ["$19,890.00"]
+}
+
 test "months that were chosen stay when the category is then changed" {
   tab = edit_line("half a technician for eighteen months at $52,000 a year")
   tab.type("Season", "Calendar months")

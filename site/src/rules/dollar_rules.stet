@@ -129,9 +129,9 @@ pub proof fn a_sum_goes_to_the_nearest_dollar(line: Line, budget: Budget) {
   }
 }
 
-// A price after its raises is the same in either precision.
+// A price after its raises is the same in either precision, and for any effort.
 pub proof fn prices_are_not_rounded(month: Int, cost: Cost, other: Cost, raises: [Raise]) {
-  require identical(other, Cost { ..cost, precision: other.precision })
+  require other.price == cost.price and other.quoted_as_of == cost.quoted_as_of
   decreases month
   claim raised_by(month, cost, raises) == raised_by(month, other, raises)
 

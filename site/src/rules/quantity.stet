@@ -14,12 +14,18 @@ pub const one = Quantity { top: 1, bottom: 1 }
 
 // Gives the fraction in its lowest terms, or none if it's zero, or too large or too fine to hold.
 pub fn fraction(top: Int, bottom: Int) -> Quantity? {
+  claim if result is some(found) { found.top * bottom == top * found.bottom }
+  claim if 1 <= top <= max_top and 1 <= bottom <= max_bottom { result is not none }
+
   if top <= 0 or bottom <= 0 { return none }
   common = greatest_common_divisor(top, bottom)
   Quantity { top: try Top.of(top / common), bottom: try Bottom.of(bottom / common) }
 }
 
 fn greatest_common_divisor(a: Int, b: Int) -> Int {
+  proved require a > 0 and b >= 0
+  claim result > 0 and a % result == 0 and b % result == 0
+
   if b == 0 { a } else { greatest_common_divisor(b, a % b) }
 }
 

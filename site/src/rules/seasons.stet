@@ -34,6 +34,11 @@ pub fn Season.months_in(self, span: Span) -> Int {
   count
 }
 
+// How many months a line's effort falls on: those in a year, or in the line if that's shorter.
+pub fn Season.room_in(self, span: Span) -> Int {
+  if span.size() < 12 { max(@months_in(span), 1) } else { @size }
+}
+
 // Each run of the season's months in a span.
 pub fn Season.runs_in(self, span: Span) -> List<Span> {
   var runs = List<Span>()
@@ -66,7 +71,6 @@ pub fn every_month_of(season: Season) -> Workload { Workload { season, top: 1, b
 
 // Nobody works more than the whole of a month.
 pub fn Effort.workload(self, span: Span) -> Workload {
-  room = if span.size() < 12 { max(@season.months_in(span), 1) } else { @season.size }
-  bottom = @months.bottom * room
+  bottom = @months.bottom * @season.room_in(span)
   Workload { season: @season, top: min(Int(@months.top), bottom), bottom }
 }

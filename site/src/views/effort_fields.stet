@@ -24,18 +24,22 @@ pub view EffortFields(
   edit how_many: Quantity?,
   span: Span,
 ) {
+  var was_kept_academic = false
+
   fn choose_season(chosen: Season?) {
+    was = replace(edit @season, chosen)
     if @appointment != :no_salary and @how_many is some(count) {
-      if @season is none and chosen is some(wanted) {
+      if was is none and chosen is some(wanted) {
         found = shares_and_months.as_months(count, wanted, @appointment, span)
-        if found is some((people, effort)) { (@how_many, @months) = (people, effort.months) }
-      } else if chosen is none and @season is some(given) and @months is some(each) {
+        @months = found?.1.months
+        if found is some((people, effort)) { (@how_many, @season) = (people, effort.season) }
+      } else if chosen is none and was is some(given) and @months is some(each) {
         effort = Effort { season: given, months: each }
         @how_many = shares_and_months.as_share(count, effort, @appointment, span)
       }
     }
 
-    @season = chosen
+    @was_kept_academic = @season != chosen
   }
 
   <div class="field-row">
@@ -65,7 +69,9 @@ pub view EffortFields(
     </div>
   </div>
   <small id="effort-hint" class="muted">
-    if @season is not none {
+    if @was_kept_academic {
+      "This share is paid from September to May, so it became academic months. Choose Calendar months again to spread it over the summer too, which may change its cost."
+    } else if @season is not none {
       "Effort is each person's months in a year, or in the whole line if that's shorter."
     } else if @appointment == :nine_months {
       "“How many” is the share of each academic month, from September to May."

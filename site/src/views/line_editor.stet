@@ -54,6 +54,7 @@ view LineForm(original: Line) {
   // Outside the categories for people, the fields are only there if they already bear on the cost.
   live shows_effort = @basis.is_paid_monthly()
     and (original.effort is not none
+      or @season is not none
       or original.appointment == :nine_months
       or desk.budget.categories.any(it => @category_id == it.id and it.is_for_people()))
   live lacks_effort = @shows_effort and @season is not none and @effort_months is none
