@@ -111,6 +111,11 @@ want, buy and hire.
   and nothing but its months changes. "For 3 years" and "months 25-36" are just that many months.
   A sum is squeezed into a short year, but a yearly price isn't. That includes "Postdoc $60,000 in
   year 3", which is taken as a year's pay, as a guess.
+- **After one "FY" or "fiscal year",** two years in a row that are joined by a dash or a slash are
+  the one fiscal year that ends in the second, as a guess. So "FY 2029-30" is FY 2030. Any other
+  range is whole fiscal years, from the first to the last, as are "FY 2029-2031", "FY 2029 to 2030"
+  and "FY2029-FY2030". A year that's left over, as in "FY 2029 and 2030", is unused. "Fiscal years",
+  in the plural, isn't understood, and is a guess.
 - **A part of a year,** such as "the first quarter of year 1", is months. In a short year it's that
   part of what there is, with every month that it touches. One that can't be placed, such as "the
   fall quarter", is unused. Neither scales the price.

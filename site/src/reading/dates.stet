@@ -31,8 +31,9 @@ pub fn Stretch.is_a_summer(self) -> Bool {
   }
 }
 
-// A stretch, the position of the word after it, and any day of the month that was given.
-pub data FoundStretch { value: Stretch, end: Int, day: Int? = none }
+// A stretch, the position of the word after it, any day of the month that was given, and any guess
+// that it took to read it.
+pub data FoundStretch { value: Stretch, end: Int, day: Int? = none, doubt: Text? = none }
 
 pub fn FoundStretch.opens_its_month(self) -> Bool { (@day else 1) == 1 }
 
@@ -62,7 +63,7 @@ pub fn stretch_at(words: Words, at: Int, budget: Budget) -> FoundStretch? {
 fn whole_stretch_at(words: Words, at: Int, budget: Budget) -> FoundStretch? {
   if numbered_at(words, at) is some(found) { return found }
   if ordinal_at(words, at) is some(found) { return found }
-  if fiscal_year_at(words, at, budget.fiscal_year_start) is some(found) { return found }
+  if fiscal_year_at(words, at, budget) is some(found) { return found }
   if named_at(words, at) is some(found) { return found }
   digits_at(words, at, budget)
 }
@@ -220,7 +221,10 @@ fn part_at(words: Words, at: Int, budget: Budget) -> FoundStretch? {
   if whole_size % parts != 0 or size == 0 or not (0 <= before <= whole_size - size) { return none }
   if term is some(parted) {
     (from, to) = (12 * before / whole_size, 12 * (before + size) / whole_size)
-    return months_of(Portion { term: parted, from, to }, whole.end)
+    return FoundStretch {
+      ..months_of(Portion { term: parted, from, to }, whole.end),
+      doubt: whole.doubt,
+    }
   }
 
   FoundStretch {
@@ -229,6 +233,7 @@ fn part_at(words: Words, at: Int, budget: Budget) -> FoundStretch? {
       try moved(first, before + size - 1, calendar),
     ),
     end: whole.end,
+    doubt: whole.doubt,
   }
 }
 
@@ -244,11 +249,40 @@ pub fn moved(point: Point, by: Int, calendar: Calendar) -> Point? {
   if found.pinned(calendar).month(calendar) == found.month(calendar) { found } else { none }
 }
 
-fn fiscal_year_at(words: Words, at: Int, first_month: MonthOfYear) -> FoundStretch? {
-  number = try numbers.whole_at(words, words.past(try words.phrase(at, "fy|fiscal year"), "'|’"))
+fn fiscal_year_at(words: Words, at: Int, budget: Budget) -> FoundStretch? {
+  from = try words.phrase(at, "fy|fiscal year")
+  number = try numbers.whole_at(words, words.past(from, "'|’"))
   year = if number.value < 100 { 2000 + number.value } else { number.value }
-  if calendar_months(months.next_named(first_month, year * 12 - 11), 12) is none { return none }
-  all_of(:fiscal_year(try FiscalYear.of(year)), number.end)
+  fiscal_year(words, from, Found { ..number, value: year }, budget)
+}
+
+// The fiscal year of a number that's been read, or of the next, if it goes on as "2029-30" does.
+fn fiscal_year(words: Words, from: Int, number: Found<Int>, budget: Budget) -> FoundStretch? {
+  var year = number, doubt: Text? = none
+  if words.phrase(number.end, "-|/") is some(next)
+      and last_year_at(words, next, number.value, budget) is some(second)
+      and second.value == number.value + 1 {
+    year = second
+    doubt =
+      "I took “{words.original(from, year.end)}” as the one fiscal year that ends in {year.value}."
+  }
+
+  first_month = months.next_named(budget.fiscal_year_start, year.value * 12 - 11)
+  if calendar_months(first_month, 12) is none { return none }
+  FoundStretch { ..all_of(:fiscal_year(try FiscalYear.of(year.value)), year.end), doubt }
+}
+
+// The year that ends a range is fiscal if the first is, as in "FY 2029 to 2031". `joiner` is any
+// other word that may come between them.
+pub fn last_fiscal_year(
+  words: Words,
+  first: FoundStretch,
+  joiner: Str,
+  budget: Budget,
+) -> FoundStretch? {
+  :known(:first_of(Portion { term: :fiscal_year(year), .. }, _), _) = first.value else return none
+  from = try words.phrase(first.end, "{range_joiners}|{joiner}")
+  fiscal_year(words, from, try last_year_at(words, from, year, budget), budget)
 }
 
 table season(word: Str) -> (MonthOfYear, Int)? {
@@ -342,9 +376,13 @@ pub fn last_repeat(words: Words, stretch: FoundStretch, budget: Budget) -> Found
 // A year by itself that ends a range. It may have just two digits, as in "2028-30", but not in
 // "2028 - 30 laptops".
 fn last_year_at(words: Words, at: Int, first_year: Int, budget: Budget) -> Found<Int>? {
-  date = named_at(words, at) else digits_at(words, at, budget)
-  if date is some(found) {
-    return if found.value.is_one_month() { none } else { year_at(words, at) }
+  if named_at(words, at) is not none { return none }
+  if digits_at(words, at, budget) is some(date) {
+    return if date.value.is_one_month() and words.is_joined(at + 1) {
+      none
+    } else {
+      year_at(words, at)
+    }
   }
 
   year = year_at(words, at) else {

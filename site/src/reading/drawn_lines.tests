@@ -29,7 +29,8 @@ const stretches = "year 2|Y1-3|years 1, 2 and 3|years 1 and 3|month #|months 7 t
   + "summer|fall 2028|Mar. '28|15 March 2029|2028-03|3/#/28|3/2029|15/3/28|2028|FY29|may|"
   + "March to August 2029|2028 - 2029|year 2 onward|month 3 on|December 2099|week #|spring 2029|"
   + "FY2030|2029-01-15|3/15/2029|second half of year 2|first third of March|the end of year 2|"
-  + "February #, 2028|June #|third month|year 1 - 2|summer 2028-2030|summer 2028 and 2029"
+  + "February #, 2028|June #|third month|year 1 - 2|summer 2028-2030|summer 2028 and 2029|"
+  + "FY 2029-30|FY29 to 31|fiscal year 2029/2031"
 
 const lengths = "for # months|# months|for a year|for 1.5 years|for half a year|up front|"
   + "throughout|until the end of the project|starting # months in|# months after the start|"

@@ -4,7 +4,7 @@ import ../rules/ledger
 import ../rules/money
 import ../rules/months
 import ../rules/timing { Project }
-import ./pasting { office }
+import ./pasting { office, reading }
 import ./reader
 
 const five_years = Budget { ..office, project: Project { ..office.project, months: 60 } }
@@ -68,4 +68,24 @@ test "any range after one FY begins and ends with a fiscal year, whenever that b
   expect line.timing.span(budget.calendar())
     == months.Span { from: to - 12 * if is_one_year { 1 } else { gap + 1 }, to }
   expect line.doubts.size == if is_one_year { 1 } else { 0 }
+}
+
+test "such a year is a guess wherever it stands" {
+  (when, span) = each(
+    ("the second half of FY 2029-30", "Jan – Jun 2030"),
+    ("FY 2028-29 to 2030-31", "Jul 2028 – Jun 2031"),
+    ("FY29 - FY 2030/31", "Jul 2028 – Jun 2031"),
+    ("FY 2029-30 onward", "Jul 2029 – Aug 2032"),
+    ("March 2028 until FY 2029-2030", "Mar 2028 – Jun 2030"),
+  )
+  expect postdoc(when).starts_with(span) and postdoc(when).contains("as the one fiscal year")
+}
+
+test "a count, a share or a date after a fiscal year isn't another" {
+  expect reading("FY29 - 30 laptops at $900")
+    .starts_with("30 × $900 in total | Jul 2028 – Jun 2029")
+  expect reading("FY29 - 30% effort, PI, $90,000 a year")
+    .starts_with("0.3 × $90,000 a year | Jul 2028 – Jun 2029")
+  expect postdoc("FY29 to {each("2030-03", "31 March 2030", "3/2030")}")
+    .starts_with("Jul 2028 – Mar 2030")
 }

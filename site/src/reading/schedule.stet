@@ -52,17 +52,18 @@ data Clues {
   length: MonthCount? = none,
   runs_to_the_end: Bool = false,
   splits_a_month: Bool = false,
+  doubts: List<Text> = [],
 }
 
 pub fn read_schedule(edit words: Words, budget: Budget, salary: Basis? = none) -> Schedule {
-  var clues = Clues { is_for_a_salary: salary is not none }, doubts = List<Text>(), at = 0
+  var clues = Clues { is_for_a_salary: salary is not none }, at = 0
   while at < words.size() {
     if clues.take_next(words, at, budget) is some(found) {
       end = words.past(found.end, "of the project|of the grant|of the award")
       may_be_the_appointment = salaries.may_be_an_appointment(words, at, salary)
         and dates.length_at(words, at)?.end == found.end
       if found.value and (has_another_sense(words, at, end) or may_be_the_appointment) {
-        doubts.push("I took “{words.original(at, end)}” as when the line runs.")
+        clues.doubts.push("I took “{words.original(at, end)}” as when the line runs.")
       }
 
       words.mark(at, end, if found.value { :timing } else { :unused })
@@ -72,7 +73,7 @@ pub fn read_schedule(edit words: Words, budget: Budget, salary: Basis? = none) -
     }
   }
 
-  var found = clues.schedule(budget.calendar(), doubts)
+  var found = clues.schedule(budget.calendar())
   if clues.repeat is some(repeat) and not found.is_each_summer {
     found.keep_first(repeat, budget.calendar())
   }
@@ -182,12 +183,17 @@ fn Clues.take_stretch(
   is_new = @begin(lead, stretch.value)
   is_whole = if lead == :after { stretch.closes_its_month() } else { stretch.opens_its_month() }
   if is_new and not is_whole { @splits_a_month = true }
+  if is_new and stretch.doubt is some(doubt) { @doubts.push(doubt) }
   if onward_at(words, stretch.end) is some(end) {
     if is_new { @runs_to_the_end = true }
     return Found { value: is_new, end }
   }
 
   joiners = if words.at(at) == "between" { "and" } else { "-" }
+  if dates.last_fiscal_year(words, stretch, joiners, budget) is some(last) {
+    return Found { value: is_new and @finish(last), end: last.end }
+  }
+
   if words.phrase(stretch.end, joiners) is some(next)
       and dates.stretch_at(words, next, budget) is some(last) {
     return Found { value: is_new and @finish(last), end: last.end }
@@ -228,6 +234,7 @@ fn Clues.finish(edit self, stretch: FoundStretch) -> Bool {
   if @end is not none { return false }
   @end = stretch.value
   if not stretch.closes_its_month() { @splits_a_month = true }
+  if stretch.doubt is some(doubt) { @doubts.push(doubt) }
   true
 }
 
@@ -294,7 +301,8 @@ fn led_stretch_at(words: Words, at: Int, budget: Budget) -> (Lead, FoundStretch)
   if is_unclear and not is_range { none } else { (:during, found) }
 }
 
-fn Clues.schedule(self, calendar: Calendar, take doubts: List<Text>) -> Schedule {
+fn Clues.schedule(self, calendar: Calendar) -> Schedule {
+  var doubts = @doubts
   lead = @start?.0
   start = if @start is some((_, stretch)) {
     settle(stretch, @earliest_start(calendar), edit doubts)
