@@ -1,5 +1,8 @@
 // A price by the year that isn't a salary.
-import ./pasting { doubts, is_clear, reading, unused }
+import random
+import ../rules/ledger
+import ./drawn_lines { drawn_time, pick }
+import ./pasting { doubts, is_clear, office, pasted, reading, unused }
 
 test "months in each year don't scale a yearly price that isn't pay" {
   (text, months, cost) = each(
@@ -24,4 +27,33 @@ test "a year's hours that are cut down to a few months say so, even under pay" {
     ("Nurse, 10 days a year at $400/day in fall 2028", 4),
   )
   expect doubts(text) == ["This is {months} months' share of a year's price."]
+}
+
+// Each is $6,000 a year. Some are filed under pay, and the boat fits no category.
+const yearly_costs = "Fieldwork~$6,000 per year|Tuition~$6k/yr|annual software license~$6,000|"
+  + "2 conference trips~at $3,000 each per year|Subaward to Yale~6,000 annually|"
+  + "Consultant~$6,000 a year|Boat rental~$6,000 a year|Undergrad~400 hours a year at $15/hr|"
+  + "Nurse~15 days a year at $400/day|Undergrad~10 hrs/week at $15/hr for 40 weeks a year|"
+  + "Student~$3,000 per semester"
+
+const months_a_year = "||one month a year|# months each year|# months/yr|2 summer months|"
+  + "a month each summer|# academic months|3 person-months|half a month per year"
+
+fn is_cut_in_silence(text: Str) -> Bool {
+  // The officer files a line that has no category.
+  var line = pasted(text)
+  if line.category_id is none { line.category_id = office.categories[4].id }
+  shares = ledger.shares_of(line, office) catch _ { return false }
+  line.doubts.is_empty()
+    and shares.sum(share => share.unraised) < 600_000 * max(shares.size / 12, 1)
+}
+
+test "a yearly cost that isn't a salary has a year's price for each year, or a guess" (seed: u16) {
+  var rng = random.new(seed)
+  texts = List.filled_by(20, _ => {
+    when = if rng.below(3) > 0 { drawn_time(edit rng) } else { "" }
+    pick(yearly_costs, edit rng).replace("~", ", {pick(months_a_year, edit rng)}, {when}, ")
+  })
+
+  expect texts.filter(text => is_cut_in_silence(text)) == []
 }
