@@ -138,6 +138,11 @@ want, buy and hire.
   the like. "Person-months" and "2 months a year" are calendar months. A line has one effort, so a
   second, or a share beside it, is unused. So is effort beside a sum or counted hours. A price by
   the hour, day, week or semester is no salary.
+- **A yearly price that's no salary** isn't scaled by months of effort, which are unused. So
+  "Fieldwork, one month a year, $6,000 per year" is $6,000 a year. That's so in any category that
+  isn't pay and gets no raises, unless the line says "salary". With no category, the months are taken
+  as a salary's, as a guess. They still count a price by the month, the week or the semester. A
+  share that's written out, as in "50% of $6,000 a year", still scales the price, and is no guess.
 - **A salary for "each summer"** or "every summer" is that share of three summer months, so "50%
   effort each summer" is 1.5. It runs for the summers named, or else for the project. If a salary
   repeats in any other month or season, only the first is costed, as a guess, so give each later one
@@ -169,7 +174,8 @@ want, buy and hire.
   "Monthly fieldwork, $6,000 in year 1" is $6,000 a month. "0.5 FTE, $26,000 a year" is half of
   $26,000. "Summer 2028-2030", with no "each", is 31 months in a row. "2 summer months of nine-month
   salary, $26,000" is two ninths of $26,000. "3/1/28" is March 2028, and never January.
-- The category goes by its words alone, so "Server hosting" is equipment, and bears no overhead.
+- The category goes by its words alone, so "Server hosting" is equipment, and bears no overhead. And
+  "Postdoc health insurance, $6,000 a year" is a salary, which fewer months cut down.
 - A line that an earlier version read doesn't gain the guesses that were added since, and one that's
   confirmed is never read again.
 

@@ -274,15 +274,25 @@ fn settle_basis(edit line: Line, found: Findings, calendar: Calendar) {
     )
   }
 
-  if found.effort is not none { return }
+  if found.effort is not none and not found.is_due_in_full(line) { return }
 
   // A salary is earned by the month, but a yearly meeting or a semester's fee may be due in full.
-  is_salary = found.is_pay and found.payments_a_year() is none
+  is_salary = found.is_pay and found.is_surely_a_salary(line)
   if line.basis == :yearly and size == 1 {
     line.doubts.push("This is one month's share of a year's price.")
   } else if line.basis == :yearly and 1 < size < 12 and not is_salary {
     line.doubts.push("This is {size} months' share of a year's price.")
   }
+}
+
+// A line that fits no category may only look like one.
+fn Findings.is_surely_a_salary(self, line: Line) -> Bool {
+  @salary is not none and (@says_salary or line.category_id is not none)
+}
+
+// Whether the line gives each year's price, for something that isn't earned by the month.
+fn Findings.is_due_in_full(self, line: Line) -> Bool {
+  line.basis == :yearly and @salary is none and @units is none and @payments_a_year() is none
 }
 
 fn Findings.speaks_of_months(self) -> Bool { @effort is not none or @appointment is not none }
@@ -345,14 +355,16 @@ fn Findings.salary_basis(
     return if basis.is_paid_monthly() { basis } else { none }
   }
 
-  if not @is_pay or @price?.unit is not none { return none }
+  if @price?.unit is not none { return none }
+  if @appointment is not none { return :yearly }
+  if not @is_pay { return none }
 
   // An amount that repeats, and doesn't say what it's for, is a sum unless other words tell.
   at = @schedule.repeat_at else return :yearly
   is_for_each_time = words.role(at - 1) == some(:price)
   is_called_so = salaries.mention(words) is some(word) and words.spelling(word - 1) != "summer"
   is_told = not is_for_each_time and (is_called_so or @has_share_of_time())
-  if is_told or @appointment is not none { :yearly } else { none }
+  if is_told { :yearly } else { none }
 }
 
 // It's that even beside a count of days, which "400 hours at $18 a year" isn't.
@@ -371,8 +383,11 @@ fn settle_salary(edit line: Line, edit words: Words, found: Findings, budget: Bu
   // Months can say how many weeks are worked, but hours that are counted are all paid.
   is_by_time = is_salary or found.is_weekly_all_year() or found.payments_a_year() is not none
   if found.effort is some(given) {
-    if is_by_time and line.basis.is_paid_monthly() {
+    if is_by_time and line.basis.is_paid_monthly() and not found.is_due_in_full(line) {
       take_effort(edit line, given, budget.calendar())
+      if found.salary is some(:yearly) and not found.is_surely_a_salary(line) {
+        line.doubts.push("I took the price as a salary, so only its months of effort are charged.")
+      }
     } else {
       words.mark(given.from, given.to, :unused)
     }

@@ -57,3 +57,11 @@ test "a yearly cost that isn't a salary has a year's price for each year, or a g
 
   expect texts.filter(text => is_cut_in_silence(text)) == []
 }
+
+test "a price that fits no category is only a salary as a guess" {
+  text = "Boat rental, one month a year, $6,000 per year"
+  expect doubts(text) == ["I took the price as a salary, so only its months of effort are charged."]
+  expect doubts("Dr. Chen, 1 calendar month, 12-month salary $120,000") == []
+}
+
+expect reading("Fieldwork, 3 months a year at $500 a week").ends_with("$19,500.00")
