@@ -323,7 +323,7 @@ fn Findings.scaling_part(self) -> Part? {
 }
 
 // Whether the price would be someone's pay for all their time, if it were paid monthly.
-fn Findings.is_a_salary(self, words: Words, categories: [Category]) -> Bool {
+fn Findings.is_a_salary(self, basis: Basis, words: Words, categories: [Category]) -> Bool {
   if @price?.unit is some(unit) {
     return unit is "person" | "head" | "fte" or is_for_people(unit, categories) == some(true)
   }
@@ -335,7 +335,7 @@ fn Findings.is_a_salary(self, words: Words, categories: [Category]) -> Bool {
     and words.spelling(count.to + 2) != "week"
     and (scope is :for_each | :implied_each or (scope == :unsaid and @is_pay))
   is_a_sum = scope == :for_all
-    and @basis is not some(:total | :repeated)
+    and basis.is_paid_monthly()
     and (@part is not none or @effort is not none or @count is not none)
   @units is none and not counts_time and not is_a_sum
 }
@@ -350,7 +350,7 @@ fn Findings.salary_basis(
   if not @is_pay and not @says_salary { return none }
   if @price is none and @is_pay and has_usual_pay { return :yearly }
   if @price is some(price) and is_a_years_pay(price, @appointment is not none) { return :yearly }
-  if not @is_a_salary(words, categories) { return none }
+  if not @is_a_salary(@basis else :yearly, words, categories) { return none }
   if @basis is some(basis) {
     return if basis.is_paid_monthly() { basis } else { none }
   }
@@ -377,7 +377,7 @@ fn is_a_years_pay(price: Price, has_appointment: Bool) -> Bool {
 
 // Settles the appointment and the months of effort, once the basis and the quantity are known.
 fn settle_salary(edit line: Line, edit words: Words, found: Findings, budget: Budget) {
-  is_salary = found.is_a_salary(words, budget.categories)
+  is_salary = found.is_a_salary(line.basis, words, budget.categories)
   if not is_salary { line.appointment = :no_salary }
 
   // Months can say how many weeks are worked, but hours that are counted are all paid.
