@@ -349,7 +349,7 @@ fn Findings.salary_basis(
 ) -> Basis? {
   if not @is_pay and not @says_salary { return none }
   if @price is none and @is_pay and has_usual_pay { return :yearly }
-  if @price is some(price) and is_a_years_pay(price, @appointment is not none) { return :yearly }
+  if @is_a_years_pay() { return :yearly }
   if not @is_a_salary(@basis else :yearly, words, categories) { return none }
   if @basis is some(basis) {
     return if basis.is_paid_monthly() { basis } else { none }
@@ -368,8 +368,10 @@ fn Findings.salary_basis(
 }
 
 // It's that even beside a count of days, which "400 hours at $18 a year" isn't.
-fn is_a_years_pay(price: Price, has_appointment: Bool) -> Bool {
-  (price.basis is some(:yearly) or (price.basis is none and has_appointment))
+fn Findings.is_a_years_pay(self) -> Bool {
+  price = @price else return false
+  is_called_so = @appointment is not none or (@says_salary and @basis is some(:yearly))
+  (price.basis is some(:yearly) or (price.basis is none and is_called_so))
     and price.unit is none
     and price.scope != :for_all
     and price.amount >= salaries.least_yearly_salary

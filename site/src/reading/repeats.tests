@@ -99,7 +99,8 @@ const earners = "PI, 50% effort~at $90,000 a year|Postdoc~$90,000/yr|half a tech
   + "Co-PI, 2 summer months~9-month salary $90,000|Grad student~$10,000 a month|"
   + "Nurse, full-time~annual salary 90,000|PI, 100% effort~at $90,000|"
   + "Dr. Chen, 80% effort~$90k a year|Analyst~12-month salary $120,000|"
-  + "PI, # weeks~at $90,000 a year|Professor, # days~$90,000 per year"
+  + "PI, # weeks~at $90,000 a year|Professor, # days~$90,000 per year|"
+  + "PI, # weeks~annual salary $90,000"
 
 fn is_paid_by_the_month(text: Str) -> Bool {
   // The officer files a line that has no category.
