@@ -56,8 +56,7 @@ data Findings {
 
 // "Each summer" and "9 month" mean one thing beside a salary, and another beside a sum. It takes
 // all of a line's words to tell which it has, so a salary is read over again.
-fn read_words(text: Str, budget: Budget, has_usual_pay: Bool) -> (Words, Findings) {
-  is_pay = is_for_people(text, budget.categories)
+fn read_words(text: Str, budget: Budget, has_usual_pay: Bool, is_pay: Bool?) -> (Words, Findings) {
   var words = Words(text)
   var found = findings_in(edit words, budget, has_usual_pay, is_pay, none)
   if found.salary_basis(words, budget.categories, has_usual_pay) is some(basis) {
@@ -146,9 +145,11 @@ pub fn read_line(text: Str, budget: Budget) -> Line {
   claim if result.quote.any(piece => piece.role == :unused) { not result.doubts.is_empty() }
 
   usual = filing.usual_pay(text, budget.pay_scale)
-  var (words, found) = read_words(text, budget, usual is not none)
+  fitting = filing.fitting_categories(text, budget.categories)
+  is_pay = is_for_people(fitting, budget.categories)
+  var (words, found) = read_words(text, budget, usual is not none, is_pay)
   var line = Line { id: 0, name: "", price: found.price?.amount, doubts: found.schedule.doubts }
-  file(edit line, text, budget.categories)
+  file(edit line, fitting, budget.categories)
   if found.is_pay and line.price is none and usual is some(pay) { take_usual_pay(edit line, pay) }
   settle_basis(edit line, found, budget.calendar())
   settle_quantity(edit line, edit words, found)
@@ -185,7 +186,8 @@ pub fn refile(edit budget: Budget) {
   for edit line in budget.lines {
     if line.category_id is not none { continue }
     line.doubts.retain(doubt => not doubt.starts_with(second_choice))
-    file(edit line, words_to_file_by(line), budget.categories)
+    fitting = filing.fitting_categories(words_to_file_by(line), budget.categories)
+    file(edit line, fitting, budget.categories)
   }
 }
 
@@ -211,17 +213,16 @@ pub fn doubts_among(line: Line, categories: [Category]) -> List<Text> {
 
 const second_choice = "This could also go under"
 
-fn file(edit line: Line, text: Str, categories: [Category]) {
-  fitting = filing.fitting_categories(text, categories)
+fn file(edit line: Line, fitting: [Size], categories: [Category]) {
   line.category_id = categories[fitting.first() else return].id
   if fitting.get(1) is some(other) {
     line.doubts.push("{second_choice} {categories[other].name}.")
   }
 }
 
-// Whether its category is one for people's pay, or none if no category fits.
-fn is_for_people(text: Str, categories: [Category]) -> Bool? {
-  categories[try filing.fitting_categories(text, categories).first()].is_for_people()
+// Whether the likeliest category is one for people's pay, or none if no category fits.
+fn is_for_people(fitting: [Size], categories: [Category]) -> Bool? {
+  categories[try fitting.first()].is_for_people()
 }
 
 fn take_usual_pay(edit line: Line, usual: UsualPay) {
@@ -325,7 +326,8 @@ fn Findings.scaling_part(self) -> Part? {
 // Whether the price would be someone's pay for all their time, if it were paid monthly.
 fn Findings.is_a_salary(self, basis: Basis, words: Words, categories: [Category]) -> Bool {
   if @price?.unit is some(unit) {
-    return unit is "person" | "head" | "fte" or is_for_people(unit, categories) == some(true)
+    return unit is "person" | "head" | "fte"
+      or is_for_people(filing.fitting_categories(unit, categories), categories) == some(true)
   }
 
   // "400 hours a year at $18" counts the hours, but "2 days a week" doesn't.
