@@ -90,6 +90,12 @@ pub proof fn choosing_a_season_changes_no_cost(line: Line, chosen: Season, budge
       prove identical(other, Cost { ..cost, quantity: people, effort })
       the_months_are_the_share(cost, other, chosen, span)
       the_same_time_costs_the_same(cost, other, span, raises)
+      prove ledger.obstacle_to(edited, budget) is none
+      spec prices = prices_over(span, cost, raises)
+      prove every at in 0..span.to - span.from {
+        exact_cost.amount_at(at, cost, span, prices)
+          == exact_cost.amount_at(at, other, span, prices)
+      }
     }
   }
 }
