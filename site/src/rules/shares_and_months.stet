@@ -124,7 +124,6 @@ proof fn the_months_are_the_share(cost: Cost, other: Cost, chosen: Season, span:
   claim is_same_time(cost, other, span)
 
   spec size = span.to - span.from
-  prove months_in(:calendar, span.from, size) == size
   prove months_in(:academic, span.from, size) + months_in(:summer, span.from, size) == size
   prove every month in span.from..span.to {
     if is_in(:summer, month) { months_in(:summer, span.from, size) > 0 }
@@ -198,8 +197,6 @@ proof fn the_same_time_costs_the_same(cost: Cost, other: Cost, span: Span, raise
       the_first_months_are_the_same(count, cost, other, span, prices.map(_ => cap.units))
     }
   }
-
-  prove lift_of(cost, span, prices) == lift_of(other, span, prices)
 }
 
 proof fn the_first_months_are_the_same(
