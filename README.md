@@ -57,7 +57,7 @@ counts as one, unless it's the present month or the example's.
 - **Calendar months keep a share's cost,** and so do academic months for a nine-month salary. A share
   of a nine-month salary becomes academic months even if you choose calendar ones, unless its line
   has no summer, and Edit says so. Any other change of season moves the pay to other months, which
-  can change its cost.
+  can change its cost. So can taking away summer months, since a share has no season.
 - **A line of pay** is a yearly or monthly salary in a category that's marked as pay. Sums, hours
   and days aren't. Each confirmed one has its season and its person-months by project year and by
   fiscal year, in hundredths that are rounded by the running total.
@@ -146,13 +146,13 @@ want, buy and hire.
 - **A salary for "each summer"** or "every summer" is that share of three summer months, so "50%
   effort each summer" is 1.5. It runs for the summers named, or else for the project. If a salary
   repeats in any other month or season, only the first is costed, as a guess, so give each later one
-  a line. A salary in a month with no year is that one month. Hours, days or weeks beside a yearly
-  salary of $1,200 or more are unused.
+  a line. Beside months of effort, such a repeat is unused instead. A salary in a month with no year
+  is that one month. Hours, days or weeks beside a yearly salary of $1,200 or more are unused.
 - **A sum that repeats,** such as "$5,000 each summer", is paid in full each time. So is a price
   "once a year", and a yearly one that's in no category for people and isn't called a salary. An
-  amount that doesn't say what it's for is a sum if "each summer" or the like comes straight after
-  it, or if the line has no share of someone's time and doesn't say "salary". Where it has either,
-  both readings are guesses.
+  amount with no "a year" or "a month" is a sum too, unless the line has a share of someone's time or
+  says "salary". Then it's a guess: a sum if "each summer" or the like comes straight after it, and
+  otherwise a year's pay. So check "PI, 50% effort at $300,000 each summer", which is a sum.
 - **A count** is clear before a plural, beside an x, or as in "trips, 2 at $900 each". Any other,
   such as "grade 7" or "12 x $500 a month", is a guess. A year that's left over is unused.
 - **These are guesses too:** a time that may describe the person, as in "second-year student"; a
@@ -234,8 +234,9 @@ costed exactly, and is still wrong. The names in brackets say where the claims a
   on its months. So a delay can take a whole summer from it, and the tables have no warning of that.
   (`no_effort_is_lost`, `effort_outside`, `every_year_has_a_whole_season`)
 - **Turning a share into calendar months, or into academic months for a nine-month salary, changes
-  neither the pay nor the person-months of any month.** That Edit's Season field does just this is
-  only tested, as is taking a season away. (`choosing_a_season_changes_no_cost`)
+  neither the pay nor the person-months of any month.** For a nine-month salary, that's because
+  either choice gives academic months if its line has a summer. That Edit's Season field does just
+  this is only tested, as is taking a season away. (`choosing_a_season_changes_no_cost`)
 
 **Moving the start**
 
@@ -286,6 +287,10 @@ budget is refused if it breaks a limit or repeats an id.
 - What pasted words mean: a line's price and dates, whether it's a salary, which words go unused,
   which lines are blank, and the rest of "How a line is read". That's tried on generated lines. The
   reader knows common English phrasings and can misread others, which is why you confirm each.
+- That a pasted salary never has a year's pay in one month, and that a yearly cost that isn't a
+  salary is never less than its price, or a share that's written out, without a guess. Both are tried
+  on generated lines, and rest on the reader's telling a salary from a sum. (repeats.tests,
+  yearly_costs.tests)
 - What Edit's fields make of a line, such as months of effort turned into a share, its payee, months
   that are set by hand, and a price's cents while whole dollars are on.
 - That each control picks the month that it says, that the editor passes on the line that it showed,

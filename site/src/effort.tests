@@ -243,3 +243,23 @@ test "a sum has no effort, and nor has what isn't for people" {
   tab.click("Save and confirm")
   expect tab.texts(css("#confirmed .facts li"))[0] == "$117,000 in total"
 }
+
+test "summers, a bare appointment, a fiscal year and fieldwork each wait with a guess" {
+  tab = open_empty()
+  paste_lines(tab, """
+    PI, 50% effort each summer 2028-2030 at $300,000 a year
+    Co-PI, 25% effort, $108,000/yr (9 month)
+    Postdoc, $60,000 a year in FY 2029-2030
+    Fieldwork, one month a year, $6,000 per year
+    Grad student, $2,800 a month each summer
+    laptop $900 up front
+    """)
+  tab.click("Confirm the 2 with no guesses")
+  expect tab.texts(css("#waiting .cost"))
+    == ["$157,635.90", "$83,454.30", "$63,654.00", "$18,000.00"]
+  expect tab.count(css("#waiting .doubt")) == 4
+  expect tab.texts(css("#waiting .role-unused")) == ["one month a year"]
+  go_to(tab, "Recut budget")
+  expect figures(tab, "project_years", "Students").last() == "26,482.84"
+  expect person_months(tab, "project_years").last() == "9.00"
+}
