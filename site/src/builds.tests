@@ -10,7 +10,7 @@ import ./rules/edits
 import ./rules/model
 import ./rules/samples { Sketch }
 import ./rules/tables { tables_of }
-import ./visits { go_to, open_with, stored_budget, total }
+import ./visits { go_to, open_with, stored_budget, total, warnings }
 import ./writing/gaps { gaps_in }
 import ./writing/justification
 import ./writing/slip
@@ -84,7 +84,7 @@ fn expect_figures(tab: BrowserTab, budget: Budget) {
   expect shown(tab, "fiscal_years", budget) == with_totals(model.by_fiscal_year(budget), pay_count)
 
   // A browser shows several spaces as one.
-  expect tab.texts(css(".gaps li")) == gaps_in(budget).map(gap => gap.words().list().join(" "))
+  expect warnings(tab) == gaps_in(budget).map(gap => gap.words().list().join(" "))
   expect tab.texts(css(".slip .part b")) == slip.explain_slip(budget, tables.charges).parts
     .map(part => budget.precision.signed_text(part.amount))
 

@@ -1,7 +1,8 @@
 // Page tests for effort that's kept as months in a season.
 import test_tabs { BrowserTab, css }
 import ./visits {
-  enter, figures, go_to, open_confirmed, open_empty, paste_lines, person_months, total,
+  enter, figures, go_to, open_confirmed, open_empty, open_pasted, paste_lines, person_months, total,
+  warnings,
 }
 
 with test_tabs
@@ -11,8 +12,6 @@ const two_summer_months = "PI, 2 summer months, nine-month salary $117,000"
 fn pay(tab: BrowserTab, table: Str = "project_years") -> List<Text> {
   figures(tab, table, "Senior personnel")
 }
-
-fn warnings(tab: BrowserTab) -> List<Text> { tab.texts(css(".gaps li")) }
 
 fn unfit(months: Str) -> Text {
   "{months} person-months of its effort won't fit in its summer months, and won't be charged."
@@ -55,8 +54,7 @@ test "effort that doesn't fit isn't charged, and the page and its exports say ho
 }
 
 test "effort that doesn't fit counts as a guess while the line waits" {
-  tab = open_empty()
-  paste_lines(tab, "PI, 4 summer months in year 1, nine-month salary $117,000")
+  tab = open_pasted("PI, 4 summer months in year 1, nine-month salary $117,000")
   paste_lines(tab, "Co-" + two_summer_months + "\nlaptop $900 up front")
   tab.click("Confirm the 2 with no guesses")
   expect tab.texts(css("#waiting .cost")) == ["$39,780.00"]
@@ -140,15 +138,14 @@ test "the timeline has a bar for each run of months that are paid" {
   )
 }
 
-fn edit_line(text: Str) -> BrowserTab {
-  tab = open_empty()
-  paste_lines(tab, text)
+fn open_editor(text: Str) -> BrowserTab {
+  tab = open_pasted(text)
   tab.click(css("#waiting button", text: "Edit"))
   tab
 }
 
 test "Edit sets the appointment, the season and the effort, in place of a share" {
-  tab = edit_line("PI, 1/6 time at $117,000 a year in year 1")
+  tab = open_editor("PI, 1/6 time at $117,000 a year in year 1")
   tab.type("Season", "Summer months")
   expect tab.value("How many") == "1" and tab.value("Effort") == "2"
   tab.type("Appointment", "Nine-month salary")
@@ -166,7 +163,7 @@ test "Edit sets the appointment, the season and the effort, in place of a share"
 }
 
 test "months go back to a share that costs the same" {
-  tab = edit_line("Co-PI, 2.25 academic months, academic-year salary $108,000 in year 1")
+  tab = open_editor("Co-PI, 2.25 academic months, academic-year salary $108,000 in year 1")
   tab.type("Season", "None, it's a share")
   expect tab.value("How many") == "0.25"
   expect tab.texts(css(".outcome")) == ["$27,000.00 before benefits and overhead."]
@@ -182,14 +179,14 @@ test "a share of a short line is that share of the line's own months" {
     ("half a technician for six months at $52,000 a year", "Calendar months", "3", "$13,000.00"),
     ("Co-PI, 25% effort, 9-month salary $108,000, fall 2027", "Academic months", "1", "$12,000.00"),
   )
-  tab = edit_line(text)
+  tab = open_editor(text)
   tab.type("Season", season)
   expect tab.value("Effort") == months and tab.value("How many") == "1"
   expect saved_cost(tab) == [cost]
 }
 
 test "a short line keeps its pay when its season is taken away" {
-  tab = edit_line("Grad student, 3 summer months at $2,800/month in summer 2028")
+  tab = open_editor("Grad student, 3 summer months at $2,800/month in summer 2028")
   tab.type("Season", "None, it's a share")
   expect tab.value("How many") == "1" and saved_cost(tab) == ["$8,568.00"]
   go_to(tab, "Recut budget")
@@ -198,14 +195,14 @@ test "a short line keeps its pay when its season is taken away" {
 
 test "taking a season away and putting it back loses nobody's pay" {
   (months, cost) = each((6, "$60,300.00"), (9, "$90,450.00"))
-  tab = edit_line("2 postdocs, {months} months a year at $60,000 a year in year 1")
+  tab = open_editor("2 postdocs, {months} months a year at $60,000 a year in year 1")
   tab.type("Season", "None, it's a share")
   tab.type("Season", "Calendar months")
   expect saved_cost(tab) == [cost]
 }
 
 test "a share of a nine-month salary only moves into the summer if that's asked for twice" {
-  tab = edit_line("Co-PI, 25% effort, 9-month salary $108,000")
+  tab = open_editor("Co-PI, 25% effort, 9-month salary $108,000")
   tab.type("Season", "Calendar months")
   expect tab.value("Season") == "academic" and tab.value("Effort") == "2.25"
   expect tab.texts(css("#effort-hint"))[0].contains("so it became academic months")
@@ -216,50 +213,30 @@ test "a share of a nine-month salary only moves into the summer if that's asked 
 }
 
 test "a whole person has all the calendar months, but summer months have to be entered" {
-  tab = edit_line("2 postdocs at $60,000 a year in year 1")
+  tab = open_editor("2 postdocs at $60,000 a year in year 1")
   (season, months) = each(("Calendar months", "12"), ("Summer months", ""))
   tab.type("Season", season)
   expect tab.value("How many") == "2" and tab.value("Effort") == months
 }
 
 test "a share of a nine-month salary in a summer is that share of its months" {
-  tab = edit_line("PI, 50% effort in summer 2028, nine-month salary $117,000")
+  tab = open_editor("PI, 50% effort in summer 2028, nine-month salary $117,000")
   tab.type("Season", "Summer months")
   expect tab.value("Effort") == "1.5" and saved_cost(tab) == ["$19,890.00"]
 }
 
 test "months that were chosen stay when the category is then changed" {
-  tab = edit_line("half a technician for eighteen months at $52,000 a year")
+  tab = open_editor("half a technician for eighteen months at $52,000 a year")
   tab.type("Season", "Calendar months")
   tab.type("Category", "Other costs")
   expect tab.value("Effort") == "6" and saved_cost(tab) == ["$39,000.00"]
 }
 
 test "a sum has no effort, and nor has what isn't for people" {
-  expect not edit_line("reagents $900/month").is_visible("Appointment")
-  tab = edit_line(two_summer_months)
+  expect not open_editor("reagents $900/month").is_visible("Appointment")
+  tab = open_editor(two_summer_months)
   tab.type("The price is for", "In total, spread evenly")
   expect not tab.is_visible("Season")
   tab.click("Save and confirm")
   expect tab.texts(css("#confirmed .facts li"))[0] == "$117,000 in total"
-}
-
-test "summers, a bare appointment, a fiscal year and fieldwork each wait with a guess" {
-  tab = open_empty()
-  paste_lines(tab, """
-    PI, 50% effort each summer 2028-2030 at $300,000 a year
-    Co-PI, 25% effort, $108,000/yr (9 month)
-    Postdoc, $60,000 a year in FY 2029-2030
-    Fieldwork, one month a year, $6,000 per year
-    Grad student, $2,800 a month each summer
-    laptop $900 up front
-    """)
-  tab.click("Confirm the 2 with no guesses")
-  expect tab.texts(css("#waiting .cost"))
-    == ["$157,635.90", "$83,454.30", "$63,654.00", "$18,000.00"]
-  expect tab.count(css("#waiting .doubt")) == 4
-  expect tab.texts(css("#waiting .role-unused")) == ["one month a year"]
-  go_to(tab, "Recut budget")
-  expect figures(tab, "project_years", "Students").last() == "26,482.84"
-  expect person_months(tab, "project_years").last() == "9.00"
 }

@@ -3,6 +3,7 @@ import test_tabs { BrowserTab, css }
 import time
 import ./example
 import ./files
+import ./reading/pasting { office }
 import ./rules/budget { Budget }
 import ./rules/months { Month, month }
 import ./visits { enter, go_to, open_at, open_file, open_with, paste_lines, stored_budget, total }
@@ -148,7 +149,7 @@ test "the page asks just when replacing the budget would lose an entry" {
     "usual pay",
     "line",
   )
-  var budget = Budget { ..example.budget(), title: "", lines: [] }
+  var budget = office
   make_an_entry(edit budget, part)
   tab = open_with(files.write(budget))
   button = each("New", "Example", "Open")
@@ -193,13 +194,7 @@ test "a new budget starts six months from today" {
 }
 
 test "a new budget's pay is quoted as of today, which isn't work to ask about" {
-  tab = open_with(files.write(Budget {
-    ..example.budget(),
-    lines: [],
-    title: "",
-    pay_quoted_as_of: none,
-  }))
-
+  tab = open_with(files.write(Budget { ..office, pay_quoted_as_of: none }))
   tab.click("New")
   expect stored_budget(tab).pay_quoted_as_of == this_month()
   tab.click("Example")

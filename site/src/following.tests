@@ -1,6 +1,8 @@
 // Page tests for lines whose months follow the project's length, or its fiscal year.
 import test_tabs { BrowserTab, css, open_tab }
-import ./visits { enter, figures, go_to, open_at, open_empty, paste_lines, stored_budget }
+import ./visits {
+  enter, figures, go_to, open_at, open_empty, open_pasted, paste_lines, stored_budget, warnings,
+}
 
 with test_tabs
 
@@ -17,7 +19,7 @@ test "year 3 is the table's Year 3, however long that is" {
   go_to(tab, "Recut budget")
   expect figures(tab, "project_years", "Equipment") == ["–", "–", "20,000.00", "20,000.00"]
   expect figures(tab, "project_years", "Staff and postdocs")[2] == "31,827.00"
-  expect tab.count(css(".gaps li")) == 0
+  expect warnings(tab) == []
 
   enter(tab, "Months", "36")
   expect figures(tab, "project_years", "Equipment")[2] == "20,000.00"
@@ -25,7 +27,7 @@ test "year 3 is the table's Year 3, however long that is" {
 
   // The postdoc's amount has 32% benefits in it.
   enter(tab, "Months", "24")
-  expect tab.texts(css(".gaps li")) == [
+  expect warnings(tab) == [
     "Freezer: $20,000.00 falls after the project ends, and is left out of both tables.",
     "Postdoc: $84,443.40 falls after the project ends, and is left out of both tables.",
   ]
@@ -81,8 +83,7 @@ test "months that are set by hand stay, and any other edit leaves a line to foll
 }
 
 test "FY29 follows the fiscal year, and not the start" {
-  tab = open_empty()
-  paste_lines(tab, "Travel $4,000 in FY29")
+  tab = open_pasted("Travel $4,000 in FY29")
   tab.click("Confirm Travel")
   go_to(tab, "Rules")
   tab.type("Fiscal year begins", "October")
@@ -96,10 +97,8 @@ test "FY29 follows the fiscal year, and not the start" {
 }
 
 test "a change of length changes nothing of a line but its months" {
-  tab = open_empty()
-  paste_lines(
-    tab,
-    "PI, 2 summer months in year 3 at $120,000 a year\nkits $900 from March to year 3",
+  tab = open_pasted(
+    "PI, 2 summer months in year 3 at $120,000 a year\nkits $900 from March to year 3"
   )
   tab.click("Confirm PI")
   tab.click("Confirm Kits")
@@ -127,8 +126,7 @@ test "the editor shows the months that a line has after another tab changes the 
 }
 
 test "a fiscal year that's set by hand stays" {
-  tab = open_empty()
-  paste_lines(tab, "Travel $4,000 in FY29")
+  tab = open_pasted("Travel $4,000 in FY29")
   tab.click("Edit Travel")
   tab.type("First month, month", "August")
   tab.click("Save and confirm")

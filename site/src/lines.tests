@@ -1,6 +1,6 @@
 // Page tests for pasting, confirming and correcting lines.
 import test_tabs { css, open_tab }
-import ./visits { figures, go_to, open_empty, paste_lines, total }
+import ./visits { figures, go_to, open_pasted, paste_lines, person_months, total }
 
 with test_tabs
 
@@ -45,8 +45,7 @@ test "confirming in bulk passes over any line that has a guess or a gap" {
 }
 
 test "a line that adds up others isn't confirmed in bulk" {
-  tab = open_empty()
-  paste_lines(tab, """
+  tab = open_pasted("""
     conference $4,000 in year 1
     fieldwork $8,000 in year 1
     Total travel $12,000 in year 1
@@ -232,4 +231,23 @@ test "everyday lines show their amounts, and only those with no guess are confir
   tab.click("Confirm the 12 with no guesses")
   expect tab.texts(css("#waiting q"))
     == everyday_lines.filter(line => not line.2).map(line => line.0)
+}
+
+test "a line that could mean two amounts shows the likelier, and waits with a guess" {
+  tab = open_pasted("""
+    PI, 50% effort each summer 2028-2030 at $300,000 a year
+    Co-PI, 25% effort, $108,000/yr (9 month)
+    Postdoc, $60,000 a year in FY 2029-2030
+    Fieldwork, one month a year, $6,000 per year
+    Grad student, $2,800 a month each summer
+    laptop $900 up front
+    """)
+  tab.click("Confirm the 2 with no guesses")
+  expect tab.texts(css("#waiting .cost"))
+    == ["$157,635.90", "$83,454.30", "$63,654.00", "$18,000.00"]
+  expect tab.count(css("#waiting .doubt")) == 4
+  expect tab.texts(css("#waiting .role-unused")) == ["one month a year"]
+  go_to(tab, "Recut budget")
+  expect figures(tab, "project_years", "Students").last() == "26,482.84"
+  expect person_months(tab, "project_years").last() == "9.00"
 }

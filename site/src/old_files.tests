@@ -3,7 +3,9 @@
 // (3abef3d) and the fifth (cfaa7fe). They stand for what offices have, so never rewrite them. When
 // what's saved changes, add a pair from the version before.
 import test_tabs { BrowserTab, css }
-import ./visits { figures, go_to, open_at, open_file, open_with, paste_lines, person_months, total }
+import ./visits {
+  figures, go_to, open_at, open_file, open_with, paste_lines, person_months, total, warnings,
+}
 
 with test_tabs
 
@@ -57,7 +59,7 @@ test "a budget from the first release has the figures that it had then" {
   expect figures(tab, "project_years", "Total")
     == ["393,528.76", "315,422.65", "121,019.10", "829,970.51"]
   expect tab.texts(css(".slip .when")) == ["November 2027 2 months later"]
-  expect tab.texts(css(".gaps li")) == [
+  expect warnings(tab) == [
     "Nurse: $22,068.75 falls before the project starts, and is left out of both tables.",
     "Conference: $2,500.00 falls before the project starts, and is left out of both tables.",
     "Not confirmed, and so not counted: Publication fees, Tuition, Unicorn, Reagents for the pilot.",

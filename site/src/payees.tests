@@ -1,20 +1,13 @@
 // Page tests for the payee that a line's cap follows.
 import test_tabs { BrowserTab, css, open_tab }
-import ./visits { figures, go_to, open_empty, open_file, paste_lines, total }
+import ./visits { edit_line, figures, go_to, open_file, open_pasted, paste_lines, total }
 
 with test_tabs
 
 const yale = "Subaward to Yale $100,000 in year 1\nYale subaward $100,000 in year 2"
 
-fn edit_line(tab: BrowserTab, name: Str, field: Str, text: Str) {
-  tab.click("Edit {name}")
-  tab.type(field, text)
-  tab.click("Save and confirm")
-}
-
 fn open_with_one_payee() -> BrowserTab {
-  tab = open_empty()
-  paste_lines(tab, yale)
+  tab = open_pasted(yale)
   tab.click("Confirm Subaward to Yale")
   edit_line(tab, "Yale subaward", "Payee", "Subaward to Yale")
   tab
@@ -25,8 +18,7 @@ fn payees_offered(tab: BrowserTab) -> List<Text> {
 }
 
 test "two names have a cap each, until one is given the other's payee" {
-  tab = open_empty()
-  paste_lines(tab, yale)
+  tab = open_pasted(yale)
   tab.click("Confirm Subaward to Yale")
   tab.click("Confirm Yale subaward")
   expect total(tab) == "$254,500.00"
@@ -49,8 +41,7 @@ fn also_pays(others: Str) -> Text {
 }
 
 test "each waiting line under a cap lists the other payees, and isn't confirmed in bulk" {
-  tab = open_empty()
-  paste_lines(tab, yale + "\nlaptop $900 up front\nreagents $100 up front")
+  tab = open_pasted(yale + "\nlaptop $900 up front\nreagents $100 up front")
   tab.click("Confirm the 2 with no guesses")
   expect tab.texts(css("#waiting .doubt"))
     == [also_pays("“Yale subaward”"), also_pays("“Subaward to Yale”")]
@@ -95,8 +86,7 @@ test "a shared cap outlasts renaming either line or both, and Save and Open" {
 }
 
 test "a cap that another tab shares isn't split by a rename that was already under way" {
-  tab = open_empty()
-  paste_lines(tab, yale)
+  tab = open_pasted(yale)
   tab.click("Edit Subaward to Yale")
   tab.type("Name", "First year")
   edit_line(open_tab("/"), "Yale subaward", "Payee", "Subaward to Yale")
@@ -106,8 +96,7 @@ test "a cap that another tab shares isn't split by a rename that was already und
 }
 
 test "lines that only share a name get a cap each when one is renamed" {
-  tab = open_empty()
-  paste_lines(tab, "Subaward $100,000 in year 1")
+  tab = open_pasted("Subaward $100,000 in year 1")
   tab.click("Confirm Subaward")
   paste_lines(tab, "Subaward $100,000 in year 2")
   tab.click(css("#waiting [aria-label='Edit Subaward']"))

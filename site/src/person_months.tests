@@ -1,6 +1,8 @@
 // Page tests for the person-months of each line of pay.
 import test_tabs { BrowserTab, css }
-import ./visits { enter, figures, go_to, open_at, open_confirmed, person_months, total }
+import ./visits {
+  edit_line, enter, figures, go_to, open_at, open_confirmed, person_months, total, warnings,
+}
 
 with test_tabs
 
@@ -75,7 +77,7 @@ test "effort that's outside the project is reported in person-months too" {
   tab.type("Start, year", "2028")
   tab.type("Start, month", "July")
   expect by_year(tab).last() == "0.67"
-  expect tab.texts(css(".gaps li")) == [
+  expect warnings(tab) == [
     "PI: $5,546.66 falls before the project starts, and is left out of both tables.",
     "PI: 0.33 person-months of its effort fall outside the project.",
   ]
@@ -95,9 +97,7 @@ test "hours, sums and what isn't in a category of pay have none" {
 
 test "Edit can say that a price is no salary" {
   tab = open_at("Lines")
-  tab.click("Edit Postdoc")
-  tab.type("Appointment", "No salary, such as hours or days")
-  tab.click("Save and confirm")
+  edit_line(tab, "Postdoc", "Appointment", "No salary, such as hours or days")
   go_to(tab, "Recut budget")
   expect labels(tab) == ["PI (summer)", "Total person-months"] and total(tab) == "$688,733.20"
 }

@@ -1,6 +1,8 @@
 // Page tests for entering the funder's rules and the university's.
 import test_tabs { BrowserTab, css }
-import ./visits { enter, figures, go_to, open_at, open_empty, paste_lines, total }
+import ./visits {
+  edit_line, enter, figures, go_to, open_at, open_empty, open_pasted, paste_lines, total,
+}
 
 with test_tabs
 
@@ -75,12 +77,6 @@ test "the same lines are recast in another funder's categories" {
   expect figures(tab, "project_years", "Pass-through").last() == "80,000.00"
 }
 
-fn move_line(tab: BrowserTab, name: Str, category: Str) {
-  tab.click("Edit {name}")
-  tab.type("Category", category)
-  tab.click("Save and confirm")
-}
-
 fn take_foundation_categories(tab: BrowserTab) {
   go_to(tab, "Rules")
   tab.click("Replace with a usual set")
@@ -89,9 +85,8 @@ fn take_foundation_categories(tab: BrowserTab) {
 }
 
 test "a line that was moved by hand goes to the new category of the same name" {
-  tab = open_empty()
-  paste_lines(tab, "Sensor array $30,000 in year 1\nreagents $1,000 in year 1")
-  move_line(tab, "Sensor array", "Equipment")
+  tab = open_pasted("Sensor array $30,000 in year 1\nreagents $1,000 in year 1")
+  edit_line(tab, "Sensor array", "Category", "Equipment")
   tab.click("Confirm Reagents")
   expect total(tab) == "$31,545.00"
 
@@ -102,9 +97,8 @@ test "a line that was moved by hand goes to the new category of the same name" {
 }
 
 test "a line that loses the category it was moved to has a guess that names it" {
-  tab = open_empty()
-  paste_lines(tab, "Server hosting $2,400 a year\nlaptop $900 up front\nkits $100 up front")
-  move_line(tab, "Server hosting", "Other costs")
+  tab = open_pasted("Server hosting $2,400 a year\nlaptop $900 up front\nkits $100 up front")
+  edit_line(tab, "Server hosting", "Category", "Other costs")
   if each(true, false) {
     take_foundation_categories(tab)
   } else {

@@ -6,7 +6,7 @@ import ./rules/money
 import ./rules/months { month }
 import ./rules/samples
 import ./rules/timing { Ending, Point }
-import ./visits { figures, go_to, open_at, open_with, paste_lines, stored_budget, total }
+import ./visits { figures, go_to, open_at, open_with, paste_lines, stored_budget, total, warnings }
 
 with test_tabs
 
@@ -99,7 +99,7 @@ fn cents_in(text: Str) -> Int {
     .sum()
 }
 
-fn warned_of(tab: BrowserTab) -> Int { cents_in(tab.texts(css(".gaps li")).join(" ")) }
+fn warned_of(tab: BrowserTab) -> Int { cents_in(warnings(tab).join(" ")) }
 
 test "beside each delay is just what trying it adds to the warnings" {
   tab = open_at("Lines")
@@ -124,9 +124,9 @@ test "beside each delay is just what trying it adds to the warnings" {
 
 test "a fixed cost that the start slips past is left out, out loud, and comes back" {
   tab = open_at("Recut budget")
-  expect tab.texts(css(".gaps li")) == [unconfirmed]
+  expect warnings(tab) == [unconfirmed]
   tab.type(slider, "3")
-  expect tab.texts(css(".gaps li")) == [
+  expect warnings(tab) == [
     "Spectrometer: $48,000.00 falls before the project starts, and is left out of both tables.",
     unconfirmed,
   ]
@@ -137,7 +137,7 @@ test "a fixed cost that the start slips past is left out, out loud, and comes ba
   expect tab.texts(css("[role=tab] .badge")) == ["2 to confirm", "1 left out"]
   go_to(tab, "Recut budget")
   tab.click("Back to the plan")
-  expect total(tab) == "$688,733.20" and tab.texts(css(".gaps li")) == [unconfirmed]
+  expect total(tab) == "$688,733.20" and warnings(tab) == [unconfirmed]
 }
 
 test "a new start can become the plan that later slips are measured from" {
@@ -240,5 +240,5 @@ test "the timeline's years and raises line up with its bars, and a ghost marks t
 test "an unconfirmed line that falls outside the project is only listed as unconfirmed" {
   tab = open_at("Recut budget")
   tab.type(slider, "7")
-  expect tab.texts(css(".gaps li"))[1..] == [unconfirmed]
+  expect warnings(tab)[1..] == [unconfirmed]
 }

@@ -1,7 +1,7 @@
 // Helpers for the page tests.
 import test_tabs { BrowserTab, css, open_blank_tab, open_tab }
-import ./example
 import ./files
+import ./reading/pasting { office }
 import ./rules/budget { Budget }
 
 // A row of one of the two tables, with its label first.
@@ -31,6 +31,9 @@ pub fn total(tab: BrowserTab) -> Text {
   both[0]
 }
 
+// What the tables are said to leave out.
+pub fn warnings(tab: BrowserTab) -> List<Text> { tab.texts(css(".gaps li")) }
+
 // Types in a field and leaves it, which is when the page takes the entry.
 pub fn enter(tab: BrowserTab, target: Str, text: Str) {
   tab.type(target, text)
@@ -54,19 +57,30 @@ pub fn open_with(saved: Str) -> BrowserTab {
 }
 
 // Opens a budget that has the example's rules and dates, and no lines.
-pub fn open_empty() -> BrowserTab {
-  open_with(files.write(Budget { ..example.budget(), title: "", lines: [] }))
-}
+pub fn open_empty() -> BrowserTab { open_with(files.write(office)) }
 
 pub fn paste_lines(tab: BrowserTab, text: Str) {
   tab.type("Budget lines", text)
   tab.click("Read the lines")
 }
 
-// Opens the recut budget with just this line in it, confirmed.
-pub fn open_confirmed(text: Str) -> BrowserTab {
+// Changes one of a line's fields in Edit, and saves it.
+pub fn edit_line(tab: BrowserTab, name: Str, field: Str, text: Str) {
+  tab.click("Edit {name}")
+  tab.type(field, text)
+  tab.click("Save and confirm")
+}
+
+// Opens a budget with just these lines in it, waiting to be confirmed.
+pub fn open_pasted(text: Str) -> BrowserTab {
   tab = open_empty()
   paste_lines(tab, text)
+  tab
+}
+
+// Opens the recut budget with just this line in it, confirmed.
+pub fn open_confirmed(text: Str) -> BrowserTab {
+  tab = open_pasted(text)
   tab.click(css("#waiting .primary"))
   go_to(tab, "Recut budget")
   tab

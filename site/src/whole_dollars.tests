@@ -2,6 +2,7 @@
 import test_tabs { BrowserTab, css }
 import ./visits {
   enter, figures, go_to, open_at, open_confirmed, open_file, person_months, stored_budget, total,
+  warnings,
 }
 
 with test_tabs
@@ -61,7 +62,7 @@ test "a warning and a slip have the figure that the tables had" {
   tab.type("Start, year", "2028")
   tab.type("Start, month", "April")
   warning = "$2,500 falls before the project starts, and is left out of both tables."
-  expect tab.texts(css(".gaps li")) == ["Freezer: {warning}"] and total(tab) == "$0"
+  expect warnings(tab) == ["Freezer: {warning}"] and total(tab) == "$0"
   expect tab.texts(css(".slip .change, .slip .part b")) == ["−$2,500", "−$2,500"]
   expect tab.is_visible("From September 2027 the total was $2,500.")
   go_to(tab, "Lines")

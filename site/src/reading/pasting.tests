@@ -7,8 +7,9 @@ import ../rules/money
 import ../writing/readings
 import ./reader
 
-// With the example's subaward in it, any other would have a guess, however it was worded.
-pub const office = Budget { ..example.budget(), lines: [] }
+// The example's rules and dates. With its subaward left in, any other would have a guess, however
+// it was worded.
+pub const office = Budget { ..example.budget(), title: "", lines: [] }
 
 pub fn pasted(text: Str) -> Line { reader.read_line(text, office) }
 
