@@ -1,6 +1,6 @@
 // Helpers that read a line into the example budget, which runs for 36 months from September 2027.
 import ../example
-import ../rules/budget { Budget, Line }
+import ../rules/budget { Budget, Line, Piece }
 import ../rules/edits
 import ../rules/ledger
 import ../rules/money
@@ -22,8 +22,10 @@ pub fn reading(text: Str) -> Text {
 
 pub fn doubts(text: Str) -> List<Text> { pasted(text).doubts }
 
-pub fn unused(text: Str) -> List<Text> {
-  pasted(text).quote.filter(piece => piece.role == :unused).map(piece => piece.text)
+pub fn unused(text: Str) -> List<Text> { unused_in(pasted(text).quote) }
+
+pub fn unused_in(pieces: [Piece]) -> List<Text> {
+  pieces.filter(piece => piece.role == :unused).map(piece => piece.text)
 }
 
 // Whether confirming in bulk would take the line.

@@ -1,31 +1,15 @@
 import ../rules/budget { UsualPay }
-import ../rules/funders { Funder }
-import ../rules/samples
 import ../rules/timing { MonthCount }
 import ./drawn_lines { drawn_lines }
+import ./pasting { doubts, office, pasted }
 
-// The project runs from September 2027 to August 2029.
-fn office() -> Budget {
-  Budget {
-    ..samples.budget_of([]),
-    categories: Funder.federal.categories(),
-    pay_scale: [
-      UsualPay { id: 1, role: "technician", pay: 52_000 },
-      UsualPay { id: 2, role: "senior technician", pay: 70_000 },
-    ],
-  }
-}
-
-fn read(text: Str) -> Text {
-  budget = office()
+fn read(text: Str, budget: Budget = office) -> Text {
   line = read_line(text, budget)
   category = budget.categories.first_where(it => line.category_id == it.id)?.name else "?"
   price = line.price.map(it => money.short_text(it.units)) else "?"
   "{line.name} | {category} | {line.quantity} × {price} {line.basis.label} | "
     + line.timing.span(budget.calendar()).text()
 }
-
-fn doubts(text: Str) -> List<Text> { read_line(text, office()).doubts }
 
 test "half a technician for eighteen months starting in March" {
   text = "half a technician for eighteen months starting in March"
@@ -35,7 +19,7 @@ test "half a technician for eighteen months starting in March" {
     "No year is given, so I took March 2028, as a fixed date.",
     "No pay is given, so I took the usual $52,000 a year for “technician”.",
   ]
-  expect read_line(text, office()).quote.map(piece => "{piece.role.name}:{piece.text}")
+  expect pasted(text).quote.map(piece => "{piece.role.name}:{piece.text}")
     == ["quantity:half a", "plain: technician ", "timing:for eighteen months starting in March"]
 }
 
@@ -53,11 +37,11 @@ const clear_lines: List<(Text, Text)> = [
   ),
   (
     "annual software license $900",
-    "Software license | Supplies | 1 × $900 a year | Sep 2027 – Aug 2029",
+    "Software license | Supplies | 1 × $900 a year | Sep 2027 – Aug 2030",
   ),
   (
     "Tuition: 4 semesters at $9,000 per semester, throughout",
-    "Tuition | Tuition | 4 × $9,000 in total | Sep 2027 – Aug 2029",
+    "Tuition | Tuition | 4 × $9,000 in total | Sep 2027 – Aug 2030",
   ),
   (
     "Subaward to Univ. of Maine\t$5,000/mo\tuntil June 2028",
@@ -80,7 +64,7 @@ test "a count with no 'each' is all of a thing, but each of several people" {
 
 test "a yearly price in a named month is paid in full in that month" {
   expect read(each("conference $2,500 every October", "conference in October, $2,500 a year"))
-    == "Conference | Travel | 1 × $2,500 once a year | Oct 2027 – Aug 2029"
+    == "Conference | Travel | 1 × $2,500 once a year | Oct 2027 – Aug 2030"
 }
 
 test "a yearly cost that's cut down to a few months says so" {
@@ -102,21 +86,20 @@ expect doubts("postdoc, $60,000 a year, for 6 months") == []
 
 test "summer months are kept as months, of a salary that's guessed to be for nine" {
   text = "PI, 2 summer months at $138,000 a year"
-  expect read(text) == "PI | Senior personnel | 1 × $138,000 a year | Sep 2027 – Aug 2029"
-  expect read_line(text, office()).effort.map(effort => "{effort.months} {effort.season.name}")
-    == "2 summer"
+  expect read(text) == "PI | Senior personnel | 1 × $138,000 a year | Sep 2027 – Aug 2030"
+  expect pasted(text).effort.map(effort => "{effort.months} {effort.season.name}") == "2 summer"
   expect doubts(text)
     == ["I took the salary as for nine months, so a month's pay is a ninth of it."]
 }
 
 test "a name keeps what tells one subaward from another" {
   name = each("Subaward: Yale", "Subaward, Yale", "Subaward (Yale)")
-  expect read_line("{name}, $40k in year 1", office()).name == name
+  expect pasted("{name}, $40k in year 1").name == name
 }
 
 test "semesters and weeks are counted up to a year" {
   expect read("grad student tuition, $9,000 per semester")
-    == "Grad student tuition | Tuition | 2 × $9,000 a year | Sep 2027 – Aug 2029"
+    == "Grad student tuition | Tuition | 2 × $9,000 a year | Sep 2027 – Aug 2030"
   expect doubts("grad student tuition, $9,000 per semester")
     == ["This could also go under Students.", "I counted 2 semesters to a year."]
   expect read("undergrad 10 hours a week at $18 an hour").contains("| 520 × $18 a year")
@@ -132,8 +115,11 @@ test "a price by the unit is only clear if the line counts those units" {
 }
 
 test "the usual pay is for the longest role, and only for a line that's pay" {
-  expect read("senior technician").contains("$70,000 a year")
-  expect read("travel for the technician").starts_with("Travel for the technician | Travel | 1 × ?")
+  var budget = office
+  budget.pay_scale.push(UsualPay { id: 3, role: "senior technician", pay: 70_000 })
+  expect read("senior technician", budget).contains("$70,000 a year")
+  expect read("travel for the technician", budget)
+    .starts_with("Travel for the technician | Travel | 1 × ?")
 }
 
 test "a share of someone's effort is pay, even if no category fits" {
@@ -188,7 +174,7 @@ test "a line may repeat others just when it's called a total before its price" {
 expect doubts(each("reagents totaling $900 in year 1", "Totally new laptop $900 in year 1")) == []
 
 test "blank lines and bullets are dropped" {
-  lines = read_lines("1. Reagents $5/yr\r\n\n  \n• Travel $6/yr\n- 2 kits at $7\n-\n", office(), 8)
+  lines = read_lines("1. Reagents $5/yr\r\n\n  \n• Travel $6/yr\n- 2 kits at $7\n-\n", office, 8)
   expect lines.map(line => (line.id, line.name, "{line.quantity}"))
     == [(8, "Reagents", "1"), (9, "Travel", "1"), (10, "Kits", "2")]
 }
@@ -204,14 +190,14 @@ const vocabulary: List<Text> = [
 
 test "any jumble of budget words is read, and keeps its own words" (picks: List<u8>) {
   text = picks.map(pick => vocabulary[pick % vocabulary.size]).join(" ")
-  line = read_line(text, office())
+  line = pasted(text)
   expect line.quote.map(piece => piece.text).join("") == text
   expect not line.is_confirmed and not line.name.is_empty()
 }
 
 test "each pasted line becomes one line, with its own words, in its place" (seed: u8) {
   texts = drawn_lines(seed, 20)
-  lines = read_lines(texts.join("\n\n"), office(), 1)
+  lines = read_lines(texts.join("\n\n"), office, 1)
   expect lines.size == texts.size
   for at, line in lines {
     bullet = texts[at].replace("\t", "  ").strip_suffix(line.words())
@@ -220,5 +206,5 @@ test "each pasted line becomes one line, with its own words, in its place" (seed
 }
 
 test "any text at all is read" (text: Text) {
-  expect read_lines(text, office(), 1).size <= text.lines().size
+  expect read_lines(text, office, 1).size <= text.lines().size
 }

@@ -1,7 +1,7 @@
 import time
 import ../rules/samples
 import ../rules/timing { Project }
-import ./pasting { is_clear, pasted, reading }
+import ./pasting { is_clear, pasted, reading, unused_in }
 
 // The sample project runs from September 2027 to August 2029.
 fn schedule(text: Str) -> Schedule {
@@ -14,10 +14,11 @@ fn read(text: Str) -> Text? {
   "{found.span(samples.budget_of([]).calendar()).text()} {found.anchoring().name}"
 }
 
-fn unused(text: Str) -> List<Text> {
+// The times that the schedule itself turns down, whatever the rest of the reader does.
+fn turned_down(text: Str) -> List<Text> {
   var words = Words(text)
   _ = read_schedule(edit words, samples.budget_of([]))
-  words.pieces().filter(piece => piece.role == :unused).map(piece => piece.text)
+  unused_in(words.pieces())
 }
 
 test "a month with no year is the next one, and is a fixed date that the officer is told about" {
@@ -54,8 +55,8 @@ expect schedule("every October").is_repeated and not schedule("in October").is_r
 expect read(each("we may need a summer student", "2030 vials", "for 2030 vials", "")) is none
 
 test "what doesn't fit one timing is pointed out" {
-  expect unused("in year 1 and in year 3") == ["in year 3"]
-  expect unused("6 months, or 9 months") == ["9 months"]
+  expect turned_down("in year 1 and in year 3") == ["in year 3"]
+  expect turned_down("6 months, or 9 months") == ["9 months"]
   expect schedule("6 months from March 2028 to June 2028").doubts
     == ["The dates don't make 6 months, so I went by the dates."]
 }

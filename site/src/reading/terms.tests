@@ -1,15 +1,13 @@
 // A line for a year, or for the project's last months, is pasted under one length and fiscal year,
 // and then costed under others.
-import ../example
 import ../rules/budget { Budget }
 import ../rules/edits
 import ../rules/ledger
 import ../rules/months { MonthOfYear, Span }
 import ../rules/periods { Cut }
 import ../rules/timing { MonthCount }
+import ./pasting { office }
 import ./reader
-
-const office = Budget { ..example.budget(), lines: [] }
 
 type Year = Int where 1 <= it <= 5
 data Rules { months: MonthCount, fiscal_year_start: MonthOfYear }
