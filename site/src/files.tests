@@ -1,4 +1,5 @@
 import ./example
+import ./releases { Release }
 import ./rules/samples { Sketch }
 
 test "a budget reads back as it was written" {
@@ -22,10 +23,8 @@ test "text that breaks a limit, or repeats an id, isn't a budget" {
 
 expect read(each("", `{}`, "[1]")) is none
 
-const saved: Str = embed "kept/third_release.budget.json"
-
 test "a budget from before there were person-months has its pay marked, and its hours left out" {
-  budget = read(saved) else panic("it's a budget")
+  budget = read(Release.third.saved()) else panic("it's a budget")
   expect budget.categories == example.budget().categories
   expect budget.lines.filter(line => budget.is_pay(line)).map(line => line.name)
     == ["PI", "Postdoc", "Technician", "Grad student", "Co-PI", "Professor"]

@@ -1,61 +1,48 @@
-// Page tests for budgets that earlier versions saved. The files in kept/ came from the Save and CSV
-// buttons of the first release (bf34d6e), the second (8d9d96a), the third (0c81277), the fourth
-// (3abef3d) and the fifth (cfaa7fe). They stand for what offices have, so never rewrite them. When
-// what's saved changes, add a pair from the version before.
+// Page tests for budgets that earlier versions saved.
 import test_tabs { BrowserTab, css }
+import ./releases { Release }
 import ./visits {
   figures, go_to, open_at, open_file, open_with, paste_lines, person_months, total, warnings,
 }
 
 with test_tabs
 
-// It has every basis, ending and overhead treatment, a shared cap, two raises, reordered
-// categories, a slipped start, costs that are left out, and unconfirmed lines.
-const saved: Str = embed "kept/first_release.budget.json"
-const exported: [u8] = embed "kept/first_release.csv"
-
-// It lasts 30 months, and has a yearly raise from July 2026, two names for one subaward, and lines
-// for "year 3", "the final year" and "FY29".
-const second_saved: Str = embed "kept/second_release.budget.json"
-const second_exported: [u8] = embed "kept/second_release.csv"
-
-// The example, and the same with more lines: pay by the hour, the day and the month, hours that
-// were entered by hand, a $300,000 salary, and a summer month that's still waiting.
-const third_example: Str = embed "kept/third_example.budget.json"
-const third_saved: Str = embed "kept/third_release.budget.json"
-const third_exported: [u8] = embed "kept/third_release.csv"
-
-// The example, and the same with a salary cap, a salary that's above it and a price with cents.
-const fourth_example: Str = embed "kept/fourth_example.budget.json"
-const fourth_saved: Str = embed "kept/fourth_release.budget.json"
-const fourth_exported: [u8] = embed "kept/fourth_release.csv"
-
-// Five confirmed lines, four of which would be read otherwise today.
-const fifth_saved: Str = embed "kept/fifth_release.budget.json"
-const fifth_exported: [u8] = embed "kept/fifth_release.csv"
-
 // It may be opened as a file, or be in the browser still.
-fn open_saved(text: Str = saved) -> BrowserTab {
+fn open_saved(text: Str) -> BrowserTab {
   if each(true, false) { return open_with(text) }
   tab = open_at("Lines")
   open_file(tab, text)
   tab
 }
 
-// The CSV file up to the person-months, which earlier releases didn't have.
-fn exported_money(tab: BrowserTab) -> Text {
-  tab.click("Download as CSV")
-  tab.downloads()[0].text().cut_text("\"\"\r\nPerson-months by project year").0
-}
+// A CSV file up to its person-months.
+fn money_in(csv: Str) -> Str { csv.cut_text("\"\"\r\nPerson-months by project year").0 }
 
 fn rows_of_figures(csv: Str) -> List<Str> {
   csv.lines().filter(row => row.bytes.last() is some('0'..='9'))
 }
 
-test "a budget from the first release has the figures that it had then" {
-  tab = open_saved()
+test "a budget from any release has the figures that it had then" {
+  release = Release.all[each(0..Release.all.size)]
+  tab = open_saved(release.saved())
+  expect total(tab) == release.total
   go_to(tab, "Recut budget")
-  expect total(tab) == "$829,970.51" and tab.value("Project") == "Zoë’s “mudflat” survey"
+  tab.click("Download as CSV")
+  (was, now) = (release.exported(), tab.downloads()[0].text())
+  match release.likeness {
+    :rows_of_figures => {
+      expect rows_of_figures(was).size == 28
+      expect rows_of_figures(money_in(now)) == rows_of_figures(was)
+    }
+    :money => { expect money_in(now) == was }
+    :whole_file => { expect now == was }
+  }
+}
+
+test "a budget from the first release keeps its title, its slip and its warnings" {
+  tab = open_saved(Release.first.saved())
+  go_to(tab, "Recut budget")
+  expect tab.value("Project") == "Zoë’s “mudflat” survey"
   expect figures(tab, "project_years", "Total")
     == ["393,528.76", "315,422.65", "121,019.10", "829,970.51"]
   expect tab.texts(css(".slip .when")) == ["November 2027 2 months later"]
@@ -64,13 +51,10 @@ test "a budget from the first release has the figures that it had then" {
     "Conference: $2,500.00 falls before the project starts, and is left out of both tables.",
     "Not confirmed, and so not counted: Publication fees, Tuition, Unicorn, Reagents for the pilot.",
   ]
-
-  (was, now) = (exported.utf8_lossy(), exported_money(tab))
-  expect rows_of_figures(was).size == 28 and rows_of_figures(now) == rows_of_figures(was)
 }
 
 test "its lines keep the readings and the guesses that they had" {
-  tab = open_saved()
+  tab = open_saved(Release.first.saved())
 
   // The first release took "rising 5%" for a share of the tuition.
   expect tab.texts(css("#waiting .facts li:first-child"))
@@ -84,14 +68,14 @@ test "its lines keep the readings and the guesses that they had" {
 }
 
 test "its misread tuition isn't confirmed in bulk" {
-  tab = open_saved()
+  tab = open_saved(Release.first.saved())
   paste_lines(tab, "laptop $2,000 up front")
   tab.click(css("#waiting .panel-head button"))
   expect tab.is_visible("Confirm Tuition") and not tab.is_visible("Confirm Laptop")
 }
 
 test "its fixed dates are still fixed, and the rest still move" {
-  tab = open_saved()
+  tab = open_saved(Release.first.saved())
   tab.type("Start, year", "2028")
   expect tab.texts(css("#confirmed .facts li:nth-child(2)")) == [
     "Nov 2028 – Oct 2031, 36 months",
@@ -111,29 +95,23 @@ test "its fixed dates are still fixed, and the rest still move" {
 }
 
 test "its keywords and usual pay still apply to a new line" {
-  tab = open_saved()
+  tab = open_saved(Release.first.saved())
   paste_lines(tab, "a technician in year 1")
   expect tab.texts(css("#waiting h3")).last() == "Technician Staff and postdocs"
   expect tab.texts(css("#waiting .facts li:first-child")).last() == "$52,000 a year"
 }
 
-test "a budget from the second release has the figures that it had then" {
-  tab = open_saved(second_saved)
-  go_to(tab, "Recut budget")
-  expect total(tab) == "$410,415.05"
-  expect figures(tab, "project_years", "Staff and postdocs").last() == "63,972.27"
-  expect exported_money(tab) == second_exported.utf8_lossy()
-}
-
-test "its waiting lines only have a note where their words would now give other months" {
-  tab = open_saved(second_saved)
+test "the second release's waiting lines only have a note where their words would now give other months" {
+  tab = open_saved(Release.second.saved())
   expect tab.texts(css("#waiting .doubt"))
     == ["If it were pasted now, it would read: $8,000 in total, Sep 2029 – Feb 2030, 6 months."]
   expect tab.is_visible("Confirm the 3 with no guesses")
 }
 
 test "it gets every raise, until a month is set for its pay" {
-  tab = open_saved(second_saved)
+  tab = open_saved(Release.second.saved())
+  go_to(tab, "Recut budget")
+  expect figures(tab, "project_years", "Staff and postdocs").last() == "63,972.27"
   go_to(tab, "Rules")
   expect tab.is_visible("No month is set, so every raise applies.")
   tab.click("Set it to this month")
@@ -143,10 +121,9 @@ test "it gets every raise, until a month is set for its pay" {
   expect figures(tab, "project_years", "Staff and postdocs").last() == "62,109.00"
 }
 
-test "a budget from the third release has the figures that it had then" {
-  tab = open_saved(third_saved)
+test "a budget from the third release has person-months for its salaries" {
+  tab = open_saved(Release.third.saved())
   go_to(tab, "Recut budget")
-  expect exported_money(tab) == third_exported.utf8_lossy()
   expect tab.texts(css("#months-project_years td:first-child")) == [
     "PI (calendar)",
     "Postdoc (calendar)",
@@ -156,8 +133,8 @@ test "a budget from the third release has the figures that it had then" {
   ]
 }
 
-test "so has its example, whose PI is still a share" {
-  tab = open_saved(third_example)
+test "its example has the total that it had, and its PI is still a share" {
+  tab = open_saved(Release.third.example())
   expect total(tab) == "$638,824.11"
   expect tab.texts(css("#confirmed .facts li"))[0] == "1/6 × $138,000 a year"
   go_to(tab, "Recut budget")
@@ -165,28 +142,13 @@ test "so has its example, whose PI is still a share" {
 }
 
 test "its waiting summer month stays a share, and says what it would be now" {
-  tab = open_saved(third_saved)
+  tab = open_saved(Release.third.saved())
   expect tab.texts(css("#waiting .facts li:first-child")).last() == "1/12 × $120,000 a year"
   expect tab.texts(css("#waiting .doubt")).last()
     == "If it were pasted now, it would read: 1 summer month at a nine-month salary of $120,000, "
       + "Sep 2027 – Aug 2030, 36 months."
 }
 
-test "a budget from the fourth release has the figures that it had then" {
-  tab = open_saved(fourth_saved)
-  go_to(tab, "Recut budget")
-  tab.click("Download as CSV")
-  expect tab.downloads()[0].text() == fourth_exported.utf8_lossy()
-}
-
-test "so has the fourth release's example" {
-  expect total(open_saved(fourth_example)) == "$688,733.20"
-}
-
-test "a budget from the fifth release has the figures that it had then" {
-  tab = open_saved(fifth_saved)
-  expect total(tab) == "$1,263,896.64"
-  go_to(tab, "Recut budget")
-  tab.click("Download as CSV")
-  expect tab.downloads()[0].text() == fifth_exported.utf8_lossy()
+test "the fourth release's example has the total that it had" {
+  expect total(open_saved(Release.fourth.example())) == "$688,733.20"
 }

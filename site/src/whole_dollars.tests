@@ -1,13 +1,12 @@
 // Page tests for the switch that works out every cost in whole dollars.
 import test_tabs { BrowserTab, css }
+import ./releases { Release }
 import ./visits {
   enter, figures, go_to, open_at, open_confirmed, open_file, person_months, stored_budget, total,
   warnings,
 }
 
 with test_tabs
-
-const fourth_example: Str = embed "kept/fourth_example.budget.json"
 
 fn flip_switch(tab: BrowserTab) {
   go_to(tab, "Rules")
@@ -180,7 +179,7 @@ test "the switch is off at first, and in a budget that was saved without it" {
   tab = open_at("Lines")
   expect total(tab) == "$688,733.20" and not is_on(tab)
   tab.click("Whole dollars")
-  open_file(tab, fourth_example)
+  open_file(tab, Release.fourth.example())
   tab.click("Replace")
   expect total(tab) == "$688,733.20" and not is_on(tab)
 }
