@@ -1,5 +1,5 @@
 import test_tabs { css, open_tab }
-import ./visits { enter, figures, go_to, open_at, paste_lines, total }
+import ./visits { enter, figures, go_to, open_at, paste_lines, total, warnings }
 
 with test_tabs
 
@@ -25,6 +25,24 @@ test "the example's tables have the figures that were worked out by hand" {
     == ["–", "33,333.33", "40,000.00", "6,666.67", "80,000.00"]
   expect figures(tab, "project_years", "Total").last()
     == figures(tab, "fiscal_years", "Total").last()
+}
+
+// README.md walks through this one.
+test "the example is confirmed, and recut for a start in December" {
+  tab = open_at("Lines")
+  tab.click("Confirm Technician")
+  tab.click("Confirm Publication fees")
+  go_to(tab, "Recut budget")
+  expect figures(tab, "project_years", "Total")
+    == ["299,827.58", "335,392.59", "144,448.56", "779,668.73"]
+  expect figures(tab, "fiscal_years", "Total")
+    == ["215,348.90", "330,928.29", "176,982.90", "56,408.64", "779,668.73"]
+  expect warnings(tab) == []
+
+  tab.type("Start, month", "December")
+  expect total(tab) == "$733,593.82"
+  expect warnings(tab)
+    == ["Spectrometer: $48,000.00 falls before the project starts, and is left out of both tables."]
 }
 
 test "each line can be shown under its category" {

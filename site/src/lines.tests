@@ -60,6 +60,15 @@ test "a line that adds up others isn't confirmed in bulk" {
   expect figures(tab, "project_years", "Supplies").last() == "9,000.00"
 }
 
+test "a line that a raise takes past a billion dollars has no amount, and can't be confirmed" {
+  technicians = "1000 technicians at $1,000,000 a year"
+  expect open_pasted("{technicians} in months 1-10").texts(css(".cost")) == ["$833,333,333.33"]
+  tab = open_pasted("{technicians} in year 1")
+  expect tab.count(css(".cost")) == 0 and not tab.is_visible("Confirm Technicians")
+  expect tab.texts(css(".problem"))
+    == ["Its price would pass a billion dollars, so check the quantity and the raises."]
+}
+
 test "pasted text waits while another screen is looked at" {
   tab = open_tab("/")
   tab.type("Budget lines", "laptop $2,000")

@@ -1,7 +1,8 @@
 // Page tests for the person-months of each line of pay.
 import test_tabs { BrowserTab, css }
 import ./visits {
-  edit_line, enter, figures, go_to, open_at, open_confirmed, person_months, total, warnings,
+  edit_line, enter, figures, go_to, open_at, open_confirmed, open_empty, open_pasted, paste_lines,
+  person_months, total, warnings,
 }
 
 with test_tabs
@@ -93,6 +94,47 @@ test "hours, sums and what isn't in a category of pay have none" {
   expect tab.count(css(".year-table")) == 2
   go_to(tab, "Lines")
   expect tab.texts(css("#confirmed .cost")) == [cost]
+}
+
+// A waiting line's amount, its guesses, and its person-months once it's confirmed.
+fn outcome(tab: BrowserTab) -> (Text, List<Text>, Text) {
+  (cost, guesses) = (tab.texts(css("#waiting .cost"))[0], tab.texts(css("#waiting .doubt")))
+  tab.click(css("#waiting .primary"))
+  go_to(tab, "Recut budget")
+  (cost, guesses, tab.texts(css("#months-project_years .figure")).last() else "none")
+}
+
+test "a price for each person is a salary, but one for them all, or for a visit, isn't" {
+  expect outcome(open_pasted("2 postdocs, $60,000 per person per year in year 1"))
+    == ("$120,600.00", [], "24.00")
+  expect outcome(open_pasted("2 postdocs totaling $100,000 a year in year 1"))
+    == ("$100,500.00", [], "none")
+  expect outcome(open_pasted("Nurse, 20 visits a month at $40 in year 1"))
+    == ("$9,648.00", ["I didn't use “visits”."], "none")
+}
+
+test "either of a category's marks makes a price a salary, but only Pay gives person-months" {
+  (has_raises, is_pay) = each((true, false), (false, true), (false, false))
+  tab = open_empty()
+  go_to(tab, "Rules")
+  if not has_raises { tab.click("Raises for Students") }
+  if not is_pay { tab.click("Students is pay") }
+  go_to(tab, "Lines")
+  paste_lines(tab, "Grad student, 2 months a year, $36,000 per year")
+  if has_raises {
+    expect outcome(tab) == ("$18,638.13", [], "none")
+  } else if is_pay {
+    expect outcome(tab) == ("$18,000.00", [], "6.00")
+  } else {
+    expect outcome(tab) == ("$108,000.00", ["I didn't use “2 months a year”."], "none")
+  }
+}
+
+test "a share of a nine-month salary that's given by the month is of each academic month" {
+  tab = open_pasted("Co-PI, 50% effort, 9-month salary $10,000 a month in year 1")
+  expect tab.texts(css("#waiting .facts li"))[0] == "0.5 × $10,000 an academic month"
+  expect outcome(tab) == ("$45,000.00", [], "4.50")
+  expect labels(tab) == ["Co-PI (academic)", "Total person-months"]
 }
 
 test "Edit can say that a price is no salary" {

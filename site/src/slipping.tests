@@ -6,7 +6,10 @@ import ./rules/money
 import ./rules/months { month }
 import ./rules/samples
 import ./rules/timing { Ending, Point }
-import ./visits { figures, go_to, open_at, open_with, paste_lines, stored_budget, total, warnings }
+import ./visits {
+  figures, go_to, open_at, open_confirmed, open_pasted, open_with, paste_lines, stored_budget,
+  total, warnings,
+}
 
 with test_tabs
 
@@ -22,6 +25,26 @@ test "a slip says what it costs, and why" {
   // $5,481.32, with 32% benefits.
   expect tab.texts(css(".slip .part")) == ["Postdoc +$415.33", "Overhead +$226.35"]
   expect tab.texts(css(".slip .change")) == ["+$641.68"] and total(tab) == "$689,374.88"
+}
+
+test "a line that begins on a fixed date gains the months that the project's end moves by" {
+  tab = open_pasted("Postdoc, $60,000 a year from March 2028")
+  expect tab.texts(css("#waiting .facts li"))[2] == "Begins on a fixed date"
+  expect tab.texts(css("#waiting .cost")) == ["$156,381.27"]
+  tab.click("Confirm Postdoc")
+  go_to(tab, "Recut budget")
+  tab.type("Start, month", "December")
+  expect tab.texts(css(".slip .change")) == ["+$33,427.63"]
+  expect tab.texts(css(".slip .part"))[0] == "Postdoc +$21,636.00"
+  expect tab.texts(css(".slip .note")) == ["It has 33 months inside the project, where it had 30."]
+}
+
+test "a line that the start slips past the fixed end of is left out, out loud" {
+  tab = open_confirmed("Reagents $12,000 through December 2027")
+  expect total(tab) == "$18,540.00"
+  tab.click(css(".trials button:nth-child(3)"))
+  expect total(tab) == "$0.00" and tab.texts(css("[role=tab] .badge")) == ["1 left out"]
+  expect warnings(tab) == ["Reagents: It would end before it begins. It's left out of both tables."]
 }
 
 test "each way to move the start changes nothing else that's saved, and Undo takes it back" {
