@@ -196,7 +196,7 @@ costed exactly, and is still wrong. The names in brackets say where the claims a
 - **No cost is dropped or counted twice.** Each month of a confirmed line is charged once if it's
   inside the project, and counted as left out if it isn't. An unconfirmed line is never charged. Nor
   is one that has no category, price or months, or whose price times its quantity would pass a
-  billion dollars. (`recut`, `shares_of`, `omission`)
+  billion dollars. (`recut`, `outlays_of`, `omission`)
 - **A line costs just what it should in each month.** That's its quantity, times what's worked, at
   that month's price. Its benefits are their rate times that. It's the line's running total that's
   rounded, so a sum, or a line that no raise or cap affects, comes to what a calculator gives.

@@ -5,13 +5,8 @@ import ../rules/seasons { Effort, Season }
 import ./numbers { Found }
 import ./prices { Price }
 import ./salaries
-import ./shares
+import ./shares { Share }
 import ./words { Words, is_numeral }
-
-// Some of a person's time or of a price, and any guess that it took to read it.
-pub data Part { value: Quantity, kind: PartKind, from: Int, to: Int, doubt: Text? }
-
-pub type PartKind = of_time | of_price
 
 // `is_each_year` is true if the words say "a year", and `is_overall` if they go on with "over".
 pub data FoundEffort { value: Effort, from: Int, to: Int, is_each_year: Bool, is_overall: Bool }
@@ -34,16 +29,16 @@ pub fn read_months_of_effort(edit words: Words) -> FoundEffort? {
   found
 }
 
-// A share of each summer is that share of three months. It's taken out of `part`, unless it's more
-// than one person's time.
-pub fn of_each_summer(edit part: Part?, at: Int) -> FoundEffort {
-  var share = quantity.one
-  if edit part is some(given) and given.value.top < given.value.bottom {
-    share = replace(edit given.value, quantity.one)
+// A share of each summer is that share of three months. It's taken out of the line's `share`,
+// unless it's more than one person's time.
+pub fn of_each_summer(edit share: Share?, at: Int) -> FoundEffort {
+  var of_summer = quantity.one
+  if edit share is some(given) and given.value.top < given.value.bottom {
+    of_summer = replace(edit given.value, quantity.one)
   }
 
-  worked =
-    quantity.fraction(share.top * Season.summer.size, share.bottom) else panic("it's at most three")
+  worked = quantity.fraction(of_summer.top * Season.summer.size, of_summer.bottom)
+    else panic("it's at most three")
   FoundEffort {
     value: Effort { season: :summer, months: worked },
     from: at,

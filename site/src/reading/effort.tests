@@ -151,8 +151,8 @@ test "months of effort cost that many months' pay, as far as they fit where they
   }
 
   line = pasted("PI, {worked} {kind} months {when} at {pay}")
-  shares = ledger.shares_of(line, example.budget())
-  expect shares.filter(share => share.month < month(2028, 7)).sum(share => share.amount)
+  outlays = ledger.outlays_of(line, example.budget())
+  expect outlays.filter(outlay => outlay.month < month(2028, 7)).sum(outlay => outlay.amount)
     == min(worked, room) * 1_000_000
 }
 

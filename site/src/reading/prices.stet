@@ -1,6 +1,6 @@
 // A line's price, and the words round it that say what it's the price of.
 import ../rules/costing { Basis }
-import ../rules/money { Dollars, TwoPlaces }
+import ../rules/money { Dollars }
 import ./numbers { Found }
 import ./words { Words, is_numeral }
 

@@ -6,7 +6,7 @@ import ../rules/costing { Basis }
 import ../rules/money
 import ../rules/quantity { Quantity }
 import ../rules/timing { Calendar }
-import ./effort { Count, FoundEffort, Part, Units }
+import ./effort { Count, FoundEffort, Units }
 import ./filing
 import ./leftovers { mark_other_amounts, take_name }
 import ./prices { Price }
@@ -47,7 +47,7 @@ data Findings {
   basis: Basis?,
   appointment: FoundAppointment?,
   effort: FoundEffort?,
-  part: Part?,
+  share: shares.Share?,
   has_weekly_hours: Bool,
   units: Units?,
   count: Count?,
@@ -88,9 +88,9 @@ fn findings_in(
   weekly_hours = effort.read_weekly_hours(edit words)
   when = schedule.read_schedule(edit words, budget, salary)
   shares.mark_rates(edit words)
-  var part = shares.read_share(edit words, price_unit: signed_price?.unit)
+  var share = shares.read_share(edit words, price_unit: signed_price?.unit)
   if when.is_each_summer and months_of_effort is none and when.repeat_at is some(at) {
-    months_of_effort = effort.of_each_summer(edit part, at)
+    months_of_effort = effort.of_each_summer(edit share, at)
   }
 
   mark_other_amounts(edit words)
@@ -123,7 +123,7 @@ fn findings_in(
 
   // Where no category fits, a known role or a share such as "10% effort" still marks a line as pay.
   looks_like_pay =
-    part is not none or has_usual_pay or months_of_effort is not none or appointment is not none
+    share is not none or has_usual_pay or months_of_effort is not none or appointment is not none
   Findings {
     is_pay: is_pay else looks_like_pay,
     says_salary: salaries.mention(words) is not none,
@@ -132,7 +132,7 @@ fn findings_in(
     basis,
     appointment,
     effort: months_of_effort,
-    part,
+    share,
     has_weekly_hours: weekly_hours is not none,
     units,
     count: effort.find_count(words),
@@ -298,7 +298,7 @@ fn Findings.is_due_in_full(self, line: Line) -> Bool {
 
 fn Findings.speaks_of_months(self) -> Bool { @effort is not none or @appointment is not none }
 
-fn Findings.has_share_of_time(self) -> Bool { @part?.kind == some(:of_time) }
+fn Findings.has_share_of_time(self) -> Bool { @share?.kind == some(:of_time) }
 
 fn Findings.is_weekly_all_year(self) -> Bool {
   if @units is some(units) { units.weeks is some(:all_year) } else { @has_weekly_hours }
@@ -310,8 +310,8 @@ fn Findings.payments_a_year(self) -> Int? {
 }
 
 // The share that scales the price.
-fn Findings.scaling_part(self) -> Part? {
-  part = try @part
+fn Findings.scaling_share(self) -> shares.Share? {
+  share = try @share
 
   // A total is already for just the part that's wanted.
   if @price?.scope == some(:for_all) { return none }
@@ -319,8 +319,8 @@ fn Findings.scaling_part(self) -> Part? {
   // So are hours, and months of effort, as in "1.2 calendar months (10%)".
   has_hours = @units is not none and @price?.unit is none | some("hour")
   is_in_the_time =
-    (@effort is not none and not @schedule.is_each_summer) or (has_hours and part.kind == :of_time)
-  if is_in_the_time and part.value != quantity.one { none } else { part }
+    (@effort is not none and not @schedule.is_each_summer) or (has_hours and share.kind == :of_time)
+  if is_in_the_time and share.value != quantity.one { none } else { share }
 }
 
 // Whether the price would be someone's pay for all their time, if it were paid monthly.
@@ -338,7 +338,7 @@ fn Findings.is_a_salary(self, basis: Basis, words: Words, categories: [Category]
     and (scope is :for_each | :implied_each or (scope == :unsaid and @is_pay))
   is_a_sum = scope == :for_all
     and basis.is_paid_monthly()
-    and (@part is not none or @effort is not none or @count is not none)
+    and (@share is not none or @effort is not none or @count is not none)
   @units is none and not counts_time and not is_a_sum
 }
 
@@ -432,9 +432,12 @@ fn take_effort(edit line: Line, given: FoundEffort, calendar: Calendar) {
 }
 
 fn settle_quantity(edit line: Line, edit words: Words, found: Findings) {
-  part = found.scaling_part()
-  if part is none and found.part is some(dropped) { words.mark(dropped.from, dropped.to, :unused) }
-  var factors = [part?.value, found.units?.count].filter_map(factor => factor)
+  share = found.scaling_share()
+  if share is none and found.share is some(dropped) {
+    words.mark(dropped.from, dropped.to, :unused)
+  }
+
+  var factors = [share?.value, found.units?.count].filter_map(factor => factor)
   if found.count is some(count) and is_for_each(edit line, count, found) {
     is_sure = count.is_plain(words, found.price) and not count.may_be_a_year(words)
     if count.value != quantity.one and not is_sure {
@@ -465,7 +468,7 @@ fn settle_quantity(edit line: Line, edit words: Words, found: Findings) {
     line.doubts.push("The price is for each, so check how many there are.")
   }
 
-  if part?.doubt is some(doubt) { line.doubts.push(doubt) }
+  if share?.doubt is some(doubt) { line.doubts.push(doubt) }
   match found.units?.weeks {
     some(:just(weeks)) => factors.push(weeks)
     some(:all_year) => {
@@ -512,9 +515,9 @@ fn is_for_each(edit line: Line, count: Count, found: Findings) -> Bool {
   if price.scope == :for_all { return false }
   is_each = price.scope == :implied_each or found.is_pay
   if price.scope == :unsaid or found.basis == some(:total) {
-    share = if is_each { "each of the" } else { "all" }
+    whom = if is_each { "each of the" } else { "all" }
     line.doubts.push(
-      "I took {money.short_text(price.amount.units)} as the price for {share} {count.value}."
+      "I took {money.short_text(price.amount.units)} as the price for {whom} {count.value}."
     )
   }
 

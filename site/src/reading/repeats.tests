@@ -106,7 +106,7 @@ fn is_paid_by_the_month(text: Str) -> Bool {
   // The officer files a line that has no category.
   var line = pasted(text)
   if line.category_id is none { line.category_id = office.categories[0].id }
-  shares = ledger.shares_of(line, office) catch _ { return line.basis.is_paid_monthly() }
+  outlays = ledger.outlays_of(line, office) catch _ { return line.basis.is_paid_monthly() }
 
   // A stray number in the dates may be taken for so many people, but only as a guess.
   people = if line.doubts.is_empty() {
@@ -115,7 +115,7 @@ fn is_paid_by_the_month(text: Str) -> Bool {
     Int(line.quantity.top).ceil_div(line.quantity.bottom)
   }
 
-  office.is_pay(line) and shares.all(share => share.unraised <= people * 1_000_000)
+  office.is_pay(line) and outlays.all(outlay => outlay.unraised <= people * 1_000_000)
 }
 
 test "whenever a salary is wanted, it's a line of pay, and no month has more than a month's" (

@@ -92,7 +92,7 @@ test "“9 month” after the name or the yearly price is the appointment, as a 
   )
   expect reading(text)
     == "0.25 × a nine-month salary of $108,000 | Sep 2027 – Aug 2030 | $83,454.30"
-  expect ledger.shares_of(pasted(text), office).sum(share => share.person_months) == 675
+  expect ledger.outlays_of(pasted(text), office).sum(outlay => outlay.person_months) == 675
   expect doubts(text) == [as_appointment(words)] and pasted(text).name == "Co-PI"
 }
 

@@ -2,13 +2,17 @@
 // Others are rates, as in "fringe 30%", or say when, as in "the third quarter", and never scale a
 // price.
 import ../rules/quantity { Quantity }
-import ./effort { Part, PartKind }
 import ./numbers { Found }
 import ./prices
 import ./words { Words, is_numeral }
 
+// Some of a person's time or of a price, and any guess that it took to read it.
+pub data Share { value: Quantity, kind: ShareKind, from: Int, to: Int, doubt: Text? }
+
+pub type ShareKind = of_time | of_price
+
 // Reads "half a", "50%", "0.25 FTE" or "full-time", once the rates have been marked.
-pub fn read_share(edit words: Words, price_unit: Text? = none) -> Part? {
+pub fn read_share(edit words: Words, price_unit: Text? = none) -> Share? {
   var at = 0
   while at < words.size() {
     found = share_at(words, at) else {
@@ -35,10 +39,10 @@ pub fn read_share(edit words: Words, price_unit: Text? = none) -> Part? {
       "I took “{words.original(at, found.end)}” as the share of the cost that the grant pays."
     }
 
-    kind: PartKind = if is_of_price(words, found.end) { :of_price } else { :of_time }
+    kind: ShareKind = if is_of_price(words, found.end) { :of_price } else { :of_time }
     to = words.past(words.past(found.end, of_a_person), "of an|of a|an|a")
     words.mark(at, to, :quantity)
-    return Part { value: found.value, kind, from: at, to, doubt }
+    return Share { value: found.value, kind, from: at, to, doubt }
   }
 
   none

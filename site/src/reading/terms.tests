@@ -28,14 +28,14 @@ fn freezer(when: Str, pasted_under: Rules, costed_under: Rules) -> Budget {
 
 // Every month of the line, whether or not it's inside the project.
 fn months_of(budget: Budget) -> Span {
-  shares = ledger.shares_of(budget.lines[0], budget)
-  Span { from: shares[0].month, to: shares[0].month + shares.size }
+  outlays = ledger.outlays_of(budget.lines[0], budget)
+  Span { from: outlays[0].month, to: outlays[0].month + outlays.size }
 }
 
 fn charged_in(span: Span, budget: Budget) -> Int {
   ledger.recut(budget)
-    .filter(charge => span.has(charge.entry.share.month))
-    .sum(charge => charge.entry.share.amount)
+    .filter(charge => span.has(charge.entry.outlay.month))
+    .sum(charge => charge.entry.outlay.amount)
 }
 
 const ordinals: List<Text> = ["first", "second", "3rd", "fourth", "fifth"]

@@ -43,9 +43,9 @@ fn is_cut_in_silence(text: Str) -> Bool {
   // The officer files a line that has no category.
   var line = pasted(text)
   if line.category_id is none { line.category_id = office.categories[4].id }
-  shares = ledger.shares_of(line, office) catch _ { return false }
+  outlays = ledger.outlays_of(line, office) catch _ { return false }
   line.doubts.is_empty()
-    and shares.sum(share => share.unraised) < 600_000 * max(shares.size / 12, 1)
+    and outlays.sum(outlay => outlay.unraised) < 600_000 * max(outlays.size / 12, 1)
 }
 
 test "a yearly cost that isn't a salary has a year's price for each year, or a guess" (seed: u16) {

@@ -109,9 +109,9 @@ pub spec fn are_lines_of_pay(headings: [Heading], budget: Budget) -> Bool {
 pub spec fn is_filed(charge: Charge, budget: Budget) -> Bool {
   charge.entry.category < budget.categories.size
     and category_of(charge.entry.line, budget) == some(charge.entry.category)
-    and budget.project.span().has(charge.entry.share.month)
-    and (charge.entry.share.above_cap == 0 or budget.salary_cap is not none)
-    and (charge.entry.share.person_months == 0 or is_confirmed_pay(charge.entry.line, budget))
+    and budget.project.span().has(charge.entry.outlay.month)
+    and (charge.entry.outlay.above_cap == 0 or budget.salary_cap is not none)
+    and (charge.entry.outlay.person_months == 0 or is_confirmed_pay(charge.entry.line, budget))
 }
 
 // A charge can stand in just one of a group's rows.
@@ -127,14 +127,14 @@ spec fn home_of(charge: Charge, group: Group) -> Heading {
 spec fn part_in(group: Group, charge: Charge) -> Int {
   match group {
     :just(heading) => exact_part(heading, charge)
-    :categories => charge.entry.share.amount
+    :categories => charge.entry.outlay.amount
     :lines_under(category) => exact_part(:category(category), charge)
-    :lines_of_pay => charge.entry.share.person_months
+    :lines_of_pay => charge.entry.outlay.person_months
   }
 }
 
 spec fn charged_in(group: Group, charges: [Charge], span: Span) -> Int {
-  charges.sum(charge => if span.from <= charge.entry.share.month < span.to {
+  charges.sum(charge => if span.from <= charge.entry.outlay.month < span.to {
     part_in(group, charge)
   } else {
     0
@@ -178,7 +178,7 @@ proof fn all_charges_down(
     prove every heading: Heading {
       figure(charges, heading, span)
         == figure(rest, heading, span)
-          + if span.from <= last.entry.share.month < span.to {
+          + if span.from <= last.entry.outlay.month < span.to {
             exact_part(heading, last)
           } else {
             0

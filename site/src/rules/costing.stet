@@ -59,11 +59,11 @@ pub fn Raise.applies_in(self, month: Int, quoted_as_of: Month?) -> Bool {
 // A price would pass a billion dollars, which only a slip of the keys can cause.
 pub data TooLarge {}
 
-// One month of one line, in cents. `price` is the line's price with the raises so far, `amount` is
-// this month's share at that price, and `unraised` is what the share would be with no raises.
+// What one line costs in one month, in cents. `price` is the line's price with the raises so far,
+// `amount` is what's due this month at that price, and `unraised` is what would be with no raises.
 // `above_cap` is how much more it would be with no salary cap, and `person_months` is in
 // hundredths. The costs are in steps of the line's precision, but the price isn't.
-pub data Share {
+pub data Outlay {
   month: Int,
   price: Int,
   amount: Int,
@@ -73,16 +73,16 @@ pub data Share {
   person_months: Int,
 }
 
-pub fn Share.direct(self) -> Int { @amount + @benefits }
+pub fn Outlay.direct(self) -> Int { @amount + @benefits }
 
-pub fn spread(cost: Cost, span: Span, raises: [Raise], benefits_rate: Percent) -> List<Share> {
+pub fn spread(cost: Cost, span: Span, raises: [Raise], benefits_rate: Percent) -> List<Outlay> {
   proved require span.from < span.to
   claim if succeeds {
     exact_cost.is_spread(result, cost, span, raises, benefits_rate)
   }
 
   claim if succeeds {
-    every share in result { share.amount >= 0 and share.benefits >= 0 }
+    every outlay in result { outlay.amount >= 0 and outlay.benefits >= 0 }
   }
 
   // Nothing else is refused. Prices only rise, so the last month has the highest.
@@ -139,7 +139,7 @@ pub fn spread(cost: Cost, span: Span, raises: [Raise], benefits_rate: Percent) -
     benefits[at] == exact_cost.benefits_at(at, cost, span, prices, benefits_rate)
   }
 
-  List.filled_by(prices.size, at => Share {
+  List.filled_by(prices.size, at => Outlay {
     month: span.from + at,
     price: prices[at],
     amount: amounts[at],
@@ -314,7 +314,7 @@ fn scaled(parts: [Int], top: Int, bottom: Int) -> List<Int> {
     (due[..count].sum() + bottom / 2) / bottom == nearest(parts[..count].sum() * top, bottom)
   }
 
-  money.shares(due, bottom)
+  money.divided(due, bottom)
 }
 
 fn monthly_benefits(amounts: [Int], rate: Percent, precision: Precision) -> List<Int> {
@@ -324,5 +324,6 @@ fn monthly_benefits(amounts: [Int], rate: Percent, precision: Precision) -> List
     result[..count].sum() == exact_cost.percentage(amounts[..count].sum(), rate, precision)
   }
 
-  scaled(amounts, rate.units, money.whole * precision.step).map(steps => steps * precision.step)
+  scaled(amounts, rate.units, money.hundred_percent * precision.step)
+    .map(steps => steps * precision.step)
 }

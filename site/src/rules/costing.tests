@@ -16,23 +16,23 @@ fn cost(how_many: Str, price: Dollars, basis: Basis) -> Cost {
 
 fn from_march(count: Int) -> Span { Span { from: month(2028, 3), to: month(2028, 3) + count } }
 
-fn amounts(shares: [Share]) -> List<Int> { shares.map(share => share.amount) }
+fn amounts(outlays: [Outlay]) -> List<Int> { outlays.map(outlay => outlay.amount) }
 
 test "half a technician for eighteen months gets three raises, one of them before starting" {
-  shares = spread(cost("0.5", 52_000, :yearly), from_march(18), [july_raise], 32)
-  expect shares.map(share => share.price)
+  outlays = spread(cost("0.5", 52_000, :yearly), from_march(18), [july_raise], 32)
+  expect outlays.map(outlay => outlay.price)
     == List.filled(4, 5_356_000) + List.filled(12, 5_516_680) + List.filled(2, 5_682_180)
 
   // 8,926.67 + 27,583.40 + 4,735.15, and 32% of that.
-  expect amounts(shares).sum() == 4_124_522
-  expect shares.sum(share => share.benefits) == 1_319_847
-  expect shares.sum(share => share.unraised) == 3_900_000
+  expect amounts(outlays).sum() == 4_124_522
+  expect outlays.sum(outlay => outlay.benefits) == 1_319_847
+  expect outlays.sum(outlay => outlay.unraised) == 3_900_000
 }
 
 test "a raise that isn't yearly comes once, and raises apply in date order" {
   once = Raise { id: 2, from: month(2028, 4), rate: 10, is_yearly: false }
-  shares = spread(cost("1", 100, :monthly), from_march(15), [once, july_raise], 0)
-  expect amounts(shares) == [10_300] + List.filled(3, 11_330) + List.filled(11, 11_670)
+  outlays = spread(cost("1", 100, :monthly), from_march(15), [once, july_raise], 0)
+  expect amounts(outlays) == [10_300] + List.filled(3, 11_330) + List.filled(11, 11_670)
 }
 
 test "a total is spread evenly, and gets no raise" {
@@ -41,8 +41,8 @@ test "a total is spread evenly, and gets no raise" {
 }
 
 test "a repeated cost is paid in full every twelfth month" {
-  shares = spread(cost("1", 2_500, :repeated), from_march(25), [], 0)
-  expect shares.filter(share => share.amount > 0).map(share => (share.month, share.amount))
+  outlays = spread(cost("1", 2_500, :repeated), from_march(25), [], 0)
+  expect outlays.filter(outlay => outlay.amount > 0).map(outlay => (outlay.month, outlay.amount))
     == [2028, 2029, 2030].map(year => (Int(month(year, 3)), 250_000))
 }
 
@@ -104,12 +104,12 @@ test "the finest effort at the largest price doesn't overflow" {
 }
 
 // A line's figures in whole dollars, twelve months at a time.
-fn dollars_a_year(base: Cost, raises: [Raise], part: fn(Share) -> Int) -> List<Text> {
-  shares = spread(Cost { ..base, precision: :dollars }, from_march(36), raises, 28) catch _ {
+fn dollars_a_year(base: Cost, raises: [Raise], part: fn(Outlay) -> Int) -> List<Text> {
+  outlays = spread(Cost { ..base, precision: :dollars }, from_march(36), raises, 28) catch _ {
     panic("the price is in range")
   }
 
-  shares.chunks(12).map(year => money.short_text(year.sum(part)))
+  outlays.chunks(12).map(year => money.short_text(year.sum(part)))
 }
 
 test "in whole dollars, a single purchase goes to the nearest, and a half goes up" (
@@ -122,16 +122,16 @@ test "in whole dollars, a single purchase goes to the nearest, and a half goes u
 }
 
 test "in whole dollars, halves don't pile up from year to year" {
-  expect dollars_a_year(cost("1", 2_499.50, :repeated), [], share => share.amount)
+  expect dollars_a_year(cost("1", 2_499.50, :repeated), [], outlay => outlay.amount)
     == ["$2,500", "$2,499", "$2,500"]
 }
 
 test "pay is rounded down if the nearest dollar would pass the salary cap" {
   // A month at the cap is $18,491.67, and a month's pay is $25,000.
   capped = Cost { ..effort_at(225_000, "1", :summer), is_pay: true, salary_cap: 221_900 }
-  expect dollars_a_year(capped, [], share => share.amount) == ["$18,491", "$18,492", "$18,492"]
-  expect dollars_a_year(capped, [], share => share.above_cap) == ["$6,509", "$6,508", "$6,508"]
-  expect dollars_a_year(capped, [july_raise], share => share.amount - share.unraised)
+  expect dollars_a_year(capped, [], outlay => outlay.amount) == ["$18,491", "$18,492", "$18,492"]
+  expect dollars_a_year(capped, [], outlay => outlay.above_cap) == ["$6,509", "$6,508", "$6,508"]
+  expect dollars_a_year(capped, [july_raise], outlay => outlay.amount - outlay.unraised)
     == ["$0", "$0", "$0"]
 }
 
@@ -143,11 +143,11 @@ test "so is pay that's at the cap or just under it, and none of that is said to 
     salary_cap: 221_900,
   }
 
-  expect dollars_a_year(near, [], share => share.amount)[0] == "$18,491"
-  expect dollars_a_year(near, [], share => share.above_cap) == ["$0", "$0", "$0"]
+  expect dollars_a_year(near, [], outlay => outlay.amount)[0] == "$18,491"
+  expect dollars_a_year(near, [], outlay => outlay.above_cap) == ["$0", "$0", "$0"]
 }
 
 test "pay that's well under the cap goes to the nearest dollar" {
   under = Cost { ..effort_at(96_000, "1", :summer), is_pay: true, salary_cap: 221_900 }
-  expect dollars_a_year(under, [], share => share.amount) == ["$10,667", "$10,666", "$10,667"]
+  expect dollars_a_year(under, [], outlay => outlay.amount) == ["$10,667", "$10,666", "$10,667"]
 }

@@ -2,11 +2,11 @@
 import ./budget { Budget, Line }
 import ./costing { Cost, Raise }
 import ./exact_cost { cost_of_first, nearest, paid_for_first, prices_over, raised_by }
-import ./ledger { cost_of, raises_for, recut, shares_of }
+import ./ledger { cost_of, raises_for, recut, outlays_of }
 import ./months { Span }
 import ./overhead { Charge, Entry }
 import ./periods { Cut }
-import ./tables { Heading, Row, exact_part, figure, tables_of }
+import ./tables { Heading, figure, tables_of }
 
 // No sum of money in either table has cents.
 pub proof fn no_cost_has_cents(cut: Cut, budget: Budget) {
@@ -110,16 +110,16 @@ pub proof fn no_months_move_by_a_dollar(
 // A single purchase, or any other sum, goes to the nearest dollar, and half a dollar goes up.
 pub proof fn a_sum_goes_to_the_nearest_dollar(line: Line, budget: Budget) {
   require budget.precision == :dollars and line.basis == :total
-  claim if shares_of(line, budget) returns shares {
+  claim if outlays_of(line, budget) returns outlays {
     line.price is some(price)
-      and shares.sum(share => share.amount)
+      and outlays.sum(outlay => outlay.amount)
         == 100 * nearest(nearest(price.units * line.quantity.top, line.quantity.bottom), 100)
   }
 
-  if shares_of(line, budget) returns shares {
+  if outlays_of(line, budget) returns outlays {
     if line.price is some(price) and budget.category_position(line) is some(position) {
       exact_cost.no_cent_is_lost(
-        shares,
+        outlays,
         cost_of(line, price, budget),
         line.timing.span(budget.calendar()),
         raises_for(budget.categories[position], budget),
@@ -151,10 +151,10 @@ proof fn rows_hold_figures(cut: Cut, budget: Budget) {
 }
 
 spec fn is_whole(charge: Charge) -> Bool {
-  share = charge.entry.share
-  share.amount % 100 == 0
-    and share.benefits % 100 == 0
-    and share.above_cap % 100 == 0
+  outlay = charge.entry.outlay
+  outlay.amount % 100 == 0
+    and outlay.benefits % 100 == 0
+    and outlay.above_cap % 100 == 0
     and charge.eligible % 100 == 0
     and charge.overhead % 100 == 0
 }
@@ -187,11 +187,13 @@ spec fn paid_before(month: Int, line: Line, budget: Budget) -> Int {
 }
 
 spec fn charged_between(position: Size, from: Int, to: Int, charges: [Charge]) -> Int {
-  charges.sum(charge => if charge.entry.line == position and from <= charge.entry.share.month < to {
-    charge.entry.share.amount
-  } else {
-    0
-  })
+  charges.sum(
+    charge => if charge.entry.line == position and from <= charge.entry.outlay.month < to {
+      charge.entry.outlay.amount
+    } else {
+      0
+    }
+  )
 }
 
 proof fn a_figure_is_a_difference(
@@ -217,8 +219,8 @@ proof fn a_figure_is_a_difference(
     a_figure_is_a_difference(position, from, to - 1, charges, budget)
     spec amount = paid_before(to, line, budget) - paid_before(to - 1, line, budget)
     prove every charge in charges {
-      if charge.entry.line == position and charge.entry.share.month == to - 1 {
-        charge.entry.share.amount == amount
+      if charge.entry.line == position and charge.entry.outlay.month == to - 1 {
+        charge.entry.outlay.amount == amount
       }
     } by {
       a_month_is_a_difference(charge.entry, budget)
@@ -226,7 +228,7 @@ proof fn a_figure_is_a_difference(
           .map(other => other.entry)
           .count(
             entry => entry.line == charge.entry.line
-              and entry.share.month == charge.entry.share.month
+              and entry.outlay.month == charge.entry.outlay.month
           )
         > 0
     }
@@ -239,17 +241,17 @@ proof fn a_month_is_a_difference(entry: Entry, budget: Budget) {
   require overhead.belongs_to(entry, budget) and ledger.comes_from_its_line(entry, budget)
 
   spec line = budget.lines[entry.line]
-  spec month = entry.share.month
+  spec month = entry.outlay.month
   claim if ledger.obstacle_to(line, budget) is none {
-    entry.share.amount == paid_before(month + 1, line, budget) - paid_before(month, line, budget)
+    entry.outlay.amount == paid_before(month + 1, line, budget) - paid_before(month, line, budget)
   }
 }
 
 proof fn one_more_month(position: Size, from: Int, month: Int, amount: Int, charges: [Charge]) {
   require from <= month
   require every charge in charges {
-    if charge.entry.line == position and charge.entry.share.month == month {
-      charge.entry.share.amount == amount
+    if charge.entry.line == position and charge.entry.outlay.month == month {
+      charge.entry.outlay.amount == amount
     }
   }
 
@@ -257,7 +259,7 @@ proof fn one_more_month(position: Size, from: Int, month: Int, amount: Int, char
     == charged_between(position, from, month, charges)
       + amount * charges
         .map(charge => charge.entry)
-        .count(entry => entry.line == position and entry.share.month == month)
+        .count(entry => entry.line == position and entry.outlay.month == month)
 
   if charges.size > 0 {
     one_more_month(position, from, month, amount, charges[..charges.size - 1])

@@ -22,7 +22,7 @@ pub fn next_line_id(budget: Budget) -> Int { next_id(budget.lines.map(line => li
 pub fn obstacle(line: Line, budget: Budget) -> Obstacle? {
   claim result == ledger.obstacle_to(line, budget)
 
-  _ = ledger.shares_of(line, budget) catch found { return found }
+  _ = ledger.outlays_of(line, budget) catch found { return found }
   none
 }
 

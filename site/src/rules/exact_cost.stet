@@ -1,6 +1,6 @@
 // What a line should cost in each of its months, in cents, said the slow and obvious way. It's only
 // for claims, and calls none of the code that it judges.
-import ./costing { Cost, Raise, Share }
+import ./costing { Cost, Raise, Outlay }
 import ./money { Percent, Precision }
 import ./months { Month, Span }
 import ./seasons { Effort, Season }
@@ -213,29 +213,36 @@ pub spec fn effort_of_first(count: Int, cost: Cost, span: Span) -> Int {
   )
 }
 
-pub spec fn is_right(share: Share, cost: Cost, span: Span, raises: [Raise], rate: Percent) -> Bool {
-  at = share.month - span.from
-  prices = prices_over(span, cost, raises)
-  share.price == price_in(share.month, cost, raises)
-    and share.amount == amount_at(at, cost, span, prices)
-    and share.amount - share.unraised
-      == raises_in_first(at + 1, cost, span, prices) - raises_in_first(at, cost, span, prices)
-    and share.above_cap
-      == above_cap_in_first(at + 1, cost, span, prices) - above_cap_in_first(at, cost, span, prices)
-    and share.benefits == benefits_at(at, cost, span, prices, rate)
-    and share.person_months == effort_of_first(at + 1, cost, span) - effort_of_first(at, cost, span)
-}
-
-// There's a share for each month of the span, in order, and each is right to the cent.
-pub spec fn is_spread(
-  shares: [Share],
+pub spec fn is_right(
+  outlay: Outlay,
   cost: Cost,
   span: Span,
   raises: [Raise],
   rate: Percent,
 ) -> Bool {
-  shares.size == span.to - span.from and every at, share in shares {
-    share.month == span.from + at and is_right(share, cost, span, raises, rate)
+  at = outlay.month - span.from
+  prices = prices_over(span, cost, raises)
+  outlay.price == price_in(outlay.month, cost, raises)
+    and outlay.amount == amount_at(at, cost, span, prices)
+    and outlay.amount - outlay.unraised
+      == raises_in_first(at + 1, cost, span, prices) - raises_in_first(at, cost, span, prices)
+    and outlay.above_cap
+      == above_cap_in_first(at + 1, cost, span, prices) - above_cap_in_first(at, cost, span, prices)
+    and outlay.benefits == benefits_at(at, cost, span, prices, rate)
+    and outlay.person_months
+      == effort_of_first(at + 1, cost, span) - effort_of_first(at, cost, span)
+}
+
+// There's an outlay for each month of the span, in order, and each is right to the cent.
+pub spec fn is_spread(
+  outlays: [Outlay],
+  cost: Cost,
+  span: Span,
+  raises: [Raise],
+  rate: Percent,
+) -> Bool {
+  outlays.size == span.to - span.from and every at, outlay in outlays {
+    outlay.month == span.from + at and is_right(outlay, cost, span, raises, rate)
   }
 }
 
@@ -265,24 +272,24 @@ pub proof fn more_raises_are_no_less(
   }
 }
 
-pub proof fn shares_add_up(
-  shares: [Share],
+pub proof fn outlays_add_up(
+  outlays: [Outlay],
   count: Int,
   cost: Cost,
   span: Span,
   raises: [Raise],
   rate: Percent,
 ) {
-  require span.from < span.to and is_spread(shares, cost, span, raises, rate)
-  require 0 <= count <= shares.size
+  require span.from < span.to and is_spread(outlays, cost, span, raises, rate)
+  require 0 <= count <= outlays.size
 
   spec prices = prices_over(span, cost, raises)
-  claim shares[..count].sum(share => share.amount) == paid_for_first(count, cost, span, prices)
-  claim shares[..count].sum(share => share.benefits)
+  claim outlays[..count].sum(outlay => outlay.amount) == paid_for_first(count, cost, span, prices)
+  claim outlays[..count].sum(outlay => outlay.benefits)
     == percentage(paid_for_first(count, cost, span, prices), rate, cost.precision)
-  claim shares[..count].sum(share => share.person_months) == effort_of_first(count, cost, span)
+  claim outlays[..count].sum(outlay => outlay.person_months) == effort_of_first(count, cost, span)
 
-  if count > 0 { shares_add_up(shares, count - 1, cost, span, raises, rate) }
+  if count > 0 { outlays_add_up(outlays, count - 1, cost, span, raises, rate) }
 }
 
 proof fn one_price_adds_up(count: Int, cost: Cost, span: Span, prices: [Int]) {
@@ -314,40 +321,40 @@ pub proof fn a_common_factor_cancels(top: Int, bottom: Int, factor: Int) {
 // calculator gives for the whole of it, and a total does so whatever the raises. That's unless
 // its price is above a cap. In whole dollars, it's that figure which is rounded.
 pub proof fn no_cent_is_lost(
-  shares: [Share],
+  outlays: [Outlay],
   cost: Cost,
   span: Span,
   raises: [Raise],
   rate: Percent,
 ) {
-  require span.from < span.to and is_spread(shares, cost, span, raises, rate)
+  require span.from < span.to and is_spread(outlays, cost, span, raises, rate)
 
   spec prices = prices_over(span, cost, raises)
-  spec paid = shares.sum(share => share.amount)
+  spec paid = outlays.sum(outlay => outlay.amount)
   spec worth = cost.price.units * cost.quantity.top
   spec bottom = cost.quantity.bottom
-  spec worked = months_in(season_of(cost), span.from, shares.size) * parts_worked(cost, span)
+  spec worked = months_in(season_of(cost), span.from, outlays.size) * parts_worked(cost, span)
   spec parts = parts_to_a_month(cost, span)
   spec is_within_cap = charged(cost.price.units, cost, span) == 12 * cost.price.units
-  claim shares.sum(share => share.benefits) == percentage(paid, rate, cost.precision)
+  claim outlays.sum(outlay => outlay.benefits) == percentage(paid, rate, cost.precision)
   claim if is_within_cap and (cost.basis == :total or raises.is_empty()) {
     in_cents = match cost.basis {
       :total => nearest(worth, bottom)
       :yearly => nearest(worth * worked, bottom * parts * months_to_a_price(cost, span))
       :monthly => nearest(worth * worked, bottom * parts)
-      :repeated => nearest(worth * ((shares.size + 11) / 12), bottom)
+      :repeated => nearest(worth * ((outlays.size + 11) / 12), bottom)
     }
 
     paid == rounded_to(cost.precision, in_cents, lift_of(cost, span, prices))
   }
 
-  shares_add_up(shares, shares.size, cost, span, raises, rate)
-  a_common_factor_cancels(worth, bottom, shares.size)
+  outlays_add_up(outlays, outlays.size, cost, span, raises, rate)
+  a_common_factor_cancels(worth, bottom, outlays.size)
   if is_within_cap and (cost.basis == :total or raises.is_empty()) {
-    one_price_adds_up(shares.size, cost, span, prices)
-    spec times = if cost.basis == :repeated { (shares.size + 11) / 12 } else { worked }
+    one_price_adds_up(outlays.size, cost, span, prices)
+    spec times = if cost.basis == :repeated { (outlays.size + 11) / 12 } else { worked }
     spec divisor = bottom * parts * months_to_a_price(cost, span)
-    prove cost_of_first(shares.size, cost, span, prices)
+    prove cost_of_first(outlays.size, cost, span, prices)
       == nearest(worth * times * 12, divisor * 12)
     a_common_factor_cancels(worth * times, divisor, 12)
   }
@@ -355,15 +362,15 @@ pub proof fn no_cent_is_lost(
 
 // Nobody's rate of pay is below what was quoted, or goes down from one month to the next.
 pub proof fn pay_never_falls(
-  shares: [Share],
+  outlays: [Outlay],
   cost: Cost,
   span: Span,
   raises: [Raise],
   rate: Percent,
 ) {
-  require is_spread(shares, cost, span, raises, rate)
-  claim every share in shares { share.price >= cost.price.units }
-  claim every at in 1..shares.size { shares[at - 1].price <= shares[at].price }
+  require is_spread(outlays, cost, span, raises, rate)
+  claim every outlay in outlays { outlay.price >= cost.price.units }
+  claim every at in 1..outlays.size { outlays[at - 1].price <= outlays[at].price }
 }
 
 // The rates of the raises that are listed for a month, in their order.

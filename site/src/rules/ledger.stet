@@ -1,7 +1,7 @@
 // Runs the stages over a whole budget. The result has a charge for each line in each month, and
 // every figure on the page is a sum of some of those.
 import ./budget { Budget, Category, Line }
-import ./costing { Cost, Share }
+import ./costing { Cost, Outlay }
 import ./exact_cost
 import ./money { Dollars }
 import ./months { Month, Span }
@@ -42,13 +42,13 @@ pub spec fn raises_for(category: Category, budget: Budget) -> [costing.Raise] {
   if category.gets_raises { budget.raises } else { [] }
 }
 
-// A share is what the line costs in that month, with its own category's raises and benefits.
-pub spec fn is_its_cost(share: Share, line: Line, budget: Budget) -> Bool {
+// An outlay is what the line costs in that month, with its own category's raises and benefits.
+pub spec fn is_its_cost(outlay: Outlay, line: Line, budget: Budget) -> Bool {
   position = budget.category_position(line) else return false
   price = line.price else return false
   category = budget.categories[position]
   exact_cost.is_right(
-    share,
+    outlay,
     cost_of(line, price, budget),
     line.timing.span(budget.calendar()),
     raises_for(category, budget),
@@ -57,25 +57,25 @@ pub spec fn is_its_cost(share: Share, line: Line, budget: Budget) -> Bool {
 }
 
 // Every month of a line, even those that fall outside the project.
-pub fn shares_of(line: Line, budget: Budget) -> List<Share> {
+pub fn outlays_of(line: Line, budget: Budget) -> List<Outlay> {
   spec span = line.timing.span(budget.calendar())
   claim fails == (obstacle_to(line, budget) is not none)
   claim if fails found { obstacle_to(line, budget) == some(found) }
   claim if succeeds {
-    result.size == span.to - span.from and every at, share in result {
-      share.month == span.from + at and is_its_cost(share, line, budget)
+    result.size == span.to - span.from and every at, outlay in result {
+      outlay.month == span.from + at and is_its_cost(outlay, line, budget)
     }
   }
 
   claim if succeeds {
-    every share in result { share.amount >= 0 and share.benefits >= 0 }
+    every outlay in result { outlay.amount >= 0 and outlay.benefits >= 0 }
   }
 
   position = budget.category_position(line) else fail Obstacle.no_category
-  shares_in(line.timing.span(budget.calendar()), line, budget.categories[position], budget)
+  outlays_in(line.timing.span(budget.calendar()), line, budget.categories[position], budget)
 }
 
-fn shares_in(span: Span, line: Line, category: Category, budget: Budget) -> List<Share> {
+fn outlays_in(span: Span, line: Line, category: Category, budget: Budget) -> List<Outlay> {
   price = line.price else fail Obstacle.no_price
   if span.is_empty() { fail Obstacle.no_months }
   cost = Cost {
@@ -108,15 +108,15 @@ pub spec fn comes_from_its_line(entry: Entry, budget: Budget) -> Bool {
     and budget.lines[entry.line].category_id == budget.categories[entry.category].id
     and budget.category_position(budget.lines[entry.line]) == some(entry.category)
     and entry.payee == budget.lines[entry.line].payee()
-    and budget.lines[entry.line].timing.span(budget.calendar()).has(entry.share.month)
-    and is_its_cost(entry.share, budget.lines[entry.line], budget)
+    and budget.lines[entry.line].timing.span(budget.calendar()).has(entry.outlay.month)
+    and is_its_cost(entry.outlay, budget.lines[entry.line], budget)
 }
 
 // What's entered for a confirmed line is all that it costs inside the project, and no more.
 pub spec fn is_charged_in_full(position: Size, entries: [Entry], budget: Budget) -> Bool {
   line = budget.lines[position]
-  if line.is_confirmed and shares_of(line, budget) returns shares {
-    entered_for(position, entries) == inside(budget.project, shares)
+  if line.is_confirmed and outlays_of(line, budget) returns outlays {
+    entered_for(position, entries) == inside(budget.project, outlays)
   }
 }
 
@@ -130,21 +130,21 @@ pub spec fn is_charged_monthly(position: Size, entries: [Entry], budget: Budget)
       and obstacle_to(line, budget) is none
       and span.from <= month < span.to
       and 0 <= month - budget.project.start < budget.project.months
-    entries.count(entry => entry.line == position and entry.share.month == month)
+    entries.count(entry => entry.line == position and entry.outlay.month == month)
       == if is_owed { 1 } else { 0 }
   }
 }
 
 pub spec fn entered_for(position: Size, entries: [Entry]) -> Int {
   entries.sum(entry => {
-    if entry.line == position { entry.share.amount + entry.share.benefits } else { 0 }
+    if entry.line == position { entry.outlay.amount + entry.outlay.benefits } else { 0 }
   })
 }
 
-pub spec fn inside(project: Project, shares: [Share]) -> Int {
-  shares.sum(share => {
-    if 0 <= share.month - project.start < project.months {
-      share.amount + share.benefits
+pub spec fn inside(project: Project, outlays: [Outlay]) -> Int {
+  outlays.sum(outlay => {
+    if 0 <= outlay.month - project.start < project.months {
+      outlay.amount + outlay.benefits
     } else {
       0
     }
@@ -194,7 +194,7 @@ fn entries_by_date(budget: Budget) -> List<Entry> {
     entries.append(entries_of(position, budget))
   }
 
-  entries.sort_by(entry => entry.share.month)
+  entries.sort_by(entry => entry.outlay.month)
   entries
 }
 
@@ -211,49 +211,49 @@ fn entries_of(position: Size, budget: Budget) -> List<Entry> {
   line = budget.lines[position]
   if not line.is_confirmed { return [] }
   category = budget.category_position(line) else return []
-  shares = shares_of(line, budget) catch _ { return [] }
+  outlays = outlays_of(line, budget) catch _ { return [] }
   payee = line.payee()
   prove every month: Int {
-    shares.count(share => share.month == month)
+    outlays.count(outlay => outlay.month == month)
       == if line.timing.span(budget.calendar()).has(month) { 1 } else { 0 }
   } by {
-    each_month_once(shares, line.timing.span(budget.calendar()).from, month)
+    each_month_once(outlays, line.timing.span(budget.calendar()).from, month)
   }
 
-  shares
-    .filter(share => budget.project.span().has(share.month))
-    .map(share => Entry { line: position, category, payee, share })
+  outlays
+    .filter(outlay => budget.project.span().has(outlay.month))
+    .map(outlay => Entry { line: position, category, payee, outlay })
 }
 
-proof fn each_month_once(shares: [Share], first: Int, month: Int) {
-  require every at, share in shares { share.month == first + at }
-  claim shares.count(share => share.month == month)
-    == if first <= month < first + shares.size { 1 } else { 0 }
+proof fn each_month_once(outlays: [Outlay], first: Int, month: Int) {
+  require every at, outlay in outlays { outlay.month == first + at }
+  claim outlays.count(outlay => outlay.month == month)
+    == if first <= month < first + outlays.size { 1 } else { 0 }
 
-  if shares.size > 0 { each_month_once(shares[..shares.size - 1], first, month) }
+  if outlays.size > 0 { each_month_once(outlays[..outlays.size - 1], first, month) }
 }
 
 // What a line costs inside the project before benefits and overhead, or would if it were confirmed.
 pub fn charged_amount(line: Line, budget: Budget) -> Int {
-  shares = shares_of(line, budget) catch _ { return 0 }
-  shares.filter(share => budget.project.span().has(share.month)).sum(share => share.amount)
+  outlays = outlays_of(line, budget) catch _ { return 0 }
+  outlays.filter(outlay => budget.project.span().has(outlay.month)).sum(outlay => outlay.amount)
 }
 
 // The person-months that fall before or after the project, in hundredths.
 pub fn effort_outside(line: Line, budget: Budget) -> Int {
-  claim if shares_of(line, budget) returns shares {
+  claim if outlays_of(line, budget) returns outlays {
     result
-      == shares.sum(share => if 0 <= share.month - budget.project.start < budget.project.months {
+      == outlays.sum(outlay => if 0 <= outlay.month - budget.project.start < budget.project.months {
         0
       } else {
-        share.person_months
+        outlay.person_months
       })
   }
 
-  shares = shares_of(line, budget) catch _ { return 0 }
-  shares
-    .filter(share => not budget.project.span().has(share.month))
-    .sum(share => share.person_months)
+  outlays = outlays_of(line, budget) catch _ { return 0 }
+  outlays
+    .filter(outlay => not budget.project.span().has(outlay.month))
+    .sum(outlay => outlay.person_months)
 }
 
 // What keeps some or all of a confirmed line out of the tables.
@@ -263,15 +263,16 @@ pub fn omission(line: Line, budget: Budget) -> Omission? {
   claim if obstacle_to(line, budget) is some(found) { result == some(:blocked(found)) }
 
   // Every cent that isn't inside the project is reported, on the side that it falls.
-  claim if shares_of(line, budget) returns shares {
-    early = shares.sum(share => if share.month < budget.project.start {
-      share.amount + share.benefits
+  claim if outlays_of(line, budget) returns outlays {
+    early = outlays.sum(outlay => if outlay.month < budget.project.start {
+      outlay.amount + outlay.benefits
     } else {
       0
     })
 
-    late =
-      shares.sum(share => share.amount + share.benefits) - early - inside(budget.project, shares)
+    late = outlays.sum(outlay => outlay.amount + outlay.benefits)
+      - early
+      - inside(budget.project, outlays)
     match result {
       none => early == 0 and late == 0
       some(:outside(before, after)) => before == early and after == late and early + late > 0
@@ -279,19 +280,19 @@ pub fn omission(line: Line, budget: Budget) -> Omission? {
     }
   }
 
-  shares = shares_of(line, budget) catch obstacle { return :blocked(obstacle) }
+  outlays = outlays_of(line, budget) catch obstacle { return :blocked(obstacle) }
   project = budget.project.span()
-  before = shares.filter(share => share.month < project.from).sum(share => share.direct())
-  after = shares.filter(share => share.month >= project.to).sum(share => share.direct())
+  before = outlays.filter(outlay => outlay.month < project.from).sum(outlay => outlay.direct())
+  after = outlays.filter(outlay => outlay.month >= project.to).sum(outlay => outlay.direct())
   prove before >= 0 and after >= 0
-  prove before == shares.sum(share => if share.month < budget.project.start {
-    share.amount + share.benefits
+  prove before == outlays.sum(outlay => if outlay.month < budget.project.start {
+    outlay.amount + outlay.benefits
   } else {
     0
   })
 
-  prove before + inside(budget.project, shares) + after
-    == shares.sum(share => share.amount + share.benefits)
+  prove before + inside(budget.project, outlays) + after
+    == outlays.sum(outlay => outlay.amount + outlay.benefits)
   if before + after == 0 { return none }
   :outside(before, after)
 }
@@ -302,13 +303,13 @@ pub proof fn a_slip_leaves_a_fixed_cost_alone(line: Line, budget: Budget, moved:
 
   claim obstacle_to(line, moved) == obstacle_to(line, budget)
   claim if obstacle_to(line, budget) is none {
-    every share: Share {
-      is_its_cost(share, line, moved) == is_its_cost(share, line, budget)
+    every outlay: Outlay {
+      is_its_cost(outlay, line, moved) == is_its_cost(outlay, line, budget)
     }
   }
 
-  claim if shares_of(line, budget) returns before {
-    if shares_of(line, moved) returns after { after == before }
+  claim if outlays_of(line, budget) returns before {
+    if outlays_of(line, moved) returns after { after == before }
   }
 
   prove identical(line.timing.span(moved.calendar()), line.timing.span(budget.calendar()))
@@ -332,25 +333,25 @@ pub proof fn a_sum_for_a_year_is_charged_in_full(line: Line, portion: Portion, b
   }
 
   claim obstacle_to(line, budget) != some(:no_months)
-  claim if shares_of(line, budget) returns shares {
-    every share in shares {
-      0 <= share.month - budget.project.start < budget.project.months
+  claim if outlays_of(line, budget) returns outlays {
+    every outlay in outlays {
+      0 <= outlay.month - budget.project.start < budget.project.months
     }
   }
 
-  claim if shares_of(line, budget) returns shares {
+  claim if outlays_of(line, budget) returns outlays {
     line.price is some(price)
-      and shares.sum(share => share.amount) == exact_cost.rounded_to(
+      and outlays.sum(outlay => outlay.amount) == exact_cost.rounded_to(
         budget.precision,
         exact_cost.nearest(price.units * line.quantity.top, line.quantity.bottom),
         50,
       )
   }
 
-  if shares_of(line, budget) returns shares {
+  if outlays_of(line, budget) returns outlays {
     if line.price is some(price) and budget.category_position(line) is some(position) {
       exact_cost.no_cent_is_lost(
-        shares,
+        outlays,
         cost_of(line, price, budget),
         line.timing.span(budget.calendar()),
         raises_for(budget.categories[position], budget),
@@ -377,8 +378,8 @@ pub proof fn earlier_raises_change_no_cost(
   }
 
   claim obstacle_to(line, other) == obstacle_to(line, budget)
-  claim if shares_of(line, budget) returns shares {
-    if shares_of(line, other) returns others { others == shares }
+  claim if outlays_of(line, budget) returns outlays {
+    if outlays_of(line, other) returns others { others == outlays }
   }
 
   if line.price is some(price) {

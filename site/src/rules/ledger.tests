@@ -5,7 +5,7 @@ import ./samples { Offset, Sketch, budget_of, equipment, line, staff, subawards 
 // The direct cost, the eligible part and the overhead, in cents.
 fn totals(charges: [Charge]) -> (Int, Int, Int) {
   (
-    charges.sum(charge => charge.entry.share.direct()),
+    charges.sum(charge => charge.entry.outlay.direct()),
     charges.sum(charge => charge.eligible),
     charges.sum(charge => charge.overhead),
   )
@@ -117,17 +117,17 @@ test "each month of each line matches the model to the cent, and is near its unr
   budget = sketch.budget()
   charges = recut(budget)
   for position, item in budget.lines {
-    own = charges.filter(charge => charge.entry.line == position).map(charge => charge.entry.share)
-    expect own.map(share => model.Paid {
-      month: share.month,
-      amount: share.amount,
-      benefits: share.benefits,
-      above_cap: share.above_cap,
-      person_months: share.person_months,
+    own = charges.filter(charge => charge.entry.line == position).map(charge => charge.entry.outlay)
+    expect own.map(outlay => model.Paid {
+      month: outlay.month,
+      amount: outlay.amount,
+      benefits: outlay.benefits,
+      above_cap: outlay.above_cap,
+      person_months: outlay.person_months,
     }) == model.costs_of(item, budget)
 
     for at in budget.project.start..budget.project.span().to {
-      charged = own.filter(share => share.month == at).sum(share => share.direct())
+      charged = own.filter(outlay => outlay.month == at).sum(outlay => outlay.direct())
       (exact, slack) = unrounded(item, budget, at)
       expect (F64(charged) - exact).abs() <= slack
     }
@@ -146,8 +146,8 @@ test "every cent of a line is either charged or reported as left out" (sketch: S
       0
     }
 
-    shares = shares_of(item, budget) catch _ { [] }
-    expect charged + left_out == shares.sum(share => share.direct())
+    outlays = outlays_of(item, budget) catch _ { [] }
+    expect charged + left_out == outlays.sum(outlay => outlay.direct())
   }
 }
 
@@ -183,7 +183,7 @@ test "a yearly raise still comes after the last month that pay can be quoted as 
     pay_quoted_as_of: month(2099, 12),
   }
 
-  expect recut(budget.starting(month(2099, 12))).map(charge => charge.entry.share.amount)
+  expect recut(budget.starting(month(2099, 12))).map(charge => charge.entry.outlay.amount)
     == [100_000, 110_000]
 }
 
@@ -198,6 +198,6 @@ test "no figure that's charged depends on how far a salary is above the cap" (sk
   }
 
   (was, now) = (recut(budget), recut(richer))
-  expect now.map(charge => (charge.entry.share.direct(), charge.overhead))
-    == was.map(charge => (charge.entry.share.direct(), charge.overhead))
+  expect now.map(charge => (charge.entry.outlay.direct(), charge.overhead))
+    == was.map(charge => (charge.entry.outlay.direct(), charge.overhead))
 }

@@ -9,8 +9,8 @@ pub type Percent = TwoPlaces where 0 <= it <= 200, "Enter a percentage from 0 to
 
 pub const max_cents = 100_000_000_000
 
-// A Percent's units are hundredths of a percent, so this many of them make the whole.
-pub const whole = 10_000
+// A Percent's units are hundredths of a percent, so it takes this many to make 100%.
+pub const hundred_percent = 10_000
 
 // What costs are worked out to. They're counted in cents either way, and go up in steps of so many.
 pub table Precision | step: Int {
@@ -30,12 +30,12 @@ pub fn rounded(top: Int, bottom: Int) -> Int {
 pub fn percent_of(cents: Int, rate: Percent, precision: Precision) -> Int {
   require cents >= 0
 
-  rounded(cents * rate.units, whole * precision.step) * precision.step
+  rounded(cents * rate.units, hundred_percent * precision.step) * precision.step
 }
 
 // Divides each of `tops` by `bottom`, and carries what's left of a cent on to the next. Rounding
 // each by itself would make twelve months of a $52,000 salary come to $51,999.96.
-pub fn shares(tops: [i128], bottom: Int) -> List<Int> {
+pub fn divided(tops: [i128], bottom: Int) -> List<Int> {
   proved require bottom > 0 and every top in tops { top >= 0 }
   claim result.size == tops.size
   claim result.sum() == (tops.sum() + bottom / 2) / bottom
@@ -118,8 +118,8 @@ pub fn Precision.signed_text(self, cents: Int) -> Text {
 
 pub fn percent_text(rate: Percent) -> Text { "{rate.text().without_trailing_zeros()}%" }
 
-expect shares([100, 100, 100], 3) == [33, 34, 33]
-expect shares(List.filled(12, i128(5_200_000)), 12).sum() == 5_200_000
+expect divided([100, 100, 100], 3) == [33, 34, 33]
+expect divided(List.filled(12, i128(5_200_000)), 12).sum() == 5_200_000
 expect Precision.dollars.carried([250, 250, 0, 249], 50) == [300, 200, 0, 200]
 expect Precision.dollars.carried([199, 1], 0) == [100, 100]
 expect percent_of(1_001, 50, :cents) == 501 and percent_of(10_100, 50, :dollars) == 5_100

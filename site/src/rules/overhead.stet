@@ -1,26 +1,26 @@
 // The last stage, which works out how much of each cost is eligible, and charges overhead on that.
 import ./budget { Budget, Treatment }
-import ./costing { Share }
+import ./costing { Outlay }
 import ./exact_cost { percentage, rounded_to, step_of }
 import ./money
 import ./timing { Project }
 
 // One month of one line, inside the project. `line` and `category` are positions in the budget.
-pub data Entry { line: Size, category: Size, payee: Text, share: Share }
+pub data Entry { line: Size, category: Size, payee: Text, outlay: Outlay }
 
 pub data Charge { entry: Entry, eligible: Int, overhead: Int }
 
 pub spec fn belongs_to(entry: Entry, budget: Budget) -> Bool {
   entry.category < budget.categories.size
-    and budget.project.start <= entry.share.month < budget.project.start + budget.project.months
-    and entry.share.amount >= 0
-    and entry.share.benefits >= 0
+    and budget.project.start <= entry.outlay.month < budget.project.start + budget.project.months
+    and entry.outlay.amount >= 0
+    and entry.outlay.benefits >= 0
 }
 
 // Overhead is the rate on the eligible part alone, to within the cent or the dollar that rounding
 // carries over. So where nothing is eligible, there's none at all.
 pub spec fn is_rightly_charged(charge: Charge, budget: Budget) -> Bool {
-  direct = charge.entry.share.amount + charge.entry.share.benefits
+  direct = charge.entry.outlay.amount + charge.entry.outlay.benefits
   exact = charge.eligible * budget.overhead_rate.units
   slack = 10_000 * step_of(budget.precision)
   exact - slack < charge.overhead * 10_000 < exact + slack
@@ -34,7 +34,7 @@ pub spec fn is_rightly_charged(charge: Charge, budget: Budget) -> Bool {
 // If the costs have no cents, then in whole dollars nor does what's eligible, or the overhead.
 pub spec fn stays_whole(charges: [Charge], budget: Budget) -> Bool {
   if budget.precision == :dollars and every charge in charges {
-    charge.entry.share.amount % 100 == 0 and charge.entry.share.benefits % 100 == 0
+    charge.entry.outlay.amount % 100 == 0 and charge.entry.outlay.benefits % 100 == 0
   } {
     every charge in charges { charge.eligible % 100 == 0 and charge.overhead % 100 == 0 }
   }
@@ -45,7 +45,7 @@ pub spec fn paid_to(charges: [Charge], category: Int, payee: Text) -> [Charge] {
 }
 
 pub spec fn direct_sum(charges: [Charge]) -> Int {
-  charges.sum(charge => charge.entry.share.amount + charge.entry.share.benefits)
+  charges.sum(charge => charge.entry.outlay.amount + charge.entry.outlay.benefits)
 }
 
 pub spec fn eligible_sum(charges: [Charge]) -> Int { charges.sum(charge => charge.eligible) }
@@ -66,7 +66,7 @@ pub spec fn keeps_caps(charges: [Charge], budget: Budget) -> Bool {
 }
 
 pub spec fn in_year(charges: [Charge], project: Project, year: Int) -> [Charge] {
-  charges.filter(charge => (charge.entry.share.month - project.start) / 12 == year)
+  charges.filter(charge => (charge.entry.outlay.month - project.start) / 12 == year)
 }
 
 // A funder checks each project year's overhead with a calculator, so that's where it's rounded.
@@ -86,7 +86,7 @@ pub spec fn keeps_both_rules(charges: [Charge], budget: Budget) -> Bool {
 }
 
 pub spec fn until(charges: [Charge], last_month: Int) -> [Charge] {
-  charges.filter(charge => charge.entry.share.month <= last_month)
+  charges.filter(charge => charge.entry.outlay.month <= last_month)
 }
 
 // Both rules hold at the end of every month, and not just of the project. So a cap is used up in
@@ -99,7 +99,7 @@ pub spec fn holds_at_each_months_end(charges: [Charge], budget: Budget) -> Bool 
 pub spec fn are_in_date_order(entries: [Entry]) -> Bool {
   opaque
   every later in 0..entries.size {
-    every earlier in 0..later { entries[earlier].share.month <= entries[later].share.month }
+    every earlier in 0..later { entries[earlier].outlay.month <= entries[later].outlay.month }
   }
 }
 
@@ -116,12 +116,12 @@ pub fn add_overhead(entries: [Entry], budget: Budget) -> List<Charge> {
   step = budget.precision.step
   var charges = List<Charge>()
   var spent = Map<(Size, Text), Int>()
-  var carries = List.filled(timing.max_months / 12, money.whole * step / 2)
+  var carries = List.filled(timing.max_months / 12, money.hundred_percent * step / 2)
   for entry in entries {
     invariant every charge in charges { is_rightly_charged(charge, budget) }
     invariant stays_whole(charges, budget)
     invariant if budget.precision == :dollars and every charge in charges {
-      charge.entry.share.amount % 100 == 0 and charge.entry.share.benefits % 100 == 0
+      charge.entry.outlay.amount % 100 == 0 and charge.entry.outlay.benefits % 100 == 0
     } {
       every _, total in spent { total % 100 == 0 }
     }
@@ -140,14 +140,14 @@ pub fn add_overhead(entries: [Entry], budget: Budget) -> List<Charge> {
     spec before = charges
     account = (entry.category, entry.payee)
     spent_before = spent.get(account) else 0
-    direct = entry.share.direct()
+    direct = entry.outlay.direct()
     spent[account] = spent_before + direct
     eligible = eligible_part(direct, spent_before, budget.categories[entry.category].overhead, step)
 
-    year = (entry.share.month - budget.project.start) / 12
+    year = (entry.outlay.month - budget.project.start) / 12
     due = eligible * budget.overhead_rate.units + carries[year]
-    carries[year] = due % (money.whole * step)
-    overhead = due / (money.whole * step) * step
+    carries[year] = due % (money.hundred_percent * step)
+    overhead = due / (money.hundred_percent * step) * step
     prove overhead * 10_000 + carries[year] == due and overhead % step == 0 by {
       cases budget.precision
     }
@@ -219,7 +219,7 @@ proof fn early_charges_come_first(charges: [Charge], month: Int) {
   require are_in_date_order(charges.map(charge => charge.entry))
   claim identical(until(charges, month), charges[..until(charges, month).size])
 
-  if charges.last() is some(last) and last.entry.share.month > month {
+  if charges.last() is some(last) and last.entry.outlay.month > month {
     early_charges_come_first(charges[..charges.size - 1], month)
   }
 }

@@ -1,13 +1,13 @@
 // What must never happen to a salary or to someone's effort. It's only for claims.
 import ./budget { Budget, Line }
-import ./costing { Cost, Raise, Share }
+import ./costing { Cost, Outlay }
 import ./exact_cost {
-  cost_of_first, counted, effort_of_first, is_spread, months_in, nearest, parts_to_a_month,
-  parts_worked, prices_over, season_of,
+  cost_of_first, counted, months_in, nearest, parts_to_a_month, parts_worked, prices_over,
+  season_of,
 }
 import ./fitting
-import ./ledger { cost_of, raises_for, shares_of }
-import ./money { Dollars, Percent }
+import ./ledger { cost_of, raises_for, outlays_of }
+import ./money { Dollars }
 import ./months { Span }
 import ./seasons { Effort, Season }
 
@@ -24,24 +24,24 @@ pub proof fn nothing_is_charged_above_the_cap(
 
   spec span = line.timing.span(budget.calendar())
   spec work = line.workload(budget.calendar())
-  claim if shares_of(line, budget) returns shares {
-    if 0 <= count <= shares.size and budget.category_position(line) is some(position) {
-      paid = shares[..count].sum(share => share.amount)
+  claim if outlays_of(line, budget) returns outlays {
+    if 0 <= count <= outlays.size and budget.category_position(line) is some(position) {
+      paid = outlays[..count].sum(outlay => outlay.amount)
       worked = months_in(work.season, span.from, count) * line.quantity.top * work.top
       paid <= nearest(cap.units * worked, 12 * line.quantity.bottom * work.bottom)
-        and shares[..count].sum(share => share.benefits)
+        and outlays[..count].sum(outlay => outlay.benefits)
           == exact_cost.percentage(paid, budget.categories[position].benefits, budget.precision)
     }
   }
 
-  if shares_of(line, budget) returns shares {
-    if 0 <= count <= shares.size
+  if outlays_of(line, budget) returns outlays {
+    if 0 <= count <= outlays.size
         and line.price is some(price)
         and budget.category_position(line) is some(position) {
       spec category = budget.categories[position]
       spec cost = cost_of(line, price, budget)
-      exact_cost.shares_add_up(
-        shares,
+      exact_cost.outlays_add_up(
+        outlays,
         count,
         cost,
         span,
@@ -56,18 +56,18 @@ pub proof fn nothing_is_charged_above_the_cap(
 
 // Summer effort is only paid from June to August, and academic effort or a share of a nine-month
 // salary never is. That's so for every budget, and so wherever its start is moved.
-pub proof fn effort_is_only_paid_in_season(share: Share, line: Line, budget: Budget) {
-  require ledger.is_its_cost(share, line, budget) and line.basis is :yearly | :monthly
-  require line.timing.span(budget.calendar()).has(share.month)
+pub proof fn effort_is_only_paid_in_season(outlay: Outlay, line: Line, budget: Budget) {
+  require ledger.is_its_cost(outlay, line, budget) and line.basis is :yearly | :monthly
+  require line.timing.span(budget.calendar()).has(outlay.month)
 
-  spec is_summer = 6 <= share.month.floor_mod(12) + 1 <= 8
+  spec is_summer = 6 <= outlay.month.floor_mod(12) + 1 <= 8
   spec is_out_of_season = match line.effort {
     some(effort) => if is_summer { effort.season == :academic } else { effort.season == :summer }
     none => is_summer and line.appointment == :nine_months
   }
 
   claim if is_out_of_season {
-    share.amount == 0 and share.benefits == 0 and share.person_months == 0
+    outlay.amount == 0 and outlay.benefits == 0 and outlay.person_months == 0
   }
 }
 
@@ -84,18 +84,18 @@ pub proof fn no_effort_is_lost(line: Line, effort: Effort, budget: Budget) {
     0
   }
 
-  claim if shares_of(line, budget) returns shares {
-    shares.sum(share => share.person_months) + unfit
+  claim if outlays_of(line, budget) returns outlays {
+    outlays.sum(outlay => outlay.person_months) + unfit
       == nearest(100 * line.quantity.top * asked.0, line.quantity.bottom * asked.1)
   }
 
-  if shares_of(line, budget) returns shares {
+  if outlays_of(line, budget) returns outlays {
     if line.price is some(price) and budget.category_position(line) is some(position) {
       spec category = budget.categories[position]
       spec cost = cost_of(line, price, budget)
-      exact_cost.shares_add_up(
-        shares,
-        shares.size,
+      exact_cost.outlays_add_up(
+        outlays,
+        outlays.size,
         cost,
         span,
         raises_for(category, budget),
@@ -106,7 +106,7 @@ pub proof fn no_effort_is_lost(line: Line, effort: Effort, budget: Budget) {
       spec wanted = effort.months.top * if span.size() < 12 { max(room, 1) } else { room }
       exact_cost.a_half_rounds_up(wanted * line.quantity.top * 100, bottom)
       exact_cost.a_half_rounds_up(parts_worked(cost, span) * room * line.quantity.top * 100, bottom)
-      prove shares.sum(share => share.person_months) + unfit
+      prove outlays.sum(outlay => outlay.person_months) + unfit
         == nearest(wanted * line.quantity.top * 100, bottom)
       exact_cost.a_common_factor_cancels(
         100 * line.quantity.top * effort.months.top,

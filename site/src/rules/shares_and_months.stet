@@ -5,9 +5,9 @@ import ./costing { Cost, Raise }
 import ./dollar_rules
 import ./exact_cost {
   cost_of_first, counted, effort_of_first, is_in, months_in, nearest, paid_for_first,
-  parts_to_a_month, parts_worked, passes_cap, prices_over, season_of, lift_of, raised_by,
+  parts_to_a_month, parts_worked, passes_cap, prices_over, season_of, raised_by,
 }
-import ./ledger { cost_of, raises_for, shares_of }
+import ./ledger { cost_of, raises_for, outlays_of }
 import ./months { Span }
 import ./quantity { Quantity }
 import ./seasons { Appointment, Effort, Season }
@@ -69,16 +69,16 @@ pub proof fn choosing_a_season_changes_no_cost(line: Line, chosen: Season, budge
   require chosen == :calendar or (chosen == :academic and line.appointment == :nine_months)
 
   spec span = line.timing.span(budget.calendar())
-  claim if shares_of(line, budget) returns before {
+  claim if outlays_of(line, budget) returns before {
     as_months(line.quantity, chosen, line.appointment, span) is some((people, effort))
-      and shares_of(Line { ..line, quantity: people, effort }, budget) returns after
+      and outlays_of(Line { ..line, quantity: people, effort }, budget) returns after
       and after.size == before.size
-      and every at, share in before {
-        after[at].amount == share.amount and after[at].person_months == share.person_months
+      and every at, outlay in before {
+        after[at].amount == outlay.amount and after[at].person_months == outlay.person_months
       }
   }
 
-  if shares_of(line, budget) returns _ {
+  if outlays_of(line, budget) returns _ {
     if as_months(line.quantity, chosen, line.appointment, span) is some((people, effort))
         and line.price is some(price)
         and budget.category_position(line) is some(position) {

@@ -45,5 +45,5 @@ test "months that fit in a line of under a year are as many person-months as a s
 }
 
 fn person_months(line: Line, budget: Budget) -> Int? {
-  shares_of(line, budget).sum(share => share.person_months) catch _ { return none }
+  outlays_of(line, budget).sum(outlay => outlay.person_months) catch _ { return none }
 }

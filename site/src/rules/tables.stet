@@ -34,41 +34,41 @@ pub fn Heading.unit(self) -> Unit {
 }
 
 pub fn Heading.part_of(self, charge: Charge) -> Int {
-  share = charge.entry.share
+  outlay = charge.entry.outlay
   match self {
-    :line(position) => if charge.entry.line == position { share.amount } else { 0 }
-    :category(position) => if charge.entry.category == position { share.amount } else { 0 }
-    :benefits => share.benefits
-    :direct => share.direct()
+    :line(position) => if charge.entry.line == position { outlay.amount } else { 0 }
+    :category(position) => if charge.entry.category == position { outlay.amount } else { 0 }
+    :benefits => outlay.benefits
+    :direct => outlay.direct()
     :eligible => charge.eligible
     :overhead => charge.overhead
-    :total => share.direct() + charge.overhead
-    :above_cap => share.above_cap
-    :months_of(position) => if charge.entry.line == position { share.person_months } else { 0 }
-    :person_months => share.person_months
+    :total => outlay.direct() + charge.overhead
+    :above_cap => outlay.above_cap
+    :months_of(position) => if charge.entry.line == position { outlay.person_months } else { 0 }
+    :person_months => outlay.person_months
   }
 }
 
 pub spec fn exact_part(heading: Heading, charge: Charge) -> Int {
-  share = charge.entry.share
+  outlay = charge.entry.outlay
   match heading {
-    :line(position) => if charge.entry.line == position { share.amount } else { 0 }
-    :category(position) => if charge.entry.category == position { share.amount } else { 0 }
-    :benefits => share.benefits
-    :direct => share.amount + share.benefits
+    :line(position) => if charge.entry.line == position { outlay.amount } else { 0 }
+    :category(position) => if charge.entry.category == position { outlay.amount } else { 0 }
+    :benefits => outlay.benefits
+    :direct => outlay.amount + outlay.benefits
     :eligible => charge.eligible
     :overhead => charge.overhead
-    :total => share.amount + share.benefits + charge.overhead
-    :above_cap => share.above_cap
-    :months_of(position) => if charge.entry.line == position { share.person_months } else { 0 }
-    :person_months => share.person_months
+    :total => outlay.amount + outlay.benefits + charge.overhead
+    :above_cap => outlay.above_cap
+    :months_of(position) => if charge.entry.line == position { outlay.person_months } else { 0 }
+    :person_months => outlay.person_months
   }
 }
 
 // What should stand in a row, in the column for these months.
 pub spec fn figure(charges: [Charge], heading: Heading, span: Span) -> Int {
   charges.sum(charge => {
-    if span.from <= charge.entry.share.month < span.to { exact_part(heading, charge) } else { 0 }
+    if span.from <= charge.entry.outlay.month < span.to { exact_part(heading, charge) } else { 0 }
   })
 }
 
@@ -216,7 +216,7 @@ fn row_of(charges: [Charge], heading: Heading, budget: Budget, cut: Cut) -> Row 
 
     // Most rows are for one line, and have no part of most charges.
     part = heading.part_of(charge)
-    if part != 0 { cells[(charge.entry.share.month - origin) / 12] += part }
+    if part != 0 { cells[(charge.entry.outlay.month - origin) / 12] += part }
   }
 
   Row { heading, total: cells.sum(), cells }

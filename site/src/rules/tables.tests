@@ -89,15 +89,15 @@ test "in whole dollars, a line's raises and its pay above the cap move by under 
   set_time_limit(120s)
   budget = sketch.budget()
   for item in budget.lines {
-    exact = ledger.shares_of(item, Budget { ..budget, precision: :cents }) catch _ { continue }
-    whole = ledger.shares_of(item, Budget { ..budget, precision: :dollars })
+    exact = ledger.outlays_of(item, Budget { ..budget, precision: :cents }) catch _ { continue }
+    whole = ledger.outlays_of(item, Budget { ..budget, precision: :dollars })
 
     // If no two running differences are a dollar apart, then no run of months is a dollar out.
     var above: List<Int> = [0], raises: List<Int> = [0]
-    for at, share in whole {
-      above.push(above[at] + share.above_cap - exact[at].above_cap)
+    for at, outlay in whole {
+      above.push(above[at] + outlay.above_cap - exact[at].above_cap)
       raises.push(
-        raises[at] + share.amount - share.unraised - exact[at].amount + exact[at].unraised
+        raises[at] + outlay.amount - outlay.unraised - exact[at].amount + exact[at].unraised
       )
     }
 

@@ -21,7 +21,7 @@ pub fn show(screen: Screen) { @current = screen }
 
 pub view Screens() {
   live waiting = desk.budget.lines.count(line => not line.is_confirmed)
-  live cut_short = desk.budget.lines.count(
+  live left_out = desk.budget.lines.count(
     line => line.is_confirmed
       and (ledger.omission(line, desk.budget) is not none
         or fitting.misfit(line, desk.budget.calendar()) is not none)
@@ -42,8 +42,8 @@ pub view Screens() {
           "{@waiting}"<span class="badge-words">" to confirm"</span>
         </span>
       }
-      if screen == :budget and @cut_short > 0 {
-        <span class="badge danger">"{@cut_short}"<span class="badge-words">" left out"</span></span>
+      if screen == :budget and @left_out > 0 {
+        <span class="badge danger">"{@left_out}"<span class="badge-words">" left out"</span></span>
       }
     }
   </tabs.Tabs>

@@ -1,6 +1,6 @@
 // Says in words where a figure comes from.
 import ../rules/budget { Budget, Category, Line }
-import ../rules/costing { Share }
+import ../rules/costing { Outlay }
 import ../rules/money { Precision }
 import ../rules/months { Span }
 import ../rules/overhead { Charge }
@@ -20,7 +20,7 @@ pub data Explanation {
 }
 
 pub fn explain(heading: Heading, span: Span, all_charges: [Charge], budget: Budget) -> Explanation {
-  charges = all_charges.filter(charge => span.has(charge.entry.share.month))
+  charges = all_charges.filter(charge => span.has(charge.entry.outlay.month))
   amount = sum(charges, heading)
   Explanation {
     title: labels.heading_text(heading, budget),
@@ -111,7 +111,7 @@ fn parts(heading: Heading, charges: [Charge], budget: Budget) -> List<Part> {
     :benefits =>
       each_category(charges, budget, (category, own) => [benefits_part(category, own, budget)])
     :direct => each_category(charges, budget, (category, own) => [
-      Part { label: category.name, amount: own.sum(charge => charge.entry.share.amount) },
+      Part { label: category.name, amount: own.sum(charge => charge.entry.outlay.amount) },
     ]) + [Part { label: "Benefits", amount: sum(charges, :benefits) }]
     :eligible => [Part { label: "Direct costs", amount: sum(charges, :direct) }]
       + each_category(charges, budget, (category, own) => deductions(category, own, budget))
@@ -127,11 +127,11 @@ fn parts(heading: Heading, charges: [Charge], budget: Budget) -> List<Part> {
       amount: sum(charges, row),
       notes: [summary(row, charges, budget)],
     })
-    :above_cap => lines_in(charges.filter(charge => charge.entry.share.above_cap != 0))
+    :above_cap => lines_in(charges.filter(charge => charge.entry.outlay.above_cap != 0))
       .map(line => above_cap_part(line, charges, budget))
     :months_of(at) => [months_part(at, charges, budget)]
     :person_months => {
-      worked = charges.filter(charge => charge.entry.share.person_months > 0)
+      worked = charges.filter(charge => charge.entry.outlay.person_months > 0)
       lines_in(worked).map(line => months_part(line, charges, budget))
     }
   }
@@ -155,7 +155,7 @@ fn each_category(
 }
 
 fn benefits_part(category: Category, charges: [Charge], budget: Budget) -> Part {
-  pay = charges.sum(charge => charge.entry.share.amount)
+  pay = charges.sum(charge => charge.entry.outlay.amount)
   amount = sum(charges, :benefits)
   Part {
     label: category.name,
@@ -207,7 +207,7 @@ fn line_part(position: Size, all_charges: [Charge], budget: Budget) -> Part {
   if line.effort_in_force() is some(effort) { notes.push(effort_sentence(effort, line, budget)) }
   for run in runs_of(line, charges, budget) { notes.push(run_text(line, run, budget)) }
 
-  raises = charges.sum(charge => charge.entry.share.amount - charge.entry.share.unraised)
+  raises = charges.sum(charge => charge.entry.outlay.amount - charge.entry.outlay.unraised)
   if raises > 0 {
     quoted = money.short_text(line.price?.units else panic("a charged line has a price"))
     notes.push(
@@ -226,39 +226,39 @@ fn line_part(position: Size, all_charges: [Charge], budget: Budget) -> Part {
 }
 
 // The months in which a line is paid, grouped by their price.
-fn runs_of(line: Line, charges: [Charge], budget: Budget) -> List<List<Share>> {
+fn runs_of(line: Line, charges: [Charge], budget: Budget) -> List<List<Outlay>> {
   season = line.workload(budget.calendar()).season
   first = line.timing.span(budget.calendar()).from
   charges
-    .map(charge => charge.entry.share)
-    .filter(share => if line.basis == :repeated {
-      (share.month - first) % 12 == 0
+    .map(charge => charge.entry.outlay)
+    .filter(outlay => if line.basis == :repeated {
+      (outlay.month - first) % 12 == 0
     } else {
-      season.has(share.month)
+      season.has(outlay.month)
     })
-    .group_by(share => share.price)
+    .group_by(outlay => outlay.price)
     .values()
 }
 
-fn span_of(shares: [Share]) -> Span {
-  Span { from: shares[0].month, to: shares[shares.size - 1].month + 1 }
+fn span_of(outlays: [Outlay]) -> Span {
+  Span { from: outlays[0].month, to: outlays[outlays.size - 1].month + 1 }
 }
 
 // Some months of a line that are all at one price.
-fn run_text(line: Line, shares: [Share], budget: Budget) -> Text {
-  price = labels.price_text(line.quantity, shares[0].price)
+fn run_text(line: Line, outlays: [Outlay], budget: Budget) -> Text {
+  price = labels.price_text(line.quantity, outlays[0].price)
   line_months = line.timing.span(budget.calendar()).size()
   working = match line.basis {
-    :yearly | :monthly if cap_on(shares[0].price, line, budget) is some(cap) => "{months_worked_text(shares.size, line, budget)} at the cap's {cap} a month, in place of {months_pay_text(shares[0].price, line)}"
+    :yearly | :monthly if cap_on(outlays[0].price, line, budget) is some(cap) => "{months_worked_text(outlays.size, line, budget)} at the cap's {cap} a month, in place of {months_pay_text(outlays[0].price, line)}"
     :yearly | :monthly if line.effort is not none or line.appointment == :nine_months =>
-      months_of_pay_text(shares.size, shares[0].price, line, budget)
-    :yearly | :monthly => "{shares.size.with_noun("month")} at {price} {line.basis.label}"
-    :repeated => "{shares.size.with_noun("yearly payment")} of {price}"
-    :total if shares.size == line_months => "{price} in total"
-    :total => "{shares.size} of the {line_months} months that share {price}"
+      months_of_pay_text(outlays.size, outlays[0].price, line, budget)
+    :yearly | :monthly => "{outlays.size.with_noun("month")} at {price} {line.basis.label}"
+    :repeated => "{outlays.size.with_noun("yearly payment")} of {price}"
+    :total if outlays.size == line_months => "{price} in total"
+    :total => "{outlays.size} of the {line_months} months that share {price}"
   }
 
-  "{span_of(shares).text()}: {budget.precision.cost_text(shares.sum(share => share.amount))}, for {working}."
+  "{span_of(outlays).text()}: {budget.precision.cost_text(outlays.sum(outlay => outlay.amount))}, for {working}."
 }
 
 fn effort_sentence(effort: Effort, line: Line, budget: Budget) -> Text {
@@ -301,7 +301,7 @@ fn above_cap_part(position: Size, all_charges: [Charge], budget: Budget) -> Part
   var notes = List<Text>()
   for run in runs_of(line, charges, budget) {
     cap = cap_on(run[0].price, line, budget) else continue
-    above = budget.precision.cost_text(run.sum(share => share.above_cap))
+    above = budget.precision.cost_text(run.sum(outlay => outlay.above_cap))
     pay = months_of_pay_text(run.size, run[0].price, line, budget)
     notes.push("{span_of(run).text()}: {above}, for {pay}, less the cap's {cap} a month.")
   }
@@ -320,7 +320,7 @@ fn months_part(position: Size, charges: [Charge], budget: Budget) -> Part {
   line = budget.lines[position]
   work = line.workload(budget.calendar())
   count = charges.count(
-    charge => charge.entry.line == position and work.season.has(charge.entry.share.month)
+    charge => charge.entry.line == position and work.season.has(charge.entry.outlay.month)
   )
   each = labels.exact_text(line.quantity.top * work.top, line.quantity.bottom * work.bottom)
   var notes = List<Text>()

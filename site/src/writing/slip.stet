@@ -116,7 +116,7 @@ fn sum(charges: [Charge], heading: Heading) -> Int {
 
 fn direct_by_line(charges: [Charge], budget: Budget) -> List<Int> {
   var totals = List.filled(budget.lines.size, 0)
-  for charge in charges { totals[charge.entry.line] += charge.entry.share.direct() }
+  for charge in charges { totals[charge.entry.line] += charge.entry.outlay.direct() }
   totals
 }
 
