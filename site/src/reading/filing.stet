@@ -1,6 +1,52 @@
-// Finds the funder's category for a line, and the usual pay for a role that it names.
-import ../rules/budget { Category, UsualPay }
+// Finds the funder's category for a line, when it's pasted and when the categories change. It also
+// finds the usual pay for a role that a line names.
+import ../rules/budget { Budget, Category, Line, UsualPay }
 import ./words { Words }
+
+// Puts a line in the likeliest category that fits, and names the next as a guess.
+pub fn file(edit line: Line, fitting: [Size], categories: [Category]) {
+  line.category_id = categories[fitting.first() else return].id
+  if fitting.get(1) is some(other) { line.doubts.push(second_choice_doubt(categories[other])) }
+}
+
+// Looks again for a category for each line that has none, once the categories have changed.
+pub fn refile(edit budget: Budget) {
+  for edit line in budget.lines {
+    if line.category_id is not none { continue }
+    line.doubts.retain(doubt => not is_second_choice(doubt))
+    file(edit line, fitting_by_words(line, budget.categories), budget.categories)
+  }
+}
+
+// The position of the category that a line's words give it.
+pub fn category_by_words(line: Line, categories: [Category]) -> Size? {
+  fitting_by_words(line, categories).first()
+}
+
+// A line's guesses, with any about a second category made again among new ones.
+pub fn doubts_among(line: Line, categories: [Category]) -> List<Text> {
+  other = fitting_by_words(line, categories)
+    .first_where(position => line.category_id != categories[position].id)
+  line.doubts.filter_map(doubt => if is_second_choice(doubt) {
+    other.map(position => second_choice_doubt(categories[position]))
+  } else {
+    some(doubt)
+  })
+}
+
+// Saved budgets hold their guesses as sentences, so this one can only be known by how it opens.
+// Reword it, and the ones that offices have saved will no longer be found.
+const second_choice_opening = "This could also go under"
+
+fn second_choice_doubt(category: Category) -> Text { "{second_choice_opening} {category.name}." }
+
+fn is_second_choice(doubt: Str) -> Bool { doubt.starts_with(second_choice_opening) }
+
+// A line that was entered by hand has only its name to go by.
+fn fitting_by_words(line: Line, categories: [Category]) -> List<Size> {
+  text: Text = if line.quote.is_empty() { line.name } else { line.words() }
+  fitting_categories(text, categories)
+}
 
 // Where a keyword stands in a line, and which category or role it's for.
 data Hit { index: Size, from: Int, to: Int }

@@ -149,7 +149,7 @@ pub fn read_line(text: Str, budget: Budget) -> Line {
   is_pay = is_for_people(fitting, budget.categories)
   var (words, found) = read_words(text, budget, usual is not none, is_pay)
   var line = Line { id: 0, name: "", price: found.price?.amount, doubts: found.schedule.doubts }
-  file(edit line, fitting, budget.categories)
+  filing.file(edit line, fitting, budget.categories)
   if found.is_pay and line.price is none and usual is some(pay) { take_usual_pay(edit line, pay) }
   settle_basis(edit line, found, budget.calendar())
   settle_quantity(edit line, edit words, found)
@@ -179,45 +179,6 @@ pub fn other_reading(line: Line, budget: Budget) -> Line? {
     and today.effort == line.effort
     and today.timing.pinned(budget.calendar()) == line.timing.pinned(budget.calendar())
   if is_same { none } else { today }
-}
-
-// Looks again for a category for each line that has none, once the categories have changed.
-pub fn refile(edit budget: Budget) {
-  for edit line in budget.lines {
-    if line.category_id is not none { continue }
-    line.doubts.retain(doubt => not doubt.starts_with(second_choice))
-    fitting = filing.fitting_categories(words_to_file_by(line), budget.categories)
-    file(edit line, fitting, budget.categories)
-  }
-}
-
-fn words_to_file_by(line: Line) -> Text {
-  if line.quote.is_empty() { line.name } else { line.words() }
-}
-
-// The position of the category that a line's words give it.
-pub fn category_by_words(line: Line, categories: [Category]) -> Size? {
-  filing.fitting_categories(words_to_file_by(line), categories).first()
-}
-
-// A line's guesses, with any about a second category made again among new ones.
-pub fn doubts_among(line: Line, categories: [Category]) -> List<Text> {
-  other = filing.fitting_categories(words_to_file_by(line), categories)
-    .first_where(position => line.category_id != categories[position].id)
-  line.doubts.filter_map(doubt => if doubt.starts_with(second_choice) {
-    other.map(position => "{second_choice} {categories[position].name}.")
-  } else {
-    some(doubt)
-  })
-}
-
-const second_choice = "This could also go under"
-
-fn file(edit line: Line, fitting: [Size], categories: [Category]) {
-  line.category_id = categories[fitting.first() else return].id
-  if fitting.get(1) is some(other) {
-    line.doubts.push("{second_choice} {categories[other].name}.")
-  }
 }
 
 // Whether the likeliest category is one for people's pay, or none if no category fits.

@@ -1,6 +1,7 @@
 // The changes that the officer makes to a budget. Each finds its row by id, and does nothing if
 // another tab has removed it.
 import unicode
+import ../reading/filing
 import ../reading/reader
 import ./budget { Budget, Category, Line, UsualPay }
 import ./costing { Raise }
@@ -185,7 +186,7 @@ pub fn add_category(edit budget: Budget) {
 // again. If its words didn't give that category, the officer chose it, and is told that it's gone.
 fn unfile(edit line: Line, categories: [Category]) {
   if categories.find_where(category => line.category_id == category.id) is some(position)
-      and reader.category_by_words(line, categories) != some(position) {
+      and filing.category_by_words(line, categories) != some(position) {
     line.doubts.push(
       "It was under {categories[position].name}, which its words didn't give, so check its category."
     )
@@ -243,7 +244,7 @@ fn carried_over(take line: Line, budget: Budget, categories: [Category]) -> Line
         is some(heir) {
     line.category_id = heir.id
     line.is_confirmed = false
-    line.doubts = reader.doubts_among(line, categories)
+    line.doubts = filing.doubts_among(line, categories)
   } else {
     unfile(edit line, budget.categories)
   }

@@ -54,7 +54,7 @@ test "whatever becomes of the categories, a line keeps its own or says which it 
     else => remove_category(edit budget, Int(seed) % 5 + 1)
   }
 
-  reader.refile(edit budget)
+  filing.refile(edit budget)
   by_words_now = reader.read_lines(text, budget, 1)
   for at, line in budget.lines {
     was = category_name(before.lines[at], before)

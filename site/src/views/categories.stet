@@ -4,7 +4,7 @@ import extra/sortable { Sortable }
 import widgets/menus
 import widgets/toasts
 import ../desk
-import ../reading/reader
+import ../reading/filing
 import ../rules/budget { Budget, Category, Treatment }
 import ../rules/edits
 import ../rules/funders { Funder }
@@ -32,7 +32,7 @@ fn change_categories(change: pure fn(edit Budget)) {
   before = confirmed_count()
   desk.change(it => {
     change(edit it)
-    reader.refile(edit it)
+    filing.refile(edit it)
   })
 
   unconfirmed = before - confirmed_count()
