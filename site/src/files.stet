@@ -1,6 +1,7 @@
 // A budget as text, for the browser's storage and for a file.
 import json { Json }
 import ./reading/reader
+import ./reading/salaries
 import ./rules/budget { Budget, Line }
 import ./rules/seasons { Appointment }
 
@@ -39,13 +40,10 @@ fn with_pay_marked(take budget: Budget, marks: Marks) -> Budget {
   budget
 }
 
-// Hours that were entered by hand have no words to say so, but nobody's salary is under $100 a
-// month.
+// Hours that were entered by hand have no words to say so, but their price gives them away.
 fn was_no_salary(line: Line, budget: Budget) -> Bool {
-  is_tiny = line.price is some(price)
-    and line.basis.is_paid_monthly()
-    and price < if line.basis == :yearly { 1_200 } else { 100 }
-  is_tiny or reader.read_line(line.words(), budget).appointment == :no_salary
+  (line.price is some(price) and salaries.is_too_small(price, line.basis))
+    or reader.read_line(line.words(), budget).appointment == :no_salary
 }
 
 // No two are alike, and there's room for more after them.

@@ -4,7 +4,7 @@ import ../rules/quantity { Quantity }
 import ../rules/seasons { Effort, Season }
 import ./numbers { Found }
 import ./prices { Price }
-import ./salaries
+import ./appointments
 import ./shares { Share }
 import ./words { Words, is_numeral }
 
@@ -50,7 +50,7 @@ pub fn of_each_summer(edit share: Share?, at: Int) -> FoundEffort {
 
 fn find_effort(words: Words) -> FoundEffort? {
   for at in 0..words.size() {
-    if words.at(at + 1) == "-" and salaries.months_at(words, at) is not none { continue }
+    if words.at(at + 1) == "-" and appointments.months_at(words, at) is not none { continue }
     count = months_count_at(words, at) else continue
     unit_at = words.past_hyphen(count.end)
     unit =

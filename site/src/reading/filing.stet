@@ -3,6 +3,36 @@
 import ../rules/budget { Budget, Category, Line, UsualPay }
 import ./words { Words }
 
+// What the rules make of a line's words, before any of them is read as a price or a date.
+pub data Filing {
+  // The positions of the categories that fit, with the likeliest first.
+  fitting: List<Size>,
+  // It's none if no category fits.
+  is_category_for_people: Bool?,
+  usual_pay: UsualPay?,
+}
+
+pub fn filing_of(text: Str, budget: Budget) -> Filing {
+  fitting = fitting_categories(text, budget.categories)
+  Filing {
+    is_category_for_people: fitting.first().map(first => budget.categories[first].is_for_people()),
+    usual_pay: usual_pay(text, budget.pay_scale),
+    fitting,
+  }
+}
+
+// The category decides. Where none fits, it's enough to name a known role, or someone's time.
+pub fn Filing.is_for_people(self, speaks_of_time: Bool) -> Bool {
+  @is_category_for_people else (@usual_pay is not none or speaks_of_time)
+}
+
+// As "postdoc" does, in "$60,000 per postdoc".
+pub fn names_a_person(word: Str, categories: [Category]) -> Bool {
+  word is "person" | "head" | "fte"
+    or (fitting_categories(word, categories).first() is some(first)
+      and categories[first].is_for_people())
+}
+
 // Puts a line in the likeliest category that fits, and names the next as a guess.
 pub fn file(edit line: Line, fitting: [Size], categories: [Category]) {
   line.category_id = categories[fitting.first() else return].id
@@ -53,7 +83,7 @@ data Hit { index: Size, from: Int, to: Int }
 
 // The positions of the categories that fit, with the likeliest first. "Graduate student tuition for
 // the postdoc" is about the last keyword before the first break, so it's tuition.
-pub fn fitting_categories(text: Str, categories: [Category]) -> List<Size> {
+fn fitting_categories(text: Str, categories: [Category]) -> List<Size> {
   words = Words(text)
   var hits = List<Hit>()
   for index, category in categories {
@@ -87,7 +117,7 @@ fn first_break_after(position: Int, words: Words) -> Int {
 }
 
 // The longest role wins, so that a senior technician isn't paid as a technician.
-pub fn usual_pay(text: Str, pay_scale: [UsualPay]) -> UsualPay? {
+fn usual_pay(text: Str, pay_scale: [UsualPay]) -> UsualPay? {
   words = Words(text)
   pay_scale
     .filter(usual => not hits_of(usual.role, 0, words).is_empty())

@@ -1,182 +1,151 @@
-// The words that say how many months a salary is for. They're read before the dates, which would
-// take "nine-month" for a length of time.
+// Decides whether a pasted line is a salary, and gives it its effort and its appointment.
+//
+// `salary_in` is what decides, and the rest of the reader goes by its answer in `Findings.salary`.
+// The line is saved without that answer, since it may yet be moved to another category. It only
+// keeps whether its price could be a salary at all, which `is_a_full_time_rate` tells. From that
+// and its category, `Budget.is_pay` later says whether it has person-months and is capped.
+import ../rules/budget { Budget, Category, Line }
 import ../rules/costing { Basis }
 import ../rules/money { Dollars }
-import ../rules/seasons { Appointment }
-import ./dates
-import ./numbers { Found }
-import ./prices { Price }
-import ./words { Words, is_numeral }
+import ../rules/timing { Calendar }
+import ./filing
+import ./findings { Findings }
+import ./words { Words }
 
-// "12-month contract" could be about the job and not its pay, unless the line has months of effort.
-// A bare "9 month" could be in any case.
-pub type Certainty = sure | sure_beside_effort | unsure
+// It's by the year or by the month. One that fits no category, and isn't called a salary, may only
+// look like one.
+pub data Salary { basis: Basis, is_sure: Bool }
 
-pub data FoundAppointment { value: Appointment, from: Int, to: Int, certainty: Certainty }
-
-const nine = "nine month|9 month|9 mo|academic year"
-const twelve = "twelve month|12 month|12 mo"
-
-const salary = "salary|salaries"
-const pay = "base|pay|stipend|stipends"
-const post = "appointment|appointments|contract|basis"
-
-// Nobody's salary is under $100 a month.
-pub const least_yearly_salary: Dollars = 1_200
-
-// Where the line says "salary", whatever that word was taken for.
-pub fn mention(words: Words) -> Int? {
-  for at in 0..words.size() {
-    if words.spelling(at) is "salary" | "salaries" { return at }
-  }
-
-  none
-}
-
-// It may be said twice, as in "academic-year (9-month) salary", and neither is a length of time.
-// `basis` is what the price is for, once the line is known to be a salary.
-pub fn read_appointment(
-  edit words: Words,
-  is_for_a_person: Bool,
-  basis: Basis?,
-) -> FoundAppointment? {
-  found = try take_appointment(edit words, is_for_a_person, basis)
-  while take_appointment(edit words, is_for_a_person, basis) is some(other) {
-    if other.value != found.value { words.mark(other.from, other.to, :unused) }
-  }
-
-  found
-}
-
-// Unless the line is for a person, it has to say "salary", since a lease has months too.
-fn take_appointment(edit words: Words, is_for_a_person: Bool, basis: Basis?) -> FoundAppointment? {
-  for at in 0..words.size() {
-    found = months_at(words, at) else continue
-    from = lead_start(words, at)
-    noun = noun_after(words, found.end, salary)
-      else if is_for_a_person { noun_after(words, found.end, pay) } else { none }
-    if noun is some((noun_at, noun_end)) {
-      words.mark(from, found.end, :price)
-      words.mark(noun_at, noun_end, :price)
-      return FoundAppointment { value: found.value, from, to: found.end, certainty: :sure }
+pub fn salary_in(found: Findings, words: Words, categories: [Category]) -> Salary? {
+  is_called_so = found.salary_word_at is not none
+  if not found.is_for_people and not is_called_so { return none }
+  basis = if found.usual_pay is not none or is_plainly_for_a_year(found) {
+    Basis.yearly
+  } else {
+    taken = found.basis else try basis_of_a_bare_amount(found, words)
+    if not taken.is_paid_monthly() or not is_a_full_time_rate(found, taken, words, categories) {
+      return none
     }
 
-    to = words.past(found.end, post)
-    is_plain = is_for_a_person and (to > found.end or stands_alone(words, at, to))
-    is_bare = is_singular(words, at)
-      and follows_name_or_price(words, at, basis)
-      and not has_a_noun(words, to)
-    if not is_plain and not is_bare { continue }
-    certainty: Certainty = if take_salary_word(edit words) and is_plain {
-      :sure
-    } else if is_plain and (to > found.end or not is_bare) {
-      :sure_beside_effort
-    } else {
-      :unsure
+    taken
+  }
+
+  Salary { basis, is_sure: is_called_so or found.has_category }
+}
+
+// Such a price is a salary even beside a count of days, which "400 hours at $18 a year" isn't.
+fn is_plainly_for_a_year(found: Findings) -> Bool {
+  price = found.price else return false
+  is_called_so = found.appointment is not none
+    or (found.salary_word_at is not none and found.basis is some(:yearly))
+  (price.basis is some(:yearly) or (price.basis is none and is_called_so))
+    and price.unit is none
+    and price.scope != :for_all
+    and not is_too_small(price.amount, :yearly)
+}
+
+// An amount that doesn't say what it's for is a year's pay, if it's someone's. But if it repeats,
+// it's a sum unless other words tell.
+fn basis_of_a_bare_amount(found: Findings, words: Words) -> Basis? {
+  if found.price?.unit is not none { return none }
+  if found.appointment is not none { return :yearly }
+  if not found.is_for_people { return none }
+
+  at = found.schedule.repeat_at else return :yearly
+  is_for_each_time = words.role(at - 1) == some(:price)
+  is_called_so = found.salary_word_at is some(word) and words.spelling(word - 1) != "summer"
+  if not is_for_each_time and (is_called_so or found.has_share_of_time()) { :yearly } else { none }
+}
+
+// Whether the price is for all of one person's time, and not for counted hours or a lump sum. It
+// doesn't ask who's paid, so it's true of rent too.
+fn is_a_full_time_rate(
+  found: Findings,
+  basis: Basis,
+  words: Words,
+  categories: [Category],
+) -> Bool {
+  if found.price?.unit is some(unit) { return filing.names_a_person(unit, categories) }
+
+  // "400 hours a year at $18" counts the hours, but "2 days a week" doesn't.
+  scope = found.price?.scope else :for_each
+  counts_time = found.count is some(count)
+    and count.is_of_time()
+    and words.spelling(count.to + 2) != "week"
+    and (scope is :for_each | :implied_each or (scope == :unsaid and found.is_for_people))
+  is_a_sum = scope == :for_all
+    and basis.is_paid_monthly()
+    and (found.share is not none or found.effort is not none or found.count is not none)
+  found.units is none and not counts_time and not is_a_sum
+}
+
+// Nobody's salary is less.
+const least_a_month: Dollars = 100
+
+pub fn is_too_small(price: Dollars, basis: Basis) -> Bool {
+  match basis {
+    :yearly => price.units < 12 * least_a_month.units
+    :monthly => price < least_a_month
+    :total | :repeated => false
+  }
+}
+
+// This comes once the line's basis and its quantity are known.
+pub fn settle_salary(edit line: Line, edit words: Words, found: Findings, budget: Budget) {
+  if not is_a_full_time_rate(found, line.basis, words, budget.categories) {
+    line.appointment = :no_salary
+  }
+
+  settle_effort(edit line, edit words, found, budget.calendar())
+  settle_appointment(edit line, edit words, found)
+}
+
+fn settle_effort(edit line: Line, edit words: Words, found: Findings, calendar: Calendar) {
+  given = found.effort else return
+
+  // Months can say how many weeks are worked, but hours that are counted are all paid.
+  is_by_time = line.appointment != :no_salary
+    or found.is_weekly_all_year()
+    or found.payments_a_year() is not none
+  if not is_by_time or not line.basis.is_paid_monthly() or found.is_due_in_full(line.basis) {
+    words.mark(given.from, given.to, :unused)
+    return
+  }
+
+  line.effort = given.value
+  span = line.timing.span(calendar)
+  if given.is_each_year and 0 < span.size() < 12 {
+    line.doubts.push("I put all of a year's effort in {span.text()}.")
+  } else if given.is_overall and not given.is_each_year and span.size() > 12 {
+    line.doubts.push("I took the effort as for each year, and not for all this time.")
+  }
+
+  if found.salary is some(salary) and salary.basis == :yearly and not salary.is_sure {
+    line.doubts.push("I took the price as a salary, so only its months of effort are charged.")
+  }
+}
+
+fn settle_appointment(edit line: Line, edit words: Words, found: Findings) {
+  // Usual pay is for twelve months, whatever the words say.
+  is_usual_pay = found.usual_pay is not none
+  is_quoted = line.appointment != :no_salary and line.basis.is_paid_monthly() and not is_usual_pay
+  if found.appointment is some(given) {
+    if is_quoted {
+      line.appointment = given.value
+    } else if not (is_usual_pay and given.value == :twelve_months) {
+      words.mark(given.from, given.to, :unused)
+      return
     }
 
-    words.mark(from, to, :price)
-    return FoundAppointment { value: found.value, from, to, certainty }
-  }
-
-  none
-}
-
-// In "$117,000 per academic year", it's not a price for each academic.
-pub fn read_academic_year(edit words: Words, edit price: Price) -> FoundAppointment? {
-  if price.unit != some("academic") or price.basis is not none { return none }
-  for at in 2..=words.size() {
-    if words.role(at - 1) != some(:price) or words.spelling(at - 1) != "academic" { continue }
-    to = try words.phrase(words.past_hyphen(at), "year|yr")
-    words.mark(at, to, :price)
-    _ = take_salary_word(edit words)
-    (price.unit, price.scope) = (none, :unsaid)
-    return FoundAppointment { value: :nine_months, from: at - 2, to, certainty: :sure }
-  }
-
-  none
-}
-
-pub fn months_at(words: Words, at: Int) -> Found<Appointment>? {
-  if words.phrase(at, nine) is some(end) {
-    return Found { value: :nine_months, end: words.past(end, "academic year|academic") }
-  }
-
-  end = try words.phrase(at, twelve)
-  Found { value: :twelve_months, end: words.past(end, "calendar year|calendar") }
-}
-
-// Where "on a nine-month salary" begins.
-fn lead_start(words: Words, position: Int) -> Int {
-  for at in position - 3..position {
-    if words.phrase(at, "based on an|based on a|based on|on an|on a|on") == position { return at }
-  }
-
-  position
-}
-
-// The place of the noun, which may be a word or two on, as in "9-month faculty salary".
-fn noun_after(words: Words, from: Int, nouns: Str) -> (Int, Int)? {
-  var at = from
-  for _ in 0..3 {
-    end = words.past(words.past(at, "institutional"), "base")
-    if (words.phrase(end, nouns) else words.phrase(at, nouns)) is some(to) { return (at, to) }
-    if not words.is_unread_word(at) or words.is_one_of(at, "at|on|with|for|of|in|and|to") { break }
-    at = words.past_hyphen(at + 1)
-  }
-
-  none
-}
-
-// As in "$117,000 (9-month)", but not "for a 12-month term" or "the first academic year".
-fn stands_alone(words: Words, from: Int, to: Int) -> Bool {
-  is_an_adjective = words.at(from) == "academic" or words.at(from + 1) == "-"
-  is_led = words.is_unread_word(from - 1) and not words.is_one_of(from - 1, salary)
-  is_an_adjective and not is_led and (not words.is_unread_word(to) or words.is_one_of(to, "at|in"))
-}
-
-// Whether a length of time could have been meant as the appointment, as in "$60,000/yr, 9 months".
-pub fn may_be_an_appointment(words: Words, at: Int, basis: Basis?) -> Bool {
-  length = dates.length_at(words, at) else return false
-  basis is not none
-    and length.value is 9 | 12
-    and words.at(length.end - 1).starts_with("mo")
-    and (is_singular(words, at) or follows_name_or_price(words, at, basis))
-}
-
-// As "9-month" and "9 month" are, but not "9 months", or "9 mo", which may be short for that.
-fn is_singular(words: Words, at: Int) -> Bool {
-  months_at(words, at) is not none and words.is_one_of(at + 1, "-|month")
-}
-
-// After one of these, months say when or for how long.
-const time_leads = "for|over|lasting|a|an|the|of|in|at|about|around|roughly|approx|only|just|first|"
-  + "last|final|next|another|further|every|each|after|within|until|till|to|through|by|from|"
-  + "starting|starts|beginning|begins"
-
-// Whether some months come after a salary's name or its yearly price, and nothing leads up to them.
-fn follows_name_or_price(words: Words, at: Int, basis: Basis?) -> Bool {
-  before = if words.at(at - 1) == "-" and words.is_joined(at) { at - 2 } else { at - 1 }
-  is_led = words.is_one_of(before, time_leads) or numbers.whole_at(words, before) is not none
-  has_price = any earlier in 0..at { words.role(earlier) == some(:price) }
-  at > 0 and not is_led and (basis is some(:yearly) or (basis is not none and not has_price))
-}
-
-const not_nouns = "at|for|in|on|with|and|plus|from|starting|starts|beginning|begins|until|through|"
-  + "throughout|each|every|year|years|yr|y|fy|full|half|quarter"
-
-// As in "a 12-month postdoc", but not "co-PI 9-month half-time".
-fn has_a_noun(words: Words, at: Int) -> Bool {
-  words.is_unread_word(at) and not is_numeral(words.at(at)) and not words.is_one_of(at, not_nouns)
-}
-
-fn take_salary_word(edit words: Words) -> Bool {
-  for at in 0..words.size() {
-    if words.is_one_of(at, salary) and words.at(at - 1) != "summer" {
-      words.mark(at, at + 1, :price)
-      return true
+    if given.certainty == :unsure or (given.certainty != :sure and line.effort is none) {
+      line.doubts.push(
+        "I took “{words.original(given.from, given.to)}” as what the salary is for, and not as when the line runs."
+      )
     }
+  } else if is_quoted
+      and line.basis == :yearly
+      and line.effort?.season is some(:summer | :academic) {
+    line.appointment = :nine_months
+    line.doubts.push("I took the salary as for nine months, so a month's pay is a ninth of it.")
   }
-
-  false
 }

@@ -6,7 +6,7 @@ import ../rules/terms { Portion }
 import ../rules/timing { Calendar, Ending, MonthCount, Point, Timing }
 import ./dates { FoundStretch, Stretch, moved }
 import ./numbers { Found }
-import ./salaries
+import ./appointments
 import ./waits
 import ./words { Words, is_numeral }
 
@@ -60,7 +60,7 @@ pub fn read_schedule(edit words: Words, budget: Budget, salary: Basis? = none) -
   while at < words.size() {
     if clues.take_next(words, at, budget) is some(found) {
       end = words.past(found.end, "of the project|of the grant|of the award")
-      may_be_the_appointment = salaries.may_be_an_appointment(words, at, salary)
+      may_be_the_appointment = appointments.may_be_an_appointment(words, at, salary)
         and dates.length_at(words, at)?.end == found.end
       if found.value and (has_another_sense(words, at, end) or may_be_the_appointment) {
         clues.doubts.push("I took “{words.original(at, end)}” as when the line runs.")
