@@ -117,8 +117,6 @@ pub fn Findings.is_due_in_full(self, basis: Basis) -> Bool {
   basis == :yearly and @salary is none and @units is none and @payments_a_year() is none
 }
 
-pub fn Findings.speaks_of_months(self) -> Bool { @effort is not none or @appointment is not none }
-
 pub fn Findings.has_share_of_time(self) -> Bool { @share?.kind == some(:of_time) }
 
 pub fn Findings.is_weekly_all_year(self) -> Bool {
