@@ -119,7 +119,7 @@ fn doubt_the_months(edit line: Line, found: Findings, calendar: Calendar) {
   is_earned = found.is_for_people and found.salary?.is_sure is some(true)
   if span.size() == 1 {
     line.doubts.push("This is one month's share of a year's price.")
-  } else if span.size() < 12 and not is_earned {
+  } else if span.is_under_a_year() and not is_earned {
     line.doubts.push("This is {span.size()} months' share of a year's price.")
   }
 }

@@ -114,7 +114,7 @@ fn settle_effort(edit line: Line, edit words: Words, found: Findings, calendar: 
 
   line.effort = given.value
   span = line.timing.span(calendar)
-  if given.is_each_year and 0 < span.size() < 12 {
+  if given.is_each_year and span.is_under_a_year() and not span.is_empty() {
     line.doubts.push("I put all of a year's effort in {span.text()}.")
   } else if given.is_overall and not given.is_each_year and span.size() > 12 {
     line.doubts.push("I took the effort as for each year, and not for all this time.")

@@ -5,7 +5,7 @@ import ./costing { Basis, Raise }
 import ./money { Dollars, Percent, Precision }
 import ./months { Month, MonthOfYear }
 import ./quantity { Quantity }
-import ./seasons { Appointment, Effort, Workload }
+import ./seasons { Appointment, Effort, PaidMonths, Workload }
 import ./timing { Calendar, Project, Timing }
 
 // Whether a category's costs bear overhead. A cap is for the whole project, and each payee has
@@ -62,6 +62,10 @@ pub fn Line.effort_in_force(self) -> Effort? {
 
 pub fn Line.workload(self, calendar: Calendar) -> Workload {
   costing.workload(@basis, @appointment, @effort, @timing.span(calendar))
+}
+
+pub fn Line.paid_months(self, calendar: Calendar) -> PaidMonths {
+  @basis.paid_months(@workload(calendar).season, @timing.span(calendar))
 }
 
 pub fn Line.payee_name(self) -> Text { @chosen_payee else @name }

@@ -4,7 +4,7 @@ import ./exact_cost { cost_of_first, is_too_large, nearest, prices_over, raised,
 import ./money { Dollars, Percent, Precision }
 import ./months { Month, Span }
 import ./quantity { Quantity }
-import ./seasons { Appointment, Effort, Workload }
+import ./seasons { Appointment, Effort, PaidMonths, Season, Workload }
 
 // What a price pays for. A `yearly` price is paid a month at a time, while a `repeated` one is
 // paid in full in the line's first month, and again every twelve months.
@@ -17,6 +17,10 @@ pub table Basis | label: Str {
 
 // Only such a price can be a salary, or have effort.
 pub fn Basis.is_paid_monthly(self) -> Bool { self is :yearly | :monthly }
+
+pub fn Basis.paid_months(self, season: Season, span: Span) -> PaidMonths {
+  PaidMonths { span, season, is_once_a_year: self == :repeated }
+}
 
 // The price already has any raise in or before the month that it's quoted as of. With no such
 // month, it's from before them all.
@@ -205,10 +209,23 @@ fn Cost.workload(self, span: Span) -> Workload {
   workload(@basis, @appointment, @effort, span)
 }
 
+fn Cost.months_per_price(self, span: Span) -> Int {
+  match @basis {
+    :yearly => @appointment.months
+    :monthly | :repeated => 1
+    :total => span.size()
+  }
+}
+
 // How much of a price is charged. It's in twelfths of a cent, since a month's cap is a twelfth of
 // the year's.
 fn Cost.within_cap(self, price: Int, months_per_price: Int) -> Int {
   if @salary_cap is some(cap) { min(12 * price, cap.units * months_per_price) } else { 12 * price }
+}
+
+// Whether the salary cap holds back any of this price, which is the line's after some raises.
+pub fn Cost.is_above_cap(self, price: Int, span: Span) -> Bool {
+  @within_cap(price, @months_per_price(span)) < 12 * price
 }
 
 fn monthly_amounts(cost: Cost, span: Span, prices: [Int]) -> List<Int> {
@@ -219,16 +236,11 @@ fn monthly_amounts(cost: Cost, span: Span, prices: [Int]) -> List<Int> {
     result[..count].sum() == cost_of_first(count, cost, span, prices)
   }
 
-  months_per_price = match cost.basis {
-    :yearly => cost.appointment.months
-    :monthly | :repeated => 1
-    :total => prices.size
-  }
-
+  months_per_price = cost.months_per_price(span)
   work = cost.workload(span)
+  paid = cost.basis.paid_months(work.season, span)
   charged = List.filled_by(prices.size, at => {
-    is_paid = if cost.basis == :repeated { at % 12 == 0 } else { work.season.has(span.from + at) }
-    if is_paid { cost.within_cap(prices[at], months_per_price) } else { 0 }
+    if paid.has(span.from + at) { cost.within_cap(prices[at], months_per_price) } else { 0 }
   })
 
   prove every count in 0..=prices.size {

@@ -16,7 +16,7 @@ pub fn misfit(line: Line, calendar: Calendar) -> Misfit? {
   effort = line.effort_in_force() else return if room == 0 { :no_academic_months } else { none }
 
   // These are in parts of a month. A line under a year asks for all its effort, even with no room.
-  asked = effort.months.top * if span.size() < 12 { max(room, 1) } else { room }
+  asked = effort.months.top * if span.is_under_a_year() { max(room, 1) } else { room }
   worked = work.top * room
   if worked == asked { return none }
 

@@ -75,21 +75,25 @@ pub fn outlays_of(line: Line, budget: Budget) -> List<Outlay> {
   outlays_in(line.timing.span(budget.calendar()), line, budget.categories[position], budget)
 }
 
-fn outlays_in(span: Span, line: Line, category: Category, budget: Budget) -> List<Outlay> {
-  price = line.price else fail Obstacle.no_price
-  if span.is_empty() { fail Obstacle.no_months }
-  cost = Cost {
+// What the stages need to know of a line, or none if it has no price.
+pub fn cost_for(line: Line, budget: Budget) -> Cost? {
+  is_pay = budget.is_pay(line)
+  Cost {
     quantity: line.quantity,
-    price,
+    price: try line.price,
     basis: line.basis,
     quoted_as_of: budget.pay_quoted_as_of,
     appointment: line.appointment,
     effort: line.effort,
-    is_pay: budget.is_pay(line),
-    salary_cap: if budget.is_pay(line) { budget.salary_cap } else { none },
+    is_pay,
+    salary_cap: if is_pay { budget.salary_cap } else { none },
     precision: budget.precision,
   }
+}
 
+fn outlays_in(span: Span, line: Line, category: Category, budget: Budget) -> List<Outlay> {
+  cost = cost_for(line, budget) else fail Obstacle.no_price
+  if span.is_empty() { fail Obstacle.no_months }
   costing.spread(
     cost,
     span,

@@ -43,6 +43,9 @@ pub fn Span.size(self) -> Int { max(@to - @from, 0) }
 
 pub fn Span.is_empty(self) -> Bool { @to <= @from }
 
+// A line that's this short has a whole year's effort in the months that it has.
+pub fn Span.is_under_a_year(self) -> Bool { @size() < 12 }
+
 pub fn Span.has(self, at: Int) -> Bool { @from <= at < @to }
 
 pub fn Span.overlap(self, other: Span) -> Span {

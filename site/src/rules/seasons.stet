@@ -36,13 +36,21 @@ pub fn Season.months_in(self, span: Span) -> Int {
 
 // How many months a line's effort falls on: those in a year, or in the line if that's shorter.
 pub fn Season.room_in(self, span: Span) -> Int {
-  if span.size() < 12 { max(@months_in(span), 1) } else { @size }
+  if span.is_under_a_year() { max(@months_in(span), 1) } else { @size }
 }
 
-// Each run of the season's months in a span.
-pub fn Season.runs_in(self, span: Span) -> List<Span> {
+// The months of a span in which a line is paid. Those are the first and every twelfth after it, or
+// else all that are in the season.
+pub data PaidMonths { span: Span, season: Season, is_once_a_year: Bool }
+
+pub fn PaidMonths.has(self, month: Int) -> Bool {
+  if @is_once_a_year { (month - @span.from) % 12 == 0 } else { @season.has(month) }
+}
+
+// Each run of them that has no gap.
+pub fn PaidMonths.runs(self) -> List<Span> {
   var runs = List<Span>()
-  for month in span.from..span.to {
+  for month in @span.from..@span.to {
     if not @has(month) { continue }
     if runs.last()?.to == some(month) {
       runs[runs.size - 1].to += 1

@@ -49,6 +49,11 @@ pub fn Heading.part_of(self, charge: Charge) -> Int {
   }
 }
 
+// What some charges come to under a heading.
+pub fn sum(charges: [Charge], heading: Heading) -> Int {
+  charges.sum(charge => heading.part_of(charge))
+}
+
 pub spec fn exact_part(heading: Heading, charge: Charge) -> Int {
   outlay = charge.entry.outlay
   match heading {

@@ -19,16 +19,7 @@ pub fn window(budget: Budget) -> Span {
   Span { from, to }
 }
 
-// The months in which a line is paid.
-pub fn bars(line: Line, budget: Budget) -> List<Span> {
-  span = line.timing.span(budget.calendar())
-  if span.is_empty() { return [] }
-  if line.basis != :repeated { return line.workload(budget.calendar()).season.runs_in(span) }
-  List.filled_by(span.size().ceil_div(12), year => Span {
-    from: span.from + 12 * year,
-    to: span.from + 12 * year + 1,
-  })
-}
+pub fn bars(line: Line, budget: Budget) -> List<Span> { line.paid_months(budget.calendar()).runs() }
 
 // The parts of a bar that are before the project, or after it.
 pub fn outside(bar: Span, project: Span) -> List<Span> {

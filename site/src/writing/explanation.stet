@@ -1,11 +1,12 @@
 // Says in words where a figure comes from.
 import ../rules/budget { Budget, Category, Line }
 import ../rules/costing { Outlay }
+import ../rules/ledger
 import ../rules/money { Precision }
 import ../rules/months { Span }
 import ../rules/overhead { Charge }
 import ../rules/seasons { Effort }
-import ../rules/tables { Heading, Unit }
+import ../rules/tables { Heading, Unit, sum }
 import ./labels
 
 pub data Part { label: Text, amount: Int, notes: List<Text> = [] }
@@ -29,10 +30,6 @@ pub fn explain(heading: Heading, span: Span, all_charges: [Charge], budget: Budg
     parts: parts(heading, charges, budget).filter(part => part.amount != 0),
     unit: heading.unit(),
   }
-}
-
-fn sum(charges: [Charge], heading: Heading) -> Int {
-  charges.sum(charge => heading.part_of(charge))
 }
 
 fn in_category(charges: [Charge], position: Size) -> List<Charge> {
@@ -227,15 +224,10 @@ fn line_part(position: Size, all_charges: [Charge], budget: Budget) -> Part {
 
 // The months in which a line is paid, grouped by their price.
 fn runs_of(line: Line, charges: [Charge], budget: Budget) -> List<List<Outlay>> {
-  season = line.workload(budget.calendar()).season
-  first = line.timing.span(budget.calendar()).from
+  paid = line.paid_months(budget.calendar())
   charges
     .map(charge => charge.entry.outlay)
-    .filter(outlay => if line.basis == :repeated {
-      (outlay.month - first) % 12 == 0
-    } else {
-      season.has(outlay.month)
-    })
+    .filter(outlay => paid.has(outlay.month))
     .group_by(outlay => outlay.price)
     .values()
 }
@@ -262,7 +254,7 @@ fn run_text(line: Line, outlays: [Outlay], budget: Budget) -> Text {
 }
 
 fn effort_sentence(effort: Effort, line: Line, budget: Budget) -> Text {
-  is_short = line.timing.span(budget.calendar()).size() < 12
+  is_short = line.timing.span(budget.calendar()).is_under_a_year()
   people = if line.appointment == :no_salary { "" } else { labels.times_text(line.quantity) }
   "The effort is {people}{labels.effort_text(effort)} {if is_short { "in all" } else { "a year" }}."
 }
@@ -290,9 +282,9 @@ fn months_worked_text(count: Int, line: Line, budget: Budget) -> Text {
 // A month's cap, if a line's pay at this price is above it.
 fn cap_on(price: Int, line: Line, budget: Budget) -> Text? {
   cap = try budget.salary_cap
-  months = if line.basis == :yearly { line.appointment.months } else { 1 }
-  if not budget.is_pay(line) or 12 * price <= cap.units * months { return none }
-  money.short_text(money.rounded(cap.units, 12))
+  cost = try ledger.cost_for(line, budget)
+  if not cost.is_above_cap(price, line.timing.span(budget.calendar())) { return none }
+  labels.monthly_cap_text(cap)
 }
 
 fn above_cap_part(position: Size, all_charges: [Charge], budget: Budget) -> Part {
@@ -319,9 +311,9 @@ fn months_pay_text(price: Int, line: Line) -> Text {
 fn months_part(position: Size, charges: [Charge], budget: Budget) -> Part {
   line = budget.lines[position]
   work = line.workload(budget.calendar())
-  count = charges.count(
-    charge => charge.entry.line == position and work.season.has(charge.entry.outlay.month)
-  )
+  paid = line.paid_months(budget.calendar())
+  count =
+    charges.count(charge => charge.entry.line == position and paid.has(charge.entry.outlay.month))
   each = labels.exact_text(line.quantity.top * work.top, line.quantity.bottom * work.bottom)
   var notes = List<Text>()
   if line.effort is some(effort) { notes.push(effort_sentence(effort, line, budget)) }

@@ -70,7 +70,11 @@ pub fn exact_text(top: Int, bottom: Int) -> Text {
 }
 
 pub fn salary_cap_text(cap: money.Dollars) -> Text {
-  "{money.short_text(cap.units)} for twelve months, or {money.short_text(money.rounded(cap.units, 12))} a month"
+  "{money.short_text(cap.units)} for twelve months, or {monthly_cap_text(cap)} a month"
+}
+
+pub fn monthly_cap_text(cap: money.Dollars) -> Text {
+  money.short_text(money.rounded(cap.units, 12))
 }
 
 pub fn title(budget: Budget) -> Text {

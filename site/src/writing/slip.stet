@@ -5,7 +5,7 @@ import ../rules/ledger
 import ../rules/money
 import ../rules/months { Month }
 import ../rules/overhead { Charge }
-import ../rules/tables { Heading }
+import ../rules/tables { sum }
 import ../rules/timing { Calendar }
 import ./explanation { Explanation, Part }
 
@@ -108,10 +108,6 @@ fn effort_worked(line: Line, calendar: Calendar) -> Int {
 pub fn distance_text(slip: Int) -> Text {
   if slip == 0 { return "As planned" }
   "{slip.abs().with_noun("month")} {if slip > 0 { "later" } else { "earlier" }}"
-}
-
-fn sum(charges: [Charge], heading: Heading) -> Int {
-  charges.sum(charge => heading.part_of(charge))
 }
 
 fn direct_by_line(charges: [Charge], budget: Budget) -> List<Int> {
