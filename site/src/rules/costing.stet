@@ -1,7 +1,7 @@
 // The first stages, which cost one line: apply the raises, spread it across its months, and add
 // benefits. Nothing here knows when the project starts, only which months the line covers.
 import ./exact_cost { cost_of_first, is_too_large, nearest, prices_over, raised, raised_by }
-import ./money { Dollars, Percent, Precision }
+import ./money { Dollars, Percent, Precision, Rounding }
 import ./months { Month, Span }
 import ./quantity { Quantity }
 import ./seasons { Appointment, Effort, PaidMonths, Season, Workload }
@@ -79,6 +79,7 @@ pub data Outlay {
 
 pub fn Outlay.direct(self) -> Int { @amount + @benefits }
 
+// An outlay for each month of the span. Each stage gives a list, with one figure for each month.
 pub fn spread(cost: Cost, span: Span, raises: [Raise], benefits_rate: Percent) -> List<Outlay> {
   proved require span.from < span.to
   claim if succeeds {
@@ -94,62 +95,19 @@ pub fn spread(cost: Cost, span: Span, raises: [Raise], benefits_rate: Percent) -
 
   // A total is a sum that's already settled, so no raise changes it.
   prices = raised_prices(cost, span, if cost.basis == :total { [] } else { raises })
-  in_cents = monthly_amounts(cost, span, prices)
-  unraised = monthly_amounts(cost, span, List.filled(prices.size, cost.price.units))
-  uncapped = if cost.salary_cap is not none {
-    monthly_amounts(Cost { ..cost, salary_cap: none }, span, prices)
-  } else {
-    copy in_cents
-  }
-
-  // The two differences are rounded by themselves, so that rounding alone never makes one. What's
-  // above the cap goes the opposite way to the pay, so that their sum stays near the salary.
-  lift = lift_for(cost, span, prices)
-  amounts = cost.precision.carried(in_cents, lift)
-  from_raises = cost.precision.carried(differences(in_cents, unraised), lift)
-  above_cap =
-    cost.precision.carried(differences(uncapped, in_cents), cost.precision.step - 1 - lift)
-  benefits = monthly_benefits(amounts, benefits_rate, cost.precision)
+  pay = pay_in_cents(cost, span, prices).rounded(cost.precision, rounding_for(cost, span, prices))
+  benefits = monthly_benefits(pay.amounts, benefits_rate, cost.precision)
   person_months = monthly_effort(cost, span)
   prove prices == prices_over(span, cost, raises)
-  prove List.filled(prices.size, cost.price.units) == prices_over(span, cost, [])
-  prove every count in 0..=prices.size {
-    amounts[..count].sum() == exact_cost.paid_for_first(count, cost, span, prices)
-  }
-
-  prove every at in 0..prices.size { amounts[at] == exact_cost.amount_at(at, cost, span, prices) }
-
-  prove every count in 0..=prices.size {
-    from_raises[..count].sum() == exact_cost.raises_in_first(count, cost, span, prices)
-  }
-
-  prove every count in 0..=prices.size {
-    above_cap[..count].sum() == exact_cost.above_cap_in_first(count, cost, span, prices)
-  }
-
-  prove every at in 0..prices.size {
-    from_raises[at]
-      == exact_cost.raises_in_first(at + 1, cost, span, prices)
-        - exact_cost.raises_in_first(at, cost, span, prices)
-  }
-
-  prove every at in 0..prices.size {
-    above_cap[at]
-      == exact_cost.above_cap_in_first(at + 1, cost, span, prices)
-        - exact_cost.above_cap_in_first(at, cost, span, prices)
-  }
-
-  prove every at in 0..prices.size {
-    benefits[at] == exact_cost.benefits_at(at, cost, span, prices, benefits_rate)
-  }
+  proof totals_give_each_month(pay, benefits, cost, span, prices, benefits_rate)
 
   List.filled_by(prices.size, at => Outlay {
     month: span.from + at,
     price: prices[at],
-    amount: amounts[at],
-    unraised: amounts[at] - from_raises[at],
+    amount: pay.amounts[at],
+    unraised: pay.amounts[at] - pay.from_raises[at],
     benefits: benefits[at],
-    above_cap: above_cap[at],
+    above_cap: pay.above_cap[at],
     person_months: person_months[at],
   })
 }
@@ -198,6 +156,46 @@ fn within_limit(price: Int, quantity: Quantity) -> Int {
   }
 
   price
+}
+
+// What's charged in each month, how much of that comes from raises, and how much more there would
+// be with no salary cap.
+data Pay { amounts: List<Int>, from_raises: List<Int>, above_cap: List<Int> }
+
+fn pay_in_cents(cost: Cost, span: Span, prices: [Int]) -> Pay {
+  proved require span.from < span.to and prices.size == span.to - span.from
+  proved require every price in prices { price >= 0 }
+  claim result.has_size(prices.size) and every amount in result.amounts { amount >= 0 }
+  claim every count in 0..=prices.size {
+    charged = cost_of_first(count, cost, span, prices)
+    unraised = cost_of_first(count, cost, span, prices_over(span, cost, []))
+    uncapped = cost_of_first(count, Cost { ..cost, salary_cap: none }, span, prices)
+    result.amounts[..count].sum() == charged
+      and result.from_raises[..count].sum() == charged - unraised
+      and result.above_cap[..count].sum() == uncapped - charged
+  }
+
+  amounts = monthly_amounts(cost, span, prices)
+  quoted = List.filled(prices.size, cost.price.units)
+  prove quoted == prices_over(span, cost, [])
+  from_raises = differences(amounts, monthly_amounts(cost, span, quoted))
+  above_cap = if cost.salary_cap is none {
+    List.filled(prices.size, 0)
+  } else {
+    differences(monthly_amounts(Cost { ..cost, salary_cap: none }, span, prices), amounts)
+  }
+
+  Pay { amounts, from_raises, above_cap }
+}
+
+// The two differences are rounded by themselves, so that rounding alone never makes one. What's
+// above the cap goes the opposite way to the pay, so that their sum stays near the salary.
+fn Pay.rounded(self, precision: Precision, rounding: Rounding) -> Pay {
+  Pay {
+    amounts: precision.carried(@amounts, rounding),
+    from_raises: precision.carried(@from_raises, rounding),
+    above_cap: precision.carried(@above_cap, rounding.opposite()),
+  }
 }
 
 fn Cost.workload(self, span: Span) -> Workload {
@@ -257,18 +255,17 @@ fn monthly_amounts(cost: Cost, span: Span, prices: [Int]) -> List<Int> {
 // A line goes to the nearest step, unless that would charge more than the salary cap allows by the
 // end of some month. Then it's rounded down throughout, since a change of method partway could put
 // a year's figure more than a step out.
-fn lift_for(cost: Cost, span: Span, prices: [Int]) -> Int {
+fn rounding_for(cost: Cost, span: Span, prices: [Int]) -> Rounding {
   proved require span.from < span.to and prices.size == span.to - span.from
   proved require every price in prices { price >= 0 }
-  claim result == if cost.precision == :cents { 0 } else { exact_cost.lift_of(cost, span, prices) }
+  claim if cost.precision == :dollars { result.lift == exact_cost.lift_of(cost, span, prices) }
 
-  if cost.precision == :cents { return 0 }
-  half = cost.precision.step / 2
-  cap = cost.salary_cap else return half
+  if cost.precision == :cents { return :nearest_half_up }
+  cap = cost.salary_cap else return :nearest_half_up
 
   // A price of the whole cap is charged at the cap, whether it's for a year or a month.
   allowed = monthly_amounts(cost, span, prices.map(_ => cap.units))
-  amounts = cost.precision.carried(monthly_amounts(cost, span, prices), half)
+  amounts = cost.precision.carried(monthly_amounts(cost, span, prices), :nearest_half_up)
   prove every count in 0..=prices.size {
     exact_cost.passes_cap(count, cost, span, prices)
       == (amounts[..count].sum() > allowed[..count].sum())
@@ -281,10 +278,10 @@ fn lift_for(cost: Cost, span: Span, prices: [Int]) -> Int {
 
     room += allowed[at] - amount
     prove exact_cost.passes_cap(at + 1, cost, span, prices) == (room < 0)
-    if room < 0 { return 0 }
+    if room < 0 { return :down }
   }
 
-  half
+  :nearest_half_up
 }
 
 fn differences(amounts: [Int], others: [Int]) -> List<Int> {
@@ -338,4 +335,58 @@ fn monthly_benefits(amounts: [Int], rate: Percent, precision: Precision) -> List
 
   scaled(amounts, rate.units, money.hundred_percent * precision.step)
     .map(steps => steps * precision.step)
+}
+
+// The rest is only for the proof of `spread`.
+
+spec fn Pay.has_size(self, size: Int) -> Bool {
+  @amounts.size == size and @from_raises.size == size and @above_cap.size == size
+}
+
+// The stages get each running total right, and a month's figure is the step from one to the next.
+proof fn totals_give_each_month(
+  pay: Pay,
+  benefits: [Int],
+  cost: Cost,
+  span: Span,
+  prices: [Int],
+  rate: Percent,
+) {
+  require span.from < span.to and pay.has_size(prices.size) and benefits.size == prices.size
+  require every count in 0..=prices.size {
+    pay.amounts[..count].sum() == exact_cost.paid_for_first(count, cost, span, prices)
+  }
+
+  require every count in 0..=prices.size {
+    pay.from_raises[..count].sum() == exact_cost.raises_in_first(count, cost, span, prices)
+  }
+
+  require every count in 0..=prices.size {
+    pay.above_cap[..count].sum() == exact_cost.above_cap_in_first(count, cost, span, prices)
+  }
+
+  require every count in 0..=prices.size {
+    benefits[..count].sum()
+      == exact_cost.percentage(pay.amounts[..count].sum(), rate, cost.precision)
+  }
+
+  claim every at in 0..prices.size {
+    pay.amounts[at] == exact_cost.amount_at(at, cost, span, prices)
+  }
+
+  claim every at in 0..prices.size {
+    pay.from_raises[at]
+      == exact_cost.raises_in_first(at + 1, cost, span, prices)
+        - exact_cost.raises_in_first(at, cost, span, prices)
+  }
+
+  claim every at in 0..prices.size {
+    pay.above_cap[at]
+      == exact_cost.above_cap_in_first(at + 1, cost, span, prices)
+        - exact_cost.above_cap_in_first(at, cost, span, prices)
+  }
+
+  claim every at in 0..prices.size {
+    benefits[at] == exact_cost.benefits_at(at, cost, span, prices, rate)
+  }
 }

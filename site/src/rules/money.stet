@@ -61,19 +61,38 @@ pub fn divided(tops: [i128], bottom: Int) -> List<Int> {
   parts
 }
 
-// Rounds the running total of some amounts, by adding `lift` and dropping what's short of a step.
-// So any run of them adds up to less than a step from what it did.
-pub fn Precision.carried(self, amounts: [Int], lift: Int) -> List<Int> {
-  proved require 0 <= lift < @step
+// A way to get to a whole dollar. `lift` is the cents that are added before the odd ones are
+// dropped.
+pub table Rounding  | lift: Int {
+  down              | 0
+  nearest_half_down | 49
+  nearest_half_up   | 50
+  up                | 99
+}
+
+pub fn Rounding.opposite(self) -> Rounding {
+  match self {
+    :down => :up
+    :nearest_half_down => :nearest_half_up
+    :nearest_half_up => :nearest_half_down
+    :up => :down
+  }
+}
+
+// Rounds the running total of some amounts, so any run of them adds up to less than a step from
+// what it did. In cents, there's nothing to round.
+pub fn Precision.carried(self, amounts: [Int], rounding: Rounding) -> List<Int> {
   claim result.size == amounts.size
   claim every count in 0..=amounts.size {
-    result[..count].sum() == rounded_to(self, amounts[..count].sum(), lift)
+    result[..count].sum() == rounded_to(self, amounts[..count].sum(), rounding.lift)
   }
 
   claim every at in 0..amounts.size {
     if amounts[at] >= 0 { result[at] >= 0 }
   }
 
+  if self == :cents { return amounts }
+  lift = rounding.lift
   var parts = List<Int>(), carry = lift
   for at, amount in amounts {
     invariant 0 <= carry < @step and parts.sum() + carry == amounts[..at].sum() + lift
@@ -120,8 +139,8 @@ pub fn percent_text(rate: Percent) -> Text { "{rate.text().without_trailing_zero
 
 expect divided([100, 100, 100], 3) == [33, 34, 33]
 expect divided(List.filled(12, i128(5_200_000)), 12).sum() == 5_200_000
-expect Precision.dollars.carried([250, 250, 0, 249], 50) == [300, 200, 0, 200]
-expect Precision.dollars.carried([199, 1], 0) == [100, 100]
+expect Precision.dollars.carried([250, 250, 0, 249], :nearest_half_up) == [300, 200, 0, 200]
+expect Precision.dollars.carried([199, 1], :down) == [100, 100]
 expect percent_of(1_001, 50, :cents) == 501 and percent_of(10_100, 50, :dollars) == 5_100
 expect text(123_456_705) == "$1,234,567.05" and text(-5) == "−$0.05"
 expect short_text(5_200_000) == "$52,000" and short_text(1_850) == "$18.50"
