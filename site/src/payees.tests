@@ -60,6 +60,19 @@ test "each waiting line under a cap lists the other payees, and isn't confirmed 
   expect tab.count(css(".doubt")) == 0 and tab.is_visible("Confirm the 2 with no guesses")
 }
 
+test "a line that has every kind of guess shows them all" {
+  tab = open_pasted(yale + "\n2 subawards at $9,000 each in March")
+  tab.type("Start, year", "2028")
+  paste_lines(tab, "Subawards $9,000 in year 1")
+  expect tab.texts(css("#waiting .line:nth-child(3) .doubt")) == [
+    "No year is given, so I took March 2028, as a fixed date.",
+    "If it were pasted now, it would read: 2 × $9,000 in total, Mar 2029.",
+    "Lines with this name share one overhead cap. Rename it if it should have its own.",
+    also_pays("“Subaward to Yale”, “Yale subaward”"),
+    "This line has one overhead cap for all 2. Give each a line if it should have its own.",
+  ]
+}
+
 test "the working names the payee" {
   tab = open_with_one_payee()
   go_to(tab, "Recut budget")

@@ -6,6 +6,7 @@ import ../reading/reader
 import ./budget { Budget, Category, Line, UsualPay }
 import ./costing { Raise }
 import ./fitting
+import ./guesses
 import ./ledger { Obstacle }
 import ./months { Month }
 
@@ -47,18 +48,16 @@ spec fn needs_no_check(line: Line, budget: Budget) -> Bool {
   not has_a_guess(line, budget) and ledger.obstacle_to(line, budget) is none
 }
 
-// A reading that needed no guess, and can be confirmed along with the others like it.
+// A reading that needed no guess, and can be confirmed along with the others like it. Whatever
+// stops that is on the line's card, as a guess or as a warning.
 pub fn is_clear(line: Line, budget: Budget) -> Bool {
   claim result == (not line.is_confirmed and needs_no_check(line, budget))
 
   not line.is_confirmed
-    and line.doubts.is_empty()
-    and not budget.shares_a_cap(line)
-    and not budget.may_repeat_a_payee(line)
-    and not budget.caps_several_as_one(line)
+    and not guesses.has_a_quick_one(line, budget)
     and fitting.misfit(line, budget.calendar()) is none
     and obstacle(line, budget) is none
-    and reader.other_reading(line, budget) is none
+    and not guesses.has_a_slow_one(line, budget)
 }
 
 pub fn confirm(edit budget: Budget, id: Int) {

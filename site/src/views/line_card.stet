@@ -1,9 +1,9 @@
 // One line: the researcher's words, how they were read, and what's still to check.
 import icons { Icon }
 import ../desk
-import ../reading/reader
 import ../rules/budget { Line }
 import ../rules/edits
+import ../rules/guesses
 import ../rules/ledger
 import ../rules/timing { Anchoring }
 import ../writing/readings
@@ -11,7 +11,7 @@ import ../writing/readings
 pub view LineCard(line: Line, on.correct) {
   live category = desk.budget.categories.first_where(it => line.category_id == it.id)?.name
   live omission = ledger.omission(line, desk.budget)
-  live other_reading = reader.other_reading(line, desk.budget)
+  live to_check = guesses.about(line, desk.budget)
   live is_blocked = @omission is some(:blocked(_))
   live charged = ledger.charged_amount(line, desk.budget)
 
@@ -26,38 +26,11 @@ pub view LineCard(line: Line, on.correct) {
         </li>
         <li><Anchor anchoring={line.timing.anchoring()}/></li>
       </ul>
-      for at, doubt in line.doubts key at {
-        <p class="doubt"><Icon name={icons.circle_alert}/>{doubt}</p>
-      }
-      if @other_reading is some(other) {
-        when = readings.timing_text(other.timing, desk.budget.calendar())
-        <p class="doubt">
-          <Icon name={icons.circle_alert}/>
-          "If it were pasted now, it would read: {readings.cost_text(other)}, {when}."
-        </p>
-      }
-      if desk.budget.shares_a_cap(line) {
-        <p class="doubt">
-          <Icon name={icons.link}/>
-          if desk.budget.is_payee_chosen(line) {
-            "Lines whose payee is “{line.payee_name()}” share one overhead cap."
-          } else {
-            "Lines with this name share one overhead cap. Rename it if it should have its own."
-          }
-        </p>
-      }
-      if not line.is_confirmed and desk.budget.may_repeat_a_payee(line) {
-        others = desk.budget.other_payees(line).map(name => "“{name}”").join(", ")
-        <p class="doubt">
-          <Icon name={icons.link}/>
-          "This category also pays {others}. If this line goes to the same payee, choose it in Edit to share one overhead cap."
-        </p>
-      }
-      if desk.budget.caps_several_as_one(line) {
-        <p class="doubt">
-          <Icon name={icons.link}/>
-          "This line has one overhead cap for all {line.quantity}. Give each a line if it should have its own."
-        </p>
+      for at, guess in @to_check key at {
+        icon = if guess.is_about_a_cap() { icons.link } else { icons.circle_alert }
+        for index, text in readings.guess_texts(guess, line, desk.budget) key index {
+          <p class="doubt"><Icon name={icon}/>{text}</p>
+        }
       }
       for at, warning in readings.warnings(line, @omission, desk.budget) key at {
         <p class="problem"><Icon name={icons.triangle_alert}/>{warning}</p>

@@ -1,6 +1,7 @@
 // A line's reading, in plain words.
 import ../rules/budget { Budget, Line }
 import ../rules/fitting
+import ../rules/guesses { Guess }
 import ../rules/ledger { Obstacle, Omission }
 import ../rules/money { Precision }
 import ../rules/months
@@ -33,6 +34,31 @@ pub table anchoring_text(anchoring: Anchoring) -> Str {
   :fixed       => "Fixed date"
   :fixed_start => "Begins on a fixed date"
   :fixed_end   => "Ends on a fixed date"
+}
+
+pub fn guess_texts(guess: Guess, line: Line, budget: Budget) -> List<Text> {
+  match guess {
+    :doubts => line.doubts
+    :other_reading(other) => {
+      when = timing_text(other.timing, budget.calendar())
+      ["If it were pasted now, it would read: {cost_text(other)}, {when}."]
+    }
+    :shared_cap if budget.is_payee_chosen(line) => [
+      "Lines whose payee is “{line.payee_name()}” share one overhead cap.",
+    ]
+    :shared_cap => [
+      "Lines with this name share one overhead cap. Rename it if it should have its own.",
+    ]
+    :other_payees => {
+      others = budget.other_payees(line).map(name => "“{name}”").join(", ")
+      [
+        "This category also pays {others}. If this line goes to the same payee, choose it in Edit to share one overhead cap.",
+      ]
+    }
+    :one_cap_for_several => [
+      "This line has one overhead cap for all {line.quantity}. Give each a line if it should have its own.",
+    ]
+  }
 }
 
 pub table obstacle_text(obstacle: Obstacle) -> Str {
