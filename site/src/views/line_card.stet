@@ -6,13 +6,13 @@ import ../rules/edits
 import ../rules/guesses
 import ../rules/ledger
 import ../rules/timing { Anchoring }
+import ../writing/gaps
 import ../writing/readings
 
 pub view LineCard(line: Line, on.correct) {
   live category = desk.budget.categories.first_where(it => line.category_id == it.id)?.name
-  live omission = ledger.omission(line, desk.budget)
+  live gap = gaps.gap_of(line, desk.budget)
   live to_check = guesses.about(line, desk.budget)
-  live is_blocked = @omission is some(:blocked(_))
   live charged = ledger.charged_amount(line, desk.budget)
 
   <li class="line" class.is-waiting={not line.is_confirmed}>
@@ -32,16 +32,16 @@ pub view LineCard(line: Line, on.correct) {
           <p class="doubt"><Icon name={icon}/>{text}</p>
         }
       }
-      for at, warning in readings.warnings(line, @omission, desk.budget) key at {
+      for at, warning in @gap.warnings(line, desk.budget) key at {
         <p class="problem"><Icon name={icons.triangle_alert}/>{warning}</p>
       }
     </div>
     <div class="side">
-      if not @is_blocked {
+      if not @gap.is_blocked() {
         <b class="cost">{desk.budget.precision.cost_text(@charged)}</b>
       }
       <div class="buttons">
-        if not line.is_confirmed and not @is_blocked {
+        if not line.is_confirmed and not @gap.is_blocked() {
           <button
             class="small primary"
             aria-label="Confirm {line.name}"

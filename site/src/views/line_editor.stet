@@ -8,6 +8,7 @@ import ../rules/ledger
 import ../rules/money { Dollars }
 import ../rules/quantity { Quantity }
 import ../rules/seasons { Effort, Season }
+import ../writing/gaps
 import ../writing/readings
 import ./effort_fields { EffortFields }
 import ./line_card { Anchor, Quote }
@@ -166,7 +167,7 @@ view PayeeField(edit chosen: Text?, line: Line, original: Line) {
 }
 
 view Preview(line: Line, has_quantity: Bool, lacks_effort: Bool) {
-  live warnings = readings.warnings(line, ledger.omission(line, desk.budget), desk.budget)
+  live warnings = gaps.gap_of(line, desk.budget).warnings(line, desk.budget)
 
   <div class="preview" role="status">
     <p>

@@ -1,8 +1,7 @@
 // The row of tabs, which go in the order that the work does.
 import widgets/tabs
 import ../desk
-import ../rules/fitting
-import ../rules/ledger
+import ../writing/gaps
 import ./budget_screen { BudgetScreen }
 import ./justification_screen { JustificationScreen }
 import ./lines_screen { LinesScreen }
@@ -21,11 +20,7 @@ pub fn show(screen: Screen) { @current = screen }
 
 pub view Screens() {
   live waiting = desk.budget.lines.count(line => not line.is_confirmed)
-  live left_out = desk.budget.lines.count(
-    line => line.is_confirmed
-      and (ledger.omission(line, desk.budget) is not none
-        or fitting.misfit(line, desk.budget.calendar()) is not none)
-  )
+  live left_out = gaps.count_in(desk.budget)
 
   <tabs.Tabs
     id="screens"
